@@ -1,0 +1,4 @@
+// A bytecode machine that keeps vectors and nested records directly in its frames and arrays, and
+// runs generic functions through layout descriptors.
+
+pub module
