@@ -1,0 +1,82 @@
+// Layout descriptors. Sizes and offsets count 64-bit words, and each Int, Float or Bool takes one.
+
+import ../script { Type }
+import ./catalog { Catalog }
+
+// Two types are the same exactly when one machine gives them the same id.
+pub type DescriptorId = distinct Int
+
+// A type, with descriptors in place of its type arguments.
+pub type Shape = int | float | bool | vector(DescriptorId, u32) | record(Text, List<DescriptorId>)
+
+pub data Descriptor { shape: Shape, size: u32, fields: List<FieldLayout> = [] }
+
+pub data FieldLayout { name: Text, offset: u32, descriptor: DescriptorId }
+
+pub fn Descriptor.field(self, name: Str) -> read FieldLayout? {
+  from self
+
+  @fields.first_where(field => field.name == name)
+}
+
+// The descriptor of each type parameter that's in scope.
+pub type Bindings = Map<Text, DescriptorId>
+
+pub fn bind(names: [Text], arguments: [DescriptorId]) -> Bindings {
+  Map.of_pairs(List.filled_by(names.size, at => (names[at], arguments[at])))
+}
+
+// A size doesn't fit in the 32 bits that an instruction has for an offset.
+pub data TooLarge {}
+
+// An id is a position in the map, so no shape can have two. Nothing is ever removed.
+pub type Descriptors { by_shape: Map<Shape, Descriptor> = Map() }
+
+pub fn Descriptors.new() -> Descriptors { Descriptors {} }
+
+pub fn Descriptors.count(self) -> Size { @by_shape.size }
+
+pub fn Descriptors.get(self, id: DescriptorId) -> read Descriptor { @by_shape.value_at(Int(id)) }
+
+// Returns the descriptor of a type that the catalog has checked, and makes it if it's new.
+pub fn Descriptors.describe(
+  edit self,
+  catalog: Catalog,
+  type: Type,
+  bindings: Bindings,
+) -> DescriptorId fails TooLarge {
+  shape: Shape = match type {
+    :int => :int
+    :float => :float
+    :bool => :bool
+    :vector(item, length) => :vector(@describe(catalog, item, bindings), length)
+    :record(name, arguments) =>
+      :record(name, arguments.map(each => @describe(catalog, each, bindings)))
+    :generic(name) => return bindings[name]
+  }
+
+  if @by_shape.position(shape) is some(at) { return DescriptorId(at) }
+  descriptor = @lay_out(catalog, shape)
+  DescriptorId(@by_shape.position_or_insert(shape, descriptor))
+}
+
+fn Descriptors.lay_out(edit self, catalog: Catalog, shape: Shape) -> Descriptor fails TooLarge {
+  match shape {
+    :int | :float | :bool => Descriptor { shape, size: 1 }
+    :vector(item, length) => {
+      Descriptor { shape, size: @get(item).size.checked_mul(length) else fail TooLarge {} }
+    }
+    :record(name, arguments) => {
+      record = catalog.records[name]
+      bindings = bind(record.type_parameters, arguments)
+      var fields = List<FieldLayout>(), size: u32 = 0
+      for field in record.fields {
+        descriptor = @describe(catalog, field.type, bindings)
+        fields.push(FieldLayout { name: field.name, offset: size, descriptor })
+        size = size.checked_add(@get(descriptor).size) else fail TooLarge {}
+      }
+
+      Descriptor { shape, size, fields }
+    }
+  }
+}
