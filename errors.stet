@@ -2,14 +2,20 @@
 
 pub module
 
+import ./script { Type }
+
 // A definition or a request was refused, and nothing was run. `subject` names what was refused.
 pub data Invalid { subject: Text, mistake: Mistake }
 
 pub type Mistake =
   | duplicate_name(Text)
   | unknown_type(Text)
+  | unknown_variable(Text)
+  | unknown_field(Text)
   | wrong_count(expected: Int, found: Int)
+  | not_made_of(Type)
   | too_large
+  | out_of_memory
 
 Invalid is Shown {
   fn text(self) -> Text { "{@subject}: {@mistake}" }
@@ -20,8 +26,11 @@ Mistake is Shown {
     match self {
       :duplicate_name(name) => "the name {name} is already in use"
       :unknown_type(name) => "there's no type named {name}"
-      :wrong_count(expected, found) =>
-        "expected {expected.with_noun("argument")}, but found {found}"
+      :unknown_variable(name) => "there's no variable or array named {name}"
+      :unknown_field(name) => "there's no field named {name}"
+      :wrong_count(expected, found) => "expected a list of {expected}, but found one of {found}"
+      :not_made_of(type) => "that part isn't made only of {type}s"
+      :out_of_memory => "the machine would need more than Limits.max_words"
       :too_large => "a value would take 2^32 words or more"
     }
   }

@@ -3,20 +3,31 @@
 
 pub module
 
-import ./errors { Invalid }
+import ./errors { Invalid, Mistake }
 import ./script { Record, Type }
 import ./src/catalog { Catalog }
 import ./src/descriptors { Descriptors }
+import ./src/memory { Column, Memory }
+import ./src/word
 
 pub type Descriptor = descriptors.Descriptor
 pub type DescriptorId = descriptors.DescriptorId
 pub type FieldLayout = descriptors.FieldLayout
 pub type Shape = descriptors.Shape
 
-pub type Machine { catalog: Catalog, descriptors: Descriptors }
+pub data Limits {
+  // The 8-byte words that arrays and frames may take in all. They're only allocated as needed.
+  max_words: Size = 1 << 30,
+}
 
-pub fn Machine.new() -> Machine {
-  Machine { catalog: Catalog.new(), descriptors: Descriptors.new() }
+pub type Machine { catalog: Catalog, descriptors: Descriptors, memory: Memory }
+
+pub fn Machine.new(limits: Limits = Limits {}) -> Machine {
+  Machine {
+    catalog: Catalog.new(),
+    descriptors: Descriptors.new(),
+    memory: Memory.new(limits.max_words),
+  }
 }
 
 pub fn Machine.define_record(edit self, record: Record) fails Invalid {
@@ -35,3 +46,70 @@ pub fn Machine.describe(edit self, type: Type) -> DescriptorId fails Invalid {
 pub fn Machine.descriptor(self, id: DescriptorId) -> read Descriptor { @descriptors.get(id) }
 
 pub fn Machine.descriptor_count(self) -> Size { @descriptors.count() }
+
+// Adds an array whose items are all zero. It takes `length` times the item's size, in words.
+pub fn Machine.add_array(edit self, name: Str, item: Type, length: Size) fails Invalid {
+  id = @describe(item)
+  @memory.add_array(name, item, id, @descriptor(id).size, length) catch mistake {
+    fail Invalid { subject: name, mistake }
+  }
+}
+
+// Frees an array's words for other uses. It takes time to move the arrays that were added later.
+pub fn Machine.remove_array(edit self, name: Str) fails Invalid {
+  @memory.remove_array(name) catch mistake { fail Invalid { subject: name, mistake } }
+}
+
+// The words that the arrays take.
+pub fn Machine.words_in_use(self) -> Size { @memory.stack_start }
+
+// Returns one part of each item in an array, such as `["position"]` or `["position", "x"]`. An
+// empty path stands for the whole item. The part has to be made only of Floats.
+pub fn Machine.read_floats(self, array: Str, path: [Str]) -> List<F64> fails Invalid {
+  @memory.read_column(@column(array, path, :float), word.to_float)
+}
+
+// Replaces what `read_floats` would return, with exactly as many numbers.
+pub fn Machine.write_floats(edit self, array: Str, path: [Str], numbers: [F64]) fails Invalid {
+  @memory.write_column(
+    @column(array, path, :float),
+    numbers,
+    word.from_float,
+  ) catch Mistake(mistake) {
+    fail Invalid { subject: array, mistake }
+  }
+}
+
+// Like `read_floats`, for a part that's made only of Ints.
+pub fn Machine.read_ints(self, array: Str, path: [Str]) -> List<Int> fails Invalid {
+  @memory.read_column(@column(array, path, :int), number => number)
+}
+
+// Replaces what `read_ints` would return, with exactly as many numbers.
+pub fn Machine.write_ints(edit self, array: Str, path: [Str], numbers: [Int]) fails Invalid {
+  @memory.write_column(
+    @column(array, path, :int),
+    numbers,
+    number => number,
+  ) catch Mistake(mistake) {
+    fail Invalid { subject: array, mistake }
+  }
+}
+
+fn Machine.column(self, name: Str, path: [Str], scalar: Type) -> Column fails Invalid {
+  array = @memory.arrays.get(name)
+    else fail Invalid { subject: name, mistake: :unknown_variable(name) }
+  var part = array.descriptor, address = array.address
+  for step in path {
+    field = @descriptor(part).field(step)
+      else fail Invalid { subject: name, mistake: :unknown_field(step) }
+    address += field.offset
+    part = field.descriptor
+  }
+
+  if @descriptor(part).made_of != scalar {
+    fail Invalid { subject: name, mistake: :not_made_of(scalar) }
+  }
+
+  Column { address, width: @descriptor(part).size, stride: array.stride, length: array.length }
+}

@@ -9,7 +9,13 @@ pub type DescriptorId = distinct Int
 // A type, with descriptors in place of its type arguments.
 pub type Shape = int | float | bool | vector(DescriptorId, u32) | record(Text, List<DescriptorId>)
 
-pub data Descriptor { shape: Shape, size: u32, fields: List<FieldLayout> = [] }
+pub data Descriptor {
+  shape: Shape,
+  size: u32,
+  fields: List<FieldLayout> = [],
+  // Int, Float or Bool, if every word of the value is one of those, and all are the same.
+  made_of: Type?,
+}
 
 pub data FieldLayout { name: Text, offset: u32, descriptor: DescriptorId }
 
@@ -62,9 +68,12 @@ pub fn Descriptors.describe(
 
 fn Descriptors.lay_out(edit self, catalog: Catalog, shape: Shape) -> Descriptor fails TooLarge {
   match shape {
-    :int | :float | :bool => Descriptor { shape, size: 1 }
+    :int => Descriptor { shape, size: 1, made_of: :int }
+    :float => Descriptor { shape, size: 1, made_of: :float }
+    :bool => Descriptor { shape, size: 1, made_of: :bool }
     :vector(item, length) => {
-      Descriptor { shape, size: @get(item).size.checked_mul(length) else fail TooLarge {} }
+      size = @get(item).size.checked_mul(length) else fail TooLarge {}
+      Descriptor { shape, size, made_of: @get(item).made_of }
     }
     :record(name, arguments) => {
       record = catalog.records[name]
@@ -76,7 +85,12 @@ fn Descriptors.lay_out(edit self, catalog: Catalog, shape: Shape) -> Descriptor 
         size = size.checked_add(@get(descriptor).size) else fail TooLarge {}
       }
 
-      Descriptor { shape, size, fields }
+      Descriptor { shape, size, fields, made_of: @common_scalar(fields) }
     }
   }
+}
+
+fn Descriptors.common_scalar(self, fields: [FieldLayout]) -> Type? {
+  first = @get((try fields.first()).descriptor).made_of
+  if fields.all(field => @get(field.descriptor).made_of == first) { first } else { none }
 }

@@ -1,6 +1,6 @@
 // Types that the tests share.
 
-import unboxed { Machine }
+import unboxed { Limits, Machine }
 import unboxed/script { Record, Type, field, generic, record }
 
 pub const vec3 = record("Vec3")
@@ -27,8 +27,8 @@ pub const records: List<Record> = [
   },
 ]
 
-pub fn new_machine() -> Machine {
-  var machine = Machine.new()
+pub fn new_machine(limits: Limits = Limits {}) -> Machine {
+  var machine = Machine.new(limits)
   for each in records { machine.define_record(each) }
   machine
 }

@@ -1,0 +1,75 @@
+// A machine's memory is one list of words. The host's arrays come first, end to end, and frames are
+// stacked after them. Arrays only come and go between scripts, when nothing holds an address.
+
+import ../errors { Mistake }
+import ../script { Type }
+import ./catalog { check_count }
+import ./descriptors { DescriptorId }
+
+// Its items are `stride` words apart, with nothing between them.
+pub data Array { item: Type, descriptor: DescriptorId, stride: u32, address: Size, length: Size }
+
+// The same part of every item in an array.
+pub data Column { address: Size, width: u32, stride: u32, length: Size }
+
+pub type Memory {
+  pub words: List<Int> = [],
+  pub readonly arrays: Map<Text, Array> = Map(),
+  pub readonly stack_start: Size = 0,
+  pub readonly max_words: Size,
+}
+
+pub fn Memory.new(max_words: Size) -> Memory { Memory { max_words } }
+
+// Adds an array whose items are all zero.
+pub fn Memory.add_array(
+  edit self,
+  name: Str,
+  item: Type,
+  descriptor: DescriptorId,
+  stride: u32,
+  length: Size,
+) fails Mistake {
+  if @arrays.has(name) { fail :duplicate_name(name) }
+  size = length.checked_mul(stride) else fail :out_of_memory
+  if size > @max_words - @stack_start { fail :out_of_memory }
+
+  @arrays[name] = Array { item, descriptor, stride, address: @stack_start, length }
+  @words.truncate(@stack_start)
+  @words.grow_by(size, 0)
+  @stack_start += size
+}
+
+// Removes an array, and moves the later ones down to close the gap.
+pub fn Memory.remove_array(edit self, name: Str) fails Mistake {
+  removed = @arrays.swap_remove(name) else fail :unknown_variable(name)
+  size = removed.length * removed.stride
+  @words.remove_range(removed.address, removed.address + size)
+  @stack_start -= size
+  for at in 0..@arrays.size {
+    edit array = @arrays.value_at(at)
+    if array.address > removed.address { array.address -= size }
+  }
+}
+
+pub fn Memory.read_column<T: Plain>(self, column: Column, decode: fn(Int) -> T) -> List<T> {
+  var numbers = List<T>()
+  numbers.reserve(column.length * column.width)
+  for row in 0..column.length {
+    start = column.address + row * column.stride
+    for word in @words[start..start + column.width] { numbers.push(decode(word)) }
+  }
+
+  numbers
+}
+
+pub fn Memory.write_column<T: Plain>(edit self, column: Column, numbers: [T], encode: fn(T) -> Int)
+    fails Mistake {
+  check_count(column.length * column.width, numbers.size)
+  for row in 0..column.length {
+    start = column.address + row * column.stride
+    for lane in 0..column.width {
+      @words[start + lane] = encode(numbers[row * column.width + lane])
+    }
+  }
+}
