@@ -35,3 +35,16 @@ Mistake is Shown {
     }
   }
 }
+
+// Why a script stopped while it was running.
+pub type Cause = overflow | division_by_zero | index_out_of_range(index: Int, length: Int)
+
+Cause is Shown {
+  fn text(self) -> Text {
+    match self {
+      :overflow => "the answer doesn't fit in an Int"
+      :division_by_zero => "an Int was divided by zero"
+      :index_out_of_range(index, length) => "there's no item {index} in a run of {length}"
+    }
+  }
+}

@@ -1,0 +1,52 @@
+// The instructions that the interpreter runs. Types are gone by this point, and all that's left of
+// them is sizes and offsets.
+
+// The word at `bases[base] + offset`. A frame has a few base addresses. The first is that of its
+// own words, and the others are those of its arguments and of the array items that it's using. So
+// an instruction works on any field where it lies, and addresses are never mixed in with data.
+pub data Operand { base: u32, offset: u32 }
+
+pub const frame_base: u32 = 0
+
+// A run of items that are `stride` words apart.
+pub data Run { first: Operand, length: Operand, stride: u32 }
+
+// A jump to `target` that's taken if the test's answer is `when`.
+pub data Branch { left: Operand, right: Operand, when: Bool, target: u32 }
+
+pub data Unary { to: Operand, from: Operand }
+
+pub data Binary { to: Operand, left: Operand, right: Operand }
+
+pub type FloatFunction = negate | abs | floor | sqrt | sin | cos | exp | ln
+
+pub type Instruction =
+  | constant(to: Operand, word: Int)
+  | copy_word(Unary)
+  | copy(Unary, size: u32)
+  | zero(to: Operand, size: u32)
+  | swap(Operand, Operand, size: u32)
+  // Points a base at one item of a run.
+  | item(base: u32, Run, index: Operand)
+  | add_int(Binary)
+  | subtract_int(Binary)
+  | multiply_int(Binary)
+  | divide_int(Binary)
+  | remainder_int(Binary)
+  | negate_int(Unary)
+  | add_float(Binary)
+  | subtract_float(Binary)
+  | multiply_float(Binary)
+  | divide_float(Binary)
+  | float_function(FloatFunction, Unary)
+  | to_float(Unary)
+  | to_int(Unary)
+  | jump(target: u32)
+  | less_int(Branch)
+  | equal_int(Branch)
+  | less_float(Branch)
+  | at_most_float(Branch)
+  | equal_float(Branch)
+  // The end of a counted loop. It adds 1 to the counter, and jumps if that's still below the end.
+  | count_up(counter: Operand, end: Operand, target: u32)
+  | return

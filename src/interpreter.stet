@@ -1,0 +1,125 @@
+// The inner loop, which runs one frame's instructions.
+
+import ../errors { Cause }
+import ./instructions { Binary, Branch, FloatFunction, Instruction, Operand, Run }
+import ./word { from_float, to_float }
+
+pub fn run_frame(code: [Instruction], edit words: [Int], edit bases: [Size]) fails Cause {
+  claim never allocates
+
+  var next: Size = 0
+  loop {
+    instruction = code[next]
+    next += 1
+    match instruction {
+      :constant(to, word) => words[at(bases, to)] = word
+      :copy_word(move) => words[at(bases, move.to)] = words[at(bases, move.from)]
+      :copy(move, size) => copy_words(edit words, at(bases, move.from), at(bases, move.to), size)
+      :zero(to, size) => words[at(bases, to)..at(bases, to) + size].fill(0)
+      :swap(first, second, size) =>
+        swap_words(edit words, at(bases, first), at(bases, second), size)
+      :item(base, run, index) =>
+        bases[base] = item_address(words, bases, run, words[at(bases, index)])
+
+      :add_int(on) => on_ints(edit words, bases, on, (a, b) => a.checked_add(b))
+      :subtract_int(on) => on_ints(edit words, bases, on, (a, b) => a.checked_sub(b))
+      :multiply_int(on) => on_ints(edit words, bases, on, (a, b) => a.checked_mul(b))
+      :divide_int(on) => {
+        if words[at(bases, on.right)] == 0 { fail :division_by_zero }
+        on_ints(edit words, bases, on, (a, b) => a.checked_div(b))
+      }
+      :remainder_int(on) => {
+        if words[at(bases, on.right)] == 0 { fail :division_by_zero }
+
+        // Dividing the least Int by -1 overflows, though its remainder doesn't.
+        on_ints(edit words, bases, on, (a, b) => if b == -1 { 0 } else { a % b })
+      }
+      :negate_int(on) =>
+        words[at(bases, on.to)] = 0.checked_sub(words[at(bases, on.from)]) else fail :overflow
+
+      :add_float(on) => on_floats(edit words, bases, on, (a, b) => a + b)
+      :subtract_float(on) => on_floats(edit words, bases, on, (a, b) => a - b)
+      :multiply_float(on) => on_floats(edit words, bases, on, (a, b) => a * b)
+      :divide_float(on) => on_floats(edit words, bases, on, (a, b) => a / b)
+      :float_function(function, on) => {
+        words[at(bases, on.to)] = from_float(apply(function, to_float(words[at(bases, on.from)])))
+      }
+      :to_float(on) => words[at(bases, on.to)] = from_float(F64(words[at(bases, on.from)]))
+      :to_int(on) => {
+        words[at(bases, on.to)] = to_float(words[at(bases, on.from)]).to_int() else fail :overflow
+      }
+
+      :jump(target) => next = target
+      :less_int(on) => if is_taken(words, bases, on, (a, b) => a < b) { next = on.target }
+      :equal_int(on) => if is_taken(words, bases, on, (a, b) => a == b) { next = on.target }
+      :less_float(on) => if is_taken(words, bases, on, (a, b) => to_float(a) < to_float(b)) {
+        next = on.target
+      }
+      :at_most_float(on) => if is_taken(words, bases, on, (a, b) => to_float(a) <= to_float(b)) {
+        next = on.target
+      }
+      :equal_float(on) => if is_taken(words, bases, on, (a, b) => to_float(a) == to_float(b)) {
+        next = on.target
+      }
+      :count_up(counter, end, target) => {
+        count = words[at(bases, counter)] + 1
+        words[at(bases, counter)] = count
+        if count < words[at(bases, end)] { next = target }
+      }
+      :return => return
+    }
+  }
+}
+
+inline fn at(bases: [Size], operand: Operand) -> Int { bases[operand.base] + operand.offset }
+
+inline fn item_address(words: [Int], bases: [Size], run: Run, index: Int) -> Size fails Cause {
+  length = words[at(bases, run.length)]
+  if not 0 <= index < length { fail :index_out_of_range(index, length) }
+  at(bases, run.first) + index * run.stride
+}
+
+// The two may overlap.
+inline fn copy_words(edit words: [Int], from: Int, to: Int, size: Int) {
+  // A size that's known here becomes a few moves, in place of a call.
+  match size {
+    2 => words.copy_items(from, to, 2)
+    3 => words.copy_items(from, to, 3)
+    4 => words.copy_items(from, to, 4)
+    else => words.copy_items(from, to, size)
+  }
+}
+
+// Two values of one type are either in the same place or apart, since no type contains itself.
+inline fn swap_words(edit words: [Int], first: Int, second: Int, size: Int) {
+  for lane in 0..size { words.swap(first + lane, second + lane) }
+}
+
+// `combine` returns none if the answer doesn't fit.
+inline fn on_ints(edit words: [Int], bases: [Size], on: Binary, combine: fn(Int, Int) -> Int?)
+    fails Cause {
+  answer = combine(words[at(bases, on.left)], words[at(bases, on.right)]) else fail :overflow
+  words[at(bases, on.to)] = answer
+}
+
+inline fn on_floats(edit words: [Int], bases: [Size], on: Binary, combine: fn(F64, F64) -> F64) {
+  answer = combine(to_float(words[at(bases, on.left)]), to_float(words[at(bases, on.right)]))
+  words[at(bases, on.to)] = from_float(answer)
+}
+
+inline fn is_taken(words: [Int], bases: [Size], on: Branch, test: fn(Int, Int) -> Bool) -> Bool {
+  test(words[at(bases, on.left)], words[at(bases, on.right)]) == on.when
+}
+
+inline fn apply(function: FloatFunction, number: F64) -> F64 {
+  match function {
+    :negate => -number
+    :abs => number.abs()
+    :floor => number.floor()
+    :sqrt => number.sqrt()
+    :sin => number.sin_full_range()
+    :cos => number.cos_full_range()
+    :exp => number.exp()
+    :ln => number.ln()
+  }
+}
