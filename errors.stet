@@ -13,6 +13,9 @@ pub type Mistake =
   | unknown_variable(Text)
   | unknown_field(Text)
   | wrong_count(expected: Int, found: Int)
+  | wrong_type(expected: Type, found: Type)
+  | lacks_operation(Type, Text)
+  | cannot_infer(Text)
   | not_made_of(Type)
   | too_large
   | out_of_memory
@@ -29,6 +32,9 @@ Mistake is Shown {
       :unknown_variable(name) => "there's no variable or array named {name}"
       :unknown_field(name) => "there's no field named {name}"
       :wrong_count(expected, found) => "expected a list of {expected}, but found one of {found}"
+      :wrong_type(expected, found) => "expected {expected}, but found {found}"
+      :lacks_operation(type, name) => "{type} doesn't have the operation {name}"
+      :cannot_infer(name) => "the arguments don't say what {name} is, so give the type arguments"
       :not_made_of(type) => "that part isn't made only of {type}s"
       :out_of_memory => "the machine would need more than Limits.max_words"
       :too_large => "a value would take 2^32 words or more"

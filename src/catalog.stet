@@ -1,11 +1,17 @@
-// What a machine has been told: its records. Everything in here has been checked.
+// What a machine has been told: its records and signatures. Everything in here has been checked.
 
 import ../errors { Mistake }
-import ../script { Record, Type }
+import ../script { Record, Signature, Type, TypeParameter }
+import ./builtins { Builtin }
 
-pub type Catalog { pub readonly records: Map<Text, Record> = Map() }
+pub type Catalog {
+  pub readonly records: Map<Text, Record> = Map(),
+  pub readonly signatures: Map<Text, Signature>,
+}
 
-pub fn Catalog.new() -> Catalog { Catalog {} }
+pub fn Catalog.new() -> Catalog {
+  Catalog { signatures: Map.of(Builtin.all, builtin => (Text(builtin.name), builtin.signature())) }
+}
 
 pub fn Catalog.add_record(edit self, take record: Record) fails Mistake {
   if @records.has(record.name) { fail :duplicate_name(record.name) }
@@ -26,6 +32,57 @@ pub fn Catalog.check_type(self, type: Type, generics: [Text]) fails Mistake {
       for argument in arguments { @check_type(argument, generics) }
     }
     :generic(name) => if not generics.has(name) { fail :unknown_type(name) }
+  }
+}
+
+pub fn Catalog.field_type(self, owner: Type, name: Str, generics: [TypeParameter]) -> Type
+    fails Mistake {
+  match owner {
+    :record(record_name, arguments) => {
+      record = @records[record_name]
+      field = record.fields.first_where(each => each.name == name) else fail :unknown_field(name)
+      substitute(field.type, bind(record.type_parameters, arguments))
+    }
+    :generic(generic) => {
+      fields = declared(generics, generic).fields
+      fields.first_where(each => each.name == name)?.type else fail :unknown_field(name)
+    }
+    else => fail :unknown_field(name)
+  }
+}
+
+pub fn Catalog.check_operation(self, type: Type, operation: Text, generics: [TypeParameter])
+    fails Mistake {
+  has_it = match type {
+    :generic(name) => declared(generics, name).operations.has(operation)
+    else => Builtin.from_name(operation) is some(builtin) and builtin.works_on(type)
+  }
+
+  if not has_it { fail :lacks_operation(type, operation) }
+}
+
+fn declared(generics: [TypeParameter], name: Str) -> read TypeParameter {
+  from generics
+
+  generics.first_where(each => each.name == name) else panic("check_type has found this name")
+}
+
+// What each type parameter stands for.
+pub type Substitution = Map<Text, Type>
+
+// Pairs type parameters with their arguments.
+pub fn bind<T: Owned + Copy>(names: [Text], arguments: [T]) -> Map<Text, T> {
+  require names.size == arguments.size
+
+  Map.of_pairs(List.filled_by(names.size, at => (names[at], arguments[at])))
+}
+
+pub fn substitute(type: Type, known: Substitution) -> Type {
+  match type {
+    :int | :float | :bool => type
+    :vector(item, length) => :vector(substitute(item, known), length)
+    :record(name, arguments) => :record(name, arguments.map(each => substitute(each, known)))
+    :generic(name) => known.get(name) else type
   }
 }
 

@@ -1,7 +1,7 @@
 // Layout descriptors. Sizes and offsets count 64-bit words, and each Int, Float or Bool takes one.
 
 import ../script { Type }
-import ./catalog { Catalog }
+import ./catalog { Catalog, bind }
 
 // Two types are the same exactly when one machine gives them the same id.
 pub type DescriptorId = distinct Int
@@ -27,10 +27,6 @@ pub fn Descriptor.field(self, name: Str) -> read FieldLayout? {
 
 // The descriptor of each type parameter that's in scope.
 pub type Bindings = Map<Text, DescriptorId>
-
-pub fn bind(names: [Text], arguments: [DescriptorId]) -> Bindings {
-  Map.of_pairs(List.filled_by(names.size, at => (names[at], arguments[at])))
-}
 
 // A size doesn't fit in the 32 bits that an instruction has for an offset.
 pub data TooLarge {}
