@@ -11,6 +11,7 @@ pub type Mistake =
   | duplicate_name(Text)
   | unknown_type(Text)
   | unknown_variable(Text)
+  | unknown_function(Text)
   | unknown_field(Text)
   | wrong_count(expected: Int, found: Int)
   | wrong_type(expected: Type, found: Type)
@@ -30,6 +31,7 @@ Mistake is Shown {
       :duplicate_name(name) => "the name {name} is already in use"
       :unknown_type(name) => "there's no type named {name}"
       :unknown_variable(name) => "there's no variable or array named {name}"
+      :unknown_function(name) => "there's no function or operation named {name}"
       :unknown_field(name) => "there's no field named {name}"
       :wrong_count(expected, found) => "expected a list of {expected}, but found one of {found}"
       :wrong_type(expected, found) => "expected {expected}, but found {found}"
@@ -42,8 +44,19 @@ Mistake is Shown {
   }
 }
 
-// Why a script stopped while it was running.
-pub type Cause = overflow | division_by_zero | index_out_of_range(index: Int, length: Int)
+// A script stopped while it was running `function`. What it had assigned until then stays assigned.
+pub data Fault { function: Text, cause: Cause }
+
+pub type Cause =
+  | overflow
+  | division_by_zero
+  | index_out_of_range(index: Int, length: Int)
+  | too_large
+  | out_of_memory
+
+Fault is Shown {
+  fn text(self) -> Text { "{@function}: {@cause}" }
+}
 
 Cause is Shown {
   fn text(self) -> Text {
@@ -51,6 +64,8 @@ Cause is Shown {
       :overflow => "the answer doesn't fit in an Int"
       :division_by_zero => "an Int was divided by zero"
       :index_out_of_range(index, length) => "there's no item {index} in a run of {length}"
+      :too_large => "a value or a frame would take 2^32 words or more"
+      :out_of_memory => "the machine would need more than Limits.max_words"
     }
   }
 }

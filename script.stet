@@ -1,5 +1,5 @@
-// The calls that build a script's types. They only make plain data, which a Machine checks when
-// it's given it.
+// The calls that build a script's types and code. They only make plain data, which a Machine checks
+// when it's given it.
 
 pub module
 
@@ -61,3 +61,46 @@ pub data Signature {
   parameters: List<Parameter> = [],
   result: Type? = none,
 }
+
+// An expression's parts are evaluated from left to right.
+pub type Expr =
+  | int(Int)
+  | float(F64)
+  | bool(Bool)
+  | call(Text, List<Type>, List<Expr>)
+  | both(Expr, Expr)
+  | either(Expr, Expr)
+  | opposite(Expr)
+
+pub fn int(number: Int) -> Expr { :int(number) }
+
+pub fn float(number: F64) -> Expr { :float(number) }
+
+// Calls a function or an operation. If `types` is left out, the arguments decide them.
+pub fn call(name: Str, arguments: [Expr], types: [Type] = []) -> Expr {
+  :call(name, types, arguments)
+}
+
+// `right` is only evaluated if `left` is true.
+pub fn both(take left: Expr, take right: Expr) -> Expr { :both(left, right) }
+
+// `right` is only evaluated if `left` is false.
+pub fn either(take left: Expr, take right: Expr) -> Expr { :either(left, right) }
+
+pub fn opposite(take condition: Expr) -> Expr { :opposite(condition) }
+
+// These are short for calls of the built-in operations that have the same names.
+pub fn Expr.add(take self, take other: Expr) -> Expr { :call("add", [], [self, other]) }
+pub fn Expr.subtract(take self, take other: Expr) -> Expr { :call("subtract", [], [self, other]) }
+pub fn Expr.multiply(take self, take other: Expr) -> Expr { :call("multiply", [], [self, other]) }
+pub fn Expr.divide(take self, take other: Expr) -> Expr { :call("divide", [], [self, other]) }
+pub fn Expr.remainder(take self, take other: Expr) -> Expr { :call("remainder", [], [self, other]) }
+pub fn Expr.scale(take self, take factor: Expr) -> Expr { :call("scale", [], [self, factor]) }
+pub fn Expr.dot(take self, take other: Expr) -> Expr { :call("dot", [], [self, other]) }
+pub fn Expr.equal(take self, take other: Expr) -> Expr { :call("equal", [], [self, other]) }
+pub fn Expr.less(take self, take other: Expr) -> Expr { :call("less", [], [self, other]) }
+pub fn Expr.at_most(take self, take other: Expr) -> Expr { :call("at_most", [], [self, other]) }
+pub fn Expr.negate(take self) -> Expr { :call("negate", [], [self]) }
+pub fn Expr.sqrt(take self) -> Expr { :call("sqrt", [], [self]) }
+pub fn Expr.to_float(take self) -> Expr { :call("to_float", [], [self]) }
+pub fn Expr.to_int(take self) -> Expr { :call("to_int", [], [self]) }

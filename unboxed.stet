@@ -3,17 +3,21 @@
 
 pub module
 
-import ./errors { Invalid, Mistake }
-import ./script { Record, Type }
+import ./errors { Fault, Invalid, Mistake }
+import ./script { Expr, Record, Type }
 import ./src/catalog { Catalog }
+import ./src/compiler/compiler { compile_script }
 import ./src/descriptors { Descriptors }
 import ./src/memory { Column, Memory }
+import ./src/runtime { script_name }
+import ./src/values
 import ./src/word
 
 pub type Descriptor = descriptors.Descriptor
 pub type DescriptorId = descriptors.DescriptorId
 pub type FieldLayout = descriptors.FieldLayout
 pub type Shape = descriptors.Shape
+pub type Value = values.Value
 
 pub data Limits {
   // The 8-byte words that arrays and frames may take in all. They're only allocated as needed.
@@ -32,6 +36,15 @@ pub fn Machine.new(limits: Limits = Limits {}) -> Machine {
 
 pub fn Machine.define_record(edit self, record: Record) fails Invalid {
   @catalog.add_record(record) catch mistake { fail Invalid { subject: record.name, mistake } }
+}
+
+// Returns a copy of an expression's value.
+pub fn Machine.evaluate(edit self, expr: Expr) -> Value fails Invalid | Fault {
+  (script, result) = compile_script(@catalog, expr) catch mistake {
+    fail Invalid { subject: script_name, mistake }
+  }
+
+  runtime.run(@catalog, edit @descriptors, edit @memory, script, result)
 }
 
 // Returns the id of a type's descriptor, which is the same each time that it's asked for.

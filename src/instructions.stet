@@ -7,6 +7,7 @@
 pub data Operand { base: u32, offset: u32 }
 
 pub const frame_base: u32 = 0
+pub const first_reference: u32 = 1
 
 // A run of items that are `stride` words apart.
 pub data Run { first: Operand, length: Operand, stride: u32 }
@@ -50,3 +51,6 @@ pub type Instruction =
   // The end of a counted loop. It adds 1 to the counter, and jumps if that's still below the end.
   | count_up(counter: Operand, end: Operand, target: u32)
   | return
+
+// A function as it's laid out for one list of descriptors.
+pub data Instance { code: List<Instruction>, frame_size: u32, base_count: u32 }

@@ -1,7 +1,7 @@
 // A machine's memory is one list of words. The host's arrays come first, end to end, and frames are
 // stacked after them. Arrays only come and go between scripts, when nothing holds an address.
 
-import ../errors { Mistake }
+import ../errors { Cause, Mistake }
 import ../script { Type }
 import ./catalog { check_count }
 import ./descriptors { DescriptorId }
@@ -50,6 +50,12 @@ pub fn Memory.remove_array(edit self, name: Str) fails Mistake {
     edit array = @arrays.value_at(at)
     if array.address > removed.address { array.address -= size }
   }
+}
+
+// Makes room for the stack to reach `end`.
+pub fn Memory.grow_to(edit self, end: Int) fails Cause {
+  if end > @max_words { fail :out_of_memory }
+  @words.grow_to(end, 0)
 }
 
 pub fn Memory.read_column<T: Plain>(self, column: Column, decode: fn(Int) -> T) -> List<T> {

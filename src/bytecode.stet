@@ -1,0 +1,31 @@
+// A function as it's compiled, once for all of its type arguments. It has slots and field names
+// where the instructions will have offsets.
+
+import ../script { Type }
+import ./builtins { Builtin }
+
+pub data Bytecode {
+  type_parameters: List<Text>,
+  slots: List<Slot>,
+  code: List<Op>,
+  label_count: Size,
+}
+
+// A value is kept in the frame. A reference is the address of a value that's kept elsewhere. A
+// function's first references are given by its caller: one for the result, and then the arguments.
+pub data Slot { type: Type, is_reference: Bool }
+
+pub data Place { slot: Size }
+
+pub type Label = distinct Int
+
+pub type Op =
+  | constant(to: Place, word: Int)
+  | copy(to: Place, from: Place)
+  // `to` is only written once the answer is known, so it may overlap the operands.
+  | apply(Builtin, to: Place, operands: List<Place>)
+  // Jumps if a comparison's answer is `when`.
+  | branch(Builtin, left: Place, right: Place, when: Bool, Label)
+  | jump(Label)
+  | label(Label)
+  | return
