@@ -17,6 +17,11 @@ pub type Mistake =
   | wrong_type(expected: Type, found: Type)
   | lacks_operation(Type, Text)
   | cannot_infer(Text)
+  | has_no_items(Type)
+  | has_no_parts(Type)
+  | misplaced_array
+  | not_a_place
+  | read_only(Text)
   | not_made_of(Type)
   | too_large
   | out_of_memory
@@ -37,6 +42,11 @@ Mistake is Shown {
       :wrong_type(expected, found) => "expected {expected}, but found {found}"
       :lacks_operation(type, name) => "{type} doesn't have the operation {name}"
       :cannot_infer(name) => "the arguments don't say what {name} is, so give the type arguments"
+      :has_no_items(type) => "{type} isn't an array or a vector"
+      :has_no_parts(type) => "{type} isn't a record or a vector"
+      :misplaced_array => "an array can't be used where a value is needed"
+      :not_a_place => "only a variable, or a part of one, can be changed"
+      :read_only(name) => "{name} is read-only"
       :not_made_of(type) => "that part isn't made only of {type}s"
       :out_of_memory => "the machine would need more than Limits.max_words"
       :too_large => "a value would take 2^32 words or more"

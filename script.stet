@@ -13,12 +13,16 @@ pub type Type =
   | record(Text, List<Type>)
   // A type parameter of the record or function that's being defined.
   | generic(Text)
+  // Any number of items. An array isn't a value, so it can't be a field, an item or a result.
+  | array(Type)
 
 pub fn vector(take item: Type, length: u32) -> Type { :vector(item, length) }
 
 pub fn record(name: Str, arguments: [Type] = []) -> Type { :record(name, arguments) }
 
 pub fn generic(name: Str) -> Type { :generic(name) }
+
+pub fn array(take item: Type) -> Type { :array(item) }
 
 Type is Shown {
   fn text(self) -> Text {
@@ -30,6 +34,7 @@ Type is Shown {
       :record(name, arguments) if arguments.is_empty() => name
       :record(name, arguments) => "{name}<{arguments.map(each => each.text()).join(", ")}>"
       :generic(name) => name
+      :array(item) => "[{item}]"
     }
   }
 }
@@ -67,6 +72,12 @@ pub type Expr =
   | int(Int)
   | float(F64)
   | bool(Bool)
+  | variable(Text)
+  | field_of(Expr, Text)
+  | item_of(Expr, Expr)
+  | length_of(Expr)
+  | make(Type, List<Expr>)
+  | zero(Type)
   | call(Text, List<Type>, List<Expr>)
   | both(Expr, Expr)
   | either(Expr, Expr)
@@ -75,6 +86,22 @@ pub type Expr =
 pub fn int(number: Int) -> Expr { :int(number) }
 
 pub fn float(number: F64) -> Expr { :float(number) }
+
+// A local variable or a parameter. In a script that the host runs, it can also be a host's array.
+pub fn variable(name: Str) -> Expr { :variable(name) }
+
+pub fn Expr.field(take self, name: Str) -> Expr { :field_of(self, name) }
+
+// An item of an array or a vector, counting from 0.
+pub fn Expr.at(take self, take index: Expr) -> Expr { :item_of(self, index) }
+
+pub fn Expr.length(take self) -> Expr { :length_of(self) }
+
+// Builds a record from all of its fields, in order, or a vector from all of its items.
+pub fn make(take type: Type, parts: [Expr]) -> Expr { :make(type, parts) }
+
+// A value whose numbers are all 0, and whose Bools are false.
+pub fn zero(take type: Type) -> Expr { :zero(type) }
 
 // Calls a function or an operation. If `types` is left out, the arguments decide them.
 pub fn call(name: Str, arguments: [Expr], types: [Type] = []) -> Expr {
@@ -104,3 +131,15 @@ pub fn Expr.negate(take self) -> Expr { :call("negate", [], [self]) }
 pub fn Expr.sqrt(take self) -> Expr { :call("sqrt", [], [self]) }
 pub fn Expr.to_float(take self) -> Expr { :call("to_float", [], [self]) }
 pub fn Expr.to_int(take self) -> Expr { :call("to_int", [], [self]) }
+
+pub type Statement = declare(Text, Expr) | assign(Expr, Expr) | swap(Expr, Expr) | return(Expr)
+
+// Adds a local variable, which lasts until the end of its block and hides any other of that name.
+pub fn declare(name: Str, take value: Expr) -> Statement { :declare(name, value) }
+
+// Stores an independent copy of the value, as it was before the assignment.
+pub fn assign(take place: Expr, take value: Expr) -> Statement { :assign(place, value) }
+
+pub fn swap_places(take left: Expr, take right: Expr) -> Statement { :swap(left, right) }
+
+pub fn return_value(take value: Expr) -> Statement { :return(value) }

@@ -4,7 +4,7 @@
 pub module
 
 import ./errors { Fault, Invalid, Mistake }
-import ./script { Expr, Record, Type }
+import ./script { Expr, Record, Statement, Type }
 import ./src/catalog { Catalog }
 import ./src/compiler/compiler { compile_script }
 import ./src/descriptors { Descriptors }
@@ -38,13 +38,18 @@ pub fn Machine.define_record(edit self, record: Record) fails Invalid {
   @catalog.add_record(record) catch mistake { fail Invalid { subject: record.name, mistake } }
 }
 
-// Returns a copy of an expression's value.
-pub fn Machine.evaluate(edit self, expr: Expr) -> Value fails Invalid | Fault {
-  (script, result) = compile_script(@catalog, expr) catch mistake {
+// Runs statements, in which the machine's arrays are variables. Returns a copy of what they return.
+pub fn Machine.run(edit self, body: [Statement]) -> ignorable Value? fails Invalid | Fault {
+  (script, result) = compile_script(@catalog, @memory.arrays, body) catch mistake {
     fail Invalid { subject: script_name, mistake }
   }
 
   runtime.run(@catalog, edit @descriptors, edit @memory, script, result)
+}
+
+// Returns a copy of an expression's value.
+pub fn Machine.evaluate(edit self, expr: Expr) -> Value fails Invalid | Fault {
+  @run([:return(expr)]) else panic("the script returns a value")
 }
 
 // Returns the id of a type's descriptor, which is the same each time that it's asked for.

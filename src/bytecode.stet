@@ -15,13 +15,25 @@ pub data Bytecode {
 // function's first references are given by its caller: one for the result, and then the arguments.
 pub data Slot { type: Type, is_reference: Bool }
 
-pub data Place { slot: Size }
+// A part of a slot's value. The whole path becomes one offset when the frame is laid out.
+pub data Place { slot: Size, path: List<Step> = [] }
+
+pub type Step = field(Text) | item(u32)
+
+pub fn Place.then(self, step: Step) -> Place { Place { slot: @slot, path: @path + [step] } }
+
+// An array's first item, and the Int that says how many there are.
+pub data Items { first: Place, length: Place }
 
 pub type Label = distinct Int
 
 pub type Op =
   | constant(to: Place, word: Int)
   | copy(to: Place, from: Place)
+  | zero(Place)
+  | swap(Place, Place)
+  | point(reference: Place, address: Size)
+  | item(reference: Place, Items, index: Place)
   // `to` is only written once the answer is known, so it may overlap the operands.
   | apply(Builtin, to: Place, operands: List<Place>)
   // Jumps if a comparison's answer is `when`.

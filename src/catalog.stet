@@ -21,7 +21,7 @@ pub fn Catalog.add_record(edit self, take record: Record) fails Mistake {
   @records[record.name] = record
 }
 
-// `generics` has the names of the type parameters that are in scope.
+// Checks the type of a value. `generics` has the names of the type parameters that are in scope.
 pub fn Catalog.check_type(self, type: Type, generics: [Text]) fails Mistake {
   match type {
     :int | :float | :bool => {}
@@ -32,6 +32,7 @@ pub fn Catalog.check_type(self, type: Type, generics: [Text]) fails Mistake {
       for argument in arguments { @check_type(argument, generics) }
     }
     :generic(name) => if not generics.has(name) { fail :unknown_type(name) }
+    :array(_) => fail :misplaced_array
   }
 }
 
@@ -83,6 +84,7 @@ pub fn substitute(type: Type, known: Substitution) -> Type {
     :vector(item, length) => :vector(substitute(item, known), length)
     :record(name, arguments) => :record(name, arguments.map(each => substitute(each, known)))
     :generic(name) => known.get(name) else type
+    :array(item) => :array(substitute(item, known))
   }
 }
 

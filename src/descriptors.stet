@@ -55,6 +55,7 @@ pub fn Descriptors.describe(
     :record(name, arguments) =>
       :record(name, arguments.map(each => @describe(catalog, each, bindings)))
     :generic(name) => return bindings[name]
+    :array(_) => panic("the catalog refuses an array as the type of a value")
   }
 
   if @by_shape.position(shape) is some(at) { return DescriptorId(at) }

@@ -27,6 +27,7 @@ pub type Instruction =
   | copy(Unary, size: u32)
   | zero(to: Operand, size: u32)
   | swap(Operand, Operand, size: u32)
+  | point(base: u32, address: Size)
   // Points a base at one item of a run.
   | item(base: u32, Run, index: Operand)
   | add_int(Binary)

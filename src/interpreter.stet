@@ -18,6 +18,7 @@ pub fn run_frame(code: [Instruction], edit words: [Int], edit bases: [Size]) fai
       :zero(to, size) => words[at(bases, to)..at(bases, to) + size].fill(0)
       :swap(first, second, size) =>
         swap_words(edit words, at(bases, first), at(bases, second), size)
+      :point(base, address) => bases[base] = address
       :item(base, run, index) =>
         bases[base] = item_address(words, bases, run, words[at(bases, index)])
 

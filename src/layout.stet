@@ -2,11 +2,11 @@
 // instructions.
 
 import ./builtins { Builtin }
-import ./bytecode { Bytecode, Op, Place }
+import ./bytecode { Bytecode, Items, Op, Place, Step }
 import ./catalog { Catalog, bind }
-import ./descriptors { Bindings, DescriptorId, Descriptors, TooLarge }
+import ./descriptors { Descriptor, DescriptorId, Descriptors, TooLarge }
 import ./instructions {
-  Binary, Branch, Instance, Instruction, Operand, Unary, first_reference, frame_base,
+  Binary, Branch, Instance, Instruction, Operand, Run, Unary, first_reference, frame_base,
 }
 
 // Where a value lies, and what it is.
@@ -57,14 +57,54 @@ fn Layout.add_reference(edit self, descriptor: DescriptorId) -> Located {
   Located { operand: Operand { base: @base_count - 1, offset: 0 }, descriptor }
 }
 
-fn Layout.locate(self, place: Place) -> Located { @slots[place.slot] }
+// Collapses a path into a single offset.
+fn Layout.locate(self, place: Place) -> Located {
+  var found = copy @slots[place.slot]
+  for step in place.path {
+    (offset, descriptor) = @step_into(@descriptors.get(found.descriptor), step)
+    found.operand.offset += offset
+    found.descriptor = descriptor
+  }
+
+  found
+}
+
+fn Layout.step_into(self, owner: Descriptor, step: Step) -> (u32, DescriptorId) {
+  match step {
+    :field(name) => {
+      field = owner.field(name) else panic("the compiler has found this field")
+      (field.offset, field.descriptor)
+    }
+    :item(index) => {
+      :vector(item, _) = owner.shape else panic("only a vector's items have fixed offsets")
+      (index * @descriptors.get(item).size, item)
+    }
+  }
+}
+
+fn Layout.operand(self, place: Place) -> Operand { @locate(place).operand }
+
+fn Layout.size_of(self, place: Place) -> u32 { @descriptors.get(@locate(place).descriptor).size }
+
+fn Layout.run(self, items: Items) -> Run {
+  Run {
+    first: @operand(items.first),
+    length: @operand(items.length),
+    stride: @size_of(items.first),
+  }
+}
 
 fn Layout.emit(edit self, instruction: Instruction) { @code.push(instruction) }
 
 fn Layout.translate(edit self, op: Op) {
   match op {
-    :constant(to, word) => @emit(:constant(@locate(to).operand, word))
+    :constant(to, word) => @emit(:constant(@operand(to), word))
     :copy(to, from) => @copy_value(@locate(to), @locate(from))
+    :zero(to) => @emit(:zero(@operand(to), @size_of(to)))
+    :swap(first, second) => @emit(:swap(@operand(first), @operand(second), @size_of(first)))
+    :point(reference, address) => @emit(:point(@operand(reference).base, address))
+    :item(reference, items, index) =>
+      @emit(:item(@operand(reference).base, @run(items), @operand(index)))
     :apply(builtin, to, operands) => {
       @apply(builtin, @locate(to), operands.map(place => @locate(place)))
     }

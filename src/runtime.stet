@@ -20,14 +20,14 @@ pub fn run(
   edit descriptors: Descriptors,
   edit memory: Memory,
   script: Bytecode,
-  result: Type,
-) -> Value fails Fault {
+  result: Type?,
+) -> Value? fails Fault {
   too_large = Fault { function: script_name, cause: :too_large }
-  id = descriptors.describe(catalog, result, Map()) catch _ { fail too_large }
+  id = result.map(type => descriptors.describe(catalog, type, Map())) catch _ { fail too_large }
   instance = lay_out(catalog, edit descriptors, script, []) catch _ { fail too_large }
   var bases = List.filled(instance.base_count, Size(0))
   bases[first_reference] = memory.stack_start
-  bases[frame_base] = memory.stack_start + descriptors.get(id).size
+  bases[frame_base] = memory.stack_start + (id.map(found => descriptors.get(found).size) else 0)
   {
     memory.grow_to(bases[frame_base] + instance.frame_size)
     run_frame(instance.code, edit memory.words, edit bases)
@@ -35,5 +35,5 @@ pub fn run(
     fail Fault { function: script_name, cause }
   }
 
-  decode(descriptors, id, memory.words[memory.stack_start..])
+  decode(descriptors, try id, memory.words[memory.stack_start..])
 }

@@ -1,7 +1,7 @@
-// Types that the tests share.
+// Types and values that the tests share.
 
-import unboxed { Limits, Machine }
-import unboxed/script { Record, Type, field, generic, record }
+import unboxed { Limits, Machine, Value }
+import unboxed/script { Expr, Record, Type, field, float, generic, make, record }
 
 pub const vec3 = record("Vec3")
 
@@ -30,5 +30,19 @@ pub const records: List<Record> = [
 pub fn new_machine(limits: Limits = Limits {}) -> Machine {
   var machine = Machine.new(limits)
   for each in records { machine.define_record(each) }
+  machine
+}
+
+pub fn make_vec3(x: F64, y: F64, z: F64) -> Expr { make(vec3, [float(x), float(y), float(z)]) }
+
+pub fn floats(numbers: [F64]) -> Value { :parts(numbers.map(number => Value.float(number))) }
+
+pub fn ints(numbers: [Int]) -> Value { :parts(numbers.map(number => Value.int(number))) }
+
+// A machine whose array "xs" has these Ints.
+pub fn machine_with(numbers: [Int]) -> Machine {
+  var machine = new_machine()
+  machine.add_array("xs", :int, numbers.size)
+  machine.write_ints("xs", [], numbers)
   machine
 }

@@ -3,11 +3,12 @@ part of compiler
 // A call whose arguments have been checked and evaluated.
 data Prepared { places: List<Place>, result: Type? }
 
-fn Compiler.call(edit self, name: Text, types: [Type], arguments: [Expr]) -> Typed fails Mistake {
+fn Compiler.call(edit self, name: Text, types: [Type], arguments: [Expr], target: Target?) -> Typed
+    fails Mistake {
   prepared = @prepare_call(name, types, arguments)
   builtin = Builtin.from_name(name) else panic("only a builtin has a signature")
   type = prepared.result else panic("a builtin has a result")
-  place = @temporary(type)
+  place = @place_for_whole(type, target)
   @emit(:apply(builtin, place, prepared.places))
   Typed { place, type }
 }

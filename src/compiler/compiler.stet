@@ -1,19 +1,28 @@
 // Checks a script's types and turns it into bytecode, in one pass.
 
-part expressions, calls
+part statements, expressions, places, calls
 
 import ../../errors { Mistake }
-import ../../script { Expr, Type, TypeParameter }
+import ../../script { Expr, Statement, Type, TypeParameter }
 import ../builtins { Builtin }
-import ../bytecode { Bytecode, Label, Op, Place, Slot }
-import ../catalog { Catalog, substitute }
+import ../bytecode { Bytecode, Items, Label, Op, Place, Slot }
+import ../catalog { Catalog, check_count, substitute }
 import ../inference { infer }
+import ../memory { Array }
 import ../word { from_float }
 
 type Compiler {
   catalog: read Catalog,
   generics: [TypeParameter],
+  host_arrays: read Map<Text, Array>,
+  result: Type? = none,
+  variables: List<Variable> = [],
+  // The host's arrays that the script has used so far.
+  imported: Map<Text, Variable> = Map(),
   slots: List<Slot> = [],
+  // The temporaries and locals that are in use, and those that may be used again.
+  live: List<Place> = [],
+  spare: Map<Type, List<Place>> = Map(),
   // The constants are set once on entry, so that loops don't repeat them.
   prologue: List<Op> = [],
   constants: Map<(Type, Int), Place> = Map(),
@@ -21,16 +30,34 @@ type Compiler {
   label_count: Size = 0,
 }
 
-// Where a value is, and what it is.
-data Typed { place: Place, type: Type }
+// Where a value is, and what it is. For an array, `place` is its first item.
+data Typed { place: Place, type: Type, length: Place? = none }
+
+// Two variables never overlap if either can be written, so what may overlap has the same root.
+data Variable { name: Text, holds: Typed, access: Access }
+
+// Changes to a `shared` variable can be seen after a fault, but a `private` one is gone by then.
+type Access = read_only | private | shared
+
+// Where a value is wanted. It `is_unseen` if the expression doesn't read it, and nobody could look
+// at it after a fault. Only then may the value be built there, one part at a time.
+data Target { place: Place, is_unseen: Bool }
+
+const result_place = Place { slot: 0 }
 
 // Compiles code that the host runs once, and returns it with the type of its result.
-pub fn compile_script(catalog: Catalog, result: Expr) -> (Bytecode, Type) fails Mistake {
-  var compiler = Compiler { catalog, generics: [] }
-  found = compiler.value(result)
-  to = compiler.add_slot(found.type, is_reference: true)
-  compiler.emit(:copy(to, found.place))
-  (compiler.finish(), found.type)
+pub fn compile_script(
+  catalog: Catalog,
+  host_arrays: Map<Text, Array>,
+  body: [Statement],
+) -> (Bytecode, Type?) fails Mistake {
+  var compiler = Compiler { catalog, generics: [], host_arrays }
+
+  // `return_value` gives it the result's real type.
+  _ = compiler.add_slot(:int, is_reference: true)
+  compiler.block(body)
+  result = copy compiler.result
+  (compiler.finish(), result)
 }
 
 fn Compiler.finish(take self) -> Bytecode {
@@ -54,7 +81,37 @@ fn Compiler.add_slot(edit self, type: Type, is_reference: Bool = false) -> Place
   Place { slot: @slots.size - 1 }
 }
 
-fn Compiler.temporary(edit self, type: Type) -> Place { @add_slot(type) }
+fn Compiler.temporary(edit self, type: Type) -> Place {
+  place = @spare.get_or_insert(type, []).pop() else @add_slot(type)
+  @live.push(place)
+  place
+}
+
+fn Compiler.release_after(edit self, live_count: Size) {
+  for place in @live.split_off(live_count) {
+    @spare.get_or_insert(@slots[place.slot].type, []).push(place)
+  }
+}
+
+fn Compiler.copy_of(edit self, found: Typed) -> Typed {
+  place = @temporary(found.type)
+  @emit(:copy(place, found.place))
+  Typed { place, type: found.type }
+}
+
+// Returns the place for a value that's written in one step, once nothing more can go wrong.
+fn Compiler.place_for_whole(edit self, type: Type, target: Target?) -> Place {
+  target?.place else @temporary(type)
+}
+
+// Returns the place for a value that's written bit by bit, while its inputs are still being read.
+fn Compiler.place_for_parts(edit self, type: Type, target: Target?) -> Place {
+  if target is some(wanted) and wanted.is_unseen { wanted.place } else { @temporary(type) }
+}
+
+fn Compiler.check_type(self, type: Type) fails Mistake {
+  @catalog.check_type(type, @generics.map(each => each.name))
+}
 
 fn Compiler.constant(edit self, type: Type, word: Int) -> Typed {
   if @constants.get((type, word)) is some(place) { return Typed { place, type } }
@@ -66,4 +123,8 @@ fn Compiler.constant(edit self, type: Type, word: Int) -> Typed {
 
 fn check_same(expected: Type, found: Type) fails Mistake {
   if found != expected { fail :wrong_type(expected, found) }
+}
+
+fn check_is_value(type: Type) fails Mistake {
+  if type is :array(_) { fail :misplaced_array }
 }

@@ -1,14 +1,36 @@
 part of compiler
 
-fn Compiler.value(edit self, expr: Expr) -> Typed fails Mistake {
+// Compiles an expression, and returns where its value or its array will be. A new value is made at
+// the target if that's safe, but one that already exists stays where it is.
+fn Compiler.lower(edit self, expr: Expr, target: Target? = none) -> Typed fails Mistake {
   match expr {
     :int(number) => @constant(:int, number)
     :float(number) => @constant(:float, from_float(number))
     :bool(truth) => @constant(:bool, Int(truth))
-    :call(name, _, _) if comparison_named(name) is not none => @truth_value(expr)
-    :call(name, types, arguments) => @call(name, types, arguments)
-    :both(_, _) | :either(_, _) | :opposite(_) => @truth_value(expr)
+    :variable(name) => @variable(name).holds
+    :field_of(owner, name) => @field(owner, name)
+    :item_of(owner, index) => @item(owner, index)
+    :length_of(owner) => {
+      found = @lower(owner)
+      Typed { place: @items(found).0.length, type: :int }
+    }
+    :make(type, parts) => @make(type, parts, target)
+    :zero(type) => {
+      @check_type(type)
+      place = @place_for_whole(type, target)
+      @emit(:zero(place))
+      Typed { place, type }
+    }
+    :call(name, _, _) if comparison_named(name) is not none => @truth_value(expr, target)
+    :call(name, types, arguments) => @call(name, types, arguments, target)
+    :both(_, _) | :either(_, _) | :opposite(_) => @truth_value(expr, target)
   }
+}
+
+fn Compiler.value(edit self, expr: Expr, target: Target? = none) -> Typed fails Mistake {
+  found = @lower(expr, target)
+  check_is_value(found.type)
+  found
 }
 
 fn Compiler.value_of_type(edit self, expr: Expr, type: Type) -> Place fails Mistake {
@@ -17,9 +39,43 @@ fn Compiler.value_of_type(edit self, expr: Expr, type: Type) -> Place fails Mist
   found.place
 }
 
+fn Compiler.store(edit self, expr: Expr, type: Type, target: Target) fails Mistake {
+  found = @value(expr, target)
+  check_same(type, found.type)
+  if found.place != target.place { @emit(:copy(target.place, found.place)) }
+}
+
+fn Compiler.make(edit self, type: Type, parts: [Expr], target: Target?) -> Typed fails Mistake {
+  @check_type(type)
+  place = @place_for_parts(type, target)
+  match type {
+    :vector(item, length) => {
+      check_count(length, parts.size)
+      for at, part in parts {
+        @store(part, item, Target { place: place.then(:item(u32(at))), is_unseen: true })
+      }
+    }
+    :record(name, _) => {
+      catalog = @catalog
+      fields = catalog.records[name].fields
+      check_count(fields.size, parts.size)
+      for at, field in fields {
+        field_type = catalog.field_type(type, field.name, @generics)
+        @store(parts[at], field_type, Target {
+          place: place.then(:field(field.name)),
+          is_unseen: true,
+        })
+      }
+    }
+    else => fail :has_no_parts(type)
+  }
+
+  Typed { place, type }
+}
+
 // Conditions are compiled as jumps, so a Bool is only stored when it's used as a value.
-fn Compiler.truth_value(edit self, condition: Expr) -> Typed fails Mistake {
-  place = @temporary(:bool)
+fn Compiler.truth_value(edit self, condition: Expr, target: Target?) -> Typed fails Mistake {
+  place = @place_for_whole(:bool, target)
   (is_false, done) = (@new_label(), @new_label())
   @branch(condition, false, is_false)
   @code.extend([

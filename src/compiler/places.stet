@@ -1,0 +1,91 @@
+part of compiler
+
+// Variables, their parts and the host's arrays are used where they lie, and are never copied here.
+
+fn Compiler.variable(edit self, name: Text) -> Variable fails Mistake {
+  if @variables.last_where(each => each.name == name) is some(local) { return local }
+  if @imported.get(name) is some(array) { return array }
+
+  // A script is run as soon as it's compiled, so it can have an array's address as a constant.
+  array = @host_arrays.get(name) else fail :unknown_variable(name)
+  place = @add_slot(array.item, is_reference: true)
+  @prologue.push(:point(place, array.address))
+  length = @constant(:int, array.length).place
+  variable = Variable {
+    name,
+    holds: Typed { place, type: :array(array.item), length },
+    access: :shared,
+  }
+
+  @imported[name] = variable
+  variable
+}
+
+// Returns a place that the code may change, with the variable that it's a part of.
+fn Compiler.writable(edit self, expr: Expr) -> (Typed, Variable) fails Mistake {
+  root = @variable(root_of(expr) else fail :not_a_place)
+  if root.access == :read_only { fail :read_only(root.name) }
+  (@lower(expr), root)
+}
+
+fn Compiler.field(edit self, owner: Expr, name: Text) -> Typed fails Mistake {
+  found = @value(owner)
+  Typed {
+    place: found.place.then(:field(name)),
+    type: @catalog.field_type(found.type, name, @generics),
+  }
+}
+
+fn Compiler.item(edit self, owner: Expr, index: Expr) -> Typed fails Mistake {
+  found = @lower(owner)
+  if found.type is :vector(type, length) and index is :int(number) and 0 <= number < length {
+    return Typed { place: found.place.then(:item(u32(number))), type }
+  }
+
+  (items, type) = @items(found)
+  position = @value_of_type(index, :int)
+  place = @add_slot(type, is_reference: true)
+  @emit(:item(place, items, position))
+  Typed { place, type }
+}
+
+// Returns the items of an array or a vector, with their type.
+fn Compiler.items(edit self, found: Typed) -> (Items, Type) fails Mistake {
+  match found.type {
+    :array(type) => {
+      (Items { first: found.place, length: found.length else panic("an array has a length") }, type)
+    }
+    :vector(type, length) => {
+      (Items { first: found.place.then(:item(0)), length: @constant(:int, length).place }, type)
+    }
+    else => fail :has_no_items(found.type)
+  }
+}
+
+// The variable that an expression is a part of, if it's a place.
+fn root_of(expr: Expr) -> Text? {
+  match expr {
+    :variable(name) => name
+    :field_of(owner, _) | :item_of(owner, _) => root_of(owner)
+    else => none
+  }
+}
+
+// Whether an expression, or any that's inside it, passes a test.
+fn contains(expr: Expr, test: fn(Expr) -> Bool) -> Bool {
+  var pending: List<read Expr> = [expr]
+  while pending.pop() is some(next) {
+    if test(next) { return true }
+    match next {
+      :int(_) | :float(_) | :bool(_) | :variable(_) | :zero(_) => {}
+      :field_of(inner, _) | :length_of(inner) | :opposite(inner) => pending.push(inner)
+      :item_of(left, right) | :both(left, right) | :either(left, right) => {
+        pending.push(left)
+        pending.push(right)
+      }
+      :make(_, parts) | :call(_, _, parts) => for part in parts { pending.push(part) }
+    }
+  }
+
+  false
+}
