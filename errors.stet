@@ -22,6 +22,8 @@ pub type Mistake =
   | misplaced_array
   | not_a_place
   | read_only(Text)
+  | outside_loop
+  | missing_return
   | not_made_of(Type)
   | too_large
   | out_of_memory
@@ -47,6 +49,8 @@ Mistake is Shown {
       :misplaced_array => "an array can't be used where a value is needed"
       :not_a_place => "only a variable, or a part of one, can be changed"
       :read_only(name) => "{name} is read-only"
+      :outside_loop => "break and continue have to be inside a loop"
+      :missing_return => "the code could end without returning its result"
       :not_made_of(type) => "that part isn't made only of {type}s"
       :out_of_memory => "the machine would need more than Limits.max_words"
       :too_large => "a value would take 2^32 words or more"

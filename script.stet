@@ -132,7 +132,16 @@ pub fn Expr.sqrt(take self) -> Expr { :call("sqrt", [], [self]) }
 pub fn Expr.to_float(take self) -> Expr { :call("to_float", [], [self]) }
 pub fn Expr.to_int(take self) -> Expr { :call("to_int", [], [self]) }
 
-pub type Statement = declare(Text, Expr) | assign(Expr, Expr) | swap(Expr, Expr) | return(Expr)
+pub type Statement =
+  | declare(Text, Expr)
+  | assign(Expr, Expr)
+  | swap(Expr, Expr)
+  | if(Expr, List<Statement>, List<Statement>)
+  | while(Expr, List<Statement>)
+  | for(Text, Expr, Expr, List<Statement>)
+  | break
+  | continue
+  | return(Expr)
 
 // Adds a local variable, which lasts until the end of its block and hides any other of that name.
 pub fn declare(name: Str, take value: Expr) -> Statement { :declare(name, value) }
@@ -141,5 +150,17 @@ pub fn declare(name: Str, take value: Expr) -> Statement { :declare(name, value)
 pub fn assign(take place: Expr, take value: Expr) -> Statement { :assign(place, value) }
 
 pub fn swap_places(take left: Expr, take right: Expr) -> Statement { :swap(left, right) }
+
+pub fn when(take condition: Expr, then: [Statement], otherwise: [Statement] = []) -> Statement {
+  :if(condition, then, otherwise)
+}
+
+pub fn while_true(take condition: Expr, body: [Statement]) -> Statement { :while(condition, body) }
+
+// Runs the body with a read-only counter that goes from `start` to just below `end`. Those two are
+// evaluated once, before the loop.
+pub fn for_range(counter: Str, take start: Expr, take end: Expr, body: [Statement]) -> Statement {
+  :for(counter, start, end, body)
+}
 
 pub fn return_value(take value: Expr) -> Statement { :return(value) }

@@ -39,5 +39,6 @@ pub type Op =
   // Jumps if a comparison's answer is `when`.
   | branch(Builtin, left: Place, right: Place, when: Bool, Label)
   | jump(Label)
+  | count_up(counter: Place, end: Place, Label)
   | label(Label)
   | return

@@ -112,6 +112,8 @@ fn Layout.translate(edit self, op: Op) {
       @branch(builtin, @locate(left), @locate(right), when, u32(Int(label)))
     }
     :jump(label) => @emit(:jump(u32(Int(label))))
+    :count_up(counter, end, label) =>
+      @emit(:count_up(@operand(counter), @operand(end), u32(Int(label))))
     :label(label) => @label_positions[Int(label)] = u32(@code.size)
     :return => @emit(:return)
   }

@@ -28,7 +28,13 @@ type Compiler {
   constants: Map<(Type, Int), Place> = Map(),
   code: List<Op> = [],
   label_count: Size = 0,
+  loops: List<Loop> = [],
+  // The items whose addresses have been worked out on every path to this point, oldest first.
+  found_items: Map<(Items, Place), Place> = Map(),
 }
+
+// Where `continue` and `break` go.
+data Loop { next: Label, exit: Label }
 
 // Where a value is, and what it is. For an array, `place` is its first item.
 data Typed { place: Place, type: Type, length: Place? = none }
@@ -55,7 +61,7 @@ pub fn compile_script(
 
   // `return_value` gives it the result's real type.
   _ = compiler.add_slot(:int, is_reference: true)
-  compiler.block(body)
+  compiler.body(body)
   result = copy compiler.result
   (compiler.finish(), result)
 }

@@ -44,9 +44,28 @@ fn Compiler.item(edit self, owner: Expr, index: Expr) -> Typed fails Mistake {
 
   (items, type) = @items(found)
   position = @value_of_type(index, :int)
+  if @found_items.get((items, position)) is some(place) { return Typed { place, type } }
+
   place = @add_slot(type, is_reference: true)
   @emit(:item(place, items, position))
+  if @is_fixed(index) { @found_items[(items, position)] = place }
   Typed { place, type }
+}
+
+// Whether an index keeps its value until the end of the block. If so, `bodies[i]` is only checked
+// and found once, however many of its fields are used.
+fn Compiler.is_fixed(edit self, index: Expr) -> Bool fails Mistake {
+  match index {
+    :int(_) => true
+    :variable(name) => @variable(name).access == :read_only
+    else => false
+  }
+}
+
+fn Compiler.forget_items_after(edit self, item_count: Size) {
+  for at in reverse item_count..@found_items.size {
+    @found_items.swap_remove(copy @found_items.key_at(at))
+  }
 }
 
 // Returns the items of an array or a vector, with their type.

@@ -1,10 +1,24 @@
 part of compiler
 
+fn Compiler.body(edit self, statements: [Statement]) fails Mistake {
+  @block(statements)
+  if @result is not none and not always_returns(statements) { fail :missing_return }
+}
+
+fn always_returns(statements: [Statement]) -> Bool {
+  statements.any(statement => match statement {
+    :return(_) => true
+    :if(_, then, otherwise) => always_returns(then) and always_returns(otherwise)
+    else => false
+  })
+}
+
 fn Compiler.block(edit self, statements: [Statement]) fails Mistake {
-  (live_count, variable_count) = (@live.size, @variables.size)
+  (live_count, variable_count, item_count) = (@live.size, @variables.size, @found_items.size)
   for statement in statements { @statement(statement) }
   @variables.truncate(variable_count)
   @release_after(live_count)
+  @forget_items_after(item_count)
 }
 
 fn Compiler.statement(edit self, statement: Statement) fails Mistake {
@@ -18,6 +32,11 @@ fn Compiler.statement(edit self, statement: Statement) fails Mistake {
       check_same(first.type, second.type)
       @emit(:swap(first.place, second.place))
     }
+    :if(condition, then, otherwise) => @choose(condition, then, otherwise)
+    :while(condition, body) => @while_loop(condition, body)
+    :for(counter, start, end, body) => @for_loop(counter, start, end, body)
+    :break => @emit(:jump(@loops.last()?.exit else fail :outside_loop))
+    :continue => @emit(:jump(@loops.last()?.next else fail :outside_loop))
     :return(value) => @return_value(value)
   }
 
@@ -41,6 +60,56 @@ fn Compiler.assign(edit self, to: Expr, from: Expr) fails Mistake {
   (found, root) = @writable(to)
   is_unseen = root.access == :private and not contains(from, inner => inner == :variable(root.name))
   @store(from, found.type, Target { place: found.place, is_unseen })
+}
+
+fn Compiler.choose(edit self, condition: Expr, then: [Statement], otherwise: [Statement])
+    fails Mistake {
+  (is_false, done) = (@new_label(), @new_label())
+  @branch(condition, false, is_false)
+  @block(then)
+  if not otherwise.is_empty() { @emit(:jump(done)) }
+  @emit(:label(is_false))
+  @block(otherwise)
+  @emit(:label(done))
+}
+
+// The test comes after the body, so that each pass takes one jump.
+fn Compiler.while_loop(edit self, condition: Expr, body: [Statement]) fails Mistake {
+  (top, labels) = (@new_label(), Loop { next: @new_label(), exit: @new_label() })
+  @emit(:jump(labels.next))
+  @loop_body(top, labels, body)
+
+  // A `break` skips the test, so it may never have been run.
+  @branch_if_reached(condition, true, top)
+  @emit(:label(labels.exit))
+}
+
+fn Compiler.for_loop(edit self, name: Text, start: Expr, end: Expr, body: [Statement])
+    fails Mistake {
+  (counter, limit) = (@temporary(:int), @temporary(:int))
+  @store(start, :int, Target { place: counter, is_unseen: true })
+  @store(end, :int, Target { place: limit, is_unseen: true })
+
+  (top, labels) = (@new_label(), Loop { next: @new_label(), exit: @new_label() })
+  @emit(:branch(:less, counter, limit, false, labels.exit))
+  @variables.push(Variable {
+    name,
+    holds: Typed { place: counter, type: :int },
+    access: :read_only,
+  })
+
+  @loop_body(top, labels, body)
+  @variables.pop()
+  @emit(:count_up(counter, limit, top))
+  @emit(:label(labels.exit))
+}
+
+fn Compiler.loop_body(edit self, top: Label, labels: Loop, body: [Statement]) fails Mistake {
+  @emit(:label(top))
+  @loops.push(labels)
+  @block(body)
+  @loops.pop()
+  @emit(:label(labels.next))
 }
 
 fn Compiler.return_value(edit self, value: Expr) fails Mistake {
