@@ -12,6 +12,7 @@ pub type Mistake =
   | unknown_type(Text)
   | unknown_variable(Text)
   | unknown_function(Text)
+  | unknown_operation(Text)
   | unknown_field(Text)
   | wrong_count(expected: Int, found: Int)
   | wrong_type(expected: Type, found: Type)
@@ -24,6 +25,7 @@ pub type Mistake =
   | read_only(Text)
   | outside_loop
   | missing_return
+  | no_result(Text)
   | not_made_of(Type)
   | too_large
   | out_of_memory
@@ -39,6 +41,7 @@ Mistake is Shown {
       :unknown_type(name) => "there's no type named {name}"
       :unknown_variable(name) => "there's no variable or array named {name}"
       :unknown_function(name) => "there's no function or operation named {name}"
+      :unknown_operation(name) => "there's no operation named {name}"
       :unknown_field(name) => "there's no field named {name}"
       :wrong_count(expected, found) => "expected a list of {expected}, but found one of {found}"
       :wrong_type(expected, found) => "expected {expected}, but found {found}"
@@ -51,6 +54,7 @@ Mistake is Shown {
       :read_only(name) => "{name} is read-only"
       :outside_loop => "break and continue have to be inside a loop"
       :missing_return => "the code could end without returning its result"
+      :no_result(name) => "{name} doesn't return a value"
       :not_made_of(type) => "that part isn't made only of {type}s"
       :out_of_memory => "the machine would need more than Limits.max_words"
       :too_large => "a value would take 2^32 words or more"
@@ -65,6 +69,7 @@ pub type Cause =
   | overflow
   | division_by_zero
   | index_out_of_range(index: Int, length: Int)
+  | too_deep
   | too_large
   | out_of_memory
 
@@ -78,6 +83,7 @@ Cause is Shown {
       :overflow => "the answer doesn't fit in an Int"
       :division_by_zero => "an Int was divided by zero"
       :index_out_of_range(index, length) => "there's no item {index} in a run of {length}"
+      :too_deep => "calls are nested deeper than Limits.max_call_depth"
       :too_large => "a value or a frame would take 2^32 words or more"
       :out_of_memory => "the machine would need more than Limits.max_words"
     }

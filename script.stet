@@ -58,6 +58,7 @@ pub const self_type: Type = :generic("Self")
 
 pub data Parameter { name: Text, type: Type }
 
+// A vector can be passed for a parameter whose type is an array.
 pub fn read_only(name: Str, take type: Type) -> Parameter { Parameter { name, type } }
 
 pub data Signature {
@@ -65,6 +66,23 @@ pub data Signature {
   type_parameters: List<TypeParameter> = [],
   parameters: List<Parameter> = [],
   result: Type? = none,
+}
+
+pub data Function {
+  name: Text,
+  type_parameters: List<TypeParameter> = [],
+  parameters: List<Parameter> = [],
+  result: Type? = none,
+  body: List<Statement>,
+}
+
+pub fn Function.signature(self) -> Signature {
+  Signature {
+    name: @name,
+    type_parameters: @type_parameters,
+    parameters: @parameters,
+    result: @result,
+  }
 }
 
 // An expression's parts are evaluated from left to right.

@@ -4,12 +4,13 @@
 pub module
 
 import ./errors { Fault, Invalid, Mistake }
-import ./script { Expr, Record, Statement, Type }
+import ./script { Expr, Function, Record, Statement, Type }
+import ./src/bytecode { Bytecode }
 import ./src/catalog { Catalog }
-import ./src/compiler/compiler { compile_script }
+import ./src/compiler/compiler { compile_function, compile_script }
 import ./src/descriptors { Descriptors }
 import ./src/memory { Column, Memory }
-import ./src/runtime { script_name }
+import ./src/runtime { Runtime, script_name }
 import ./src/values
 import ./src/word
 
@@ -22,29 +23,54 @@ pub type Value = values.Value
 pub data Limits {
   // The 8-byte words that arrays and frames may take in all. They're only allocated as needed.
   max_words: Size = 1 << 30,
+  // The calls that may be in progress at once.
+  max_call_depth: Size = 100_000,
 }
 
-pub type Machine { catalog: Catalog, descriptors: Descriptors, memory: Memory }
+pub type Machine { catalog: Catalog, runtime: Runtime }
 
 pub fn Machine.new(limits: Limits = Limits {}) -> Machine {
-  Machine {
-    catalog: Catalog.new(),
-    descriptors: Descriptors.new(),
-    memory: Memory.new(limits.max_words),
-  }
+  Machine { catalog: Catalog.new(), runtime: Runtime.new(limits.max_words, limits.max_call_depth) }
 }
 
 pub fn Machine.define_record(edit self, record: Record) fails Invalid {
   @catalog.add_record(record) catch mistake { fail Invalid { subject: record.name, mistake } }
 }
 
+// Checks and compiles a function, once for all the types that it may be given. It can call itself,
+// and any function that's already defined.
+pub fn Machine.define(edit self, function: Function) fails Invalid { @define_all([function]) }
+
+// Defines functions that may call each other. If one is refused, none is defined.
+pub fn Machine.define_all(edit self, functions: [Function]) fails Invalid {
+  count = @catalog.signatures.size
+  compiled = @compile_all(functions) catch invalid {
+    @catalog.keep_signatures(count)
+    fail invalid
+  }
+
+  for at, bytecode in take compiled { @runtime.add_function(functions[at].name, bytecode) }
+}
+
+fn Machine.compile_all(edit self, functions: [Function]) -> List<Bytecode> fails Invalid {
+  for function in functions {
+    @catalog.add_signature(function.signature()) catch mistake {
+      fail Invalid { subject: function.name, mistake }
+    }
+  }
+
+  functions.map(function => compile_function(@catalog, function) catch mistake {
+    fail Invalid { subject: function.name, mistake }
+  })
+}
+
 // Runs statements, in which the machine's arrays are variables. Returns a copy of what they return.
 pub fn Machine.run(edit self, body: [Statement]) -> ignorable Value? fails Invalid | Fault {
-  (script, result) = compile_script(@catalog, @memory.arrays, body) catch mistake {
+  (script, result) = compile_script(@catalog, @runtime.memory.arrays, body) catch mistake {
     fail Invalid { subject: script_name, mistake }
   }
 
-  runtime.run(@catalog, edit @descriptors, edit @memory, script, result)
+  @runtime.run(@catalog, script, result)
 }
 
 // Returns a copy of an expression's value.
@@ -55,41 +81,46 @@ pub fn Machine.evaluate(edit self, expr: Expr) -> Value fails Invalid | Fault {
 // Returns the id of a type's descriptor, which is the same each time that it's asked for.
 pub fn Machine.describe(edit self, type: Type) -> DescriptorId fails Invalid {
   @catalog.check_type(type, []) catch mistake { fail Invalid { subject: "{type}", mistake } }
-  @descriptors.describe(@catalog, type, Map()) catch _ {
+  @runtime.descriptors.describe(@catalog, type, Map()) catch _ {
     fail Invalid { subject: "{type}", mistake: :too_large }
   }
 }
 
 // The id has to come from this machine.
-pub fn Machine.descriptor(self, id: DescriptorId) -> read Descriptor { @descriptors.get(id) }
+pub fn Machine.descriptor(self, id: DescriptorId) -> read Descriptor {
+  @runtime.descriptors.get(id)
+}
 
-pub fn Machine.descriptor_count(self) -> Size { @descriptors.count() }
+pub fn Machine.descriptor_count(self) -> Size { @runtime.descriptors.count() }
+
+// The frames that have been laid out: one for each function and type arguments that were called.
+pub fn Machine.layout_count(self) -> Size { @runtime.layout_count() }
 
 // Adds an array whose items are all zero. It takes `length` times the item's size, in words.
 pub fn Machine.add_array(edit self, name: Str, item: Type, length: Size) fails Invalid {
   id = @describe(item)
-  @memory.add_array(name, item, id, @descriptor(id).size, length) catch mistake {
+  @runtime.memory.add_array(name, item, id, @descriptor(id).size, length) catch mistake {
     fail Invalid { subject: name, mistake }
   }
 }
 
 // Frees an array's words for other uses. It takes time to move the arrays that were added later.
 pub fn Machine.remove_array(edit self, name: Str) fails Invalid {
-  @memory.remove_array(name) catch mistake { fail Invalid { subject: name, mistake } }
+  @runtime.memory.remove_array(name) catch mistake { fail Invalid { subject: name, mistake } }
 }
 
 // The words that the arrays take.
-pub fn Machine.words_in_use(self) -> Size { @memory.stack_start }
+pub fn Machine.words_in_use(self) -> Size { @runtime.memory.stack_start }
 
 // Returns one part of each item in an array, such as `["position"]` or `["position", "x"]`. An
 // empty path stands for the whole item. The part has to be made only of Floats.
 pub fn Machine.read_floats(self, array: Str, path: [Str]) -> List<F64> fails Invalid {
-  @memory.read_column(@column(array, path, :float), word.to_float)
+  @runtime.memory.read_column(@column(array, path, :float), word.to_float)
 }
 
 // Replaces what `read_floats` would return, with exactly as many numbers.
 pub fn Machine.write_floats(edit self, array: Str, path: [Str], numbers: [F64]) fails Invalid {
-  @memory.write_column(
+  @runtime.memory.write_column(
     @column(array, path, :float),
     numbers,
     word.from_float,
@@ -100,12 +131,12 @@ pub fn Machine.write_floats(edit self, array: Str, path: [Str], numbers: [F64]) 
 
 // Like `read_floats`, for a part that's made only of Ints.
 pub fn Machine.read_ints(self, array: Str, path: [Str]) -> List<Int> fails Invalid {
-  @memory.read_column(@column(array, path, :int), number => number)
+  @runtime.memory.read_column(@column(array, path, :int), number => number)
 }
 
 // Replaces what `read_ints` would return, with exactly as many numbers.
 pub fn Machine.write_ints(edit self, array: Str, path: [Str], numbers: [Int]) fails Invalid {
-  @memory.write_column(
+  @runtime.memory.write_column(
     @column(array, path, :int),
     numbers,
     number => number,
@@ -115,7 +146,7 @@ pub fn Machine.write_ints(edit self, array: Str, path: [Str], numbers: [Int]) fa
 }
 
 fn Machine.column(self, name: Str, path: [Str], scalar: Type) -> Column fails Invalid {
-  array = @memory.arrays.get(name)
+  array = @runtime.memory.arrays.get(name)
     else fail Invalid { subject: name, mistake: :unknown_variable(name) }
   var part = array.descriptor, address = array.address
   for step in path {

@@ -8,11 +8,13 @@ pub data Bytecode {
   type_parameters: List<Text>,
   slots: List<Slot>,
   code: List<Op>,
+  calls: List<Call>,
   label_count: Size,
 }
 
 // A value is kept in the frame. A reference is the address of a value that's kept elsewhere. A
-// function's first references are given by its caller: one for the result, and then the arguments.
+// function's first references are given by its caller: one for the result, and then one for each
+// argument. An array has two, which are its first item and its length.
 pub data Slot { type: Type, is_reference: Bool }
 
 // A part of a slot's value. The whole path becomes one offset when the frame is laid out.
@@ -24,6 +26,8 @@ pub fn Place.then(self, step: Step) -> Place { Place { slot: @slot, path: @path 
 
 // An array's first item, and the Int that says how many there are.
 pub data Items { first: Place, length: Place }
+
+pub data Call { function: Text, type_arguments: List<Type> }
 
 pub type Label = distinct Int
 
@@ -41,4 +45,6 @@ pub type Op =
   | jump(Label)
   | count_up(counter: Place, end: Place, Label)
   | label(Label)
+  // Makes one of the bytecode's calls, and gives it the addresses of these places.
+  | call(number: Size, references: List<Place>)
   | return

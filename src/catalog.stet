@@ -21,6 +21,32 @@ pub fn Catalog.add_record(edit self, take record: Record) fails Mistake {
   @records[record.name] = record
 }
 
+pub fn Catalog.add_signature(edit self, take signature: Signature) fails Mistake {
+  if @signatures.has(signature.name) { fail :duplicate_name(signature.name) }
+  generics = signature.type_parameters.map(each => each.name)
+  check_distinct(generics)
+  for parameter in signature.type_parameters {
+    check_distinct(parameter.fields.map(field => field.name))
+    for field in parameter.fields { @check_type(field.type, generics) }
+    for operation in parameter.operations {
+      if Builtin.from_name(operation) is none { fail :unknown_operation(operation) }
+    }
+  }
+
+  check_distinct(signature.parameters.map(each => each.name))
+  for parameter in signature.parameters {
+    @check_type(if parameter.type is :array(item) { item } else { parameter.type }, generics)
+  }
+
+  if signature.result is some(type) { @check_type(type, generics) }
+  @signatures[signature.name] = signature
+}
+
+// Takes back the latest signatures, whose functions turned out to have a mistake.
+pub fn Catalog.keep_signatures(edit self, count: Size) {
+  for at in reverse count..@signatures.size { @signatures.swap_remove(copy @signatures.key_at(at)) }
+}
+
 // Checks the type of a value. `generics` has the names of the type parameters that are in scope.
 pub fn Catalog.check_type(self, type: Type, generics: [Text]) fails Mistake {
   match type {

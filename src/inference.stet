@@ -53,6 +53,9 @@ fn unify(pattern: Type, type: Type, edit known: Substitution) fails Mistake {
 // have the same names.
 fn matches(pattern: Type, type: Type, edit known: Substitution) -> Bool {
   match (pattern, type) {
+    (:array(wanted), :array(item)) | (:array(wanted), :vector(item, _)) =>
+      matches(wanted, item, edit known)
+    (_, :array(_)) => false
     (:generic(name), _) => known.get_or_insert(name, type) == type
     (:vector(wanted, count), :vector(item, length)) =>
       count == length and matches(wanted, item, edit known)

@@ -7,7 +7,8 @@
 pub data Operand { base: u32, offset: u32 }
 
 pub const frame_base: u32 = 0
-pub const first_reference: u32 = 1
+pub const stack_top: u32 = 1  // Where the frame of a function that it calls will start.
+pub const first_reference: u32 = 2
 
 // A run of items that are `stride` words apart.
 pub data Run { first: Operand, length: Operand, stride: u32 }
@@ -18,6 +19,9 @@ pub data Branch { left: Operand, right: Operand, when: Bool, target: u32 }
 pub data Unary { to: Operand, from: Operand }
 
 pub data Binary { to: Operand, left: Operand, right: Operand }
+
+// Calls an instance, and passes it the addresses of a range of the caller's `arguments`.
+pub data Call { callee: u32, first_argument: u32, end_argument: u32 }
 
 pub type FloatFunction = negate | abs | floor | sqrt | sin | cos | exp | ln
 
@@ -51,7 +55,15 @@ pub type Instruction =
   | equal_float(Branch)
   // The end of a counted loop. It adds 1 to the counter, and jumps if that's still below the end.
   | count_up(counter: Operand, end: Operand, target: u32)
+  | call(Call)
   | return
 
 // A function as it's laid out for one list of descriptors.
-pub data Instance { code: List<Instruction>, frame_size: u32, base_count: u32 }
+pub data Instance {
+  code: List<Instruction> = [],
+  arguments: List<Operand> = [],
+  frame_size: u32 = 0,
+  base_count: u32 = 0,
+}
+
+pub fn Instance.is_laid_out(self) -> Bool { not @code.is_empty() }

@@ -1,13 +1,87 @@
-// The inner loop, which runs one frame's instructions.
+// The inner loop. It runs instructions and makes calls, and pauses if it would need the heap.
 
 import ../errors { Cause }
-import ./instructions { Binary, Branch, FloatFunction, Instruction, Operand, Run }
+import ./instructions {
+  Binary, Branch, Call, FloatFunction, Instance, Instruction, Operand, Run, first_reference,
+  frame_base, stack_top,
+}
 import ./word { from_float, to_float }
 
-pub fn run_frame(code: [Instruction], edit words: [Int], edit bases: [Size]) fails Cause {
+// `window` is where the frame's base addresses start, in the stack's list of them.
+pub data Position { instance: u32, next: Size, window: Size }
+
+pub data Stack {
+  position: Position,
+  bases: List<Size> = [],
+  callers: List<Position> = [],
+  depth: Size = 0,
+}
+
+// After a pause, the instruction that needed something is run again.
+pub type Pause = finished | needs_layout(instance: u32) | needs_room(words: Int, bases: Int)
+
+pub fn resume(instances: [Instance], edit words: [Int], edit stack: Stack) -> Pause fails Cause {
   claim never allocates
 
-  var next: Size = 0
+  loop {
+    Position { instance: number, next, window } = copy stack.position
+    instance = instances[number]
+    (exit, at_instruction) = run_frame(instance.code, next, edit words, edit stack.bases[window..])
+    stack.position.next = at_instruction
+    if exit is some(call) {
+      if enter(instance, call, instances[call.callee], words.size, edit stack) is some(pause) {
+        return pause
+      }
+    } else {
+      if stack.depth == 0 { return :finished }
+      stack.depth -= 1
+      stack.position = stack.callers[stack.depth]
+    }
+  }
+}
+
+// Puts the callee's frame on the stack, unless something has to be done first.
+inline fn enter(
+  caller: Instance,
+  call: Call,
+  callee: Instance,
+  word_count: Size,
+  edit stack: Stack,
+) -> Pause? {
+  if not callee.is_laid_out() { return :needs_layout(call.callee) }
+  edit bases = stack.bases[stack.position.window..]
+  frame = bases[stack_top]
+  (words_end, bases_end) = (frame + callee.frame_size, Int(caller.base_count) + callee.base_count)
+  if words_end > word_count or bases_end > bases.size or stack.depth >= stack.callers.size {
+    return :needs_room(words_end, stack.position.window + bases_end)
+  }
+
+  window = Int(caller.base_count)
+  bases[window + frame_base] = frame
+  bases[window + stack_top] = words_end
+  for index, argument in caller.arguments[call.first_argument..call.end_argument] {
+    bases[window + first_reference + index] = at(bases, argument)
+  }
+
+  stack.callers[stack.depth] = Position { ..stack.position, next: stack.position.next + 1 }
+  stack.depth += 1
+  stack.position = Position {
+    instance: call.callee,
+    next: 0,
+    window: stack.position.window + window,
+  }
+
+  none
+}
+
+// Runs until the code calls or returns. Returns the call, if it's that, and where it stopped.
+inline fn run_frame(
+  code: [Instruction],
+  start: Size,
+  edit words: [Int],
+  edit bases: [Size],
+) -> (Call?, Size) fails Cause {
+  var next = start
   loop {
     instruction = code[next]
     next += 1
@@ -67,7 +141,8 @@ pub fn run_frame(code: [Instruction], edit words: [Int], edit bases: [Size]) fai
         words[at(bases, counter)] = count
         if count < words[at(bases, end)] { next = target }
       }
-      :return => return
+      :call(call) => return (call, next - 1)
+      :return => return (none, next - 1)
     }
   }
 }

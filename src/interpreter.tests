@@ -1,11 +1,11 @@
-import ./instructions { Unary, frame_base }
+import ./instructions { Unary }
 
 fn slot(offset: u32) -> Operand { Operand { base: frame_base, offset } }
 
 // Runs code on a frame that starts with these words, and returns them as they end up.
 fn words_after(code: [Instruction], frame: [Int]) -> List<Int> {
   var words = copy frame, bases = [Size(0); 2]
-  run_frame(code + [:return], edit words, edit bases)
+  _ = run_frame(code + [:return], 0, edit words, edit bases)
   words
 }
 

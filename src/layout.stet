@@ -6,11 +6,14 @@ import ./bytecode { Bytecode, Items, Op, Place, Step }
 import ./catalog { Catalog, bind }
 import ./descriptors { Descriptor, DescriptorId, Descriptors, TooLarge }
 import ./instructions {
-  Binary, Branch, Instance, Instruction, Operand, Run, Unary, first_reference, frame_base,
+  Binary, Branch, Call, Instance, Instruction, Operand, Run, Unary, first_reference, frame_base,
 }
 
 // Where a value lies, and what it is.
 data Located { operand: Operand, descriptor: DescriptorId }
+
+// A function, with the descriptors that it's passed.
+pub data Callee { function: Text, type_arguments: List<DescriptorId> }
 
 type Layout {
   descriptors: read Descriptors,
@@ -20,18 +23,31 @@ type Layout {
   // Until the end, a jump's target is the number of its label.
   code: List<Instruction> = [],
   label_positions: List<u32>,
+  arguments: List<Operand> = [],
+  callees: List<Callee>,
 }
 
+// Each call in the instance has the position of its callee in the list that's returned with it.
 pub fn lay_out(
   catalog: Catalog,
   edit descriptors: Descriptors,
   bytecode: Bytecode,
   type_arguments: [DescriptorId],
-) -> Instance fails TooLarge {
+) -> (Instance, List<Callee>) fails TooLarge {
   bindings = bind(bytecode.type_parameters, type_arguments)
   slot_types = bytecode.slots.map(slot => descriptors.describe(catalog, slot.type, bindings))
 
-  var layout = Layout { descriptors, label_positions: List.filled(bytecode.label_count, u32(0)) }
+  callees = bytecode.calls.map(call => Callee {
+    function: call.function,
+    type_arguments: call.type_arguments.map(type => descriptors.describe(catalog, type, bindings)),
+  })
+
+  var layout = Layout {
+    descriptors,
+    callees,
+    label_positions: List.filled(bytecode.label_count, u32(0)),
+  }
+
   for at, slot in bytecode.slots {
     located = if slot.is_reference {
       layout.add_reference(slot_types[at])
@@ -115,8 +131,15 @@ fn Layout.translate(edit self, op: Op) {
     :count_up(counter, end, label) =>
       @emit(:count_up(@operand(counter), @operand(end), u32(Int(label))))
     :label(label) => @label_positions[Int(label)] = u32(@code.size)
+    :call(number, references) => @call(u32(number), references.map(place => @operand(place)))
     :return => @emit(:return)
   }
+}
+
+fn Layout.call(edit self, callee: u32, references: [Operand]) {
+  first_argument = u32(@arguments.size)
+  @arguments.extend(references)
+  @emit(:call(Call { callee, first_argument, end_argument: u32(@arguments.size) }))
 }
 
 fn Layout.copy_value(edit self, to: Located, from: Located) {
@@ -192,7 +215,7 @@ fn Layout.branch(
   })
 }
 
-fn Layout.finish(take self) -> Instance {
+fn Layout.finish(take self) -> (Instance, List<Callee>) {
   for edit instruction in @code {
     match edit instruction {
       :jump(target) | :count_up(_, _, target) => target = @label_positions[target]
@@ -203,5 +226,13 @@ fn Layout.finish(take self) -> Instance {
     }
   }
 
-  Instance { code: @code, frame_size: @frame_size, base_count: @base_count }
+  (
+    Instance {
+      code: @code,
+      arguments: @arguments,
+      frame_size: @frame_size,
+      base_count: @base_count,
+    },
+    @callees,
+  )
 }

@@ -1,39 +1,113 @@
-// Runs the host's scripts.
+// Runs the host's scripts. The interpreter pauses for anything that needs the heap, and it's done
+// here: laying out a frame at a function's first call, and growing the stack.
 
 import ../errors { Cause, Fault }
 import ../script { Type }
 import ./bytecode { Bytecode }
 import ./catalog { Catalog }
-import ./descriptors { Descriptors }
-import ./instructions { first_reference, frame_base }
-import ./interpreter { run_frame }
-import ./layout { lay_out }
+import ./descriptors { DescriptorId, Descriptors, TooLarge }
+import ./instructions { Instance, first_reference, frame_base, stack_top }
+import ./interpreter { Position, Stack, resume }
+import ./layout { Callee, lay_out }
 import ./memory { Memory }
 import ./values { Value, decode }
 
 // What a failure calls the code that the host gave to be run.
 pub const script_name = "script"
 
+// Each script replaces the one before it, so running many takes no more memory than running one.
+const script_instance: u32 = 0
+
+pub type Runtime {
+  pub descriptors: Descriptors = Descriptors.new(),
+  pub memory: Memory,
+  max_call_depth: Size,
+  functions: Map<Text, Bytecode> = Map(),
+  // An instance's number is its position in these two lists.
+  instances: List<Instance> = [Instance {}],
+  callees: List<Callee> = [Callee { function: script_name, type_arguments: [] }],
+  instance_numbers: Map<Callee, u32> = Map(),
+}
+
+pub fn Runtime.new(max_words: Size, max_call_depth: Size) -> Runtime {
+  Runtime { memory: Memory.new(max_words), max_call_depth }
+}
+
+pub fn Runtime.add_function(edit self, name: Text, take bytecode: Bytecode) {
+  @functions[name] = bytecode
+}
+
+// The frames that have been laid out for functions.
+pub fn Runtime.layout_count(self) -> Size {
+  @instances[1..].count(instance => instance.is_laid_out())
+}
+
 // The script's result goes at the bottom of the stack, and its frame above that.
-pub fn run(
-  catalog: Catalog,
-  edit descriptors: Descriptors,
-  edit memory: Memory,
-  script: Bytecode,
-  result: Type?,
-) -> Value? fails Fault {
-  too_large = Fault { function: script_name, cause: :too_large }
-  id = result.map(type => descriptors.describe(catalog, type, Map())) catch _ { fail too_large }
-  instance = lay_out(catalog, edit descriptors, script, []) catch _ { fail too_large }
-  var bases = List.filled(instance.base_count, Size(0))
-  bases[first_reference] = memory.stack_start
-  bases[frame_base] = memory.stack_start + (id.map(found => descriptors.get(found).size) else 0)
+pub fn Runtime.run(edit self, catalog: Catalog, script: Bytecode, result: Type?) -> Value?
+    fails Fault {
+  var stack = Stack { position: Position { instance: script_instance, next: 0, window: 0 } }
   {
-    memory.grow_to(bases[frame_base] + instance.frame_size)
-    run_frame(instance.code, edit memory.words, edit bases)
-  } catch cause {
-    fail Fault { function: script_name, cause }
+    id = result.map(type => @descriptors.describe(catalog, type, Map()))
+    @start(catalog, script, id.map(found => @descriptors.get(found).size) else 0, edit stack)
+    @finish(catalog, edit stack)
+    decode(@descriptors, try id, @memory.words[@memory.stack_start..])
+  } catch failure {
+    cause: Cause = match failure {
+      TooLarge(_) => :too_large
+      Cause(cause) => cause
+    }
+
+    fail Fault { function: @callees[stack.position.instance].function, cause }
+  }
+}
+
+fn Runtime.start(edit self, catalog: Catalog, script: Bytecode, result_size: u32, edit stack: Stack)
+    fails TooLarge | Cause {
+  (instance, callees) = lay_out(catalog, edit @descriptors, script, [])
+  stack.bases.grow_to(instance.base_count, 0)
+  stack.bases[first_reference] = @memory.stack_start
+  stack.bases[frame_base] = @memory.stack_start + result_size
+  stack.bases[stack_top] = stack.bases[frame_base] + instance.frame_size
+  @memory.grow_to(stack.bases[stack_top])
+  @install(script_instance, instance, callees)
+}
+
+fn Runtime.finish(edit self, catalog: Catalog, edit stack: Stack) fails TooLarge | Cause {
+  loop {
+    match resume(@instances, edit @memory.words, edit stack) {
+      :finished => return
+      :needs_layout(number) => {
+        callee = @callees[number]
+        (instance, callees) =
+          lay_out(catalog, edit @descriptors, @functions[callee.function], callee.type_arguments)
+        @install(number, instance, callees)
+      }
+      :needs_room(words, bases) => {
+        if stack.depth >= @max_call_depth { fail Cause.too_deep }
+        @memory.grow_to(words)
+        stack.bases.grow_to(bases, 0)
+        stack.callers.grow_to(stack.depth + 1, stack.position)
+      }
+    }
+  }
+}
+
+// A callee only gets its number here, and isn't laid out until it's called. So a function may call
+// itself with ever larger types, as long as it stops.
+fn Runtime.install(edit self, number: u32, take instance: Instance, callees: [Callee]) {
+  numbers = callees.map(callee => @instance_number(callee))
+  for edit instruction in instance.code {
+    if edit instruction is :call(call) { call.callee = numbers[call.callee] }
   }
 
-  decode(descriptors, try id, memory.words[memory.stack_start..])
+  @instances[number] = instance
+}
+
+fn Runtime.instance_number(edit self, callee: Callee) -> u32 {
+  if @instance_numbers.get(callee) is some(number) { return number }
+  number = u32(@instances.size)
+  @instances.push(Instance {})
+  @callees.push(callee)
+  @instance_numbers[callee] = number
+  number
 }

@@ -3,9 +3,9 @@
 part statements, expressions, places, calls
 
 import ../../errors { Mistake }
-import ../../script { Expr, Statement, Type, TypeParameter }
+import ../../script { Expr, Function, Statement, Type, TypeParameter }
 import ../builtins { Builtin }
-import ../bytecode { Bytecode, Items, Label, Op, Place, Slot }
+import ../bytecode { Bytecode, Call, Items, Label, Op, Place, Slot }
 import ../catalog { Catalog, check_count, substitute }
 import ../inference { infer }
 import ../memory { Array }
@@ -15,6 +15,8 @@ type Compiler {
   catalog: read Catalog,
   generics: [TypeParameter],
   host_arrays: read Map<Text, Array>,
+  // None for a script.
+  function: read Function? = none,
   result: Type? = none,
   variables: List<Variable> = [],
   // The host's arrays that the script has used so far.
@@ -27,6 +29,7 @@ type Compiler {
   prologue: List<Op> = [],
   constants: Map<(Type, Int), Place> = Map(),
   code: List<Op> = [],
+  calls: List<Call> = [],
   label_count: Size = 0,
   loops: List<Loop> = [],
   // The items whose addresses have been worked out on every path to this point, oldest first.
@@ -66,11 +69,43 @@ pub fn compile_script(
   (compiler.finish(), result)
 }
 
+// The function's signature has to be in the catalog. It can't use the host's arrays, except as
+// arguments, since nothing could then tell what it overlaps.
+pub fn compile_function(catalog: Catalog, function: Function) -> Bytecode fails Mistake {
+  host_arrays = Map<Text, Array>()
+  var compiler = Compiler {
+    catalog,
+    generics: function.type_parameters,
+    host_arrays,
+    function,
+    result: function.result,
+  }
+
+  if function.result is some(type) { _ = compiler.add_slot(type, is_reference: true) }
+  for parameter in function.parameters {
+    holds = compiler.add_parameter(parameter.type)
+    compiler.variables.push(Variable { name: parameter.name, holds, access: :read_only })
+  }
+
+  compiler.body(function.body)
+  compiler.finish()
+}
+
+fn Compiler.add_parameter(edit self, type: Type) -> Typed {
+  :array(item) = type else return Typed { place: @add_slot(type, is_reference: true), type }
+  Typed {
+    place: @add_slot(item, is_reference: true),
+    type,
+    length: @add_slot(:int, is_reference: true),
+  }
+}
+
 fn Compiler.finish(take self) -> Bytecode {
   Bytecode {
     type_parameters: @generics.map(each => each.name),
     slots: @slots,
     code: @prologue + @code + [:return],
+    calls: @calls,
     label_count: @label_count,
   }
 }

@@ -113,6 +113,7 @@ fn Compiler.loop_body(edit self, top: Label, labels: Loop, body: [Statement]) fa
 }
 
 fn Compiler.return_value(edit self, value: Expr) fails Mistake {
+  if @function is some(function) and function.result is none { fail :no_result(function.name) }
   found = @value(value, Target { place: result_place, is_unseen: true })
 
   // A script doesn't declare its result's type, so its first `return` decides that.
