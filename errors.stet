@@ -23,6 +23,8 @@ pub type Mistake =
   | misplaced_array
   | not_a_place
   | read_only(Text)
+  | needs_writable(parameter: Text)
+  | misplaced_writable
   | outside_loop
   | missing_return
   | no_result(Text)
@@ -52,6 +54,8 @@ Mistake is Shown {
       :misplaced_array => "an array can't be used where a value is needed"
       :not_a_place => "only a variable, or a part of one, can be changed"
       :read_only(name) => "{name} is read-only"
+      :needs_writable(name) => "the argument for {name} has to be marked with as_writable"
+      :misplaced_writable => "as_writable is only for the argument of a writable parameter"
       :outside_loop => "break and continue have to be inside a loop"
       :missing_return => "the code could end without returning its result"
       :no_result(name) => "{name} doesn't return a value"
@@ -69,6 +73,8 @@ pub type Cause =
   | overflow
   | division_by_zero
   | index_out_of_range(index: Int, length: Int)
+  // The function was about to make a call with these two arguments, counting from 0.
+  | overlapping_arguments(Int, Int)
   | too_deep
   | too_large
   | out_of_memory
@@ -83,6 +89,8 @@ Cause is Shown {
       :overflow => "the answer doesn't fit in an Int"
       :division_by_zero => "an Int was divided by zero"
       :index_out_of_range(index, length) => "there's no item {index} in a run of {length}"
+      :overlapping_arguments(first, second) =>
+        "a call was refused, since its arguments {first} and {second} overlap"
       :too_deep => "calls are nested deeper than Limits.max_call_depth"
       :too_large => "a value or a frame would take 2^32 words or more"
       :out_of_memory => "the machine would need more than Limits.max_words"

@@ -56,10 +56,15 @@ pub fn type_parameter(name: Str, operations: [Str] = [], fields: [Field] = []) -
 // In an operation's signature, the type that has the operation.
 pub const self_type: Type = :generic("Self")
 
-pub data Parameter { name: Text, type: Type }
+pub data Parameter { name: Text, type: Type, is_writable: Bool = false }
 
 // A vector can be passed for a parameter whose type is an array.
 pub fn read_only(name: Str, take type: Type) -> Parameter { Parameter { name, type } }
+
+// The function works directly on its caller's place.
+pub fn writable(name: Str, take type: Type) -> Parameter {
+  Parameter { name, type, is_writable: true }
+}
 
 pub data Signature {
   name: Text,
@@ -97,6 +102,7 @@ pub type Expr =
   | make(Type, List<Expr>)
   | zero(Type)
   | call(Text, List<Type>, List<Expr>)
+  | writable(Expr)
   | both(Expr, Expr)
   | either(Expr, Expr)
   | opposite(Expr)
@@ -126,6 +132,9 @@ pub fn call(name: Str, arguments: [Expr], types: [Type] = []) -> Expr {
   :call(name, types, arguments)
 }
 
+// Marks the argument for a writable parameter.
+pub fn Expr.as_writable(take self) -> Expr { :writable(self) }
+
 // `right` is only evaluated if `left` is true.
 pub fn both(take left: Expr, take right: Expr) -> Expr { :both(left, right) }
 
@@ -154,6 +163,7 @@ pub type Statement =
   | declare(Text, Expr)
   | assign(Expr, Expr)
   | swap(Expr, Expr)
+  | perform(Text, List<Type>, List<Expr>)
   | if(Expr, List<Statement>, List<Statement>)
   | while(Expr, List<Statement>)
   | for(Text, Expr, Expr, List<Statement>)
@@ -168,6 +178,11 @@ pub fn declare(name: Str, take value: Expr) -> Statement { :declare(name, value)
 pub fn assign(take place: Expr, take value: Expr) -> Statement { :assign(place, value) }
 
 pub fn swap_places(take left: Expr, take right: Expr) -> Statement { :swap(left, right) }
+
+// Makes a call for what it writes, and ignores any result.
+pub fn perform(name: Str, arguments: [Expr], types: [Type] = []) -> Statement {
+  :perform(name, types, arguments)
+}
 
 pub fn when(take condition: Expr, then: [Statement], otherwise: [Statement] = []) -> Statement {
   :if(condition, then, otherwise)

@@ -45,6 +45,8 @@ pub type Op =
   | jump(Label)
   | count_up(counter: Place, end: Place, Label)
   | label(Label)
+  // Faults if two arguments, which are at these positions in their call, share a word.
+  | check_apart(Items, Items, positions: (u32, u32))
   // Makes one of the bytecode's calls, and gives it the addresses of these places.
   | call(number: Size, references: List<Place>)
   | return

@@ -55,6 +55,7 @@ pub type Instruction =
   | equal_float(Branch)
   // The end of a counted loop. It adds 1 to the counter, and jumps if that's still below the end.
   | count_up(counter: Operand, end: Operand, target: u32)
+  | check_apart(Run, Run, positions: (u32, u32))
   | call(Call)
   | return
 

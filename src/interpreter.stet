@@ -141,6 +141,11 @@ inline fn run_frame(
         words[at(bases, counter)] = count
         if count < words[at(bases, end)] { next = target }
       }
+      :check_apart(first, second, positions) => {
+        if span(words, bases, first).overlaps(span(words, bases, second)) {
+          fail :overlapping_arguments(positions.0, positions.1)
+        }
+      }
       :call(call) => return (call, next - 1)
       :return => return (none, next - 1)
     }
@@ -153,6 +158,18 @@ inline fn item_address(words: [Int], bases: [Size], run: Run, index: Int) -> Siz
   length = words[at(bases, run.length)]
   if not 0 <= index < length { fail :index_out_of_range(index, length) }
   at(bases, run.first) + index * run.stride
+}
+
+// The words from `start` to just before `end`.
+data Span { start: Int, end: Int }
+
+inline fn span(words: [Int], bases: [Size], run: Run) -> Span {
+  start = at(bases, run.first)
+  Span { start, end: start + words[at(bases, run.length)] * run.stride }
+}
+
+inline fn Span.overlaps(self, other: Span) -> Bool {
+  max(@start, other.start) < min(@end, other.end)
 }
 
 // The two may overlap.

@@ -131,6 +131,8 @@ fn Layout.translate(edit self, op: Op) {
     :count_up(counter, end, label) =>
       @emit(:count_up(@operand(counter), @operand(end), u32(Int(label))))
     :label(label) => @label_positions[Int(label)] = u32(@code.size)
+    :check_apart(first, second, positions) =>
+      @emit(:check_apart(@run(first), @run(second), positions))
     :call(number, references) => @call(u32(number), references.map(place => @operand(place)))
     :return => @emit(:return)
   }

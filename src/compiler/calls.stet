@@ -19,6 +19,15 @@ fn Compiler.call(edit self, name: Text, types: [Type], arguments: [Expr], target
   Typed { place, type }
 }
 
+fn Compiler.perform(edit self, name: Text, types: [Type], arguments: [Expr]) fails Mistake {
+  if @catalog.signatures.get(name) is some(signature) and signature.result is not none {
+    _ = @value(:call(name, types, arguments))
+  } else {
+    prepared = @prepare_call(name, types, arguments)
+    @emit_call(prepared.call, prepared.places)
+  }
+}
+
 fn Compiler.emit_call(edit self, call: Call, references: [Place]) {
   @emit(:call(@calls.size, references))
   @calls.push(call)
@@ -28,8 +37,11 @@ fn Compiler.prepare_call(edit self, name: Text, types: [Type], arguments: [Expr]
     fails Mistake {
   catalog = @catalog
   signature = catalog.signatures.get(name) else fail :unknown_function(name)
-  values = arguments.map(argument => @lower(argument))
+  check_count(signature.parameters.size, arguments.size)
+  values = List.filled_by(arguments.size, at => @argument(signature.parameters[at], arguments, at))
   known = infer(catalog, @generics, signature, types, values.map(each => each.type))
+
+  @check_overlaps(arguments, values)
 
   var places = List<Place>()
   for at, parameter in signature.parameters {
@@ -49,4 +61,51 @@ fn Compiler.prepare_call(edit self, name: Text, types: [Type], arguments: [Expr]
     places,
     result: signature.result.map(type => substitute(type, known)),
   }
+}
+
+// Every argument is passed by its address. So a read-only value is copied first if the function, or
+// a later argument, could change it.
+fn Compiler.argument(edit self, parameter: Parameter, arguments: [Expr], at: Size) -> Typed
+    fails Mistake {
+  if parameter.is_writable {
+    :writable(place) = arguments[at] else fail :needs_writable(parameter.name)
+    return @writable(place).0
+  }
+
+  found = @lower(arguments[at])
+  root = root_of(arguments[at]) else return found
+  may_change = arguments[..at].any(earlier => lends(earlier, root))
+    or arguments[at + 1..].any(later => contains(later, inner => lends(inner, root)))
+  if may_change and found.type is not :array(_) { @copy_of(found) } else { found }
+}
+
+// Whether an expression passes a part of this variable to be written.
+fn lends(expr: Expr, root: Text) -> Bool { expr is :writable(place) and root_of(place) == root }
+
+// Tests each writable argument against the others that are passed where they lie, which are the
+// writable ones and the arrays.
+fn Compiler.check_overlaps(edit self, arguments: [Expr], values: [Typed]) fails Mistake {
+  for second in 0..arguments.size {
+    for first in 0..second {
+      if may_clash(arguments[first], arguments[second], values[second].type)
+          or may_clash(arguments[second], arguments[first], values[first].type) {
+        (left, right) = (@extent(values[first]), @extent(values[second]))
+        @emit(:check_apart(left, right, (u32(first), u32(second))))
+      }
+    }
+  }
+}
+
+fn may_clash(argument: Expr, other: Expr, other_type: Type) -> Bool {
+  root = match other {
+    :writable(place) => root_of(place)
+    else => if other_type is :array(_) { root_of(other) } else { none }
+  }
+
+  root is some(name) and lends(argument, name)
+}
+
+// All the words of an array, or of a value as an array of one.
+fn Compiler.extent(edit self, found: Typed) -> Items {
+  Items { first: found.place, length: found.length else @constant(:int, 1).place }
 }

@@ -3,7 +3,7 @@
 part statements, expressions, places, calls
 
 import ../../errors { Mistake }
-import ../../script { Expr, Function, Statement, Type, TypeParameter }
+import ../../script { Expr, Function, Parameter, Statement, Type, TypeParameter }
 import ../builtins { Builtin }
 import ../bytecode { Bytecode, Call, Items, Label, Op, Place, Slot }
 import ../catalog { Catalog, check_count, substitute }
@@ -84,7 +84,8 @@ pub fn compile_function(catalog: Catalog, function: Function) -> Bytecode fails 
   if function.result is some(type) { _ = compiler.add_slot(type, is_reference: true) }
   for parameter in function.parameters {
     holds = compiler.add_parameter(parameter.type)
-    compiler.variables.push(Variable { name: parameter.name, holds, access: :read_only })
+    access: Access = if parameter.is_writable { :shared } else { :read_only }
+    compiler.variables.push(Variable { name: parameter.name, holds, access })
   }
 
   compiler.body(function.body)

@@ -23,6 +23,7 @@ fn Compiler.lower(edit self, expr: Expr, target: Target? = none) -> Typed fails 
     }
     :call(name, _, _) if comparison_named(name) is not none => @truth_value(expr, target)
     :call(name, types, arguments) => @call(name, types, arguments, target)
+    :writable(_) => fail :misplaced_writable
     :both(_, _) | :either(_, _) | :opposite(_) => @truth_value(expr, target)
   }
 }

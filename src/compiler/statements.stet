@@ -32,6 +32,7 @@ fn Compiler.statement(edit self, statement: Statement) fails Mistake {
       check_same(first.type, second.type)
       @emit(:swap(first.place, second.place))
     }
+    :perform(name, types, arguments) => @perform(name, types, arguments)
     :if(condition, then, otherwise) => @choose(condition, then, otherwise)
     :while(condition, body) => @while_loop(condition, body)
     :for(counter, start, end, body) => @for_loop(counter, start, end, body)
