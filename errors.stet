@@ -17,6 +17,7 @@ pub type Mistake =
   | wrong_count(expected: Int, found: Int)
   | wrong_type(expected: Type, found: Type)
   | lacks_operation(Type, Text)
+  | cannot_derive(Text)
   | cannot_infer(Text)
   | has_no_items(Type)
   | has_no_parts(Type)
@@ -48,6 +49,7 @@ Mistake is Shown {
       :wrong_count(expected, found) => "expected a list of {expected}, but found one of {found}"
       :wrong_type(expected, found) => "expected {expected}, but found {found}"
       :lacks_operation(type, name) => "{type} doesn't have the operation {name}"
+      :cannot_derive(name) => "the operation {name} can't be derived from a record's fields"
       :cannot_infer(name) => "the arguments don't say what {name} is, so give the type arguments"
       :has_no_items(type) => "{type} isn't an array or a vector"
       :has_no_parts(type) => "{type} isn't a record or a vector"

@@ -40,7 +40,14 @@ Type is Shown {
 }
 
 // A record's fields can only use records that were defined before it, so none contains itself.
-pub data Record { name: Text, type_parameters: List<Text> = [], fields: List<Field> }
+pub data Record {
+  name: Text,
+  type_parameters: List<Text> = [],
+  fields: List<Field>,
+  // The operations that it gets from its fields. A generic record has each of them whenever all of
+  // its type arguments do.
+  derives: List<Text> = [],
+}
 
 pub data Field { name: Text, type: Type }
 

@@ -17,6 +17,7 @@ import ./src/word
 pub type Descriptor = descriptors.Descriptor
 pub type DescriptorId = descriptors.DescriptorId
 pub type FieldLayout = descriptors.FieldLayout
+pub type Implementation = descriptors.Implementation
 pub type Shape = descriptors.Shape
 pub type Value = values.Value
 

@@ -12,27 +12,28 @@ pub type Form =
   | to_float    // (Self) -> Float
   | to_int      // (Self) -> Int
 
-pub table Builtin | form: Form  | on_int: Bool | on_float: Bool {
-  add             | :binary     | true         | true
-  subtract        | :binary     | true         | true
-  multiply        | :binary     | true         | true
-  divide          | :binary     | true         | true
-  remainder       | :binary     | true         | false
-  negate          | :unary      | true         | true
-  scale           | :scaling    | false        | true
-  dot             | :product    | false        | true
-  equal           | :comparison | true         | true
-  less            | :comparison | true         | true
-  at_most         | :comparison | true         | true
-  abs             | :unary      | false        | true
-  floor           | :unary      | false        | true
-  sqrt            | :unary      | false        | true
-  sin             | :unary      | false        | true
-  cos             | :unary      | false        | true
-  exp             | :unary      | false        | true
-  ln              | :unary      | false        | true
-  to_float        | :to_float   | true         | false
-  to_int          | :to_int     | false        | true
+// A vector has each derivable operation that its items have, and a record may ask for them.
+pub table Builtin | form: Form  | on_int: Bool | on_float: Bool | is_derivable: Bool {
+  add             | :binary     | true         | true           | true
+  subtract        | :binary     | true         | true           | true
+  multiply        | :binary     | true         | true           | true
+  divide          | :binary     | true         | true           | true
+  remainder       | :binary     | true         | false          | false
+  negate          | :unary      | true         | true           | true
+  scale           | :scaling    | false        | true           | true
+  dot             | :product    | false        | true           | true
+  equal           | :comparison | true         | true           | true
+  less            | :comparison | true         | true           | true
+  at_most         | :comparison | true         | true           | false
+  abs             | :unary      | false        | true           | false
+  floor           | :unary      | false        | true           | false
+  sqrt            | :unary      | false        | true           | false
+  sin             | :unary      | false        | true           | false
+  cos             | :unary      | false        | true           | false
+  exp             | :unary      | false        | true           | false
+  ln              | :unary      | false        | true           | false
+  to_float        | :to_float   | true         | false          | false
+  to_int          | :to_int     | false        | true           | false
 }
 
 // Whether an instruction does this for a single Int, Float or Bool.

@@ -42,6 +42,7 @@ pub type Op =
   | apply(Builtin, to: Place, operands: List<Place>)
   // Jumps if a comparison's answer is `when`.
   | branch(Builtin, left: Place, right: Place, when: Bool, Label)
+  | test(Place, when: Bool, Label)
   | jump(Label)
   | count_up(counter: Place, end: Place, Label)
   | label(Label)

@@ -1,7 +1,7 @@
 // What a machine has been told: its records and signatures. Everything in here has been checked.
 
 import ../errors { Mistake }
-import ../script { Record, Signature, Type, TypeParameter }
+import ../script { Record, Signature, Type, TypeParameter, type_parameter }
 import ./builtins { Builtin }
 
 pub type Catalog {
@@ -18,6 +18,12 @@ pub fn Catalog.add_record(edit self, take record: Record) fails Mistake {
   check_distinct(record.type_parameters)
   check_distinct(record.fields.map(field => field.name))
   for field in record.fields { @check_type(field.type, record.type_parameters) }
+  for operation in record.derives {
+    if not is_derivable(operation) { fail :cannot_derive(operation) }
+    generics = record.type_parameters.map(name => type_parameter(name, [operation]))
+    for field in record.fields { @check_operation(field.type, operation, generics) }
+  }
+
   @records[record.name] = record
 }
 
@@ -82,11 +88,19 @@ pub fn Catalog.check_operation(self, type: Type, operation: Text, generics: [Typ
     fails Mistake {
   has_it = match type {
     :generic(name) => declared(generics, name).operations.has(operation)
+    :vector(item, _) if is_derivable(operation) =>
+      return @check_operation(item, operation, generics)
+    :record(name, arguments) if @records[name].derives.has(operation) => {
+      for argument in arguments { @check_operation(argument, operation, generics) }
+      true
+    }
     else => Builtin.from_name(operation) is some(builtin) and builtin.works_on(type)
   }
 
   if not has_it { fail :lacks_operation(type, operation) }
 }
+
+fn is_derivable(operation: Str) -> Bool { Builtin.from_name(operation)?.is_derivable else false }
 
 fn declared(generics: [TypeParameter], name: Str) -> read TypeParameter {
   from generics

@@ -1,6 +1,7 @@
 // Layout descriptors. Sizes and offsets count 64-bit words, and each Int, Float or Bool takes one.
 
 import ../script { Type }
+import ./builtins { Builtin }
 import ./catalog { Catalog, bind }
 
 // Two types are the same exactly when one machine gives them the same id.
@@ -15,6 +16,24 @@ pub data Descriptor {
   fields: List<FieldLayout> = [],
   // Int, Float or Bool, if every word of the value is one of those, and all are the same.
   made_of: Type?,
+  operations: Map<Text, Implementation> = Map(),
+}
+
+pub type Implementation =
+  // An instruction for one Int, Float or Bool.
+  | scalar
+  // An instruction that takes the whole value as a row of Floats, however they're nested.
+  | floats
+  // A function that the machine writes, which works on each field or item in turn.
+  | derived
+
+// A record's type arguments, or the type of a vector's items.
+pub fn Shape.arguments(self) -> List<DescriptorId> {
+  match self {
+    :int | :float | :bool => []
+    :vector(item, _) => [item]
+    :record(_, arguments) => arguments
+  }
 }
 
 pub data FieldLayout { name: Text, offset: u32, descriptor: DescriptorId }
@@ -59,7 +78,8 @@ pub fn Descriptors.describe(
   }
 
   if @by_shape.position(shape) is some(at) { return DescriptorId(at) }
-  descriptor = @lay_out(catalog, shape)
+  var descriptor = @lay_out(catalog, shape)
+  descriptor.operations = @operations_of(catalog, descriptor)
   DescriptorId(@by_shape.position_or_insert(shape, descriptor))
 }
 
@@ -90,4 +110,54 @@ fn Descriptors.lay_out(edit self, catalog: Catalog, shape: Shape) -> Descriptor 
 fn Descriptors.common_scalar(self, fields: [FieldLayout]) -> Type? {
   first = @get((try fields.first()).descriptor).made_of
   if fields.all(field => @get(field.descriptor).made_of == first) { first } else { none }
+}
+
+fn Descriptors.operations_of(
+  self,
+  catalog: Catalog,
+  descriptor: Descriptor,
+) -> Map<Text, Implementation> {
+  var operations = Map<Text, Implementation>()
+  for builtin in Builtin.all {
+    if @implementation(catalog, descriptor, builtin) is some(found) {
+      operations[builtin.name] = found
+    }
+  }
+
+  operations
+}
+
+fn Descriptors.implementation(
+  self,
+  catalog: Catalog,
+  descriptor: Descriptor,
+  builtin: Builtin,
+) -> Implementation? {
+  parts: List<DescriptorId> = match descriptor.shape {
+    :int | :float | :bool => return if builtin.works_on(try descriptor.made_of) {
+      :scalar
+    } else {
+      none
+    }
+    :vector(item, _) if builtin.is_derivable => [item]
+    :record(name, _) if catalog.records[name].derives.has(builtin.name) =>
+      descriptor.fields.map(field => field.descriptor)
+    else => return none
+  }
+
+  if not descriptor.shape.arguments().all(id => @get(id).operations.has(builtin.name)) {
+    return none
+  }
+
+  if parts.all(id => fits_in_row(@get(id), builtin)) { :floats } else { :derived }
+}
+
+// Whether an operation can treat this part of a value as just more Floats.
+fn fits_in_row(part: Descriptor, builtin: Builtin) -> Bool {
+  match builtin.form {
+    :comparison => false
+    // A nested part's products are added up by themselves first, which rounds differently.
+    :product => part.shape == :float
+    else => part.shape == :float or part.operations[builtin.name] == :floats
+  }
 }

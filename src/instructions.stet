@@ -47,7 +47,17 @@ pub type Instruction =
   | float_function(FloatFunction, Unary)
   | to_float(Unary)
   | to_int(Unary)
+  // These work on rows of `size` Floats. Two rows are either in the same place or apart, but a
+  // factor, or the product that's being worked out, may be inside one.
+  | add_floats(Binary, size: u32)
+  | subtract_floats(Binary, size: u32)
+  | multiply_floats(Binary, size: u32)
+  | divide_floats(Binary, size: u32)
+  | negate_floats(Unary, size: u32)
+  | scale_floats(Binary, size: u32)
+  | dot_floats(Binary, size: u32)
   | jump(target: u32)
+  | test(Operand, when: Bool, target: u32)
   | less_int(Branch)
   | equal_int(Branch)
   | less_float(Branch)

@@ -2,7 +2,7 @@
 
 import ../errors { Cause }
 import ./instructions {
-  Binary, Branch, Call, FloatFunction, Instance, Instruction, Operand, Run, first_reference,
+  Binary, Branch, Call, FloatFunction, Instance, Instruction, Operand, Run, Unary, first_reference,
   frame_base, stack_top,
 }
 import ./word { from_float, to_float }
@@ -124,7 +124,29 @@ inline fn run_frame(
         words[at(bases, on.to)] = to_float(words[at(bases, on.from)]).to_int() else fail :overflow
       }
 
+      :add_floats(on, size) => on_rows(edit words, bases, on, size, (a, b) => a + b)
+      :subtract_floats(on, size) => on_rows(edit words, bases, on, size, (a, b) => a - b)
+      :multiply_floats(on, size) => on_rows(edit words, bases, on, size, (a, b) => a * b)
+      :divide_floats(on, size) => on_rows(edit words, bases, on, size, (a, b) => a / b)
+      :negate_floats(on, size) => on_row(edit words, bases, on, size, a => -a)
+      :scale_floats(on, size) => {
+        factor = to_float(words[at(bases, on.right)])
+        on_row(edit words, bases, Unary { to: on.to, from: on.left }, size, a => a * factor)
+      }
+      :dot_floats(on, size) => {
+        (left, right) = (at(bases, on.left), at(bases, on.right))
+        var total = 0.0
+        for_lanes(size, lane => {
+          total += to_float(words[left + lane]) * to_float(words[right + lane])
+        })
+
+        words[at(bases, on.to)] = from_float(total)
+      }
+
       :jump(target) => next = target
+      :test(condition, when, target) => if (words[at(bases, condition)] != 0) == when {
+        next = target
+      }
       :less_int(on) => if is_taken(words, bases, on, (a, b) => a < b) { next = on.target }
       :equal_int(on) => if is_taken(words, bases, on, (a, b) => a == b) { next = on.target }
       :less_float(on) => if is_taken(words, bases, on, (a, b) => to_float(a) < to_float(b)) {
@@ -198,6 +220,31 @@ inline fn on_ints(edit words: [Int], bases: [Size], on: Binary, combine: fn(Int,
 inline fn on_floats(edit words: [Int], bases: [Size], on: Binary, combine: fn(F64, F64) -> F64) {
   answer = combine(to_float(words[at(bases, on.left)]), to_float(words[at(bases, on.right)]))
   words[at(bases, on.to)] = from_float(answer)
+}
+
+inline fn on_rows(
+  edit words: [Int],
+  bases: [Size],
+  on: Binary,
+  size: u32,
+  combine: fn(F64, F64) -> F64,
+) {
+  (to, left, right) = (at(bases, on.to), at(bases, on.left), at(bases, on.right))
+  for_lanes(size, lane => {
+    words[to + lane] =
+      from_float(combine(to_float(words[left + lane]), to_float(words[right + lane])))
+  })
+}
+
+inline fn on_row(edit words: [Int], bases: [Size], on: Unary, size: u32, change: fn(F64) -> F64) {
+  (to, from) = (at(bases, on.to), at(bases, on.from))
+  for_lanes(size, lane => {
+    words[to + lane] = from_float(change(to_float(words[from + lane])))
+  })
+}
+
+inline fn for_lanes(size: u32, visit: fn(Int)) {
+  for lane in 0..Int(size) { visit(lane) }
 }
 
 inline fn is_taken(words: [Int], bases: [Size], on: Branch, test: fn(Int, Int) -> Bool) -> Bool {

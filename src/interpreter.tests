@@ -1,5 +1,3 @@
-import ./instructions { Unary }
-
 fn slot(offset: u32) -> Operand { Operand { base: frame_base, offset } }
 
 // Runs code on a frame that starts with these words, and returns them as they end up.

@@ -1,6 +1,7 @@
 // Lays out a function's frame for one list of descriptors, and turns its bytecode into
 // instructions.
 
+import ../script { Type, generic, record, vector }
 import ./builtins { Builtin }
 import ./bytecode { Bytecode, Items, Op, Place, Step }
 import ./catalog { Catalog, bind }
@@ -13,9 +14,22 @@ import ./instructions {
 data Located { operand: Operand, descriptor: DescriptorId }
 
 // A function, with the descriptors that it's passed.
-pub data Callee { function: Text, type_arguments: List<DescriptorId> }
+pub data Callee { routine: Routine, type_arguments: List<DescriptorId> }
+
+// A derived operation has one function for each record, and one for each length of vector.
+pub type Routine = function(Text) | derived(Builtin, owner: Type)
+
+pub Routine is Shown {
+  fn text(self) -> Text {
+    match self {
+      :function(name) => name
+      :derived(builtin, owner) => "{owner}.{builtin.name}"
+    }
+  }
+}
 
 type Layout {
+  catalog: read Catalog,
   descriptors: read Descriptors,
   slots: List<Located> = [],
   frame_size: u32 = 0,
@@ -38,11 +52,12 @@ pub fn lay_out(
   slot_types = bytecode.slots.map(slot => descriptors.describe(catalog, slot.type, bindings))
 
   callees = bytecode.calls.map(call => Callee {
-    function: call.function,
+    routine: :function(call.function),
     type_arguments: call.type_arguments.map(type => descriptors.describe(catalog, type, bindings)),
   })
 
   var layout = Layout {
+    catalog,
     descriptors,
     callees,
     label_positions: List.filled(bytecode.label_count, u32(0)),
@@ -63,9 +78,13 @@ pub fn lay_out(
 }
 
 fn Layout.add_value(edit self, descriptor: DescriptorId) -> Located fails TooLarge {
+  Located { operand: @add_words(@descriptors.get(descriptor).size), descriptor }
+}
+
+fn Layout.add_words(edit self, size: u32) -> Operand fails TooLarge {
   operand = Operand { base: frame_base, offset: @frame_size }
-  @frame_size = @frame_size.checked_add(@descriptors.get(descriptor).size) else fail TooLarge {}
-  Located { operand, descriptor }
+  @frame_size = @frame_size.checked_add(size) else fail TooLarge {}
+  operand
 }
 
 fn Layout.add_reference(edit self, descriptor: DescriptorId) -> Located {
@@ -112,7 +131,7 @@ fn Layout.run(self, items: Items) -> Run {
 
 fn Layout.emit(edit self, instruction: Instruction) { @code.push(instruction) }
 
-fn Layout.translate(edit self, op: Op) {
+fn Layout.translate(edit self, op: Op) fails TooLarge {
   match op {
     :constant(to, word) => @emit(:constant(@operand(to), word))
     :copy(to, from) => @copy_value(@locate(to), @locate(from))
@@ -127,6 +146,7 @@ fn Layout.translate(edit self, op: Op) {
     :branch(builtin, left, right, when, label) => {
       @branch(builtin, @locate(left), @locate(right), when, u32(Int(label)))
     }
+    :test(condition, when, label) => @emit(:test(@operand(condition), when, u32(Int(label))))
     :jump(label) => @emit(:jump(u32(Int(label))))
     :count_up(counter, end, label) =>
       @emit(:count_up(@operand(counter), @operand(end), u32(Int(label))))
@@ -150,15 +170,39 @@ fn Layout.copy_value(edit self, to: Located, from: Located) {
   @emit(if size == 1 { :copy_word(move) } else { :copy(move, size) })
 }
 
-fn Layout.apply(edit self, builtin: Builtin, to: Located, operands: [Located]) {
+fn Layout.apply(edit self, builtin: Builtin, to: Located, operands: [Located]) fails TooLarge {
   on = Binary {
     to: to.operand,
     left: operands[0].operand,
     right: operands[operands.size - 1].operand,
   }
 
-  is_int = @descriptors.get(operands[0].descriptor).shape == :int
-  @emit(if is_int { int_instruction(builtin, on) } else { float_instruction(builtin, on) })
+  descriptors = @descriptors
+  owner = descriptors.get(operands[0].descriptor)
+  match owner.operations[builtin.name] {
+    :scalar if owner.shape == :int => @emit(int_instruction(builtin, on))
+    :scalar => @emit(float_instruction(builtin, on))
+    :floats => @emit(row_instruction(builtin, on, owner.size))
+    :derived => {
+      // A function builds its result in place, and `to` may be one of the operands.
+      answer = @add_value(to.descriptor)
+      @call_operation(builtin, answer.operand, operands)
+      @copy_value(to, answer)
+    }
+  }
+}
+
+fn Layout.call_operation(edit self, builtin: Builtin, answer: Operand, operands: [Located]) {
+  shape = @descriptors.get(operands[0].descriptor).shape
+  owner = match shape {
+    :vector(_, length) => vector(generic("T"), length)
+    :record(name, _) =>
+      record(name, @catalog.records[name].type_parameters.map(each => generic(each)))
+    else => panic("a scalar's operations are instructions")
+  }
+
+  @callees.push(Callee { routine: :derived(builtin, owner), type_arguments: shape.arguments() })
+  @call(u32(@callees.size - 1), [answer] + operands.map(each => each.operand))
 }
 
 // An operation that has one operand gets it as both `left` and `right`.
@@ -196,6 +240,19 @@ fn float_instruction(builtin: Builtin, on: Binary) -> Instruction {
   }
 }
 
+fn row_instruction(builtin: Builtin, on: Binary, size: u32) -> Instruction {
+  match builtin {
+    :add => :add_floats(on, size)
+    :subtract => :subtract_floats(on, size)
+    :multiply => :multiply_floats(on, size)
+    :divide => :divide_floats(on, size)
+    :negate => :negate_floats(Unary { to: on.to, from: on.left }, size)
+    :scale => :scale_floats(on, size)
+    :dot => :dot_floats(on, size)
+    else => panic("a descriptor has no other operations on rows")
+  }
+}
+
 fn Layout.branch(
   edit self,
   builtin: Builtin,
@@ -203,7 +260,13 @@ fn Layout.branch(
   right: Located,
   when: Bool,
   target: u32,
-) {
+) fails TooLarge {
+  if @descriptors.get(left.descriptor).operations[builtin.name] != :scalar {
+    answer = @add_words(1)
+    @call_operation(builtin, answer, [left, right])
+    return @emit(:test(answer, when, target))
+  }
+
   on = Branch { left: left.operand, right: right.operand, when, target }
   is_float = @descriptors.get(left.descriptor).shape == :float
   @emit(match builtin {
@@ -220,7 +283,8 @@ fn Layout.branch(
 fn Layout.finish(take self) -> (Instance, List<Callee>) {
   for edit instruction in @code {
     match edit instruction {
-      :jump(target) | :count_up(_, _, target) => target = @label_positions[target]
+      :jump(target) | :test(_, _, target) | :count_up(_, _, target) =>
+        target = @label_positions[target]
       :less_int(on) | :equal_int(on) | :less_float(on) | :at_most_float(on) | :equal_float(on) => {
         on.target = @label_positions[on.target]
       }

@@ -5,10 +5,12 @@ import ../errors { Cause, Fault }
 import ../script { Type }
 import ./bytecode { Bytecode }
 import ./catalog { Catalog }
+import ./compiler/compiler { compile_function }
+import ./derive { derived_function }
 import ./descriptors { DescriptorId, Descriptors, TooLarge }
 import ./instructions { Instance, first_reference, frame_base, stack_top }
 import ./interpreter { Position, Stack, resume }
-import ./layout { Callee, lay_out }
+import ./layout { Callee, Routine, lay_out }
 import ./memory { Memory }
 import ./values { Value, decode }
 
@@ -22,10 +24,10 @@ pub type Runtime {
   pub descriptors: Descriptors = Descriptors.new(),
   pub memory: Memory,
   max_call_depth: Size,
-  functions: Map<Text, Bytecode> = Map(),
+  functions: Map<Routine, Bytecode> = Map(),
   // An instance's number is its position in these two lists.
   instances: List<Instance> = [Instance {}],
-  callees: List<Callee> = [Callee { function: script_name, type_arguments: [] }],
+  callees: List<Callee> = [Callee { routine: :function(script_name), type_arguments: [] }],
   instance_numbers: Map<Callee, u32> = Map(),
 }
 
@@ -34,7 +36,7 @@ pub fn Runtime.new(max_words: Size, max_call_depth: Size) -> Runtime {
 }
 
 pub fn Runtime.add_function(edit self, name: Text, take bytecode: Bytecode) {
-  @functions[name] = bytecode
+  @functions[:function(name)] = bytecode
 }
 
 // The frames that have been laid out for functions.
@@ -57,7 +59,7 @@ pub fn Runtime.run(edit self, catalog: Catalog, script: Bytecode, result: Type?)
       Cause(cause) => cause
     }
 
-    fail Fault { function: @callees[stack.position.instance].function, cause }
+    fail Fault { function: "{@callees[stack.position.instance].routine}", cause }
   }
 }
 
@@ -76,12 +78,7 @@ fn Runtime.finish(edit self, catalog: Catalog, edit stack: Stack) fails TooLarge
   loop {
     match resume(@instances, edit @memory.words, edit stack) {
       :finished => return
-      :needs_layout(number) => {
-        callee = @callees[number]
-        (instance, callees) =
-          lay_out(catalog, edit @descriptors, @functions[callee.function], callee.type_arguments)
-        @install(number, instance, callees)
-      }
+      :needs_layout(number) => @prepare(catalog, number)
       :needs_room(words, bases) => {
         if stack.depth >= @max_call_depth { fail Cause.too_deep }
         @memory.grow_to(words)
@@ -90,6 +87,21 @@ fn Runtime.finish(edit self, catalog: Catalog, edit stack: Stack) fails TooLarge
       }
     }
   }
+}
+
+fn Runtime.prepare(edit self, catalog: Catalog, number: u32) fails TooLarge {
+  Callee { routine, type_arguments } = copy @callees[number]
+  if routine is :derived(builtin, owner) and not @functions.has(routine) {
+    @functions[routine] = compile_function(
+      catalog,
+      derived_function(catalog, builtin, owner),
+    ) catch _ {
+      panic("the catalog has checked that every part has the operation")
+    }
+  }
+
+  (instance, callees) = lay_out(catalog, edit @descriptors, @functions[routine], type_arguments)
+  @install(number, instance, callees)
 }
 
 // A callee only gets its number here, and isn't laid out until it's called. So a function may call

@@ -9,12 +9,21 @@ pub fn pair(first: Type, second: Type) -> Type { record("Pair", [first, second])
 
 pub fn body(space: Type) -> Type { record("Body", [space]) }
 
+pub const derivable: List<Text> = [
+  "add", "subtract", "multiply", "divide", "negate", "scale", "dot", "equal", "less",
+]
+
 pub const records: List<Record> = [
-  Record { name: "Vec3", fields: [field("x", :float), field("y", :float), field("z", :float)] },
+  Record {
+    name: "Vec3",
+    fields: [field("x", :float), field("y", :float), field("z", :float)],
+    derives: derivable,
+  },
   Record {
     name: "Pair",
     type_parameters: ["A", "B"],
     fields: [field("first", generic("A")), field("second", generic("B"))],
+    derives: derivable,
   },
   Record {
     name: "Body",

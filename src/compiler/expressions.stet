@@ -101,8 +101,7 @@ fn Compiler.branch(edit self, condition: Expr, when: Bool, label: Label) fails M
     }
     else => {
       place = @value_of_type(condition, :bool)
-      zero = @constant(:bool, 0).place
-      @emit(:branch(:equal, place, zero, not when, label))
+      @emit(:test(place, when, label))
     }
   }
 }
