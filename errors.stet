@@ -18,6 +18,7 @@ pub type Mistake =
   | wrong_type(expected: Type, found: Type)
   | lacks_operation(Type, Text)
   | cannot_derive(Text)
+  | wrong_signature(operation: Text)
   | cannot_infer(Text)
   | has_no_items(Type)
   | has_no_parts(Type)
@@ -50,6 +51,8 @@ Mistake is Shown {
       :wrong_type(expected, found) => "expected {expected}, but found {found}"
       :lacks_operation(type, name) => "{type} doesn't have the operation {name}"
       :cannot_derive(name) => "the operation {name} can't be derived from a record's fields"
+      :wrong_signature(name) =>
+        "the function doesn't have the signature that {name} has for this record"
       :cannot_infer(name) => "the arguments don't say what {name} is, so give the type arguments"
       :has_no_items(type) => "{type} isn't an array or a vector"
       :has_no_parts(type) => "{type} isn't a record or a vector"

@@ -97,6 +97,10 @@ pub fn Function.signature(self) -> Signature {
   }
 }
 
+// An operation of your own, which a record can provide and a type parameter can ask for. It's
+// called like a function, and its types may mention `self_type`.
+pub data Operation { name: Text, parameters: List<Parameter> = [], result: Type? = none }
+
 // An expression's parts are evaluated from left to right.
 pub type Expr =
   | int(Int)

@@ -4,7 +4,7 @@
 pub module
 
 import ./errors { Fault, Invalid, Mistake }
-import ./script { Expr, Function, Record, Statement, Type }
+import ./script { Expr, Function, Operation, Record, Statement, Type }
 import ./src/bytecode { Bytecode }
 import ./src/catalog { Catalog }
 import ./src/compiler/compiler { compile_function, compile_script }
@@ -63,6 +63,23 @@ fn Machine.compile_all(edit self, functions: [Function]) -> List<Bytecode> fails
   functions.map(function => compile_function(@catalog, function) catch mistake {
     fail Invalid { subject: function.name, mistake }
   })
+}
+
+pub fn Machine.declare_operation(edit self, operation: Operation) fails Invalid {
+  @catalog.add_operation(operation) catch mistake {
+    fail Invalid { subject: operation.name, mistake }
+  }
+}
+
+// Makes a function the record's way of doing an operation, which it mustn't already have. The
+// function's type parameters stand for the record's, in order, and the record has the operation
+// whenever its type arguments suit them.
+pub fn Machine.provide(edit self, record: Str, operation: Str, function: Str) fails Invalid {
+  @catalog.provide(record, operation, function) catch mistake {
+    fail Invalid { subject: record, mistake }
+  }
+
+  @runtime.descriptors.update_operations(@catalog)
 }
 
 // Runs statements, in which the machine's arrays are variables. Returns a copy of what they return.

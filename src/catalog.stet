@@ -1,16 +1,25 @@
-// What a machine has been told: its records and signatures. Everything in here has been checked.
+// What a machine has been told: its records, signatures and operations. Everything in here has been
+// checked.
 
 import ../errors { Mistake }
-import ../script { Record, Signature, Type, TypeParameter, type_parameter }
+import ../script { Operation, Record, Signature, Type, TypeParameter, generic, type_parameter }
 import ./builtins { Builtin }
 
 pub type Catalog {
   pub readonly records: Map<Text, Record> = Map(),
   pub readonly signatures: Map<Text, Signature>,
+  // The signatures that are those of operations, and not of functions.
+  pub readonly operations: Set<Text>,
+  // The function for each record and operation. None is ever replaced, so compiled code stays
+  // right.
+  pub readonly provided: Map<(Text, Text), Text> = Map(),
 }
 
 pub fn Catalog.new() -> Catalog {
-  Catalog { signatures: Map.of(Builtin.all, builtin => (Text(builtin.name), builtin.signature())) }
+  Catalog {
+    signatures: Map.of(Builtin.all, builtin => (Text(builtin.name), builtin.signature())),
+    operations: Set.of(Builtin.all.map(builtin => Text(builtin.name))),
+  }
 }
 
 pub fn Catalog.add_record(edit self, take record: Record) fails Mistake {
@@ -35,7 +44,7 @@ pub fn Catalog.add_signature(edit self, take signature: Signature) fails Mistake
     check_distinct(parameter.fields.map(field => field.name))
     for field in parameter.fields { @check_type(field.type, generics) }
     for operation in parameter.operations {
-      if Builtin.from_name(operation) is none { fail :unknown_operation(operation) }
+      if not @operations.has(operation) { fail :unknown_operation(operation) }
     }
   }
 
@@ -46,6 +55,40 @@ pub fn Catalog.add_signature(edit self, take signature: Signature) fails Mistake
 
   if signature.result is some(type) { @check_type(type, generics) }
   @signatures[signature.name] = signature
+}
+
+pub fn Catalog.add_operation(edit self, operation: Operation) fails Mistake {
+  Operation { name, parameters, result } = operation
+  @add_signature(Signature { name, type_parameters: [type_parameter("Self")], parameters, result })
+
+  // It couldn't ask for itself until it had been added.
+  @operations.add(name)
+  @signatures[name].type_parameters[0].operations.push(name)
+}
+
+pub fn Catalog.provide(edit self, record: Text, operation: Text, function: Text) fails Mistake {
+  definition = @records.get(record) else fail :unknown_type(record)
+  if not @operations.has(operation) { fail :unknown_operation(operation) }
+  if not @signatures.has(function) or @operations.has(function) { fail :unknown_function(function) }
+  if definition.derives.has(operation) or @provided.has((record, operation)) {
+    fail :duplicate_name(operation)
+  }
+
+  given = @signatures[function]
+  owner = Type.record(record, given.type_parameters.map(each => generic(each.name)))
+  if given.type_parameters.size != definition.type_parameters.size
+      or not fits(given, @signatures[operation], owner) {
+    fail :wrong_signature(operation)
+  }
+
+  @provided[(record, operation)] = function
+}
+
+fn fits(function: Signature, operation: Signature, owner: Type) -> Bool {
+  known = bind(["Self"], [owner])
+  wanted = operation.parameters.map(each => (substitute(each.type, known), each.is_writable))
+  function.parameters.map(each => (each.type, each.is_writable)) == wanted
+    and function.result == operation.result.map(type => substitute(type, known))
 }
 
 // Takes back the latest signatures, whose functions turned out to have a mistake.
@@ -76,8 +119,8 @@ pub fn Catalog.field_type(self, owner: Type, name: Str, generics: [TypeParameter
       field = record.fields.first_where(each => each.name == name) else fail :unknown_field(name)
       substitute(field.type, bind(record.type_parameters, arguments))
     }
-    :generic(generic) => {
-      fields = declared(generics, generic).fields
+    :generic(parameter) => {
+      fields = declared(generics, parameter).fields
       fields.first_where(each => each.name == name)?.type else fail :unknown_field(name)
     }
     else => fail :unknown_field(name)
@@ -94,10 +137,29 @@ pub fn Catalog.check_operation(self, type: Type, operation: Text, generics: [Typ
       for argument in arguments { @check_operation(argument, operation, generics) }
       true
     }
+    :record(name, arguments) if @provided.get((name, operation)) is some(function) => {
+      return @check_needs(@signatures[function].type_parameters, arguments, generics)
+    }
     else => Builtin.from_name(operation) is some(builtin) and builtin.works_on(type)
   }
 
   if not has_it { fail :lacks_operation(type, operation) }
+}
+
+// Checks that each type argument has the operations and fields that its parameter asks for.
+fn Catalog.check_needs(
+  self,
+  parameters: [TypeParameter],
+  arguments: [Type],
+  generics: [TypeParameter],
+) fails Mistake {
+  known = bind(parameters.map(each => each.name), arguments)
+  for at, parameter in parameters {
+    for operation in parameter.operations { @check_operation(arguments[at], operation, generics) }
+    for field in parameter.fields {
+      check_same(substitute(field.type, known), @field_type(arguments[at], field.name, generics))
+    }
+  }
 }
 
 fn is_derivable(operation: Str) -> Bool { Builtin.from_name(operation)?.is_derivable else false }
@@ -130,6 +192,10 @@ pub fn substitute(type: Type, known: Substitution) -> Type {
 
 pub fn check_count(expected: Int, found: Int) fails Mistake {
   if found != expected { fail :wrong_count(expected, found) }
+}
+
+pub fn check_same(expected: Type, found: Type) fails Mistake {
+  if found != expected { fail :wrong_type(expected, found) }
 }
 
 fn check_distinct(names: [Text]) fails Mistake {

@@ -26,6 +26,8 @@ pub type Implementation =
   | floats
   // A function that the machine writes, which works on each field or item in turn.
   | derived
+  // A function that was provided. It's passed the record's type arguments.
+  | function(Text)
 
 // A record's type arguments, or the type of a vector's items.
 pub fn Shape.arguments(self) -> List<DescriptorId> {
@@ -83,6 +85,14 @@ pub fn Descriptors.describe(
   DescriptorId(@by_shape.position_or_insert(shape, descriptor))
 }
 
+// Brings the descriptors up to date after an operation is provided. A descriptor's parts come
+// before it, so they're done first.
+pub fn Descriptors.update_operations(edit self, catalog: Catalog) {
+  for at in 0..@by_shape.size {
+    @by_shape.value_at(at).operations = @operations_of(catalog, @by_shape.value_at(at))
+  }
+}
+
 fn Descriptors.lay_out(edit self, catalog: Catalog, shape: Shape) -> Descriptor fails TooLarge {
   match shape {
     :int => Descriptor { shape, size: 1, made_of: :int }
@@ -118,16 +128,55 @@ fn Descriptors.operations_of(
   descriptor: Descriptor,
 ) -> Map<Text, Implementation> {
   var operations = Map<Text, Implementation>()
-  for builtin in Builtin.all {
-    if @implementation(catalog, descriptor, builtin) is some(found) {
-      operations[builtin.name] = found
+  for operation in catalog.operations {
+    if @provided(catalog, descriptor.shape, operation) is some(function) {
+      operations[operation] = :function(function)
+    } else if Builtin.from_name(operation) is some(builtin)
+        and @built_in(catalog, descriptor, builtin) is some(found) {
+      operations[operation] = found
     }
   }
 
   operations
 }
 
-fn Descriptors.implementation(
+// The function that was provided for a record, if these type arguments suit it.
+fn Descriptors.provided(self, catalog: Catalog, shape: Shape, operation: Text) -> Text? {
+  :record(name, arguments) = shape else return none
+  function = try catalog.provided.get((name, operation))
+  parameters = catalog.signatures[function].type_parameters
+  bindings = bind(parameters.map(each => each.name), arguments)
+  for parameter in parameters {
+    argument = @get(bindings[parameter.name])
+    if not parameter.operations.all(needed => argument.operations.has(needed)) { return none }
+    for field in parameter.fields {
+      if @find(field.type, bindings) != (try argument.field(field.name)).descriptor { return none }
+    }
+  }
+
+  function
+}
+
+// Like `describe`, but only if the descriptor has already been made.
+fn Descriptors.find(self, type: Type, bindings: Bindings) -> DescriptorId? {
+  shape: Shape = match type {
+    :int => :int
+    :float => :float
+    :bool => :bool
+    :vector(item, length) => :vector(try @find(item, bindings), length)
+    :record(name, arguments) => {
+      var found = List<DescriptorId>()
+      for argument in arguments { found.push(try @find(argument, bindings)) }
+      :record(name, found)
+    }
+    :generic(name) => return bindings[name]
+    :array(_) => return none
+  }
+
+  DescriptorId(try @by_shape.position(shape))
+}
+
+fn Descriptors.built_in(
   self,
   catalog: Catalog,
   descriptor: Descriptor,

@@ -51,9 +51,13 @@ pub fn lay_out(
   bindings = bind(bytecode.type_parameters, type_arguments)
   slot_types = bytecode.slots.map(slot => descriptors.describe(catalog, slot.type, bindings))
 
-  callees = bytecode.calls.map(call => Callee {
-    routine: :function(call.function),
-    type_arguments: call.type_arguments.map(type => descriptors.describe(catalog, type, bindings)),
+  callees = bytecode.calls.map(call => {
+    arguments = call.type_arguments.map(type => descriptors.describe(catalog, type, bindings))
+    if catalog.operations.has(call.function) {
+      operation_callee(catalog, descriptors.get(arguments[0]), call.function)
+    } else {
+      Callee { routine: :function(call.function), type_arguments: arguments }
+    }
   })
 
   var layout = Layout {
@@ -75,6 +79,24 @@ pub fn lay_out(
 
   for op in bytecode.code { layout.translate(op) }
   layout.finish()
+}
+
+// Looks up an operation that isn't an instruction in its type's descriptor.
+fn operation_callee(catalog: Catalog, descriptor: Descriptor, operation: Str) -> Callee {
+  type_arguments = descriptor.shape.arguments()
+  if descriptor.operations[operation] is :function(name) {
+    return Callee { routine: :function(name), type_arguments }
+  }
+
+  owner = match descriptor.shape {
+    :vector(_, length) => vector(generic("T"), length)
+    :record(name, _) =>
+      record(name, catalog.records[name].type_parameters.map(each => generic(each)))
+    else => panic("a scalar's operations are instructions")
+  }
+
+  builtin = Builtin.from_name(operation) else panic("only a builtin can be derived")
+  Callee { routine: :derived(builtin, owner), type_arguments }
 }
 
 fn Layout.add_value(edit self, descriptor: DescriptorId) -> Located fails TooLarge {
@@ -183,7 +205,7 @@ fn Layout.apply(edit self, builtin: Builtin, to: Located, operands: [Located]) f
     :scalar if owner.shape == :int => @emit(int_instruction(builtin, on))
     :scalar => @emit(float_instruction(builtin, on))
     :floats => @emit(row_instruction(builtin, on, owner.size))
-    :derived => {
+    :derived | :function(_) => {
       // A function builds its result in place, and `to` may be one of the operands.
       answer = @add_value(to.descriptor)
       @call_operation(builtin, answer.operand, operands)
@@ -193,15 +215,7 @@ fn Layout.apply(edit self, builtin: Builtin, to: Located, operands: [Located]) f
 }
 
 fn Layout.call_operation(edit self, builtin: Builtin, answer: Operand, operands: [Located]) {
-  shape = @descriptors.get(operands[0].descriptor).shape
-  owner = match shape {
-    :vector(_, length) => vector(generic("T"), length)
-    :record(name, _) =>
-      record(name, @catalog.records[name].type_parameters.map(each => generic(each)))
-    else => panic("a scalar's operations are instructions")
-  }
-
-  @callees.push(Callee { routine: :derived(builtin, owner), type_arguments: shape.arguments() })
+  @callees.push(operation_callee(@catalog, @descriptors.get(operands[0].descriptor), builtin.name))
   @call(u32(@callees.size - 1), [answer] + operands.map(each => each.operand))
 }
 

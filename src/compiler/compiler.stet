@@ -6,7 +6,7 @@ import ../../errors { Mistake }
 import ../../script { Expr, Function, Parameter, Statement, Type, TypeParameter }
 import ../builtins { Builtin }
 import ../bytecode { Bytecode, Call, Items, Label, Op, Place, Slot }
-import ../catalog { Catalog, check_count, substitute }
+import ../catalog { Catalog, check_count, check_same, substitute }
 import ../inference { infer }
 import ../memory { Array }
 import ../word { from_float }
@@ -161,10 +161,6 @@ fn Compiler.constant(edit self, type: Type, word: Int) -> Typed {
   @prologue.push(:constant(place, word))
   @constants[(type, word)] = place
   Typed { place, type }
-}
-
-fn check_same(expected: Type, found: Type) fails Mistake {
-  if found != expected { fail :wrong_type(expected, found) }
 }
 
 fn check_is_value(type: Type) fails Mistake {
