@@ -78,6 +78,8 @@ pub type Cause =
   | overflow
   | division_by_zero
   | index_out_of_range(index: Int, length: Int)
+  | slice_out_of_range(start: Int, end: Int, length: Int)
+  | unequal_lengths(to: Int, from: Int)
   // The function was about to make a call with these two arguments, counting from 0.
   | overlapping_arguments(Int, Int)
   | too_deep
@@ -94,6 +96,9 @@ Cause is Shown {
       :overflow => "the answer doesn't fit in an Int"
       :division_by_zero => "an Int was divided by zero"
       :index_out_of_range(index, length) => "there's no item {index} in a run of {length}"
+      :slice_out_of_range(start, end, length) =>
+        "there's no slice {start}..{end} in a run of {length}"
+      :unequal_lengths(to, from) => "a run of {to} was assigned one of {from}"
       :overlapping_arguments(first, second) =>
         "a call was refused, since its arguments {first} and {second} overlap"
       :too_deep => "calls are nested deeper than Limits.max_call_depth"

@@ -109,6 +109,7 @@ pub type Expr =
   | variable(Text)
   | field_of(Expr, Text)
   | item_of(Expr, Expr)
+  | slice_of(Expr, Expr, Expr)
   | length_of(Expr)
   | make(Type, List<Expr>)
   | zero(Type)
@@ -129,6 +130,12 @@ pub fn Expr.field(take self, name: Str) -> Expr { :field_of(self, name) }
 
 // An item of an array or a vector, counting from 0.
 pub fn Expr.at(take self, take index: Expr) -> Expr { :item_of(self, index) }
+
+// The items of an array or a vector from `start` to just before `end`, as an array. It isn't a
+// copy.
+pub fn Expr.slice(take self, take start: Expr, take end: Expr) -> Expr {
+  :slice_of(self, start, end)
+}
 
 pub fn Expr.length(take self) -> Expr { :length_of(self) }
 
@@ -185,7 +192,8 @@ pub type Statement =
 // Adds a local variable, which lasts until the end of its block and hides any other of that name.
 pub fn declare(name: Str, take value: Expr) -> Statement { :declare(name, value) }
 
-// Stores an independent copy of the value, as it was before the assignment.
+// Stores an independent copy of the value, as it was before the assignment. An array or a slice
+// can be assigned the items of another that's as long, and the two may overlap.
 pub fn assign(take place: Expr, take value: Expr) -> Statement { :assign(place, value) }
 
 pub fn swap_places(take left: Expr, take right: Expr) -> Statement { :swap(left, right) }

@@ -38,6 +38,8 @@ pub type Op =
   | swap(Place, Place)
   | point(reference: Place, address: Size)
   | item(reference: Place, Items, index: Place)
+  | slice(to: Items, whole: Items, start: Place, end: Place)
+  | copy_items(to: Items, from: Items)
   // `to` is only written once the answer is known, so it may overlap the operands.
   | apply(Builtin, to: Place, operands: List<Place>)
   // Jumps if a comparison's answer is `when`.

@@ -34,6 +34,9 @@ pub type Instruction =
   | point(base: u32, address: Size)
   // Points a base at one item of a run.
   | item(base: u32, Run, index: Operand)
+  // Points a base at the first of some items, and stores how many there are in the frame.
+  | slice(base: u32, length_offset: u32, Run, start: Operand, end: Operand)
+  | copy_items(to: Run, from: Run)
   | add_int(Binary)
   | subtract_int(Binary)
   | multiply_int(Binary)

@@ -77,11 +77,11 @@ inline fn enter(
 // Runs until the code calls or returns. Returns the call, if it's that, and where it stopped.
 inline fn run_frame(
   code: [Instruction],
-  start: Size,
+  entry: Size,
   edit words: [Int],
   edit bases: [Size],
 ) -> (Call?, Size) fails Cause {
-  var next = start
+  var next = entry
   loop {
     instruction = code[next]
     next += 1
@@ -95,6 +95,18 @@ inline fn run_frame(
       :point(base, address) => bases[base] = address
       :item(base, run, index) =>
         bases[base] = item_address(words, bases, run, words[at(bases, index)])
+      :slice(base, length_offset, run, first, last) => {
+        (start, end, length) =
+          (words[at(bases, first)], words[at(bases, last)], words[at(bases, run.length)])
+        if not 0 <= start <= end <= length { fail :slice_out_of_range(start, end, length) }
+        bases[base] = at(bases, run.first) + start * run.stride
+        words[bases[frame_base] + length_offset] = end - start
+      }
+      :copy_items(to, from) => {
+        (room, length) = (words[at(bases, to.length)], words[at(bases, from.length)])
+        if room != length { fail :unequal_lengths(room, length) }
+        copy_words(edit words, at(bases, from.first), at(bases, to.first), length * from.stride)
+      }
 
       :add_int(on) => on_ints(edit words, bases, on, (a, b) => a.checked_add(b))
       :subtract_int(on) => on_ints(edit words, bases, on, (a, b) => a.checked_sub(b))

@@ -162,6 +162,11 @@ fn Layout.translate(edit self, op: Op) fails TooLarge {
     :point(reference, address) => @emit(:point(@operand(reference).base, address))
     :item(reference, items, index) =>
       @emit(:item(@operand(reference).base, @run(items), @operand(index)))
+    :slice(to, whole, start, end) => {
+      (base, length_offset) = (@operand(to.first).base, @operand(to.length).offset)
+      @emit(:slice(base, length_offset, @run(whole), @operand(start), @operand(end)))
+    }
+    :copy_items(to, from) => @emit(:copy_items(@run(to), @run(from)))
     :apply(builtin, to, operands) => {
       @apply(builtin, @locate(to), operands.map(place => @locate(place)))
     }

@@ -10,6 +10,7 @@ fn Compiler.lower(edit self, expr: Expr, target: Target? = none) -> Typed fails 
     :variable(name) => @variable(name).holds
     :field_of(owner, name) => @field(owner, name)
     :item_of(owner, index) => @item(owner, index)
+    :slice_of(owner, start, end) => @slice(owner, start, end)
     :length_of(owner) => {
       found = @lower(owner)
       Typed { place: @items(found).0.length, type: :int }

@@ -68,6 +68,20 @@ fn Compiler.forget_items_after(edit self, item_count: Size) {
   }
 }
 
+fn Compiler.slice(edit self, owner: Expr, start: Expr, end: Expr) -> Typed fails Mistake {
+  found = @lower(owner)
+  (whole, type) = @items(found)
+  var first = @value_of_type(start, :int)
+  if contains(end, inner => inner is :writable(_)) {
+    first = @copy_of(Typed { place: first, type: :int }).place
+  }
+
+  last = @value_of_type(end, :int)
+  part = Items { first: @add_slot(type, is_reference: true), length: @temporary(:int) }
+  @emit(:slice(part, whole, first, last))
+  Typed { place: part.first, type: :array(type), length: part.length }
+}
+
 // Returns the items of an array or a vector, with their type.
 fn Compiler.items(edit self, found: Typed) -> (Items, Type) fails Mistake {
   match found.type {
@@ -85,7 +99,7 @@ fn Compiler.items(edit self, found: Typed) -> (Items, Type) fails Mistake {
 fn root_of(expr: Expr) -> Text? {
   match expr {
     :variable(name) => name
-    :field_of(owner, _) | :item_of(owner, _) => root_of(owner)
+    :field_of(owner, _) | :item_of(owner, _) | :slice_of(owner, _, _) => root_of(owner)
     else => none
   }
 }
@@ -102,6 +116,11 @@ fn contains(expr: Expr, test: fn(Expr) -> Bool) -> Bool {
       :item_of(left, right) | :both(left, right) | :either(left, right) => {
         pending.push(left)
         pending.push(right)
+      }
+      :slice_of(owner, start, end) => {
+        pending.push(owner)
+        pending.push(start)
+        pending.push(end)
       }
       :make(_, parts) | :call(_, _, parts) => for part in parts { pending.push(part) }
     }

@@ -59,6 +59,14 @@ fn Compiler.declare(edit self, name: Text, value: Expr) fails Mistake {
 
 fn Compiler.assign(edit self, to: Expr, from: Expr) fails Mistake {
   (found, root) = @writable(to)
+  if found.type is :array(_) {
+    source = @lower(from)
+    (to_items, to_type) = @items(found)
+    (from_items, from_type) = @items(source)
+    check_same(to_type, from_type)
+    return @emit(:copy_items(to_items, from_items))
+  }
+
   is_unseen = root.access == :private and not contains(from, inner => inner == :variable(root.name))
   @store(from, found.type, Target { place: found.place, is_unseen })
 }
