@@ -79,6 +79,7 @@ pub type Cause =
   | division_by_zero
   | index_out_of_range(index: Int, length: Int)
   | slice_out_of_range(start: Int, end: Int, length: Int)
+  | negative_length(Int)
   | unequal_lengths(to: Int, from: Int)
   // The function was about to make a call with these two arguments, counting from 0.
   | overlapping_arguments(Int, Int)
@@ -98,6 +99,7 @@ Cause is Shown {
       :index_out_of_range(index, length) => "there's no item {index} in a run of {length}"
       :slice_out_of_range(start, end, length) =>
         "there's no slice {start}..{end} in a run of {length}"
+      :negative_length(length) => "an array can't have {length} items"
       :unequal_lengths(to, from) => "a run of {to} was assigned one of {from}"
       :overlapping_arguments(first, second) =>
         "a call was refused, since its arguments {first} and {second} overlap"

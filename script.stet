@@ -179,6 +179,7 @@ pub fn Expr.to_int(take self) -> Expr { :call("to_int", [], [self]) }
 
 pub type Statement =
   | declare(Text, Expr)
+  | declare_array(Text, Type, Expr)
   | assign(Expr, Expr)
   | swap(Expr, Expr)
   | perform(Text, List<Type>, List<Expr>)
@@ -191,6 +192,11 @@ pub type Statement =
 
 // Adds a local variable, which lasts until the end of its block and hides any other of that name.
 pub fn declare(name: Str, take value: Expr) -> Statement { :declare(name, value) }
+
+// Adds a local array whose items are all zero. It's kept on the stack, until the end of its block.
+pub fn declare_array(name: Str, take item: Type, take length: Expr) -> Statement {
+  :declare_array(name, item, length)
+}
 
 // Stores an independent copy of the value, as it was before the assignment. An array or a slice
 // can be assigned the items of another that's as long, and the two may overlap.

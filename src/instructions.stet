@@ -37,6 +37,8 @@ pub type Instruction =
   // Points a base at the first of some items, and stores how many there are in the frame.
   | slice(base: u32, length_offset: u32, Run, start: Operand, end: Operand)
   | copy_items(to: Run, from: Run)
+  | push_array(Run)
+  | copy_base(to: u32, from: u32)
   | add_int(Binary)
   | subtract_int(Binary)
   | multiply_int(Binary)

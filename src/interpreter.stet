@@ -18,7 +18,13 @@ pub data Stack {
 }
 
 // After a pause, the instruction that needed something is run again.
-pub type Pause = finished | needs_layout(instance: u32) | needs_room(words: Int, bases: Int)
+pub type Pause =
+  | finished
+  | needs_layout(instance: u32)
+  | needs_frame(words: Int, bases: Int)
+  | needs_words(Int)
+
+type Exit = call(Call) | return | needs_words(Int)
 
 pub fn resume(instances: [Instance], edit words: [Int], edit stack: Stack) -> Pause fails Cause {
   claim never allocates
@@ -28,14 +34,17 @@ pub fn resume(instances: [Instance], edit words: [Int], edit stack: Stack) -> Pa
     instance = instances[number]
     (exit, at_instruction) = run_frame(instance.code, next, edit words, edit stack.bases[window..])
     stack.position.next = at_instruction
-    if exit is some(call) {
-      if enter(instance, call, instances[call.callee], words.size, edit stack) is some(pause) {
+    match exit {
+      :call(call) => if enter(instance, call, instances[call.callee], words.size, edit stack)
+          is some(pause) {
         return pause
       }
-    } else {
-      if stack.depth == 0 { return :finished }
-      stack.depth -= 1
-      stack.position = stack.callers[stack.depth]
+      :return => {
+        if stack.depth == 0 { return :finished }
+        stack.depth -= 1
+        stack.position = stack.callers[stack.depth]
+      }
+      :needs_words(end) => return :needs_words(end)
     }
   }
 }
@@ -53,7 +62,7 @@ inline fn enter(
   frame = bases[stack_top]
   (words_end, bases_end) = (frame + callee.frame_size, Int(caller.base_count) + callee.base_count)
   if words_end > word_count or bases_end > bases.size or stack.depth >= stack.callers.size {
-    return :needs_room(words_end, stack.position.window + bases_end)
+    return :needs_frame(words_end, stack.position.window + bases_end)
   }
 
   window = Int(caller.base_count)
@@ -74,13 +83,13 @@ inline fn enter(
   none
 }
 
-// Runs until the code calls or returns. Returns the call, if it's that, and where it stopped.
+// Runs until the code needs more than its own frame. Returns why, and where it stopped.
 inline fn run_frame(
   code: [Instruction],
   entry: Size,
   edit words: [Int],
   edit bases: [Size],
-) -> (Call?, Size) fails Cause {
+) -> (Exit, Size) fails Cause {
   var next = entry
   loop {
     instruction = code[next]
@@ -107,6 +116,16 @@ inline fn run_frame(
         if room != length { fail :unequal_lengths(room, length) }
         copy_words(edit words, at(bases, from.first), at(bases, to.first), length * from.stride)
       }
+      :push_array(run) => {
+        (start, length) = (bases[stack_top], words[at(bases, run.length)])
+        if length < 0 { fail :negative_length(length) }
+        end = length.checked_mul(run.stride)?.checked_add(start) else fail :out_of_memory
+        if end > words.size { return (:needs_words(end), next - 1) }
+        words[start..end].fill(0)
+        bases[run.first.base] = start
+        bases[stack_top] = end
+      }
+      :copy_base(to, from) => bases[to] = bases[from]
 
       :add_int(on) => on_ints(edit words, bases, on, (a, b) => a.checked_add(b))
       :subtract_int(on) => on_ints(edit words, bases, on, (a, b) => a.checked_sub(b))
@@ -180,8 +199,8 @@ inline fn run_frame(
           fail :overlapping_arguments(positions.0, positions.1)
         }
       }
-      :call(call) => return (call, next - 1)
-      :return => return (none, next - 1)
+      :call(call) => return (:call(call), next - 1)
+      :return => return (:return, next - 1)
     }
   }
 }

@@ -8,6 +8,7 @@ import ./catalog { Catalog, bind }
 import ./descriptors { Descriptor, DescriptorId, Descriptors, TooLarge }
 import ./instructions {
   Binary, Branch, Call, Instance, Instruction, Operand, Run, Unary, first_reference, frame_base,
+  stack_top,
 }
 
 // Where a value lies, and what it is.
@@ -167,6 +168,9 @@ fn Layout.translate(edit self, op: Op) fails TooLarge {
       @emit(:slice(base, length_offset, @run(whole), @operand(start), @operand(end)))
     }
     :copy_items(to, from) => @emit(:copy_items(@run(to), @run(from)))
+    :push_array(items) => @emit(:push_array(@run(items)))
+    :save_top(reference) => @emit(:copy_base(@operand(reference).base, stack_top))
+    :restore_top(reference) => @emit(:copy_base(stack_top, @operand(reference).base))
     :apply(builtin, to, operands) => {
       @apply(builtin, @locate(to), operands.map(place => @locate(place)))
     }

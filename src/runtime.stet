@@ -79,7 +79,8 @@ fn Runtime.finish(edit self, catalog: Catalog, edit stack: Stack) fails TooLarge
     match resume(@instances, edit @memory.words, edit stack) {
       :finished => return
       :needs_layout(number) => @prepare(catalog, number)
-      :needs_room(words, bases) => {
+      :needs_words(end) => @memory.grow_to(end)
+      :needs_frame(words, bases) => {
         if stack.depth >= @max_call_depth { fail Cause.too_deep }
         @memory.grow_to(words)
         stack.bases.grow_to(bases, 0)

@@ -31,6 +31,9 @@ type Compiler {
   code: List<Op> = [],
   calls: List<Call> = [],
   label_count: Size = 0,
+  // References to where the stack's top was: on entry, and after each local array that's in scope.
+  entry_top: Place? = none,
+  array_tops: List<Place> = [],
   loops: List<Loop> = [],
   // The items whose addresses have been worked out on every path to this point, oldest first.
   found_items: Map<(Items, Place), Place> = Map(),

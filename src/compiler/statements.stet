@@ -15,7 +15,13 @@ fn always_returns(statements: [Statement]) -> Bool {
 
 fn Compiler.block(edit self, statements: [Statement]) fails Mistake {
   (live_count, variable_count, item_count) = (@live.size, @variables.size, @found_items.size)
+  array_count = @array_tops.size
   for statement in statements { @statement(statement) }
+  if @array_tops.size > array_count {
+    @array_tops.truncate(array_count)
+    @drop_dead_arrays()
+  }
+
   @variables.truncate(variable_count)
   @release_after(live_count)
   @forget_items_after(item_count)
@@ -25,6 +31,7 @@ fn Compiler.statement(edit self, statement: Statement) fails Mistake {
   live_count = @live.size
   match statement {
     :declare(name, value) => return @declare(name, value)
+    :declare_array(name, item, length) => return @declare_array(name, item, length)
     :assign(to, from) => @assign(to, from)
     :swap(left, right) => {
       (first, second) = (@writable(left).0, @writable(right).0)
@@ -55,6 +62,34 @@ fn Compiler.declare(edit self, name: Text, value: Expr) fails Mistake {
   @release_after(live_count)
   @live.push(place)
   @variables.push(Variable { name, holds: Typed { place, type: found.type }, access: :private })
+}
+
+fn Compiler.declare_array(edit self, name: Text, item: Type, length: Expr) fails Mistake {
+  @check_type(item)
+  items = Items { first: @add_slot(item, is_reference: true), length: @temporary(:int) }
+  live_count = @live.size
+  @store(length, :int, Target { place: items.length, is_unseen: true })
+  @release_after(live_count)
+
+  // A `break` or a `continue` may have left a block without dropping its arrays.
+  @drop_dead_arrays()
+  top = @add_slot(item, is_reference: true)
+  @code.extend([:push_array(items), :save_top(top)])
+  @array_tops.push(top)
+  holds = Typed { place: items.first, type: :array(item), length: items.length }
+  @variables.push(Variable { name, holds, access: :private })
+}
+
+// Lowers the top of the stack to the end of the last array that's still in scope.
+fn Compiler.drop_dead_arrays(edit self) {
+  top = @array_tops.last() else @entry_top else {
+    reference = @add_slot(:int, is_reference: true)
+    @prologue.push(:save_top(reference))
+    @entry_top = reference
+    reference
+  }
+
+  @emit(:restore_top(top))
 }
 
 fn Compiler.assign(edit self, to: Expr, from: Expr) fails Mistake {

@@ -1,0 +1,69 @@
+import unboxed { Limits }
+import unboxed/errors { Cause, Fault }
+import unboxed/script {
+  Function, assign, call, declare, declare_array, for_range, int, make, read_only, return_value,
+  variable, vector, when,
+}
+import ./fixtures { ints, new_machine, vec3 }
+
+const a = variable("a")
+const b = variable("b")
+const n = variable("n")
+
+// Adds up 1 to n, and keeps each number in a local array while it works out the rest.
+const triangle = Function {
+  name: "triangle",
+  parameters: [read_only("n", :int)],
+  result: :int,
+  body: [
+    when(n.equal(int(0)), [return_value(int(0))]),
+    declare_array("a", :int, n),
+    assign(a.at(n.subtract(int(1))), n),
+    declare("b", call("triangle", [n.subtract(int(1))])),
+    return_value(b.add(a.at(n.subtract(int(1))))),
+  ],
+}
+
+test "local arrays are apart from each other, and from the frames of later calls" {
+  var machine = new_machine()
+  machine.define(triangle)
+  result = machine.run([
+    declare_array("a", :int, int(2)),
+    assign(a.at(int(1)), int(7)),
+    when(:bool(true), [declare_array("b", vec3, int(9))]),
+    declare_array("b", :int, int(2)),
+    assign(b.at(int(0)), call("triangle", [int(20)])),
+    return_value(make(vector(:int, 4), [a.at(int(0)), a.at(int(1)), b.at(int(0)), b.at(int(1))])),
+  ])
+
+  expect result == ints([0, 7, 210, 0])
+}
+
+test "a loop's array starts at zero and takes the same words in every pass" {
+  var machine = new_machine(Limits { max_words: 150 })
+  result = machine.run([
+    declare("b", int(0)),
+    for_range("n", int(0), int(10), [
+      declare_array("a", :int, int(100)),
+      assign(a.at(int(99)), a.at(int(99)).add(int(1))),
+      assign(b, b.add(a.at(int(99)))),
+      when(n.less(int(5)), [:continue]),
+    ]),
+    return_value(b),
+  ])
+
+  expect result == :int(10)
+}
+
+test "a length that can't be had is a fault" {
+  var machine = new_machine(Limits { max_words: 150 })
+  (length, cause) = each<(Int, Cause)>(
+    (-1, :negative_length(-1)),
+    (50, :out_of_memory),
+    (Int.max_value(), :out_of_memory),
+  )
+  expect machine.run([declare_array("a", vec3, int(length))]) fails Fault {
+    function: "script",
+    cause,
+  }
+}
