@@ -1,0 +1,56 @@
+import unboxed { Value }
+import unboxed/errors { Cause, Fault }
+import unboxed/script { Statement, int, return_value, variable }
+import ./fixtures { new_machine }
+import ./plain { PlainMachine }
+import ./random_code { Writer, host_arrays }
+
+const length = 3
+
+// Values are compared as text, so that a NaN matches itself.
+fn shown(value: Value?) -> Text { "{value else panic("every script returns a value")}" }
+
+// Runs random scripts on both machines, and returns how each one ended.
+fn compare(seed: u32) -> List<Cause?> {
+  var writer = Writer.new(seed), machine = new_machine()
+  for _ in 0..3 { writer.add_function() }
+  var plain = PlainMachine.new(writer.functions)
+  machine.define_all(writer.functions)
+  for (name, item) in host_arrays {
+    machine.add_array(name, item, length)
+    plain.add_array(name, item, length)
+  }
+
+  var endings = List<Cause?>()
+  for _ in 0..8 {
+    script = writer.script()
+    var cause: Cause? = none
+    wanted = shown(plain.run(script)) catch stopped {
+      cause = stopped
+      "{stopped}"
+    }
+
+    expect (shown(machine.run(script)) catch Fault(fault) { "{fault.cause}" }) == wanted
+    endings.push(cause)
+    for (name, _) in host_arrays {
+      for index in 0..length {
+        look: List<Statement> = [return_value(variable(name).at(int(index)))]
+        expect shown(machine.run(look)) == shown(plain.run(look))
+      }
+    }
+  }
+
+  endings
+}
+
+test "random scripts do what the plain version does" (seed: u32) {
+  set_time_limit(120s)
+  expect compare(seed).size == 8
+}
+
+test "random scripts mostly finish, and some are refused for an overlap" {
+  set_time_limit(120s)
+  endings = List.filled_by(40, seed => compare(u32(seed))).flatten()
+  expect endings.count(ending => ending is none) > endings.size / 2
+  expect endings.count(ending => ending is some(:overlapping_arguments(_, _))) > 10
+}

@@ -1,0 +1,258 @@
+// Writes random code whose types are right. There are few types and variables, so that arguments,
+// sources and destinations often overlap.
+
+import random
+import unboxed/script {
+  Expr, Function, Parameter, Statement, Type, array, assign, both, call, declare, declare_array,
+  either, float, for_range, generic, int, make, opposite, return_value, swap_places, type_parameter,
+  variable, vector, when, while_true, zero,
+}
+import ./fixtures { pair, vec3 }
+
+const t = generic("T")
+const two_ints = pair(:int, :int)
+const float_types: List<Type> = [:float, vec3, pair(:float, vec3)]
+
+const concrete_types: List<Type> =
+  float_types + [:int, two_ints, vector(:int, 3), vector(two_ints, 2)]
+
+pub const host_arrays: List<(Text, Type)> = [
+  ("numbers", :int),
+  ("points", pair(:float, vec3)),
+  ("nested", pair(vector(two_ints, 2), vector(:int, 3))),
+]
+
+data Place { expr: Expr, type: Type, is_writable: Bool }
+
+pub type Writer {
+  rng: random.Rng,
+  pub readonly functions: List<Function> = [],
+  scope: List<Place> = [],
+  types: List<Type> = [],
+  name_count: Int = 0,
+}
+
+pub fn Writer.new(seed: u32) -> Writer { Writer { rng: random.new(seed) } }
+
+// Adds a generic function, which may call the earlier ones.
+pub fn Writer.add_function(edit self) {
+  @types = [t, t, pair(t, t), :int, vec3]
+  var parameters = [Parameter { name: "first", type: t, is_writable: @chance(2) }].list()
+  for name in ["second", "third"] {
+    type = @type()
+    parameters.push(Parameter {
+      name,
+      type: if @chance(4) { array(@pick([t, :int])) } else { type },
+      is_writable: @chance(2),
+    })
+  }
+
+  @scope = parameters.map(each => Place {
+    expr: variable(each.name),
+    type: each.type,
+    is_writable: each.is_writable,
+  })
+
+  result = @type()
+  body = @body(result)
+  type_parameters = [type_parameter("T", ["add", "subtract", "less", "equal"])]
+  @functions.push(Function { name: @new_name(), type_parameters, parameters, result, body })
+}
+
+pub fn Writer.script(edit self) -> List<Statement> {
+  @types = concrete_types
+  @scope = host_arrays.map(((name, item)) => Place {
+    expr: variable(name),
+    type: array(item),
+    is_writable: true,
+  })
+
+  @body(@type())
+}
+
+fn Writer.body(edit self, result: Type) -> List<Statement> {
+  statements = List.filled_by(4, _ => @statement(2, false)).flatten()
+  statements + [return_value(@value(result, 2))]
+}
+
+fn Writer.block(edit self, depth: Int, is_in_loop: Bool) -> List<Statement> {
+  count = @scope.size
+  statements = List.filled_by(2, _ => @statement(depth, is_in_loop)).flatten()
+  @scope.truncate(count)
+  statements
+}
+
+fn Writer.statement(edit self, depth: Int, is_in_loop: Bool) -> List<Statement> {
+  (type, name) = (@type(), @new_name())
+  match @rng.below(12) {
+    0 if depth > 0 =>
+      return [when(@value(:bool, 2), @block(depth - 1, is_in_loop), @block(depth - 1, is_in_loop))]
+    1 if depth > 0 => {
+      @scope.push(Place { expr: variable(name), type: :int, is_writable: false })
+      body = @block(depth - 1, true)
+      @scope.pop()
+      return [for_range(name, int(0), int(@rng.below(3)), body)]
+    }
+    2 if depth > 0 => {
+      passes = variable(name)
+      condition = both(@value(:bool, 1), passes.less(int(2)))
+      body = [assign(passes, passes.add(int(1)))] + @block(depth - 1, true)
+      return [declare(name, int(0)), while_true(condition, body)]
+    }
+    3 if is_in_loop =>
+      return [when(@value(:bool, 1), [if @chance(2) { :break } else { :continue }])]
+    4 if concrete_types.has(type) => {
+      @scope.push(Place { expr: variable(name), type: array(type), is_writable: true })
+      return [declare_array(name, type, int(3))]
+    }
+    5 => if @place(type, true, 1) is some(left) and @place(type, true, 1) is some(right) {
+      return [swap_places(left, right)]
+    }
+    6 => if @items(type, true) is some(to)
+        and @items(type, false) is some(from)
+        and to is :slice_of(_, _, _) {
+      return [assign(to, from)]
+    }
+    7..=10 => if @place(type, true, 1) is some(to) { return [assign(to, @value(type, 2))] }
+    else => {}
+  }
+
+  value = @value(type, 2)
+  @scope.push(Place { expr: variable(name), type, is_writable: true })
+  [declare(name, value)]
+}
+
+fn Writer.value(edit self, type: Type, depth: Int) -> Expr {
+  if depth > 0 {
+    match @rng.below(8) {
+      0..=2 => return @operation(type, depth - 1)
+      3..=5 => if @call(type, depth - 1) is some(found) { return found }
+      else => {}
+    }
+  }
+
+  if (type == t or not @chance(3)) and @place(type, false, depth) is some(found) { return found }
+  match type {
+    :int => int(@rng.below(9))
+    :float => float(F64(@rng.below(9)) / 3.0)
+    :bool => :bool(@chance(2))
+    _ if concrete_types.has(type) and @chance(8) => zero(type)
+    else => make(type, part_types(type).map(part => @value(part, depth - 1)))
+  }
+}
+
+fn Writer.operation(edit self, type: Type, depth: Int) -> Expr {
+  other = @type()
+  match (type, @rng.below(5)) {
+    (:bool, 0) => both(@value(type, depth), @value(type, depth))
+    (:bool, 1) => either(opposite(@value(type, depth)), @value(type, depth))
+    (:bool, 2) => @value(other, depth).equal(@value(other, depth))
+    (:bool, _) => @value(other, depth).less(@value(other, depth))
+    (:float, 0) => @value(:int, depth).to_float()
+    (:float, 1) => {
+      factors = @pick(float_types)
+      @value(factors, depth).dot(@value(factors, depth))
+    }
+    (_, 2) if float_types.has(type) => @value(type, depth).scale(@value(:float, depth))
+    (_, 3) if float_types.has(type) =>
+      @value(type, depth).add(@value(type, depth).scale(@value(:float, depth)))
+    (_, 4) => @value(type, depth).subtract(@value(type, depth))
+    else => @value(type, depth).add(@value(type, depth))
+  }
+}
+
+// Returns a call that has this result, if a few tries find one.
+fn Writer.call(edit self, result: Type, depth: Int) -> Expr? {
+  for _ in 0..if @functions.is_empty() { 0 } else { 6 } {
+    function = @pick(@functions)
+    argument = if @chance(2) and result != :bool { result } else { @type() }
+    if function.result.map(type => with_argument(type, argument)) != result { continue }
+    arguments = function.parameters.filter_map(parameter => {
+      found = match with_argument(parameter.type, argument) {
+        :array(item) => try @items(item, parameter.is_writable)
+        type if parameter.is_writable => try @place(type, true, depth)
+        type => @value(type, depth)
+      }
+
+      some(if parameter.is_writable { found.as_writable() } else { found })
+    })
+
+    if arguments.size == function.parameters.size { return call(function.name, arguments) }
+  }
+
+  none
+}
+
+// Returns an array, a vector or a slice. Now and then the slice is out of range.
+fn Writer.items(edit self, item: Type, is_writable: Bool) -> Expr? {
+  whole = try @place(@pick([array(item), vector(item, 2), vector(item, 3)]), is_writable, 0)
+  start = @index(0)
+  if @chance(3) { whole } else { whole.slice(start, start.add(int(2))) }
+}
+
+// Returns a variable or a part of one, if there's any that has this type.
+fn Writer.place(edit self, type: Type, is_writable: Bool, depth: Int) -> Expr? {
+  roots = @scope.filter(root => (root.is_writable or not is_writable) and holds(root.type, type))
+  if roots.is_empty() { return none }
+  var found = @pick(roots)
+  while found.type != type {
+    parts = part_types(found.type)
+    at = @pick(List.filled_by(parts.size, each => each).filter(each => holds(parts[each], type)))
+    found.expr = match found.type {
+      :record("Vec3", _) => found.expr.field(["x", "y", "z"][at])
+      :record(_, _) => found.expr.field(["first", "second"][at])
+      else => found.expr.at(@index(depth))
+    }
+
+    found.type = parts[at]
+  }
+
+  found.expr
+}
+
+// Returns 0 or 1.
+fn Writer.index(edit self, depth: Int) -> Expr {
+  counters = @scope.filter(
+    root => root.type == :int
+      and not root.is_writable
+      and root.expr is :variable(name)
+      and name.starts_with("n")
+  )
+  if not counters.is_empty() and @chance(2) { return @pick(counters).expr }
+  if depth <= 0 or @chance(2) { return int(@rng.below(2)) }
+  @value(:int, depth - 1).remainder(int(2)).add(int(2)).remainder(int(2))
+}
+
+fn Writer.type(edit self) -> Type { @pick(@types) }
+
+fn Writer.pick<T: Owned + Copy>(edit self, choices: [T]) -> T { choices[@rng.below(choices.size)] }
+
+fn Writer.chance(edit self, one_in: Int) -> Bool { @rng.below(one_in) == 0 }
+
+fn Writer.new_name(edit self) -> Text {
+  @name_count += 1
+  "n{@name_count}"
+}
+
+fn part_types(type: Type) -> List<Type> {
+  match type {
+    :record("Vec3", _) => [:float, :float, :float]
+    :record(_, parts) => parts
+    :vector(item, length) => List.filled(length, item)
+    :array(item) => [item]
+    else => []
+  }
+}
+
+fn holds(whole: Type, type: Type) -> Bool {
+  whole == type or part_types(whole).any(part => holds(part, type))
+}
+
+fn with_argument(type: Type, argument: Type) -> Type {
+  match type {
+    :generic(_) => argument
+    :array(item) => array(with_argument(item, argument))
+    :record(name, parts) => :record(name, parts.map(part => with_argument(part, argument)))
+    else => type
+  }
+}
