@@ -50,7 +50,7 @@ test "random scripts do what the plain version does" (seed: u32) {
 
 test "random scripts mostly finish, and some are refused for an overlap" {
   set_time_limit(120s)
-  endings = List.filled_by(40, seed => compare(u32(seed))).flatten()
+  endings = List.filled_by(400, seed => compare(u32(seed))).flatten()
   expect endings.count(ending => ending is none) > endings.size / 2
-  expect endings.count(ending => ending is some(:overlapping_arguments(_, _))) > 10
+  expect endings.count(ending => ending is some(:overlapping_arguments(_, _))) > 100
 }

@@ -1,6 +1,7 @@
 import unboxed/errors { Fault, Invalid, Mistake }
 import unboxed/script {
-  Statement, assign, both, declare, for_range, int, return_value, variable, when, while_true,
+  Statement, assign, both, declare, either, for_range, int, return_value, variable, when,
+  while_true,
 }
 import ./fixtures { machine_with }
 
@@ -64,6 +65,7 @@ test "an item is found again if the code that found it may have been skipped" {
   skipped = each(
     when(:bool(false), [declare("n", xs.at(int(1)))]),
     when(both(:bool(false), is_positive), []),
+    while_true(either(:bool(true), is_positive), [:break]),
     for_range("i", int(0), int(0), [declare("n", xs.at(int(1)))]),
   )
 

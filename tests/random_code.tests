@@ -54,7 +54,7 @@ pub fn Writer.add_function(edit self) {
   })
 
   result = @type()
-  body = @body(result)
+  body = List.filled_by(3, _ => @statement(2, false)).flatten() + [return_value(@value(result, 2))]
   type_parameters = [type_parameter("T", ["add", "subtract", "less", "equal"])]
   @functions.push(Function { name: @new_name(), type_parameters, parameters, result, body })
 }
@@ -67,12 +67,32 @@ pub fn Writer.script(edit self) -> List<Statement> {
     is_writable: true,
   })
 
-  @body(@type())
+  // Local variables are compiled differently from arrays, so every script has some.
+  var locals = List<Statement>()
+  for type in [Type.int, two_ints, @type()] {
+    name = @new_name()
+    locals.push(declare(name, @literal(type)))
+    @scope.push(Place { expr: variable(name), type, is_writable: true })
+  }
+
+  refills =
+    host_arrays.map(((name, item)) => assign(variable(name).at(int(@rng.below(2))), @literal(item)))
+  statements = List.filled_by(5, _ => @statement(2, false)).flatten()
+
+  // It returns the first two locals, so that a wrong value in either is seen.
+  watched = @scope[host_arrays.size..host_arrays.size + 2].map(each => each.expr)
+  result = @type()
+  parts = [make(pair(:int, two_ints), watched), @value(result, 2)]
+  refills + locals + statements + [return_value(make(pair(pair(:int, two_ints), result), parts))]
 }
 
-fn Writer.body(edit self, result: Type) -> List<Statement> {
-  statements = List.filled_by(4, _ => @statement(2, false)).flatten()
-  statements + [return_value(@value(result, 2))]
+fn Writer.literal(edit self, type: Type) -> Expr {
+  match type {
+    :int => int(@rng.below(99))
+    :float => float(F64(@rng.below(99)) / 7.0)
+    :bool => :bool(@chance(2))
+    else => make(type, part_types(type).map(part => @literal(part)))
+  }
 }
 
 fn Writer.block(edit self, depth: Int, is_in_loop: Bool) -> List<Statement> {
@@ -133,9 +153,7 @@ fn Writer.value(edit self, type: Type, depth: Int) -> Expr {
 
   if (type == t or not @chance(3)) and @place(type, false, depth) is some(found) { return found }
   match type {
-    :int => int(@rng.below(9))
-    :float => float(F64(@rng.below(9)) / 3.0)
-    :bool => :bool(@chance(2))
+    :int | :float | :bool => @literal(type)
     _ if concrete_types.has(type) and @chance(8) => zero(type)
     else => make(type, part_types(type).map(part => @value(part, depth - 1)))
   }
