@@ -118,15 +118,10 @@ fn Compiler.short_circuit(
 ) fails Mistake {
   skip = @new_label()
   @branch(left, deciding, if when == deciding { label } else { skip })
-  @branch_if_reached(right, when, label)
-  @emit(:label(skip))
-}
-
-// Like `branch`, for a condition that some paths to the code after it will skip.
-fn Compiler.branch_if_reached(edit self, condition: Expr, when: Bool, label: Label) fails Mistake {
   item_count = @found_items.size
-  @branch(condition, when, label)
+  @branch(right, when, label)
   @forget_items_after(item_count)
+  @emit(:label(skip))
 }
 
 fn comparison_named(name: Str) -> Builtin? {

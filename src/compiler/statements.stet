@@ -122,9 +122,7 @@ fn Compiler.while_loop(edit self, condition: Expr, body: [Statement]) fails Mist
   (top, labels) = (@new_label(), Loop { next: @new_label(), exit: @new_label() })
   @emit(:jump(labels.next))
   @loop_body(top, labels, body)
-
-  // A `break` skips the test, so it may never have been run.
-  @branch_if_reached(condition, true, top)
+  @branch(condition, true, top)
   @emit(:label(labels.exit))
 }
 
