@@ -46,6 +46,8 @@ pub type Op =
   | restore_top(reference: Place)
   // `to` is only written once the answer is known, so it may overlap the operands.
   | apply(Builtin, to: Place, operands: List<Place>)
+  // Stores `start + step.scale(factor)`, and may use `scaled` for the second half of that.
+  | add_scaled(to: Place, start: Place, step: Place, factor: Place, scaled: Place)
   // Jumps if a comparison's answer is `when`.
   | branch(Builtin, left: Place, right: Place, when: Bool, Label)
   | test(Place, when: Bool, Label)

@@ -60,6 +60,8 @@ pub type Instruction =
   | divide_floats(Binary, size: u32)
   | negate_floats(Unary, size: u32)
   | scale_floats(Binary, size: u32)
+  // Stores `left + right * factor`, which rounds twice, just as the two instructions would.
+  | add_scaled_floats(Binary, factor: Operand, size: u32)
   | dot_floats(Binary, size: u32)
   | jump(target: u32)
   | test(Operand, when: Bool, target: u32)

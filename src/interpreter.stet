@@ -164,6 +164,10 @@ inline fn run_frame(
         factor = to_float(words[at(bases, on.right)])
         on_row(edit words, bases, Unary { to: on.to, from: on.left }, size, a => a * factor)
       }
+      :add_scaled_floats(on, by, size) => {
+        factor = to_float(words[at(bases, by)])
+        on_rows(edit words, bases, on, size, (a, b) => a + b * factor)
+      }
       :dot_floats(on, size) => {
         (left, right) = (at(bases, on.left), at(bases, on.right))
         var total = 0.0
@@ -232,6 +236,7 @@ inline fn copy_words(edit words: [Int], from: Int, to: Int, size: Int) {
     2 => words.copy_items(from, to, 2)
     3 => words.copy_items(from, to, 3)
     4 => words.copy_items(from, to, 4)
+    6 => words.copy_items(from, to, 6)
     else => words.copy_items(from, to, size)
   }
 }
@@ -274,8 +279,15 @@ inline fn on_row(edit words: [Int], bases: [Size], on: Unary, size: u32, change:
   })
 }
 
+// Most rows are so short that setting up a loop would take longer than the work.
 inline fn for_lanes(size: u32, visit: fn(Int)) {
-  for lane in 0..Int(size) { visit(lane) }
+  match size {
+    2 => for lane in 0..2 { visit(lane) }
+    3 => for lane in 0..3 { visit(lane) }
+    4 => for lane in 0..4 { visit(lane) }
+    6 => for lane in 0..6 { visit(lane) }
+    else => for lane in 0..Int(size) { visit(lane) }
+  }
 }
 
 inline fn is_taken(words: [Int], bases: [Size], on: Branch, test: fn(Int, Int) -> Bool) -> Bool {

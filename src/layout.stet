@@ -174,6 +174,9 @@ fn Layout.translate(edit self, op: Op) fails TooLarge {
     :apply(builtin, to, operands) => {
       @apply(builtin, @locate(to), operands.map(place => @locate(place)))
     }
+    :add_scaled(to, start, step, factor, scaled) => {
+      @add_scaled(@locate(to), @locate(start), @locate(step), @locate(factor), @locate(scaled))
+    }
     :branch(builtin, left, right, when, label) => {
       @branch(builtin, @locate(left), @locate(right), when, u32(Int(label)))
     }
@@ -221,6 +224,25 @@ fn Layout.apply(edit self, builtin: Builtin, to: Located, operands: [Located]) f
       @copy_value(to, answer)
     }
   }
+}
+
+fn Layout.add_scaled(
+  edit self,
+  to: Located,
+  start: Located,
+  step: Located,
+  factor: Located,
+  scaled: Located,
+) fails TooLarge {
+  descriptors = @descriptors
+  owner = descriptors.get(step.descriptor)
+  if owner.operations["add"] == :floats and owner.operations["scale"] == :floats {
+    on = Binary { to: to.operand, left: start.operand, right: step.operand }
+    return @emit(:add_scaled_floats(on, factor.operand, owner.size))
+  }
+
+  @apply(:scale, scaled, [step, factor])
+  @apply(:add, to, [start, scaled])
 }
 
 fn Layout.call_operation(edit self, builtin: Builtin, answer: Operand, operands: [Located]) {

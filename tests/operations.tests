@@ -43,6 +43,8 @@ test "a vector of any length is worked on item by item" {
   expect evaluate(x.multiply(y)) == floats(List.filled_by(length, at => xs[at] * ys[at]))
   expect evaluate(x.divide(y)) == floats(List.filled_by(length, at => xs[at] / ys[at]))
   expect evaluate(x.negate().scale(float(3.0))) == floats(xs.map(number => number * -3.0))
+  expect evaluate(x.add(y.scale(float(0.1))))
+    == floats(List.filled_by(length, at => xs[at] + ys[at] * 0.1))
   expect evaluate(x.dot(y)) == :float(List.filled_by(length, at => xs[at] * ys[at]).sum())
 }
 

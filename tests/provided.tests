@@ -54,7 +54,12 @@ test "a provided operation reaches the descriptors that were already made, and w
 test "a part's own way of adding is used, though it's made of Floats" {
   var machine = new_machine()
   peak = record("Peak")
-  machine.define_record(Record { name: "Peak", fields: [field("height", :float)] })
+  machine.define_record(Record {
+    name: "Peak",
+    fields: [field("height", :float)],
+    derives: ["scale"],
+  })
+
   machine.define(Function {
     name: "keep_first",
     parameters: [read_only("a", peak), read_only("b", peak)],
@@ -64,6 +69,8 @@ test "a part's own way of adding is used, though it's made of Floats" {
 
   machine.provide("Peak", "add", "keep_first")
   both = make(pair(peak, :float), [make(peak, [float(3.0)]), float(3.0)])
+  expect machine.evaluate(both.add(both.scale(float(2.0))))
+    == :parts([:parts([:float(3.0)]), :float(9.0)])
   expect machine.evaluate(both.add(both)) == :parts([:parts([:float(3.0)]), :float(6.0)])
 }
 

@@ -9,7 +9,7 @@ fn Compiler.call(edit self, name: Text, types: [Type], arguments: [Expr], target
   type = prepared.result else fail :no_result(name)
   if Builtin.from_name(name) is some(builtin) {
     place = @place_for_whole(type, target)
-    @emit(:apply(builtin, place, prepared.places))
+    @apply(builtin, place, prepared.places, arguments)
     return Typed { place, type }
   }
 
@@ -17,6 +17,17 @@ fn Compiler.call(edit self, name: Text, types: [Type], arguments: [Expr], target
   place = @place_for_parts(type, target)
   @emit_call(prepared.call, [place] + prepared.places)
   Typed { place, type }
+}
+
+// Adding a scaled value is what an integrator mostly does, so it's merged into one step.
+fn Compiler.apply(edit self, builtin: Builtin, to: Place, operands: [Place], arguments: [Expr]) {
+  if builtin == :add and arguments[1] is :call("scale", _, _) {
+    some(:apply(:scale, scaled, [step, factor])) =
+      @code.pop() else panic("it was the last argument")
+    return @emit(:add_scaled(to, operands[0], step, factor, scaled))
+  }
+
+  @emit(:apply(builtin, to, operands))
 }
 
 fn Compiler.perform(edit self, name: Text, types: [Type], arguments: [Expr]) fails Mistake {
