@@ -105,16 +105,45 @@ fn Descriptors.lay_out(edit self, catalog: Catalog, shape: Shape) -> Descriptor 
     :record(name, arguments) => {
       record = catalog.records[name]
       bindings = bind(record.type_parameters, arguments)
-      var fields = List<FieldLayout>(), size: u32 = 0
-      for field in record.fields {
-        descriptor = @describe(catalog, field.type, bindings)
-        fields.push(FieldLayout { name: field.name, offset: size, descriptor })
-        size = size.checked_add(@get(descriptor).size) else fail TooLarge {}
-      }
+      parts = record.fields.map(field => @describe(catalog, field.type, bindings))
+      (offsets, size) = pack(parts.map(part => @get(part).size))
+      fields = List.filled_by(parts.size, at => FieldLayout {
+        name: record.fields[at].name,
+        offset: offsets[at],
+        descriptor: parts[at],
+      })
 
       Descriptor { shape, size, fields, made_of: @common_scalar(fields) }
     }
   }
+}
+
+// Puts fields of these sizes one after another, and returns their offsets and their total size.
+fn pack(sizes: [u32]) -> (List<u32>, u32) fails TooLarge {
+  claim succeeds == (sizes.sum() < 1 << 32)
+  claim if succeeds { result.0.size == sizes.size and result.1 == sizes.sum() }
+
+  // Writing a field can't touch another field, or anything beyond the record.
+  claim if succeeds {
+    every at in 0..sizes.size {
+      result.0[at] + sizes[at] <= result.1
+        and every later in at + 1..sizes.size { result.0[at] + sizes[at] <= result.0[later] }
+    }
+  }
+
+  var offsets = List<u32>(), total: u32 = 0
+  for done, size in sizes {
+    invariant offsets.size == done and total == sizes[..done].sum()
+    invariant every at in 0..done {
+      offsets[at] + sizes[at] <= total
+        and every later in at + 1..done { offsets[at] + sizes[at] <= offsets[later] }
+    }
+
+    offsets.push(total)
+    total = total.checked_add(size) else fail TooLarge {}
+  }
+
+  (offsets, total)
 }
 
 fn Descriptors.common_scalar(self, fields: [FieldLayout]) -> Type? {

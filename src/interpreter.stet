@@ -102,8 +102,10 @@ inline fn run_frame(
       :swap(first, second, size) =>
         swap_words(edit words, at(bases, first), at(bases, second), size)
       :point(base, address) => bases[base] = address
-      :item(base, run, index) =>
-        bases[base] = item_address(words, bases, run, words[at(bases, index)])
+      :item(base, run, index) => {
+        (first, length) = (at(bases, run.first), words[at(bases, run.length)])
+        bases[base] = item_address(first, length, run.stride, words[at(bases, index)])
+      }
       :slice(base, length_offset, run, first, last) => {
         (start, end, length) =
           (words[at(bases, first)], words[at(bases, last)], words[at(bases, run.length)])
@@ -211,14 +213,20 @@ inline fn run_frame(
 
 inline fn at(bases: [Size], operand: Operand) -> Int { bases[operand.base] + operand.offset }
 
-inline fn item_address(words: [Int], bases: [Size], run: Run, index: Int) -> Size fails Cause {
-  length = words[at(bases, run.length)]
+inline fn item_address(first: Int, length: Int, stride: u32, index: Int) -> Size fails Cause {
+  claim succeeds == (0 <= index < length)
+  claim if succeeds {
+    first <= result and result + stride <= first + length * stride
+  }
+
   if not 0 <= index < length { fail :index_out_of_range(index, length) }
-  at(bases, run.first) + index * run.stride
+  first + index * stride
 }
 
 // The words from `start` to just before `end`.
 data Span { start: Int, end: Int }
+
+spec fn Span.has(self, word: Int) -> Bool { @start <= word < @end }
 
 inline fn span(words: [Int], bases: [Size], run: Run) -> Span {
   start = at(bases, run.first)
@@ -226,11 +234,19 @@ inline fn span(words: [Int], bases: [Size], run: Run) -> Span {
 }
 
 inline fn Span.overlaps(self, other: Span) -> Bool {
+  claim result == any word: Int { @has(word) and other.has(word) }
+
+  spec first = max(@start, other.start)
+  prove if first < min(@end, other.end) { @has(first) and other.has(first) }
   max(@start, other.start) < min(@end, other.end)
 }
 
 // The two may overlap.
 inline fn copy_words(edit words: [Int], from: Int, to: Int, size: Int) {
+  claim every index in 0..words.size {
+    words[index] == (old words)[if to <= index < to + size { index - to + from } else { index }]
+  }
+
   // A size that's known here becomes a few moves, in place of a call.
   match size {
     2 => words.copy_items(from, to, 2)
