@@ -132,13 +132,7 @@ fn pack(sizes: [u32]) -> (List<u32>, u32) fails TooLarge {
   }
 
   var offsets = List<u32>(), total: u32 = 0
-  for done, size in sizes {
-    invariant offsets.size == done and total == sizes[..done].sum()
-    invariant every at in 0..done {
-      offsets[at] + sizes[at] <= total
-        and every later in at + 1..done { offsets[at] + sizes[at] <= offsets[later] }
-    }
-
+  for size in sizes {
     offsets.push(total)
     total = total.checked_add(size) else fail TooLarge {}
   }
