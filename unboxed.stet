@@ -122,13 +122,13 @@ pub fn Machine.add_array(edit self, name: Str, item: Type, length: Size) fails I
   }
 }
 
-// Frees an array's words for other uses. It takes time to move the arrays that were added later.
+// Frees an array's words for the machine's other uses.
 pub fn Machine.remove_array(edit self, name: Str) fails Invalid {
   @runtime.memory.remove_array(name) catch mistake { fail Invalid { subject: name, mistake } }
 }
 
 // The words that the arrays take.
-pub fn Machine.words_in_use(self) -> Size { @runtime.memory.stack_start }
+pub fn Machine.words_in_use(self) -> Size { @runtime.memory.array_words() }
 
 // Returns one part of each item in an array, such as `["position"]` or `["position", "x"]`. An
 // empty path stands for the whole item. The part has to be made only of Floats.

@@ -1,5 +1,5 @@
-// A machine's memory is one list of words. The host's arrays come first, end to end, and frames are
-// stacked after them. Arrays only come and go between scripts, when nothing holds an address.
+// A machine's memory is one list of words. The host's arrays come first, and frames are stacked
+// after them. Arrays only come, go and move between scripts, when nothing holds an address.
 
 import ../errors { Cause, Mistake }
 import ../script { Type }
@@ -9,6 +9,8 @@ import ./descriptors { DescriptorId }
 // Its items are `stride` words apart, with nothing between them.
 pub data Array { item: Type, descriptor: DescriptorId, stride: u32, address: Size, length: Size }
 
+fn Array.size(self) -> Size { @length * @stride }
+
 // The same part of every item in an array.
 pub data Column { address: Size, width: u32, stride: u32, length: Size }
 
@@ -16,10 +18,14 @@ pub type Memory {
   pub words: List<Int> = [],
   pub readonly arrays: Map<Text, Array> = Map(),
   pub readonly stack_start: Size = 0,
-  pub readonly max_words: Size,
+  // The words below the stack that belonged to arrays that have been removed.
+  gap_words: Size = 0,
+  max_words: Size,
 }
 
 pub fn Memory.new(max_words: Size) -> Memory { Memory { max_words } }
+
+pub fn Memory.array_words(self) -> Size { @stack_start - @gap_words }
 
 // Adds an array whose items are all zero.
 pub fn Memory.add_array(
@@ -32,7 +38,7 @@ pub fn Memory.add_array(
 ) fails Mistake {
   if @arrays.has(name) { fail :duplicate_name(name) }
   size = length.checked_mul(stride) else fail :out_of_memory
-  if size > @max_words - @stack_start { fail :out_of_memory }
+  if size > @max_words - @array_words() { fail :out_of_memory }
 
   @arrays[name] = Array { item, descriptor, stride, address: @stack_start, length }
   @words.truncate(@stack_start)
@@ -40,21 +46,30 @@ pub fn Memory.add_array(
   @stack_start += size
 }
 
-// Removes an array, and moves the later ones down to close the gap.
 pub fn Memory.remove_array(edit self, name: Str) fails Mistake {
   removed = @arrays.swap_remove(name) else fail :unknown_variable(name)
-  size = removed.length * removed.stride
-  @words.remove_range(removed.address, removed.address + size)
-  @stack_start -= size
-  for at in 0..@arrays.size {
+  @gap_words += removed.size()
+
+  // Waiting until the gaps outweigh the arrays keeps a long run of removals from being quadratic.
+  if @gap_words > @array_words() { @close_gaps() }
+}
+
+fn Memory.close_gaps(edit self) {
+  var end: Size = 0
+  for at in @arrays.values().sorted_indexes((a, b) => a.address < b.address) {
     edit array = @arrays.value_at(at)
-    if array.address > removed.address { array.address -= size }
+    @words.copy_items(array.address, end, array.size())
+    array.address = end
+    end += array.size()
   }
+
+  @stack_start = end
+  @gap_words = 0
 }
 
 // Makes room for the stack to reach `end`.
 pub fn Memory.grow_to(edit self, end: Int) fails Cause {
-  if end > @max_words { fail :out_of_memory }
+  if end - @gap_words > @max_words { fail :out_of_memory }
   @words.grow_to(end, 0)
 }
 

@@ -1,6 +1,6 @@
 import unboxed { Limits }
 import unboxed/errors { Invalid }
-import unboxed/script { vector }
+import unboxed/script { vector, zero }
 import ./fixtures { body, new_machine, pair, vec3 }
 
 test "an array takes just the words of its numbers" {
@@ -82,4 +82,13 @@ test "arrays keep their items while others come and go" (steps: List<Step>) {
     for name, items in model { expect machine.read_ints(name, []) == items }
     expect machine.words_in_use() == model.values().sum(items => items.size)
   }
+}
+
+test "a removed array's words don't count against the limit" {
+  var machine = new_machine(Limits { max_words: 100 })
+  machine.add_array("a", :int, 40)
+  machine.add_array("b", :int, 60)
+  machine.remove_array("a")
+  expect machine.evaluate(zero(vector(:int, 30))) succeeds
+  expect machine.add_array("c", :int, 40) succeeds
 }
