@@ -141,8 +141,9 @@ fn pack(sizes: [u32]) -> (List<u32>, u32) fails TooLarge {
 }
 
 fn Descriptors.common_scalar(self, fields: [FieldLayout]) -> Type? {
-  first = @get((try fields.first()).descriptor).made_of
-  if fields.all(field => @get(field.descriptor).made_of == first) { first } else { none }
+  occupied = fields.map(field => field.descriptor).filter(part => @get(part).size > 0)
+  first = @get(try occupied.first()).made_of
+  if occupied.all(part => @get(part).made_of == first) { first } else { none }
 }
 
 fn Descriptors.operations_of(

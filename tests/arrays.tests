@@ -1,6 +1,6 @@
 import unboxed { Limits }
 import unboxed/errors { Invalid }
-import unboxed/script { vector, zero }
+import unboxed/script { Record, int, record, variable, vector, zero }
 import ./fixtures { body, new_machine, pair, vec3 }
 
 test "an array takes just the words of its numbers" {
@@ -91,4 +91,12 @@ test "a removed array's words don't count against the limit" {
   machine.remove_array("a")
   expect machine.evaluate(zero(vector(:int, 30))) succeeds
   expect machine.add_array("c", :int, 40) succeeds
+}
+
+test "a record with no fields takes no words, and doesn't get in the way of a column" {
+  var machine = new_machine()
+  machine.define_record(Record { name: "Tag", fields: [] })
+  machine.add_array("items", pair(record("Tag"), :float), 2)
+  machine.write_floats("items", [], [1.0, 2.0])
+  expect machine.evaluate(variable("items").at(int(1))) == :parts([:parts([]), :float(2.0)])
 }
