@@ -55,3 +55,14 @@ test "a type parameter that nothing settles is reported" {
   signature = Signature { name: "origin", type_parameters: [type_parameter("T")] }
   expect inferred(signature, []) fails :cannot_infer("T")
 }
+
+test "a vector suits a parameter of its own length" {
+  signature = Signature {
+    name: "area",
+    type_parameters: [type_parameter("T")],
+    parameters: [read_only("sides", vector(generic("T"), 2))],
+  }
+
+  expect inferred(signature, [vector(:float, 2)])["T"] == :float
+  expect inferred(signature, [vector(:float, 3)]) fails :wrong_type(_, _)
+}

@@ -136,6 +136,12 @@ test "a frame that's too large is a fault" {
   expect machine.evaluate(call("hold", [], [vector(:int, 400)])) == :int(1)
 }
 
+test "values that each fit can still be too large for one frame" {
+  var machine = new_machine()
+  half = zero(vector(:int, 1 << 31))
+  expect machine.run([declare("x", half), declare("n", half)]) fails Fault { cause: :too_large, .. }
+}
+
 test "a function is checked when it's defined, against just what it asks of its types" {
   var machine = machine_with([])
   (function, mistake) = each<(Function, Mistake)>(
@@ -167,4 +173,13 @@ test "an array can't stand for a type parameter" {
     mistake: :wrong_type(_, :array(:int)),
     ..,
   }
+}
+
+test "a refusal says where the mistake is, and what it is" {
+  var machine = machine_with([])
+  machine.define(Function { ..flip, body: [return_value(x)] }) catch invalid {
+    expect "{invalid}" == "flip: expected Pair<U, T>, but found Pair<T, U>"
+  }
+
+  expect machine.define(flip) succeeds
 }

@@ -101,12 +101,26 @@ test "an operand keeps the value that it had before a later one changed it" {
   expect machine.run([declare("a", int(1)), assign(a, sum), return_value(a)]) == :int(1 + 10 + 21)
 }
 
+test "a slice starts where it did before its end changed that" {
+  var machine = machine_for([0, 0, 0, 0])
+  length = xs.slice(a, call("add_twice", [a.as_writable(), int(3)])).length()
+  expect machine.run([declare("a", int(1)), return_value(length)]) == :int(2)
+}
+
 test "a read-only array can't overlap a writable argument" {
   var machine = machine_for([1, 2])
   expect machine.run([perform("take_first", [xs, xs.at(int(1)).as_writable()])]) fails Fault {
     cause: :overlapping_arguments(0, 1),
     ..,
   }
+}
+
+test "a call that has no result isn't a value" {
+  var machine = machine_for([1, 2])
+  expect machine.evaluate(call("clear_both", [
+    xs.at(int(0)).as_writable(),
+    xs.at(int(1)).as_writable(),
+  ])) fails Invalid { mistake: :no_result("clear_both"), .. }
 }
 
 test "just the arguments for writable parameters are marked, and they have to be writable places" {

@@ -4,7 +4,7 @@ import unboxed/script {
   Expr, Function, Operation, Record, Type, assign, call, field, float, generic, int, make, perform,
   read_only, record, return_value, self_type, type_parameter, variable, vector, writable, zero,
 }
-import ./fixtures { body, new_machine, pair, vec3 }
+import ./fixtures { body, floats, new_machine, pair, vec3 }
 
 const a = variable("a")
 const b = variable("b")
@@ -72,6 +72,22 @@ test "a part's own way of adding is used, though it's made of Floats" {
   expect machine.evaluate(both.add(both.scale(float(2.0))))
     == :parts([:parts([:float(3.0)]), :float(9.0)])
   expect machine.evaluate(both.add(both)) == :parts([:parts([:float(3.0)]), :float(6.0)])
+}
+
+test "a vector scales each item in the item's own way" {
+  var machine = new_machine()
+  machine.define(Function {
+    name: "with_new_mass",
+    type_parameters: [type_parameter("V")],
+    parameters: [read_only("a", body(v)), read_only("b", :float)],
+    result: body(v),
+    body: [return_value(make(body(v), [a.field("position"), a.field("velocity"), b]))],
+  })
+
+  machine.provide("Body", "scale", "with_new_mass")
+  row = make(vector(body(:float), 2), [with_mass(1.0), with_mass(2.0)])
+  expect machine.evaluate(row.scale(float(5.0)))
+    == :parts([floats([-1.0, 0.0, 5.0]), floats([-2.0, 0.0, 5.0])])
 }
 
 test "a generic function calls an operation of the user's own through the descriptor" {
