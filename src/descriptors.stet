@@ -62,6 +62,7 @@ pub fn Descriptors.count(self) -> Size { @by_shape.size }
 pub fn Descriptors.get(self, id: DescriptorId) -> read Descriptor { @by_shape.value_at(Int(id)) }
 
 // Returns the descriptor of a type that the catalog has checked, and makes it if it's new.
+// allow(may-not-terminate): it goes to a smaller type, or to a record that was defined earlier.
 pub fn Descriptors.describe(
   edit self,
   catalog: Catalog,

@@ -7,6 +7,7 @@ import ./word { to_float }
 pub type Value = int(Int) | float(F64) | bool(Bool) | parts(List<Value>)
 
 // Reads the value that begins at the start of `words`.
+// allow(may-not-terminate): a descriptor's parts were made before it, so none contains itself.
 pub fn decode(descriptors: Descriptors, id: DescriptorId, words: [Int]) -> Value {
   descriptor = descriptors.get(id)
   match descriptor.shape {

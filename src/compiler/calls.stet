@@ -3,6 +3,7 @@ part of compiler
 // A call whose arguments have been checked and evaluated.
 data Prepared { call: Call, places: List<Place>, result: Type? }
 
+// allow(may-not-terminate): each step goes to a smaller part of the expression.
 fn Compiler.call(edit self, name: Text, types: [Type], arguments: [Expr], target: Target?) -> Typed
     fails Mistake {
   prepared = @prepare_call(name, types, arguments)

@@ -159,10 +159,11 @@ fn Compiler.check_type(self, type: Type) fails Mistake {
 }
 
 fn Compiler.constant(edit self, type: Type, word: Int) -> Typed {
-  if @constants.get((type, word)) is some(place) { return Typed { place, type } }
+  key = (copy type, word)
+  if @constants.get(key) is some(place) { return Typed { place, type } }
   place = @add_slot(type)
   @prologue.push(:constant(place, word))
-  @constants[(type, word)] = place
+  @constants.put(key, place)
   Typed { place, type }
 }
 

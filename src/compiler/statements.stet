@@ -13,6 +13,7 @@ fn always_returns(statements: [Statement]) -> Bool {
   })
 }
 
+// allow(may-not-terminate): each step goes to a block that's inside this one.
 fn Compiler.block(edit self, statements: [Statement]) fails Mistake {
   (live_count, variable_count, item_count) = (@live.size, @variables.size, @found_items.size)
   array_count = @array_tops.size
