@@ -21,3 +21,26 @@
    that's out of range stops the script.
 6. A generic function gives the answer that it would if I'd written it for my type, and a type that
    doesn't suit it is refused before anything runs.
+
+## Other rules
+- Evaluation goes from left to right. An assignment finds its place first, and then its value.
+- An assignment that faults changes nothing. What was assigned before it stays assigned, including
+  what a call had written to its writable arguments.
+- An overlap is found when the call is reached, and not when its caller is defined. Empty slices and
+  empty records overlap nothing. `swap_places` isn't a call, and may be given one place twice.
+- Records are told apart by name, and can't contain themselves. One with no fields takes no words.
+- An array isn't a value: it can't be a field, an item, a type argument or a result. A function only
+  reaches the host's arrays through its arguments.
+- Records, functions and operations can't be replaced or removed. Functions and operations share one
+  set of names, which includes the built-in ones.
+- An Int that overflows or is divided by zero is a fault. Division rounds toward zero, as does
+  `to_int`. Floats follow IEEE 754, and a NaN's payload isn't kept.
+- A derived `less` compares parts in order, and a part with a NaN counts as a tie. A derived `dot`
+  adds up its parts' products in order, starting from 0.
+- Only a record can be provided an operation. Wrap a number or a vector in one to give it another.
+- A function with a result has to return on every path, and a loop is assumed to be able to end.
+- One value, and one frame, take fewer than 2^32 words. An array may take more.
+- Removed arrays are reclaimed in batches, so memory can reach twice `Limits.max_words`. It's reused,
+  and isn't given back until the machine is dropped.
+- Checking a script recurses over its syntax, so one that's nested over 30,000 deep may overflow
+  the host's stack, which is a panic.

@@ -1,4 +1,115 @@
 # unboxed
 
-A bytecode machine that keeps vectors and nested records directly in its frames and arrays, and runs
-generic functions through layout descriptors. SPEC.md describes it, and NOTES.md has its rules.
+A bytecode machine for scripts that handle millions of small vectors. Vectors and nested records lie
+directly in its frames and arrays, so two million bodies of six Floats take 96 MB and no heap object
+of their own. You build record types and generic functions by calls. A function is checked and
+compiled once, and a call passes it a descriptor for each type argument, with that type's size,
+field offsets and operations. The first call with those descriptors lays out the frame, and turns
+each path such as `body.position.x` into one offset.
+
+Add it to a project with `stet add DIR physics/unboxed`, where DIR is this folder.
+
+```stet
+import physics/unboxed { Machine }
+import physics/unboxed/script {
+  Function, Record, array, assign, field, float, for_range, generic, int, perform, read_only,
+  record, type_parameter, variable, vector, writable,
+}
+
+fn main() {
+  var machine = Machine.new()
+  space = vector(:float, 3)
+  machine.define_record(Record {
+    name: "Particle",
+    fields: [field("id", :int), field("position", space), field("velocity", space)],
+  })
+
+  // This moves anything whose position and velocity can be added and scaled.
+  (t, v) = (generic("T"), generic("V"))
+  (items, dt) = (variable("items"), variable("dt"))
+  position = items.at(variable("i")).field("position")
+  velocity = items.at(variable("i")).field("velocity")
+  machine.define(Function {
+    name: "drift",
+    type_parameters: [
+      type_parameter("T", fields: [field("position", v), field("velocity", v)]),
+      type_parameter("V", ["add", "scale"]),
+    ],
+    parameters: [writable("items", array(t)), read_only("dt", :float)],
+    body: [
+      for_range("i", int(0), items.length(), [assign(position, position.add(velocity.scale(dt)))]),
+    ],
+  })
+
+  machine.add_array("dust", record("Particle"), 2)
+  machine.write_floats("dust", ["velocity"], [1.0, 2.0, 3.0, 4.0, 5.0, 6.0])
+  machine.run([perform("drift", [variable("dust").as_writable(), float(0.5)])])
+  Console.print("{machine.read_floats("dust", ["position"])}")  // [0.5, 1, 1.5, 2, 2.5, 3]
+}
+```
+
+demo/ has a generic merge sort and a Runge-Kutta integrator, which it runs on orbits in two and in
+three dimensions. Build it with `stet build demo/main.stet -o tmp/demo`, and run `tmp/demo`.
+
+## The calls
+script.stet has the calls that build types and code, and unboxed.stet has the machine's.
+
+| To | Call |
+|-|-|
+| Name a type | `:int`, `:float`, `:bool`, `vector`, `record`, `generic`, `array` |
+| Reach a place | `variable`, `.field`, `.at`, `.slice` |
+| Make a value | `int`, `float`, `:bool(…)`, `make`, `zero`, `.length`, `call`, `both`, `either`, `opposite` |
+| Write a statement | `declare`, `declare_array`, `assign`, `swap_places`, `perform`, `when`, `while_true`, `for_range`, `:break`, `:continue`, `return_value` |
+| Define things | `define_record`, `define`, `define_all`, `declare_operation`, `provide` |
+| Keep data | `add_array`, `remove_array`, `read_floats`, `write_floats`, `read_ints`, `write_ints` |
+| Run code | `run`, `evaluate` |
+| See a layout | `describe`, `descriptor` |
+
+An operation is called like a function, and the common ones have methods, as in `a.add(b)`.
+
+| Operations | Built in for |
+|-|-|
+| `add`, `subtract`, `multiply`, `divide`, `negate`, `less`, `equal` | Ints, Floats and vectors of them, and `equal` for Bools too |
+| `scale`, `dot` | Floats and vectors of them |
+| `at_most` | Ints and Floats |
+| `remainder`, `to_float` | Ints |
+| `sqrt`, `abs`, `floor`, `sin`, `cos`, `exp`, `ln`, `to_int` | Floats |
+
+A record gets those in the first two rows by listing them in its `derives`. With `provide`, it gets
+any operation from a function of yours, including one that you've declared yourself.
+
+Code whose types are wrong fails with `Invalid`, before any of it runs. A script that goes wrong as
+it runs fails with `Fault`, and the machine can still be used. Both are in errors.stet. A call whose
+writable arguments overlap is a `Fault`, which comes before the function's first statement. `Limits`
+bounds the memory for arrays and frames (8 GiB unless you change it) and the depth of calls
+(100,000). Nothing bounds a script's time.
+
+## Speed
+test/millions.stet times these, for two million items on one core of a shared Xeon.
+
+| Job | The machine | Compiled Stet |
+|-|-:|-:|
+| `position += velocity * dt` | 45 ms | 22 ms |
+| A Runge-Kutta step under gravity | 360 ms | 27 ms |
+| Sorting Ints | 2.8 s | 0.09 s |
+| Sorting records by a script's function | 5.0 s | 0.47 s |
+
+## What's proved
+- The interpreter's loop never allocates. It pauses for the runtime to lay out a frame at a first
+  call, or to grow the stack, and those do allocate.
+- Copying a record or a slice gives the destination the words that the source had before, however
+  they overlap, and changes no other word.
+- The overlap test says yes exactly when two ranges of words share one.
+- An index is accepted exactly when it's in range, and its item then lies inside the array.
+- The offsets that are worked out from a record's field sizes never overlap, and leave no padding.
+
+Those are about single steps. That the compiler takes the right steps, with the right addresses and
+sizes, is only tested. So the rules in NOTES.md are, as a whole, only tested:
+- Thousands of random scripts with generic functions are compared with a plain version that boxes
+  every value. That covers assignment, overlapping arguments, faults and generic calls.
+- Types share a descriptor exactly when they're the same, over generated types.
+- Every pair of parts of a small array, and of slices, is tried as two writable arguments.
+- An integrator allocates as much for 5,000 bodies as for one.
+- The demo's functions give the same numbers as compiled Stet on two million items.
+
+Each access to the machine's memory is also checked against its bounds at run time.
