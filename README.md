@@ -97,10 +97,11 @@ test/millions.stet times these, for two million items on one core of a shared Xe
 ## What's proved
 - The interpreter's loop never allocates. It pauses for the runtime to lay out a frame at a first
   call, or to grow the stack, and those do allocate.
-- Copying a record or a slice gives the destination the words that the source had before, however
+- The routine that copies several words gives the destination what the source had before, however
   they overlap, and changes no other word.
 - The overlap test says yes exactly when two ranges of words share one.
-- An index is accepted exactly when it's in range, and its item then lies inside the array.
+- The run-time test of an index accepts it exactly when it's in range, and its item then lies inside
+  the array.
 - The offsets that are worked out from a record's field sizes never overlap, and leave no padding.
 
 Those are about single steps. That the compiler takes the right steps, with the right addresses and
