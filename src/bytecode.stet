@@ -12,10 +12,22 @@ pub data Bytecode {
   label_count: Size,
 }
 
-// A value is kept in the frame. A reference is the address of a value that's kept elsewhere. A
-// function's first references are given by its caller: one for the result, and then one for each
+// A function's first slots are filled by its caller: one for the result, and then one for each
 // argument. An array has two, which are its first item and its length.
-pub data Slot { type: Type, is_reference: Bool }
+pub data Slot { type: Type, kind: SlotKind }
+
+pub type SlotKind =
+  // A value that belongs to this call.
+  | local
+  | constant(word: Int)
+  // The address of a value that's kept elsewhere.
+  | reference
+  // A read-only argument or a result. It's a copy if it turns out to be a lone Int, Float or Bool,
+  // and otherwise a reference.
+  | passed
+
+// What a caller gives for one of a function's slots. Only `shared` is always for a reference.
+pub type Argument = result(Place) | input(Place) | shared(Place)
 
 // A part of a slot's value. The whole path becomes one offset when the frame is laid out.
 pub data Place { slot: Size, path: List<Step> = [] }
@@ -56,6 +68,6 @@ pub type Op =
   | label(Label)
   // Faults if two arguments, which are at these positions in their call, share a word.
   | check_apart(Items, Items, positions: (u32, u32))
-  // Makes one of the bytecode's calls, and gives it the addresses of these places.
-  | call(number: Size, references: List<Place>)
+  // Makes one of the bytecode's calls.
+  | call(number: Size, arguments: List<Argument>)
   | return

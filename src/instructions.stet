@@ -1,44 +1,78 @@
 // The instructions that the interpreter runs. Types are gone by this point, and all that's left of
 // them is sizes and offsets.
 
-// The word at `bases[base] + offset`. A frame has a few base addresses. The first is that of its
-// own words, and the others are those of its arguments and of the array items that it's using. So
-// an instruction works on any field where it lies, and addresses are never mixed in with data.
-pub data Operand { base: u32, offset: u32 }
+// A call has registers as well as a frame. They hold its lone Ints, Floats and Bools, and the
+// addresses of its other arguments and of the array items that it's using.
+// An instruction can only name the first 256, which the stack always has room for, so that using
+// one needs no test. Any others are moved through the scratch registers.
+pub type Register = u8
+pub type AnyRegister = u32
 
-pub const frame_base: u32 = 0
-pub const stack_top: u32 = 1  // Where the frame of a function that it calls will start.
-pub const first_reference: u32 = 2
+pub const near_registers = 256
+pub const frame_base: Register = 0
+pub const stack_top: Register = 1  // Where the frame of a function that it calls will start.
+pub const first_constant: Register = 2
+pub const first_scratch: Register = 8
+
+// A function's result, or the address to build it at, is its first argument.
+pub const first_argument: Register = 16
+
+// The word at `registers[base] + offset`. So an instruction works on any field where it lies.
+pub data Address { base: Register, offset: u32 = 0 }
 
 // A run of items that are `stride` words apart.
-pub data Run { first: Operand, length: Operand, stride: u32 }
+pub data Run { first: Address, length: Register, stride: u32 }
 
-// A jump to `target` that's taken if the test's answer is `when`.
-pub data Branch { left: Operand, right: Operand, when: Bool, target: u32 }
+// A jump to `target` that depends on how two registers compare.
+pub data Branch { left: Register, right: Register, target: u32 }
 
-pub data Unary { to: Operand, from: Operand }
+pub data Unary { to: Register, from: Register }
 
-pub data Binary { to: Operand, left: Operand, right: Operand }
+pub data Binary { to: Register, left: Register, right: Register }
 
-// Calls an instance, and passes it the addresses of a range of the caller's `arguments`.
-pub data Call { callee: u32, first_argument: u32, end_argument: u32 }
+// A row of `size` words, and one that's made from it.
+pub data Row { to: Address, from: Address, size: u32 }
+
+// Rows of `size` Floats. Any two are either in the same place or apart.
+pub data Rows { to: Address, left: Address, right: Address, size: u32 }
+
+// The caller's `registers[base] + offset`, which is an address or else a scalar.
+pub data Given { base: AnyRegister, offset: u32 = 0 }
+
+// Calls an instance, and gives it a range of the caller's `arguments`. When it returns, its
+// `first_argument` is copied to `result`.
+pub data Call { callee: u32, first_argument: u32, end_argument: u32, result: AnyRegister }
 
 pub type FloatFunction = negate | abs | floor | sqrt | sin | cos | exp | ln
 
+pub inline fn FloatFunction.apply(self, number: F64) -> F64 {
+  match self {
+    :negate => -number
+    :abs => number.abs()
+    :floor => number.floor()
+    :sqrt => number.sqrt()
+    :sin => number.sin_full_range()
+    :cos => number.cos_full_range()
+    :exp => number.exp()
+    :ln => number.ln()
+  }
+}
+
 pub type Instruction =
-  | constant(to: Operand, word: Int)
-  | copy_word(Unary)
-  | copy(Unary, size: u32)
-  | zero(to: Operand, size: u32)
-  | swap(Operand, Operand, size: u32)
-  | point(base: u32, address: Size)
-  // Points a base at one item of a run.
-  | item(base: u32, Run, index: Operand)
-  // Points a base at the first of some items, and stores how many there are in the frame.
-  | slice(base: u32, length_offset: u32, Run, start: Operand, end: Operand)
+  | constant(to: Register, word: Int)
+  | move(Unary)
+  | move_far(to: AnyRegister, from: AnyRegister)
+  | load(to: Register, from: Address)
+  | store(to: Address, from: Register)
+  | copy(Row)
+  | zero(to: Address, size: u32)
+  | swap(Row)
+  // Finds the address of one item of a run.
+  | item(to: Register, Run, index: Register)
+  // Finds the address of the first of some items, and how many there are.
+  | slice(to: Register, length: Register, Run, start: Register, end: Register)
   | copy_items(to: Run, from: Run)
-  | push_array(Run)
-  | copy_base(to: u32, from: u32)
+  | push_array(to: Register, length: Register, stride: u32)
   | add_int(Binary)
   | subtract_int(Binary)
   | multiply_int(Binary)
@@ -52,36 +86,52 @@ pub type Instruction =
   | float_function(FloatFunction, Unary)
   | to_float(Unary)
   | to_int(Unary)
-  // These work on rows of `size` Floats. Two rows are either in the same place or apart, but a
-  // factor, or the product that's being worked out, may be inside one.
-  | add_floats(Binary, size: u32)
-  | subtract_floats(Binary, size: u32)
-  | multiply_floats(Binary, size: u32)
-  | divide_floats(Binary, size: u32)
-  | negate_floats(Unary, size: u32)
-  | scale_floats(Binary, size: u32)
+  | add_floats(Rows)
+  | subtract_floats(Rows)
+  | multiply_floats(Rows)
+  | divide_floats(Rows)
+  | negate_floats(Row)
+  | scale_floats(Row, factor: Register)
   // Stores `left + right * factor`, which rounds twice, just as the two instructions would.
-  | add_scaled_floats(Binary, factor: Operand, size: u32)
-  | dot_floats(Binary, size: u32)
+  | add_scaled_floats(Rows, factor: Register)
+  | dot_floats(to: Register, left: Address, right: Address, size: u32)
   | jump(target: u32)
-  | test(Operand, when: Bool, target: u32)
+  | test(Register, when: Bool, target: u32)
   | less_int(Branch)
+  | at_most_int(Branch)
   | equal_int(Branch)
-  | less_float(Branch)
-  | at_most_float(Branch)
-  | equal_float(Branch)
-  // The end of a counted loop. It adds 1 to the counter, and jumps if that's still below the end.
-  | count_up(counter: Operand, end: Operand, target: u32)
+  | unequal_int(Branch)
+  // These jump if the test's answer is `when`.
+  | less_float(Branch, when: Bool)
+  | at_most_float(Branch, when: Bool)
+  | equal_float(Branch, when: Bool)
+  // The end of a counted loop. It adds 1 to `left`, and jumps if that's still below `right`.
+  | count_up(Branch)
   | check_apart(Run, Run, positions: (u32, u32))
   | call(Call)
   | return
 
+// Lets `change` edit the target of an instruction that may jump.
+pub fn Instruction.edit_target(edit self, change: fn(edit u32)) {
+  match edit self {
+    :jump(target) | :test(_, _, target) => change(edit target)
+    :less_int(on) | :at_most_int(on) | :equal_int(on) | :unequal_int(on) | :count_up(on) =>
+      change(edit on.target)
+    :less_float(on, _) | :at_most_float(on, _) | :equal_float(on, _) => change(edit on.target)
+    else => {}
+  }
+}
+
 // A function as it's laid out for one list of descriptors.
 pub data Instance {
   code: List<Instruction> = [],
-  arguments: List<Operand> = [],
+  arguments: List<Given> = [],
+  // A call starts with these in its first registers. The code sets any constants that don't fit.
+  constants: [Int; 8] = [0; 8],
   frame_size: u32 = 0,
-  base_count: u32 = 0,
+  register_count: u32 = first_argument,
 }
 
 pub fn Instance.is_laid_out(self) -> Bool { not @code.is_empty() }
+
+pub inline fn Instance.window_size(self) -> Size { max(Int(@register_count), near_registers) }

@@ -2,18 +2,21 @@
 
 import ../errors { Cause }
 import ./instructions {
-  Binary, Branch, Call, FloatFunction, Instance, Instruction, Operand, Run, Unary, first_reference,
-  frame_base, stack_top,
+  Address, Binary, Branch, Call, Instance, Instruction, Row, Rows, Run, first_argument, frame_base,
+  near_registers, stack_top,
 }
 import ./word { from_float, to_float }
 
-// `window` is where the frame's base addresses start, in the stack's list of them.
-pub data Position { instance: u32, next: Size, window: Size }
+// `window` is where the call's registers start, in the stack's list of them.
+pub data Position { instance: u32 = 0, next: Size = 0, window: Size = 0 }
+
+// Where a call goes back to, and the register there that gets its result.
+pub data Caller { position: Position = Position {}, result: u32 = 0 }
 
 pub data Stack {
   position: Position,
-  bases: List<Size> = [],
-  callers: List<Position> = [],
+  registers: List<Int> = [],
+  callers: List<Caller> = [],
   depth: Size = 0,
 }
 
@@ -21,30 +24,152 @@ pub data Stack {
 pub type Pause =
   | finished
   | needs_layout(instance: u32)
-  | needs_frame(words: Int, bases: Int)
+  | needs_frame(words: Int, registers: Int)
   | needs_words(Int)
-
-type Exit = call(Call) | return | needs_words(Int)
 
 pub fn resume(instances: [Instance], edit words: [Int], edit stack: Stack) -> Pause fails Cause {
   claim never allocates
 
   loop {
-    Position { instance: number, next, window } = copy stack.position
+    Position { instance: number, next: entry, window } = copy stack.position
     instance = instances[number]
-    (exit, at_instruction) = run_frame(instance.code, next, edit words, edit stack.bases[window..])
-    stack.position.next = at_instruction
-    match exit {
-      :call(call) => if enter(instance, call, instances[call.callee], words.size, edit stack)
-          is some(pause) {
-        return pause
+    code = instance.code[..]
+    edit registers = stack.registers[window..window + near_registers]
+    var next: Size = entry
+    loop {
+      instruction = code[next]
+      next += 1
+      match instruction {
+        :constant(to, word) => registers[to] = word
+        :move(on) => registers[on.to] = registers[on.from]
+        :move_far(to, from) => {
+          stack.registers[window + to] = stack.registers[window + from]
+          stack.position.next = next
+          break
+        }
+        :load(to, from) => registers[to] = words[at(registers, from)]
+        :store(to, from) => words[at(registers, to)] = registers[from]
+        :copy(on) => copy_words(edit words, at(registers, on.from), at(registers, on.to), on.size)
+        :zero(to, size) => words[at(registers, to)..at(registers, to) + size].fill(0)
+        :swap(on) => swap_words(edit words, at(registers, on.to), at(registers, on.from), on.size)
+        :item(to, run, index) => {
+          registers[to] = item_address(
+            at(registers, run.first),
+            registers[run.length],
+            run.stride,
+            registers[index],
+          )
+        }
+        :slice(to, to_length, run, first, last) => {
+          (start, end, length) = (registers[first], registers[last], registers[run.length])
+          if not 0 <= start <= end <= length { fail :slice_out_of_range(start, end, length) }
+          registers[to] = at(registers, run.first) + start * run.stride
+          registers[to_length] = end - start
+        }
+        :copy_items(to, from) => {
+          (room, length) = (registers[to.length], registers[from.length])
+          if room != length { fail :unequal_lengths(room, length) }
+          copy_words(
+            edit words,
+            at(registers, from.first),
+            at(registers, to.first),
+            length * from.stride,
+          )
+        }
+        :push_array(to, count, stride) => {
+          (start, length) = (registers[stack_top], registers[count])
+          if length < 0 { fail :negative_length(length) }
+          end = length.checked_mul(stride)?.checked_add(start) else fail :out_of_memory
+          if end > words.size {
+            stack.position.next = next - 1
+            return :needs_words(end)
+          }
+
+          words[start..end].fill(0)
+          registers[to] = start
+          registers[stack_top] = end
+        }
+
+        :add_int(on) => on_ints(edit registers, on, (a, b) => a.checked_add(b))
+        :subtract_int(on) => on_ints(edit registers, on, (a, b) => a.checked_sub(b))
+        :multiply_int(on) => on_ints(edit registers, on, (a, b) => a.checked_mul(b))
+        :divide_int(on) => {
+          if registers[on.right] == 0 { fail :division_by_zero }
+          on_ints(edit registers, on, (a, b) => a.checked_div(b))
+        }
+        :remainder_int(on) => {
+          if registers[on.right] == 0 { fail :division_by_zero }
+
+          // Dividing the least Int by -1 overflows, though its remainder doesn't.
+          on_ints(edit registers, on, (a, b) => if b == -1 { 0 } else { a % b })
+        }
+        :negate_int(on) => registers[on.to] = 0.checked_sub(registers[on.from]) else fail :overflow
+
+        :add_float(on) => on_floats(edit registers, on, (a, b) => a + b)
+        :subtract_float(on) => on_floats(edit registers, on, (a, b) => a - b)
+        :multiply_float(on) => on_floats(edit registers, on, (a, b) => a * b)
+        :divide_float(on) => on_floats(edit registers, on, (a, b) => a / b)
+        :float_function(function, on) => {
+          registers[on.to] = from_float(function.apply(to_float(registers[on.from])))
+        }
+        :to_float(on) => registers[on.to] = from_float(F64(registers[on.from]))
+        :to_int(on) => registers[on.to] = to_float(registers[on.from]).to_int() else fail :overflow
+
+        :add_floats(on) => on_rows(edit words, registers, on, (a, b) => a + b)
+        :subtract_floats(on) => on_rows(edit words, registers, on, (a, b) => a - b)
+        :multiply_floats(on) => on_rows(edit words, registers, on, (a, b) => a * b)
+        :divide_floats(on) => on_rows(edit words, registers, on, (a, b) => a / b)
+        :negate_floats(on) => on_row(edit words, registers, on, a => -a)
+        :scale_floats(on, by) => {
+          factor = to_float(registers[by])
+          on_row(edit words, registers, on, a => a * factor)
+        }
+        :add_scaled_floats(on, by) => {
+          factor = to_float(registers[by])
+          on_rows(edit words, registers, on, (a, b) => a + b * factor)
+        }
+        :dot_floats(to, left, right, size) =>
+          registers[to] = from_float(dot(words, at(registers, left), at(registers, right), size))
+
+        :jump(target) => next = target
+        :test(condition, when, target) => if (registers[condition] != 0) == when { next = target }
+        :less_int(on) => if registers[on.left] < registers[on.right] { next = on.target }
+        :at_most_int(on) => if registers[on.left] <= registers[on.right] { next = on.target }
+        :equal_int(on) => if registers[on.left] == registers[on.right] { next = on.target }
+        :unequal_int(on) => if registers[on.left] != registers[on.right] { next = on.target }
+        :less_float(on, when) => if compare(registers, on, (a, b) => a < b) == when {
+          next = on.target
+        }
+        :at_most_float(on, when) => if compare(registers, on, (a, b) => a <= b) == when {
+          next = on.target
+        }
+        :equal_float(on, when) => if compare(registers, on, (a, b) => a == b) == when {
+          next = on.target
+        }
+        :count_up(on) => {
+          count = registers[on.left] + 1
+          registers[on.left] = count
+          if count < registers[on.right] { next = on.target }
+        }
+        :check_apart(first, second, positions) => {
+          if span(registers, first).overlaps(span(registers, second)) {
+            fail :overlapping_arguments(positions.0, positions.1)
+          }
+        }
+        :call(call) => {
+          stack.position.next = next - 1
+          if enter(instance, call, instances[call.callee], words.size, edit stack) is some(pause) {
+            return pause
+          }
+
+          break
+        }
+        :return => {
+          if stack.depth == 0 { return :finished }
+          leave(registers[first_argument], edit stack)
+          break
+        }
       }
-      :return => {
-        if stack.depth == 0 { return :finished }
-        stack.depth -= 1
-        stack.position = stack.callers[stack.depth]
-      }
-      :needs_words(end) => return :needs_words(end)
     }
   }
 }
@@ -58,162 +183,47 @@ inline fn enter(
   edit stack: Stack,
 ) -> Pause? {
   if not callee.is_laid_out() { return :needs_layout(call.callee) }
-  edit bases = stack.bases[stack.position.window..]
-  frame = bases[stack_top]
-  (words_end, bases_end) = (frame + callee.frame_size, Int(caller.base_count) + callee.base_count)
-  if words_end > word_count or bases_end > bases.size or stack.depth >= stack.callers.size {
-    return :needs_frame(words_end, stack.position.window + bases_end)
+  from = copy stack.position
+  window = from.window + caller.register_count
+  frame = stack.registers[from.window + stack_top]
+  (words_end, registers_end) = (frame + callee.frame_size, window + callee.window_size())
+  if words_end > word_count
+      or registers_end > stack.registers.size
+      or stack.depth >= stack.callers.size {
+    return :needs_frame(words_end, registers_end)
   }
 
-  window = Int(caller.base_count)
-  bases[window + frame_base] = frame
-  bases[window + stack_top] = words_end
-  for index, argument in caller.arguments[call.first_argument..call.end_argument] {
-    bases[window + first_reference + index] = at(bases, argument)
+  stack.registers[from.window..].edit_split(caller.register_count, (edit ours, edit theirs) => {
+    arguments = caller.arguments[call.first_argument..call.end_argument]
+    edit first = theirs[..first_argument + arguments.size]
+    first[..callee.constants.size].copy_from(callee.constants)
+    first[frame_base] = frame
+    first[stack_top] = words_end
+    for index, argument in arguments {
+      first[first_argument + index] = ours[argument.base] + argument.offset
+    }
+  })
+
+  stack.callers[stack.depth] = Caller {
+    position: Position { ..from, next: from.next + 1 },
+    result: call.result,
   }
 
-  stack.callers[stack.depth] = Position { ..stack.position, next: stack.position.next + 1 }
   stack.depth += 1
-  stack.position = Position {
-    instance: call.callee,
-    next: 0,
-    window: stack.position.window + window,
-  }
-
+  stack.position = Position { instance: call.callee, window }
   none
 }
 
-// Runs until the code needs more than its own frame. Returns why, and where it stopped.
-inline fn run_frame(
-  code: [Instruction],
-  entry: Size,
-  edit words: [Int],
-  edit bases: [Size],
-) -> (Exit, Size) fails Cause {
-  var next = entry
-  loop {
-    instruction = code[next]
-    next += 1
-    match instruction {
-      :constant(to, word) => words[at(bases, to)] = word
-      :copy_word(move) => words[at(bases, move.to)] = words[at(bases, move.from)]
-      :copy(move, size) => copy_words(edit words, at(bases, move.from), at(bases, move.to), size)
-      :zero(to, size) => words[at(bases, to)..at(bases, to) + size].fill(0)
-      :swap(first, second, size) =>
-        swap_words(edit words, at(bases, first), at(bases, second), size)
-      :point(base, address) => bases[base] = address
-      :item(base, run, index) => {
-        (first, length) = (at(bases, run.first), words[at(bases, run.length)])
-        bases[base] = item_address(first, length, run.stride, words[at(bases, index)])
-      }
-      :slice(base, length_offset, run, first, last) => {
-        (start, end, length) =
-          (words[at(bases, first)], words[at(bases, last)], words[at(bases, run.length)])
-        if not 0 <= start <= end <= length { fail :slice_out_of_range(start, end, length) }
-        bases[base] = at(bases, run.first) + start * run.stride
-        words[bases[frame_base] + length_offset] = end - start
-      }
-      :copy_items(to, from) => {
-        (room, length) = (words[at(bases, to.length)], words[at(bases, from.length)])
-        if room != length { fail :unequal_lengths(room, length) }
-        copy_words(edit words, at(bases, from.first), at(bases, to.first), length * from.stride)
-      }
-      :push_array(run) => {
-        (start, length) = (bases[stack_top], words[at(bases, run.length)])
-        if length < 0 { fail :negative_length(length) }
-        end = length.checked_mul(run.stride)?.checked_add(start) else fail :out_of_memory
-        if end > words.size { return (:needs_words(end), next - 1) }
-        words[start..end].fill(0)
-        bases[run.first.base] = start
-        bases[stack_top] = end
-      }
-      :copy_base(to, from) => bases[to] = bases[from]
-
-      :add_int(on) => on_ints(edit words, bases, on, (a, b) => a.checked_add(b))
-      :subtract_int(on) => on_ints(edit words, bases, on, (a, b) => a.checked_sub(b))
-      :multiply_int(on) => on_ints(edit words, bases, on, (a, b) => a.checked_mul(b))
-      :divide_int(on) => {
-        if words[at(bases, on.right)] == 0 { fail :division_by_zero }
-        on_ints(edit words, bases, on, (a, b) => a.checked_div(b))
-      }
-      :remainder_int(on) => {
-        if words[at(bases, on.right)] == 0 { fail :division_by_zero }
-
-        // Dividing the least Int by -1 overflows, though its remainder doesn't.
-        on_ints(edit words, bases, on, (a, b) => if b == -1 { 0 } else { a % b })
-      }
-      :negate_int(on) =>
-        words[at(bases, on.to)] = 0.checked_sub(words[at(bases, on.from)]) else fail :overflow
-
-      :add_float(on) => on_floats(edit words, bases, on, (a, b) => a + b)
-      :subtract_float(on) => on_floats(edit words, bases, on, (a, b) => a - b)
-      :multiply_float(on) => on_floats(edit words, bases, on, (a, b) => a * b)
-      :divide_float(on) => on_floats(edit words, bases, on, (a, b) => a / b)
-      :float_function(function, on) => {
-        words[at(bases, on.to)] = from_float(apply(function, to_float(words[at(bases, on.from)])))
-      }
-      :to_float(on) => words[at(bases, on.to)] = from_float(F64(words[at(bases, on.from)]))
-      :to_int(on) => {
-        words[at(bases, on.to)] = to_float(words[at(bases, on.from)]).to_int() else fail :overflow
-      }
-
-      :add_floats(on, size) => on_rows(edit words, bases, on, size, (a, b) => a + b)
-      :subtract_floats(on, size) => on_rows(edit words, bases, on, size, (a, b) => a - b)
-      :multiply_floats(on, size) => on_rows(edit words, bases, on, size, (a, b) => a * b)
-      :divide_floats(on, size) => on_rows(edit words, bases, on, size, (a, b) => a / b)
-      :negate_floats(on, size) => on_row(edit words, bases, on, size, a => -a)
-      :scale_floats(on, size) => {
-        factor = to_float(words[at(bases, on.right)])
-        on_row(edit words, bases, Unary { to: on.to, from: on.left }, size, a => a * factor)
-      }
-      :add_scaled_floats(on, by, size) => {
-        factor = to_float(words[at(bases, by)])
-        on_rows(edit words, bases, on, size, (a, b) => a + b * factor)
-      }
-      :dot_floats(on, size) => {
-        (left, right) = (at(bases, on.left), at(bases, on.right))
-        var total = 0.0
-        for_lanes(size, lane => {
-          total += to_float(words[left + lane]) * to_float(words[right + lane])
-        })
-
-        words[at(bases, on.to)] = from_float(total)
-      }
-
-      :jump(target) => next = target
-      :test(condition, when, target) => if (words[at(bases, condition)] != 0) == when {
-        next = target
-      }
-      :less_int(on) => if is_taken(words, bases, on, (a, b) => a < b) { next = on.target }
-      :equal_int(on) => if is_taken(words, bases, on, (a, b) => a == b) { next = on.target }
-      :less_float(on) => if is_taken(words, bases, on, (a, b) => to_float(a) < to_float(b)) {
-        next = on.target
-      }
-      :at_most_float(on) => if is_taken(words, bases, on, (a, b) => to_float(a) <= to_float(b)) {
-        next = on.target
-      }
-      :equal_float(on) => if is_taken(words, bases, on, (a, b) => to_float(a) == to_float(b)) {
-        next = on.target
-      }
-      :count_up(counter, end, target) => {
-        count = words[at(bases, counter)] + 1
-        words[at(bases, counter)] = count
-        if count < words[at(bases, end)] { next = target }
-      }
-      :check_apart(first, second, positions) => {
-        if span(words, bases, first).overlaps(span(words, bases, second)) {
-          fail :overlapping_arguments(positions.0, positions.1)
-        }
-      }
-      :call(call) => return (:call(call), next - 1)
-      :return => return (:return, next - 1)
-    }
-  }
+inline fn leave(result: Int, edit stack: Stack) {
+  stack.depth -= 1
+  caller = copy stack.callers[stack.depth]
+  stack.registers[caller.position.window + caller.result] = result
+  stack.position = caller.position
 }
 
-inline fn at(bases: [Size], operand: Operand) -> Int { bases[operand.base] + operand.offset }
+inline fn at(registers: [Int], address: Address) -> Int { registers[address.base] + address.offset }
 
-inline fn item_address(first: Int, length: Int, stride: u32, index: Int) -> Size fails Cause {
+inline fn item_address(first: Int, length: Int, stride: u32, index: Int) -> Int fails Cause {
   claim succeeds == (0 <= index < length)
   claim if succeeds {
     first <= result and result + stride <= first + length * stride
@@ -228,9 +238,9 @@ data Span { start: Int, end: Int }
 
 spec fn Span.has(self, word: Int) -> Bool { @start <= word < @end }
 
-inline fn span(words: [Int], bases: [Size], run: Run) -> Span {
-  start = at(bases, run.first)
-  Span { start, end: start + words[at(bases, run.length)] * run.stride }
+inline fn span(registers: [Int], run: Run) -> Span {
+  start = at(registers, run.first)
+  Span { start, end: start + registers[run.length] * run.stride }
 }
 
 inline fn Span.overlaps(self, other: Span) -> Bool {
@@ -249,76 +259,73 @@ inline fn copy_words(edit words: [Int], from: Int, to: Int, size: Int) {
 
   // A size that's known here becomes a few moves, in place of a call.
   match size {
+    1 => words[to] = words[from]
     2 => words.copy_items(from, to, 2)
     3 => words.copy_items(from, to, 3)
     4 => words.copy_items(from, to, 4)
+    5 => words.copy_items(from, to, 5)
     6 => words.copy_items(from, to, 6)
+    7 => words.copy_items(from, to, 7)
+    8 => words.copy_items(from, to, 8)
     else => words.copy_items(from, to, size)
   }
 }
 
 // Two values of one type are either in the same place or apart, since no type contains itself.
 inline fn swap_words(edit words: [Int], first: Int, second: Int, size: Int) {
+  if size == 1 { return words.swap(first, second) }
   for lane in 0..size { words.swap(first + lane, second + lane) }
 }
 
 // `combine` returns none if the answer doesn't fit.
-inline fn on_ints(edit words: [Int], bases: [Size], on: Binary, combine: fn(Int, Int) -> Int?)
-    fails Cause {
-  answer = combine(words[at(bases, on.left)], words[at(bases, on.right)]) else fail :overflow
-  words[at(bases, on.to)] = answer
+inline fn on_ints(edit registers: [Int], on: Binary, combine: fn(Int, Int) -> Int?) fails Cause {
+  registers[on.to] = combine(registers[on.left], registers[on.right]) else fail :overflow
 }
 
-inline fn on_floats(edit words: [Int], bases: [Size], on: Binary, combine: fn(F64, F64) -> F64) {
-  answer = combine(to_float(words[at(bases, on.left)]), to_float(words[at(bases, on.right)]))
-  words[at(bases, on.to)] = from_float(answer)
+inline fn on_floats(edit registers: [Int], on: Binary, combine: fn(F64, F64) -> F64) {
+  registers[on.to] =
+    from_float(combine(to_float(registers[on.left]), to_float(registers[on.right])))
 }
 
-inline fn on_rows(
-  edit words: [Int],
-  bases: [Size],
-  on: Binary,
-  size: u32,
-  combine: fn(F64, F64) -> F64,
-) {
-  (to, left, right) = (at(bases, on.to), at(bases, on.left), at(bases, on.right))
-  for_lanes(size, lane => {
+inline fn on_rows(edit words: [Int], registers: [Int], on: Rows, combine: fn(F64, F64) -> F64) {
+  (to, left, right) = (at(registers, on.to), at(registers, on.left), at(registers, on.right))
+  for_lanes(on.size, lane => {
     words[to + lane] =
       from_float(combine(to_float(words[left + lane]), to_float(words[right + lane])))
   })
 }
 
-inline fn on_row(edit words: [Int], bases: [Size], on: Unary, size: u32, change: fn(F64) -> F64) {
-  (to, from) = (at(bases, on.to), at(bases, on.from))
-  for_lanes(size, lane => {
+inline fn on_row(edit words: [Int], registers: [Int], on: Row, change: fn(F64) -> F64) {
+  (to, from) = (at(registers, on.to), at(registers, on.from))
+  for_lanes(on.size, lane => {
     words[to + lane] = from_float(change(to_float(words[from + lane])))
   })
 }
 
+inline fn dot(words: [Int], left: Int, right: Int, size: u32) -> F64 {
+  var total = 0.0
+  for_lanes(size, lane => {
+    total += to_float(words[left + lane]) * to_float(words[right + lane])
+  })
+
+  total
+}
+
 // Most rows are so short that setting up a loop would take longer than the work.
 inline fn for_lanes(size: u32, visit: fn(Int)) {
-  match size {
-    2 => for lane in 0..2 { visit(lane) }
-    3 => for lane in 0..3 { visit(lane) }
-    4 => for lane in 0..4 { visit(lane) }
-    6 => for lane in 0..6 { visit(lane) }
-    else => for lane in 0..Int(size) { visit(lane) }
+  if size == 3 {
+    for lane in 0..3 { visit(lane) }
+  } else if size == 2 {
+    for lane in 0..2 { visit(lane) }
+  } else if size == 6 {
+    for lane in 0..6 { visit(lane) }
+  } else if size == 4 {
+    for lane in 0..4 { visit(lane) }
+  } else {
+    for lane in 0..Int(size) { visit(lane) }
   }
 }
 
-inline fn is_taken(words: [Int], bases: [Size], on: Branch, test: fn(Int, Int) -> Bool) -> Bool {
-  test(words[at(bases, on.left)], words[at(bases, on.right)]) == on.when
-}
-
-inline fn apply(function: FloatFunction, number: F64) -> F64 {
-  match function {
-    :negate => -number
-    :abs => number.abs()
-    :floor => number.floor()
-    :sqrt => number.sqrt()
-    :sin => number.sin_full_range()
-    :cos => number.cos_full_range()
-    :exp => number.exp()
-    :ln => number.ln()
-  }
+inline fn compare(registers: [Int], on: Branch, test: fn(F64, F64) -> Bool) -> Bool {
+  test(to_float(registers[on.left]), to_float(registers[on.right]))
 }

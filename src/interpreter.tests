@@ -1,46 +1,50 @@
-fn slot(offset: u32) -> Operand { Operand { base: frame_base, offset } }
+fn slot(offset: u32) -> Address { Address { base: frame_base, offset } }
 
-// Runs code on a frame that starts with these words, and returns them as they end up.
-fn words_after(code: [Instruction], frame: [Int]) -> List<Int> {
-  var words = copy frame, bases = [Size(0); 2]
-  _ = run_frame(code + [:return], 0, edit words, edit bases)
-  words
+// Runs code whose registers from 2 on start with these arguments, and whose frame with these words.
+// Returns both as they end up.
+fn run_code(code: [Instruction], arguments: [Int], frame: [Int] = []) -> (List<Int>, List<Int>) {
+  var words = copy frame
+  var stack = Stack { position: Position {}, registers: List.filled(near_registers, 0) }
+  stack.registers[2..2 + arguments.size].copy_from(arguments)
+  _ = resume([Instance { code: code + [:return] }], edit words, edit stack)
+  (stack.registers[2..], words)
 }
 
 test "a loop adds up the second field of each item" {
-  (counter, length, total) = (slot(0), slot(1), slot(2))
+  [counter, length, total, item, field]: [u8; 5] = [2, 3, 4, 5, 6]
   code: List<Instruction> = [
-    :item(1, Run { first: slot(3), length, stride: 2 }, counter),
-    :add_int(Binary { to: total, left: total, right: Operand { base: 1, offset: 1 } }),
-    :count_up(counter, length, 0),
+    :item(item, Run { first: slot(0), length, stride: 2 }, counter),
+    :load(field, Address { base: item, offset: 1 }),
+    :add_int(Binary { to: total, left: total, right: field }),
+    :count_up(Branch { left: counter, right: length, target: 0 }),
   ]
 
-  expect words_after(code, [0, 3, 0, 1, 10, 2, 20, 3, 30])[2] == 60
+  expect run_code(code, [0, 3, 0, 0, 0], [1, 10, 2, 20, 3, 30]).0[2] == 60
 }
 
 test "an index has to be inside its run" {
   index = each(-1, 2, Int.max_value(), Int.min_value())
-  code: List<Instruction> = [:item(1, Run { first: slot(2), length: slot(1), stride: 1 }, slot(0))]
-  expect words_after(code, [index, 2, 7, 8, 9]) fails :index_out_of_range(index, 2)
+  code: List<Instruction> = [:item(4, Run { first: slot(0), length: 3, stride: 1 }, 2)]
+  expect run_code(code, [index, 2, 0], [7, 8, 9]) fails :index_out_of_range(index, 2)
 }
 
 test "a copy gets the words that were there before, however the two overlap" {
   (from, to, size) = (u32(each(0..6)), u32(each(0..6)), u32(each(0..7)))
   before = List.filled_by(12, index => index)
-  after = words_after([:copy(Unary { to: slot(to), from: slot(from) }, size)], before)
+  after = run_code([:copy(Row { to: slot(to), from: slot(from), size })], [], before).1
   for index, word in after {
     expect word == if to <= index < to + size { index - to + from } else { index }
   }
 }
 
 test "an Int that doesn't fit stops the code" {
-  on = Binary { to: slot(0), left: slot(0), right: slot(1) }
+  on = Binary { to: 2, left: 2, right: 3 }
   least = Int.min_value()
-  expect words_after([:add_int(on)], [least, -1]) fails :overflow
-  expect words_after([:subtract_int(on)], [least, 1]) fails :overflow
-  expect words_after([:multiply_int(on)], [least, -1]) fails :overflow
-  expect words_after([:divide_int(on)], [least, -1]) fails :overflow
-  expect words_after([:remainder_int(on)], [least, -1])[0] == 0
-  expect words_after([:divide_int(on)], [1, 0]) fails :division_by_zero
-  expect words_after([:remainder_int(on)], [1, 0]) fails :division_by_zero
+  expect run_code([:add_int(on)], [least, -1]) fails :overflow
+  expect run_code([:subtract_int(on)], [least, 1]) fails :overflow
+  expect run_code([:multiply_int(on)], [least, -1]) fails :overflow
+  expect run_code([:divide_int(on)], [least, -1]) fails :overflow
+  expect run_code([:remainder_int(on)], [least, -1]).0[0] == 0
+  expect run_code([:divide_int(on)], [1, 0]) fails :division_by_zero
+  expect run_code([:remainder_int(on)], [1, 0]) fails :division_by_zero
 }

@@ -3,16 +3,24 @@
 
 import ../script { Type, generic, record, vector }
 import ./builtins { Builtin }
-import ./bytecode { Bytecode, Items, Op, Place, Step }
+import ./bytecode { Argument, Bytecode, Items, Op, Place, SlotKind, Step }
 import ./catalog { Catalog, bind }
 import ./descriptors { Descriptor, DescriptorId, Descriptors, TooLarge }
 import ./instructions {
-  Binary, Branch, Call, Instance, Instruction, Operand, Run, Unary, first_reference, frame_base,
-  stack_top,
+  Address, AnyRegister, Binary, Branch, Call, Given, Instance, Instruction, Register, Row, Rows,
+  Run, Unary, first_argument, first_constant, first_scratch, frame_base, stack_top,
 }
 
-// Where a value lies, and what it is.
-data Located { operand: Operand, descriptor: DescriptorId }
+// Where a value lies, and what it is. A local that's in a register has an address too, where it's
+// put while a function has it as a writable argument.
+data Located { descriptor: DescriptorId, home: Given? = none, register: AnyRegister? = none }
+
+fn Located.given(self) -> Given {
+  @home else panic("a copied argument is never passed by address")
+}
+
+// An argument, and the way that it's passed.
+type Passed = result(Located) | input(Located) | shared(Located)
 
 // A function, with the descriptors that it's passed.
 pub data Callee { routine: Routine, type_arguments: List<DescriptorId> }
@@ -33,12 +41,14 @@ type Layout {
   catalog: read Catalog,
   descriptors: read Descriptors,
   slots: List<Located> = [],
-  frame_size: u32 = 0,
-  base_count: u32 = first_reference,
   // Until the end, a jump's target is the number of its label.
-  code: List<Instruction> = [],
+  instance: Instance = Instance {},
   label_positions: List<u32>,
-  arguments: List<Operand> = [],
+  next_constant: Register = first_constant,
+  // Scratch registers only hold values within one op.
+  next_scratch: Register = first_scratch,
+  // What has to follow the instruction that's being made, to get its answers where they belong.
+  afterward: List<Instruction> = [],
   callees: List<Callee>,
 }
 
@@ -69,16 +79,16 @@ pub fn lay_out(
   }
 
   for at, slot in bytecode.slots {
-    located = if slot.is_reference {
-      layout.add_reference(slot_types[at])
-    } else {
-      layout.add_value(slot_types[at])
-    }
-
+    layout.next_scratch = first_scratch
+    located = layout.add_slot(slot.kind, slot_types[at])
     layout.slots.push(located)
   }
 
-  for op in bytecode.code { layout.translate(op) }
+  for op in bytecode.code {
+    layout.next_scratch = first_scratch
+    layout.translate(op)
+  }
+
   layout.finish()
 }
 
@@ -100,19 +110,50 @@ fn operation_callee(catalog: Catalog, descriptor: Descriptor, operation: Str) ->
   Callee { routine: :derived(builtin, owner), type_arguments }
 }
 
-fn Layout.add_value(edit self, descriptor: DescriptorId) -> Located fails TooLarge {
-  Located { operand: @add_words(@descriptors.get(descriptor).size), descriptor }
+fn Layout.add_slot(edit self, kind: SlotKind, descriptor: DescriptorId) -> Located fails TooLarge {
+  match kind {
+    :local => @add_local(descriptor)
+    :constant(word) => @add_constant(descriptor, word)
+    :passed if @is_scalar(descriptor) => Located { descriptor, register: @add_register() }
+    :passed | :reference => Located { descriptor, home: Given { base: @add_register() } }
+  }
 }
 
-fn Layout.add_words(edit self, size: u32) -> Operand fails TooLarge {
-  operand = Operand { base: frame_base, offset: @frame_size }
-  @frame_size = @frame_size.checked_add(size) else fail TooLarge {}
-  operand
+fn Layout.add_constant(edit self, descriptor: DescriptorId, word: Int) -> Located fails TooLarge {
+  // It counts toward the frame's size, like any other local.
+  home = @add_words(1)
+  if @next_constant < first_scratch {
+    @instance.constants[@next_constant] = word
+    @next_constant += 1
+    return Located { descriptor, home, register: u32(@next_constant - 1) }
+  }
+
+  register = @add_register()
+  @emit(:constant(@set(register), word))
+  Located { descriptor, home, register }
 }
 
-fn Layout.add_reference(edit self, descriptor: DescriptorId) -> Located {
-  @base_count += 1
-  Located { operand: Operand { base: @base_count - 1, offset: 0 }, descriptor }
+fn Layout.add_local(edit self, descriptor: DescriptorId) -> Located fails TooLarge {
+  Located {
+    descriptor,
+    home: @add_words(@descriptors.get(descriptor).size),
+    register: if @is_scalar(descriptor) { @add_register() } else { none },
+  }
+}
+
+fn Layout.add_words(edit self, size: u32) -> Given fails TooLarge {
+  address = Given { base: frame_base, offset: @instance.frame_size }
+  @instance.frame_size = @instance.frame_size.checked_add(size) else fail TooLarge {}
+  address
+}
+
+fn Layout.add_register(edit self) -> AnyRegister {
+  @instance.register_count += 1
+  @instance.register_count - 1
+}
+
+fn Layout.is_scalar(self, descriptor: DescriptorId) -> Bool {
+  @descriptors.get(descriptor).shape is :int | :float | :bool
 }
 
 // Collapses a path into a single offset.
@@ -120,8 +161,8 @@ fn Layout.locate(self, place: Place) -> Located {
   var found = copy @slots[place.slot]
   for step in place.path {
     (offset, descriptor) = @step_into(@descriptors.get(found.descriptor), step)
-    found.operand.offset += offset
-    found.descriptor = descriptor
+    owner = found.given()
+    found = Located { descriptor, home: Given { ..owner, offset: owner.offset + offset } }
   }
 
   found
@@ -140,37 +181,91 @@ fn Layout.step_into(self, owner: Descriptor, step: Step) -> (u32, DescriptorId) 
   }
 }
 
-fn Layout.operand(self, place: Place) -> Operand { @locate(place).operand }
+fn Layout.size_of(self, value: Located) -> u32 { @descriptors.get(value.descriptor).size }
 
-fn Layout.size_of(self, place: Place) -> u32 { @descriptors.get(@locate(place).descriptor).size }
+// The register that has a reference's address.
+fn Layout.base(self, reference: Place) -> AnyRegister { @locate(reference).given().base }
 
-fn Layout.run(self, items: Items) -> Run {
-  Run {
-    first: @operand(items.first),
-    length: @operand(items.length),
-    stride: @size_of(items.first),
-  }
+fn Layout.emit(edit self, instruction: Instruction) {
+  @instance.code.push(instruction)
+  @instance.code.extend(@afterward)
+  @afterward.clear()
 }
 
-fn Layout.emit(edit self, instruction: Instruction) { @code.push(instruction) }
+fn Layout.scratch(edit self) -> Register {
+  if @next_scratch == first_argument { panic("no op has more operands than a slice") }
+  @next_scratch += 1
+  @next_scratch - 1
+}
+
+// The next few functions each return an operand for the instruction that's being made. They add
+// whatever has to come before or after it, if it can't name the operand itself.
+
+fn Layout.get(edit self, from: AnyRegister) -> Register {
+  if u8.of(from) is some(near) { return near }
+  scratch = @scratch()
+  @instance.code.push(:move_far(scratch, from))
+  scratch
+}
+
+fn Layout.set(edit self, to: AnyRegister) -> Register {
+  if u8.of(to) is some(near) { return near }
+  scratch = @scratch()
+  @afterward.push(:move_far(to, scratch))
+  scratch
+}
+
+fn Layout.address(edit self, value: Located) -> Address {
+  Address { base: @get(value.given().base), offset: value.given().offset }
+}
+
+fn Layout.read(edit self, scalar: Located) -> Register {
+  if scalar.register is some(register) { return @get(register) }
+  (scratch, address) = (@scratch(), @address(scalar))
+  @instance.code.push(:load(scratch, address))
+  scratch
+}
+
+fn Layout.write(edit self, scalar: Located) -> Register {
+  if scalar.register is some(register) { return @set(register) }
+  (scratch, address) = (@scratch(), @address(scalar))
+  @afterward.push(:store(address, scratch))
+  scratch
+}
+
+fn Layout.run(edit self, items: Items) -> Run {
+  first = @locate(items.first)
+  Run { first: @address(first), length: @read(@locate(items.length)), stride: @size_of(first) }
+}
+
+fn Layout.row(edit self, to: Located, from: Located) -> Row {
+  Row { to: @address(to), from: @address(from), size: @size_of(from) }
+}
+
+fn Layout.rows(edit self, to: Located, left: Located, right: Located) -> Rows {
+  Rows { to: @address(to), left: @address(left), right: @address(right), size: @size_of(left) }
+}
 
 fn Layout.translate(edit self, op: Op) fails TooLarge {
   match op {
-    :constant(to, word) => @emit(:constant(@operand(to), word))
+    :constant(to, word) => @emit(:constant(@write(@locate(to)), word))
     :copy(to, from) => @copy_value(@locate(to), @locate(from))
-    :zero(to) => @emit(:zero(@operand(to), @size_of(to)))
-    :swap(first, second) => @emit(:swap(@operand(first), @operand(second), @size_of(first)))
-    :point(reference, address) => @emit(:point(@operand(reference).base, address))
+    :zero(to) => @zero(@locate(to))
+    :swap(first, second) => @swap(@locate(first), @locate(second))
+    :point(reference, address) => @emit(:constant(@set(@base(reference)), address))
     :item(reference, items, index) =>
-      @emit(:item(@operand(reference).base, @run(items), @operand(index)))
+      @emit(:item(@set(@base(reference)), @run(items), @read(@locate(index))))
     :slice(to, whole, start, end) => {
-      (base, length_offset) = (@operand(to.first).base, @operand(to.length).offset)
-      @emit(:slice(base, length_offset, @run(whole), @operand(start), @operand(end)))
+      (first, last) = (@read(@locate(start)), @read(@locate(end)))
+      @emit(:slice(@set(@base(to.first)), @write(@locate(to.length)), @run(whole), first, last))
     }
     :copy_items(to, from) => @emit(:copy_items(@run(to), @run(from)))
-    :push_array(items) => @emit(:push_array(@run(items)))
-    :save_top(reference) => @emit(:copy_base(@operand(reference).base, stack_top))
-    :restore_top(reference) => @emit(:copy_base(stack_top, @operand(reference).base))
+    :push_array(items) => {
+      stride = @size_of(@locate(items.first))
+      @emit(:push_array(@set(@base(items.first)), @read(@locate(items.length)), stride))
+    }
+    :save_top(reference) => @move(@base(reference), stack_top)
+    :restore_top(reference) => @move(stack_top, @base(reference))
     :apply(builtin, to, operands) => {
       @apply(builtin, @locate(to), operands.map(place => @locate(place)))
     }
@@ -180,49 +275,157 @@ fn Layout.translate(edit self, op: Op) fails TooLarge {
     :branch(builtin, left, right, when, label) => {
       @branch(builtin, @locate(left), @locate(right), when, u32(Int(label)))
     }
-    :test(condition, when, label) => @emit(:test(@operand(condition), when, u32(Int(label))))
+    :test(condition, when, label) => @emit(:test(@read(@locate(condition)), when, u32(Int(label))))
     :jump(label) => @emit(:jump(u32(Int(label))))
-    :count_up(counter, end, label) =>
-      @emit(:count_up(@operand(counter), @operand(end), u32(Int(label))))
-    :label(label) => @label_positions[Int(label)] = u32(@code.size)
+    :count_up(counter, end, label) => @count_up(@locate(counter), @locate(end), u32(Int(label)))
+    :label(label) => @label_positions[Int(label)] = u32(@instance.code.size)
     :check_apart(first, second, positions) =>
       @emit(:check_apart(@run(first), @run(second), positions))
-    :call(number, references) => @call(u32(number), references.map(place => @operand(place)))
+    :call(number, arguments) => @call(u32(number), arguments.map(each => @locate_argument(each)))
     :return => @emit(:return)
   }
 }
 
-fn Layout.call(edit self, callee: u32, references: [Operand]) {
-  first_argument = u32(@arguments.size)
-  @arguments.extend(references)
-  @emit(:call(Call { callee, first_argument, end_argument: u32(@arguments.size) }))
+fn Layout.locate_argument(self, argument: Argument) -> Passed {
+  match argument {
+    :result(place) => :result(@locate(place))
+    :input(place) => :input(@locate(place))
+    :shared(place) => :shared(@locate(place))
+  }
+}
+
+fn Layout.count_up(edit self, counter: Located, end: Located, target: u32) {
+  on = Branch { left: @read(counter), right: @read(end), target }
+  if counter.register == u32(on.left) { return @emit(:count_up(on)) }
+
+  // A far counter has to be moved back before the jump.
+  (one, count) = (@scratch(), @write(counter))
+  @instance.code.push(:constant(one, 1))
+  @emit(:add_int(Binary { to: count, left: on.left, right: one }))
+  @emit(:less_int(Branch { ..on, left: count }))
+}
+
+fn Layout.call(edit self, callee: u32, arguments: [Passed]) {
+  given = arguments.map(argument => @pass(argument))
+  if arguments.first() is some(:result(to)) and @is_scalar(to.descriptor) {
+    result = to.register else @add_register()
+    @emit_call(callee, given, result)
+    @copy_value(to, Located { descriptor: to.descriptor, register: result })
+  } else {
+    @emit_call(callee, given, first_scratch)
+  }
+
+  for argument in arguments {
+    if argument is :shared(lent) and lent.register is not none {
+      @copy_value(lent, Located { ..lent, register: none })
+    }
+  }
+}
+
+// A function doesn't read what it's given for a scalar result.
+const nothing = Given { base: frame_base }
+
+fn Layout.pass(edit self, argument: Passed) -> Given {
+  match argument {
+    :result(to) if @is_scalar(to.descriptor) => nothing
+    :input(value) if @is_scalar(value.descriptor) => {
+      register = value.register else @add_register()
+      @copy_value(Located { descriptor: value.descriptor, register }, value)
+      Given { base: register }
+    }
+    :result(value) | :input(value) | :shared(value) => {
+      if value.register is not none { @copy_value(Located { ..value, register: none }, value) }
+      value.given()
+    }
+  }
+}
+
+fn Layout.emit_call(edit self, callee: u32, arguments: [Given], result: AnyRegister) {
+  start = u32(@instance.arguments.size)
+  @instance.arguments.extend(arguments)
+  @emit(:call(Call {
+    callee,
+    first_argument: start,
+    end_argument: u32(@instance.arguments.size),
+    result,
+  }))
+}
+
+fn Layout.move(edit self, to: AnyRegister, from: AnyRegister) {
+  if to == from { return }
+  if (u8.of(to), u8.of(from)) is (some(near_to), some(near_from)) {
+    @emit(:move(Unary { to: near_to, from: near_from }))
+  } else {
+    @emit(:move_far(to, from))
+  }
 }
 
 fn Layout.copy_value(edit self, to: Located, from: Located) {
-  move = Unary { to: to.operand, from: from.operand }
-  size = @descriptors.get(from.descriptor).size
-  @emit(if size == 1 { :copy_word(move) } else { :copy(move, size) })
+  scratch = @next_scratch
+  match (to.register, from.register) {
+    (some(target), some(source)) => @move(target, source)
+    (some(target), none) => @emit(:load(@set(target), @address(from)))
+    (none, some(source)) => @emit(:store(@address(to), @get(source)))
+    (none, none) => @emit(:copy(@row(to, from)))
+  }
+
+  // A call may copy any number of arguments.
+  @next_scratch = scratch
+}
+
+fn Layout.zero(edit self, to: Located) {
+  if to.register is some(register) {
+    @emit(:constant(@set(register), 0))
+  } else {
+    @emit(:zero(@address(to), @size_of(to)))
+  }
+}
+
+fn Layout.swap(edit self, first: Located, second: Located) {
+  if first.register is none and second.register is none { return @emit(:swap(@row(first, second))) }
+  held = Located { descriptor: first.descriptor, register: u32(@scratch()) }
+  @copy_value(held, first)
+  @copy_value(first, second)
+  @copy_value(second, held)
 }
 
 fn Layout.apply(edit self, builtin: Builtin, to: Located, operands: [Located]) fails TooLarge {
-  on = Binary {
-    to: to.operand,
-    left: operands[0].operand,
-    right: operands[operands.size - 1].operand,
-  }
-
   descriptors = @descriptors
   owner = descriptors.get(operands[0].descriptor)
   match owner.operations[builtin.name] {
-    :scalar if owner.shape == :int => @emit(int_instruction(builtin, on))
-    :scalar => @emit(float_instruction(builtin, on))
-    :floats => @emit(row_instruction(builtin, on, owner.size))
+    :scalar => {
+      left = @read(operands[0])
+      right = if operands is [_, second] { @read(second) } else { left }
+      on = Binary { to: @write(to), left, right }
+      @emit(
+        if owner.shape == :int {
+          int_instruction(builtin, on)
+        } else {
+          float_instruction(builtin, on)
+        }
+      )
+    }
+    :floats => @apply_to_rows(builtin, to, operands[0], operands[operands.size - 1])
     :derived | :function(_) => {
       // A function builds its result in place, and `to` may be one of the operands.
-      answer = @add_value(to.descriptor)
-      @call_operation(builtin, answer.operand, operands)
+      answer = @add_local(to.descriptor)
+      callee = @add_operation(builtin, operands[0])
+      @call(callee, [Passed.result(answer)] + operands.map(each => Passed.input(each)))
       @copy_value(to, answer)
     }
+  }
+}
+
+fn Layout.apply_to_rows(edit self, builtin: Builtin, to: Located, left: Located, right: Located) {
+  match builtin {
+    :add => @emit(:add_floats(@rows(to, left, right)))
+    :subtract => @emit(:subtract_floats(@rows(to, left, right)))
+    :multiply => @emit(:multiply_floats(@rows(to, left, right)))
+    :divide => @emit(:divide_floats(@rows(to, left, right)))
+    :negate => @emit(:negate_floats(@row(to, left)))
+    :scale => @emit(:scale_floats(@row(to, left), @read(right)))
+    :dot => @emit(:dot_floats(@write(to), @address(left), @address(right), @size_of(left)))
+    else => panic("a descriptor has no other operations on rows")
   }
 }
 
@@ -237,17 +440,18 @@ fn Layout.add_scaled(
   descriptors = @descriptors
   owner = descriptors.get(step.descriptor)
   if owner.operations["add"] == :floats and owner.operations["scale"] == :floats {
-    on = Binary { to: to.operand, left: start.operand, right: step.operand }
-    return @emit(:add_scaled_floats(on, factor.operand, owner.size))
+    return @emit(:add_scaled_floats(@rows(to, start, step), @read(factor)))
   }
 
   @apply(:scale, scaled, [step, factor])
+  @next_scratch = first_scratch
   @apply(:add, to, [start, scaled])
 }
 
-fn Layout.call_operation(edit self, builtin: Builtin, answer: Operand, operands: [Located]) {
-  @callees.push(operation_callee(@catalog, @descriptors.get(operands[0].descriptor), builtin.name))
-  @call(u32(@callees.size - 1), [answer] + operands.map(each => each.operand))
+// Returns the number of the callee that does an operation on this value.
+fn Layout.add_operation(edit self, builtin: Builtin, owner: Located) -> u32 {
+  @callees.push(operation_callee(@catalog, @descriptors.get(owner.descriptor), builtin.name))
+  u32(@callees.size - 1)
 }
 
 // An operation that has one operand gets it as both `left` and `right`.
@@ -285,19 +489,6 @@ fn float_instruction(builtin: Builtin, on: Binary) -> Instruction {
   }
 }
 
-fn row_instruction(builtin: Builtin, on: Binary, size: u32) -> Instruction {
-  match builtin {
-    :add => :add_floats(on, size)
-    :subtract => :subtract_floats(on, size)
-    :multiply => :multiply_floats(on, size)
-    :divide => :divide_floats(on, size)
-    :negate => :negate_floats(Unary { to: on.to, from: on.left }, size)
-    :scale => :scale_floats(on, size)
-    :dot => :dot_floats(on, size)
-    else => panic("a descriptor has no other operations on rows")
-  }
-}
-
 fn Layout.branch(
   edit self,
   builtin: Builtin,
@@ -307,43 +498,31 @@ fn Layout.branch(
   target: u32,
 ) fails TooLarge {
   if @descriptors.get(left.descriptor).operations[builtin.name] != :scalar {
-    answer = @add_words(1)
-    @call_operation(builtin, answer, [left, right])
+    // The answer counts toward the frame's size, like any other local.
+    _ = @add_words(1)
+    (callee, answer) = (@add_operation(builtin, left), @scratch())
+    @emit_call(callee, [nothing, left.given(), right.given()], answer)
     return @emit(:test(answer, when, target))
   }
 
-  on = Branch { left: left.operand, right: right.operand, when, target }
+  on = Branch { left: @read(left), right: @read(right), target }
+  reversed = Branch { left: on.right, right: on.left, target }
   is_float = @descriptors.get(left.descriptor).shape == :float
   @emit(match builtin {
-    :equal if is_float => :equal_float(on)
-    :less if is_float => :less_float(on)
-    :at_most if is_float => :at_most_float(on)
-    :equal => :equal_int(on)
-    :less => :less_int(on)
-    :at_most => :less_int(Branch { left: on.right, right: on.left, when: not when, target })
+    :equal if is_float => :equal_float(on, when)
+    :less if is_float => :less_float(on, when)
+    :at_most if is_float => :at_most_float(on, when)
+    :equal => if when { :equal_int(on) } else { :unequal_int(on) }
+    :less => if when { :less_int(on) } else { :at_most_int(reversed) }
+    :at_most => if when { :at_most_int(on) } else { :less_int(reversed) }
     else => panic("the compiler only branches on a comparison")
   })
 }
 
 fn Layout.finish(take self) -> (Instance, List<Callee>) {
-  for edit instruction in @code {
-    match edit instruction {
-      :jump(target) | :test(_, _, target) | :count_up(_, _, target) =>
-        target = @label_positions[target]
-      :less_int(on) | :equal_int(on) | :less_float(on) | :at_most_float(on) | :equal_float(on) => {
-        on.target = @label_positions[on.target]
-      }
-      else => {}
-    }
+  for edit instruction in @instance.code {
+    instruction.edit_target((edit target) => { target = @label_positions[target] })
   }
 
-  (
-    Instance {
-      code: @code,
-      arguments: @arguments,
-      frame_size: @frame_size,
-      base_count: @base_count,
-    },
-    @callees,
-  )
+  (@instance, @callees)
 }

@@ -8,8 +8,8 @@ import ./catalog { Catalog }
 import ./compiler/compiler { compile_function }
 import ./derive { derived_function }
 import ./descriptors { DescriptorId, Descriptors, TooLarge }
-import ./instructions { Instance, first_reference, frame_base, stack_top }
-import ./interpreter { Position, Stack, resume }
+import ./instructions { Instance, first_argument, frame_base, stack_top }
+import ./interpreter { Caller, Position, Stack, resume }
 import ./layout { Callee, Routine, lay_out }
 import ./memory { Memory }
 import ./values { Value, decode }
@@ -47,7 +47,7 @@ pub fn Runtime.layout_count(self) -> Size {
 // The script's result goes at the bottom of the stack, and its frame above that.
 pub fn Runtime.run(edit self, catalog: Catalog, script: Bytecode, result: Type?) -> Value?
     fails Fault {
-  var stack = Stack { position: Position { instance: script_instance, next: 0, window: 0 } }
+  var stack = Stack { position: Position { instance: script_instance } }
   {
     id = result.map(type => @descriptors.describe(catalog, type, Map()))
     @start(catalog, script, id.map(found => @descriptors.get(found).size) else 0, edit stack)
@@ -66,11 +66,12 @@ pub fn Runtime.run(edit self, catalog: Catalog, script: Bytecode, result: Type?)
 fn Runtime.start(edit self, catalog: Catalog, script: Bytecode, result_size: u32, edit stack: Stack)
     fails TooLarge | Cause {
   (instance, callees) = lay_out(catalog, edit @descriptors, script, [])
-  stack.bases.grow_to(instance.base_count, 0)
-  stack.bases[first_reference] = @memory.stack_start
-  stack.bases[frame_base] = @memory.stack_start + result_size
-  stack.bases[stack_top] = stack.bases[frame_base] + instance.frame_size
-  @memory.grow_to(stack.bases[stack_top])
+  stack.registers.grow_to(instance.window_size(), 0)
+  stack.registers[..instance.constants.size].copy_from(instance.constants)
+  stack.registers[first_argument] = @memory.stack_start
+  stack.registers[frame_base] = @memory.stack_start + result_size
+  stack.registers[stack_top] = stack.registers[frame_base] + instance.frame_size
+  @memory.grow_to(stack.registers[stack_top])
   @install(script_instance, instance, callees)
 }
 
@@ -80,11 +81,11 @@ fn Runtime.finish(edit self, catalog: Catalog, edit stack: Stack) fails TooLarge
       :finished => return
       :needs_layout(number) => @prepare(catalog, number)
       :needs_words(end) => @memory.grow_to(end)
-      :needs_frame(words, bases) => {
+      :needs_frame(words, registers) => {
         if stack.depth >= @max_call_depth { fail Cause.too_deep }
         @memory.grow_to(words)
-        stack.bases.grow_to(bases, 0)
-        stack.callers.grow_to(stack.depth + 1, stack.position)
+        stack.registers.grow_to(registers, 0)
+        stack.callers.grow_to(stack.depth + 1, Caller {})
       }
     }
   }

@@ -1,11 +1,14 @@
 import unboxed { Value }
 import unboxed/errors { Cause, Fault }
-import unboxed/script { Statement, int, return_value, variable }
+import unboxed/script { Statement, declare, int, return_value, variable }
 import ./fixtures { new_machine }
 import ./plain { PlainMachine }
 import ./random_code { Writer, host_arrays }
 
 const length = 3
+
+// These use up the registers that an instruction can name.
+const ballast = List.filled(250, declare("ballast", int(0)))
 
 // Values are compared as text, so that a NaN matches itself.
 fn shown(value: Value?) -> Text { "{value else panic("every script returns a value")}" }
@@ -22,8 +25,8 @@ fn compare(seed: u32) -> List<Cause?> {
   }
 
   var endings = List<Cause?>()
-  for _ in 0..8 {
-    script = writer.script()
+  for number in 0..8 {
+    script = if number == 7 { ballast + writer.script() } else { writer.script() }
     var cause: Cause? = none
     wanted = shown(plain.run(script)) catch stopped {
       cause = stopped

@@ -1,7 +1,14 @@
 part of compiler
 
 // A call whose arguments have been checked and evaluated.
-data Prepared { call: Call, places: List<Place>, result: Type? }
+data Prepared { call: Call, arguments: List<Argument>, result: Type? }
+
+fn Prepared.operands(self) -> List<Place> {
+  @arguments.map(argument => match argument {
+    :input(place) => place
+    else => panic("a builtin only reads its arguments")
+  })
+}
 
 // allow(may-not-terminate): each step goes to a smaller part of the expression.
 fn Compiler.call(edit self, name: Text, types: [Type], arguments: [Expr], target: Target?) -> Typed
@@ -10,13 +17,13 @@ fn Compiler.call(edit self, name: Text, types: [Type], arguments: [Expr], target
   type = prepared.result else fail :no_result(name)
   if Builtin.from_name(name) is some(builtin) {
     place = @place_for_whole(type, target)
-    @apply(builtin, place, prepared.places, arguments)
+    @apply(builtin, place, prepared.operands(), arguments)
     return Typed { place, type }
   }
 
   // The function builds its result in place, while it's still reading its arguments.
   place = @place_for_parts(type, target)
-  @emit_call(prepared.call, [place] + prepared.places)
+  @emit_call(prepared.call, [Argument.result(place)] + prepared.arguments)
   Typed { place, type }
 }
 
@@ -36,12 +43,12 @@ fn Compiler.perform(edit self, name: Text, types: [Type], arguments: [Expr]) fai
     _ = @value(:call(name, types, arguments))
   } else {
     prepared = @prepare_call(name, types, arguments)
-    @emit_call(prepared.call, prepared.places)
+    @emit_call(prepared.call, prepared.arguments)
   }
 }
 
-fn Compiler.emit_call(edit self, call: Call, references: [Place]) {
-  @emit(:call(@calls.size, references))
+fn Compiler.emit_call(edit self, call: Call, arguments: [Argument]) {
+  @emit(:call(@calls.size, arguments))
   @calls.push(call)
 }
 
@@ -55,13 +62,15 @@ fn Compiler.prepare_call(edit self, name: Text, types: [Type], arguments: [Expr]
 
   @check_overlaps(arguments, values)
 
-  var places = List<Place>()
+  var passed = List<Argument>()
   for at, parameter in signature.parameters {
     if parameter.type is :array(_) {
       (items, _) = @items(values[at])
-      places.extend([items.first, items.length])
+      passed.extend([:shared(items.first), :input(items.length)])
+    } else if parameter.is_writable {
+      passed.push(:shared(values[at].place))
     } else {
-      places.push(values[at].place)
+      passed.push(:input(values[at].place))
     }
   }
 
@@ -70,13 +79,13 @@ fn Compiler.prepare_call(edit self, name: Text, types: [Type], arguments: [Expr]
       function: name,
       type_arguments: signature.type_parameters.map(each => known[each.name]),
     },
-    places,
+    arguments: passed,
     result: signature.result.map(type => substitute(type, known)),
   }
 }
 
-// Every argument is passed by its address. So a read-only value is copied first if the function, or
-// a later argument, could change it.
+// An argument may be passed by its address. So a read-only value is copied first if the function,
+// or a later argument, could change it.
 fn Compiler.argument(edit self, parameter: Parameter, arguments: [Expr], at: Size) -> Typed
     fails Mistake {
   if parameter.is_writable {

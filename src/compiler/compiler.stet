@@ -5,7 +5,7 @@ part statements, expressions, places, calls
 import ../../errors { Mistake }
 import ../../script { Expr, Function, Parameter, Statement, Type, TypeParameter }
 import ../builtins { Builtin }
-import ../bytecode { Bytecode, Call, Items, Label, Op, Place, Slot }
+import ../bytecode { Argument, Bytecode, Call, Items, Label, Op, Place, Slot, SlotKind }
 import ../catalog { Catalog, check_count, check_same, substitute }
 import ../inference { infer }
 import ../memory { Array }
@@ -25,7 +25,7 @@ type Compiler {
   // The temporaries and locals that are in use, and those that may be used again.
   live: List<Place> = [],
   spare: Map<Type, List<Place>> = Map(),
-  // The constants are set once on entry, so that loops don't repeat them.
+  // What's done once on entry, so that loops don't repeat it.
   prologue: List<Op> = [],
   constants: Map<(Type, Int), Place> = Map(),
   code: List<Op> = [],
@@ -66,7 +66,7 @@ pub fn compile_script(
   var compiler = Compiler { catalog, generics: [], host_arrays }
 
   // `return_value` gives it the result's real type.
-  _ = compiler.add_slot(:int, is_reference: true)
+  _ = compiler.add_slot(:int, :reference)
   compiler.body(body)
   result = copy compiler.result
   (compiler.finish(), result)
@@ -84,9 +84,9 @@ pub fn compile_function(catalog: Catalog, function: Function) -> Bytecode fails 
     result: function.result,
   }
 
-  if function.result is some(type) { _ = compiler.add_slot(type, is_reference: true) }
+  if function.result is some(type) { _ = compiler.add_slot(type, :passed) }
   for parameter in function.parameters {
-    holds = compiler.add_parameter(parameter.type)
+    holds = compiler.add_parameter(parameter)
     access: Access = if parameter.is_writable { :shared } else { :read_only }
     compiler.variables.push(Variable { name: parameter.name, holds, access })
   }
@@ -95,13 +95,13 @@ pub fn compile_function(catalog: Catalog, function: Function) -> Bytecode fails 
   compiler.finish()
 }
 
-fn Compiler.add_parameter(edit self, type: Type) -> Typed {
-  :array(item) = type else return Typed { place: @add_slot(type, is_reference: true), type }
-  Typed {
-    place: @add_slot(item, is_reference: true),
-    type,
-    length: @add_slot(:int, is_reference: true),
+fn Compiler.add_parameter(edit self, parameter: Parameter) -> Typed {
+  type = parameter.type
+  if type is :array(item) {
+    return Typed { place: @add_slot(item, :reference), type, length: @add_slot(:int, :passed) }
   }
+
+  Typed { place: @add_slot(type, if parameter.is_writable { :reference } else { :passed }), type }
 }
 
 fn Compiler.finish(take self) -> Bytecode {
@@ -121,8 +121,8 @@ fn Compiler.new_label(edit self) -> Label {
   Label(@label_count - 1)
 }
 
-fn Compiler.add_slot(edit self, type: Type, is_reference: Bool = false) -> Place {
-  @slots.push(Slot { type, is_reference })
+fn Compiler.add_slot(edit self, type: Type, kind: SlotKind = :local) -> Place {
+  @slots.push(Slot { type, kind })
   Place { slot: @slots.size - 1 }
 }
 
@@ -161,8 +161,7 @@ fn Compiler.check_type(self, type: Type) fails Mistake {
 fn Compiler.constant(edit self, type: Type, word: Int) -> Typed {
   key = (copy type, word)
   if @constants.get(key) is some(place) { return Typed { place, type } }
-  place = @add_slot(type)
-  @prologue.push(:constant(place, word))
+  place = @add_slot(type, :constant(word))
   @constants.put(key, place)
   Typed { place, type }
 }

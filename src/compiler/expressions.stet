@@ -97,7 +97,7 @@ fn Compiler.branch(edit self, condition: Expr, when: Bool, label: Label) fails M
     :both(left, right) => @short_circuit(left, right, false, when, label)
     :either(left, right) => @short_circuit(left, right, true, when, label)
     :call(name, types, arguments) if comparison_named(name) is some(builtin) => {
-      places = @prepare_call(name, types, arguments).places
+      places = @prepare_call(name, types, arguments).operands()
       @emit(:branch(builtin, places[0], places[1], when, label))
     }
     else => {

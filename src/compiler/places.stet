@@ -8,7 +8,7 @@ fn Compiler.variable(edit self, name: Text) -> Variable fails Mistake {
 
   // A script is run as soon as it's compiled, so it can have an array's address as a constant.
   array = @host_arrays.get(name) else fail :unknown_variable(name)
-  place = @add_slot(array.item, is_reference: true)
+  place = @add_slot(array.item, :reference)
   @prologue.push(:point(place, array.address))
   length = @constant(:int, array.length).place
   variable = Variable {
@@ -46,7 +46,7 @@ fn Compiler.item(edit self, owner: Expr, index: Expr) -> Typed fails Mistake {
   position = @value_of_type(index, :int)
   if @found_items.get((items, position)) is some(place) { return Typed { place, type } }
 
-  place = @add_slot(type, is_reference: true)
+  place = @add_slot(type, :reference)
   @emit(:item(place, items, position))
   if @is_fixed(index) { @found_items[(items, position)] = place }
   Typed { place, type }
@@ -77,7 +77,7 @@ fn Compiler.slice(edit self, owner: Expr, start: Expr, end: Expr) -> Typed fails
   }
 
   last = @value_of_type(end, :int)
-  part = Items { first: @add_slot(type, is_reference: true), length: @temporary(:int) }
+  part = Items { first: @add_slot(type, :reference), length: @temporary(:int) }
   @emit(:slice(part, whole, first, last))
   Typed { place: part.first, type: :array(type), length: part.length }
 }

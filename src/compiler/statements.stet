@@ -67,14 +67,14 @@ fn Compiler.declare(edit self, name: Text, value: Expr) fails Mistake {
 
 fn Compiler.declare_array(edit self, name: Text, item: Type, length: Expr) fails Mistake {
   @check_type(item)
-  items = Items { first: @add_slot(item, is_reference: true), length: @temporary(:int) }
+  items = Items { first: @add_slot(item, :reference), length: @temporary(:int) }
   live_count = @live.size
   @store(length, :int, Target { place: items.length, is_unseen: true })
   @release_after(live_count)
 
   // A `break` or a `continue` may have left a block without dropping its arrays.
   @drop_dead_arrays()
-  top = @add_slot(item, is_reference: true)
+  top = @add_slot(item, :reference)
   @code.extend([:push_array(items), :save_top(top)])
   @array_tops.push(top)
   holds = Typed { place: items.first, type: :array(item), length: items.length }
@@ -84,7 +84,7 @@ fn Compiler.declare_array(edit self, name: Text, item: Type, length: Expr) fails
 // Lowers the top of the stack to the end of the last array that's still in scope.
 fn Compiler.drop_dead_arrays(edit self) {
   top = @array_tops.last() else @entry_top else {
-    reference = @add_slot(:int, is_reference: true)
+    reference = @add_slot(:int, :reference)
     @prologue.push(:save_top(reference))
     @entry_top = reference
     reference
