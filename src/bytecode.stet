@@ -9,6 +9,7 @@ pub data Bytecode {
   slots: List<Slot>,
   code: List<Op>,
   calls: List<Call>,
+  loops: List<Loop>,
   label_count: Size,
 }
 
@@ -43,6 +44,15 @@ pub data Call { function: Text, type_arguments: List<Type> }
 
 pub type Label = distinct Int
 
+// A loop's code is between `start` and `end`, and each pass begins at `top`.
+pub data Loop {
+  start: Label,
+  top: Label,
+  end: Label,
+  // The slots of the locals that it changes, and that last longer than one pass.
+  kept: List<Size>,
+}
+
 pub type Op =
   | constant(to: Place, word: Int)
   | copy(to: Place, from: Place)
@@ -64,6 +74,8 @@ pub type Op =
   | branch(Builtin, left: Place, right: Place, when: Bool, Label)
   | test(Place, when: Bool, Label)
   | jump(Label)
+  | enter_loop(number: Size)
+  | repeat(Label)
   | count_up(counter: Place, end: Place, Label)
   | label(Label)
   // Faults if two arguments, which are at these positions in their call, share a word.

@@ -105,6 +105,10 @@ pub type Instruction =
   | less_float(Branch, when: Bool)
   | at_most_float(Branch, when: Bool)
   | equal_float(Branch, when: Bool)
+  // Comes just before the top of a loop, and has its position in the instance's `loops`.
+  | enter_loop(number: u32)
+  // The end of a while loop's body, which jumps to the top.
+  | repeat(target: u32)
   // The end of a counted loop. It adds 1 to `left`, and jumps if that's still below `right`.
   | count_up(Branch)
   | check_apart(Run, Run, positions: (u32, u32))
@@ -114,7 +118,7 @@ pub type Instruction =
 // Lets `change` edit the target of an instruction that may jump.
 pub fn Instruction.edit_target(edit self, change: fn(edit u32)) {
   match edit self {
-    :jump(target) | :test(_, _, target) => change(edit target)
+    :jump(target) | :repeat(target) | :test(_, _, target) => change(edit target)
     :less_int(on) | :at_most_int(on) | :equal_int(on) | :unequal_int(on) | :count_up(on) =>
       change(edit on.target)
     :less_float(on, _) | :at_most_float(on, _) | :equal_float(on, _) => change(edit on.target)
@@ -122,12 +126,25 @@ pub fn Instruction.edit_target(edit self, change: fn(edit u32)) {
   }
 }
 
+// A loop's code is from `start` to just before `end`, and each pass begins at `top`.
+pub data Loop {
+  start: u32,
+  top: u32,
+  end: u32,
+  // The locals that it changes, and that last longer than one pass. Those in the frame are given by
+  // their offsets and sizes. It writes all its other locals before it reads them.
+  kept_registers: List<AnyRegister>,
+  kept_words: List<(u32, u32)>,
+}
+
 // A function as it's laid out for one list of descriptors.
 pub data Instance {
   code: List<Instruction> = [],
   arguments: List<Given> = [],
-  // A call starts with these in its first registers. The code sets any constants that don't fit.
-  constants: [Int; 8] = [0; 8],
+  loops: List<Loop> = [],
+  constants: List<(AnyRegister, Int)> = [],
+  // A call starts with these registers, which have its first few constants. The code sets the rest.
+  first_registers: [Int; 8] = [0; 8],
   frame_size: u32 = 0,
   register_count: u32 = first_argument,
 }

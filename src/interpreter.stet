@@ -131,7 +131,8 @@ pub fn resume(instances: [Instance], edit words: [Int], edit stack: Stack) -> Pa
         :dot_floats(to, left, right, size) =>
           registers[to] = from_float(dot(words, at(registers, left), at(registers, right), size))
 
-        :jump(target) => next = target
+        :enter_loop(_) => {}
+        :jump(target) | :repeat(target) => next = target
         :test(condition, when, target) => if (registers[condition] != 0) == when { next = target }
         :less_int(on) => if registers[on.left] < registers[on.right] { next = on.target }
         :at_most_int(on) => if registers[on.left] <= registers[on.right] { next = on.target }
@@ -196,7 +197,7 @@ inline fn enter(
   stack.registers[from.window..].edit_split(caller.register_count, (edit ours, edit theirs) => {
     arguments = caller.arguments[call.first_argument..call.end_argument]
     edit first = theirs[..first_argument + arguments.size]
-    first[..callee.constants.size].copy_from(callee.constants)
+    first[..callee.first_registers.size].copy_from(callee.first_registers)
     first[frame_base] = frame
     first[stack_top] = words_end
     for index, argument in arguments {

@@ -7,8 +7,8 @@ import ./bytecode { Argument, Bytecode, Items, Op, Place, SlotKind, Step }
 import ./catalog { Catalog, bind }
 import ./descriptors { Descriptor, DescriptorId, Descriptors, TooLarge }
 import ./instructions {
-  Address, AnyRegister, Binary, Branch, Call, Given, Instance, Instruction, Register, Row, Rows,
-  Run, Unary, first_argument, first_constant, first_scratch, frame_base, stack_top,
+  Address, AnyRegister, Binary, Branch, Call, Given, Instance, Instruction, Loop, Register, Row,
+  Rows, Run, Unary, first_argument, first_constant, first_scratch, frame_base, stack_top,
 }
 
 // Where a value lies, and what it is. A local that's in a register has an address too, where it's
@@ -89,6 +89,7 @@ pub fn lay_out(
     layout.translate(op)
   }
 
+  layout.instance.loops = bytecode.loops.map(each => layout.locate_loop(each))
   layout.finish()
 }
 
@@ -122,14 +123,15 @@ fn Layout.add_slot(edit self, kind: SlotKind, descriptor: DescriptorId) -> Locat
 fn Layout.add_constant(edit self, descriptor: DescriptorId, word: Int) -> Located fails TooLarge {
   // It counts toward the frame's size, like any other local.
   home = @add_words(1)
-  if @next_constant < first_scratch {
-    @instance.constants[@next_constant] = word
+  register = if @next_constant < first_scratch { u32(@next_constant) } else { @add_register() }
+  if register < first_scratch {
+    @instance.first_registers[register] = word
     @next_constant += 1
-    return Located { descriptor, home, register: u32(@next_constant - 1) }
+  } else {
+    @emit(:constant(@set(register), word))
   }
 
-  register = @add_register()
-  @emit(:constant(@set(register), word))
+  @instance.constants.push((register, word))
   Located { descriptor, home, register }
 }
 
@@ -277,6 +279,8 @@ fn Layout.translate(edit self, op: Op) fails TooLarge {
     }
     :test(condition, when, label) => @emit(:test(@read(@locate(condition)), when, u32(Int(label))))
     :jump(label) => @emit(:jump(u32(Int(label))))
+    :enter_loop(number) => @emit(:enter_loop(u32(number)))
+    :repeat(label) => @emit(:repeat(u32(Int(label))))
     :count_up(counter, end, label) => @count_up(@locate(counter), @locate(end), u32(Int(label)))
     :label(label) => @label_positions[Int(label)] = u32(@instance.code.size)
     :check_apart(first, second, positions) =>
@@ -517,6 +521,19 @@ fn Layout.branch(
     :at_most => if when { :at_most_int(on) } else { :less_int(reversed) }
     else => panic("the compiler only branches on a comparison")
   })
+}
+
+fn Layout.locate_loop(self, found: bytecode.Loop) -> Loop {
+  kept = found.kept.map(slot => @slots[slot])
+  Loop {
+    start: @label_positions[Int(found.start)],
+    top: @label_positions[Int(found.top)],
+    end: @label_positions[Int(found.end)],
+    kept_registers: kept.filter_map(local => local.register),
+    kept_words: kept
+      .filter(local => local.register is none)
+      .map(local => (local.given().offset, @size_of(local))),
+  }
 }
 
 fn Layout.finish(take self) -> (Instance, List<Callee>) {

@@ -67,7 +67,7 @@ fn Runtime.start(edit self, catalog: Catalog, script: Bytecode, result_size: u32
     fails TooLarge | Cause {
   (instance, callees) = lay_out(catalog, edit @descriptors, script, [])
   stack.registers.grow_to(instance.window_size(), 0)
-  stack.registers[..instance.constants.size].copy_from(instance.constants)
+  stack.registers[..instance.first_registers.size].copy_from(instance.first_registers)
   stack.registers[first_argument] = @memory.stack_start
   stack.registers[frame_base] = @memory.stack_start + result_size
   stack.registers[stack_top] = stack.registers[frame_base] + instance.frame_size

@@ -5,7 +5,7 @@ part statements, expressions, places, calls
 import ../../errors { Mistake }
 import ../../script { Expr, Function, Parameter, Statement, Type, TypeParameter }
 import ../builtins { Builtin }
-import ../bytecode { Argument, Bytecode, Call, Items, Label, Op, Place, Slot, SlotKind }
+import ../bytecode { Argument, Bytecode, Call, Items, Label, Loop, Op, Place, Slot, SlotKind }
 import ../catalog { Catalog, check_count, check_same, substitute }
 import ../inference { infer }
 import ../memory { Array }
@@ -34,13 +34,16 @@ type Compiler {
   // References to where the stack's top was: on entry, and after each local array that's in scope.
   entry_top: Place? = none,
   array_tops: List<Place> = [],
+  open_loops: List<OpenLoop> = [],
   loops: List<Loop> = [],
+  // The positions in `variables` of those that have been changed since the latest loop began.
+  changed: Set<Size> = Set(),
   // The items whose addresses have been worked out on every path to this point, oldest first.
   found_items: Map<(Items, Place), Place> = Map(),
 }
 
 // Where `continue` and `break` go.
-data Loop { next: Label, exit: Label }
+data OpenLoop { next: Label, exit: Label }
 
 // Where a value is, and what it is. For an array, `place` is its first item.
 data Typed { place: Place, type: Type, length: Place? = none }
@@ -110,6 +113,7 @@ fn Compiler.finish(take self) -> Bytecode {
     slots: @slots,
     code: @prologue + @code + [:return],
     calls: @calls,
+    loops: @loops,
     label_count: @label_count,
   }
 }

@@ -25,6 +25,7 @@ fn Compiler.variable(edit self, name: Text) -> Variable fails Mistake {
 fn Compiler.writable(edit self, expr: Expr) -> (Typed, Variable) fails Mistake {
   root = @variable(root_of(expr) else fail :not_a_place)
   if root.access == :read_only { fail :read_only(root.name) }
+  if @variables.find_last_where(each => each.name == root.name) is some(at) { @changed.add(at) }
   (@lower(expr), root)
 }
 

@@ -44,8 +44,8 @@ fn Compiler.statement(edit self, statement: Statement) fails Mistake {
     :if(condition, then, otherwise) => @choose(condition, then, otherwise)
     :while(condition, body) => @while_loop(condition, body)
     :for(counter, start, end, body) => @for_loop(counter, start, end, body)
-    :break => @emit(:jump(@loops.last()?.exit else fail :outside_loop))
-    :continue => @emit(:jump(@loops.last()?.next else fail :outside_loop))
+    :break => @emit(:jump(@open_loops.last()?.exit else fail :outside_loop))
+    :continue => @emit(:jump(@open_loops.last()?.next else fail :outside_loop))
     :return(value) => @return_value(value)
   }
 
@@ -118,13 +118,17 @@ fn Compiler.choose(edit self, condition: Expr, then: [Statement], otherwise: [St
   @emit(:label(done))
 }
 
-// The test comes after the body, so that each pass takes one jump.
+// The test comes after the body, though each pass begins with it.
 fn Compiler.while_loop(edit self, condition: Expr, body: [Statement]) fails Mistake {
-  (top, labels) = (@new_label(), Loop { next: @new_label(), exit: @new_label() })
-  @emit(:jump(labels.next))
-  @loop_body(top, labels, body)
-  @branch(condition, true, top)
-  @emit(:label(labels.exit))
+  (start, top) = (@new_label(), @new_label())
+  labels = OpenLoop { next: @new_label(), exit: @new_label() }
+  (number, entry) = (@loops.size, @new_label())
+  outer_changes = @begin_loop(Loop { start, top, end: labels.exit, kept: [] })
+  @emit(:jump(entry))
+  @loop_body(start, labels, body)
+  @code.extend([:repeat(top), :label(entry), :enter_loop(number), :label(top)])
+  @branch(condition, true, start)
+  @end_loop(number, outer_changes)
 }
 
 fn Compiler.for_loop(edit self, name: Text, start: Expr, end: Expr, body: [Statement])
@@ -133,7 +137,7 @@ fn Compiler.for_loop(edit self, name: Text, start: Expr, end: Expr, body: [State
   @store(start, :int, Target { place: counter, is_unseen: true })
   @store(end, :int, Target { place: limit, is_unseen: true })
 
-  (top, labels) = (@new_label(), Loop { next: @new_label(), exit: @new_label() })
+  (top, labels) = (@new_label(), OpenLoop { next: @new_label(), exit: @new_label() })
   @emit(:branch(:less, counter, limit, false, labels.exit))
   @variables.push(Variable {
     name,
@@ -141,17 +145,37 @@ fn Compiler.for_loop(edit self, name: Text, start: Expr, end: Expr, body: [State
     access: :read_only,
   })
 
+  number = @loops.size
+  outer_changes = @begin_loop(Loop { start: top, top, end: labels.exit, kept: [counter.slot] })
+  @emit(:enter_loop(number))
   @loop_body(top, labels, body)
   @variables.pop()
   @emit(:count_up(counter, limit, top))
-  @emit(:label(labels.exit))
+  @end_loop(number, outer_changes)
 }
 
-fn Compiler.loop_body(edit self, top: Label, labels: Loop, body: [Statement]) fails Mistake {
+// Returns the changes that came before the loop, to be given to `end_loop`.
+fn Compiler.begin_loop(edit self, take begun: Loop) -> Set<Size> {
+  @loops.push(begun)
+  replace(edit @changed, Set())
+}
+
+fn Compiler.end_loop(edit self, number: Size, take outer_changes: Set<Size>) {
+  for at in replace(edit @changed, outer_changes) {
+    if at >= @variables.size { continue }
+    @changed.add(at)
+    slot = @variables[at].holds.place.slot
+    if @slots[slot].kind == :local { @loops[number].kept.push(slot) }
+  }
+
+  @emit(:label(@loops[number].end))
+}
+
+fn Compiler.loop_body(edit self, top: Label, labels: OpenLoop, body: [Statement]) fails Mistake {
   @emit(:label(top))
-  @loops.push(labels)
+  @open_loops.push(labels)
   @block(body)
-  @loops.pop()
+  @open_loops.pop()
   @emit(:label(labels.next))
 }
 
