@@ -9,6 +9,7 @@ import ./src/bytecode { Bytecode }
 import ./src/catalog { Catalog }
 import ./src/compiler/compiler { compile_function, compile_script }
 import ./src/descriptors { Descriptors }
+import ./src/loops/fast_loops { Tuning }
 import ./src/memory { Column, Memory }
 import ./src/runtime { Runtime, script_name }
 import ./src/values
@@ -30,9 +31,17 @@ pub data Limits {
 
 pub type Machine { catalog: Catalog, runtime: Runtime }
 
-pub fn Machine.new(limits: Limits = Limits {}) -> Machine {
-  Machine { catalog: Catalog.new(), runtime: Runtime.new(limits.max_words, limits.max_call_depth) }
+pub fn Machine.new(limits: Limits = Limits {}) -> Machine { Machine.tuned(Tuning {}, limits) }
+
+// Tests use these two, to run small loops in the ways that are meant for large ones.
+internal fn Machine.tuned(tuning: Tuning, limits: Limits) -> Machine {
+  Machine {
+    catalog: Catalog.new(),
+    runtime: Runtime.new(limits.max_words, limits.max_call_depth, tuning),
+  }
 }
+
+internal fn Machine.fast_pass_count(self) -> Int { @runtime.fast_loops.pass_count }
 
 pub fn Machine.define_record(edit self, record: Record) fails Invalid {
   @catalog.add_record(record) catch mistake { fail Invalid { subject: record.name, mistake } }

@@ -1,6 +1,8 @@
 // The instructions that the interpreter runs. Types are gone by this point, and all that's left of
 // them is sizes and offsets.
 
+import ./loops/fast_loops { Plan }
+
 // A call has registers as well as a frame. They hold its lone Ints, Floats and Bools, and the
 // addresses of its other arguments and of the array items that it's using.
 // An instruction can only name the first 256, which the stack always has room for, so that using
@@ -105,8 +107,9 @@ pub type Instruction =
   | less_float(Branch, when: Bool)
   | at_most_float(Branch, when: Bool)
   | equal_float(Branch, when: Bool)
-  // Comes just before the top of a loop, and has its position in the instance's `loops`.
-  | enter_loop(number: u32)
+  // Comes just before the top of a loop, and has its position in the instance's `loops`. The
+  // loop's plan is tried at once if `end` is well above `counter`.
+  | enter_loop(number: u32, counter: Register, end: Register)
   // The end of a while loop's body, which jumps to the top.
   | repeat(target: u32)
   // The end of a counted loop. It adds 1 to `left`, and jumps if that's still below `right`.
@@ -135,7 +138,10 @@ pub data Loop {
   // their offsets and sizes. It writes all its other locals before it reads them.
   kept_registers: List<AnyRegister>,
   kept_words: List<(u32, u32)>,
+  state: LoopState = :watched(0),
 }
+
+pub type LoopState = watched(looks: Size) | planned(Plan) | unsuitable
 
 // A function as it's laid out for one list of descriptors.
 pub data Instance {

@@ -1,10 +1,12 @@
 // The inner loop. It runs instructions and makes calls, and pauses if it would need the heap.
 
+import hint
 import ../errors { Cause }
 import ./instructions {
   Address, Binary, Branch, Call, Instance, Instruction, Row, Rows, Run, first_argument, frame_base,
   near_registers, stack_top,
 }
+import ./loops/fast_loops { FastLoops }
 import ./word { from_float, to_float }
 
 // `window` is where the call's registers start, in the stack's list of them.
@@ -18,6 +20,8 @@ pub data Stack {
   registers: List<Int> = [],
   callers: List<Caller> = [],
   depth: Size = 0,
+  // The passes that are left before the next look at a loop.
+  countdown: Int = 1,
 }
 
 // After a pause, the instruction that needed something is run again.
@@ -26,8 +30,14 @@ pub type Pause =
   | needs_layout(instance: u32)
   | needs_frame(words: Int, registers: Int)
   | needs_words(Int)
+  | busy_loop(number: u32)
 
-pub fn resume(instances: [Instance], edit words: [Int], edit stack: Stack) -> Pause fails Cause {
+pub fn resume(
+  instances: [Instance],
+  edit words: [Int],
+  edit stack: Stack,
+  edit fast: FastLoops,
+) -> Pause fails Cause {
   claim never allocates
 
   loop {
@@ -131,8 +141,7 @@ pub fn resume(instances: [Instance], edit words: [Int], edit stack: Stack) -> Pa
         :dot_floats(to, left, right, size) =>
           registers[to] = from_float(dot(words, at(registers, left), at(registers, right), size))
 
-        :enter_loop(_) => {}
-        :jump(target) | :repeat(target) => next = target
+        :jump(target) => next = target
         :test(condition, when, target) => if (registers[condition] != 0) == when { next = target }
         :less_int(on) => if registers[on.left] < registers[on.right] { next = on.target }
         :at_most_int(on) => if registers[on.left] <= registers[on.right] { next = on.target }
@@ -147,10 +156,25 @@ pub fn resume(instances: [Instance], edit words: [Int], edit stack: Stack) -> Pa
         :equal_float(on, when) => if compare(registers, on, (a, b) => a == b) == when {
           next = on.target
         }
+        :enter_loop(entered, counter, end) => {
+          is_long = registers[end].checked_sub(registers[counter]) is some(span)
+            and span > fast.tuning.min_passes
+          if not is_long and stack.countdown > 0 { continue }
+          match instance.loops[entered].state {
+            :planned(plan) =>
+              stack.countdown = fast.run(plan, stack.depth, edit registers, edit words)
+            :unsuitable => stack.countdown = fast.tuning.look_every
+            :watched(_) => {
+              stack.position.next = next - 1
+              return :busy_loop(entered)
+            }
+          }
+        }
+        :repeat(top) => next = go_around(top, edit stack.countdown)
         :count_up(on) => {
           count = registers[on.left] + 1
           registers[on.left] = count
-          if count < registers[on.right] { next = on.target }
+          if count < registers[on.right] { next = go_around(on.target, edit stack.countdown) }
         }
         :check_apart(first, second, positions) => {
           if span(registers, first).overlaps(span(registers, second)) {
@@ -173,6 +197,14 @@ pub fn resume(instances: [Instance], edit words: [Int], edit stack: Stack) -> Pa
       }
     }
   }
+}
+
+// Now and then a loop goes back to its `enter_loop`, which is how busy ones are found.
+inline fn go_around(top: u32, edit countdown: Int) -> Size {
+  countdown -= 1
+  if countdown > 0 { return top }
+  hint.cold_path()
+  top - 1
 }
 
 // Puts the callee's frame on the stack, unless something has to be done first.

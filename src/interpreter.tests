@@ -1,3 +1,5 @@
+import ./loops/fast_loops { Tuning }
+
 fn slot(offset: u32) -> Address { Address { base: frame_base, offset } }
 
 // Runs code whose registers from 2 on start with these arguments, and whose frame with these words.
@@ -6,7 +8,9 @@ fn run_code(code: [Instruction], arguments: [Int], frame: [Int] = []) -> (List<I
   var words = copy frame
   var stack = Stack { position: Position {}, registers: List.filled(near_registers, 0) }
   stack.registers[2..2 + arguments.size].copy_from(arguments)
-  _ = resume([Instance { code: code + [:return] }], edit words, edit stack)
+  var fast = FastLoops.new(Tuning {}, 0)
+  stack.countdown = fast.tuning.look_every
+  _ = resume([Instance { code: code + [:return] }], edit words, edit stack, edit fast)
   (stack.registers[2..], words)
 }
 

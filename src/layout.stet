@@ -279,7 +279,7 @@ fn Layout.translate(edit self, op: Op) fails TooLarge {
     }
     :test(condition, when, label) => @emit(:test(@read(@locate(condition)), when, u32(Int(label))))
     :jump(label) => @emit(:jump(u32(Int(label))))
-    :enter_loop(number) => @emit(:enter_loop(u32(number)))
+    :enter_loop(number) => @emit(:enter_loop(u32(number), frame_base, frame_base))
     :repeat(label) => @emit(:repeat(u32(Int(label))))
     :count_up(counter, end, label) => @count_up(@locate(counter), @locate(end), u32(Int(label)))
     :label(label) => @label_positions[Int(label)] = u32(@instance.code.size)

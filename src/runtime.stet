@@ -11,6 +11,7 @@ import ./descriptors { DescriptorId, Descriptors, TooLarge }
 import ./instructions { Instance, first_argument, frame_base, stack_top }
 import ./interpreter { Caller, Position, Stack, resume }
 import ./layout { Callee, Routine, lay_out }
+import ./loops/fast_loops { FastLoops, Plan, Tuning }
 import ./memory { Memory }
 import ./values { Value, decode }
 
@@ -23,6 +24,7 @@ const script_instance: u32 = 0
 pub type Runtime {
   pub descriptors: Descriptors = Descriptors.new(),
   pub memory: Memory,
+  pub readonly fast_loops: FastLoops,
   max_call_depth: Size,
   functions: Map<Routine, Bytecode> = Map(),
   // An instance's number is its position in these two lists.
@@ -31,8 +33,12 @@ pub type Runtime {
   instance_numbers: Map<Callee, u32> = Map(),
 }
 
-pub fn Runtime.new(max_words: Size, max_call_depth: Size) -> Runtime {
-  Runtime { memory: Memory.new(max_words), max_call_depth }
+pub fn Runtime.new(max_words: Size, max_call_depth: Size, tuning: Tuning) -> Runtime {
+  Runtime {
+    memory: Memory.new(max_words),
+    fast_loops: FastLoops.new(tuning, max_call_depth),
+    max_call_depth,
+  }
 }
 
 pub fn Runtime.add_function(edit self, name: Text, take bytecode: Bytecode) {
@@ -47,7 +53,11 @@ pub fn Runtime.layout_count(self) -> Size {
 // The script's result goes at the bottom of the stack, and its frame above that.
 pub fn Runtime.run(edit self, catalog: Catalog, script: Bytecode, result: Type?) -> Value?
     fails Fault {
-  var stack = Stack { position: Position { instance: script_instance } }
+  var stack = Stack {
+    position: Position { instance: script_instance },
+    countdown: @fast_loops.tuning.look_every,
+  }
+
   {
     id = result.map(type => @descriptors.describe(catalog, type, Map()))
     @start(catalog, script, id.map(found => @descriptors.get(found).size) else 0, edit stack)
@@ -77,10 +87,11 @@ fn Runtime.start(edit self, catalog: Catalog, script: Bytecode, result_size: u32
 
 fn Runtime.finish(edit self, catalog: Catalog, edit stack: Stack) fails TooLarge | Cause {
   loop {
-    match resume(@instances, edit @memory.words, edit stack) {
+    match resume(@instances, edit @memory.words, edit stack, edit @fast_loops) {
       :finished => return
       :needs_layout(number) => @prepare(catalog, number)
       :needs_words(end) => @memory.grow_to(end)
+      :busy_loop(number) => @look_at_loop(number, edit stack)
       :needs_frame(words, registers) => {
         if stack.depth >= @max_call_depth { fail Cause.too_deep }
         @memory.grow_to(words)
@@ -89,6 +100,28 @@ fn Runtime.finish(edit self, catalog: Catalog, edit stack: Stack) fails TooLarge
       }
     }
   }
+}
+
+fn Runtime.look_at_loop(edit self, number: u32, edit stack: Stack) {
+  (instance, tuning) = (stack.position.instance, copy @fast_loops.tuning)
+  if edit @instances[instance].loops[number].state is :watched(looks)
+      and looks < tuning.looks_before_plan {
+    looks += 1
+    stack.countdown = tuning.look_every
+    return
+  }
+
+  plan = Plan.new(@instances, instance, number) catch _ {
+    @instances[instance].loops[number].state = :unsuitable
+    return
+  }
+
+  if plan.span() is some((counter, end)) {
+    @instances[instance].code[stack.position.next] = :enter_loop(number, counter, end)
+  }
+
+  @fast_loops.make_room(plan)
+  @instances[instance].loops[number].state = :planned(plan)
 }
 
 fn Runtime.prepare(edit self, catalog: Catalog, number: u32) fails TooLarge {

@@ -2,6 +2,7 @@
 
 import unboxed { Limits, Machine, Value }
 import unboxed/script { Expr, Record, Type, field, float, generic, make, record }
+import ../src/tunings { Tuning, tuned_machine }
 
 pub const vec3 = record("Vec3")
 
@@ -36,8 +37,8 @@ pub const records: List<Record> = [
   },
 ]
 
-pub fn new_machine(limits: Limits = Limits {}) -> Machine {
-  var machine = Machine.new(limits)
+pub fn new_machine(limits: Limits = Limits {}, tuning: Tuning = Tuning {}) -> Machine {
+  var machine = tuned_machine(tuning, limits)
   for each in records { machine.define_record(each) }
   machine
 }

@@ -232,12 +232,23 @@ fn operate(name: Str, left: Value, right: Value) -> Value fails Cause {
   match (name, left, right) {
     ("add", :int(a), :int(b)) => :int(a.checked_add(b) else fail :overflow)
     ("subtract", :int(a), :int(b)) => :int(a.checked_sub(b) else fail :overflow)
-    ("remainder", :int(a), :int(b)) => :int(a % b)
+    ("multiply", :int(a), :int(b)) => :int(a.checked_mul(b) else fail :overflow)
+    ("divide" | "remainder", _, :int(0)) => fail :division_by_zero
+    ("divide", :int(a), :int(b)) => :int(a.checked_div(b) else fail :overflow)
+    ("remainder", :int(a), :int(b)) => :int(if b == -1 { 0 } else { a % b })
+    ("negate", :int(a), _) => :int(0.checked_sub(a) else fail :overflow)
+    ("at_most", :int(a), :int(b)) => :bool(a <= b)
     ("less", :int(a), :int(b)) => :bool(a < b)
     ("to_float", :int(a), _) => :float(F64(a))
     ("add", :float(a), :float(b)) => :float(a + b)
     ("subtract", :float(a), :float(b)) => :float(a - b)
-    ("scale" | "dot", :float(a), :float(b)) => :float(a * b)
+    ("multiply" | "scale" | "dot", :float(a), :float(b)) => :float(a * b)
+    ("divide", :float(a), :float(b)) => :float(a / b)
+    ("negate", :float(a), _) => :float(-a)
+    ("sqrt", :float(a), _) => :float(a.sqrt())
+    ("abs", :float(a), _) => :float(a.abs())
+    ("to_int", :float(a), _) => :int(a.to_int() else fail :overflow)
+    ("at_most", :float(a), :float(b)) => :bool(a <= b)
     ("less", :float(a), :float(b)) => :bool(a < b)
     ("equal", _, _) => :bool(left == right)
     ("less", :parts(xs), :parts(ys)) => {

@@ -192,7 +192,7 @@ fn Tracer.follow(edit self, instruction: Instruction) fails Unsuitable {
     :equal_float(on, when) => @branch(@compare(:equal_float, on.left, on.right), when, on.target)
 
     // An inner loop is unrolled, so its count has to be known.
-    :enter_loop(_) => {}
+    :enter_loop(_, _, _) => {}
     :count_up(on) => {
       goes_on = @graph.known(@count_up(on)) else fail Unsuitable {}
       if goes_on == 1 { @frame().next = on.target }

@@ -1,0 +1,96 @@
+// Runs a loop's passes side by side, a batch of them at a time.
+//
+// A batch is worked out in full before any of it is stored. So if one of its passes would fault or
+// leave the loop, just those before it are stored, and the interpreter takes over from there.
+
+import ../instructions { Register }
+import ../word { from_float }
+import ./columns {
+  Bank, LaneCount, Moving, Program, Starts, lanes, max_anchors, scatter, set_starts,
+}
+import ./gate { Limit }
+import ./linear { Term }
+import ./schedule { Column }
+
+pub data Batch {
+  limits: List<Limit>,
+  anchors: List<List<Term>>,
+  counters: List<(Register, Int)>,
+  program: Program,
+  // The column of Bools that says which passes reach the top again, unless the limits decide that.
+  goes_on: u32?,
+  stores: List<Store>,
+  // Every pass writes these, so only the last one's values matter.
+  results: List<(Spot, Column)>,
+}
+
+pub data Store { to: Moving, from: Column }
+
+// A home that's the same in every pass.
+pub type Spot = register(Register) | word(Moving)
+
+// Runs up to `passes` passes, which the limits have to allow, and returns how many it did.
+pub fn Batch.run(
+  self,
+  passes: Int,
+  edit registers: [Int],
+  edit words: [Int],
+  edit bank: Bank,
+) -> Int {
+  var starts = [0; max_anchors], done = 0
+  set_starts(edit starts, @anchors, registers)
+  if bank.compute(@program.setup, words, registers, starts, 0, lanes) < lanes { return 0 }
+  while done < passes {
+    var count: LaneCount =
+      bank.compute(@program.steps, words, [], starts, done, min(lanes, passes - done))
+    if @goes_on is some(column) { count = bank.words[column][..count].find(0) else count }
+    if count == 0 { break }
+    @store(bank, starts, done, count, edit words)
+    for (spot, column) in @results {
+      spot.set(last_lane(bank, column, count), starts, edit registers, edit words)
+    }
+
+    done += count
+    if count < lanes { break }
+  }
+
+  for (register, step) in @counters { registers[register] += step * done }
+  done
+}
+
+fn Batch.store(self, bank: Bank, starts: Starts, pass: Int, count: LaneCount, edit words: [Int]) {
+  for Store { to, from } in @stores {
+    if from.is_float {
+      scatter(
+        bank.floats[from.number][..count],
+        edit words,
+        to.at(starts, pass),
+        to.step,
+        from_float,
+      )
+    } else {
+      scatter(
+        bank.words[from.number][..count],
+        edit words,
+        to.at(starts, pass),
+        to.step,
+        word => word,
+      )
+    }
+  }
+}
+
+fn last_lane(bank: Bank, column: Column, count: LaneCount) -> Int {
+  if column.is_float {
+    from_float(bank.floats[column.number][count - 1])
+  } else {
+    bank.words[column.number][count - 1]
+  }
+}
+
+fn Spot.set(self, word: Int, starts: Starts, edit registers: [Int], edit words: [Int]) {
+  match self {
+    :register(register) => registers[register] = word
+    :word(address) => words[address.at(starts, 0)] = word
+  }
+}

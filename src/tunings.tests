@@ -1,0 +1,14 @@
+// Lets the tests in tests/ run small loops in the ways that are meant for large ones.
+
+import ../unboxed { Limits, Machine }
+import ./loops/fast_loops
+
+pub type Tuning = fast_loops.Tuning
+
+// One plans every loop at its second pass, and the other leaves them all to the interpreter.
+pub const eager = Tuning { look_every: 1, looks_before_plan: 0, min_passes: 1 }
+pub const interpreted = Tuning { look_every: 1 << 56 }
+
+pub fn tuned_machine(tuning: Tuning, limits: Limits) -> Machine { Machine.tuned(tuning, limits) }
+
+pub fn fast_passes(machine: Machine) -> Int { machine.fast_pass_count() }

@@ -1,0 +1,160 @@
+// Loops whose passes are run side by side have to do just what they would one at a time.
+
+import random
+import unboxed { Limits, Machine }
+import unboxed/errors { Cause, Fault }
+import unboxed/script {
+  Function, Statement, Type, assign, call, declare, float, for_range, int, make, read_only, array,
+  perform, writable, return_value, variable, vector, when, zero,
+}
+import ../src/tunings { Tuning, eager, fast_passes, interpreted }
+import ./fixtures { make_vec3, new_machine }
+import ./plain { PlainMachine }
+import ./random_loops { exchange, loop_arrays, random_loop }
+
+const i = variable("i")
+const xs = variable("xs")
+
+// The numbers that the arrays start with. They have ties and zeros, and round when they're added.
+fn numbers_for(name: Str, count: Int) -> List<Int> {
+  var rng = random.new(name[0])
+  List.filled_by(count, _ => rng.below(200) - 50)
+}
+
+fn floats_for(name: Str, count: Int) -> List<F64> {
+  numbers_for(name, count).map(n => F64(n) / 7.0)
+}
+
+// Runs a random loop. Returns the machine, and the answer or the fault as text.
+fn run_loop(seed: u32, length: Size, tuning: Tuning) -> (Machine, Text) {
+  var machine = new_machine(tuning: tuning)
+  for (name, item) in loop_arrays {
+    machine.add_array(name, item, length)
+    if item == :int {
+      machine.write_ints(name, [], numbers_for(name, length))
+    } else {
+      machine.write_floats(name, [], floats_for(name, length * 4))
+    }
+  }
+
+  (function, script) = random_loop(seed, length)
+  machine.define_all([exchange, function])
+  ending = "{machine.run(script) else panic("it returns its locals")}" catch Fault(fault) {
+    "{fault}"
+  }
+
+  (machine, ending)
+}
+
+fn contents(machine: Machine) -> (List<Int>, List<u64>) {
+  floats = machine.read_floats("points", []) + machine.read_floats("others", [])
+  (machine.read_ints("numbers", []), floats.map(number => number.bits()))
+}
+
+// Returns how many passes were run side by side.
+fn compare_with_interpreter(seed: u32, length: Size) -> Int {
+  (fast, ending) = run_loop(seed, length, eager)
+  (slow, wanted) = run_loop(seed, length, interpreted)
+  expect (seed, ending) == (seed, wanted)
+  expect (seed, contents(fast) == contents(slow)) == (seed, true)
+  fast_passes(fast)
+}
+
+test "a random loop does what the interpreter does" (seed: u32, extra: u8) {
+  set_time_limit(120s)
+  _ = compare_with_interpreter(seed, 6 + Int(extra))
+}
+
+test "many random loops are mostly run side by side" {
+  set_time_limit(120s)
+  expect List
+      .filled_by(1500, seed => compare_with_interpreter(u32(seed), 200))
+      .count(passes => passes > 100)
+    > 300
+}
+
+test "a random loop does what the plain version does" (seed: u32) {
+  set_time_limit(120s)
+  length = 12
+  (function, script) = random_loop(seed, length)
+  var plain = PlainMachine.new([exchange, function])
+  for (name, item) in loop_arrays {
+    plain.add_array(name, item, length)
+    _ = plain.run(filling(name, item, length))
+  }
+
+  var (machine, ending) = run_loop(seed, length, eager)
+  expect ending.ends_with("{plain.run(script) else panic("it returns its locals")}" catch cause {
+    "{cause}"
+  })
+
+  for (name, _) in loop_arrays {
+    for index in 0..length {
+      item = variable(name).at(int(index))
+      expect "{machine.evaluate(item)}"
+        == "{plain.run([return_value(item)]) else panic("it returns")}"
+    }
+  }
+}
+
+fn filling(name: Str, item: Type, length: Size) -> List<Statement> {
+  values = if item == :int {
+    numbers_for(name, length).map(number => int(number))
+  } else {
+    floats_for(name, length * 4)
+      .chunks(4)
+      .map(row => make(item, [float(row[0]), make_vec3(row[1], row[2], row[3])]))
+  }
+
+  List.filled_by(length, at => assign(variable(name).at(int(at)), values[at]))
+}
+
+test "a call inside a loop is still held to the limits, though the loop has a plan" {
+  (limits, cause) = each(
+    (Limits { max_call_depth: 2 }, Cause.too_deep),
+    (Limits { max_words: 350 }, Cause.out_of_memory),
+  )
+
+  var machine = new_machine(limits, eager)
+  ballast = declare("ballast", zero(vector(:int, 150)))
+  parameters = [writable("xs", array(:int))].list()
+  machine.define_all([
+    Function {
+      name: "same",
+      parameters: [read_only("i", :int)],
+      result: :int,
+      body: [ballast, return_value(i)],
+    },
+    Function {
+      name: "fill",
+      parameters,
+      body: [for_range("i", int(0), xs.length(), [assign(xs.at(i), call("same", [i]))])],
+    },
+    Function {
+      name: "fill_deeper",
+      parameters,
+      body: [ballast, perform("fill", [xs.as_writable()])],
+    },
+  ])
+
+  machine.add_array("xs", :int, 100)
+  machine.run([perform("fill", [xs.as_writable()])])
+  expect fast_passes(machine) > 90
+
+  machine.write_ints("xs", [], [-1; 100])
+  expect machine.run([perform("fill_deeper", [xs.as_writable()])]) fails Fault {
+    function: "fill",
+    cause,
+  }
+
+  expect machine.read_ints("xs", []) == [-1; 100]
+}
+
+test "an item that a branch keeps a loop away from isn't touched" {
+  var machine = new_machine(tuning: eager)
+  machine.add_array("xs", :int, 10)
+  machine.run([
+    for_range("i", int(0), int(5000), [when(i.less(xs.length()), [assign(xs.at(i), i)])]),
+  ])
+  expect machine.read_ints("xs", []) == List.filled_by(10, at => at)
+}
