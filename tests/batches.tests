@@ -158,3 +158,37 @@ test "an item that a branch keeps a loop away from isn't touched" {
   ])
   expect machine.read_ints("xs", []) == List.filled_by(10, at => at)
 }
+
+test "a total's terms are added in the script's order" (numbers: List<F64>) {
+  var machine = new_machine(tuning: eager), wanted = -0.0
+  machine.add_array("xs", :float, numbers.size)
+  machine.write_floats("xs", [], numbers)
+  total = variable("total")
+  answer = machine.run([
+    declare("total", float(wanted)),
+    for_range("i", int(0), xs.length(), [
+      when(xs.at(i).less(float(1.0)), [assign(total, xs.at(i).add(total).subtract(float(0.1)))]),
+    ]),
+    return_value(total),
+  ])
+
+  for number in numbers.filter(number => number < 1.0) { wanted = number + wanted - 0.1 }
+  expect answer is some(:float(found)) and found.bits() == wanted.bits()
+  expect fast_passes(machine) == max(0, numbers.size - 2)
+}
+
+test "a total overflows in the pass where it would have" {
+  var machine = new_machine(tuning: eager)
+  machine.add_array("xs", :int, 200)
+  total = xs.at(int(0))
+  expect machine.run([
+    assign(total, int(Int.max_value() - 100)),
+    for_range("i", int(1), xs.length(), [
+      assign(xs.at(i), int(1)),
+      assign(total, total.add(int(1))),
+    ]),
+  ]) fails Fault { cause: :overflow, .. }
+
+  expect machine.read_ints("xs", []) == [Int.max_value()] + List.filled(101, 1) + List.filled(98, 0)
+  expect fast_passes(machine) == 99
+}

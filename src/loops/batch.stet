@@ -4,13 +4,14 @@
 // leave the loop, just those before it are stored, and the interpreter takes over from there.
 
 import ../instructions { Register }
-import ../word { from_float }
+import ../word { from_float, to_float }
 import ./columns {
   Bank, LaneCount, Moving, Program, Starts, lanes, max_anchors, scatter, set_starts,
 }
 import ./gate { Limit }
 import ./linear { Term }
 import ./schedule { Column }
+import ./totals { add_floats, add_ints }
 
 pub data Batch {
   limits: List<Limit>,
@@ -20,11 +21,16 @@ pub data Batch {
   // The column of Bools that says which passes reach the top again, unless the limits decide that.
   goes_on: u32?,
   stores: List<Store>,
+  int_totals: List<Total>,
+  float_totals: List<Total>,
   // Every pass writes these, so only the last one's values matter.
   results: List<(Spot, Column)>,
 }
 
 pub data Store { to: Moving, from: Column }
+
+// `terms` has the columns that each pass adds to it.
+pub data Total { spot: Spot, terms: List<u32> }
 
 // A home that's the same in every pass.
 pub type Spot = register(Register) | word(Moving)
@@ -44,12 +50,13 @@ pub fn Batch.run(
     var count: LaneCount =
       bank.compute(@program.steps, words, [], starts, done, min(lanes, passes - done))
     if @goes_on is some(column) { count = bank.words[column][..count].find(0) else count }
-    if count == 0 { break }
-    @store(bank, starts, done, count, edit words)
-    for (spot, column) in @results {
-      spot.set(last_lane(bank, column, count), starts, edit registers, edit words)
+    for Total { spot, terms } in @int_totals {
+      count = add_ints(spot.get(starts, registers, words), bank.words, terms, count).1
     }
 
+    if count == 0 { break }
+    @store(bank, starts, done, count, edit words)
+    @update_spots(bank, starts, count, edit registers, edit words)
     done += count
     if count < lanes { break }
   }
@@ -80,11 +87,41 @@ fn Batch.store(self, bank: Bank, starts: Starts, pass: Int, count: LaneCount, ed
   }
 }
 
+fn Batch.update_spots(
+  self,
+  bank: Bank,
+  starts: Starts,
+  count: LaneCount,
+  edit registers: [Int],
+  edit words: [Int],
+) {
+  for Total { spot, terms } in @int_totals {
+    (total, _) = add_ints(spot.get(starts, registers, words), bank.words, terms, count)
+    spot.set(total, starts, edit registers, edit words)
+  }
+
+  for Total { spot, terms } in @float_totals {
+    total = add_floats(to_float(spot.get(starts, registers, words)), bank.floats, terms, count)
+    spot.set(from_float(total), starts, edit registers, edit words)
+  }
+
+  for (spot, column) in @results {
+    spot.set(last_lane(bank, column, count), starts, edit registers, edit words)
+  }
+}
+
 fn last_lane(bank: Bank, column: Column, count: LaneCount) -> Int {
   if column.is_float {
     from_float(bank.floats[column.number][count - 1])
   } else {
     bank.words[column.number][count - 1]
+  }
+}
+
+fn Spot.get(self, starts: Starts, registers: [Int], words: [Int]) -> Int {
+  match self {
+    :register(register) => registers[register]
+    :word(address) => words[address.at(starts, 0)]
   }
 }
 

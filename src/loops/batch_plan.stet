@@ -1,12 +1,14 @@
 // Works out whether a traced loop's passes can be run side by side, and how.
 
-import ./batch { Batch, Spot, Store }
+import ../word { from_float }
+import ./batch { Batch, Spot, Store, Total }
 import ./columns { lanes }
 import ./gate { Limit, simplified, streams_of }
 import ./graph { Graph, Home, NodeId }
 import ./linear { Linear, Term, Within }
 import ./motion { Motion }
-import ./schedule { schedule }
+import ./schedule { Column, schedule }
+import ./totals { terms_of }
 import ./trace { Path, Unsuitable }
 
 type Planner {
@@ -14,35 +16,67 @@ type Planner {
   motion: Motion,
   bounds: List<(Within, Bool)>,
   anchors: List<List<Term>> = [],
+  // Every home that a pass writes is in one of these three, unless it's a counter.
+  stores: Map<Linear, NodeId> = Map(),
+  totals: Map<Home, List<NodeId>> = Map(),
+  results: Map<Home, NodeId> = Map(),
+  // For each path, the arithmetic that could fault and that no total takes care of.
+  checked: List<Set<NodeId>>,
 }
 
 pub fn plan_batch(take graph: Graph, paths: [Path]) -> Batch fails Unsuitable {
   motion = Motion.of(graph, paths)
-  var planner = Planner { graph, motion, bounds: paths.flat_map(path => path.bounds.keys()) }
-  planner.keep_streams_apart(paths)
-  planner.plan(paths)
-}
-
-fn Planner.plan(edit self, paths: [Path]) -> Batch fails Unsuitable {
-  var moving = Map<Linear, NodeId>(), fixed = Map<Home, NodeId>()
-  for home in @motion.written.keys() {
-    if home is :register(register) and @motion.counters.has(register) { continue }
-    unchanged = @graph.add(:initial(home))
-    value = @choose(paths, 0, paths.map(path => path.writes.get(home) else unchanged))
-    if home is :memory(address) and @step(address.terms) != 0 {
-      moving[address] = value
-    } else {
-      fixed[home] = value
-    }
+  var planner = Planner {
+    graph,
+    motion,
+    bounds: paths.flat_map(path => path.bounds.keys()),
+    checked: paths.map(path => path.checked),
   }
 
-  @check_independent(paths, moving)
+  planner.keep_streams_apart(paths)
+  for home in planner.motion.written.keys() { planner.add_write(paths, home) }
+  planner.check_independent(paths)
+  planner.finish(paths)
+}
+
+fn Planner.add_write(edit self, paths: [Path], home: Home) fails Unsuitable {
+  if home is :register(register) and @motion.counters.has(register) { return }
+  unchanged = @graph.add(:initial(home))
+  values = paths.map(path => path.writes.get(home) else unchanged)
+  if home is :memory(address) and @step(address.terms) != 0 {
+    value = @choose(paths, 0, values)
+    @stores[address] = value
+  } else if @as_total(paths, unchanged, values) is some(terms) {
+    if not terms.is_empty() { @totals[home] = terms }
+  } else {
+    value = @choose(paths, 0, values)
+    @results[home] = value
+  }
+}
+
+// A path that has fewer terms than another adds 0 in their place, or -0, which changes no Float.
+fn Planner.as_total(edit self, paths: [Path], start: NodeId, ends: [NodeId]) -> List<NodeId>? {
+  chains = ends.filter_map(end => terms_of(edit @graph, start, end))
+  if chains.size < ends.size { return none }
+  for at, (_, sums) in chains {
+    for sum in sums { @checked[at].swap_remove(sum) }
+  }
+
+  longest = chains.max_by(chain => chain.0.size)?.0 else panic("a trace has a path")
+  List.filled_by(longest.size, at => {
+    nothing =
+      @graph.constant(if @graph.node(longest[at]).is_float() { from_float(-0.0) } else { 0 })
+    @choose(paths, 0, chains.map(chain => chain.0.get(at) else nothing))
+  })
+}
+
+fn Planner.finish(edit self, paths: [Path]) -> Batch fails Unsuitable {
   goes_on = @goes_on(paths, 0)
   may_leave = @graph.known(goes_on) != 1
-  var wanted = moving.values() + fixed.values()
+  var wanted = @stores.values() + @totals.values().flatten() + @results.values()
   if may_leave { wanted.push(goes_on) }
-  for path in paths {
-    wanted.extend(path.checked.keys().filter(id => not @motion.is_steady(@graph.linear(id))))
+  for nodes in @checked {
+    wanted.extend(nodes.keys().filter(id => not @motion.is_steady(@graph.linear(id))))
   }
 
   (program, columns) = schedule(@graph, @motion, wanted, edit @anchors)
@@ -52,11 +86,13 @@ fn Planner.plan(edit self, paths: [Path]) -> Batch fails Unsuitable {
     counters: @motion.counters.map((register, step) => (register, step)),
     program,
     goes_on: if may_leave { columns[goes_on].number } else { none },
-    stores: moving.map((address, value) => Store {
+    stores: @stores.map((address, value) => Store {
       to: @motion.follow(address, edit @anchors),
       from: columns[value],
     }),
-    results: fixed.map((home, value) => (@spot(home), columns[value])),
+    int_totals: @locate_totals(columns, false),
+    float_totals: @locate_totals(columns, true),
+    results: @results.map((home, value) => (spot_of(home, @motion, edit @anchors), columns[value])),
     anchors: @anchors,
   }
 }
@@ -65,10 +101,21 @@ fn Planner.step(self, terms: [Term]) -> Int fails Unsuitable {
   @motion.step(terms) else fail Unsuitable {}
 }
 
-fn Planner.spot(edit self, home: Home) -> Spot fails Unsuitable {
+fn Planner.locate_totals(edit self, columns: Map<NodeId, Column>, are_floats: Bool) -> List<Total>
+    fails Unsuitable {
+  @totals.filter_map((home, terms) => {
+    if columns[terms[0]].is_float != are_floats { return none }
+    some(Total {
+      spot: spot_of(home, @motion, edit @anchors),
+      terms: terms.map(term => columns[term].number),
+    })
+  })
+}
+
+fn spot_of(home: Home, motion: Motion, edit anchors: List<List<Term>>) -> Spot fails Unsuitable {
   match home {
     :register(register) => :register(register)
-    :memory(address) => :word(@motion.follow(address, edit @anchors))
+    :memory(address) => :word(motion.follow(address, edit anchors))
   }
 }
 
@@ -85,9 +132,9 @@ fn Planner.keep_streams_apart(edit self, paths: [Path]) fails Unsuitable {
 }
 
 // No pass may use a word that another writes.
-fn Planner.check_independent(self, paths: [Path], stores: Map<Linear, NodeId>) fails Unsuitable {
-  for used in paths.flat_map(path => path.reads.keys()) + stores.keys() {
-    for stored, _ in stores {
+fn Planner.check_independent(self, paths: [Path]) fails Unsuitable {
+  for used in paths.flat_map(path => path.reads.keys()) + @stores.keys() {
+    for stored, _ in @stores {
       distance = stored.constant - used.constant
       if stored.terms == used.terms and distance != 0 and distance % @step(used.terms) == 0 {
         fail Unsuitable {}
