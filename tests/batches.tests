@@ -192,3 +192,17 @@ test "a total overflows in the pass where it would have" {
   expect machine.read_ints("xs", []) == [Int.max_value()] + List.filled(101, 1) + List.filled(98, 0)
   expect fast_passes(machine) == 99
 }
+
+test "passes that share an item are run side by side, unless each needs the last one's answer" {
+  (before, here, after) = (xs.at(i.subtract(int(1))), xs.at(i), xs.at(i.add(int(1))))
+  (pass, middle, is_fast) = each<(List<Statement>, Int, Bool)>(
+    ([assign(before, before.add(i)), assign(after, after.subtract(i))], 2, true),
+    ([assign(here, before.add(i))], 5050, false),
+  )
+
+  var machine = new_machine(tuning: eager)
+  machine.add_array("xs", :int, 200)
+  machine.run([for_range("i", int(1), int(199), pass)])
+  expect machine.read_ints("xs", [])[100] == middle
+  expect (fast_passes(machine) > 0) == is_fast
+}

@@ -27,7 +27,8 @@ pub data Batch {
   results: List<(Spot, Column)>,
 }
 
-pub data Store { to: Moving, from: Column }
+// Only a batch's last `lasting` lanes are stored, since later passes write over the others.
+pub data Store { to: Moving, from: Column, lasting: LaneCount }
 
 // `terms` has the columns that each pass adds to it.
 pub data Total { spot: Spot, terms: List<u32> }
@@ -66,23 +67,13 @@ pub fn Batch.run(
 }
 
 fn Batch.store(self, bank: Bank, starts: Starts, pass: Int, count: LaneCount, edit words: [Int]) {
-  for Store { to, from } in @stores {
+  for Store { to, from, lasting } in @stores {
+    first = max(0, count - lasting)
+    start = to.at(starts, pass + first)
     if from.is_float {
-      scatter(
-        bank.floats[from.number][..count],
-        edit words,
-        to.at(starts, pass),
-        to.step,
-        from_float,
-      )
+      scatter(bank.floats[from.number][first..count], edit words, start, to.step, from_float)
     } else {
-      scatter(
-        bank.words[from.number][..count],
-        edit words,
-        to.at(starts, pass),
-        to.step,
-        word => word,
-      )
+      scatter(bank.words[from.number][first..count], edit words, start, to.step, word => word)
     }
   }
 }

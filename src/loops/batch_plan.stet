@@ -2,12 +2,12 @@
 
 import ../word { from_float }
 import ./batch { Batch, Spot, Store, Total }
-import ./columns { lanes }
+import ./columns { LaneCount, lanes }
 import ./gate { Limit, simplified, streams_of }
 import ./graph { Graph, Home, NodeId }
 import ./linear { Linear, Term, Within }
 import ./motion { Motion }
-import ./schedule { Column, schedule }
+import ./schedule { Column, Delays, schedule }
 import ./totals { terms_of }
 import ./trace { Path, Unsuitable }
 
@@ -35,7 +35,6 @@ pub fn plan_batch(take graph: Graph, paths: [Path]) -> Batch fails Unsuitable {
 
   planner.keep_streams_apart(paths)
   for home in planner.motion.written.keys() { planner.add_write(paths, home) }
-  planner.check_independent(paths)
   planner.finish(paths)
 }
 
@@ -79,16 +78,18 @@ fn Planner.finish(edit self, paths: [Path]) -> Batch fails Unsuitable {
     wanted.extend(nodes.keys().filter(id => not @motion.is_steady(@graph.linear(id))))
   }
 
-  (program, columns) = schedule(@graph, @motion, wanted, edit @anchors)
+  delays = @delays(paths)
+  (program, columns) = schedule(@graph, @motion, delays, wanted, edit @anchors)
   Batch {
     limits: simplified(@bounds)
       .map(((range, is_within)) => Limit { range, is_within, step: @step(range.terms) }),
     counters: @motion.counters.map((register, step) => (register, step)),
     program,
     goes_on: if may_leave { columns[goes_on].number } else { none },
-    stores: @stores.map((address, value) => Store {
+    stores: @stores.keys().map(address => Store {
+      lasting: @next_store(address, -1) else lanes,
       to: @motion.follow(address, edit @anchors),
-      from: columns[value],
+      from: columns[@stores[address]],
     }),
     int_totals: @locate_totals(columns, false),
     float_totals: @locate_totals(columns, true),
@@ -131,16 +132,31 @@ fn Planner.keep_streams_apart(edit self, paths: [Path]) fails Unsuitable {
   }
 }
 
-// No pass may use a word that another writes.
-fn Planner.check_independent(self, paths: [Path]) fails Unsuitable {
-  for used in paths.flat_map(path => path.reads.keys()) + @stores.keys() {
-    for stored, _ in @stores {
-      distance = stored.constant - used.constant
-      if stored.terms == used.terms and distance != 0 and distance % @step(used.terms) == 0 {
-        fail Unsuitable {}
-      }
-    }
+// A pass may read what an earlier one in its batch stores, as when each works on two neighbors.
+fn Planner.delays(edit self, paths: [Path]) -> Delays fails Unsuitable {
+  var delays = Delays()
+  for address in Set.of(paths.flat_map(path => path.reads.keys()) + @stores.keys()) {
+    lag = @next_store(address, 1) else continue
+    stored = @stores[address.offset_by(lag * @step(address.terms))]
+    word = @graph.add(:initial(:memory(address)))
+    delays[word] = (@graph.as_word(stored), lag)
+    delays[@graph.as_float(word)] = (@graph.as_float(stored), lag)
   }
+
+  delays
+}
+
+// How many passes away the nearest one in a batch is that stores to this pass's `address`. It looks
+// at earlier passes if `direction` is 1, and at later ones if it's -1.
+fn Planner.next_store(self, address: Linear, direction: Int) -> LaneCount? fails Unsuitable {
+  step = @step(address.terms) * direction
+  var other = copy address
+  for distance in 1..if step == 0 { 0 } else { lanes } {
+    other.constant += step
+    if @stores.has(other) { return distance }
+  }
+
+  none
 }
 
 // Returns a node that picks, from a value for each path, that of the path which a pass takes. The

@@ -34,6 +34,10 @@ pub type Action =
   | within(Moving, low: Int, high: Int)
   | gather_words(Moving)
   | gather_floats(Moving)
+  // A word that the pass `lag` before stores from the input. Only the first lanes find it in
+  // memory.
+  | delay_words(Moving, lag: LaneCount)
+  | delay_floats(Moving, lag: LaneCount)
   | as_float
   | as_word
   | int(IntOperator)
@@ -105,6 +109,34 @@ pub simd fn Bank.compute(
         gather(edit words[to][..count], memory, from.at(starts, pass), from.step, word => word)
       :gather_floats(from) =>
         gather(edit floats[to][..count], memory, from.at(starts, pass), from.step, to_float)
+      :delay_words(from, lag) => {
+        gather(
+          edit words[to][..min(lag, count)],
+          memory,
+          from.at(starts, pass),
+          from.step,
+          word => word,
+        )
+        words.edit_two(
+          to,
+          a,
+          (edit later, edit stored) => later[lag..].copy_from(stored[..lanes - lag]),
+        )
+      }
+      :delay_floats(from, lag) => {
+        gather(
+          edit floats[to][..min(lag, count)],
+          memory,
+          from.at(starts, pass),
+          from.step,
+          to_float,
+        )
+        floats.edit_two(
+          to,
+          a,
+          (edit later, edit stored) => later[lag..].copy_from(stored[..lanes - lag]),
+        )
+      }
       :as_float => for lane in 0..count { floats[to][lane] = to_float(words[a][lane]) }
       :as_word => for lane in 0..count { words[to][lane] = from_float(floats[a][lane]) }
       :int(operator) => count = match operator {

@@ -1,6 +1,6 @@
 // Turns the nodes that are wanted from a graph into steps, and gives each a column.
 
-import ./columns { Action, Moving, Program, Step }
+import ./columns { Action, LaneCount, Moving, Program, Step }
 import ./graph { FloatOperator, Graph, Home, NodeId }
 import ./linear { Linear, Term }
 import ./motion { Motion }
@@ -11,9 +11,14 @@ pub data Column { number: u32, is_float: Bool }
 // A node that `is_fixed` is the same in every pass.
 data Task { action: Action, inputs: List<NodeId> = [], is_fixed: Bool }
 
+// For a node that's read from memory, the node that an earlier pass stores there, and how many
+// passes earlier that is.
+pub type Delays = Map<NodeId, (NodeId, LaneCount)>
+
 type Scheduler {
   graph: read Graph,
   motion: read Motion,
+  delays: read Delays,
   anchors: List<List<Term>>,
   // Each task comes after its inputs.
   tasks: Map<NodeId, Task> = Map(),
@@ -24,10 +29,11 @@ type Scheduler {
 pub fn schedule(
   graph: Graph,
   motion: Motion,
+  delays: Delays,
   wanted: [NodeId],
   edit anchors: List<List<Term>>,
 ) -> (Program, Map<NodeId, Column>) fails Unsuitable {
-  var scheduler = Scheduler { graph, motion, anchors }
+  var scheduler = Scheduler { graph, motion, delays, anchors }
   for id in wanted { scheduler.visit(id) }
   scheduler.merge_products()
   anchors = copy scheduler.anchors
@@ -46,6 +52,9 @@ fn Scheduler.visit(edit self, wanted: NodeId) fails Unsuitable {
 
     @readers.increment(id)
     if @tasks.has(id) { continue }
+
+    // It needs its own value from an earlier pass, so each pass would have to wait for another.
+    if @readers[id] > 1 { fail Unsuitable {} }
     task = @task_for(id)
     pending.push((id, task))
     for input in reverse task.inputs { pending.push((input, none)) }
@@ -64,9 +73,8 @@ fn Scheduler.task_for(edit self, id: NodeId) -> Task fails Unsuitable {
     :int(_, _, _) if graph.linear(id) is some(linear) => return @moving(linear, sum => :count(sum))
     :within(range) =>
       return @moving(Linear { terms: range.terms }, sum => :within(sum, range.low, range.high))
-    :initial(:memory(address)) => return @load(address, from => :gather_words(from))
-    :as_float(word) if graph.node(word) is :initial(:memory(address)) =>
-      return @load(address, from => :gather_floats(from))
+    :initial(:memory(address)) => return @load(id, address)
+    :as_float(word) if graph.node(word) is :initial(:memory(address)) => return @load(id, address)
     :as_float(_) => :as_float
     :as_word(_) => :as_word
     :int(operator, _, _) => :int(operator)
@@ -94,13 +102,19 @@ fn Scheduler.moving(edit self, sum: Linear, action: fn(Moving) -> Action) -> Tas
   Task { action: action(moving), is_fixed: moving.step == 0 }
 }
 
-fn Scheduler.load(edit self, address: Linear, action: fn(Moving) -> Action) -> Task
-    fails Unsuitable {
-  task = @moving(address, action)
+fn Scheduler.load(edit self, id: NodeId, address: Linear) -> Task fails Unsuitable {
+  (from, is_float) = (@motion.follow(address, edit @anchors), @graph.node(id).is_float())
+  if @delays.get(id) is some((stored, lag)) {
+    action: Action = if is_float { :delay_floats(from, lag) } else { :delay_words(from, lag) }
+    return Task { action, inputs: [stored], is_fixed: false }
+  }
 
   // Each pass would have to wait for the one before it.
-  if task.is_fixed and @motion.written.has(Home.memory(address)) { fail Unsuitable {} }
-  task
+  if from.step == 0 and @motion.written.has(Home.memory(address)) { fail Unsuitable {} }
+  Task {
+    action: if is_float { :gather_floats(from) } else { :gather_words(from) },
+    is_fixed: from.step == 0,
+  }
 }
 
 // A product that's only added to something needn't be stored first.

@@ -14,7 +14,7 @@ fn part_of_pair(edit graph: Graph, offset: Int) -> NodeId {
 // Returns a Float node's value for each pair, up to any that faults, and how many steps it took.
 fn computed(graph: Graph, node: NodeId, memory: [Int]) -> (List<F64>, Int) {
   var anchors = List<List<Term>>(), bank = Bank {}, starts = [0; max_anchors]
-  (program, columns) = schedule(graph, by_pairs, [node], edit anchors)
+  (program, columns) = schedule(graph, by_pairs, Map(), [node], edit anchors)
   bank.make_room(program)
   set_starts(edit starts, anchors, [0])
   _ = bank.compute(program.setup, memory, [0], starts, 0, lanes)
