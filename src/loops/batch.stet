@@ -3,15 +3,15 @@
 // A batch is worked out in full before any of it is stored. So if one of its passes would fault or
 // leave the loop, just those before it are stored, and the interpreter takes over from there.
 
+import cpu/simd512
 import ../instructions { Register }
 import ../word { from_float, to_float }
-import ./columns {
-  Bank, LaneCount, Moving, Program, Starts, lanes, max_anchors, scatter, set_starts,
-}
+import ./columns { Bank, Moving, Program, Starts, max_anchors, set_starts }
 import ./gate { Limit }
 import ./linear { Term }
 import ./schedule { Column }
 import ./totals { add_floats, add_ints }
+import ./transfer { BlockColumns, LaneCount, lanes, scatter, scatter_block }
 
 pub data Batch {
   limits: List<Limit>,
@@ -21,6 +21,7 @@ pub data Batch {
   // The column of Bools that says which passes reach the top again, unless the limits decide that.
   goes_on: u32?,
   stores: List<Store>,
+  block_stores: List<(Moving, BlockColumns)> = [],
   int_totals: List<Total>,
   float_totals: List<Total>,
   // Every pass writes these, so only the last one's values matter.
@@ -66,7 +67,19 @@ pub fn Batch.run(
   done
 }
 
-fn Batch.store(self, bank: Bank, starts: Starts, pass: Int, count: LaneCount, edit words: [Int]) {
+simd fn Batch.store(
+  self,
+  bank: Bank,
+  starts: Starts,
+  pass: Int,
+  count: LaneCount,
+  edit words: [Int],
+) {
+  simd512.enable()
+  for (to, block) in @block_stores {
+    scatter_block(block, bank.floats, edit words, to.at(starts, pass), to.step, count)
+  }
+
   for Store { to, from, lasting } in @stores {
     first = max(0, count - lasting)
     start = to.at(starts, pass + first)

@@ -2,7 +2,7 @@
 
 import ../word { from_float }
 import ./batch { Batch, Spot, Store, Total }
-import ./columns { LaneCount, lanes }
+import ./columns { Moving, Step }
 import ./gate { Limit, simplified, streams_of }
 import ./graph { Graph, Home, NodeId }
 import ./linear { Linear, Term, Within }
@@ -10,6 +10,7 @@ import ./motion { Motion }
 import ./schedule { Column, Delays, schedule }
 import ./totals { terms_of }
 import ./trace { Path, Unsuitable }
+import ./transfer { BlockColumns, LaneCount, blocks_of, lanes, row_size }
 
 type Planner {
   graph: Graph,
@@ -35,7 +36,56 @@ pub fn plan_batch(take graph: Graph, paths: [Path]) -> Batch fails Unsuitable {
 
   planner.keep_streams_apart(paths)
   for home in planner.motion.written.keys() { planner.add_write(paths, home) }
-  planner.finish(paths)
+  var batch = with_block_stores(planner.finish(paths))
+  batch.program.steps = with_prefetches(batch.program.steps)
+  batch
+}
+
+// Asks for a later batch's items a few at a time, so that memory is kept busy during the
+// arithmetic.
+fn with_prefetches(steps: [Step]) -> List<Step> {
+  var streams = Map<Int, Moving>(), spread = List<Step>()
+  for step in steps {
+    if step.action is :gather_block(from) | :gather_floats(from) | :gather_words(from)
+        and from.step.abs() > 2 {
+      streams[from.anchor] = from
+    }
+  }
+
+  rows = lanes / row_size
+  for row in 0..rows {
+    spread.extend(steps[steps.size * row / rows..steps.size * (row + 1) / rows])
+    for _, from in streams {
+      ahead = Moving { ..from, offset: from.offset + from.step * (2 * lanes + row * row_size) }
+      spread.push(Step { action: :prefetch(ahead), to: 0, inputs: [0; 4] })
+    }
+  }
+
+  spread
+}
+
+fn with_block_stores(take batch: Batch) -> Batch {
+  whole = batch.stores.filter(store => store.from.is_float and store.lasting == lanes)
+  for _, stream in whole.group_by(store => store.to.anchor) {
+    for positions in blocks_of(stream.map(store => store.to.offset)) {
+      stores = positions.map(at => stream[at])
+      if stores.any(store => store.to.offset - stores[0].to.offset >= store.to.step) { continue }
+      var block = BlockColumns {
+        columns: [stores[0].from.number; row_size],
+        is_stored: [0; row_size],
+      }
+
+      for store in stores {
+        field = store.to.offset - stores[0].to.offset
+        (block.columns[field], block.is_stored[field]) = (store.from.number, 1)
+      }
+
+      batch.block_stores.push((stores[0].to, block))
+      batch.stores.retain(store => not stores.has(store))
+    }
+  }
+
+  batch
 }
 
 fn Planner.add_write(edit self, paths: [Path], home: Home) fails Unsuitable {

@@ -6,11 +6,10 @@ import ../instructions { FloatFunction, Register }
 import ../word { from_float, to_float }
 import ./graph { Comparison, IntOperator }
 import ./linear { Term, value_of }
+import ./transfer { LaneCount, gather, gather_block, lanes, row_of, row_size }
 
-pub const lanes = 64
 pub const max_anchors = 16
 
-pub type LaneCount = Int where 0 <= it <= lanes
 pub type Anchor = Int where 0 <= it < max_anchors
 
 // What each anchor comes to when a run of passes starts.
@@ -34,6 +33,10 @@ pub type Action =
   | within(Moving, low: Int, high: Int)
   | gather_words(Moving)
   | gather_floats(Moving)
+  // Fills a row's worth of columns, starting with `to`.
+  | gather_block(Moving)
+  // Starts to load the items for a row of passes.
+  | prefetch(Moving)
   // A word that the pass `lag` before stores from the input. Only the first lanes find it in
   // memory.
   | delay_words(Moving, lag: LaneCount)
@@ -109,6 +112,17 @@ pub simd fn Bank.compute(
         gather(edit words[to][..count], memory, from.at(starts, pass), from.step, word => word)
       :gather_floats(from) =>
         gather(edit floats[to][..count], memory, from.at(starts, pass), from.step, to_float)
+      :gather_block(from) => gather_block(
+        edit floats[to..Int(to) + row_size],
+        memory,
+        from.at(starts, pass),
+        from.step,
+        count,
+      )
+      :prefetch(from) => {
+        start = from.at(starts, pass)
+        for item in 0..row_size { memory.prefetch(start + from.step * item) }
+      }
       :delay_words(from, lag) => {
         gather(
           edit words[to][..min(lag, count)],
@@ -179,34 +193,6 @@ pub simd fn Bank.compute(
   count
 }
 
-inline fn gather<T: Plain>(
-  edit column: [T],
-  memory: [Int],
-  start: Int,
-  step: Int,
-  decode: fn(Int) -> T,
-) {
-  var address = start
-  for edit lane in column {
-    lane = decode(memory[address])
-    address += step
-  }
-}
-
-pub inline fn scatter<T: Plain>(
-  column: [T],
-  edit memory: [Int],
-  start: Int,
-  step: Int,
-  encode: fn(T) -> Int,
-) {
-  var address = start
-  for lane in column {
-    memory[address] = encode(lane)
-    address += step
-  }
-}
-
 inline fn on_ints(
   edit words: [[Int; lanes]],
   to: u32,
@@ -225,15 +211,6 @@ inline fn on_ints(
 inline fn to_ints(edit to: [Int; lanes], from: [F64; lanes], count: LaneCount) -> LaneCount {
   for lane in 0..count { to[lane] = from[lane].to_int() else return lane }
   count
-}
-
-// A row is one vector.
-const row_size = 8
-
-inline fn row_of(column: [F64; lanes], row: Int) -> [F64; row_size] {
-  var values = [0.0; row_size]
-  values.copy_from(column[row * row_size..row * row_size + row_size])
-  values
 }
 
 inline fn on_floats(

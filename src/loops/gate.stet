@@ -1,7 +1,7 @@
 // Decides, before a run of passes starts, how many of them can skip the interpreter's checks.
 
 import ../instructions { Register, stack_top }
-import ./columns { lanes, max_anchors }
+import ./columns { max_anchors }
 import ./graph { Graph }
 import ./linear { Linear, Term, Within, max_size, unbounded, value_of }
 import ./motion { max_passes }

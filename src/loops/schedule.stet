@@ -1,10 +1,11 @@
 // Turns the nodes that are wanted from a graph into steps, and gives each a column.
 
-import ./columns { Action, LaneCount, Moving, Program, Step }
+import ./columns { Action, Moving, Program, Step }
 import ./graph { FloatOperator, Graph, Home, NodeId }
 import ./linear { Linear, Term }
 import ./motion { Motion }
 import ./trace { Unsuitable }
+import ./transfer { LaneCount, blocks_of, row_size }
 
 pub data Column { number: u32, is_float: Bool }
 
@@ -148,11 +149,33 @@ fn Scheduler.factors(self, id: NodeId) -> List<NodeId>? {
   }
 }
 
+fn Scheduler.gather_blocks(self, edit program: Program, edit columns: Map<NodeId, Column>) {
+  gathers = @tasks.filter_map((id, task) => {
+    if task.action is :gather_floats(from) and from.step.abs() > 1 {
+      some((id, from))
+    } else {
+      none
+    }
+  })
+
+  for _, stream in gathers.group_by(((_, from)) => from.anchor) {
+    for block in blocks_of(stream.map(((_, from)) => from.offset)) {
+      (first, to) = (stream[block[0]].1, program.float_columns)
+      program.steps.push(Step { action: :gather_block(first), to, inputs: [0; 4] })
+      program.float_columns += row_size
+      for (id, from) in block.map(at => stream[at]) {
+        columns[id] = Column { number: to + u32(from.offset - first.offset), is_float: true }
+      }
+    }
+  }
+}
+
 // A column is used again after its last reader, so that they all stay in the fastest cache.
 fn Scheduler.assign_columns(take self) -> (Program, Map<NodeId, Column>) {
   var program = Program {}, columns = Map<NodeId, Column>(), spare = List<Column>()
+  @gather_blocks(edit program, edit columns)
   for id, task in @tasks {
-    if @readers[id] == 0 { continue }
+    if @readers[id] == 0 or columns.has(id) { continue }
     is_float = @graph.node(id).is_float()
     column = if not task.is_fixed
         and spare.find_last_where(each => each.is_float == is_float) is some(at) {

@@ -1,5 +1,6 @@
 import ../word { from_float }
-import ./columns { Bank, lanes, max_anchors, set_starts }
+import ./columns { Bank, max_anchors, set_starts }
+import ./transfer { lanes }
 
 // Register 0 starts at 0, and moves through memory two words at a time.
 const by_pairs = Motion {
@@ -27,7 +28,7 @@ test "a product is merged with the sum that it's in, and a constant is only made
   product = graph.float(:multiply, part_of_pair(edit graph, 1), graph.constant(from_float(0.1)))
   sum = graph.float(:subtract, part_of_pair(edit graph, 0), product)
   expect computed(graph, sum, [1.0, 3.0, 0.3, 3.0].map(from_float))
-    == ([1.0 - 3.0 * 0.1, 0.3 - 3.0 * 0.1], 3)
+    == ([1.0 - 3.0 * 0.1, 0.3 - 3.0 * 0.1], 2)
 }
 
 test "the lanes stop before the first that would fault" {

@@ -1,8 +1,8 @@
 // A total is a place that each pass only adds to. Its terms are worked out side by side, and then
 // added in the script's order, so that Floats round just as they would have.
 
-import ./columns { LaneCount, lanes }
 import ./graph { Graph, NodeId }
+import ./transfer { LaneCount, lanes }
 
 // Returns what's added to `start` to make `end`, in order, if that's all that is done to it. It
 // also returns the sums along the way.
