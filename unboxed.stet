@@ -9,7 +9,7 @@ import ./src/bytecode { Bytecode }
 import ./src/catalog { Catalog }
 import ./src/compiler/compiler { compile_function, compile_script }
 import ./src/descriptors { Descriptors }
-import ./src/loops/fast_loops { Tuning }
+import ./src/loops/fast_loops { Tally, Tuning }
 import ./src/memory { Column, Memory }
 import ./src/runtime { Runtime, script_name }
 import ./src/values
@@ -41,7 +41,7 @@ internal fn Machine.tuned(tuning: Tuning, limits: Limits) -> Machine {
   }
 }
 
-internal fn Machine.fast_pass_count(self) -> Int { @runtime.fast_loops.pass_count }
+internal fn Machine.tally(self) -> Tally { @runtime.fast_loops.tally }
 
 pub fn Machine.define_record(edit self, record: Record) fails Invalid {
   @catalog.add_record(record) catch mistake { fail Invalid { subject: record.name, mistake } }

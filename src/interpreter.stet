@@ -31,6 +31,8 @@ pub type Pause =
   | needs_frame(words: Int, registers: Int)
   | needs_words(Int)
   | busy_loop(number: u32)
+  // This is the exception, since the loop goes on from its top.
+  | needs_cores(loop_number: u32)
 
 pub fn resume(
   instances: [Instance],
@@ -161,8 +163,15 @@ pub fn resume(
             and span > fast.tuning.min_passes
           if not is_long and stack.countdown > 0 { continue }
           match instance.loops[entered].state {
-            :planned(plan) =>
-              stack.countdown = fast.run(plan, stack.depth, edit registers, edit words)
+            :planned(plan) => stack.countdown = fast.run(
+              plan,
+              stack.depth,
+              edit registers,
+              edit words,
+            ) else {
+              stack.position.next = next
+              return :needs_cores(entered)
+            }
             :unsuitable => stack.countdown = fast.tuning.look_every
             :watched(_) => {
               stack.position.next = next - 1

@@ -92,6 +92,15 @@ fn Runtime.finish(edit self, catalog: Catalog, edit stack: Stack) fails TooLarge
       :needs_layout(number) => @prepare(catalog, number)
       :needs_words(end) => @memory.grow_to(end)
       :busy_loop(number) => @look_at_loop(number, edit stack)
+      :needs_cores(number) => {
+        :planned(plan) =
+          @instances[stack.position.instance].loops[number].state else panic("it has run its plan")
+        stack.countdown = @fast_loops.run_on_cores(
+          plan,
+          edit stack.registers[stack.position.window..],
+          edit @memory.words,
+        )
+      }
       :needs_frame(words, registers) => {
         if stack.depth >= @max_call_depth { fail Cause.too_deep }
         @memory.grow_to(words)

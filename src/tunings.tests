@@ -3,12 +3,15 @@
 import ../unboxed { Limits, Machine }
 import ./loops/fast_loops
 
+pub type Tally = fast_loops.Tally
 pub type Tuning = fast_loops.Tuning
 
 // One plans every loop at its second pass, and the other leaves them all to the interpreter.
 pub const eager = Tuning { look_every: 1, looks_before_plan: 0, min_passes: 1 }
 pub const interpreted = Tuning { look_every: 1 << 56 }
 
+pub const on_cores = Tuning { ..eager, min_passes_for_cores: 1, parts: 2 }
+
 pub fn tuned_machine(tuning: Tuning, limits: Limits) -> Machine { Machine.tuned(tuning, limits) }
 
-pub fn fast_passes(machine: Machine) -> Int { machine.fast_pass_count() }
+pub fn tally_of(machine: Machine) -> Tally { machine.tally() }

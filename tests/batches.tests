@@ -7,7 +7,7 @@ import unboxed/script {
   Function, Statement, Type, assign, call, declare, float, for_range, int, make, read_only, array,
   perform, writable, return_value, variable, vector, when, zero,
 }
-import ../src/tunings { Tuning, eager, fast_passes, interpreted }
+import ../src/tunings { Tally, Tuning, eager, interpreted, on_cores, tally_of }
 import ./fixtures { make_vec3, new_machine }
 import ./plain { PlainMachine }
 import ./random_loops { exchange, loop_arrays, random_loop }
@@ -51,26 +51,31 @@ fn contents(machine: Machine) -> (List<Int>, List<u64>) {
   (machine.read_ints("numbers", []), floats.map(number => number.bits()))
 }
 
-// Returns how many passes were run side by side.
-fn compare_with_interpreter(seed: u32, length: Size) -> Int {
-  (fast, ending) = run_loop(seed, length, eager)
+fn compare_with_interpreter(seed: u32, length: Size, tuning: Tuning) -> Tally {
+  (fast, ending) = run_loop(seed, length, tuning)
   (slow, wanted) = run_loop(seed, length, interpreted)
   expect (seed, ending) == (seed, wanted)
   expect (seed, contents(fast) == contents(slow)) == (seed, true)
-  fast_passes(fast)
+  tally_of(fast)
 }
 
 test "a random loop does what the interpreter does" (seed: u32, extra: u8) {
   set_time_limit(120s)
-  _ = compare_with_interpreter(seed, 6 + Int(extra))
+  _ = compare_with_interpreter(seed, 6 + Int(extra), each(eager, on_cores))
 }
 
 test "many random loops are mostly run side by side" {
   set_time_limit(120s)
   expect List
-      .filled_by(1500, seed => compare_with_interpreter(u32(seed), 200))
+      .filled_by(1500, seed => compare_with_interpreter(u32(seed), 200, eager).batched)
       .count(passes => passes > 100)
     > 300
+}
+
+test "many random loops are spread over the cores" {
+  set_time_limit(120s)
+  tallies = List.filled_by(1500, seed => compare_with_interpreter(u32(seed + 2000), 262, on_cores))
+  expect tallies.count(tally => tally.spread > 100) > 100
 }
 
 test "a random loop does what the plain version does" (seed: u32) {
@@ -139,7 +144,7 @@ test "a call inside a loop is still held to the limits, though the loop has a pl
 
   machine.add_array("xs", :int, 100)
   machine.run([perform("fill", [xs.as_writable()])])
-  expect fast_passes(machine) > 90
+  expect tally_of(machine).batched > 90
 
   machine.write_ints("xs", [], [-1; 100])
   expect machine.run([perform("fill_deeper", [xs.as_writable()])]) fails Fault {
@@ -174,7 +179,7 @@ test "a total's terms are added in the script's order" (numbers: List<F64>) {
 
   for number in numbers.filter(number => number < 1.0) { wanted = number + wanted - 0.1 }
   expect answer is some(:float(found)) and found.bits() == wanted.bits()
-  expect fast_passes(machine) == max(0, numbers.size - 2)
+  expect tally_of(machine).batched == max(0, numbers.size - 2)
 }
 
 test "a total overflows in the pass where it would have" {
@@ -190,7 +195,7 @@ test "a total overflows in the pass where it would have" {
   ]) fails Fault { cause: :overflow, .. }
 
   expect machine.read_ints("xs", []) == [Int.max_value()] + List.filled(101, 1) + List.filled(98, 0)
-  expect fast_passes(machine) == 99
+  expect tally_of(machine).batched == 99
 }
 
 test "passes that share an item are run side by side, unless each needs the last one's answer" {
@@ -204,5 +209,26 @@ test "passes that share an item are run side by side, unless each needs the last
   machine.add_array("xs", :int, 200)
   machine.run([for_range("i", int(1), int(199), pass)])
   expect machine.read_ints("xs", [])[100] == middle
-  expect (fast_passes(machine) > 0) == is_fast
+  expect (tally_of(machine).batched > 0) == is_fast
+}
+
+type Offset = Int where 0 <= it <= 4
+
+test "what passes hand on to their neighbors gets across the seams between cores" (
+  moves: [(Offset, Offset); 3],
+) {
+  pass = moves.map(((to, from)) => {
+    (target, source) = (xs.at(i.add(int(to))), xs.at(i.add(int(from))))
+    assign(target, target.add(source).add(i.to_float()))
+  })
+
+  answers = [interpreted, Tuning { ..on_cores, parts: 3 }].map(tuning => {
+    var machine = new_machine(tuning: tuning)
+    machine.add_array("xs", :float, 500)
+    machine.write_floats("xs", [], floats_for("xs", 500))
+    machine.run([for_range("i", int(0), int(496), pass)])
+    machine.read_floats("xs", []).map(number => number.bits())
+  })
+
+  expect answers[0] == answers[1]
 }

@@ -6,7 +6,7 @@
 import cpu/simd512
 import ../instructions { Register }
 import ../word { from_float, to_float }
-import ./columns { Bank, Moving, Program, Starts, max_anchors, set_starts }
+import ./columns { Bank, Moving, Program, Starts, View, max_anchors, set_starts }
 import ./gate { Limit }
 import ./linear { Term }
 import ./schedule { Column }
@@ -16,6 +16,7 @@ import ./transfer { BlockColumns, LaneCount, lanes, scatter, scatter_block }
 pub data Batch {
   limits: List<Limit>,
   anchors: List<List<Term>>,
+  extents: List<Extent>,
   counters: List<(Register, Int)>,
   program: Program,
   // The column of Bools that says which passes reach the top again, unless the limits decide that.
@@ -27,6 +28,9 @@ pub data Batch {
   // Every pass writes these, so only the last one's values matter.
   results: List<(Spot, Column)>,
 }
+
+// The words that a pass uses in a stream that moves.
+pub data Extent { first: Moving, size: Int }
 
 // Only a batch's last `lasting` lanes are stored, since later passes write over the others.
 pub data Store { to: Moving, from: Column, lasting: LaneCount }
@@ -47,42 +51,59 @@ pub fn Batch.run(
 ) -> Int {
   var starts = [0; max_anchors], done = 0
   set_starts(edit starts, @anchors, registers)
-  if bank.compute(@program.setup, words, registers, starts, 0, lanes) < lanes { return 0 }
+  if not @set_up(edit bank, registers, words, starts) { return 0 }
   while done < passes {
-    var count: LaneCount =
-      bank.compute(@program.steps, words, [], starts, done, min(lanes, passes - done))
+    var count: LaneCount = bank.compute(
+      @program.steps,
+      View { before: words },
+      [],
+      starts,
+      done,
+      min(lanes, passes - done),
+    )
     if @goes_on is some(column) { count = bank.words[column][..count].find(0) else count }
     for Total { spot, terms } in @int_totals {
       count = add_ints(spot.get(starts, registers, words), bank.words, terms, count).1
     }
 
     if count == 0 { break }
-    @store(bank, starts, done, count, edit words)
+    @store(bank, starts, done, count, edit words, 0)
     @update_spots(bank, starts, count, edit registers, edit words)
     done += count
     if count < lanes { break }
   }
 
-  for (register, step) in @counters { registers[register] += step * done }
+  @advance(edit registers, done)
   done
 }
 
-simd fn Batch.store(
+// Returns false if every pass would fault.
+pub fn Batch.set_up(self, edit bank: Bank, registers: [Int], words: [Int], starts: Starts) -> Bool {
+  bank.compute(@program.setup, View { before: words }, registers, starts, 0, lanes) == lanes
+}
+
+pub fn Batch.advance(self, edit registers: [Int], passes: Int) {
+  for (register, step) in @counters { registers[register] += step * passes }
+}
+
+// `words` is the part of memory that begins at `words_start`.
+pub simd fn Batch.store(
   self,
   bank: Bank,
   starts: Starts,
   pass: Int,
   count: LaneCount,
   edit words: [Int],
+  words_start: Int,
 ) {
   simd512.enable()
   for (to, block) in @block_stores {
-    scatter_block(block, bank.floats, edit words, to.at(starts, pass), to.step, count)
+    scatter_block(block, bank.floats, edit words, to.at(starts, pass) - words_start, to.step, count)
   }
 
   for Store { to, from, lasting } in @stores {
     first = max(0, count - lasting)
-    start = to.at(starts, pass + first)
+    start = to.at(starts, pass + first) - words_start
     if from.is_float {
       scatter(bank.floats[from.number][first..count], edit words, start, to.step, from_float)
     } else {
@@ -122,14 +143,14 @@ fn last_lane(bank: Bank, column: Column, count: LaneCount) -> Int {
   }
 }
 
-fn Spot.get(self, starts: Starts, registers: [Int], words: [Int]) -> Int {
+pub fn Spot.get(self, starts: Starts, registers: [Int], words: [Int]) -> Int {
   match self {
     :register(register) => registers[register]
     :word(address) => words[address.at(starts, 0)]
   }
 }
 
-fn Spot.set(self, word: Int, starts: Starts, edit registers: [Int], edit words: [Int]) {
+pub fn Spot.set(self, word: Int, starts: Starts, edit registers: [Int], edit words: [Int]) {
   match self {
     :register(register) => registers[register] = word
     :word(address) => words[address.at(starts, 0)] = word

@@ -1,7 +1,7 @@
 // Works out whether a traced loop's passes can be run side by side, and how.
 
 import ../word { from_float }
-import ./batch { Batch, Spot, Store, Total }
+import ./batch { Batch, Extent, Spot, Store, Total }
 import ./columns { Moving, Step }
 import ./gate { Limit, simplified, streams_of }
 import ./graph { Graph, Home, NodeId }
@@ -17,6 +17,7 @@ type Planner {
   motion: Motion,
   bounds: List<(Within, Bool)>,
   anchors: List<List<Term>> = [],
+  extents: List<Extent> = [],
   // Every home that a pass writes is in one of these three, unless it's a counter.
   stores: Map<Linear, NodeId> = Map(),
   totals: Map<Home, List<NodeId>> = Map(),
@@ -34,7 +35,7 @@ pub fn plan_batch(take graph: Graph, paths: [Path]) -> Batch fails Unsuitable {
     checked: paths.map(path => path.checked),
   }
 
-  planner.keep_streams_apart(paths)
+  planner.add_streams(paths)
   for home in planner.motion.written.keys() { planner.add_write(paths, home) }
   var batch = with_block_stores(planner.finish(paths))
   batch.program.steps = with_prefetches(batch.program.steps)
@@ -145,6 +146,7 @@ fn Planner.finish(edit self, paths: [Path]) -> Batch fails Unsuitable {
     float_totals: @locate_totals(columns, true),
     results: @results.map((home, value) => (spot_of(home, @motion, edit @anchors), columns[value])),
     anchors: @anchors,
+    extents: @extents,
   }
 }
 
@@ -171,9 +173,14 @@ fn spot_of(home: Home, motion: Motion, edit anchors: List<List<Term>>) -> Spot f
 }
 
 // What one pass of a batch writes mustn't be near what another uses by a different name.
-fn Planner.keep_streams_apart(edit self, paths: [Path]) fails Unsuitable {
+fn Planner.add_streams(edit self, paths: [Path]) fails Unsuitable {
   streams = streams_of(paths)
   for at, first in streams {
+    if @step(first.terms) != 0 {
+      start = @motion.follow(Linear { terms: first.terms, constant: first.low }, edit @anchors)
+      @extents.push(Extent { first: start, size: first.high - first.low + 1 })
+    }
+
     for second in streams[..at] {
       if not first.may_clash(second) { continue }
       margin = (lanes - 1) * min(@step(first.terms).abs(), @step(second.terms).abs())

@@ -26,6 +26,25 @@ pub inline fn Moving.at(self, starts: Starts, pass: Int) -> Int {
   starts[@anchor] + @offset + @step * pass
 }
 
+// The machine's words, which may be in three pieces while one core has just its `own` to change.
+pub data View {
+  before: [Int],
+  own: [Int] = [],
+  own_start: Int = 0,
+  after: [Int] = [],
+  after_start: Int = 0,
+}
+
+// Returns the piece that has an address, and where the address is in it.
+inline fn View.find(self, address: Int) -> ([Int], Int) {
+  if address < @before.size { return (@before, address) }
+  if address < @after_start {
+    (@own, address - @own_start)
+  } else {
+    (@after, address - @after_start)
+  }
+}
+
 pub type Action =
   | fill(word: Int)
   | fill_from(Register)
@@ -82,7 +101,7 @@ pub fn Bank.make_room(edit self, program: Program) {
 pub simd fn Bank.compute(
   edit self,
   steps: [Step],
-  memory: [Int],
+  view: View,
   registers: [Int],
   starts: Starts,
   pass: Int,
@@ -108,48 +127,31 @@ pub simd fn Bank.compute(
           }
         }
       }
-      :gather_words(from) =>
-        gather(edit words[to][..count], memory, from.at(starts, pass), from.step, word => word)
-      :gather_floats(from) =>
-        gather(edit floats[to][..count], memory, from.at(starts, pass), from.step, to_float)
-      :gather_block(from) => gather_block(
-        edit floats[to..Int(to) + row_size],
-        memory,
-        from.at(starts, pass),
-        from.step,
-        count,
-      )
+      :gather_words(from) => {
+        (memory, start) = view.find(from.at(starts, pass))
+        gather(edit words[to][..count], memory, start, from.step, word => word)
+      }
+      :gather_floats(from) => {
+        (memory, start) = view.find(from.at(starts, pass))
+        gather(edit floats[to][..count], memory, start, from.step, to_float)
+      }
+      :gather_block(from) => {
+        (memory, start) = view.find(from.at(starts, pass))
+        gather_block(edit floats[to..Int(to) + row_size], memory, start, from.step, count)
+      }
       :prefetch(from) => {
-        start = from.at(starts, pass)
+        (memory, start) = view.find(from.at(starts, pass))
         for item in 0..row_size { memory.prefetch(start + from.step * item) }
       }
       :delay_words(from, lag) => {
-        gather(
-          edit words[to][..min(lag, count)],
-          memory,
-          from.at(starts, pass),
-          from.step,
-          word => word,
-        )
-        words.edit_two(
-          to,
-          a,
-          (edit later, edit stored) => later[lag..].copy_from(stored[..lanes - lag]),
-        )
+        (memory, start) = view.find(from.at(starts, pass))
+        gather(edit words[to][..min(lag, count)], memory, start, from.step, word => word)
+        delay(edit words, to, a, lag)
       }
       :delay_floats(from, lag) => {
-        gather(
-          edit floats[to][..min(lag, count)],
-          memory,
-          from.at(starts, pass),
-          from.step,
-          to_float,
-        )
-        floats.edit_two(
-          to,
-          a,
-          (edit later, edit stored) => later[lag..].copy_from(stored[..lanes - lag]),
-        )
+        (memory, start) = view.find(from.at(starts, pass))
+        gather(edit floats[to][..min(lag, count)], memory, start, from.step, to_float)
+        delay(edit floats, to, a, lag)
       }
       :as_float => for lane in 0..count { floats[to][lane] = to_float(words[a][lane]) }
       :as_word => for lane in 0..count { words[to][lane] = from_float(floats[a][lane]) }
@@ -191,6 +193,14 @@ pub simd fn Bank.compute(
   }
 
   count
+}
+
+inline fn delay<T: Plain>(edit columns: [[T; lanes]], to: u32, from: u32, lag: LaneCount) {
+  columns.edit_two(
+    to,
+    from,
+    (edit later, edit stored) => later[lag..].copy_from(stored[..lanes - lag]),
+  )
 }
 
 inline fn on_ints(

@@ -9,6 +9,7 @@ import ./batch_plan { plan_batch }
 import ./columns { Bank }
 import ./gate { Gate, Limit, passes_allowed }
 import ./linear { Term }
+import ./spread { Part, Spread }
 import ./trace { Unsuitable, trace_loop }
 
 // When the faster ways are worth trying. These never change a script's answers.
@@ -19,15 +20,22 @@ pub data Tuning {
   // A plan can take as long to make as a few thousand passes do.
   looks_before_plan: Size = 16,
   min_passes: Size = 6,
+  min_passes_for_cores: Size = 1 << 15,
+  // There are more parts than most machines have cores, so that none of them waits long.
+  parts: Size = 16,
 }
 
-pub data Plan { gate: Gate, batch: Batch }
+pub data Plan { gate: Gate, batch: Batch, spread: Spread? }
 
 pub fn Plan.new(instances: [Instance], instance: u32, number: u32) -> Plan fails Unsuitable {
   traced = trace_loop(instances, instance, instances[instance].loops[number])
   batch = plan_batch(traced.graph, traced.paths)
   sums = batch.anchors + batch.limits.map(limit => limit.range.terms)
-  Plan { gate: Gate.new(traced.graph, traced.paths, traced.room, sums), batch }
+  Plan {
+    gate: Gate.new(traced.graph, traced.paths, traced.room, sums),
+    spread: Spread.of(batch),
+    batch,
+  }
 }
 
 // Two registers, such as a counter and its end, that are far apart if the plan has much to do.
@@ -45,11 +53,15 @@ fn span_of(limits: [Limit]) -> (Register, Register)? {
   none
 }
 
+// How many passes have been run in each way.
+pub data Tally { batched: Int = 0, spread: Int = 0 }
+
 pub type FastLoops {
   pub readonly tuning: Tuning,
   max_call_depth: Size,
   bank: Bank = Bank {},
-  pub readonly pass_count: Int = 0,
+  parts: List<Part> = [],
+  pub readonly tally: Tally = Tally {},
 }
 
 pub fn FastLoops.new(tuning: Tuning, max_call_depth: Size) -> FastLoops {
@@ -59,14 +71,14 @@ pub fn FastLoops.new(tuning: Tuning, max_call_depth: Size) -> FastLoops {
 pub fn FastLoops.make_room(edit self, plan: Plan) { @bank.make_room(plan.batch.program) }
 
 // The loop has to be at its top. Returns how many passes the interpreter should run before it looks
-// at a loop again.
+// at a loop again, or none if the loop is so long that it should be given to `run_on_cores`.
 pub fn FastLoops.run(
   edit self,
   plan: Plan,
   depth: Size,
   edit registers: [Int],
   edit words: [Int],
-) -> Size {
+) -> Size? {
   hint.no_inline()
   if not plan.gate.is_open(registers, words.size, @max_call_depth - depth) {
     return @tuning.look_every
@@ -74,8 +86,33 @@ pub fn FastLoops.run(
 
   passes = passes_allowed(plan.batch.limits, registers)
   if passes < @tuning.min_passes { return @tuning.look_every }
-  done = plan.batch.run(passes, edit registers, edit words, edit @bank)
-  @pass_count += done
+  if passes >= @tuning.min_passes_for_cores and plan.spread is not none { return none }
+  @run_batch(plan.batch, passes, edit registers, edit words)
+}
+
+pub fn FastLoops.run_on_cores(
+  edit self,
+  plan: Plan,
+  edit registers: [Int],
+  edit words: [Int],
+) -> Size {
+  spread = plan.spread else panic("`run` only asks for cores if the plan can use them")
+  passes = passes_allowed(plan.batch.limits, registers)
+  @parts.grow_to(@tuning.parts, Part {})
+  done = spread.run(plan.batch, passes, edit registers, edit words, edit @parts)
+  @tally.spread += done
+  @run_batch(plan.batch, passes - done, edit registers, edit words)
+}
+
+fn FastLoops.run_batch(
+  edit self,
+  batch: Batch,
+  passes: Int,
+  edit registers: [Int],
+  edit words: [Int],
+) -> Size {
+  done = batch.run(passes, edit registers, edit words, edit @bank)
+  @tally.batched += done
 
   // What ends a good run is often just one odd pass.
   if done >= 4 * @tuning.min_passes { 1 } else { @tuning.look_every }

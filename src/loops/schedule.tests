@@ -1,5 +1,5 @@
 import ../word { from_float }
-import ./columns { Bank, max_anchors, set_starts }
+import ./columns { Bank, View, max_anchors, set_starts }
 import ./transfer { lanes }
 
 // Register 0 starts at 0, and moves through memory two words at a time.
@@ -18,8 +18,8 @@ fn computed(graph: Graph, node: NodeId, memory: [Int]) -> (List<F64>, Int) {
   (program, columns) = schedule(graph, by_pairs, Map(), [node], edit anchors)
   bank.make_room(program)
   set_starts(edit starts, anchors, [0])
-  _ = bank.compute(program.setup, memory, [0], starts, 0, lanes)
-  count = bank.compute(program.steps, memory, [0], starts, 0, memory.size / 2)
+  _ = bank.compute(program.setup, View { before: memory }, [0], starts, 0, lanes)
+  count = bank.compute(program.steps, View { before: memory }, [0], starts, 0, memory.size / 2)
   (bank.floats[columns[node].number][..count], program.steps.size)
 }
 
