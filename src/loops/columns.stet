@@ -74,6 +74,7 @@ pub type Action =
   | function(FloatFunction)
   | to_float
   | to_int
+  | order(for_nan: Int)
   | compare(Comparison)
   | choose_word
   | choose_float
@@ -176,6 +177,7 @@ pub simd fn Bank.compute(
       }
       :to_float => for lane in 0..count { floats[to][lane] = F64(words[a][lane]) }
       :to_int => count = to_ints(edit words[to], floats[a], count)
+      :order(for_nan) => order(edit words[to], floats[a], for_nan, count)
       :compare(comparison) => for lane in 0..count {
         words[to][lane] = Int(match comparison {
           :less_int => words[a][lane] < words[b][lane]
@@ -221,6 +223,20 @@ inline fn on_ints(
 inline fn to_ints(edit to: [Int; lanes], from: [F64; lanes], count: LaneCount) -> LaneCount {
   for lane in 0..count { to[lane] = from[lane].to_int() else return lane }
   count
+}
+
+inline fn order(edit to: [Int; lanes], from: [F64; lanes], for_nan: Int, count: LaneCount) {
+  for row in 0..count.ceil_div(row_size) {
+    var keys = [0; row_size]
+    numbers = row_of(from, row)
+    for k in 0..row_size {
+      size = from_float(numbers[k]) & Int.max_value()
+      signed = if numbers[k] < 0.0 { -size } else { size }
+      keys[k] = if numbers[k].is_nan() { for_nan } else { signed }
+    }
+
+    to[row * row_size..row * row_size + row_size].copy_from(keys)
+  }
 }
 
 inline fn on_floats(

@@ -9,8 +9,10 @@ import ./batch_plan { plan_batch }
 import ./columns { Bank }
 import ./gate { Gate, Limit, passes_allowed }
 import ./linear { Term }
+import ./merge { Merge }
+import ./merge_plan { plan_merge }
 import ./spread { Part, Spread }
-import ./trace { Unsuitable, trace_loop }
+import ./trace { Trace, Unsuitable, trace_loop }
 
 // When the faster ways are worth trying. These never change a script's answers.
 pub data Tuning {
@@ -25,24 +27,36 @@ pub data Tuning {
   parts: Size = 16,
 }
 
-pub data Plan { gate: Gate, batch: Batch, spread: Spread? }
+pub data Plan { gate: Gate, method: Method }
+
+pub type Method = batch(Batch, Spread?) | merge(Merge)
 
 pub fn Plan.new(instances: [Instance], instance: u32, number: u32) -> Plan fails Unsuitable {
-  traced = trace_loop(instances, instance, instances[instance].loops[number])
-  batch = plan_batch(traced.graph, traced.paths)
-  sums = batch.anchors + batch.limits.map(limit => limit.range.terms)
-  Plan {
-    gate: Gate.new(traced.graph, traced.paths, traced.room, sums),
-    spread: Spread.of(batch),
-    batch,
+  Trace { graph, paths, room } = trace_loop(instances, instance, instances[instance].loops[number])
+  method = Method.merge(plan_merge(graph, paths)) catch _ {
+    batch = plan_batch(graph, paths)
+    Method.batch(batch, Spread.of(batch))
+  }
+
+  sums = method.limits().map(limit => limit.range.terms) + match method {
+    :batch(batch, _) => batch.anchors
+    :merge(merge) =>
+      merge.anchors + [merge.first.from.terms, merge.second.from.terms, merge.to.terms]
+  }
+
+  Plan { gate: Gate.new(graph, paths, room, sums), method }
+}
+
+fn Method.limits(self) -> List<Limit> {
+  match self {
+    :batch(batch, _) => batch.limits
+    :merge(merge) => merge.limits + merge.first.limits + merge.second.limits
   }
 }
 
 // Two registers, such as a counter and its end, that are far apart if the plan has much to do.
-pub fn Plan.span(self) -> (Register, Register)? { span_of(@batch.limits) }
-
-fn span_of(limits: [Limit]) -> (Register, Register)? {
-  for limit in limits {
+pub fn Plan.span(self) -> (Register, Register)? {
+  for limit in @method.limits() {
     if limit.range.terms
         is [Term { register: first, factor: 1 }, Term { register: second, factor: -1 }] {
       if limit.step > 0 and limit.range.high <= 0 { return (first, second) }
@@ -54,12 +68,13 @@ fn span_of(limits: [Limit]) -> (Register, Register)? {
 }
 
 // How many passes have been run in each way.
-pub data Tally { batched: Int = 0, spread: Int = 0 }
+pub data Tally { batched: Int = 0, spread: Int = 0, merged: Int = 0 }
 
 pub type FastLoops {
   pub readonly tuning: Tuning,
   max_call_depth: Size,
-  bank: Bank = Bank {},
+  // A merge has one for each side.
+  banks: (Bank, Bank) = (Bank {}, Bank {}),
   parts: List<Part> = [],
   pub readonly tally: Tally = Tally {},
 }
@@ -68,7 +83,15 @@ pub fn FastLoops.new(tuning: Tuning, max_call_depth: Size) -> FastLoops {
   FastLoops { tuning, max_call_depth }
 }
 
-pub fn FastLoops.make_room(edit self, plan: Plan) { @bank.make_room(plan.batch.program) }
+pub fn FastLoops.make_room(edit self, plan: Plan) {
+  match plan.method {
+    :batch(batch, _) => @banks.0.make_room(batch.program)
+    :merge(merge) => {
+      @banks.0.make_room(merge.first.keys)
+      @banks.1.make_room(merge.second.keys)
+    }
+  }
+}
 
 // The loop has to be at its top. Returns how many passes the interpreter should run before it looks
 // at a loop again, or none if the loop is so long that it should be given to `run_on_cores`.
@@ -84,10 +107,18 @@ pub fn FastLoops.run(
     return @tuning.look_every
   }
 
-  passes = passes_allowed(plan.batch.limits, registers)
-  if passes < @tuning.min_passes { return @tuning.look_every }
-  if passes >= @tuning.min_passes_for_cores and plan.spread is not none { return none }
-  @run_batch(plan.batch, passes, edit registers, edit words)
+  match plan.method {
+    :batch(batch, spread) => {
+      passes = passes_allowed(batch.limits, registers)
+      if passes >= @tuning.min_passes_for_cores and spread is not none { return none }
+      if passes >= @tuning.min_passes {
+        return @run_batch(batch, passes, edit registers, edit words)
+      }
+    }
+    :merge(merge) => @tally.merged += merge.run(edit registers, edit words, edit @banks)
+  }
+
+  @tuning.look_every
 }
 
 pub fn FastLoops.run_on_cores(
@@ -96,12 +127,13 @@ pub fn FastLoops.run_on_cores(
   edit registers: [Int],
   edit words: [Int],
 ) -> Size {
-  spread = plan.spread else panic("`run` only asks for cores if the plan can use them")
-  passes = passes_allowed(plan.batch.limits, registers)
+  :batch(batch, some(spread)) =
+    plan.method else panic("`run` only asks for cores if the plan can use them")
+  passes = passes_allowed(batch.limits, registers)
   @parts.grow_to(@tuning.parts, Part {})
-  done = spread.run(plan.batch, passes, edit registers, edit words, edit @parts)
+  done = spread.run(batch, passes, edit registers, edit words, edit @parts)
   @tally.spread += done
-  @run_batch(plan.batch, passes - done, edit registers, edit words)
+  @run_batch(batch, passes - done, edit registers, edit words)
 }
 
 fn FastLoops.run_batch(
@@ -111,7 +143,7 @@ fn FastLoops.run_batch(
   edit registers: [Int],
   edit words: [Int],
 ) -> Size {
-  done = batch.run(passes, edit registers, edit words, edit @bank)
+  done = batch.run(passes, edit registers, edit words, edit @banks.0)
   @tally.batched += done
 
   // What ends a good run is often just one odd pass.

@@ -24,6 +24,8 @@ pub type Node =
   | function(FloatFunction, NodeId)
   | to_float(NodeId)
   | to_int(NodeId)
+  // An Int that's in the same order among others as a Float is.
+  | order(NodeId, for_nan: Int)
   | compare(Comparison, NodeId, NodeId)
   | within(Within)
   | choose_word(condition: NodeId, NodeId, NodeId)
@@ -36,7 +38,7 @@ pub fn Node.is_float(self) -> Bool {
 pub fn Node.inputs(self) -> List<NodeId> {
   match self {
     :constant(_) | :initial(_) | :within(_) => []
-    :as_float(a) | :as_word(a) | :function(_, a) | :to_float(a) | :to_int(a) => [a]
+    :as_float(a) | :as_word(a) | :function(_, a) | :to_float(a) | :to_int(a) | :order(a, _) => [a]
     :int(_, a, b) | :float(_, a, b) | :compare(_, a, b) => [a, b]
     :choose_word(condition, a, b) | :choose_float(condition, a, b) => [condition, a, b]
   }

@@ -83,6 +83,7 @@ fn Scheduler.task_for(edit self, id: NodeId) -> Task fails Unsuitable {
     :function(function, _) => :function(function)
     :to_float(_) => :to_float
     :to_int(_) => :to_int
+    :order(_, for_nan) => :order(for_nan)
     :compare(comparison, _, _) => :compare(comparison)
     :choose_word(_, _, _) => :choose_word
     :choose_float(_, _, _) => :choose_float

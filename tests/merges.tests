@@ -1,0 +1,156 @@
+// A merge is run without the interpreter, and has to do just what that would, however it's written
+// and wherever its three runs lie.
+
+import random
+import unboxed { Machine }
+import unboxed/errors { Fault }
+import unboxed/script {
+  Expr, Function, Statement, Type, assign, both, call, declare, either, float, for_range, int, make,
+  opposite, read_only, return_value, variable, vector, when, while_true,
+}
+import ../src/tunings { Tuning, eager, interpreted, tally_of }
+import ./fixtures { new_machine }
+
+const xs = variable("xs")
+const a = variable("a")
+const b = variable("b")
+const to = variable("to")
+const length = 400
+
+type Spelling = until_one_ends | counted | through_a_local
+
+// A type of item, and a test of whether `a` comes first.
+fn orders() -> List<(Type, Expr)> {
+  center = variable("center")
+  (from_a, from_b) = (a.subtract(center), b.subtract(center))
+  [Type.int, Type.float].flat_map(type => {
+    [a.less(b), b.less(a), a.at_most(b), b.at_most(a), opposite(b.less(a))].map(
+      test => (type, test)
+    )
+  })
+    + [2, 3, 4, 5, 6, 7, 8, 11].map(size => {
+      (vector(:float, u32(size)), from_a.dot(from_a).sqrt().less(from_b.dot(from_b).sqrt()))
+    })
+    + [(vector(:int, 2), a.at(int(1)).less(b.at(int(0)))), (Type.float, a.less(b.add(float(1.0))))]
+}
+
+fn merge_loop(spelling: Spelling, a_end: Expr, b_end: Expr, center: Expr) -> List<Statement> {
+  is_a = call("is_first", [xs.at(a), xs.at(b), center])
+  (has_a, has_b) = (a.less(a_end), b.less(b_end))
+  match spelling {
+    :until_one_ends => [
+      while_true(both(has_a, has_b), [when(is_a, move(a, to), move(b, to)), advance(to)]),
+    ]
+    :counted => {
+      place = to.add(variable("n"))
+      count = a_end.subtract(a).add(b_end.subtract(b))
+      [
+        for_range("n", int(0), count, [
+          when(both(has_a, either(b_end.at_most(b), is_a)), move(a, place), move(b, place)),
+        ]),
+      ]
+    }
+    :through_a_local => [
+      while_true(opposite(a.equal(a_end)), [
+        declare("next", xs.at(b)),
+        when(is_a, [assign(variable("next"), xs.at(a)), advance(a)], [advance(b)]),
+        advance(to),
+        assign(xs.at(to.subtract(int(1))), variable("next")),
+        when(b.equal(b_end), [:break]),
+      ]),
+    ]
+  }
+}
+
+fn move(from: Expr, place: Expr) -> List<Statement> {
+  [assign(xs.at(place), xs.at(from)), advance(from)]
+}
+
+fn advance(counter: Expr) -> Statement { assign(counter, counter.add(int(1))) }
+
+// Where each run starts, how long the two that are read are, and the item that comparisons are
+// given.
+data Runs { a: u8, b: u8, to: u8, a_size: u8, b_size: u8, center: u8 }
+
+// Returns all that a script could see afterward, and how many passes were merged.
+fn outcome(tuning: Tuning, spelling: Spelling, order: (Type, Expr), runs: Runs) -> (Text, Int) {
+  var machine = new_machine(tuning: tuning)
+  (item, test) = order
+  parameters = ["a", "b", "center"].map(name => read_only(name, item))
+  machine.define(Function {
+    name: "is_first",
+    parameters,
+    result: :bool,
+    body: [return_value(test)],
+  })
+
+  has_ints = fill(edit machine, item)
+  starts = [declare("a", int(runs.a)), declare("b", int(runs.b)), declare("to", int(runs.to))]
+  (a_end, b_end) = (int(Int(runs.a) + runs.a_size), int(Int(runs.b) + runs.b_size))
+  script = starts.list()
+    + merge_loop(spelling, a_end, b_end, xs.at(int(runs.center)))
+    + [return_value(make(vector(:int, 3), [a, b, to]))]
+  ending = "{machine.run(script) else panic("it returns its counters")}" catch Fault(fault) {
+    "{fault}"
+  }
+
+  items = if has_ints {
+    "{machine.read_ints("xs", [])}"
+  } else {
+    "{machine.read_floats("xs", []).map(x => x.bits())}"
+  }
+
+  (ending + items, tally_of(machine).merged)
+}
+
+// Returns whether the items are made of Ints.
+fn fill(edit machine: Machine, item: Type) -> Bool {
+  var rng = random.new(1)
+  machine.add_array("xs", item, length)
+  has_ints = item == :int or item == vector(:int, 2)
+  if has_ints {
+    choices = [Int.min_value(), -2, -1, 0, 1, 2, Int.max_value()]
+    machine.write_ints("xs", [], List.filled_by(machine.words_in_use(), at => {
+      if rng.below(40) == 0 { choices[rng.below(7)] } else { at % 100 / 2 - rng.below(9) }
+    }))
+  } else {
+    choices = [F64.nan(), -F64.infinity(), F64.infinity(), -0.0]
+    machine.write_floats("xs", [], List.filled_by(machine.words_in_use(), at => {
+      if rng.below(40) == 0 { choices[rng.below(4)] } else { F64(at % 100 / 8 - rng.below(9)) }
+    }))
+  }
+
+  has_ints
+}
+
+test "each way of writing a merge is recognized, for each kind of comparison" {
+  (spelling, order) = (each(Spelling.all), each(orders()))
+  runs = Runs { a: 1, b: 100, to: 200, a_size: 99, b_size: 100, center: 0 }
+  (found, merged) = outcome(eager, spelling, order, runs)
+  expect found == outcome(interpreted, spelling, order, runs).0
+  expect merged > 90
+}
+
+test "a merge whose runs overlap, or run off the end, does what the interpreter does" {
+  set_time_limit(120s)
+  var rng = random.new(1)
+  for order in orders() {
+    for _ in 0..60 {
+      [a_start, b_start, start, a_size, b_size, center] =
+        List.filled_by(6, _ => u8(rng.below(256))) else panic("there are six")
+      runs = Runs { a: a_start, b: b_start, to: start, a_size, b_size, center }
+      spelling = Spelling.all[rng.below(3)]
+      expect outcome(eager, spelling, order, runs).0
+        == outcome(interpreted, spelling, order, runs).0
+    }
+  }
+}
+
+test "a generated merge does what the interpreter does" (
+  spelling: Spelling,
+  choice: u8,
+  runs: Runs,
+) {
+  order = orders()[choice % orders().size]
+  expect outcome(eager, spelling, order, runs).0 == outcome(interpreted, spelling, order, runs).0
+}
