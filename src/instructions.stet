@@ -25,6 +25,9 @@ pub data Address { base: Register, offset: u32 = 0 }
 // A run of items that are `stride` words apart.
 pub data Run { first: Address, length: Register, stride: u32 }
 
+// Finds the address of one item of a run.
+pub data Item { run: Run, to: Register, index: Register }
+
 // A jump to `target` that depends on how two registers compare.
 pub data Branch { left: Register, right: Register, target: u32 }
 
@@ -69,8 +72,7 @@ pub type Instruction =
   | copy(Row)
   | zero(to: Address, size: u32)
   | swap(Row)
-  // Finds the address of one item of a run.
-  | item(to: Register, Run, index: Register)
+  | item(Item)
   // Finds the address of the first of some items, and how many there are.
   | slice(to: Register, length: Register, Run, start: Register, end: Register)
   | copy_items(to: Run, from: Run)
@@ -117,6 +119,12 @@ pub type Instruction =
   | check_apart(Run, Run, positions: (u32, u32))
   | call(Call)
   | return
+  // Each of these does the work of two or three instructions in a row.
+  | two_moves(Unary, Unary)
+  | two_loads(Register, Address, Register, Address)
+  | two_items(Item, Item)
+  | load_item(Item, to: Register, offset: u32)
+  | copy_item(to: Item, from: Item)
 
 // Lets `change` edit the target of an instruction that may jump.
 pub fn Instruction.edit_target(edit self, change: fn(edit u32)) {

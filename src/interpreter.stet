@@ -3,8 +3,8 @@
 import hint
 import ../errors { Cause }
 import ./instructions {
-  Address, Binary, Branch, Call, Instance, Instruction, Row, Rows, Run, first_argument, frame_base,
-  near_registers, stack_top,
+  Address, Binary, Branch, Call, Instance, Instruction, Item, Row, Rows, Run, first_argument,
+  frame_base, near_registers, stack_top,
 }
 import ./loops/fast_loops { FastLoops }
 import ./word { from_float, to_float }
@@ -64,14 +64,7 @@ pub fn resume(
         :copy(on) => copy_words(edit words, at(registers, on.from), at(registers, on.to), on.size)
         :zero(to, size) => words[at(registers, to)..at(registers, to) + size].fill(0)
         :swap(on) => swap_words(edit words, at(registers, on.to), at(registers, on.from), on.size)
-        :item(to, run, index) => {
-          registers[to] = item_address(
-            at(registers, run.first),
-            registers[run.length],
-            run.stride,
-            registers[index],
-          )
-        }
+        :item(item) => _ = find(edit registers, item)
         :slice(to, to_length, run, first, last) => {
           (start, end, length) = (registers[first], registers[last], registers[run.length])
           if not 0 <= start <= end <= length { fail :slice_out_of_range(start, end, length) }
@@ -190,6 +183,31 @@ pub fn resume(
             fail :overlapping_arguments(positions.0, positions.1)
           }
         }
+        :two_moves(first, second) => {
+          registers[first.to] = registers[first.from]
+          registers[second.to] = registers[second.from]
+          next += 1
+        }
+        :two_loads(first, from_first, second, from_second) => {
+          registers[first] = words[at(registers, from_first)]
+          registers[second] = words[at(registers, from_second)]
+          next += 1
+        }
+        :two_items(first, second) => {
+          _ = find(edit registers, first)
+          _ = find(edit registers, second)
+          next += 1
+        }
+        :load_item(item, to, offset) => {
+          address = find(edit registers, item)
+          registers[to] = words[address + offset]
+          next += 1
+        }
+        :copy_item(target, source) => {
+          (to, from) = (find(edit registers, target), find(edit registers, source))
+          copy_words(edit words, from, to, target.run.stride)
+          next += 2
+        }
         :call(call) => {
           stack.position.next = next - 1
           if enter(instance, call, instances[call.callee], words.size, edit stack) is some(pause) {
@@ -265,6 +283,14 @@ inline fn leave(result: Int, edit stack: Stack) {
 
 inline fn at(registers: [Int], address: Address) -> Int { registers[address.base] + address.offset }
 
+inline fn find(edit registers: [Int], item: Item) -> Int fails Cause {
+  run = item.run
+  address =
+    item_address(at(registers, run.first), registers[run.length], run.stride, registers[item.index])
+  registers[item.to] = address
+  address
+}
+
 inline fn item_address(first: Int, length: Int, stride: u32, index: Int) -> Int fails Cause {
   claim succeeds == (0 <= index < length)
   claim if succeeds {
@@ -300,8 +326,8 @@ inline fn copy_words(edit words: [Int], from: Int, to: Int, size: Int) {
   }
 
   // A size that's known here becomes a few moves, in place of a call.
+  if size == 1 { return words.copy_items(from, to, 1) }
   match size {
-    1 => words[to] = words[from]
     2 => words.copy_items(from, to, 2)
     3 => words.copy_items(from, to, 3)
     4 => words.copy_items(from, to, 4)

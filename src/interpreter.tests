@@ -17,7 +17,7 @@ fn run_code(code: [Instruction], arguments: [Int], frame: [Int] = []) -> (List<I
 test "a loop adds up the second field of each item" {
   [counter, length, total, item, field]: [u8; 5] = [2, 3, 4, 5, 6]
   code: List<Instruction> = [
-    :item(item, Run { first: slot(0), length, stride: 2 }, counter),
+    :item(Item { to: item, run: Run { first: slot(0), length, stride: 2 }, index: counter }),
     :load(field, Address { base: item, offset: 1 }),
     :add_int(Binary { to: total, left: total, right: field }),
     :count_up(Branch { left: counter, right: length, target: 0 }),
@@ -28,7 +28,9 @@ test "a loop adds up the second field of each item" {
 
 test "an index has to be inside its run" {
   index = each(-1, 2, Int.max_value(), Int.min_value())
-  code: List<Instruction> = [:item(4, Run { first: slot(0), length: 3, stride: 1 }, 2)]
+  code: List<Instruction> = [
+    :item(Item { to: 4, run: Run { first: slot(0), length: 3, stride: 1 }, index: 2 }),
+  ]
   expect run_code(code, [index, 2, 0], [7, 8, 9]) fails :index_out_of_range(index, 2)
 }
 

@@ -6,9 +6,10 @@ import ./builtins { Builtin }
 import ./bytecode { Argument, Bytecode, Items, Op, Place, SlotKind, Step }
 import ./catalog { Catalog, bind }
 import ./descriptors { Descriptor, DescriptorId, Descriptors, TooLarge }
+import ./fuse { fuse }
 import ./instructions {
-  Address, AnyRegister, Binary, Branch, Call, Given, Instance, Instruction, Loop, Register, Row,
-  Rows, Run, Unary, first_argument, first_constant, first_scratch, frame_base, stack_top,
+  Address, AnyRegister, Binary, Branch, Call, Given, Instance, Instruction, Item, Loop, Register,
+  Row, Rows, Run, Unary, first_argument, first_constant, first_scratch, frame_base, stack_top,
 }
 
 // Where a value lies, and what it is. A local that's in a register has an address too, where it's
@@ -255,8 +256,11 @@ fn Layout.translate(edit self, op: Op) fails TooLarge {
     :zero(to) => @zero(@locate(to))
     :swap(first, second) => @swap(@locate(first), @locate(second))
     :point(reference, address) => @emit(:constant(@set(@base(reference)), address))
-    :item(reference, items, index) =>
-      @emit(:item(@set(@base(reference)), @run(items), @read(@locate(index))))
+    :item(reference, items, index) => @emit(:item(Item {
+      to: @set(@base(reference)),
+      run: @run(items),
+      index: @read(@locate(index)),
+    }))
     :slice(to, whole, start, end) => {
       (first, last) = (@read(@locate(start)), @read(@locate(end)))
       @emit(:slice(@set(@base(to.first)), @write(@locate(to.length)), @run(whole), first, last))
@@ -541,5 +545,6 @@ fn Layout.finish(take self) -> (Instance, List<Callee>) {
     instruction.edit_target((edit target) => { target = @label_positions[target] })
   }
 
+  fuse(edit @instance.code)
   (@instance, @callees)
 }

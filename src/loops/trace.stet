@@ -132,11 +132,12 @@ fn Tracer.is_temporary(self, address: Linear) -> Bool {
   register == stack_top or (register == frame_base and not is_kept)
 }
 
+// A fused instruction is followed as its first part, since the other parts come next.
 fn Tracer.follow(edit self, instruction: Instruction) fails Unsuitable {
   match instruction {
     :constant(to, word) => @set(to, @graph.constant(word))
-    :move(on) => @set(on.to, @get(on.from))
-    :load(to, from) => @set(to, @load(from, 1)[0])
+    :move(on) | :two_moves(on, _) => @set(on.to, @get(on.from))
+    :load(to, from) | :two_loads(to, from, _, _) => @set(to, @load(from, 1)[0])
     :store(to, from) => @store(to, [@get(from)])
     :copy(on) => @on_row(on, (edit _, word) => word)
     :zero(to, size) => {
@@ -148,7 +149,8 @@ fn Tracer.follow(edit self, instruction: Instruction) fails Unsuitable {
       @store(on.to, second)
       @store(on.from, first)
     }
-    :item(to, run, index) => @set(to, @item(run, @get(index)))
+    :item(on) | :two_items(on, _) | :load_item(on, _, _) | :copy_item(on, _) =>
+      @set(on.to, @item(on.run, @get(on.index)))
     :add_int(on) => @on_ints(:add, on)
     :subtract_int(on) => @on_ints(:subtract, on)
     :multiply_int(on) => @on_ints(:multiply, on)
