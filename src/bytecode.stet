@@ -1,11 +1,13 @@
 // A function as it's compiled, once for all of its type arguments. It has slots and field names
 // where the instructions will have offsets.
 
-import ../script { Type }
+import ../script { Parameter, Type }
 import ./builtins { Builtin }
 
 pub data Bytecode {
   type_parameters: List<Text>,
+  parameters: List<Parameter>,
+  has_result: Bool,
   slots: List<Slot>,
   code: List<Op>,
   calls: List<Call>,

@@ -151,11 +151,21 @@ pub data Loop {
 
 pub type LoopState = watched(looks: Size) | planned(Plan) | unsuitable
 
+// An argument that's an address. An array's length is the argument after it.
+pub data Reference { argument: u32, stride: u32, is_array: Bool, is_writable: Bool }
+
 // A function as it's laid out for one list of descriptors.
 pub data Instance {
   code: List<Instruction> = [],
+  // What it gives to the functions that it calls.
   arguments: List<Given> = [],
   loops: List<Loop> = [],
+  argument_count: u32 = 0,
+  references: List<Reference> = [],
+  // Its writable arrays, for as long as its calls seem worth making ahead of their turn.
+  arrays: List<Reference> = [],
+  // Roughly the most work that its code does without a call or a second pass of a loop.
+  weight: Size = 0,
   constants: List<(AnyRegister, Int)> = [],
   // A call starts with these registers, which have its first few constants. The code sets the rest.
   first_registers: [Int; 8] = [0; 8],

@@ -7,6 +7,7 @@ import ./instructions {
   frame_base, near_registers, stack_top,
 }
 import ./loops/fast_loops { FastLoops }
+import ./loops/trace { Room }
 import ./word { from_float, to_float }
 
 // `window` is where the call's registers start, in the stack's list of them.
@@ -20,26 +21,59 @@ pub data Stack {
   registers: List<Int> = [],
   callers: List<Caller> = [],
   depth: Size = 0,
+  max_depth: Size,
+  // Frames and local arrays have to end by this address.
+  frames_end: Int = 0,
   // The passes that are left before the next look at a loop.
-  countdown: Int = 1,
+  countdown: Int,
+  // Roughly how many more instructions may be run.
+  allowance: Int = Int.max_value(),
+  // A call is large if the size of its smallest writable array is in this range.
+  large_calls: Span = Span { start: Int.max_value(), end: Int.max_value() },
 }
 
-// After a pause, the instruction that needed something is run again.
+pub fn Stack.new(instance: u32, max_depth: Size, countdown: Int) -> Stack {
+  Stack { position: Position { instance }, max_depth, countdown }
+}
+
+// Sets up the first call, whose frame is at this address.
+pub fn Stack.begin(edit self, instance: Instance, frame: Int, arguments: [Int]) {
+  @registers.grow_to(instance.window_size(), 0)
+  @registers[..instance.first_registers.size].copy_from(instance.first_registers)
+  @registers[frame_base] = frame
+  @registers[stack_top] = frame + instance.frame_size
+  @registers[first_argument..first_argument + arguments.size].copy_from(arguments)
+}
+
+// Makes room for one more call.
+pub fn Stack.make_room(edit self, registers_end: Int) {
+  @registers.grow_to(registers_end, 0)
+  @callers.grow_to(@depth + 1, Caller {})
+}
+
 pub type Pause =
   | finished
+  // After one of these, the instruction that needed something is run again.
   | needs_layout(instance: u32)
   | needs_frame(words: Int, registers: Int)
   | needs_words(Int)
+  | writes_past_end(Span)
   | busy_loop(number: u32)
-  // This is the exception, since the loop goes on from its top.
+  // These come at the top of a loop, or at the start of a function.
   | needs_cores(loop_number: u32)
+  | large_call
+  | allowance_spent
+
+// An instruction would read a word that isn't there. Only a run that's given part of the machine's
+// memory can do that, or write past the end.
+pub data OutOfReach {}
 
 pub fn resume(
   instances: [Instance],
   edit words: [Int],
   edit stack: Stack,
   edit fast: FastLoops,
-) -> Pause fails Cause {
+) -> Pause fails Cause | OutOfReach {
   claim never allocates
 
   loop {
@@ -59,11 +93,26 @@ pub fn resume(
           stack.position.next = next
           break
         }
-        :load(to, from) => registers[to] = words[at(registers, from)]
-        :store(to, from) => words[at(registers, to)] = registers[from]
-        :copy(on) => copy_words(edit words, at(registers, on.from), at(registers, on.to), on.size)
-        :zero(to, size) => words[at(registers, to)..at(registers, to) + size].fill(0)
-        :swap(on) => swap_words(edit words, at(registers, on.to), at(registers, on.from), on.size)
+        :load(to, from) => registers[to] = load(words, at(registers, from))
+        :store(target, from) => {
+          to = at(registers, target)
+          if to >= words.size { return past_end(edit stack.position, next, to, 1) }
+          words[to] = registers[from]
+        }
+        :copy(on) => {
+          (to, from) = (at(registers, on.to), reach(words, at(registers, on.from), on.size))
+          if to > words.size - on.size { return past_end(edit stack.position, next, to, on.size) }
+          copy_words(edit words, from, to, on.size)
+        }
+        :zero(target, size) => {
+          to = at(registers, target)
+          if to > words.size - size { return past_end(edit stack.position, next, to, size) }
+          words[to..to + size].fill(0)
+        }
+        :swap(on) => {
+          (to, from) = row_in(words, registers, on)
+          swap_words(edit words, to, from, on.size)
+        }
         :item(item) => _ = find(edit registers, item)
         :slice(to, to_length, run, first, last) => {
           (start, end, length) = (registers[first], registers[last], registers[run.length])
@@ -71,21 +120,21 @@ pub fn resume(
           registers[to] = at(registers, run.first) + start * run.stride
           registers[to_length] = end - start
         }
-        :copy_items(to, from) => {
-          (room, length) = (registers[to.length], registers[from.length])
+        :copy_items(target, source) => {
+          (room, length) = (registers[target.length], registers[source.length])
           if room != length { fail :unequal_lengths(room, length) }
-          copy_words(
-            edit words,
-            at(registers, from.first),
-            at(registers, to.first),
-            length * from.stride,
-          )
+          size = length * source.stride
+          (to, from) =
+            (at(registers, target.first), reach(words, at(registers, source.first), size))
+          if to > words.size - size { return past_end(edit stack.position, next, to, size) }
+          copy_words(edit words, from, to, size)
+          stack.allowance -= size
         }
         :push_array(to, count, stride) => {
           (start, length) = (registers[stack_top], registers[count])
           if length < 0 { fail :negative_length(length) }
           end = length.checked_mul(stride)?.checked_add(start) else fail :out_of_memory
-          if end > words.size {
+          if end > min(stack.frames_end, words.size) {
             stack.position.next = next - 1
             return :needs_words(end)
           }
@@ -93,6 +142,7 @@ pub fn resume(
           words[start..end].fill(0)
           registers[to] = start
           registers[stack_top] = end
+          stack.allowance -= end - start
         }
 
         :add_int(on) => on_ints(edit registers, on, (a, b) => a.checked_add(b))
@@ -155,22 +205,12 @@ pub fn resume(
           is_long = registers[end].checked_sub(registers[counter]) is some(span)
             and span > fast.tuning.min_passes
           if not is_long and stack.countdown > 0 { continue }
-          match instance.loops[entered].state {
-            :planned(plan) => stack.countdown = fast.run(
-              plan,
-              stack.depth,
-              edit registers,
-              edit words,
-            ) else {
-              stack.position.next = next
-              return :needs_cores(entered)
-            }
-            :unsuitable => stack.countdown = fast.tuning.look_every
-            :watched(_) => {
-              stack.position.next = next - 1
-              return :busy_loop(entered)
-            }
+          stack.position.next = next
+          if look_at_loop(instance, entered, edit words, edit stack, edit fast) is some(pause) {
+            return pause
           }
+
+          break
         }
         :repeat(top) => next = go_around(top, edit stack.countdown)
         :count_up(on) => {
@@ -189,8 +229,8 @@ pub fn resume(
           next += 1
         }
         :two_loads(first, from_first, second, from_second) => {
-          registers[first] = words[at(registers, from_first)]
-          registers[second] = words[at(registers, from_second)]
+          registers[first] = load(words, at(registers, from_first))
+          registers[second] = load(words, at(registers, from_second))
           next += 1
         }
         :two_items(first, second) => {
@@ -200,17 +240,19 @@ pub fn resume(
         }
         :load_item(item, to, offset) => {
           address = find(edit registers, item)
-          registers[to] = words[address + offset]
+          registers[to] = load(words, address + offset)
           next += 1
         }
         :copy_item(target, source) => {
           (to, from) = (find(edit registers, target), find(edit registers, source))
-          copy_words(edit words, from, to, target.run.stride)
+          size = target.run.stride
+          if to > words.size - size { continue }  // The plain copy will pause for that.
+          copy_words(edit words, reach(words, from, size), to, size)
           next += 2
         }
         :call(call) => {
           stack.position.next = next - 1
-          if enter(instance, call, instances[call.callee], words.size, edit stack) is some(pause) {
+          if enter(instance, call, instances[call.callee], edit stack) is some(pause) {
             return pause
           }
 
@@ -218,12 +260,45 @@ pub fn resume(
         }
         :return => {
           if stack.depth == 0 { return :finished }
-          leave(registers[first_argument], edit stack)
+          result = registers[first_argument]
+          stack.leave(result)
           break
         }
       }
     }
   }
+}
+
+fn look_at_loop(
+  instance: Instance,
+  number: u32,
+  edit words: [Int],
+  edit stack: Stack,
+  edit fast: FastLoops,
+) -> Pause? {
+  hint.no_inline()
+  stack.allowance -= (fast.tuning.look_every - stack.countdown) * instance.weight
+  if stack.allowance < 0 { return :allowance_spent }
+  match instance.loops[number].state {
+    :planned(plan) => {
+      edit registers =
+        stack.registers[stack.position.window..stack.position.window + near_registers]
+      room = Room {
+        words: stack.frames_end - registers[stack_top],
+        depth: stack.max_depth - stack.depth,
+      }
+
+      stack.countdown = fast.run(plan, room, edit stack.allowance, edit registers, edit words)
+        else return :needs_cores(number)
+    }
+    :unsuitable => stack.countdown = fast.tuning.look_every
+    :watched(_) => {
+      stack.position.next -= 1
+      return :busy_loop(number)
+    }
+  }
+
+  none
 }
 
 // Now and then a loop goes back to its `enter_loop`, which is how busy ones are found.
@@ -235,19 +310,13 @@ inline fn go_around(top: u32, edit countdown: Int) -> Size {
 }
 
 // Puts the callee's frame on the stack, unless something has to be done first.
-inline fn enter(
-  caller: Instance,
-  call: Call,
-  callee: Instance,
-  word_count: Size,
-  edit stack: Stack,
-) -> Pause? {
+inline fn enter(caller: Instance, call: Call, callee: Instance, edit stack: Stack) -> Pause? {
   if not callee.is_laid_out() { return :needs_layout(call.callee) }
   from = copy stack.position
   window = from.window + caller.register_count
   frame = stack.registers[from.window + stack_top]
   (words_end, registers_end) = (frame + callee.frame_size, window + callee.window_size())
-  if words_end > word_count
+  if words_end > stack.frames_end
       or registers_end > stack.registers.size
       or stack.depth >= stack.callers.size {
     return :needs_frame(words_end, registers_end)
@@ -271,14 +340,50 @@ inline fn enter(
 
   stack.depth += 1
   stack.position = Position { instance: call.callee, window }
-  none
+  stack.allowance -= callee.weight
+  if stack.allowance < 0 { return :allowance_spent }
+  if is_large(callee, stack.registers[window + first_argument..], stack.large_calls) {
+    :large_call
+  } else {
+    none
+  }
 }
 
-inline fn leave(result: Int, edit stack: Stack) {
-  stack.depth -= 1
-  caller = copy stack.callers[stack.depth]
-  stack.registers[caller.position.window + caller.result] = result
-  stack.position = caller.position
+inline fn is_large(callee: Instance, arguments: [Int], sizes: Span) -> Bool {
+  var fits = false
+  for array in callee.arrays {
+    size = arguments[Int(array.argument) + 1] * array.stride
+    if size < sizes.start { return false }
+    fits = fits or size < sizes.end
+  }
+
+  fits
+}
+
+pub inline fn Stack.leave(edit self, result: Int) {
+  @depth -= 1
+  caller = copy @callers[@depth]
+  @registers[caller.position.window + caller.result] = result
+  @position = caller.position
+}
+
+inline fn past_end(edit position: Position, next: Size, start: Int, size: Int) -> Pause {
+  position.next = next - 1
+  :writes_past_end(Span { start, end: start + size })
+}
+
+inline fn load(words: [Int], address: Int) -> Int fails OutOfReach {
+  words.get(address) else fail OutOfReach {}
+}
+
+// Returns the address of some words that are about to be read.
+inline fn reach(words: [Int], address: Int, size: Int) -> Int fails OutOfReach {
+  if address < 0 or address > words.size - size { fail OutOfReach {} }
+  address
+}
+
+inline fn row_in(words: [Int], registers: [Int], on: Row) -> (Int, Int) fails OutOfReach {
+  (reach(words, at(registers, on.to), on.size), reach(words, at(registers, on.from), on.size))
 }
 
 inline fn at(registers: [Int], address: Address) -> Int { registers[address.base] + address.offset }
@@ -302,7 +407,9 @@ inline fn item_address(first: Int, length: Int, stride: u32, index: Int) -> Int 
 }
 
 // The words from `start` to just before `end`.
-data Span { start: Int, end: Int }
+pub data Span { start: Int, end: Int }
+
+pub fn Span.size(self) -> Int { @end - @start }
 
 spec fn Span.has(self, word: Int) -> Bool { @start <= word < @end }
 
@@ -311,7 +418,7 @@ inline fn span(registers: [Int], run: Run) -> Span {
   Span { start, end: start + registers[run.length] * run.stride }
 }
 
-inline fn Span.overlaps(self, other: Span) -> Bool {
+pub inline fn Span.overlaps(self, other: Span) -> Bool {
   claim result == any word: Int { @has(word) and other.has(word) }
 
   spec first = max(@start, other.start)
@@ -355,22 +462,26 @@ inline fn on_floats(edit registers: [Int], on: Binary, combine: fn(F64, F64) -> 
     from_float(combine(to_float(registers[on.left]), to_float(registers[on.right])))
 }
 
-inline fn on_rows(edit words: [Int], registers: [Int], on: Rows, combine: fn(F64, F64) -> F64) {
-  (to, left, right) = (at(registers, on.to), at(registers, on.left), at(registers, on.right))
+inline fn on_rows(edit words: [Int], registers: [Int], on: Rows, combine: fn(F64, F64) -> F64)
+    fails OutOfReach {
+  (to, left) = row_in(words, registers, Row { to: on.to, from: on.left, size: on.size })
+  right = reach(words, at(registers, on.right), on.size)
   for_lanes(on.size, lane => {
     words[to + lane] =
       from_float(combine(to_float(words[left + lane]), to_float(words[right + lane])))
   })
 }
 
-inline fn on_row(edit words: [Int], registers: [Int], on: Row, change: fn(F64) -> F64) {
-  (to, from) = (at(registers, on.to), at(registers, on.from))
+inline fn on_row(edit words: [Int], registers: [Int], on: Row, change: fn(F64) -> F64)
+    fails OutOfReach {
+  (to, from) = row_in(words, registers, on)
   for_lanes(on.size, lane => {
     words[to + lane] = from_float(change(to_float(words[from + lane])))
   })
 }
 
-inline fn dot(words: [Int], left: Int, right: Int, size: u32) -> F64 {
+inline fn dot(words: [Int], first: Int, second: Int, size: u32) -> F64 fails OutOfReach {
+  (left, right) = (reach(words, first, size), reach(words, second, size))
   var total = 0.0
   for_lanes(size, lane => {
     total += to_float(words[left + lane]) * to_float(words[right + lane])

@@ -5,11 +5,10 @@ fn slot(offset: u32) -> Address { Address { base: frame_base, offset } }
 // Runs code whose registers from 2 on start with these arguments, and whose frame with these words.
 // Returns both as they end up.
 fn run_code(code: [Instruction], arguments: [Int], frame: [Int] = []) -> (List<Int>, List<Int>) {
-  var words = copy frame
-  var stack = Stack { position: Position {}, registers: List.filled(near_registers, 0) }
+  var words = copy frame, fast = FastLoops.new(Tuning {})
+  var stack = Stack.new(0, 0, fast.tuning.look_every)
+  stack.begin(Instance {}, 0, [])
   stack.registers[2..2 + arguments.size].copy_from(arguments)
-  var fast = FastLoops.new(Tuning {}, 0)
-  stack.countdown = fast.tuning.look_every
   _ = resume([Instance { code: code + [:return] }], edit words, edit stack, edit fast)
   (stack.registers[2..], words)
 }

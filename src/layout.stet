@@ -8,8 +8,9 @@ import ./catalog { Catalog, bind }
 import ./descriptors { Descriptor, DescriptorId, Descriptors, TooLarge }
 import ./fuse { fuse }
 import ./instructions {
-  Address, AnyRegister, Binary, Branch, Call, Given, Instance, Instruction, Item, Loop, Register,
-  Row, Rows, Run, Unary, first_argument, first_constant, first_scratch, frame_base, stack_top,
+  Address, AnyRegister, Binary, Branch, Call, Given, Instance, Instruction, Item, Loop, Reference,
+  Register, Row, Rows, Run, Unary, first_argument, first_constant, first_scratch, frame_base,
+  stack_top,
 }
 
 // Where a value lies, and what it is. A local that's in a register has an address too, where it's
@@ -91,6 +92,7 @@ pub fn lay_out(
   }
 
   layout.instance.loops = bytecode.loops.map(each => layout.locate_loop(each))
+  layout.describe_arguments(bytecode)
   layout.finish()
 }
 
@@ -527,6 +529,28 @@ fn Layout.branch(
   })
 }
 
+fn Layout.describe_arguments(edit self, bytecode: Bytecode) {
+  if bytecode.has_result { @add_argument(false, true) }
+  for parameter in bytecode.parameters {
+    @add_argument(parameter.type is :array(_), parameter.is_writable)
+  }
+
+  @instance.arrays = @instance.references.filter(each => each.is_array and each.is_writable)
+}
+
+fn Layout.add_argument(edit self, is_array: Bool, is_writable: Bool) {
+  argument = @instance.argument_count
+  @instance.argument_count += if is_array { 2 } else { 1 }
+  if @slots[argument].register is none {
+    @instance.references.push(Reference {
+      argument,
+      stride: @size_of(@slots[argument]),
+      is_array,
+      is_writable,
+    })
+  }
+}
+
 fn Layout.locate_loop(self, found: bytecode.Loop) -> Loop {
   kept = found.kept.map(slot => @slots[slot])
   Loop {
@@ -546,5 +570,7 @@ fn Layout.finish(take self) -> (Instance, List<Callee>) {
   }
 
   fuse(edit @instance.code)
+  largest = @slots.map(slot => Int(@size_of(slot))).max() else 0
+  @instance.weight = @instance.code.size * (1 + largest / 16)
   (@instance, @callees)
 }

@@ -8,8 +8,8 @@ import ./catalog { Catalog }
 import ./compiler/compiler { compile_function }
 import ./derive { derived_function }
 import ./descriptors { DescriptorId, Descriptors, TooLarge }
-import ./instructions { Instance, first_argument, frame_base, stack_top }
-import ./interpreter { Caller, Position, Stack, resume }
+import ./instructions { Instance, stack_top }
+import ./interpreter { OutOfReach, Stack, resume }
 import ./layout { Callee, Routine, lay_out }
 import ./loops/fast_loops { FastLoops, Plan, Tuning }
 import ./memory { Memory }
@@ -34,11 +34,7 @@ pub type Runtime {
 }
 
 pub fn Runtime.new(max_words: Size, max_call_depth: Size, tuning: Tuning) -> Runtime {
-  Runtime {
-    memory: Memory.new(max_words),
-    fast_loops: FastLoops.new(tuning, max_call_depth),
-    max_call_depth,
-  }
+  Runtime { memory: Memory.new(max_words), fast_loops: FastLoops.new(tuning), max_call_depth }
 }
 
 pub fn Runtime.add_function(edit self, name: Text, take bytecode: Bytecode) {
@@ -53,11 +49,7 @@ pub fn Runtime.layout_count(self) -> Size {
 // The script's result goes at the bottom of the stack, and its frame above that.
 pub fn Runtime.run(edit self, catalog: Catalog, script: Bytecode, result: Type?) -> Value?
     fails Fault {
-  var stack = Stack {
-    position: Position { instance: script_instance },
-    countdown: @fast_loops.tuning.look_every,
-  }
-
+  var stack = Stack.new(script_instance, @max_call_depth, @fast_loops.tuning.look_every)
   {
     id = result.map(type => @descriptors.describe(catalog, type, Map()))
     @start(catalog, script, id.map(found => @descriptors.get(found).size) else 0, edit stack)
@@ -76,21 +68,30 @@ pub fn Runtime.run(edit self, catalog: Catalog, script: Bytecode, result: Type?)
 fn Runtime.start(edit self, catalog: Catalog, script: Bytecode, result_size: u32, edit stack: Stack)
     fails TooLarge | Cause {
   (instance, callees) = lay_out(catalog, edit @descriptors, script, [])
-  stack.registers.grow_to(instance.window_size(), 0)
-  stack.registers[..instance.first_registers.size].copy_from(instance.first_registers)
-  stack.registers[first_argument] = @memory.stack_start
-  stack.registers[frame_base] = @memory.stack_start + result_size
-  stack.registers[stack_top] = stack.registers[frame_base] + instance.frame_size
+  stack.begin(instance, @memory.stack_start + result_size, [@memory.stack_start])
   @memory.grow_to(stack.registers[stack_top])
   @install(script_instance, instance, callees)
 }
 
 fn Runtime.finish(edit self, catalog: Catalog, edit stack: Stack) fails TooLarge | Cause {
   loop {
-    match resume(@instances, edit @memory.words, edit stack, edit @fast_loops) {
+    stack.frames_end = @memory.words.size
+    pause = resume(
+      @instances,
+      edit @memory.words,
+      edit stack,
+      edit @fast_loops,
+    ) catch OutOfReach(_) {
+      panic("every address is inside an array or a frame")
+    }
+
+    match pause {
       :finished => return
       :needs_layout(number) => @prepare(catalog, number)
       :needs_words(end) => @memory.grow_to(end)
+      :writes_past_end(_) => panic("every address is inside an array or a frame")
+      :allowance_spent => stack.allowance = Int.max_value()
+      :large_call => {}
       :busy_loop(number) => @look_at_loop(number, edit stack)
       :needs_cores(number) => {
         :planned(plan) =
@@ -104,8 +105,7 @@ fn Runtime.finish(edit self, catalog: Catalog, edit stack: Stack) fails TooLarge
       :needs_frame(words, registers) => {
         if stack.depth >= @max_call_depth { fail Cause.too_deep }
         @memory.grow_to(words)
-        stack.registers.grow_to(registers, 0)
-        stack.callers.grow_to(stack.depth + 1, Caller {})
+        stack.make_room(registers)
       }
     }
   }

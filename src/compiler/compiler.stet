@@ -110,6 +110,8 @@ fn Compiler.add_parameter(edit self, parameter: Parameter) -> Typed {
 fn Compiler.finish(take self) -> Bytecode {
   Bytecode {
     type_parameters: @generics.map(each => each.name),
+    parameters: @function?.parameters else [],
+    has_result: @function?.result is not none,
     slots: @slots,
     code: @prologue + @code + [:return],
     calls: @calls,

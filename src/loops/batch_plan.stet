@@ -176,6 +176,7 @@ fn spot_of(home: Home, motion: Motion, edit anchors: List<List<Term>>) -> Spot f
 fn Planner.add_streams(edit self, paths: [Path]) fails Unsuitable {
   streams = streams_of(paths)
   for at, first in streams {
+    @bounds.push((first.is_in_memory(), true))
     if @step(first.terms) != 0 {
       start = @motion.follow(Linear { terms: first.terms, constant: first.low }, edit @anchors)
       @extents.push(Extent { first: start, size: first.high - first.low + 1 })

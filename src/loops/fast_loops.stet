@@ -2,17 +2,17 @@
 // safely can, and leaves the rest to the interpreter, including any pass that faults or is the
 // last.
 
-import hint
 import ../instructions { Instance, Register }
 import ./batch { Batch }
 import ./batch_plan { plan_batch }
 import ./columns { Bank }
-import ./gate { Gate, Limit, passes_allowed }
+import ./gate { Gate, Limit, passes_allowed, word_count }
 import ./linear { Term }
 import ./merge { Merge }
 import ./merge_plan { plan_merge }
+import ./motion { max_passes }
 import ./spread { Part, Spread }
-import ./trace { Trace, Unsuitable, trace_loop }
+import ./trace { Room, Trace, Unsuitable, trace_loop }
 
 // When the faster ways are worth trying. These never change a script's answers.
 pub data Tuning {
@@ -59,6 +59,7 @@ pub fn Plan.span(self) -> (Register, Register)? {
   for limit in @method.limits() {
     if limit.range.terms
         is [Term { register: first, factor: 1 }, Term { register: second, factor: -1 }] {
+      if first == word_count or second == word_count { continue }
       if limit.step > 0 and limit.range.high <= 0 { return (first, second) }
       if limit.step < 0 and limit.range.low >= 0 { return (second, first) }
     }
@@ -72,16 +73,20 @@ pub data Tally { batched: Int = 0, spread: Int = 0, merged: Int = 0 }
 
 pub type FastLoops {
   pub readonly tuning: Tuning,
-  max_call_depth: Size,
   // A merge has one for each side.
   banks: (Bank, Bank) = (Bank {}, Bank {}),
   parts: List<Part> = [],
   pub readonly tally: Tally = Tally {},
 }
 
-pub fn FastLoops.new(tuning: Tuning, max_call_depth: Size) -> FastLoops {
-  FastLoops { tuning, max_call_depth }
+pub fn FastLoops.new(tuning: Tuning) -> FastLoops { FastLoops { tuning } }
+
+pub fn FastLoops.for_one_core(self) -> FastLoops {
+  FastLoops { tuning: Tuning { ..@tuning, min_passes_for_cores: max_passes + 1 } }
 }
+
+// Makes room for every plan that another has room for.
+pub fn FastLoops.make_room_like(edit self, other: FastLoops) { @banks = other.banks }
 
 pub fn FastLoops.make_room(edit self, plan: Plan) {
   match plan.method {
@@ -95,27 +100,32 @@ pub fn FastLoops.make_room(edit self, plan: Plan) {
 
 // The loop has to be at its top. Returns how many passes the interpreter should run before it looks
 // at a loop again, or none if the loop is so long that it should be given to `run_on_cores`.
-pub fn FastLoops.run(
+pub inline fn FastLoops.run(
   edit self,
   plan: Plan,
-  depth: Size,
+  room: Room,
+  edit allowance: Int,
   edit registers: [Int],
   edit words: [Int],
 ) -> Size? {
-  hint.no_inline()
-  if not plan.gate.is_open(registers, words.size, @max_call_depth - depth) {
-    return @tuning.look_every
-  }
-
+  registers[word_count] = words.size
+  if not plan.gate.is_open(registers, room) { return @tuning.look_every }
   match plan.method {
     :batch(batch, spread) => {
-      passes = passes_allowed(batch.limits, registers)
+      cost = 1 + batch.program.steps.size / 16
+      passes = min(passes_allowed(batch.limits, registers), allowance / cost)
       if passes >= @tuning.min_passes_for_cores and spread is not none { return none }
       if passes >= @tuning.min_passes {
-        return @run_batch(batch, passes, edit registers, edit words)
+        done = batch.run(passes, edit registers, edit words, edit @banks.0)
+        allowance -= done * cost
+        return @after_batch(done)
       }
     }
-    :merge(merge) => @tally.merged += merge.run(edit registers, edit words, edit @banks)
+    :merge(merge) => {
+      done = merge.run(edit registers, edit words, edit @banks)
+      @tally.merged += done
+      allowance -= done * merge.item_size
+    }
   }
 
   @tuning.look_every
@@ -133,17 +143,10 @@ pub fn FastLoops.run_on_cores(
   @parts.grow_to(@tuning.parts, Part {})
   done = spread.run(batch, passes, edit registers, edit words, edit @parts)
   @tally.spread += done
-  @run_batch(batch, passes - done, edit registers, edit words)
+  @after_batch(batch.run(passes - done, edit registers, edit words, edit @banks.0))
 }
 
-fn FastLoops.run_batch(
-  edit self,
-  batch: Batch,
-  passes: Int,
-  edit registers: [Int],
-  edit words: [Int],
-) -> Size {
-  done = batch.run(passes, edit registers, edit words, edit @banks.0)
+fn FastLoops.after_batch(edit self, done: Int) -> Size {
   @tally.batched += done
 
   // What ends a good run is often just one odd pass.

@@ -1,6 +1,6 @@
 // Decides, before a run of passes starts, how many of them can skip the interpreter's checks.
 
-import ../instructions { Register, stack_top }
+import ../instructions { Register, first_scratch, stack_top }
 import ./columns { max_anchors }
 import ./graph { Graph }
 import ./linear { Linear, Term, Within, max_size, unbounded, value_of }
@@ -93,6 +93,15 @@ pub fn Stream.nearness(self, other: Stream, margin: Int) -> Within fails Unsuita
   Within.of(distance, other.low - @high - margin, other.high - @low + margin)
 }
 
+// While a plan runs, this register has the number of words in memory.
+pub const word_count = first_scratch
+
+// A helper only has part of the machine's memory, so an index that's in range isn't enough.
+pub fn Stream.is_in_memory(self) -> Within fails Unsuitable {
+  excess = Linear { terms: @terms, constant: @high }.add_scaled(Linear.of_register(word_count), -1)
+  Within.of(excess else fail Unsuitable {}, -unbounded, -1)
+}
+
 // What has to be true for a run to start at all.
 pub data Gate { room: Room, small: List<Register> }
 
@@ -103,8 +112,8 @@ pub fn Gate.new(graph: Graph, paths: [Path], room: Room, sums: [List<Term>]) -> 
   Gate { room, small: Set.of((sums + checked).flatten().map(term => term.register)).keys() }
 }
 
-pub inline fn Gate.is_open(self, registers: [Int], word_count: Size, spare_depth: Int) -> Bool {
-  @room.depth <= spare_depth
-    and registers[stack_top] + @room.words <= word_count
+pub inline fn Gate.is_open(self, registers: [Int], room: Room) -> Bool {
+  @room.depth <= room.depth
+    and @room.words <= room.words
     and @small.all(register => -max_size <= registers[register] <= max_size)
 }

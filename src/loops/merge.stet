@@ -39,9 +39,9 @@ pub fn Merge.run(self, edit registers: [Int], edit words: [Int], edit banks: (Ba
   }
 
   var end = Cursors {
-    first: start.first + size * passes_allowed(@first.limits, registers),
-    second: start.second + size * passes_allowed(@second.limits, registers),
-    to: start.to + size * passes_allowed(@limits, registers),
+    first: end_of(start.first, passes_allowed(@first.limits, registers), size, words.size),
+    second: end_of(start.second, passes_allowed(@second.limits, registers), size, words.size),
+    to: end_of(start.to, passes_allowed(@limits, registers), size, words.size),
   }
 
   keep_unread(start.first, edit end.first, start.second, edit end.second, start.to, size)
@@ -62,6 +62,12 @@ pub fn Merge.run(self, edit registers: [Int], edit words: [Int], edit banks: (Ba
 
 inline fn at(address: Linear, registers: [Int]) -> Int {
   value_of(address.terms, registers) + address.constant
+}
+
+// A run stops short of the last word of memory, so that there's always one to load ahead.
+inline fn end_of(start: Int, items: Int, size: Int, word_count: Size) -> Int {
+  end = start + items * size
+  if end < word_count { end } else { start + (word_count - 1 - start) / size * size }
 }
 
 inline fn Cursors.is_before(self, end: Cursors) -> Bool {
@@ -87,13 +93,7 @@ inline fn keep_unread(
 
 // Returns how many items each side gave. Each side's next word is loaded before it's known to be
 // wanted, so that no comparison waits for memory.
-inline fn merge_words(edit words: [Int], start: Cursors, limit: Cursors) -> (Int, Int) {
-  end = Cursors {
-    ..limit,
-    first: min(limit.first, words.size - 1),
-    second: min(limit.second, words.size - 1),
-  }
-
+inline fn merge_words(edit words: [Int], start: Cursors, end: Cursors) -> (Int, Int) {
   var next = copy start, a = words[start.first], b = words[start.second]
   while next.is_before(end) {
     (after_a, after_b, is_first) = (words[next.first + 1], words[next.second + 1], a < b)

@@ -133,6 +133,7 @@ fn Pair.bounds(self, graph: Graph) -> List<(Within, Bool)> fails Unsuitable {
   for stream in streams {
     if @is_run(stream) { continue }
     if @steps(stream.terms) != (0, 0) { fail Unsuitable {} }
+    bounds.push((stream.is_in_memory(), true))
     for other in streams {
       if other != stream and stream.may_clash(other) {
         bounds.push((stream.nearness(other, 0), false))

@@ -1,0 +1,149 @@
+// Runs a call on copies of its arguments, so that another core can make it ahead of its turn.
+//
+// A function can only reach its arguments. So if the real call turns out to have the same ones,
+// with the same words in them, it would do just what the helper did.
+
+import ./instructions { Instance, Reference, first_argument, frame_base }
+import ./interpreter { Position, Span, Stack, resume }
+import ./loops/fast_loops { FastLoops }
+
+// A call that has just been entered.
+pub data Entered { instance: u32, depth: Size, frame: Int, arguments: List<Int> }
+
+pub fn Entered.of(stack: Stack, instances: [Instance]) -> Entered {
+  Position { instance, window, .. } = stack.position
+  first = window + first_argument
+  Entered {
+    instance,
+    depth: stack.depth,
+    frame: stack.registers[window + frame_base],
+    arguments: stack.registers[first..first + instances[instance].argument_count],
+  }
+}
+
+pub fn Entered.span(self, reference: Reference) -> Span {
+  start = @arguments[reference.argument]
+  length = if reference.is_array { @arguments[reference.argument + 1] } else { 1 }
+  Span { start, end: start + length * reference.stride }
+}
+
+// An argument's words in the machine, and where they start in the helper.
+data Copied { span: Span, start: Size, is_writable: Bool }
+
+// Its words are a stack, then the copies, and then as much of the call's scratch argument as it has
+// written. That one isn't copied, since earlier calls will change it. Reading any more of it is out
+// of reach, so a call that finishes can't have depended on what was there.
+pub type Helper {
+  pub readonly call: Entered? = none,
+  pub readonly work: Int = 0,
+  stack_size: Size,
+  words: List<Int>,
+  originals: List<Int> = [],
+  copies: List<Copied> = [],
+  scratch: Copied? = none,
+  result: Int = 0,
+  fast_loops: FastLoops,
+}
+
+pub fn Helper.new(stack_size: Size, fast_loops: FastLoops) -> Helper {
+  Helper { stack_size, words: List.filled(stack_size, 0), fast_loops: fast_loops.for_one_core() }
+}
+
+// What a call may use, beyond the helper's stack. A call that's only a guess might never end.
+pub data Budget { depth: Size, scratch_words: Size, work: Int }
+
+// Afterward `@call` is none if the call faulted, or needed more than a helper can give it.
+pub fn Helper.attempt(
+  edit self,
+  instances: [Instance],
+  fast_loops: FastLoops,
+  memory: [Int],
+  call: Entered,
+  scratch: Reference?,
+  budget: Budget,
+) {
+  instance = instances[call.instance]
+  var stack = Stack.new(call.instance, budget.depth, fast_loops.tuning.look_every)
+  stack.begin(instance, 0, @copy_in(instance, memory, call, scratch))
+  (stack.frames_end, stack.allowance) = (@stack_size, budget.work)
+  @fast_loops.make_room_like(fast_loops)
+  has_finished = instance.frame_size <= @stack_size and @finishes(instances, budget, edit stack)
+  @call = if has_finished { call } else { none }
+  @work = budget.work - stack.allowance
+  @result = stack.registers[first_argument]
+}
+
+// Returns the arguments, with the addresses of the copies.
+fn Helper.copy_in(
+  edit self,
+  instance: Instance,
+  memory: [Int],
+  call: Entered,
+  scratch: Reference?,
+) -> List<Int> {
+  var arguments = copy call.arguments
+  @words.truncate(@stack_size)
+  @copies.clear()
+  for reference in instance.references {
+    if reference == scratch { continue }
+    span = call.span(reference)
+    arguments[reference.argument] = @words.size
+    @copies.push(Copied { span, start: @words.size, is_writable: reference.is_writable })
+    @words.extend(memory[span.start..span.end])
+  }
+
+  @originals.clear()
+  @originals.extend(@words[@stack_size..])
+  @scratch = scratch.map(reference => Copied {
+    span: call.span(reference),
+    start: @words.size,
+    is_writable: true,
+  })
+
+  if scratch is some(reference) { arguments[reference.argument] = @words.size }
+  arguments
+}
+
+fn Helper.finishes(edit self, instances: [Instance], budget: Budget, edit stack: Stack) -> Bool {
+  (max_size, tuning) = (@words.size + budget.scratch_words, copy @fast_loops.tuning)
+  var looks = 0
+  loop {
+    pause = resume(instances, edit @words, edit stack, edit @fast_loops) catch _ { return false }
+    match pause {
+      :finished => return true
+      :needs_frame(words, registers) if words <= @stack_size and stack.depth < stack.max_depth =>
+        stack.make_room(registers)
+      :writes_past_end(span) if span.start <= @words.size and span.end <= max_size =>
+        @words.grow_to(span.end, 0)
+
+      // Only the runtime can plan a loop, so it should have any call that has a busy one.
+      :busy_loop(_) if looks < 4 * tuning.looks_before_plan => {
+        looks += 1
+        stack.countdown = tuning.look_every
+      }
+      else => return false
+    }
+  }
+}
+
+// If this is the call that the helper made, stores what that wrote and returns its result.
+pub fn Helper.replay(self, call: Entered, edit memory: [Int]) -> Int? {
+  if @call != call { return none }
+  for Copied { span, start, .. } in @copies {
+    if not @originals[start - @stack_size..].starts_with(memory[span.start..span.end]) {
+      return none
+    }
+  }
+
+  for Copied { span, start, is_writable } in @copies {
+    if is_writable {
+      memory[span.start..span.end].copy_from(@words[start..start + span.size()])
+    }
+  }
+
+  if @scratch is some(Copied { span, start, .. }) {
+    memory[span.start..span.start + @words.size - start].copy_from(@words[start..])
+  }
+
+  @result
+}
