@@ -9,9 +9,10 @@ import ./src/bytecode { Bytecode }
 import ./src/catalog { Catalog }
 import ./src/compiler/compiler { compile_function, compile_script }
 import ./src/descriptors { Descriptors }
-import ./src/loops/fast_loops { Tally, Tuning }
+import ./src/loops/fast_loops { Tally }
 import ./src/memory { Column, Memory }
 import ./src/runtime { Runtime, script_name }
+import ./src/tuning { Tuning }
 import ./src/values
 import ./src/word
 
@@ -33,7 +34,7 @@ pub type Machine { catalog: Catalog, runtime: Runtime }
 
 pub fn Machine.new(limits: Limits = Limits {}) -> Machine { Machine.tuned(Tuning {}, limits) }
 
-// Tests use these two, to run small loops in the ways that are meant for large ones.
+// Tests use these three, to run small scripts in the ways that are meant for large ones.
 internal fn Machine.tuned(tuning: Tuning, limits: Limits) -> Machine {
   Machine {
     catalog: Catalog.new(),
@@ -42,6 +43,8 @@ internal fn Machine.tuned(tuning: Tuning, limits: Limits) -> Machine {
 }
 
 internal fn Machine.tally(self) -> Tally { @runtime.fast_loops.tally }
+
+internal fn Machine.replay_count(self) -> Int { @runtime.lookahead.replay_count }
 
 pub fn Machine.define_record(edit self, record: Record) fails Invalid {
   @catalog.add_record(record) catch mistake { fail Invalid { subject: record.name, mistake } }

@@ -5,7 +5,7 @@ import ./catalog { Catalog }
 import ./compiler/compiler { compile_function }
 import ./descriptors { Descriptors }
 import ./layout { lay_out }
-import ./loops/fast_loops { Tuning }
+import ./tuning { Tuning }
 
 const items = variable("items")
 const spare = variable("spare")

@@ -1,4 +1,4 @@
-import ./loops/fast_loops { Tuning }
+import ./tuning { Tuning }
 
 fn slot(offset: u32) -> Address { Address { base: frame_base, offset } }
 

@@ -67,9 +67,12 @@ fn Memory.close_gaps(edit self) {
   @gap_words = 0
 }
 
+// The address that the stack can't go beyond.
+pub fn Memory.limit(self) -> Int { @max_words + @gap_words }
+
 // Makes room for the stack to reach `end`.
 pub fn Memory.grow_to(edit self, end: Int) fails Cause {
-  if end - @gap_words > @max_words { fail :out_of_memory }
+  if end > @limit() { fail :out_of_memory }
   @words.grow_to(end, 0)
 }
 

@@ -11,8 +11,10 @@ import ./descriptors { DescriptorId, Descriptors, TooLarge }
 import ./instructions { Instance, stack_top }
 import ./interpreter { OutOfReach, Stack, resume }
 import ./layout { Callee, Routine, lay_out }
-import ./loops/fast_loops { FastLoops, Plan, Tuning }
+import ./lookahead { Lookahead, large_calls }
+import ./loops/fast_loops { FastLoops, Plan }
 import ./memory { Memory }
+import ./tuning { Tuning }
 import ./values { Value, decode }
 
 // What a failure calls the code that the host gave to be run.
@@ -25,6 +27,7 @@ pub type Runtime {
   pub descriptors: Descriptors = Descriptors.new(),
   pub memory: Memory,
   pub readonly fast_loops: FastLoops,
+  pub readonly lookahead: Lookahead = Lookahead.new(),
   max_call_depth: Size,
   functions: Map<Routine, Bytecode> = Map(),
   // An instance's number is its position in these two lists.
@@ -50,12 +53,15 @@ pub fn Runtime.layout_count(self) -> Size {
 pub fn Runtime.run(edit self, catalog: Catalog, script: Bytecode, result: Type?) -> Value?
     fails Fault {
   var stack = Stack.new(script_instance, @max_call_depth, @fast_loops.tuning.look_every)
+  stack.large_calls = large_calls(@fast_loops.tuning)
   {
     id = result.map(type => @descriptors.describe(catalog, type, Map()))
     @start(catalog, script, id.map(found => @descriptors.get(found).size) else 0, edit stack)
     @finish(catalog, edit stack)
+    @lookahead.end_script()
     decode(@descriptors, try id, @memory.words[@memory.stack_start..])
   } catch failure {
+    @lookahead.end_script()
     cause: Cause = match failure {
       TooLarge(_) => :too_large
       Cause(cause) => cause
@@ -91,7 +97,12 @@ fn Runtime.finish(edit self, catalog: Catalog, edit stack: Stack) fails TooLarge
       :needs_words(end) => @memory.grow_to(end)
       :writes_past_end(_) => panic("every address is inside an array or a frame")
       :allowance_spent => stack.allowance = Int.max_value()
-      :large_call => {}
+      :large_call => {
+        callee = stack.position.instance
+        limit = @memory.limit()
+        @lookahead.offer(@instances, @fast_loops, edit @memory.words, limit, edit stack)
+        if @lookahead.is_hopeless(callee) { @instances[callee].arrays.clear() }
+      }
       :busy_loop(number) => @look_at_loop(number, edit stack)
       :needs_cores(number) => {
         :planned(plan) =

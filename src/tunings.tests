@@ -2,16 +2,26 @@
 
 import ../unboxed { Limits, Machine }
 import ./loops/fast_loops
+import ./tuning
 
 pub type Tally = fast_loops.Tally
-pub type Tuning = fast_loops.Tuning
+pub type Tuning = tuning.Tuning
 
 // One plans every loop at its second pass, and the other leaves them all to the interpreter.
 pub const eager = Tuning { look_every: 1, looks_before_plan: 0, min_passes: 1 }
-pub const interpreted = Tuning { look_every: 1 << 56 }
+pub const interpreted = Tuning { look_every: 1 << 56, min_call_words: 1 << 56 }
 
 pub const on_cores = Tuning { ..eager, min_passes_for_cores: 1, parts: 2 }
+
+pub const with_helpers = Tuning {
+  ..eager,
+  min_call_words: 4,
+  max_call_words: 64,
+  min_work_per_word: 0,
+}
 
 pub fn tuned_machine(tuning: Tuning, limits: Limits) -> Machine { Machine.tuned(tuning, limits) }
 
 pub fn tally_of(machine: Machine) -> Tally { machine.tally() }
+
+pub fn replays_of(machine: Machine) -> Int { machine.replay_count() }

@@ -3,6 +3,7 @@
 // last.
 
 import ../instructions { Instance, Register }
+import ../tuning { Tuning }
 import ./batch { Batch }
 import ./batch_plan { plan_batch }
 import ./columns { Bank }
@@ -13,19 +14,6 @@ import ./merge_plan { plan_merge }
 import ./motion { max_passes }
 import ./spread { Part, Spread }
 import ./trace { Room, Trace, Unsuitable, trace_loop }
-
-// When the faster ways are worth trying. These never change a script's answers.
-pub data Tuning {
-  // Once in this many passes, the interpreter looks at the loop that it's in. It's a prime, so that
-  // loops which take turns are all seen.
-  look_every: Size = 251,
-  // A plan can take as long to make as a few thousand passes do.
-  looks_before_plan: Size = 16,
-  min_passes: Size = 6,
-  min_passes_for_cores: Size = 1 << 15,
-  // There are more parts than most machines have cores, so that none of them waits long.
-  parts: Size = 16,
-}
 
 pub data Plan { gate: Gate, method: Method }
 

@@ -1,0 +1,19 @@
+// When the faster ways to run a script are worth trying. These never change its answers.
+
+pub data Tuning {
+  // Once in this many passes, the interpreter looks at the loop that it's in. It's a prime, so that
+  // loops which take turns are all seen.
+  look_every: Size = 251,
+  // A plan can take as long to make as a few thousand passes do.
+  looks_before_plan: Size = 16,
+  min_passes: Size = 6,
+  min_passes_for_cores: Size = 1 << 15,
+  // A loop has more parts than most machines have cores, so that none of them waits long.
+  parts: Size = 16,
+  // The calls that are made ahead of their turn at once, and the sizes that their arrays may have.
+  helpers: Size = 8,
+  min_call_words: Size = 1 << 14,
+  max_call_words: Size = 1 << 18,
+  // A call that does less than this isn't worth the copying.
+  min_work_per_word: Size = 16,
+}
