@@ -3,6 +3,7 @@
 // A function can only reach its arguments. So if the real call turns out to have the same ones,
 // with the same words in them, it would do just what the helper did.
 
+import ./bulk
 import ./instructions { Instance, Reference, first_argument, frame_base }
 import ./interpreter { Position, Span, Stack, resume }
 import ./loops/fast_loops { FastLoops }
@@ -130,19 +131,22 @@ fn Helper.finishes(edit self, instances: [Instance], budget: Budget, edit stack:
 pub fn Helper.replay(self, call: Entered, edit memory: [Int]) -> Int? {
   if @call != call { return none }
   for Copied { span, start, .. } in @copies {
-    if not @originals[start - @stack_size..].starts_with(memory[span.start..span.end]) {
+    if not bulk.are_equal(
+      @originals[start - @stack_size..][..span.size()],
+      memory[span.start..span.end],
+    ) {
       return none
     }
   }
 
   for Copied { span, start, is_writable } in @copies {
     if is_writable {
-      memory[span.start..span.end].copy_from(@words[start..start + span.size()])
+      bulk.copy_into(edit memory[span.start..span.end], @words[start..start + span.size()])
     }
   }
 
   if @scratch is some(Copied { span, start, .. }) {
-    memory[span.start..span.start + @words.size - start].copy_from(@words[start..])
+    bulk.copy_into(edit memory[span.start..][..@words.size - start], @words[start..])
   }
 
   @result

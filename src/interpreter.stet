@@ -28,6 +28,8 @@ pub data Stack {
   countdown: Int,
   // Roughly how many more instructions may be run.
   allowance: Int = Int.max_value(),
+  // Copying or clearing this many words is left to the caller, which can use several cores.
+  bulk_words: Int = Int.max_value(),
   // A call is large if the size of its smallest writable array is in this range.
   large_calls: Span = Span { start: Int.max_value(), end: Int.max_value() },
 }
@@ -63,6 +65,9 @@ pub type Pause =
   | needs_cores(loop_number: u32)
   | large_call
   | allowance_spent
+  // The caller has to finish the instruction.
+  | long_copy(from: Span, to: Int)
+  | long_clear(Span)
 
 // An instruction would read a word that isn't there. Only a run that's given part of the machine's
 // memory can do that, or write past the end.
@@ -127,6 +132,11 @@ pub fn resume(
           (to, from) =
             (at(registers, target.first), reach(words, at(registers, source.first), size))
           if to > words.size - size { return past_end(edit stack.position, next, to, size) }
+          if size >= stack.bulk_words {
+            stack.position.next = next
+            return :long_copy(Span { start: from, end: from + size }, to)
+          }
+
           copy_words(edit words, from, to, size)
           stack.allowance -= size
         }
@@ -139,9 +149,14 @@ pub fn resume(
             return :needs_words(end)
           }
 
-          words[start..end].fill(0)
           registers[to] = start
           registers[stack_top] = end
+          if end - start >= stack.bulk_words {
+            stack.position.next = next
+            return :long_clear(Span { start, end })
+          }
+
+          words[start..end].fill(0)
           stack.allowance -= end - start
         }
 

@@ -3,6 +3,7 @@
 
 import ../errors { Cause, Mistake }
 import ../script { Type }
+import ./bulk { chunk_words }
 import ./catalog { check_count }
 import ./descriptors { DescriptorId }
 
@@ -76,24 +77,38 @@ pub fn Memory.grow_to(edit self, end: Int) fails Cause {
   @words.grow_to(end, 0)
 }
 
-pub fn Memory.read_column<T: Plain>(self, column: Column, decode: fn(Int) -> T) -> List<T> {
-  var numbers = List<T>()
-  numbers.reserve(column.length * column.width)
-  for row in 0..column.length {
-    start = column.address + row * column.stride
-    for word in @words[start..start + column.width] { numbers.push(decode(word)) }
-  }
+pub fn Memory.read_column<T: Plain>(self, column: Column, decode: pure fn(Int) -> T) -> List<T> {
+  var numbers = List.filled(column.length * column.width, decode(0))
+  if numbers.is_empty() { return numbers }
+  (words, width) = (@words[column.address..], Int(column.width))
+  numbers.parallel_chunks(column.rows_per_chunk() * width, (start, edit chunk) => {
+    var address = start / width * column.stride
+    for at in 0..chunk.size by width {
+      for lane in 0..width { chunk[at + lane] = decode(words[address + lane]) }
+      address += column.stride
+    }
+  })
 
   numbers
 }
 
-pub fn Memory.write_column<T: Plain>(edit self, column: Column, numbers: [T], encode: fn(T) -> Int)
-    fails Mistake {
+pub fn Memory.write_column<T: Plain>(
+  edit self,
+  column: Column,
+  numbers: [T],
+  encode: pure fn(T) -> Int,
+) fails Mistake {
   check_count(column.length * column.width, numbers.size)
-  for row in 0..column.length {
-    start = column.address + row * column.stride
-    for lane in 0..column.width {
-      @words[start + lane] = encode(numbers[row * column.width + lane])
+  if numbers.is_empty() { return }
+  (stride, width) = (Int(column.stride), Int(column.width))
+  edit words = @words[column.address..column.address + (column.length - 1) * stride + width]
+  words.parallel_chunks(column.rows_per_chunk() * stride, (start, edit chunk) => {
+    var at = start / stride * width
+    for address in 0..chunk.size by stride {
+      for lane in 0..width { chunk[address + lane] = encode(numbers[at + lane]) }
+      at += width
     }
-  }
+  })
 }
+
+fn Column.rows_per_chunk(self) -> Int { chunk_words.ceil_div(@stride) }

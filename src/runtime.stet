@@ -3,6 +3,7 @@
 
 import ../errors { Cause, Fault }
 import ../script { Type }
+import ./bulk
 import ./bytecode { Bytecode }
 import ./catalog { Catalog }
 import ./compiler/compiler { compile_function }
@@ -53,6 +54,7 @@ pub fn Runtime.layout_count(self) -> Size {
 pub fn Runtime.run(edit self, catalog: Catalog, script: Bytecode, result: Type?) -> Value?
     fails Fault {
   var stack = Stack.new(script_instance, @max_call_depth, @fast_loops.tuning.look_every)
+  stack.bulk_words = @fast_loops.tuning.min_words_for_cores
   stack.large_calls = large_calls(@fast_loops.tuning)
   {
     id = result.map(type => @descriptors.describe(catalog, type, Map()))
@@ -103,6 +105,8 @@ fn Runtime.finish(edit self, catalog: Catalog, edit stack: Stack) fails TooLarge
         @lookahead.offer(@instances, @fast_loops, edit @memory.words, limit, edit stack)
         if @lookahead.is_hopeless(callee) { @instances[callee].arrays.clear() }
       }
+      :long_copy(from, to) => bulk.copy_within(edit @memory.words, from.start, to, from.size())
+      :long_clear(span) => bulk.clear(edit @memory.words[span.start..span.end])
       :busy_loop(number) => @look_at_loop(number, edit stack)
       :needs_cores(number) => {
         :planned(plan) =

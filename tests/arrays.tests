@@ -100,3 +100,13 @@ test "a record with no fields takes no words, and doesn't get in the way of a co
   machine.write_floats("items", [], [1.0, 2.0])
   expect machine.evaluate(variable("items").at(int(1))) == :parts([:parts([]), :float(2.0)])
 }
+
+test "a column that's moved in several chunks keeps its order" {
+  var machine = new_machine()
+  machine.add_array("bodies", body(vec3), 5000)
+  numbers = List.filled_by(15_000, at => F64(at + 1))
+  machine.write_floats("bodies", ["velocity"], numbers)
+  expect machine.read_floats("bodies", ["velocity"]) == numbers
+  expect machine.read_floats("bodies", [])
+    == numbers.chunks(3).list().flat_map(row => [0.0; 3].list() + row + [0.0])
+}
