@@ -10,9 +10,9 @@ pub data Tuning {
   min_passes_for_cores: Size = 1 << 15,
   // A loop has more parts than most machines have cores, so that none of them waits long.
   parts: Size = 16,
-  min_words_for_cores: Size = 1 << 16,
+  min_words_for_cores: Size = 1 << 15,
   // The calls that are made ahead of their turn at once, and the sizes that their arrays may have.
-  helpers: Size = 8,
+  helpers: Size = 4,
   min_call_words: Size = 1 << 14,
   max_call_words: Size = 1 << 18,
   // A call that does less than this isn't worth the copying.

@@ -1,7 +1,7 @@
 import unboxed { Value }
 import unboxed/errors { Cause, Fault }
 import unboxed/script { Statement, declare, int, return_value, variable }
-import ../src/tunings { eager }
+import ../src/tunings { on_cores }
 import ./fixtures { new_machine }
 import ./plain { PlainMachine }
 import ./random_code { Writer, host_arrays }
@@ -17,7 +17,7 @@ fn shown(value: Value?) -> Text { "{value else panic("every script returns a val
 // Runs random scripts on both machines, and returns how each one ended.
 fn compare(seed: u32) -> List<Cause?> {
   var writer = Writer.new(seed)
-  var machine = if seed % 2 == 0 { new_machine() } else { new_machine(tuning: eager) }
+  var machine = if seed % 2 == 0 { new_machine() } else { new_machine(tuning: on_cores) }
   for _ in 0..3 { writer.add_function() }
   var plain = PlainMachine.new(writer.functions)
   machine.define_all(writer.functions)

@@ -6,9 +6,10 @@ import unboxed { Machine }
 import unboxed/errors { Fault }
 import unboxed/script {
   Expr, Function, Statement, Type, assign, both, call, declare, either, float, for_range, int, make,
-  opposite, read_only, return_value, variable, vector, when, while_true,
+  opposite, perform, read_only, return_value, variable, vector, when, while_true,
 }
-import ../src/tunings { Tuning, eager, interpreted, tally_of }
+import ../demo/algorithms { define_algorithms }
+import ../src/tunings { Tuning, eager, interpreted, on_cores, tally_of }
 import ./fixtures { new_machine }
 
 const xs = variable("xs")
@@ -100,7 +101,7 @@ fn outcome(tuning: Tuning, spelling: Spelling, order: (Type, Expr), runs: Runs) 
     "{machine.read_floats("xs", []).map(x => x.bits())}"
   }
 
-  (ending + items, tally_of(machine).merged)
+  (ending + items, tally_of(machine).merged + tally_of(machine).merged_on_cores)
 }
 
 // Returns whether the items are made of Ints.
@@ -126,7 +127,7 @@ fn fill(edit machine: Machine, item: Type) -> Bool {
 test "each way of writing a merge is recognized, for each kind of comparison" {
   (spelling, order) = (each(Spelling.all), each(orders()))
   runs = Runs { a: 1, b: 100, to: 200, a_size: 99, b_size: 100, center: 0 }
-  (found, merged) = outcome(eager, spelling, order, runs)
+  (found, merged) = outcome(each(eager, on_cores), spelling, order, runs)
   expect found == outcome(interpreted, spelling, order, runs).0
   expect merged > 90
 }
@@ -134,13 +135,14 @@ test "each way of writing a merge is recognized, for each kind of comparison" {
 test "a merge whose runs overlap, or run off the end, does what the interpreter does" {
   set_time_limit(120s)
   var rng = random.new(1)
+  tuning = each(eager, on_cores)
   for order in orders() {
     for _ in 0..60 {
       [a_start, b_start, start, a_size, b_size, center] =
         List.filled_by(6, _ => u8(rng.below(256))) else panic("there are six")
       runs = Runs { a: a_start, b: b_start, to: start, a_size, b_size, center }
       spelling = Spelling.all[rng.below(3)]
-      expect outcome(eager, spelling, order, runs).0
+      expect outcome(tuning, spelling, order, runs).0
         == outcome(interpreted, spelling, order, runs).0
     }
   }
@@ -151,6 +153,18 @@ test "a generated merge does what the interpreter does" (
   choice: u8,
   runs: Runs,
 ) {
+  tuning = each(eager, on_cores)
   order = orders()[choice % orders().size]
-  expect outcome(eager, spelling, order, runs).0 == outcome(interpreted, spelling, order, runs).0
+  expect outcome(tuning, spelling, order, runs).0 == outcome(interpreted, spelling, order, runs).0
+}
+
+test "a merge of sorted sides is mostly shared among the cores, ties and all" {
+  var machine = new_machine(tuning: Tuning { ..on_cores, parts: 3 }), rng = random.new(1)
+  numbers = List.filled_by(2000, _ => rng.below(100))
+  define_algorithms(edit machine)
+  machine.add_array("xs", :int, numbers.size)
+  machine.write_ints("xs", [], numbers)
+  machine.run([perform("sort", [xs.as_writable()])])
+  expect machine.read_ints("xs", []) == numbers.sorted()
+  expect tally_of(machine).merged_on_cores > 2 * tally_of(machine).merged
 }

@@ -11,6 +11,7 @@ import ./gate { Gate, Limit, passes_allowed, word_count }
 import ./linear { Term }
 import ./merge { Merge }
 import ./merge_plan { plan_merge }
+import ./merge_spread { spread_merge }
 import ./motion { max_passes }
 import ./spread { Part, Spread }
 import ./trace { Room, Trace, Unsuitable, trace_loop }
@@ -57,20 +58,27 @@ pub fn Plan.span(self) -> (Register, Register)? {
 }
 
 // How many passes have been run in each way.
-pub data Tally { batched: Int = 0, spread: Int = 0, merged: Int = 0 }
+pub data Tally { batched: Int = 0, spread: Int = 0, merged: Int = 0, merged_on_cores: Int = 0 }
 
 pub type FastLoops {
   pub readonly tuning: Tuning,
   // A merge has one for each side.
   banks: (Bank, Bank) = (Bank {}, Bank {}),
   parts: List<Part> = [],
+  merge_parts: List<(Bank, Bank)> = [],
   pub readonly tally: Tally = Tally {},
 }
 
 pub fn FastLoops.new(tuning: Tuning) -> FastLoops { FastLoops { tuning } }
 
 pub fn FastLoops.for_one_core(self) -> FastLoops {
-  FastLoops { tuning: Tuning { ..@tuning, min_passes_for_cores: max_passes + 1 } }
+  FastLoops {
+    tuning: Tuning {
+      ..@tuning,
+      min_passes_for_cores: max_passes + 1,
+      min_words_for_cores: 1 << 56,
+    },
+  }
 }
 
 // Makes room for every plan that another has room for.
@@ -79,10 +87,7 @@ pub fn FastLoops.make_room_like(edit self, other: FastLoops) { @banks = other.ba
 pub fn FastLoops.make_room(edit self, plan: Plan) {
   match plan.method {
     :batch(batch, _) => @banks.0.make_room(batch.program)
-    :merge(merge) => {
-      @banks.0.make_room(merge.first.keys)
-      @banks.1.make_room(merge.second.keys)
-    }
+    :merge(merge) => merge.make_room(edit @banks)
   }
 }
 
@@ -110,7 +115,8 @@ pub inline fn FastLoops.run(
       }
     }
     :merge(merge) => {
-      done = merge.run(edit registers, edit words, edit @banks)
+      done = merge.run(@tuning.min_words_for_cores, edit registers, edit words, edit @banks)
+        else return none
       @tally.merged += done
       allowance -= done * merge.item_size
     }
@@ -125,13 +131,30 @@ pub fn FastLoops.run_on_cores(
   edit registers: [Int],
   edit words: [Int],
 ) -> Size {
-  :batch(batch, some(spread)) =
-    plan.method else panic("`run` only asks for cores if the plan can use them")
-  passes = passes_allowed(batch.limits, registers)
-  @parts.grow_to(@tuning.parts, Part {})
-  done = spread.run(batch, passes, edit registers, edit words, edit @parts)
-  @tally.spread += done
-  @after_batch(batch.run(passes - done, edit registers, edit words, edit @banks.0))
+  match plan.method {
+    :batch(batch, some(spread)) => {
+      passes = passes_allowed(batch.limits, registers)
+      @parts.grow_to(@tuning.parts, Part {})
+      done = spread.run(batch, passes, edit registers, edit words, edit @parts)
+      @tally.spread += done
+      @after_batch(batch.run(passes - done, edit registers, edit words, edit @banks.0))
+    }
+    :batch(_, none) => panic("`run` only asks for cores if the plan can use them")
+    :merge(merge) => {
+      @merge_parts.grow_to(@tuning.parts, (Bank {}, Bank {}))
+      for edit banks in @merge_parts { merge.make_room(edit banks) }
+      @tally.merged_on_cores += spread_merge(
+        merge,
+        @tuning.min_words_for_cores,
+        edit registers,
+        edit words,
+        edit @merge_parts,
+      )
+      @tally.merged += merge.run(Int.max_value(), edit registers, edit words, edit @banks)
+        else panic("no run is that long")
+      @tuning.look_every
+    }
+  }
 }
 
 fn FastLoops.after_batch(edit self, done: Int) -> Size {

@@ -27,10 +27,15 @@ pub data Merge {
 pub data Side { from: Linear, limits: List<Limit>, keys: Program, key_column: u32 }
 
 // The addresses of each side's next item and of where it goes, or else of where those have to stop.
-data Cursors { first: Int, second: Int, to: Int }
+pub data Cursors { first: Int, second: Int, to: Int }
 
-// Returns how many passes it ran.
-pub fn Merge.run(self, edit registers: [Int], edit words: [Int], edit banks: (Bank, Bank)) -> Int {
+pub fn Merge.make_room(self, edit banks: (Bank, Bank)) {
+  banks.0.make_room(@first.keys)
+  banks.1.make_room(@second.keys)
+}
+
+// Where the merge is now, and how far it can go.
+pub inline fn Merge.bounds(self, registers: [Int], word_count: Size) -> (Cursors, Cursors) {
   size = Int(@item_size)
   start = Cursors {
     first: at(@first.from, registers),
@@ -39,25 +44,41 @@ pub fn Merge.run(self, edit registers: [Int], edit words: [Int], edit banks: (Ba
   }
 
   var end = Cursors {
-    first: end_of(start.first, passes_allowed(@first.limits, registers), size, words.size),
-    second: end_of(start.second, passes_allowed(@second.limits, registers), size, words.size),
-    to: end_of(start.to, passes_allowed(@limits, registers), size, words.size),
+    first: end_of(start.first, passes_allowed(@first.limits, registers), size, word_count),
+    second: end_of(start.second, passes_allowed(@second.limits, registers), size, word_count),
+    to: end_of(start.to, passes_allowed(@limits, registers), size, word_count),
   }
 
   keep_unread(start.first, edit end.first, start.second, edit end.second, start.to, size)
   keep_unread(start.second, edit end.second, start.first, edit end.first, start.to, size)
+  (start, end)
+}
+
+// Returns how many passes it ran, or none if at least `max_words` are sure to be moved.
+pub fn Merge.run(
+  self,
+  max_words: Int,
+  edit registers: [Int],
+  edit words: [Int],
+  edit banks: (Bank, Bank),
+) -> Int? {
+  (start, end) = @bounds(registers, words.size)
   if not start.is_before(end) { return 0 }
+  if start.words_until(end) >= max_words { return none }
   (firsts, seconds) = if @items_are_keys {
     merge_words(edit words, start, end)
   } else {
-    @merge_by_keys(registers, edit words, edit banks, start, end)
+    @merge_in_place(registers, edit words, edit banks, start, end)
   }
 
+  @advance(edit registers, firsts, seconds)
+  firsts + seconds
+}
+
+pub inline fn Merge.advance(self, edit registers: [Int], firsts: Int, seconds: Int) {
   for (register, by_first, by_second) in @counters {
     registers[register] += firsts * by_first + seconds * by_second
   }
-
-  firsts + seconds
 }
 
 inline fn at(address: Linear, registers: [Int]) -> Int {
@@ -72,6 +93,10 @@ inline fn end_of(start: Int, items: Int, size: Int, word_count: Size) -> Int {
 
 inline fn Cursors.is_before(self, end: Cursors) -> Bool {
   @first < end.first and @second < end.second and @to < end.to
+}
+
+pub inline fn Cursors.words_until(self, end: Cursors) -> Int {
+  min(min(end.first - @first, end.second - @second), end.to - @to)
 }
 
 // Keys are read ahead, so no pass may write over an item that a side has yet to take. If the side
@@ -108,10 +133,25 @@ inline fn merge_words(edit words: [Int], start: Cursors, end: Cursors) -> (Int, 
   (next.first - start.first, next.second - start.second)
 }
 
-// Which of a side's items its bank has the keys for, and the lane of the next one.
-data Window { passed: Int = 0, lane: Int = 0, size: Int = 0 }
+pub inline fn Merge.starts(self, registers: [Int]) -> Starts {
+  var starts = [0; max_anchors]
+  set_starts(edit starts, @anchors, registers)
+  starts
+}
 
-fn Merge.merge_by_keys(
+pub inline fn Merge.set_up(
+  self,
+  edit banks: (Bank, Bank),
+  registers: [Int],
+  words: [Int],
+  starts: Starts,
+) {
+  if @first.keys.setup.is_empty() and @second.keys.setup.is_empty() { return }
+  _ = banks.0.compute(@first.keys.setup, View { before: words }, registers, starts, 0, lanes)
+  _ = banks.1.compute(@second.keys.setup, View { before: words }, registers, starts, 0, lanes)
+}
+
+fn Merge.merge_in_place(
   self,
   registers: [Int],
   edit words: [Int],
@@ -119,39 +159,85 @@ fn Merge.merge_by_keys(
   start: Cursors,
   end: Cursors,
 ) -> (Int, Int) {
-  var starts = [0; max_anchors], first = Window {}, second = Window {}, next = copy start
-  set_starts(edit starts, @anchors, registers)
+  starts = @starts(registers)
+  @set_up(edit banks, registers, words, starts)
+  @merge_by_keys(edit words, none, start, end, (0, 0), starts, edit banks)
+}
+
+// Fills `result` from the `after` of `source`, in which each side has already `given` some items
+// since `start`. Returns how many the first side has then given in all.
+pub fn Merge.fill(
+  self,
+  edit result: [Int],
+  source: View,
+  start: Cursors,
+  given: (Int, Int),
+  starts: Starts,
+  edit banks: (Bank, Bank),
+) -> Int {
+  first = start.first - source.after_start + given.0 * @item_size
+  second = start.second - source.after_start + given.1 * @item_size
+  end = Cursors { first: first + result.size, second: second + result.size, to: result.size }
+  @merge_by_keys(
+    edit result,
+    source,
+    Cursors { first, second, to: 0 },
+    end,
+    given,
+    starts,
+    edit banks,
+  ).0
+}
+
+// Which of a side's items its bank has the keys for, and the lane of the next one.
+data Window { passed: Int, lane: Int = 0, size: Int = 0 }
+
+// The items come from `words` too, unless there's a `source`.
+inline fn Merge.merge_by_keys(
+  self,
+  edit words: [Int],
+  source: View?,
+  start: Cursors,
+  end: Cursors,
+  given: (Int, Int),
+  starts: Starts,
+  edit banks: (Bank, Bank),
+) -> (Int, Int) {
+  var first = Window { passed: given.0 }, second = Window { passed: given.1 }, next = copy start
+  size = Int(@item_size)
   while next.is_before(end) {
+    view = source else View { before: words }
     if first.lane == first.size {
-      @first.refill(
-        edit first,
-        (end.first - next.first) / @item_size,
-        edit banks.0,
-        registers,
-        words,
-        starts,
-      )
+      @first.refill(edit first, (end.first - next.first) / size, edit banks.0, view, starts)
     }
 
     if second.lane == second.size {
-      @second.refill(
-        edit second,
-        (end.second - next.second) / @item_size,
-        edit banks.1,
-        registers,
-        words,
-        starts,
-      )
+      @second.refill(edit second, (end.second - next.second) / size, edit banks.1, view, starts)
     }
 
-    // Each has one key more than is wanted, to be loaded ahead.
-    first_keys = banks.0.words[@first.key_column][first.lane..=first.size]
-    second_keys = banks.1.words[@second.key_column][second.lane..=second.size]
-    (firsts, seconds) = @merge_items(first_keys, second_keys, edit words, next, end.to)
+    keys = Keys {
+      first: banks.0.words[@first.key_column][first.lane..=first.size],
+      second: banks.1.words[@second.key_column][second.lane..=second.size],
+      flipped: @flipped,
+    }
+
+    // A size that's known here makes each copy a few moves.
+    (firsts, seconds) = match @item_size {
+      1 => keys.merge(edit words, source, next, end.to, 1)
+      2 => keys.merge(edit words, source, next, end.to, 2)
+      3 => keys.merge(edit words, source, next, end.to, 3)
+      4 => keys.merge(edit words, source, next, end.to, 4)
+      5 => keys.merge(edit words, source, next, end.to, 5)
+      6 => keys.merge(edit words, source, next, end.to, 6)
+      7 => keys.merge(edit words, source, next, end.to, 7)
+      8 => keys.merge(edit words, source, next, end.to, 8)
+      else => keys.merge(edit words, source, next, end.to, @item_size)
+    }
+
     (first.lane, second.lane) = (first.lane + firsts, second.lane + seconds)
-    next.first += firsts * @item_size
-    next.second += seconds * @item_size
-    next.to += (firsts + seconds) * @item_size
+    next.first += firsts * size
+    next.second += seconds * size
+    next.to += (firsts + seconds) * size
   }
 
   (first.passed + first.lane, second.passed + second.lane)
@@ -162,62 +248,31 @@ inline fn Side.refill(
   edit window: Window,
   left: Int,
   edit bank: Bank,
-  registers: [Int],
-  words: [Int],
+  view: View,
   starts: Starts,
 ) {
-  view = View { before: words }
-  if window.size == 0 and not @keys.setup.is_empty() {
-    _ = bank.compute(@keys.setup, view, registers, starts, 0, lanes)
-  }
-
   window = Window { passed: window.passed + window.size, size: min(left, lanes - 1) }
   _ = bank.compute(@keys.steps, view, [], starts, window.passed, window.size)
 }
 
-// A size that's known here makes each copy a few moves.
-inline fn Merge.merge_items(
-  self,
-  a: [Int],
-  b: [Int],
-  edit words: [Int],
-  start: Cursors,
-  end: Int,
-) -> (Int, Int) {
-  match @item_size {
-    1 => merge_sized(a, b, @flipped, edit words, start, end, 1)
-    2 => merge_sized(a, b, @flipped, edit words, start, end, 2)
-    3 => merge_sized(a, b, @flipped, edit words, start, end, 3)
-    4 => merge_sized(a, b, @flipped, edit words, start, end, 4)
-    5 => merge_sized(a, b, @flipped, edit words, start, end, 5)
-    6 => merge_sized(a, b, @flipped, edit words, start, end, 6)
-    7 => merge_sized(a, b, @flipped, edit words, start, end, 7)
-    8 => merge_sized(a, b, @flipped, edit words, start, end, 8)
-    else => merge_sized(a, b, @flipped, edit words, start, end, @item_size)
-  }
-}
+// Each side has one key more than is wanted, to be loaded ahead.
+data Keys { first: [Int], second: [Int], flipped: Int }
 
-inline fn merge_sized(
-  first_keys: [Int],
-  second_keys: [Int],
-  flipped: Int,
+inline fn Keys.merge(
+  self,
   edit words: [Int],
+  source: View?,
   start: Cursors,
   end: Int,
   size: u32,
 ) -> (Int, Int) {
-  var firsts = 0
-  var seconds = 0
-  var to = start.to
-  var a = first_keys[0] ^ flipped
-  var b = second_keys[0] ^ flipped
+  var firsts = 0, seconds = 0, to = start.to
+  var a = @first[0] ^ @flipped, b = @second[0] ^ @flipped
   (first, second): (Size, Size) = (start.first, start.second)
-  while firsts < first_keys.size - 1 and seconds < second_keys.size - 1 and to < end {
-    (after_a, after_b) = (first_keys[firsts + 1] ^ flipped, second_keys[seconds + 1] ^ flipped)
+  while firsts < @first.size - 1 and seconds < @second.size - 1 and to < end {
+    (after_a, after_b) = (@first[firsts + 1] ^ @flipped, @second[seconds + 1] ^ @flipped)
     (first_item, second_item, is_first) = (first + firsts * size, second + seconds * size, a < b)
-    from = if is_first { first_item } else { second_item }
-    words.copy_items(from, to, size)
-    words.prefetch(from + 2 * lanes * Int(size))
+    move_item(edit words, source, if is_first { first_item } else { second_item }, to, size)
     firsts += Int(is_first)
     seconds += Int(not is_first)
     to += size
@@ -226,4 +281,15 @@ inline fn merge_sized(
   }
 
   (firsts, seconds)
+}
+
+inline fn move_item(edit words: [Int], source: View?, from: Int, to: Int, size: u32) {
+  ahead = from + 2 * lanes * Int(size)
+  if source is some(view) {
+    words[to..to + size].copy_from(view.after[from..from + size])
+    view.after.prefetch(ahead)
+  } else {
+    words.copy_items(from, to, size)
+    words.prefetch(ahead)
+  }
 }
