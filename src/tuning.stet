@@ -14,7 +14,7 @@ pub data Tuning {
   // The calls that are made ahead of their turn at once, and the sizes that their arrays may have.
   helpers: Size = 4,
   min_call_words: Size = 1 << 14,
-  max_call_words: Size = 1 << 18,
+  max_call_words: Size = 1 << 17,
   // A call that does less than this isn't worth the copying.
   min_work_per_word: Size = 16,
 }

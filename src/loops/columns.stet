@@ -92,9 +92,12 @@ pub data Program {
 
 pub data Bank { words: List<[Int; lanes]> = [], floats: List<[F64; lanes]> = [] }
 
+// A list this long starts on a cache line, and vectors that straddle two lines are a third slower.
+const min_float_columns = 32
+
 pub fn Bank.make_room(edit self, program: Program) {
   @words.grow_to(program.word_columns, [0; lanes])
-  @floats.grow_to(program.float_columns, [0.0; lanes])
+  @floats.grow_to(max(min_float_columns, program.float_columns), [0.0; lanes])
 }
 
 // Runs steps for `wanted` passes, from `pass` on. Returns how many of them come before the first
