@@ -4,7 +4,7 @@ import random
 import unboxed { Machine }
 import unboxed/script {
   Expr, Function, Statement, assign, both, call, declare, declare_array, float, for_range, int,
-  perform, read_only, return_value, swap_places, variable, when, while_true,
+  opposite, perform, read_only, return_value, swap_places, variable, when, while_true,
 }
 import ./physics { body, define_physics }
 import ./stopwatch { Stopwatch }
@@ -56,6 +56,8 @@ fn jobs() -> List<(Text, List<Statement>)> {
     ("running mean", running_mean()),
     ("three bodies", [for_range("n", int(0), int(200_000), [step_of_first(3)]), first_body]),
     ("twelve bodies", [for_range("n", int(0), int(50_000), [step_of_first(12)]), first_body]),
+    ("all pairs", all_pairs()),
+    ("bottom-up sort", bottom_up_sort()),
     ("sort", [perform("sort", [xs.as_writable()]), return_value(xs.at(int(999)))]),
     ("sort again", [perform("sort", [xs.as_writable()]), return_value(xs.at(int(999)))]),
   ]
@@ -132,5 +134,53 @@ fn running_mean() -> List<Statement> {
       ]),
     ]),
     return_value(bodies.at(int(999)).field("mass")),
+  ]
+}
+
+fn all_pairs() -> List<Statement> {
+  (gap, pull) = (variable("gap"), variable("pull"))
+  (own, other) = (bodies.at(i).field("state"), bodies.at(j).field("state"))
+  [
+    for_range("i", int(0), int(3000), [
+      declare("pull", own.field("velocity")),
+      for_range("j", int(0), int(3000), [
+        when(opposite(i.equal(j)), [
+          declare("gap", other.field("position").subtract(own.field("position"))),
+          increase(pull, gap.scale(bodies.at(j).field("mass").divide(gap.dot(gap)))),
+        ]),
+      ]),
+      assign(own.field("velocity"), pull),
+    ]),
+    return_value(bodies.at(int(999))),
+  ]
+}
+
+fn bottom_up_sort() -> List<Statement> {
+  (merged, width, to) = (variable("merged"), variable("width"), variable("to"))
+  (middle, end, size) = (variable("middle"), variable("end"), int(1 << 19))
+  [from_left, from_right] = [i, j].map(from => {
+    [assign(merged.at(to), bodies.at(from)), increase(from, int(1)), increase(to, int(1))]
+  }) else panic("there are two")
+
+  [
+    declare_array("merged", body(3), size),
+    declare("width", int(1)),
+    while_true(width.less(size), [
+      declare("to", int(0)),
+      while_true(to.less(size), [
+        declare("middle", to.add(width)),
+        declare("end", middle.add(width)),
+        declare("i", to),
+        declare("j", middle),
+        while_true(both(i.less(middle), j.less(end)), [
+          when(bodies.at(j).less(bodies.at(i)), from_right, from_left),
+        ]),
+        while_true(i.less(middle), from_left),
+        while_true(j.less(end), from_right),
+      ]),
+      for_range("i", int(0), size, [assign(bodies.at(i), merged.at(i))]),
+      increase(width, width),
+    ]),
+    return_value(bodies.at(int(999))),
   ]
 }
