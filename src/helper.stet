@@ -108,6 +108,8 @@ fn Helper.copy_in(
 fn Helper.finishes(edit self, instances: [Instance], budget: Budget, edit stack: Stack) -> Bool {
   (max_size, tuning) = (@words.size + budget.scratch_words, copy @fast_loops.tuning)
   var looks = 0
+
+  // allow(may-not-terminate): the stack has an allowance of work.
   loop {
     pause = resume(instances, edit @words, edit stack, edit @fast_loops) catch _ { return false }
     match pause {

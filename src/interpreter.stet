@@ -1,6 +1,5 @@
 // The inner loop. It runs instructions and makes calls, and pauses if it would need the heap.
 
-import hint
 import ../errors { Cause }
 import ./instructions {
   Address, Binary, Branch, Call, Instance, Instruction, Item, Row, Rows, Run, first_argument,
@@ -291,7 +290,6 @@ fn look_at_loop(
   edit stack: Stack,
   edit fast: FastLoops,
 ) -> Pause? {
-  hint.no_inline()
   stack.allowance -= (fast.tuning.look_every - stack.countdown) * instance.weight
   if stack.allowance < 0 { return :allowance_spent }
   match instance.loops[number].state {
@@ -320,7 +318,6 @@ fn look_at_loop(
 inline fn go_around(top: u32, edit countdown: Int) -> Size {
   countdown -= 1
   if countdown > 0 { return top }
-  hint.cold_path()
   top - 1
 }
 

@@ -164,6 +164,8 @@ fn guess_calls(instances: [Instance], fast_loops: FastLoops, real: Stack) -> Lis
   var calls = [Entered.of(real, instances)].list()
   fast.make_room_like(fast_loops)
   stack.leave(0)
+
+  // allow(may-not-terminate): the stack has an allowance of work.
   while calls.size < fast.tuning.helpers {
     pause = resume(instances, edit nothing, edit stack, edit fast) catch failure {
       if failure is not OutOfReach(_) or stack.depth == 0 { break }

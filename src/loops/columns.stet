@@ -100,6 +100,11 @@ pub fn Bank.make_room(edit self, program: Program) {
   @floats.grow_to(max(min_float_columns, program.float_columns), [0.0; lanes])
 }
 
+pub fn Bank.make_room_like(edit self, other: Bank) {
+  @words.grow_to(other.words.size, [0; lanes])
+  @floats.grow_to(other.floats.size, [0.0; lanes])
+}
+
 // Runs steps for `wanted` passes, from `pass` on. Returns how many of them come before the first
 // whose arithmetic would fault. The other lanes are left with anything.
 pub simd fn Bank.compute(

@@ -82,7 +82,10 @@ pub fn FastLoops.for_one_core(self) -> FastLoops {
 }
 
 // Makes room for every plan that another has room for.
-pub fn FastLoops.make_room_like(edit self, other: FastLoops) { @banks = other.banks }
+pub fn FastLoops.make_room_like(edit self, other: FastLoops) {
+  @banks.0.make_room_like(other.banks.0)
+  @banks.1.make_room_like(other.banks.1)
+}
 
 pub fn FastLoops.make_room(edit self, plan: Plan) {
   match plan.method {

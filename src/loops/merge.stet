@@ -205,6 +205,8 @@ inline fn Merge.merge_by_keys(
 ) -> (Int, Int) {
   var first = Window { passed: given.0 }, second = Window { passed: given.1 }, next = copy start
   size = Int(@item_size)
+
+  // allow(may-not-terminate): each time around moves at least one item.
   while next.is_before(end) {
     view = source else View { before: words }
     if first.lane == first.size {

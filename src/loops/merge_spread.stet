@@ -15,6 +15,8 @@ pub fn spread_merge(
   edit parts: [(Bank, Bank)],
 ) -> Int {
   var done = 0
+
+  // allow(may-not-terminate): each round moves at least one item.
   loop {
     (start, end) = merge.bounds(registers, words.size)
 

@@ -44,6 +44,8 @@ pub fn schedule(
 // Adds the tasks that a node needs, depth first, so that few columns are in use at once.
 fn Scheduler.visit(edit self, wanted: NodeId) fails Unsuitable {
   var pending: List<(NodeId, Task?)> = [(wanted, none)]
+
+  // allow(may-not-terminate): each node's inputs are only added once.
   while pending.pop() is some((id, started)) {
     if started is some(task) {
       is_fixed = task.is_fixed and task.inputs.all(input => @tasks[input].is_fixed)

@@ -93,6 +93,7 @@ pub fn Spread.run(
     if not batch.set_up(edit part.bank, registers, words, starts) { return 0 }
   }
 
+  // allow(may-not-terminate): a round is longer than its overhang.
   loop {
     size = lanes * min(most_batches, (passes - 1 - done) / (lanes * parts.size))
     if size == 0 { break }

@@ -13,6 +13,8 @@ pub fn terms_of(edit graph: Graph, start: NodeId, end: NodeId) -> (List<NodeId>,
   }
 
   var terms = List<NodeId>(), sums = List<NodeId>(), sum = end
+
+  // allow(may-not-terminate): a node's inputs come before it.
   while sum != start and graph.node(sum) != :as_float(start) {
     sums.push(sum)
     (earlier, term) = match copy graph.node(sum) {

@@ -63,6 +63,8 @@ pub fn trace_loop(instances: [Instance], instance: u32, traced: Loop) -> Trace f
   var tracer = Tracer { instances, traced }, paths = List<Path>()
   registers = tracer.constants(instance)
   tracer.pending.push((Path {}, [Frame { instance, next: traced.top, registers }]))
+
+  // allow(may-not-terminate): there are at most `max_forks` more.
   while tracer.pending.pop() is some((path, frames)) {
     (tracer.path, tracer.frames) = (path, frames)
     if tracer.reaches_top() { paths.push(tracer.finished_path()) }
@@ -87,9 +89,9 @@ fn Tracer.frame(self) -> edit Frame { @frames[@frames.size - 1] }
 
 fn Tracer.reaches_top(edit self) -> Bool fails Unsuitable {
   instances = @instances
-  loop {
-    decreases max_work - @work
 
+  // allow(may-not-terminate): `spend` fails after `max_work` steps.
+  loop {
     @spend(1)
     (next, is_own_frame) = (@frame().next, @frames.size == 1)
     if is_own_frame and not @traced.start <= next < @traced.end { return false }
