@@ -232,3 +232,48 @@ test "what passes hand on to their neighbors gets across the seams between cores
 
   expect answers[0] == answers[1]
 }
+
+test "a pass still does what only shows in a fault, a temporary or a distant item" {
+  (far, large, row) = (variable("far"), variable("large"), variable("row"))
+  counts_passes = each(true, false)
+  pass = each<List<Statement>>(
+    [perform("ignore", [xs.at(i).as_writable(), xs.at(far).as_writable()])],
+    [declare("unused", i.add(large))],
+    [
+      declare("row", zero(vector(:int, 40))),
+      assign(row.at(int(30)), i),
+      assign(xs.at(i), row.at(i)),
+    ],
+    [assign(xs.at(i), xs.at(i.add(far)))],
+    [assign(xs.at(i.add(far)), xs.at(i))],
+  )
+
+  answers = [interpreted, on_cores].map(tuning => {
+    var machine = new_machine(tuning: tuning), ending = ""
+    machine.define(Function {
+      name: "ignore",
+      parameters: [writable("a", :int), writable("b", :int)],
+      body: [],
+    })
+
+    machine.add_array("xs", :int, 600)
+    machine.add_array("passes", :int, 500)
+    machine.write_ints("xs", [], numbers_for("xs", 600))
+    _ = machine.run([
+      declare("far", int(100)),
+      declare("large", int(Int.max_value() - 100)),
+      for_range(
+        "i",
+        int(0),
+        int(500),
+        pass + [assign(variable("passes").at(i), i)].first_items(Int(counts_passes)),
+      ),
+    ]) catch Fault(fault) {
+      ending = "{fault}"
+    }
+
+    (ending, machine.read_ints("xs", []), machine.read_ints("passes", []))
+  })
+
+  expect answers[0] == answers[1]
+}

@@ -128,6 +128,7 @@ test "a helper's calls are held to the machine's limits" {
   body = [
     declare_array("room", :int, each(int(0), n.multiply(n).multiply(n))),
     when(int(0).less(n), [return_value(deeper)]),
+    assign(items.at(int(0)), int(-1)),
   ]
   _ = compare(body, on_slices(10), limits)
 }

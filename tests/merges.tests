@@ -168,3 +168,30 @@ test "a merge of sorted sides is mostly shared among the cores, ties and all" {
   expect machine.read_ints("xs", []) == numbers.sorted()
   expect tally_of(machine).merged_on_cores > 2 * tally_of(machine).merged
 }
+
+test "a loop that also divides, or that looks beyond its next item, isn't taken for a merge" {
+  pass = each<List<Statement>>(
+    [
+      declare("unused", int(1).divide(a.subtract(int(20)))),
+      when(xs.at(a).less(xs.at(b)), move(a, to), move(b, to)),
+    ],
+    [when(xs.at(a.add(int(199))).less(xs.at(b)), move(a, to), move(b, to))],
+  )
+
+  answers = [interpreted, eager].map(tuning => {
+    var machine = new_machine(tuning: tuning), ending = ""
+    _ = fill(edit machine, :int)
+    _ = machine.run([
+      declare("a", int(0)),
+      declare("b", int(100)),
+      declare("to", int(200)),
+      while_true(both(a.less(int(100)), b.less(int(200))), pass + [advance(to)]),
+    ]) catch Fault(fault) {
+      ending = "{fault}"
+    }
+
+    (ending, machine.read_ints("xs", []), tally_of(machine).merged)
+  })
+
+  expect answers[0] == answers[1]
+}
