@@ -9,6 +9,11 @@
   pass a copy of a read-only value, so the function sees it as it was before the call. A read-only
   *array* could be millions of items, so we refuse that call and don't copy it behind the
   programmer's back.
+- **May the machine allocate in order to run a script faster?** SPEC.md says that inner loops
+  "allocate nothing". No pass of a loop does. But we allocate once to plan a busy loop, and keep a few
+  MB for the cores to work in. A series of large calls, such as a sort's, also borrows up to 32 MB for
+  copies until its script ends, if `Limits.max_words` has that to spare, and makes a few small
+  allocations for each of those calls. Raising `min_call_words` in src/tuning.stet turns that off.
 
 ## Rules that must always hold
 1. What I assign is a copy. It has the value that the source had before the assignment, even if the
@@ -42,5 +47,8 @@
 - One value, and one frame, take fewer than 2^32 words. An array may take more.
 - Removed arrays are reclaimed in batches, so memory can reach twice `Limits.max_words`. It's reused,
   and isn't given back until the machine is dropped.
+- A large script, or a large column, may use every core. `STET_CORES` limits that.
+- `Limits.max_words` doesn't count a call's registers, which are 16 words and about one more for each
+  of its scalars, arguments and indexed items.
 - Checking a script recurses over its syntax, so one that's nested over 30,000 deep may overflow
   the host's stack, which is a panic.

@@ -85,32 +85,52 @@ bounds the memory for arrays and frames (8 GiB unless you change it) and the dep
 (100,000). Nothing bounds a script's time.
 
 ## Speed
-test/millions.stet times these, for two million items on one core of a shared Xeon.
+The machine has faster ways to run some scripts. None changes an answer, a Float's rounding, a fault,
+or what had been assigned before a fault.
+- **A busy loop runs 64 passes side by side,** if its indexes move steadily. It may branch, call
+  functions, add to totals and share items with its neighbors. A long one is spread over the cores,
+  if none of its passes could fault or leave it.
+- **A loop that merges two runs** has each item's key worked out once, and a long one is spread too.
+- **A series of calls on separate large slices,** as in a recursive sort, is made on four cores.
 
-| Job | The machine | Compiled Stet |
+Everything else is interpreted. That includes a loop in which each pass needs the last one's answer,
+an index that's read from an array or multiplies two variables, and a loop that takes slices or has
+another loop of unknown length in it, though that inner loop may still be fast.
+
+bench/simulation.stet times these, for two million bodies in three dimensions and then in two, on a
+shared Xeon. Its peak is 240 MB. bench/unusual.stet times scripts that gain less, or nothing.
+
+| Job | Four cores | `STET_CORES=1` |
 |-|-:|-:|
-| `position += velocity * dt` | 45 ms | 22 ms |
-| A Runge-Kutta step under gravity | 360 ms | 27 ms |
-| Sorting Ints | 2.8 s | 0.09 s |
-| Sorting records by a script's function | 5.0 s | 0.47 s |
+| Loading and reading the bodies | 0.17 s | 0.32 s |
+| 20 steps: a drift, Runge-Kutta, springs and the energy | 0.58 s | 1.5 s |
+| Two sorts of bodies, by a script's function | 0.60 s | 1.3 s |
+| Two sorts of Ints | 0.28 s | 0.80 s |
+| Gravity between every pair of 5,000 bodies, twice | 0.17 s | 0.21 s |
+| In all | 1.8 s | 4.2 s |
 
 ## What's proved
-- The interpreter's loop never allocates. It pauses for the runtime to lay out a frame at a first
-  call, or to grow the stack, and those do allocate.
-- The routine that copies several words gives the destination what the source had before, however
-  they overlap, and changes no other word.
-- The overlap test says yes exactly when two ranges of words share one.
-- The run-time test of an index accepts it exactly when it's in range, and its item then lies inside
-  the array.
+- The interpreter's loop never allocates, even when it runs passes side by side or merges. It pauses
+  for the runtime to lay out a frame at a first call, grow the stack, plan a busy loop or use other
+  cores, and those do allocate.
+- The interpreter's routine that copies several words gives the destination what the source had
+  before, however they overlap, and changes no other word.
+- The interpreter's overlap test says yes exactly when two ranges of words share one.
+- The interpreter's test of an index accepts it exactly when it's in range, and its item then lies
+  inside the array.
 - The offsets that are worked out from a record's field sizes never overlap, and leave no padding.
 
 Those are about single steps. That the compiler takes the right steps, with the right addresses and
-sizes, is only tested. So the rules in NOTES.md are, as a whole, only tested:
+sizes, is only tested. The faster ways have their own copies, and test indexes and overlaps for many
+passes at once, and that's only tested too. So the rules in NOTES.md are, as a whole, only tested:
 - Thousands of random scripts with generic functions are compared with a plain version that boxes
   every value. That covers assignment, overlapping arguments, faults and generic calls.
+- Thousands of random loops and merges, and many series of calls, are run in the faster ways and
+  compared with the interpreter, faults included. Short loops are compared with the plain version too.
 - Types share a descriptor exactly when they're the same, over generated types.
 - Every pair of parts of a small array, and of slices, is tried as two writable arguments.
 - An integrator allocates as much for 5,000 bodies as for one.
-- The demo's functions give the same numbers as compiled Stet on two million items.
+- The demo's functions give the same numbers as compiled Stet on two million items, and so do the
+  benchmark's springs, energy and gravity on fewer. Only these two tests use real threads.
 
 Each access to the machine's memory is also checked against its bounds at run time.
