@@ -277,3 +277,27 @@ test "a pass still does what only shows in a fault, a temporary or a distant ite
 
   expect answers[0] == answers[1]
 }
+
+test "a loop's calls may index their own locals by a variable" {
+  (row, k) = (variable("row"), variable("k"))
+  ending = each<List<Statement>>(
+    [return_value(row.at(k))],
+    [assign(row.at(k.subtract(int(1))), i), return_value(row.at(int(0)))],
+  )
+
+  var machine = new_machine()
+  machine.define(Function {
+    name: "pick",
+    parameters: [read_only("i", :int), read_only("k", :int)],
+    result: :int,
+    body: [declare("row", make(vector(:int, 2), [int(-1), i]))] + ending,
+  })
+
+  machine.add_array("xs", :int, 10_000)
+  machine.run([
+    declare("k", int(1)),
+    for_range("i", int(0), xs.length(), [assign(xs.at(i), call("pick", [i, k]))]),
+  ])
+
+  for at, found in machine.read_ints("xs", []) { expect found == at }
+}

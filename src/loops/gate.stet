@@ -81,10 +81,12 @@ fn include(edit streams: Map<List<Term>, Stream>, address: Linear, is_written: B
 }
 
 // Only the frames of a pass's calls are above the top of the stack, so they overlap nothing else.
+// But they have several streams if a call indexes one of its locals by a variable.
 pub fn Stream.may_clash(self, other: Stream) -> Bool {
-  above = Linear.of_register(stack_top).terms
-  (@is_written or other.is_written) and @terms != above and other.terms != above
+  (@is_written or other.is_written) and @is_above_stack() == other.is_above_stack()
 }
+
+fn Stream.is_above_stack(self) -> Bool { @terms.any(term => term.register == stack_top) }
 
 // The test of whether two streams come within `margin` words of sharing one.
 pub fn Stream.nearness(self, other: Stream, margin: Int) -> Within fails Unsuitable {
