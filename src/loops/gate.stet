@@ -3,15 +3,30 @@
 import ../instructions { Register, first_scratch, stack_top }
 import ./columns { max_anchors }
 import ./graph { Graph }
-import ./linear { Linear, Term, Within, max_size, unbounded, value_of }
+import ./linear { Linear, Term, Within, is_bounded, max_size, sum_of, unbounded, value_of }
 import ./motion { max_passes }
 import ./trace { Path, Room, Unsuitable }
 
 // A sum that moves by `step` in each pass, and has to stay inside a range or else outside it.
 pub data Limit { range: Within, is_within: Bool, step: Int }
 
+// Whether it's met in a pass, counting from the one in which the sum is `value`.
+pub spec fn Limit.allows(self, value: Int, pass: Int) -> Bool {
+  (@range.low <= value + @step * pass <= @range.high) == @is_within
+}
+
+// A run also ends where the sum would jump right over the range, which only costs time.
+pub spec fn Limit.stops_at(self, value: Int, pass: Int) -> Bool {
+  moved = value + @step * pass
+  not @allows(value, pass) or value < @range.low <= moved or moved <= @range.high < value
+}
+
 // How many passes it allows, if the sum starts at `value`.
 pub inline fn Limit.passes_from(self, value: Int) -> Int {
+  claim 0 <= result <= max_passes
+  claim every pass in 0..result { @allows(value, pass) }
+  claim result == max_passes or @stops_at(value, result)
+
   (low, high) = (@range.low, @range.high)
   if (low <= value <= high) != @is_within { return 0 }
   if @step == 0 { return max_passes }
@@ -26,6 +41,15 @@ pub inline fn Limit.passes_from(self, value: Int) -> Int {
 }
 
 pub inline fn passes_allowed(limits: [Limit], registers: [Int]) -> Int {
+  // A run has every pass before the first that would break a limit, and no others.
+  claim 0 <= result <= max_passes
+  claim every limit in limits {
+    every pass in 0..result { limit.allows(sum_of(limit.range.terms, registers), pass) }
+  }
+
+  claim result == max_passes
+    or any limit in limits { limit.stops_at(sum_of(limit.range.terms, registers), result) }
+
   var passes = max_passes
   for limit in limits {
     passes = min(passes, limit.passes_from(value_of(limit.range.terms, registers)))
@@ -34,10 +58,31 @@ pub inline fn passes_allowed(limits: [Limit], registers: [Int]) -> Int {
   passes
 }
 
+// Whether every test has the answer that's beside it.
+pub spec fn are_met(bounds: [(Within, Bool)], registers: [Int]) -> Bool {
+  every bound in bounds { bound.0.holds(registers) == bound.1 }
+}
+
+pub spec fn are_bounded(bounds: [(Within, Bool)], registers: [Int]) -> Bool {
+  every bound in bounds { is_bounded(bound.0.terms, registers) }
+}
+
 // Joins the tests of one sum, so that it's only added up once.
 pub fn simplified(bounds: [(Within, Bool)]) -> List<(Within, Bool)> {
+  // The joined tests accept just what the separate ones do.
+  claim every registers: List<Int> {
+    if are_bounded(bounds, registers) { are_met(result, registers) == are_met(bounds, registers) }
+  }
+
   var ranges = Map<List<Term>, Within>(), gaps = Set<Within>()
-  for (range, is_within) in bounds {
+  for done, (range, is_within) in bounds {
+    invariant every terms, each in ranges { each.terms == terms }
+    invariant every registers: List<Int> {
+      if are_bounded(bounds, registers) {
+        all_hold(ranges, gaps, registers) == are_met(bounds[..done], registers)
+      }
+    }
+
     (low, high) = if is_within {
       (range.low, range.high)
     } else if range.low == -unbounded {
@@ -56,8 +101,16 @@ pub fn simplified(bounds: [(Within, Bool)]) -> List<(Within, Bool)> {
   ranges.map((_, range) => (range, true)) + gaps.map(range => (range, false))
 }
 
+spec fn all_hold(ranges: Map<List<Term>, Within>, gaps: Set<Within>, registers: [Int]) -> Bool {
+  (every _, range in ranges { range.holds(registers) })
+    and every gap in gaps { not gap.holds(registers) }
+}
+
 // The words that a pass uses at one sum of registers, from offset `low` to `high`.
 pub data Stream { terms: List<Term>, low: Int, high: Int, is_written: Bool = false }
+
+// Real offsets are far smaller, since no sum's constant is above `max_size`.
+pub spec fn Stream.is_small(self) -> Bool { -(1 << 60) <= @low <= @high <= 1 << 60 }
 
 pub fn streams_of(paths: [Path]) -> List<Stream> fails Unsuitable {
   var streams = Map<List<Term>, Stream>()
@@ -90,6 +143,15 @@ fn Stream.is_above_stack(self) -> Bool { @terms.any(term => term.register == sta
 
 // The test of whether two streams come within `margin` words of sharing one.
 pub fn Stream.nearness(self, other: Stream, margin: Int) -> Within fails Unsuitable {
+  claim if succeeds and @is_small() and other.is_small() and 0 <= margin <= 1 << 60 {
+    every registers: List<Int> {
+      (ours, theirs) = (sum_of(@terms, registers), sum_of(other.terms, registers))
+      result.holds(registers)
+        == (ours + @low <= theirs + other.high + margin
+          and theirs + other.low <= ours + @high + margin)
+    }
+  }
+
   distance = Linear { terms: @terms }.add_scaled(Linear { terms: other.terms }, -1)
     else fail Unsuitable {}
   Within.of(distance, other.low - @high - margin, other.high - @low + margin)
