@@ -3,7 +3,7 @@
 import ../word { from_float }
 import ./batch { Batch, Extent, Spot, Store, Total }
 import ./columns { Moving, Step }
-import ./gate { Limit, simplified, streams_of }
+import ./gate { Stream, limits_for, streams_of }
 import ./graph { Graph, Home, NodeId }
 import ./linear { Linear, Term, Within }
 import ./motion { Motion }
@@ -132,8 +132,7 @@ fn Planner.finish(edit self, paths: [Path]) -> Batch fails Unsuitable {
   delays = @delays(paths)
   (program, columns) = schedule(@graph, @motion, delays, wanted, edit @anchors)
   Batch {
-    limits: simplified(@bounds)
-      .map(((range, is_within)) => Limit { range, is_within, step: @step(range.terms) }),
+    limits: limits_for(@bounds, @motion),
     counters: @motion.counters.map((register, step) => (register, step)),
     program,
     goes_on: if may_leave { columns[goes_on].number } else { none },
@@ -183,11 +182,30 @@ fn Planner.add_streams(edit self, paths: [Path]) fails Unsuitable {
     }
 
     for second in streams[..at] {
-      if not first.may_clash(second) { continue }
-      margin = (lanes - 1) * min(@step(first.terms).abs(), @step(second.terms).abs())
-      @bounds.push((first.nearness(second, margin), false))
+      if first.may_clash(second) { @bounds.push((clash_test(first, second, @motion), false)) }
     }
   }
+}
+
+fn clash_test(one: Stream, other: Stream, motion: Motion) -> Within fails Unsuitable {
+  // If it's false in two passes of a batch, then no word is in one stream in the first pass and in
+  // the other stream in the second.
+  claim every first: List<Int> {
+    every later: List<Int> {
+      every lag in 1 - lanes..lanes {
+        if succeeds
+            and motion.leads_to(first, lag, later)
+            and not result.holds(first)
+            and not result.holds(later) {
+          every word: Int { not (one.has(word, first) and other.has(word, later)) }
+        }
+      }
+    }
+  }
+
+  (some(step), some(other_step)) = (motion.step(one.terms), motion.step(other.terms))
+    else fail Unsuitable {}
+  one.nearness(other, (lanes - 1) * min(step.abs(), other_step.abs()))
 }
 
 // A pass may read what an earlier one in its batch stores, as when each works on two neighbors.

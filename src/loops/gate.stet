@@ -4,7 +4,7 @@ import ../instructions { Register, first_scratch, stack_top }
 import ./columns { max_anchors }
 import ./graph { Graph }
 import ./linear { Linear, Term, Within, is_bounded, max_size, sum_of, unbounded, value_of }
-import ./motion { max_passes }
+import ./motion { Motion, max_passes }
 import ./trace { Path, Room, Unsuitable }
 
 // A sum that moves by `step` in each pass, and has to stay inside a range or else outside it.
@@ -106,11 +106,38 @@ spec fn all_hold(ranges: Map<List<Term>, Within>, gaps: Set<Within>, registers: 
     and every gap in gaps { not gap.holds(registers) }
 }
 
-// The words that a pass uses at one sum of registers, from offset `low` to `high`.
-pub data Stream { terms: List<Term>, low: Int, high: Int, is_written: Bool = false }
+// Turns the tests that each pass has to meet into limits on a whole run.
+pub fn limits_for(bounds: [(Within, Bool)], motion: Motion) -> List<Limit> fails Unsuitable {
+  // Every pass that the limits allow would have met every test.
+  claim every first: List<Int> {
+    every later: List<Int> {
+      every pass: Int {
+        if succeeds
+            and motion.leads_to(first, pass, later)
+            and are_bounded(bounds, later)
+            and 0 <= pass < passes_allowed(result, first) {
+          are_met(bounds, later)
+        }
+      }
+    }
+  }
 
-// Real offsets are far smaller, since no sum's constant is above `max_size`.
-pub spec fn Stream.is_small(self) -> Bool { -(1 << 60) <= @low <= @high <= 1 << 60 }
+  simplified(bounds).map(((range, is_within)) => Limit {
+    range,
+    is_within,
+    step: motion.step(range.terms) else fail Unsuitable {},
+  })
+}
+
+// An address's constant, and the place of a word in the value that's there.
+type Offset = Int where -2 * max_size <= it <= 2 * max_size
+
+// The words that a pass uses at one sum of registers, from offset `low` to `high`.
+pub data Stream { terms: List<Term>, low: Offset, high: Offset, is_written: Bool = false }
+
+pub spec fn Stream.has(self, word: Int, registers: [Int]) -> Bool {
+  @low <= word - sum_of(@terms, registers) <= @high
+}
 
 pub fn streams_of(paths: [Path]) -> List<Stream> fails Unsuitable {
   var streams = Map<List<Term>, Stream>()
@@ -142,8 +169,8 @@ pub fn Stream.may_clash(self, other: Stream) -> Bool {
 fn Stream.is_above_stack(self) -> Bool { @terms.any(term => term.register == stack_top) }
 
 // The test of whether two streams come within `margin` words of sharing one.
-pub fn Stream.nearness(self, other: Stream, margin: Int) -> Within fails Unsuitable {
-  claim if succeeds and @is_small() and other.is_small() and 0 <= margin <= 1 << 60 {
+pub fn Stream.nearness(self, other: Stream, margin: Size) -> Within fails Unsuitable {
+  claim if succeeds {
     every registers: List<Int> {
       (ours, theirs) = (sum_of(@terms, registers), sum_of(other.terms, registers))
       result.holds(registers)
@@ -162,6 +189,12 @@ pub const word_count = first_scratch
 
 // A helper only has part of the machine's memory, so an index that's in range isn't enough.
 pub fn Stream.is_in_memory(self) -> Within fails Unsuitable {
+  claim every registers: List<Int> {
+    if succeeds and word_count < registers.size and result.holds(registers) {
+      sum_of(@terms, registers) + @high < registers[word_count]
+    }
+  }
+
   excess = Linear { terms: @terms, constant: @high }.add_scaled(Linear.of_register(word_count), -1)
   Within.of(excess else fail Unsuitable {}, -unbounded, -1)
 }

@@ -3,7 +3,7 @@
 import ../instructions { Register }
 import ./columns { Anchor, Moving }
 import ./graph { Graph, Home }
-import ./linear { Linear, Term, max_size }
+import ./linear { Linear, Term, max_size, sum_of }
 import ./trace { Path, Unsuitable }
 
 // No counter can move by more than `max_size` in one run. A longer loop takes several runs.
@@ -41,10 +41,40 @@ pub fn step_of(graph: Graph, path: Path, register: Register) -> Int? {
   }
 }
 
+// Whether some passes could change the registers from `first` to `later`.
+pub spec fn Motion.leads_to(self, first: [Int], passes: Int, later: [Int]) -> Bool {
+  every register: Register {
+    change = (later.get(register) else 0) - (first.get(register) else 0)
+    if not @written.has(:register(register)) {
+      change == 0
+    } else if @counters.get(register) is some(step) {
+      change == step * passes
+    } else {
+      true
+    }
+  }
+}
+
+pub spec fn Motion.moves_by(self, terms: [Term], step: Int) -> Bool {
+  every first: List<Int> {
+    every later: List<Int> {
+      every passes: Int {
+        if @leads_to(first, passes, later) {
+          sum_of(terms, later) == sum_of(terms, first) + step * passes
+        }
+      }
+    }
+  }
+}
+
 // What each pass adds to a sum, if that's always the same.
 pub fn Motion.step(self, terms: [Term]) -> Int? {
+  claim if result is some(found) { @moves_by(terms, found) }
+
   var step = 0
-  for term in terms {
+  for done, term in terms {
+    invariant @moves_by(terms[..done], step)
+
     if @written.has(:register(term.register)) {
       step += term.factor * (try @counters.get(term.register))
     }

@@ -5,8 +5,9 @@ import ../instructions {
   Address, Binary, Branch, Call, Instance, Instruction, Loop, Row, Rows, Run, first_argument,
   frame_base, stack_top,
 }
+import ./gate { are_bounded, are_met }
 import ./graph { Comparison, FloatOperator, Graph, Home, IntOperator, NodeId }
-import ./linear { Linear, Term, Within, unbounded }
+import ./linear { Linear, Term, Within, is_between, unbounded }
 
 // A loop that's larger than this isn't worth the time to trace, and is left to the interpreter.
 const max_work = 20_000
@@ -262,8 +263,7 @@ fn Tracer.store(edit self, to: Address, values: [NodeId]) fails Unsuitable {
 fn Tracer.item(edit self, run: Run, index: NodeId) -> NodeId fails Unsuitable {
   position = @graph.linear(index) else fail Unsuitable {}
   length = @graph.linear(@get(run.length)) else fail Unsuitable {}
-  @assume(position, 0, unbounded, true)
-  @assume(position.add_scaled(length, -1) else fail Unsuitable {}, -unbounded, -1, true)
+  @path.assume_in_range(position, length)
   distance = @graph.add(:int(:multiply, index, @graph.constant(run.stride)))
   @graph.add(:int(:add, @offset(@get(run.first.base), run.first.offset), distance))
 }
@@ -271,8 +271,8 @@ fn Tracer.item(edit self, run: Run, index: NodeId) -> NodeId fails Unsuitable {
 fn Tracer.check_apart(edit self, first: Run, second: Run) fails Unsuitable {
   (first_size, second_size) = (@size_of(first), @size_of(second))
   if first_size == 0 or second_size == 0 { return }
-  distance = @locate(first.first).add_scaled(@locate(second.first), -1) else fail Unsuitable {}
-  @assume(distance, 1 - first_size, second_size - 1, false)
+  (start, other_start) = (@locate(first.first), @locate(second.first))
+  @path.assume_apart(start, first_size, other_start, second_size)
 }
 
 fn Tracer.size_of(edit self, run: Run) -> Int fails Unsuitable {
@@ -324,11 +324,51 @@ fn Tracer.count_up(edit self, on: Branch) -> NodeId fails Unsuitable {
   @compare(:less_int, on.left, on.right)
 }
 
-fn Tracer.assume(edit self, sum: Linear, low: Int, high: Int, is_within: Bool) fails Unsuitable {
+// This stands in for the interpreter's test of an index.
+fn Path.assume_in_range(edit self, index: Linear, length: Linear) fails Unsuitable {
+  claim every registers: List<Int> {
+    if succeeds and are_bounded(@bounds.keys(), registers) {
+      are_met(@bounds.keys(), registers)
+        == (are_met((old @bounds).keys(), registers)
+          and 0 <= index.value(registers) < length.value(registers))
+    }
+  }
+
+  @assume(index, 0, unbounded, true)
+  @assume(index.add_scaled(length, -1) else fail Unsuitable {}, -unbounded, -1, true)
+}
+
+// This stands in for the interpreter's test of two arguments.
+fn Path.assume_apart(edit self, start: Linear, size: Size, other: Linear, other_size: Size)
+    fails Unsuitable {
+  require size > 0, other_size > 0
+  claim every registers: List<Int> {
+    (ours, theirs) = (start.value(registers), other.value(registers))
+    share_a_word = max(ours, theirs) < min(ours + size, theirs + other_size)
+    if succeeds and are_bounded(@bounds.keys(), registers) {
+      are_met(@bounds.keys(), registers)
+        == (are_met((old @bounds).keys(), registers) and not share_a_word)
+    }
+  }
+
+  @assume(start.add_scaled(other, -1) else fail Unsuitable {}, 1 - size, other_size - 1, false)
+}
+
+fn Path.assume(edit self, sum: Linear, low: Int, high: Int, is_within: Bool) fails Unsuitable {
+  require low != unbounded, high != -unbounded, -unbounded <= sum.constant <= unbounded
+  claim every registers: List<Int> {
+    if succeeds and are_bounded(@bounds.keys(), registers) {
+      are_bounded((old @bounds).keys(), registers)
+        and are_met(@bounds.keys(), registers)
+          == (are_met((old @bounds).keys(), registers)
+            and is_between(sum.value(registers), low, high) == is_within)
+    }
+  }
+
   if sum.as_constant() is some(value) {
     if (low <= value <= high) != is_within { fail Unsuitable {} }
   } else {
-    @path.bounds.add((Within.of(sum, low, high), is_within))
+    @bounds.add((Within.of(sum, low, high), is_within))
   }
 }
 
