@@ -5,11 +5,14 @@ import parallel
 pub const chunk_words = 1 << 14
 
 pub fn clear(edit words: [Int]) {
+  claim every word in words { word == 0 }
+
   words.parallel_chunks(chunk_words, (_, edit chunk) => chunk.fill(0))
 }
 
 pub fn copy_into(edit to: [Int], from: [Int]) {
   require to.size == from.size
+  claim to == from
 
   to.parallel_chunks(
     chunk_words,
@@ -17,8 +20,17 @@ pub fn copy_into(edit to: [Int], from: [Int]) {
   )
 }
 
+// The destination has what the source had before, and no other word has changed.
+pub spec fn is_copied(before: [Int], after: [Int], from: Int, to: Int, size: Int) -> Bool {
+  after.size == before.size and every at in 0..after.size {
+    after[at] == before.get(if to <= at < to + size { at - to + from } else { at })
+  }
+}
+
 // The two may overlap.
 pub fn copy_within(edit words: [Int], from: Size, to: Size, size: Size) {
+  claim is_copied(old words, words, from, to, size)
+
   if from + size <= to {
     copy_into(edit words[to..][..size], words[..to][from..from + size])
   } else if to + size <= from {
@@ -30,11 +42,16 @@ pub fn copy_within(edit words: [Int], from: Size, to: Size, size: Size) {
 
 pub fn are_equal(left: [Int], right: [Int]) -> Bool {
   require left.size == right.size
+  claim result == (left == right)
 
-  parallel
-    .filled_by(
-      left.size.ceil_div(chunk_words),
-      at => left.chunk_up_to(at, chunk_words) == right.chunk_up_to(at, chunk_words),
-    )
-    .all(is_equal => is_equal)
+  matches = parallel.filled_by(
+    left.size.ceil_div(chunk_words),
+    at => left.chunk_up_to(at, chunk_words) == right.chunk_up_to(at, chunk_words),
+  )
+
+  prove every at in 0..left.size {
+    if matches[at / chunk_words] { left[at] == right[at] }
+  }
+
+  matches.all(is_equal => is_equal)
 }

@@ -2,6 +2,7 @@
 // third. No processor can guess which, so the choice is made without a branch. What's compared of
 // each item, which is its key, is worked out once, and for many items side by side.
 
+import ../bulk { is_copied }
 import ../instructions { Register }
 import ./columns { Bank, Program, Starts, View, max_anchors, set_starts }
 import ./gate { Limit, passes_allowed }
@@ -286,6 +287,12 @@ inline fn Keys.merge(
 }
 
 inline fn move_item(edit words: [Int], source: View?, from: Int, to: Int, size: u32) {
+  claim if source is some(view) {
+    words == (old words)[..to] + view.after[from..from + size] + (old words)[to + size..]
+  } else {
+    is_copied(old words, words, from, to, size)
+  }
+
   ahead = from + 2 * lanes * Int(size)
   if source is some(view) {
     words[to..to + size].copy_from(view.after[from..from + size])
