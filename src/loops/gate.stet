@@ -40,13 +40,14 @@ pub inline fn Limit.passes_from(self, value: Int) -> Int {
   min(max_passes, 1 + (if @step.abs() == 1 { room } else { room / @step.abs() }))
 }
 
-pub inline fn passes_allowed(limits: [Limit], registers: [Int]) -> Int {
-  // A run has every pass before the first that would break a limit, and no others.
-  claim 0 <= result <= max_passes
-  claim every limit in limits {
-    every pass in 0..result { limit.allows(sum_of(limit.range.terms, registers), pass) }
-  }
+pub spec fn all_allow(limits: [Limit], registers: [Int], pass: Int) -> Bool {
+  every limit in limits { limit.allows(sum_of(limit.range.terms, registers), pass) }
+}
 
+pub inline fn passes_allowed(limits: [Limit], registers: [Int]) -> Int {
+  // No pass of the run breaks a limit, and the run only ends where a limit stops it.
+  claim 0 <= result <= max_passes
+  claim every pass in 0..result { all_allow(limits, registers, pass) }
   claim result == max_passes
     or any limit in limits { limit.stops_at(sum_of(limit.range.terms, registers), result) }
 
@@ -139,21 +140,105 @@ pub spec fn Stream.has(self, word: Int, registers: [Int]) -> Bool {
   @low <= word - sum_of(@terms, registers) <= @high
 }
 
+type Streams = Map<List<Term>, Stream>
+
+pub spec fn Stream.covers(self, address: Linear, is_written: Bool) -> Bool {
+  @terms == address.terms and @low <= address.constant <= @high and (@is_written or not is_written)
+}
+
+// Whether a path writes at this address, or else whether it reads there.
+pub spec fn touches(path: Path, address: Linear, is_written: Bool) -> Bool {
+  if is_written {
+    path.scribbles.has(address) or path.writes.has(:memory(address))
+  } else {
+    path.reads.has(address)
+  }
+}
+
 pub fn streams_of(paths: [Path]) -> List<Stream> fails Unsuitable {
-  var streams = Map<List<Term>, Stream>()
-  for path in paths {
-    for address in path.reads { include(edit streams, address, false) }
-    for address in path.scribbles { include(edit streams, address, true) }
-    for home, _ in path.writes {
-      if home is :memory(address) { include(edit streams, address, true) }
+  // No word that a pass reads or writes is left out.
+  claim every address: Linear {
+    every is_written: Bool {
+      if succeeds and any path in paths { touches(path, address, is_written) } {
+        any stream in result { stream.covers(address, is_written) }
+      }
     }
+  }
+
+  var streams = Streams()
+  for done, path in paths {
+    invariant is_keyed(streams)
+    invariant every address: Linear {
+      every is_written: Bool {
+        every at in 0..done {
+          if touches(paths[at], address, is_written) { includes(streams, address, is_written) }
+        }
+      }
+    }
+
+    include_path(edit streams, path)
   }
 
   if streams.size > max_anchors { fail Unsuitable {} }
   streams.values()
 }
 
-fn include(edit streams: Map<List<Term>, Stream>, address: Linear, is_written: Bool) {
+spec fn is_keyed(streams: Streams) -> Bool {
+  every terms, stream in streams { stream.terms == terms }
+}
+
+spec fn includes(streams: Streams, address: Linear, is_written: Bool) -> Bool {
+  streams.get(address.terms) is some(stream) and stream.covers(address, is_written)
+}
+
+spec fn includes_all(streams: Streams, earlier: Streams) -> Bool {
+  every address: Linear {
+    every is_written: Bool {
+      if includes(earlier, address, is_written) { includes(streams, address, is_written) }
+    }
+  }
+}
+
+fn include_path(edit streams: Streams, path: Path) {
+  proved require is_keyed(streams)
+  claim is_keyed(streams) and includes_all(streams, old streams)
+  claim every address: Linear {
+    every is_written: Bool {
+      if touches(path, address, is_written) { includes(streams, address, is_written) }
+    }
+  }
+
+  for address in path.reads {
+    invariant is_keyed(streams) and includes_all(streams, old streams)
+    invariant every each in path.reads { _rest.has(each) or includes(streams, each, false) }
+
+    include(edit streams, address, false)
+  }
+
+  spec with_reads = streams
+  for done, address in path.scribbles {
+    invariant is_keyed(streams) and includes_all(streams, with_reads)
+    invariant every at in 0..done { includes(streams, path.scribbles[at], true) }
+
+    include(edit streams, address, true)
+  }
+
+  spec with_scribbles = streams
+  for home, _ in path.writes {
+    invariant is_keyed(streams) and includes_all(streams, with_scribbles)
+    invariant every each, _ in path.writes {
+      if each is :memory(written) and not _rest.has(each) { includes(streams, written, true) }
+    }
+
+    if home is :memory(address) { include(edit streams, address, true) }
+  }
+}
+
+fn include(edit streams: Streams, address: Linear, is_written: Bool) {
+  proved require is_keyed(streams)
+  claim is_keyed(streams) and includes(streams, address, is_written)
+  claim includes_all(streams, old streams)
+
   (terms, offset) = (address.terms, address.constant)
   edit stream = streams.get_or_insert(terms, Stream { terms, low: offset, high: offset })
   (stream.low, stream.high) = (min(stream.low, offset), max(stream.high, offset))

@@ -5,7 +5,7 @@
 import ../bulk { is_copied }
 import ../instructions { Register }
 import ./columns { Bank, Program, Starts, View, max_anchors, set_starts }
-import ./gate { Limit, passes_allowed }
+import ./gate { Limit, all_allow, passes_allowed }
 import ./linear { Linear, Term, value_of }
 import ./transfer { lanes }
 
@@ -35,8 +35,47 @@ pub fn Merge.make_room(self, edit banks: (Bank, Bank)) {
   banks.1.make_room(@second.keys)
 }
 
+// This is about the pass that comes once each side has given so many items, if `end` lets it run.
+pub spec fn Merge.is_safe(
+  self,
+  registers: [Int],
+  start: Cursors,
+  end: Cursors,
+  firsts: Int,
+  seconds: Int,
+) -> Bool {
+  (first, second) = (start.first + firsts * @item_size, start.second + seconds * @item_size)
+  to = start.to + (firsts + seconds) * @item_size
+  if first < end.first and second < end.second and to < end.to {
+    all_allow(@first.limits, registers, firsts)
+      and all_allow(@second.limits, registers, seconds)
+      and all_allow(@limits, registers, firsts + seconds)
+      and (to + @item_size <= first or end.first <= to)
+      and (to + @item_size <= second or end.second <= to)
+  }
+}
+
+// Each side either ends before the result begins, or stays ahead of it until the other side ends.
+pub spec fn Cursors.keeps_unread(self, end: Cursors) -> Bool {
+  (end.first <= @to or end.second - @second <= @first - @to)
+    and (end.second <= @to or end.first - @first <= @second - @to)
+}
+
+// Whether `end` is a whole number of items on from `start`.
+spec fn is_whole(start: Int, end: Int, size: Int) -> Bool { size > 0 and (end - start) % size == 0 }
+
 // Where the merge is now, and how far it can go.
 pub inline fn Merge.bounds(self, registers: [Int], word_count: Size) -> (Cursors, Cursors) {
+  // Whichever items it takes, each pass meets the limits, and spoils no item that a later one
+  // wants.
+  claim every firsts: Size {
+    every seconds: Size {
+      if @item_size > 0 { @is_safe(registers, result.0, result.1, firsts, seconds) }
+    }
+  }
+
+  claim if @item_size > 0 { result.0.keeps_unread(result.1) }
+
   size = Int(@item_size)
   start = Cursors {
     first: at(@first.from, registers),
@@ -88,6 +127,10 @@ inline fn at(address: Linear, registers: [Int]) -> Int {
 
 // A run stops short of the last word of memory, so that there's always one to load ahead.
 inline fn end_of(start: Int, items: Int, size: Int, word_count: Size) -> Int {
+  claim if size > 0 and items >= 0 {
+    is_whole(start, result, size) and result <= start + items * size
+  }
+
   end = start + items * size
   if end < word_count { end } else { start + (word_count - 1 - start) / size * size }
 }
@@ -110,6 +153,14 @@ inline fn keep_unread(
   to: Int,
   size: Int,
 ) {
+  claim if is_whole(side, old side_end, size) and is_whole(other, old other_end, size) {
+    is_whole(side, side_end, size)
+      and is_whole(other, other_end, size)
+      and side_end <= old side_end
+      and other_end <= old other_end
+      and (side_end <= to or other_end - other <= side - to)
+  }
+
   if side < to {
     if side_end > to { side_end = to - (to - side) % size }
   } else if other_end - other > side - to {
@@ -117,11 +168,59 @@ inline fn keep_unread(
   }
 }
 
+// How many of a plain merge's first passes take from the first side.
+spec fn plain_firsts(words: [Int], start: Cursors, passes: Int) -> Int {
+  if passes <= 0 { return 0 }
+  firsts = plain_firsts(words, start, passes - 1)
+  (a, b) =
+    (words.get(start.first + firsts) else 0, words.get(start.second + passes - 1 - firsts) else 0)
+  if a < b { firsts + 1 } else { firsts }
+}
+
+// Each pass has stored the word that a plain merge takes, and no other word has changed.
+spec fn is_merged(before: [Int], after: [Int], start: Cursors, passes: Int) -> Bool {
+  after.size == before.size and every at in 0..after.size {
+    after[at] == before.get(
+      if start.to <= at < start.to + passes {
+        plain_source(before, start, at - start.to)
+      } else {
+        at
+      }
+    )
+  }
+}
+
+spec fn plain_source(words: [Int], start: Cursors, pass: Int) -> Int {
+  firsts = plain_firsts(words, start, pass)
+  if plain_firsts(words, start, pass + 1) > firsts {
+    start.first + firsts
+  } else {
+    start.second + pass - firsts
+  }
+}
+
 // Returns how many items each side gave. Each side's next word is loaded before it's known to be
 // wanted, so that no comparison waits for memory.
 inline fn merge_words(edit words: [Int], start: Cursors, end: Cursors) -> (Int, Int) {
+  claim if start.keeps_unread(end) {
+    is_merged(old words, words, start, result.0 + result.1)
+      and result.0 == plain_firsts(old words, start, result.0 + result.1)
+  }
+
   var next = copy start, a = words[start.first], b = words[start.second]
   while next.is_before(end) {
+    spec passes = next.to - start.to
+
+    invariant next.first >= start.first and next.second >= start.second
+    invariant passes == next.first - start.first + next.second - start.second
+    invariant if start.keeps_unread(end) {
+      is_merged(old words, words, start, passes)
+        and next.first == start.first + plain_firsts(old words, start, passes)
+        and if next.is_before(end) {
+          a == (old words).get(next.first) and b == (old words).get(next.second)
+        }
+    }
+
     (after_a, after_b, is_first) = (words[next.first + 1], words[next.second + 1], a < b)
     words[next.to] = min(a, b)
     next.first += Int(is_first)

@@ -108,6 +108,18 @@ pub fn Spread.run(
 
 // Whether the items that are changed are clear of all that's only read, over the whole run.
 fn Spread.is_apart(self, starts: Starts, passes: Int) -> Bool {
+  claim if result and @changed is some(items) {
+    every other in @others {
+      every pass in 0..passes {
+        (start, used) = (
+          starts[items.anchor] + items.offset,
+          starts[other.first.anchor] + other.first.offset + other.first.step * pass,
+        )
+        used + other.size <= start or start + items.step * passes <= used
+      }
+    }
+  }
+
   changed = @changed else return true
   @others.all(other => {
     (first, last) = (other.first.at(starts, 0), other.first.at(starts, passes - 1))
