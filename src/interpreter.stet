@@ -120,9 +120,9 @@ pub fn resume(
         :item(item) => _ = find(edit registers, item)
         :slice(to, to_length, run, first, last) => {
           (start, end, length) = (registers[first], registers[last], registers[run.length])
-          if not 0 <= start <= end <= length { fail :slice_out_of_range(start, end, length) }
-          registers[to] = at(registers, run.first) + start * run.stride
-          registers[to_length] = end - start
+          (address, count) = slice_of(at(registers, run.first), length, run.stride, start, end)
+          registers[to] = address
+          registers[to_length] = count
         }
         :copy_items(target, source) => {
           (room, length) = (registers[target.length], registers[source.length])
@@ -410,12 +410,30 @@ inline fn find(edit registers: [Int], item: Item) -> Int fails Cause {
 
 inline fn item_address(first: Int, length: Int, stride: u32, index: Int) -> Int fails Cause {
   claim succeeds == (0 <= index < length)
+  claim if succeeds { result == first + index * stride }
   claim if succeeds {
     first <= result and result + stride <= first + length * stride
   }
 
   if not 0 <= index < length { fail :index_out_of_range(index, length) }
   first + index * stride
+}
+
+// Returns the address of a slice's first item, and how many it has.
+inline fn slice_of(first: Int, length: Int, stride: u32, start: Int, end: Int) -> (Int, Int)
+    fails Cause {
+  claim succeeds == (0 <= start <= end <= length)
+  claim if succeeds {
+    result.0 == first + start * stride and result.1 == end - start
+  }
+
+  // A slice never reaches a word outside its array.
+  claim if succeeds {
+    result.1 >= 0 and first <= result.0 and result.0 + result.1 * stride <= first + length * stride
+  }
+
+  if not 0 <= start <= end <= length { fail :slice_out_of_range(start, end, length) }
+  (first + start * stride, end - start)
 }
 
 // The words from `start` to just before `end`.

@@ -88,33 +88,81 @@ fn Compiler.prepare_call(edit self, name: Text, types: [Type], arguments: [Expr]
 // or a later argument, could change it.
 fn Compiler.argument(edit self, parameter: Parameter, arguments: [Expr], at: Size) -> Typed
     fails Mistake {
+  claim if succeeds
+      and not parameter.is_writable
+      and result.type is not :array(_)
+      and may_change(arguments, at) {
+    @code.last() is some(:copy(to, _)) and to == result.place and @live.last() == to
+  }
+
   if parameter.is_writable {
     :writable(place) = arguments[at] else fail :needs_writable(parameter.name)
     return @writable(place).0
   }
 
   found = @lower(arguments[at])
-  root = root_of(arguments[at]) else return found
-  may_change = arguments[..at].any(earlier => lends(earlier, root))
-    or arguments[at + 1..].any(later => contains(later, inner => lends(inner, root)))
-  if may_change and found.type is not :array(_) { @copy_of(found) } else { found }
+  if may_change(arguments, at) and found.type is not :array(_) { @copy_of(found) } else { found }
+}
+
+fn may_change(arguments: [Expr], at: Size) -> Bool {
+  claim every name: Text {
+    if is_part_of(arguments[at], name) { result == could_change(arguments, at, name) }
+  }
+
+  root = root_of(arguments[at]) else return false
+  arguments[..at].any(earlier => lends(earlier, root))
+    or arguments[at + 1..].any(later => contains(later, :write_to(root)))
 }
 
 // Whether an expression passes a part of this variable to be written.
-fn lends(expr: Expr, root: Text) -> Bool { expr is :writable(place) and root_of(place) == root }
+fn lends(expr: Expr, root: Str) -> Bool { expr is :writable(place) and root_of(place) == root }
 
 // Tests each writable argument against the others that are passed where they lie, which are the
 // writable ones and the arrays.
 fn Compiler.check_overlaps(edit self, arguments: [Expr], values: [Typed]) fails Mistake {
+  // It adds a test of just those pairs that could alias, and each test is of the two whole values.
+  claim if succeeds {
+    (old @code).is_prefix_of(@code)
+      and tests_pairs(@code[old @code.size..], arguments, values, arguments.size, 0)
+  }
+
   for second in 0..arguments.size {
+    invariant (old @code).is_prefix_of(@code)
+      and tests_pairs(@code[old @code.size..], arguments, values, second, 0)
+
     for first in 0..second {
-      if may_clash(arguments[first], arguments[second], values[second].type)
-          or may_clash(arguments[second], arguments[first], values[first].type) {
+      invariant (old @code).is_prefix_of(@code)
+        and tests_pairs(@code[old @code.size..], arguments, values, second, first)
+
+      if needs_test(arguments, values, first, second) {
         (left, right) = (@extent(values[first]), @extent(values[second]))
         @emit(:check_apart(left, right, (u32(first), u32(second))))
       }
     }
   }
+}
+
+fn needs_test(arguments: [Expr], values: [Typed], first: Size, second: Size) -> Bool {
+  require first < second < arguments.size, values.size == arguments.size
+  claim result == could_alias(arguments, values, first, second)
+
+  // The variable that they share is the one that's written.
+  prove every argument in [arguments[first], arguments[second]] {
+    if argument is :writable(place)
+        and root_of(place) is some(name)
+        and share(
+          arguments[first],
+          values[first].type,
+          arguments[second],
+          values[second].type,
+          name,
+        ) {
+      could_alias(arguments, values, first, second)
+    }
+  }
+
+  may_clash(arguments[first], arguments[second], values[second].type)
+    or may_clash(arguments[second], arguments[first], values[first].type)
 }
 
 fn may_clash(argument: Expr, other: Expr, other_type: Type) -> Bool {

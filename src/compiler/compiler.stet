@@ -1,6 +1,6 @@
 // Checks a script's types and turns it into bytecode, in one pass.
 
-part statements, expressions, places, calls
+part statements, expressions, places, calls, aliasing
 
 import ../../errors { Mistake }
 import ../../script { Expr, Function, Parameter, Statement, Type, TypeParameter }

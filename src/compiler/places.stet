@@ -73,9 +73,7 @@ fn Compiler.slice(edit self, owner: Expr, start: Expr, end: Expr) -> Typed fails
   found = @lower(owner)
   (whole, type) = @items(found)
   var first = @value_of_type(start, :int)
-  if contains(end, inner => inner is :writable(_)) {
-    first = @copy_of(Typed { place: first, type: :int }).place
-  }
+  if contains(end, :any_write) { first = @copy_of(Typed { place: first, type: :int }).place }
 
   last = @value_of_type(end, :int)
   part = Items { first: @add_slot(type, :reference), length: @temporary(:int) }
@@ -98,6 +96,8 @@ fn Compiler.items(edit self, found: Typed) -> (Items, Type) fails Mistake {
 
 // The variable that an expression is a part of, if it's a place.
 fn root_of(expr: Expr) -> Text? {
+  claim every name: Text { (result == name) == is_part_of(expr, name) }
+
   match expr {
     :variable(name) => name
     :field_of(owner, _) | :item_of(owner, _) | :slice_of(owner, _, _) => root_of(owner)
@@ -105,11 +105,26 @@ fn root_of(expr: Expr) -> Text? {
   }
 }
 
-// Whether an expression, or any that's inside it, passes a test.
-fn contains(expr: Expr, test: fn(Expr) -> Bool) -> Bool {
+// What an expression may do with a variable.
+type Use = any_write | write_to(Str) | mention(Str)
+
+fn Use.is_made_by(self, expr: Expr) -> Bool {
+  match self {
+    :any_write => expr is :writable(_)
+    :write_to(root) => lends(expr, root)
+    :mention(root) => expr is :variable(name) and name == root
+  }
+}
+
+// Whether an expression, or any that's inside it, makes this use of a variable.
+fn contains(expr: Expr, use: Use) -> Bool {
+  claim result == is_anywhere_in(expr, use)
+
   var pending: List<read Expr> = [expr]
   while pending.pop() is some(next) {
-    if test(next) { return true }
+    invariant is_anywhere_in(expr, use) == any each in pending { is_anywhere_in(each, use) }
+
+    if use.is_made_by(next) { return true }
     match next {
       :int(_) | :float(_) | :bool(_) | :variable(_) | :zero(_) => {}
       :field_of(inner, _) | :length_of(inner) | :writable(inner) | :opposite(inner) =>

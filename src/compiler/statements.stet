@@ -103,8 +103,15 @@ fn Compiler.assign(edit self, to: Expr, from: Expr) fails Mistake {
     return @emit(:copy_items(to_items, from_items))
   }
 
-  is_unseen = root.access == :private and not contains(from, inner => inner == :variable(root.name))
-  @store(from, found.type, Target { place: found.place, is_unseen })
+  @store(from, found.type, Target { place: found.place, is_unseen: is_unseen_by(from, root) })
+}
+
+fn is_unseen_by(source: Expr, root: Variable) -> Bool {
+  // A value is never built in a variable that its source reads, or that a fault would leave in
+  // view.
+  claim result == (root.access == :private and not is_anywhere_in(source, :mention(root.name)))
+
+  root.access == :private and not contains(source, :mention(root.name))
 }
 
 fn Compiler.choose(edit self, condition: Expr, then: [Statement], otherwise: [Statement])
