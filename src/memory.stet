@@ -12,6 +12,19 @@ pub data Array { item: Type, descriptor: DescriptorId, stride: u32, address: Siz
 
 fn Array.size(self) -> Size { @length * @stride }
 
+pub spec fn Array.end(self) -> Int { @address + @length * @stride }
+
+pub spec fn Array.is_apart_from(self, other: Array) -> Bool {
+  min(@end(), other.end()) <= max(@address, other.address)
+}
+
+// Whether it's the same array as it was, with the same words, wherever those are now.
+pub spec fn Array.is_intact(self, words: [Int], was: Array, old_words: [Int]) -> Bool {
+  self == (Array { ..was, address: @address }) and every at in 0..@length * @stride {
+    words.get(@address + at) == old_words.get(was.address + at)
+  }
+}
+
 // The same part of every item in an array.
 pub data Column { address: Size, width: u32, stride: u32, length: Size }
 
@@ -22,6 +35,22 @@ pub type Memory {
   // The words below the stack that belonged to arrays that have been removed.
   gap_words: Size = 0,
   max_words: Size,
+}
+  // No two arrays share a word, and none shares one with the stack.
+  claim every _, array in @arrays { array.end() <= @stack_start }
+  claim are_apart(@arrays.values())
+  // The arrays take just the words of their items, and those are within the limit.
+  claim @stack_start - @gap_words == @arrays.values().sum(array => array.length * array.stride)
+  claim @stack_start - @gap_words <= @max_words
+
+// Whether every array but one is just as it was.
+pub spec fn Memory.keeps_others(self, before: Memory, changed: Str) -> Bool {
+  every name: Text {
+    name == changed or match (@arrays.get(name), before.arrays.get(name)) {
+      (some(array), some(was)) => array.is_intact(@words, was, before.words)
+      (array, was) => array is none and was is none
+    }
+  }
 }
 
 pub fn Memory.new(max_words: Size) -> Memory { Memory { max_words } }
@@ -37,6 +66,18 @@ pub fn Memory.add_array(
   stride: u32,
   length: Size,
 ) fails Mistake {
+  spec fits = old @stack_start - old @gap_words + length * stride <= old @max_words
+
+  claim succeeds == (fits and not (old @arrays).has(name))
+  claim if fails { identical(self, old self) }
+  claim if succeeds and old @words.size >= old @stack_start {
+    @words.size >= @stack_start
+      and @keeps_others(old self, name)
+      and @arrays.get(name) is some(added)
+      and added == (Array { item, descriptor, stride, address: added.address, length })
+      and every at in added.address..added.end() { @words.get(at) == 0 }
+  }
+
   if @arrays.has(name) { fail :duplicate_name(name) }
   size = length.checked_mul(stride) else fail :out_of_memory
   if size > @max_words - @array_words() { fail :out_of_memory }
@@ -48,24 +89,96 @@ pub fn Memory.add_array(
 }
 
 pub fn Memory.remove_array(edit self, name: Str) fails Mistake {
+  claim succeeds == (old @arrays).has(name)
+  claim not @arrays.has(name) and @keeps_others(old self, name)
+  claim if old @words.size <= (old self).limit() { @words.size <= @limit() }
+
   removed = @arrays.swap_remove(name) else fail :unknown_variable(name)
   @gap_words += removed.size()
 
   // Waiting until the gaps outweigh the arrays keeps a long run of removals from being quadratic.
-  if @gap_words > @array_words() { @close_gaps() }
+  if @gap_words > @array_words() {
+    @stack_start = close_gaps(edit @arrays, edit @words)
+    @gap_words = 0
+
+    // The stack may use any word that's there, and the gaps may have put some beyond the limit.
+    @words.truncate(@max_words)
+  }
 }
 
-fn Memory.close_gaps(edit self) {
+// Moves the arrays down until they touch, and returns where the last one ends.
+fn close_gaps(edit arrays: Map<Text, Array>, edit words: [Int]) -> Size {
+  proved require are_apart(arrays.values())
+  claim arrays.keys() == (old arrays).keys() and are_apart(arrays.values())
+  claim result == (old arrays).values().sum(array => array.length * array.stride)
+  claim result == arrays.values().sum(array => array.length * array.stride)
+  claim every at, array in arrays.values() {
+    array.end() <= result and array.is_intact(words, (old arrays).values()[at], old words)
+  }
+
   var end: Size = 0
-  for at in @arrays.values().sorted_indexes((a, b) => a.address < b.address) {
-    edit array = @arrays.value_at(at)
-    @words.copy_items(array.address, end, array.size())
+  spec was = arrays.values()
+  order = arrays.values().sorted_indexes((a, b) => a.address < b.address)
+  for done, at in order {
+    spec now = arrays.values()
+
+    invariant arrays.keys() == (old arrays).keys() and now.size == was.size
+    invariant end == order[..done].sum(each => size_at(was, each))
+    invariant now.sum(array => array.length * array.stride)
+      == was.sum(array => array.length * array.stride)
+    invariant every moved in 0..done {
+      now[order[moved]].end() <= end
+        and now[order[moved]].is_intact(words, was[order[moved]], old words)
+    }
+
+    invariant every moved in 0..done {
+      every earlier in 0..moved { now[order[earlier]].end() <= now[order[moved]].address }
+    }
+
+    invariant every waiting in done..order.size {
+      each = was[order[waiting]]
+      now[order[waiting]] == each and (end <= each.address or each.end() == each.address)
+    }
+
+    invariant every word in end..words.size { words[word] == (old words)[word] }
+
+    edit array = arrays.value_at(at)
+    words.copy_items(array.address, end, array.size())
     array.address = end
     end += array.size()
   }
 
-  @stack_start = end
-  @gap_words = 0
+  proof is_reordering(order)
+  proof permutation_sum(order, range_list(0, was.size), each => size_at(was, each))
+  end
+}
+
+spec fn size_at(arrays: [Array], at: Int) -> Int {
+  if arrays.get(at) is some(array) { array.length * array.stride } else { 0 }
+}
+
+proof fn is_reordering(order: [Int]) {
+  require order.all_distinct(at => at), every at in order { 0 <= at < order.size }
+  require every at in 0..order.size { order.has(at) }
+  claim is_permutation(order, range_list(0, order.size))
+
+  prove every at in 0..order.size {
+    order.count_of(at) == range_list(0, order.size).count_of(at)
+  } by {
+    comes_once(order, at)
+    comes_once(range_list(0, order.size), at)
+  }
+}
+
+proof fn comes_once(numbers: [Int], number: Int) {
+  require numbers.all_distinct(each => each)
+  claim numbers.count_of(number) == if numbers.has(number) { 1 } else { 0 }
+}
+
+spec fn are_apart(arrays: [Array]) -> Bool {
+  every at in 0..arrays.size {
+    every earlier in 0..at { arrays[earlier].is_apart_from(arrays[at]) }
+  }
 }
 
 // The address that the stack can't go beyond.

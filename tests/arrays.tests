@@ -1,6 +1,6 @@
 import unboxed { Limits }
-import unboxed/errors { Invalid }
-import unboxed/script { Record, int, record, variable, vector, zero }
+import unboxed/errors { Fault, Invalid }
+import unboxed/script { Record, declare_array, int, record, variable, vector, zero }
 import ./fixtures { body, new_machine, pair, vec3 }
 
 test "an array takes just the words of its numbers" {
@@ -109,4 +109,18 @@ test "a column that's moved in several chunks keeps its order" {
   expect machine.read_floats("bodies", ["velocity"]) == numbers
   expect machine.read_floats("bodies", [])
     == numbers.chunks(3).list().flat_map(row => [0.0; 3].list() + row + [0.0])
+}
+
+test "a script can't pass the limit by using the words of gaps that have been closed" {
+  var machine = new_machine(Limits { max_words: 100 })
+  machine.add_array("a", :int, 40)
+  machine.add_array("b", :int, 60)
+  machine.remove_array("a")
+  machine.add_array("c", :int, 40)
+  machine.remove_array("b")
+  expect machine.run([declare_array("room", :int, int(50))]) succeeds
+  expect machine.run([declare_array("room", :int, int(61))]) fails Fault {
+    cause: :out_of_memory,
+    ..,
+  }
 }
