@@ -31,6 +31,8 @@ pub data Limits {
 }
 
 pub type Machine { catalog: Catalog, runtime: Runtime }
+  // Nothing that a machine does, even if it fails, gives an id to another type.
+  claim every method { @runtime.descriptors.extends(old @runtime.descriptors) }
 
 pub fn Machine.new(limits: Limits = Limits {}) -> Machine { Machine.tuned(Tuning {}, limits) }
 
@@ -91,7 +93,7 @@ pub fn Machine.provide(edit self, record: Str, operation: Str, function: Str) fa
     fail Invalid { subject: record, mistake }
   }
 
-  @runtime.descriptors.update_operations(@catalog)
+  @runtime.update_operations(@catalog)
 }
 
 // Runs statements, in which the machine's arrays are variables. Returns a copy of what they return.
@@ -110,8 +112,10 @@ pub fn Machine.evaluate(edit self, expr: Expr) -> Value fails Invalid | Fault {
 
 // Returns the id of a type's descriptor, which is the same each time that it's asked for.
 pub fn Machine.describe(edit self, type: Type) -> DescriptorId fails Invalid {
+  claim if succeeds { @runtime.descriptors.is_id_of(result, type, Map()) }
+
   @catalog.check_type(type, []) catch mistake { fail Invalid { subject: "{type}", mistake } }
-  @runtime.descriptors.describe(@catalog, type, Map()) catch _ {
+  @runtime.describe(@catalog, type) catch _ {
     fail Invalid { subject: "{type}", mistake: :too_large }
   }
 }

@@ -1,5 +1,7 @@
 // Layout descriptors. Sizes and offsets count 64-bit words, and each Int, Float or Bool takes one.
 
+part descriptor_laws
+
 import ../script { Type }
 import ./builtins { Builtin }
 import ./catalog { Catalog, bind }
@@ -54,6 +56,32 @@ pub data TooLarge {}
 
 // An id is a position in the map, so no shape can have two. Nothing is ever removed.
 pub type Descriptors { by_shape: Map<Shape, Descriptor> = Map() }
+  claim every method { @extends(old self) }
+
+pub spec fn Descriptors.shape_of(self, id: DescriptorId) -> Shape? { @by_shape.keys().get(Int(id)) }
+
+// Whether every id that there was still has its shape.
+pub spec fn Descriptors.extends(self, earlier: Descriptors) -> Bool {
+  earlier.by_shape.keys().is_prefix_of(@by_shape.keys())
+}
+
+// Whether an id's shape is that of a type, all the way down.
+pub spec fn Descriptors.is_id_of(self, id: DescriptorId, type: Type, bindings: Bindings) -> Bool {
+  match type {
+    :int => @shape_of(id) is some(:int)
+    :float => @shape_of(id) is some(:float)
+    :bool => @shape_of(id) is some(:bool)
+    :vector(item, length) => @shape_of(id) is some(:vector(part, count))
+      and count == length
+      and @is_id_of(part, item, bindings)
+    :record(name, arguments) => @shape_of(id) is some(:record(own, parts))
+      and own == name
+      and parts.size == arguments.size
+      and every at in 0..arguments.size { @is_id_of(parts[at], arguments[at], bindings) }
+    :generic(name) => bindings.get(name) == id
+    :array(_) => false
+  }
+}
 
 pub fn Descriptors.new() -> Descriptors { Descriptors {} }
 
@@ -69,21 +97,59 @@ pub fn Descriptors.describe(
   type: Type,
   bindings: Bindings,
 ) -> DescriptorId fails TooLarge {
+  claim if succeeds { @is_id_of(result, type, bindings) }
+
   shape: Shape = match type {
     :int => :int
     :float => :float
     :bool => :bool
     :vector(item, length) => :vector(@describe(catalog, item, bindings), length)
-    :record(name, arguments) =>
-      :record(name, arguments.map(each => @describe(catalog, each, bindings)))
+    :record(name, arguments) => :record(name, @describe_all(catalog, arguments, bindings))
     :generic(name) => return bindings[name]
     :array(_) => panic("the catalog refuses an array as the type of a value")
   }
+
+  spec before = self
+  id = @find_or_add(catalog, shape)
+  prove every part: DescriptorId {
+    every each: Type {
+      if before.is_id_of(part, each, bindings) { @is_id_of(part, each, bindings) }
+    }
+  }
+
+  id
+}
+
+fn Descriptors.find_or_add(edit self, catalog: Catalog, shape: Shape) -> DescriptorId
+    fails TooLarge {
+  claim if succeeds { @shape_of(result) == shape }
 
   if @by_shape.position(shape) is some(at) { return DescriptorId(at) }
   var descriptor = @lay_out(catalog, shape)
   descriptor.operations = @operations_of(catalog, descriptor)
   DescriptorId(@by_shape.position_or_insert(shape, descriptor))
+}
+
+fn Descriptors.describe_all(
+  edit self,
+  catalog: Catalog,
+  types: [Type],
+  bindings: Bindings,
+) -> List<DescriptorId> fails TooLarge {
+  claim if succeeds {
+    result.size == types.size
+      and every at in 0..types.size { @is_id_of(result[at], types[at], bindings) }
+  }
+
+  var ids = List<DescriptorId>()
+  for done, type in types {
+    invariant ids.size == done and @extends(old self)
+    invariant every at in 0..done { @is_id_of(ids[at], types[at], bindings) }
+
+    ids.push(@describe(catalog, type, bindings))
+  }
+
+  ids
 }
 
 // Brings the descriptors up to date after an operation is provided. A descriptor's parts come

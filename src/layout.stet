@@ -61,6 +61,8 @@ pub fn lay_out(
   bytecode: Bytecode,
   type_arguments: [DescriptorId],
 ) -> (Instance, List<Callee>) fails TooLarge {
+  claim descriptors.extends(old descriptors)
+
   bindings = bind(bytecode.type_parameters, type_arguments)
   slot_types = bytecode.slots.map(slot => descriptors.describe(catalog, slot.type, bindings))
 

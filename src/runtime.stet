@@ -25,7 +25,7 @@ pub const script_name = "script"
 const script_instance: u32 = 0
 
 pub type Runtime {
-  pub descriptors: Descriptors = Descriptors.new(),
+  pub readonly descriptors: Descriptors = Descriptors.new(),
   pub memory: Memory,
   pub readonly fast_loops: FastLoops,
   pub readonly lookahead: Lookahead = Lookahead.new(),
@@ -36,6 +36,7 @@ pub type Runtime {
   callees: List<Callee> = [Callee { routine: :function(script_name), type_arguments: [] }],
   instance_numbers: Map<Callee, u32> = Map(),
 }
+  claim every method { @descriptors.extends(old @descriptors) }
 
 pub fn Runtime.new(max_words: Size, max_call_depth: Size, tuning: Tuning) -> Runtime {
   Runtime { memory: Memory.new(max_words), fast_loops: FastLoops.new(tuning), max_call_depth }
@@ -43,6 +44,14 @@ pub fn Runtime.new(max_words: Size, max_call_depth: Size, tuning: Tuning) -> Run
 
 pub fn Runtime.add_function(edit self, name: Text, take bytecode: Bytecode) {
   @functions[:function(name)] = bytecode
+}
+
+pub fn Runtime.describe(edit self, catalog: Catalog, type: Type) -> DescriptorId fails TooLarge {
+  @descriptors.describe(catalog, type, Map())
+}
+
+pub fn Runtime.update_operations(edit self, catalog: Catalog) {
+  @descriptors.update_operations(catalog)
 }
 
 // The frames that have been laid out for functions.
