@@ -39,7 +39,7 @@ test "a step allocates no more for many bodies than for one" {
   expect bytes_for(5000, step) == bytes_for(1, step)
 }
 
-test "a sort allocates only for the depth of its calls" {
+test "a sort that's too small for other cores allocates only for the depth of its calls" {
   sorting = perform("sort", [items.as_writable()])
   expect bytes_for(2048, sorting) == bytes_for(1025, sorting)
 }

@@ -8,6 +8,9 @@ import ./instructions { Instance, Reference, first_argument, frame_base }
 import ./interpreter { Position, Span, Stack, resume }
 import ./loops/fast_loops { FastLoops }
 
+// Neither a helper nor a guess has more registers than this, which is enough for hundreds of calls.
+pub const max_stack_registers = 1 << 14
+
 // A call that has just been entered.
 pub data Entered { instance: u32, depth: Size, frame: Int, arguments: List<Int> }
 
@@ -65,7 +68,7 @@ pub fn Helper.attempt(
 ) {
   instance = instances[call.instance]
   var stack = Stack.new(call.instance, budget.depth, fast_loops.tuning.look_every)
-  stack.begin(instance, 0, @copy_in(instance, memory, call, scratch))
+  stack.begin(instance, 0, @copy_in(instance, memory, call, scratch, budget))
   (stack.frames_end, stack.allowance) = (@stack_size, budget.work)
   @fast_loops.make_room_like(fast_loops)
   has_finished = instance.frame_size <= @stack_size and @finishes(instances, budget, edit stack)
@@ -81,10 +84,19 @@ fn Helper.copy_in(
   memory: [Int],
   call: Entered,
   scratch: Reference?,
+  budget: Budget,
 ) -> List<Int> {
   var arguments = copy call.arguments
   @words.truncate(@stack_size)
+  @originals.clear()
   @copies.clear()
+
+  // A list that grew by itself could take twice what it needs.
+  size = instance.references.sum(each => if each == scratch { 0 } else { call.span(each).size() })
+  scratch_size = scratch.map(each => min(call.span(each).size(), budget.scratch_words)) else 0
+  @words.reserve_exact(size + scratch_size)
+  @originals.reserve_exact(size)
+
   for reference in instance.references {
     if reference == scratch { continue }
     span = call.span(reference)
@@ -93,7 +105,6 @@ fn Helper.copy_in(
     @words.extend(memory[span.start..span.end])
   }
 
-  @originals.clear()
   @originals.extend(@words[@stack_size..])
   @scratch = scratch.map(reference => Copied {
     span: call.span(reference),
@@ -114,8 +125,10 @@ fn Helper.finishes(edit self, instances: [Instance], budget: Budget, edit stack:
     pause = resume(instances, edit @words, edit stack, edit @fast_loops) catch _ { return false }
     match pause {
       :finished => return true
-      :needs_frame(words, registers) if words <= @stack_size and stack.depth < stack.max_depth =>
-        stack.make_room(registers)
+      :needs_frame(words, registers)
+        if words <= @stack_size
+          and registers <= max_stack_registers
+          and stack.depth < stack.max_depth => stack.make_room(registers)
       :writes_past_end(span) if span.start <= @words.size and span.end <= max_size =>
         @words.grow_to(span.end, 0)
 
@@ -129,8 +142,20 @@ fn Helper.finishes(edit self, instances: [Instance], budget: Budget, edit stack:
   }
 }
 
+spec fn Helper.has_originals(self, copied: Copied, memory: [Int]) -> Bool {
+  every at in 0..copied.span.end - copied.span.start {
+    @originals.get(copied.start - @stack_size + at) == memory.get(copied.span.start + at)
+  }
+}
+
 // If this is the call that the helper made, stores what that wrote and returns its result.
 pub fn Helper.replay(self, call: Entered, edit memory: [Int]) -> Int? {
+  // A wrong guess changes nothing, and a right one had the words that the real call has.
+  claim if result is none { memory == old memory }
+  claim if result is not none {
+    @call == call and every each in @copies { @has_originals(each, old memory) }
+  }
+
   if @call != call { return none }
   for Copied { span, start, .. } in @copies {
     if not bulk.are_equal(

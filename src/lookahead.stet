@@ -2,7 +2,7 @@
 // which calls come next, and has helpers make them all at once. A wrong guess only wastes time,
 // since a helper's work is only used if the real call turns out to be the same.
 
-import ./helper { Budget, Entered, Helper }
+import ./helper { Budget, Entered, Helper, max_stack_registers }
 import ./instructions { Instance, Reference, first_argument }
 import ./interpreter { OutOfReach, Position, Span, Stack, resume }
 import ./loops/fast_loops { FastLoops }
@@ -11,7 +11,6 @@ import ./tuning { Tuning }
 // A helper gives up after this much work for each word of the largest call that it may be given.
 const max_work_per_word = 4096
 const max_guessing_work = 50_000
-const max_stack_registers = 1 << 14
 
 // A function stops being tried once it has wasted this much in a row.
 const max_waste = 1024
@@ -112,7 +111,9 @@ fn Lookahead.start_helpers(
   if jobs.size < 2 { return }
 
   @waste[calls[0].instance] += waste_of_helpers
-  for _ in @helpers.size..jobs.size { @helpers.push(Helper.new(room, fast_loops)) }
+
+  // An eighth of a stack's room is left for the helper's registers and banks.
+  for _ in @helpers.size..jobs.size { @helpers.push(Helper.new(room - room / 8, fast_loops)) }
   @helpers[..jobs.size].parallel_each((number, edit helper) => {
     Job { call, scratch } = jobs[number]
     budget = Budget {
@@ -158,7 +159,16 @@ fn job_for(
 // Runs on in a copy of the stack that has no memory. It skips each large call, and the rest of any
 // function that needs memory.
 fn guess_calls(instances: [Instance], fast_loops: FastLoops, real: Stack) -> List<Entered> {
-  var stack = Stack { ..real, frames_end: Int.max_value(), allowance: max_guessing_work }
+  // The real stack's lists are as long as its deepest call has ever needed.
+  in_use = real.registers[..real.position.window + instances[real.position.instance].window_size()]
+  var stack = Stack {
+    ..real,
+    registers: in_use,
+    callers: real.callers[..real.depth],
+    frames_end: Int.max_value(),
+    allowance: max_guessing_work,
+  }
+
   var fast = fast_loops.for_one_core()
   var nothing = List<Int>()
   var calls = [Entered.of(real, instances)].list()
@@ -175,7 +185,8 @@ fn guess_calls(instances: [Instance], fast_loops: FastLoops, real: Stack) -> Lis
 
     match pause {
       :large_call => calls.push(Entered.of(stack, instances))
-      :needs_frame(_, registers) if stack.depth < stack.max_depth => {
+      :needs_frame(_, registers)
+          if registers <= max_stack_registers and stack.depth < stack.max_depth => {
         stack.make_room(registers)
         continue
       }
