@@ -4,6 +4,7 @@
 import random
 import sim
 import unboxed { Limits, Machine }
+import unboxed/errors { Fault }
 import unboxed/script {
   Function, Statement, array, assign, float, for_range, int, perform, read_only, variable, when,
   writable,
@@ -124,4 +125,14 @@ test "a deep recursion, before the large calls or inside them, isn't paid for ag
   var machine = with_work(size, size, size)
   expect cost_of(edit machine, script).bytes - cost_of(edit machine, [descent]).bytes
     <= borrowed_bytes
+}
+
+// If the helpers' copies were kept, the next script wouldn't have to ask for as many bytes.
+test "what a script borrowed is given back when it ends, even by a fault" {
+  size = 1 << 14
+  var machine = with_work(size, size, size)
+  script = [series(size, 0)].list()
+  expect cost_of(edit machine, script).bytes > 4 * size * 8
+  expect machine.run(script + [assign(items.at(int(-1)), int(0))]) fails Fault { .. }
+  expect sim.bytes_allocated(() => { machine.run(script) }) > 4 * size * 8
 }

@@ -8,7 +8,7 @@ import unboxed/script {
   perform, writable, return_value, variable, vector, when, zero,
 }
 import ../src/tunings { Tally, Tuning, eager, interpreted, on_cores, tally_of }
-import ./fixtures { make_vec3, new_machine }
+import ./fixtures { make_vec3, new_machine, pair }
 import ./plain { PlainMachine }
 import ./random_loops { exchange, loop_arrays, random_loop }
 
@@ -300,4 +300,51 @@ test "a loop's calls may index their own locals by a variable" {
   ])
 
   for at, found in machine.read_ints("xs", []) { expect found == at }
+}
+
+test "a pass faults in its turn on a Float that's too large, or an Int that's too small" {
+  low = variable("low")
+  (source, passes) = each((xs.at(i).to_int(), 300), (low.subtract(i), 101))
+  var machine = new_machine(tuning: each(eager, on_cores))
+  numbers = List.filled_by(500, at => if at == 300 { 1e30 } else { 1.5 })
+  machine.add_array("xs", :float, numbers.size)
+  machine.write_floats("xs", [], numbers)
+  expect machine.run([
+    declare("low", int(Int.min_value() + 100)),
+    for_range("i", int(0), xs.length(), [declare("unused", source), assign(xs.at(i), float(7.0))]),
+  ]) fails Fault { cause: :overflow, .. }
+
+  expect machine.read_floats("xs", []) == List.filled(passes, 7.0) + numbers[passes..]
+}
+
+test "a busy loop's call is refused just when a part meets its whole, in either order" {
+  var machine = new_machine(tuning: each(eager, on_cores))
+  (nothing, other) = (vector(:int, 0), xs.at(int(150)))
+  item = pair(vector(:int, 3), nothing)
+  (part, type) = each(
+    (other.field("first").at(int(0)), Type.int),
+    (other.field("first").at(int(2)), Type.int),
+    (other.field("second"), nothing),
+  )
+
+  var parameters = [writable("whole", item), writable("part", type)].list()
+  var arguments = [xs.at(i).as_writable(), part.as_writable()].list()
+  if each(true, false) {
+    parameters.reverse()
+    arguments.reverse()
+  }
+
+  machine.define(Function { name: "ignore", parameters, body: [] })
+  machine.add_array("xs", item, 300)
+  machine.add_array("passes", :int, 300)
+  pass = [perform("ignore", arguments), assign(variable("passes").at(i), int(1))]
+  script = [for_range("i", int(0), xs.length(), pass)]
+  if type == nothing {
+    machine.run(script)
+  } else {
+    expect machine.run(script) fails Fault { cause: :overlapping_arguments(0, 1), .. }
+  }
+
+  expect machine.read_ints("passes", []).sum() == if type == nothing { 300 } else { 150 }
+  expect tally_of(machine).batched + tally_of(machine).spread > 140
 }

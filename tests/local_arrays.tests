@@ -4,6 +4,7 @@ import unboxed/script {
   Function, assign, call, declare, declare_array, for_range, int, make, read_only, return_value,
   variable, vector, when,
 }
+import ../src/tunings { on_cores }
 import ./fixtures { ints, new_machine, vec3 }
 
 const a = variable("a")
@@ -66,4 +67,16 @@ test "a length that can't be had is a fault" {
     function: "script",
     cause,
   }
+}
+
+test "a long array starts as zeros, whatever the stack held before" {
+  var machine = new_machine(tuning: on_cores)
+  (ones, room) = (variable("ones"), variable("room"))
+  machine.add_array("ones", :int, 20)
+  machine.write_ints("ones", [], [1; 20])
+  for (to, from) in [(room, ones), (ones, room)] {
+    machine.run([declare_array("room", :int, int(20)), assign(to, from)])
+  }
+
+  expect machine.read_ints("ones", []) == [0; 20]
 }

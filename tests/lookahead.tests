@@ -4,8 +4,8 @@ import random
 import unboxed { Limits }
 import unboxed/errors { Fault }
 import unboxed/script {
-  Function, Statement, array, assign, call, declare, declare_array, for_range, int, perform,
-  read_only, return_value, swap_places, variable, when, while_true, writable,
+  Function, Statement, array, assign, both, call, declare, declare_array, for_range, int, perform,
+  read_only, return_value, swap_places, variable, vector, when, while_true, writable, zero, make,
 }
 import ../demo/algorithms { define_algorithms }
 import ../src/tunings { Tuning, interpreted, replays_of, with_helpers }
@@ -17,10 +17,34 @@ const spare = variable("spare")
 const i = variable("i")
 const n = variable("n")
 
+// This is too large for a helper's stack.
+const ballast = declare("ballast", zero(vector(:int, 130)))
+
+const first_two = Function {
+  name: "first_two",
+  parameters: [writable("items", array(:int))],
+  result: vector(:int, 2),
+  body: [return_value(make(vector(:int, 2), [items.at(int(0)), items.at(int(1))]))],
+}
+
+// Calls `first_two` on the ten items from `i`, once it's `n` calls deep.
+const descend = Function {
+  name: "descend",
+  parameters: [writable("xs", array(:int)), read_only("i", :int), read_only("n", :int)],
+  body: [
+    when(
+      n.equal(int(0)),
+      [perform("first_two", [xs.slice(i, i.add(int(10))).as_writable()])],
+      [perform("descend", [xs.as_writable(), i, n.subtract(int(1))])],
+    ),
+  ],
+}
+
 // Returns all that the host can see after a script, and how many calls were replayed.
 fn outcome(tuning: Tuning, limits: Limits, body: [Statement], script: [Statement]) -> (Text, Int) {
   var machine = new_machine(limits, tuning), rng = random.new(1)
   define_algorithms(edit machine)
+  machine.define_all([first_two, descend, Function { name: "large_frame", body: [ballast] }])
   machine.define(Function {
     name: "work",
     parameters: [
@@ -131,4 +155,42 @@ test "a helper's calls are held to the machine's limits" {
     assign(items.at(int(0)), int(-1)),
   ]
   _ = compare(body, on_slices(10), limits)
+}
+
+test "a frame that's too large for a helper doesn't spill into its copies" {
+  body = [each(ballast, perform("large_frame", [])), assign(items.at(int(0)), n)]
+  expect compare(body, on_slices(10)) == 0
+}
+
+test "a vector that an early call returns reaches its caller" {
+  results = List.filled_by(12, at => {
+    call("first_two", [xs.slice(int(10 * at), int(10 * at + 10)).as_writable()])
+  })
+
+  expect compare([], [return_value(make(vector(vector(:int, 2), 12), results))]) > 4
+}
+
+test "a guessed call's result may lie in a frame that there's no memory for yet" {
+  calls = List.filled_by(8, at => {
+    perform("descend", [xs.as_writable(), int(10 * at), int(1 + 5 * at)])
+  })
+
+  _ = compare([], calls)
+}
+
+test "a helper's merge doesn't compare by a word of scratch that it hasn't written" {
+  (a, b) = (variable("a"), variable("b"))
+  [take_a, take_b] = [a, b].map(side => {
+    [assign(spare.at(a.add(b).subtract(int(5))), items.at(side)), assign(side, side.add(int(1)))]
+  }) else panic("there are two")
+
+  is_a = items.at(a).to_float().less(items.at(b).to_float().add(spare.at(int(99)).to_float()))
+  body = [
+    assign(spare.slice(int(0), int(10)), items),
+    declare("a", int(0)),
+    declare("b", int(5)),
+    while_true(both(a.less(int(5)), b.less(int(10))), [when(is_a, take_a, take_b)]),
+  ]
+
+  expect compare(body, on_slices(10)) == 0
 }

@@ -5,8 +5,9 @@ import random
 import unboxed { Machine }
 import unboxed/errors { Fault }
 import unboxed/script {
-  Expr, Function, Statement, Type, assign, both, call, declare, either, float, for_range, int, make,
-  opposite, perform, read_only, return_value, variable, vector, when, while_true,
+  Expr, Function, Statement, Type, assign, both, call, declare, declare_array, either, float,
+  for_range, int, make, opposite, perform, read_only, return_value, variable, vector, when,
+  while_true,
 }
 import ../demo/algorithms { define_algorithms }
 import ../src/tunings { Tuning, eager, interpreted, on_cores, tally_of }
@@ -194,4 +195,39 @@ test "a loop that also divides, or that looks beyond its next item, isn't taken 
   })
 
   expect answers[0] == answers[1]
+}
+
+test "a merge may index a local by a variable to compare, and may end at the last word of memory" {
+  (row, ys, one) = (variable("row"), variable("ys"), variable("one"))
+  (key, is_merged) = each((call("key", [xs.at(a), one]), false), (xs.at(a), true))
+  var machine = new_machine(tuning: each(eager, on_cores))
+  machine.define(Function {
+    name: "key",
+    parameters: [read_only("a", :int), read_only("one", :int)],
+    result: :int,
+    body: [declare("row", make(vector(:int, 2), [int(-1), a])), return_value(row.at(one))],
+  })
+
+  machine.add_array("xs", :int, 100)
+  machine.add_array("merged", :int, 150)
+  machine.write_ints("xs", [], List.filled_by(100, at => 2 * at))
+  place = variable("merged").at(to)
+  machine.run(
+    ["a", "b", "to"].map(name => declare(name, int(0))) + [
+      declare("one", int(1)),
+      declare_array("ys", :int, int(50)),
+      for_range("b", int(0), ys.length(), [assign(ys.at(b), b.add(b).add(one))]),
+      while_true(both(a.less(xs.length()), b.less(ys.length())), [
+        when(
+          key.less(ys.at(b)),
+          [assign(place, xs.at(a)), advance(a)],
+          [assign(place, ys.at(b)), advance(b)],
+        ),
+        advance(to),
+      ]),
+    ]
+  )
+
+  expect machine.read_ints("merged", []) == List.filled_by(100, at => at) + List.filled(50, 0)
+  expect (tally_of(machine).merged + tally_of(machine).merged_on_cores > 0) == is_merged
 }
