@@ -61,6 +61,7 @@ pub proof fn one_descriptor_for_each_type(
     later.is_id_of(other_id, other, Map())
   claim (id == other_id) == (type == other)
 
+  // The first id is still right later on, so the two can be compared there.
   keeps_its_type(earlier, later, id, type, Map())
   ids_match_types(later, id, type, other_id, other)
 }

@@ -109,15 +109,7 @@ pub fn Descriptors.describe(
     :array(_) => panic("the catalog refuses an array as the type of a value")
   }
 
-  spec before = self
-  id = @find_or_add(catalog, shape)
-  prove every part: DescriptorId {
-    every each: Type {
-      if before.is_id_of(part, each, bindings) { @is_id_of(part, each, bindings) }
-    }
-  }
-
-  id
+  @find_or_add(catalog, shape)
 }
 
 fn Descriptors.find_or_add(edit self, catalog: Catalog, shape: Shape) -> DescriptorId
@@ -144,7 +136,6 @@ fn Descriptors.describe_all(
   var ids = List<DescriptorId>()
   for done, type in types {
     invariant ids.size == done and @extends(old self)
-    invariant every at in 0..done { @is_id_of(ids[at], types[at], bindings) }
 
     ids.push(@describe(catalog, type, bindings))
   }

@@ -162,17 +162,7 @@ proof fn is_reordering(order: [Int]) {
   require every at in 0..order.size { order.has(at) }
   claim is_permutation(order, range_list(0, order.size))
 
-  prove every at in 0..order.size {
-    order.count_of(at) == range_list(0, order.size).count_of(at)
-  } by {
-    comes_once(order, at)
-    comes_once(range_list(0, order.size), at)
-  }
-}
-
-proof fn comes_once(numbers: [Int], number: Int) {
-  require numbers.all_distinct(each => each)
-  claim numbers.count_of(number) == if numbers.has(number) { 1 } else { 0 }
+  prove every at in 0..order.size { order.count_of(at) == range_list(0, order.size).count_of(at) }
 }
 
 spec fn are_apart(arrays: [Array]) -> Bool {

@@ -127,9 +127,6 @@ fn Compiler.check_overlaps(edit self, arguments: [Expr], values: [Typed]) fails 
   }
 
   for second in 0..arguments.size {
-    invariant (old @code).is_prefix_of(@code)
-      and tests_pairs(@code[old @code.size..], arguments, values, second, 0)
-
     for first in 0..second {
       invariant (old @code).is_prefix_of(@code)
         and tests_pairs(@code[old @code.size..], arguments, values, second, first)

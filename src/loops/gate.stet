@@ -166,18 +166,7 @@ pub fn streams_of(paths: [Path]) -> List<Stream> fails Unsuitable {
   }
 
   var streams = Streams()
-  for done, path in paths {
-    invariant is_keyed(streams)
-    invariant every address: Linear {
-      every is_written: Bool {
-        every at in 0..done {
-          if touches(paths[at], address, is_written) { includes(streams, address, is_written) }
-        }
-      }
-    }
-
-    include_path(edit streams, path)
-  }
+  for path in paths { include_path(edit streams, path) }
 
   if streams.size > max_anchors { fail Unsuitable {} }
   streams.values()

@@ -211,7 +211,6 @@ inline fn merge_words(edit words: [Int], start: Cursors, end: Cursors) -> (Int, 
   while next.is_before(end) {
     spec passes = next.to - start.to
 
-    invariant next.first >= start.first and next.second >= start.second
     invariant passes == next.first - start.first + next.second - start.second
     invariant if start.keeps_unread(end) {
       is_merged(old words, words, start, passes)

@@ -126,8 +126,6 @@ pub inline fn gather_block(
   claim is_gathered(columns, memory, start, step, count)
 
   for row in 0..count.ceil_div(row_size) {
-    invariant is_gathered(columns, memory, start, step, row * row_size)
-
     (lane, first) = (row * row_size, start + step * row * row_size)
     last = first + step * (row_size - 1)
     if min(first, last) < 0 or max(first, last) > memory.size - row_size {
@@ -158,11 +156,6 @@ pub inline fn gather_block(
     }
 
     for field in 0..row_size {
-      invariant is_gathered(columns, memory, start, step, lane)
-      invariant every done in 0..field {
-        every at in lane..lane + row_size { identical(columns[done][at], fields[done][at - lane]) }
-      }
-
       columns[field][lane..lane + row_size].copy_from(fields[field])
     }
   }
@@ -183,14 +176,7 @@ fn gather_at_edge(
   claim is_gathered(columns, memory, start, step, count)
 
   for lane in from..count {
-    invariant is_gathered(columns, memory, start, step, lane)
-
     for field, word in memory[start + step * lane..].first_items(row_size) {
-      invariant is_gathered(columns, memory, start, step, lane)
-      invariant every done in 0..field {
-        identical(columns[done][lane], to_float(memory[start + step * lane + done]))
-      }
-
       columns[field][lane] = to_float(word)
     }
   }
@@ -259,31 +245,12 @@ pub inline fn scatter_block(
 
     // Rows may overlap, and a load would have to wait for a store that it overlaps.
     merged = merged_rows(block, is_stored, columns, row, memory, address, step)
-    spec loaded = memory
     for item in 0..row_size {
       invariant if block.fits(step) {
         block.is_scattered(columns, old memory, memory, start, step, 0, done + item)
       }
 
-      spec before = memory
       memory[address + step * item..address + step * item + row_size].copy_from(merged[item])
-      prove if block.fits(step) {
-        block.is_scattered(columns, old memory, memory, start, step, 0, done + item + 1)
-      } by {
-        one_more_item(
-          block,
-          columns,
-          merged[item],
-          old memory,
-          loaded,
-          before,
-          memory,
-          start,
-          step,
-          done,
-          done + item,
-        )
-      }
     }
 
     address += step * row_size
@@ -311,29 +278,13 @@ inline fn merged_rows(
 
   var items = [[0.0; row_size]; row_size], fields = [[0.0; row_size]; row_size]
   var merged = [[0; row_size]; row_size]
-  for field in 0..row_size {
-    invariant every done in 0..field {
-      every k in 0..row_size {
-        from_float(fields[done][k]) == block.word(columns, done, row * row_size + k)
-      }
-    }
-
-    fields[field] = row_of(columns[block.columns[field]], row)
-  }
+  for field in 0..row_size { fields[field] = row_of(columns[block.columns[field]], row) }
 
   for item in 0..row_size {
-    invariant every done in 0..item {
-      every k in 0..row_size { identical(items[done][k], fields[k][done]) }
-    }
-
     for k in 0..row_size { items[item][k] = fields[k][item] }
   }
 
   for item in 0..row_size {
-    invariant every done in 0..item {
-      block.is_merged(merged[done], columns, row * row_size + done, memory, address + step * done)
-    }
-
     words = memory[address + step * item..address + step * item + row_size]
     for k in 0..row_size {
       (word, other) = (from_float(items[item][k]), words[k])
@@ -370,7 +321,6 @@ inline fn scatter_by_field(
     }
 
     if block.is_stored[field] != 0 {
-      proof one_field(start, step, first, field)
       scatter(
         columns[column][first..end],
         edit memory,
@@ -378,18 +328,6 @@ inline fn scatter_by_field(
         step,
         from_float,
       )
-    }
-  }
-}
-
-// Which words are a whole number of steps on from one field of the item `first`.
-proof fn one_field(start: Int, step: Int, first: Int, field: Int) {
-  claim every at: Int {
-    (distance, rest) = (at - start, at - (start + step * first + field))
-    if 0 <= field < step and 0 <= first {
-      is_field = distance >= 0 and distance / step >= first and distance % step == field
-      is_field == (rest >= 0 and rest % step == 0)
-        and if is_field { distance / step == first + rest / step }
     }
   }
 }
@@ -406,39 +344,4 @@ spec fn BlockColumns.is_merged(
   every k in 0..row_size {
     row[k] == if @stores(k) { @word(columns, k, lane) } else { memory.get(address + k) }
   }
-}
-
-// The row for item `count` was merged with what memory had when only `done` items were stored.
-proof fn one_more_item(
-  block: BlockColumns,
-  columns: [[F64; lanes]],
-  row: [Int; row_size],
-  original: [Int],
-  loaded: [Int],
-  before: [Int],
-  after: [Int],
-  start: Int,
-  step: Int,
-  done: Int,
-  count: Int,
-) {
-  spec address = start + step * count
-
-  require block.fits(step), 0 <= done <= count < lanes
-  require block.is_scattered(columns, original, loaded, start, step, 0, done)
-  require block.is_scattered(columns, original, before, start, step, 0, count)
-  require block.is_merged(row, columns, count, loaded, address)
-  require after.size == before.size
-  require every at in 0..after.size {
-    after[at] == if address <= at < address + row_size { row[at - address] } else { before[at] }
-  }
-
-  claim block.is_scattered(columns, original, after, start, step, 0, count + 1)
-
-  prove every at in start..address { (at - start) / step < count }
-  prove every at in address..address + step {
-    (at - start) / step == count and (at - start) % step == at - address
-  }
-
-  prove every at in address + step..after.size { (at - start) / step > count }
 }
