@@ -91,7 +91,8 @@ or what had been assigned before a fault.
   functions, add to totals and share items with its neighbors. A long one is spread over the cores,
   if none of its passes could fault or leave it.
 - **A loop that merges two runs** has each item's key worked out once, and a long one is spread too.
-- **A series of calls on separate large slices,** as in a recursive sort, is made on four cores.
+- **A series of calls on separate large slices,** as in a recursive sort, is made on four cores,
+  unless they nest many hundreds deep.
 
 Everything else is interpreted. That includes a loop in which each pass needs the last one's answer,
 an index that's read from an array or multiplies two variables, and a loop that takes slices or has
@@ -110,27 +111,70 @@ shared Xeon. Its peak is 240 MB. bench/unusual.stet times scripts that gain less
 | In all | 1.8 s | 4.2 s |
 
 ## What's proved
-- The interpreter's loop never allocates, even when it runs passes side by side or merges. It pauses
-  for the runtime to lay out a frame at a first call, grow the stack, plan a busy loop or use other
-  cores, and those do allocate.
-- The interpreter's routine that copies several words gives the destination what the source had
-  before, however they overlap, and changes no other word.
-- The interpreter's overlap test says yes exactly when two ranges of words share one.
-- The interpreter's test of an index accepts it exactly when it's in range, and its item then lies
-  inside the array.
-- The offsets that are worked out from a record's field sizes never overlap, and leave no padding.
+Each proof covers the calls that return. `stet prove --list-claims` has the exact words.
 
-Those are about single steps. That the compiler takes the right steps, with the right addresses and
-sizes, is only tested. The faster ways have their own copies, and test indexes and overlaps for many
-passes at once, and that's only tested too. So the rules in NOTES.md are, as a whole, only tested:
+**Descriptors.** Two types that one machine describes get the same id exactly when they're the same
+type, whatever it did in between. A type that's reached through type parameters gets the id that it
+has when it's written out. The offsets that are worked out from a record's field sizes never overlap,
+and leave no padding. *Only tested:* that a call is given the right type arguments, and that a
+descriptor ends up with the right sizes, offsets and operations.
+
+**Arrays.** No two share a word, all lie below the stack, and `words_in_use` is the sum of their
+sizes, which is within `Limits.max_words`. Removing one keeps every other's items, even when the gaps
+are closed. So does adding one, which starts as zeros, if memory reaches the start of the stack.
+*Only tested:* that it always does, the limit on frames, and reading and writing columns.
+
+**Copies.** These give the destination what the source had before, however the two overlap, and change
+no other word: the interpreter's copy, the long copy between slices, and a merge's move of an item.
+A batch's loads get the words at their addresses, and each of its stores changes just its own words,
+provided that the fields in a block end before the next item. The compiler's test of whether a value
+may be built in place refuses any variable that the value's expression names. *Only tested:* the
+addresses and sizes that all these are given, the choice of blocks, and the order of the stores.
+
+**Indexes and slices.** The interpreter accepts one exactly when it's in range, and then finds the
+right words, which lie inside the array.
+
+**Overlapping arguments.** The interpreter's test says yes exactly when two ranges share a word. The
+compiler adds that test for just those pairs of arguments that are parts of one variable, where one is
+writable and the other is writable or an array. It copies a read-only value whose variable the call,
+or a later argument, could write. *Only tested:* that different variables never overlap, that a copy
+goes to a free slot, and that each test reaches the interpreter with the right sizes, before its call.
+
+**What stands in for those tests in a busy loop.** Some of these assume that no sum of registers is
+beyond 2^62, which is only tested.
+- The tests that are recorded for an index hold exactly when it's in range, and the one for two
+  arguments exactly when they share no word. Joining tests doesn't change what they accept.
+- Every pass that a batch's limits allow meets every test that they were made from, if the registers
+  move as its plan says. A run only ends where a limit would be broken or jumped over, or at 2^28 passes.
+- Every address that a traced pass reads or writes is in a stream. The test of whether two streams
+  are near is exact, and two that aren't near in any pass of a batch share no word in it.
+- The test for spreading a batch passes only if the other moving streams stay clear of its items.
+- Within a merge's bounds, every pass meets its limits, and none writes over an item that's yet to be
+  taken. A rising merge of plain Ints stores what a simple merge would.
+- A call that was made early is only used if its arguments, and the words that were copied for it,
+  are those of the real call. Otherwise it changes nothing.
+
+*Only tested:* that a trace is true to its loop, that a plan uses all of these tests, that the faster
+ways are ever taken, a batch's arithmetic, a merge's keys, the seams between cores, and a helper's run.
+
+**Allocation.** The interpreter's loop never allocates, even when it runs passes side by side or
+merges. It pauses for the runtime to lay out a frame at a first call, grow the stack, plan a busy loop
+or use other cores. Those do allocate, and how much is only tested.
+
+## What's tested
+Nothing proves that the steps above add up to a whole script. So but for the one about descriptors,
+the rules in NOTES.md are, as a whole, only tested:
 - Thousands of random scripts with generic functions are compared with a plain version that boxes
   every value. That covers assignment, overlapping arguments, faults and generic calls.
-- Thousands of random loops and merges, and many series of calls, are run in the faster ways and
-  compared with the interpreter, faults included. Short loops are compared with the plain version too.
-- Types share a descriptor exactly when they're the same, over generated types.
+- Thousands of random loops, loops of random calls and merges, and many series of calls, are run in
+  the faster ways and compared with the interpreter, faults included. Short loops are compared with
+  the plain version too.
 - Every pair of parts of a small array, and of slices, is tried as two writable arguments.
-- An integrator allocates as much for 5,000 bodies as for one.
-- The demo's functions give the same numbers as compiled Stet on two million items, and so do the
-  benchmark's springs, energy and gravity on fewer. Only these two tests use real threads.
+- Once it has run before, an integrator allocates as much for 300,000 bodies as for one.
+- A sort of 160,000 bodies asks for at most 32 MB in all. So do nine calls with the largest arguments
+  that a helper takes, or with a deep recursion, beyond that recursion's own stack.
+- Only the three scripts in test/ use real threads. Two compare the demo's functions with compiled
+  Stet on two million items, and the benchmark's on fewer. The third has loops, a merge and series of
+  calls that fault or are refused for an overlap, and compares what's left with the interpreter's.
 
 Each access to the machine's memory is also checked against its bounds at run time.
