@@ -55,7 +55,11 @@ pub spec fn Memory.keeps_others(self, before: Memory, changed: Str) -> Bool {
 
 pub fn Memory.new(max_words: Size) -> Memory { Memory { max_words } }
 
-pub fn Memory.array_words(self) -> Size { @stack_start - @gap_words }
+pub fn Memory.array_words(self) -> Size {
+  claim result == @arrays.values().sum(array => array.length * array.stride)
+
+  @stack_start - @gap_words
+}
 
 // Adds an array whose items are all zero.
 pub fn Memory.add_array(

@@ -114,7 +114,10 @@ fn call_cases() -> List<Case> {
       },
       Case {
         name: "call {bad} is refused, since it shares one item with its scratch",
-        script: series(xs.slice(int((bad + 1) * part - 1), int((bad + 2) * part)), int(1)),
+        script: series(
+          variable("xs").slice(int((bad + 1) * part - 1), int((bad + 2) * part)),
+          int(1),
+        ),
         fault: Fault { function: "script", cause: :overlapping_arguments(0, 1) },
         way: :early_calls,
       },
