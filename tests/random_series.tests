@@ -1,0 +1,314 @@
+// Random series of calls on slices. The function has loops with several cursors, which may go
+// backward or only move in some passes, and many of its loops are merges or nearly so. Each plan is
+// used again with other arguments, and a call may be given what the last one returned.
+
+import random
+import unboxed { Limits }
+import unboxed/errors { Fault }
+import unboxed/script {
+  Expr, Function, Statement, Type, array, assign, both, call, declare, declare_array, either, float,
+  for_range, int, opposite, read_only, return_value, swap_places, variable, vector, when,
+  while_true, writable, zero,
+}
+import ../src/tunings {
+  Tally, Tuning, eager, interpreted, on_cores, replays_of, tally_of, with_helpers,
+}
+import ./fixtures { new_machine, pair, vec3 }
+
+const item_types: List<Type> = [
+  :int,
+  :float,
+  vec3,
+  vector(:int, 2),
+  vector(:float, 11),
+  pair(:int, vec3),
+  pair(:float, pair(:bool, :float)),
+  pair(vector(:int, 0), :float),
+]
+
+const call_count = 5
+const items = variable("items")
+const spare = variable("spare")
+const table = variable("table")
+const i = variable("i")
+const k = variable("k")
+const cursors: List<Expr> = [variable("a"), variable("b"), variable("c")]
+
+// Each slice has `length` items. A tame writer seldom does what would stop a faster way.
+type SeriesWriter { rng: random.Rng, item: Type, length: Int, tameness: Int }
+
+fn SeriesWriter.function(edit self) -> Function {
+  locals: List<Statement> = [
+    declare("held", table.at(int(0))),
+    declare("count", int(0)),
+    declare("sum", float(0.5)),
+    declare("flag", :bool(false)),
+    declare("row", zero(vector(@item, 3))),
+    declare_array("local", @item, items.length()),
+  ]
+
+  // With this many, just some of the function's registers are too far for an instruction to name.
+  ballast = List.filled(if @is_wild() { 200 + @rng.below(40) } else { 0 }, declare("ballast", k))
+  Function {
+    name: "work",
+    parameters: [
+      writable("items", array(@item)),
+      writable("spare", array(@item)),
+      read_only("table", array(@item)),
+      writable("report", @report_type()),
+      read_only("k", :int),
+    ],
+    result: :int,
+    body: ballast + locals + List.filled_by(1 + @rng.below(2), _ => @whole_loop()).flatten() + [
+      assign(variable("report").field("second").field("first"), variable("held")),
+      assign(variable("report").field("second").field("second"), variable("sum")),
+      when(variable("flag"), [return_value(variable("count"))]),
+      return_value(cursors[0].add(cursors[1]).add(cursors[2]).add(variable("count"))),
+    ],
+  }
+}
+
+fn SeriesWriter.report_type(self) -> Type { pair(@item, pair(@item, :float)) }
+
+fn SeriesWriter.script(edit self) -> List<Statement> {
+  (n, xs, result) = (variable("n"), variable("xs"), variable("result"))
+  start = n.multiply(int(if @is_wild() { @length - 3 } else { @length }))
+  [own, own_spare] = [xs, spare].map(whole => whole.slice(start, start.add(int(@length))))
+    else panic("there are two")
+  arguments = [
+    own.as_writable(),
+    @pick([spare, own_spare]).as_writable(),
+    if @is_wild() { xs.slice(start.add(int(@length)), xs.length()) } else { table },
+    variable("reports").at(n).as_writable(),
+    @pick([int(1), n, result.remainder(int(3))]),
+  ]
+
+  [
+    declare("result", int(0)),
+    for_range("n", int(0), int(call_count), [assign(result, call("work", arguments).add(result))]),
+    return_value(result),
+  ]
+}
+
+fn SeriesWriter.whole_loop(edit self) -> List<Statement> {
+  (starts, pass) = if @chance(3) { @merge() } else { @sweep() }
+  (first, end) = (int(2), items.length().subtract(int(if @is_wild() { 0 } else { 6 })))
+  List.filled_by(3, at => declare(["a", "b", "c"][at], starts[at])) + match @rng.below(4) {
+    0 => [declare("i", end), while_true(first.less(i), [advance(i, -1)] + pass)]
+    1 => [declare("i", first), while_true(opposite(i.equal(end)), [advance(i, 1)] + pass)]
+    else => [for_range("i", first, end, pass)]
+  }
+}
+
+// Returns where the cursors start, and a pass.
+fn SeriesWriter.sweep(edit self) -> (List<Expr>, List<Statement>) {
+  steps = cursors.map(_ => if @is_wild() { @pick([2, -2, 3]) } else { @pick([1, 1, -1, 0]) })
+  (
+    steps.map(step => if step < 0 { int(@length - 3) } else { k.add(int(2)) }),
+    List.filled_by(3, at => advance(cursors[at], steps[at])) + @statements(2, 1 + @rng.below(3)),
+  )
+}
+
+fn SeriesWriter.merge(edit self) -> (List<Expr>, List<Statement>) {
+  [a, b, c] = cursors else panic("there are three")
+  (first, second) = (@array(false).at(a), @array(false).at(b))
+  to = @array(true).at(@pick([c, i, a.add(b).subtract(int(@length / 4))]))
+  type = @pick(number_types(@item))
+  var keys = [first, second].map(side => @part(side, @item, type))
+  for edit key in keys {
+    if @is_wild() { key = key.subtract(@value(type, 1)) }
+  }
+
+  if @chance(2) { keys.reverse() }
+  pass: List<Statement> = [
+    when(
+      call(@pick(["less", "at_most"]), keys),
+      [assign(to, first), advance(a, 1)] + @statements(0, Int(@is_wild())),
+      [assign(to, second), advance(b, 1), advance(variable("count"), @rng.below(2))],
+    ),
+    advance(c, 1),
+    when(either(items.length().at_most(a), items.length().at_most(b)), [:break]),
+  ]
+
+  (
+    [@pick([int(0), k]), int(@length / 4), @pick([int(0), k])],
+    @statements(1, Int(@is_wild())) + pass,
+  )
+}
+
+fn advance(cursor: Expr, step: Int) -> Statement { assign(cursor, cursor.add(int(step))) }
+
+fn SeriesWriter.statements(edit self, depth: Int, count: Int) -> List<Statement> {
+  List.filled_by(count, _ => @statement(depth))
+}
+
+fn SeriesWriter.statement(edit self, depth: Int) -> Statement {
+  number = @pick(number_types(@item) + [Type.int, Type.float].first_items(2 * Int(@is_wild())))
+  type = @pick([if @is_wild() { Type.bool } else { number }, number, number, @item])
+  match @rng.below(10) {
+    0 | 1 if depth > 0 =>
+      when(@value(:bool, 2), @statements(depth - 1, 1), @statements(depth - 1, @rng.below(2)))
+    2 if @is_wild() => when(@value(:bool, 2), [
+      @pick([Statement.break, :continue, return_value(i), advance(@pick(cursors), 1)]),
+    ])
+    3 => swap_places(@place(type, true), @place(type, true))
+    4..=6 => {
+      total = @place(number, true)
+      assign(total, call(@pick(["add", "subtract"]), [total, @value(number, 1)]))
+    }
+    else => assign(@place(type, true), @value(type, 2))
+  }
+}
+
+fn SeriesWriter.value(edit self, type: Type, depth: Int) -> Expr {
+  match (type, if depth == 0 { 4 + @rng.below(4) } else { @rng.below(8) }) {
+    (:bool, 0) => both(@value(type, depth - 1), opposite(@value(type, depth - 1)))
+    (:bool, 1..=6) => {
+      number = @pick(number_types(@item) + [Type.int])
+      call(@pick(["less", "at_most", "equal"]), [@value(number, 0), @value(number, 0)])
+    }
+    (:float, 0) => @value(:int, depth - 1).to_float()
+    (:int, 0) => @value(type, depth - 1).remainder(int(@pick([-1, 2, 7])))
+    (:int | :float, 1..=3) => call(@pick(["add", "subtract", "multiply"]), [
+      @value(type, depth - 1),
+      @value(type, depth - 1),
+    ])
+    (:int, 4) => int(@rng.below(@length) - 3)
+    (:int, 5) => @index()
+    (:float, 4) => float(@pick([0.0, -0.0, 0.1, 3.0, F64.nan()]))
+    else => @place(type, false)
+  }
+}
+
+fn SeriesWriter.place(edit self, type: Type, is_writable: Bool) -> Expr {
+  if not holds(@item, type) or @is_wild() {
+    match type {
+      :int => return variable("count")
+      :float => return variable("sum")
+      :bool => return variable("flag")
+      else => {}
+    }
+  }
+
+  (held, row) = (variable("held"), variable("row"))
+  whole = if @is_wild() {
+    @pick([held, variable("report").field("first"), row.at(int(1)), row.at(k.subtract(k))])
+  } else {
+    @array(is_writable).at(@index())
+  }
+
+  @part(whole, @item, type)
+}
+
+fn SeriesWriter.array(edit self, is_writable: Bool) -> Expr {
+  @pick([items, items, items, spare, variable("local"), if is_writable { spare } else { table }])
+}
+
+fn SeriesWriter.index(edit self) -> Expr {
+  cursor = if @chance(2) { i } else { @pick(cursors) }
+  if not @is_wild() { return cursor }
+  @pick([k, int(@rng.below(@length)), i.add(k), cursor.add(int(@rng.below(5) - 2))])
+}
+
+fn SeriesWriter.part(edit self, whole: Expr, type: Type, wanted: Type) -> Expr {
+  if type == wanted { return whole }
+  (part, part_type) = @pick(parts_of(whole, type).filter(each => holds(each.1, wanted)))
+  @part(part, part_type, wanted)
+}
+
+fn SeriesWriter.pick<T: Copy>(edit self, choices: [T]) -> T { choices[@rng.below(choices.size)] }
+
+fn SeriesWriter.chance(edit self, one_in: Int) -> Bool { @rng.below(one_in) == 0 }
+
+fn SeriesWriter.is_wild(edit self) -> Bool { @chance(@tameness) }
+
+fn parts_of(whole: Expr, type: Type) -> List<(Expr, Type)> {
+  match type {
+    :record("Vec3", _) => ["x", "y", "z"].map(name => (whole.field(name), Type.float))
+    :record(_, parts) => [(whole.field("first"), parts[0]), (whole.field("second"), parts[1])]
+    :vector(item, length) => List.filled_by(length, at => (whole.at(int(at)), item))
+    else => []
+  }
+}
+
+fn holds(type: Type, wanted: Type) -> Bool {
+  type == wanted or parts_of(i, type).any(part => holds(part.1, wanted))
+}
+
+fn number_types(item: Type) -> List<Type> {
+  [Type.int, Type.float].filter(type => holds(item, type))
+}
+
+// Gives each scalar in a place a value that mostly rises with `i`, so that runs are nearly sorted.
+fn SeriesWriter.filling(edit self, place: Expr, type: Type) -> List<Statement> {
+  number = i.multiply(int(1 + @rng.below(9))).remainder(int(@pick([13, 101, 9999])))
+  match type {
+    :int => [assign(place, number.subtract(int(5)))]
+    :float => [assign(place, number.to_float().divide(float(7.0)))]
+    :bool => [assign(place, number.less(int(9)))]
+    else => parts_of(place, type).flat_map(part => @filling(part.0, part.1))
+  }
+}
+
+// `seen` is the answer or the fault, and then all that the arrays have.
+data Outcome { seen: List<Text>, tally: Tally, replays: Int }
+
+fn outcome(seed: u32, length: u32, tuning: Tuning) -> Outcome {
+  var writer = SeriesWriter {
+    rng: random.new(seed),
+    item: item_types[seed % item_types.size],
+    length,
+    tameness: [3, 6, 15][seed % 3],
+  }
+
+  var machine = new_machine(Limits {}, tuning)
+  machine.define(writer.function())
+  arrays = ["spare", "table", "xs"].map(name => (name, writer.item, length * (call_count + 1)))
+    + [("reports", writer.report_type(), u32(call_count))]
+  for (name, item, count) in arrays {
+    machine.add_array(name, item, count)
+    machine.run([for_range("i", int(0), int(count), writer.filling(variable(name).at(i), item))])
+  }
+
+  before = tally_of(machine)
+  ending = "{machine.run(writer.script()) else panic("it returns a total")}" catch Fault(fault) {
+    "{fault}"
+  }
+
+  tally = Tally { ..tally_of(machine), batched: tally_of(machine).batched - before.batched }
+  contents = arrays.map(((name, item, count)) => {
+    all = variable("all")
+    value = machine.run([
+      declare("all", zero(vector(item, count))),
+      assign(all.slice(int(0), int(count)), variable(name)),
+      return_value(all),
+    ])
+
+    "{value else panic("it returns the items")}"
+  })
+
+  Outcome { seen: [ending] + contents, tally, replays: replays_of(machine) }
+}
+
+fn compare(seed: u32, length: u32, tuning: Tuning) -> Outcome {
+  (found, wanted) = (outcome(seed, length, tuning), outcome(seed, length, interpreted))
+  expect (seed, found.seen[0], found.seen == wanted.seen) == (seed, wanted.seen[0], true)
+  found
+}
+
+const early = Tuning { ..with_helpers, max_call_words: 2048 }
+
+test "a random series of calls does what the interpreter does" (seed: u32) {
+  set_time_limit(120s)
+  (length, tuning) = each((u32(90), eager), (u32(200), on_cores), (u32(20), early))
+  _ = compare(seed, length, tuning)
+}
+
+test "many random series are run in each of the faster ways" {
+  set_time_limit(120s)
+  tallies = List.filled_by(200, seed => compare(u32(seed), 200, on_cores).tally)
+  expect tallies.count(tally => tally.batched > 0) > 50
+  expect tallies.count(tally => tally.spread > 0) > 10
+  expect tallies.count(tally => tally.merged_on_cores > 0) > 20
+  expect List.filled_by(200, seed => compare(u32(seed), 20, early).replays).count(n => n > 0) > 50
+}
