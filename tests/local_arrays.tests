@@ -1,8 +1,8 @@
 import unboxed { Limits }
 import unboxed/errors { Cause, Fault }
 import unboxed/script {
-  Function, assign, call, declare, declare_array, for_range, int, make, read_only, return_value,
-  variable, vector, when,
+  Function, assign, call, declare, declare_array, for_range, int, make, perform, read_only,
+  return_value, variable, vector, when,
 }
 import ../src/tunings { on_cores }
 import ./fixtures { ints, new_machine, vec3 }
@@ -79,4 +79,14 @@ test "a long array starts as zeros, whatever the stack held before" {
   }
 
   expect machine.read_ints("ones", []) == [0; 20]
+}
+
+test "an array's words are free for a call once a break has left its block" {
+  var machine = new_machine(Limits { max_words: 150 })
+  hundred = declare_array("a", :int, int(100))
+  machine.define(Function { name: "needs_room", body: [hundred] })
+  expect machine.run([
+    for_range("n", int(0), int(1), [hundred, :break]),
+    perform("needs_room", []),
+  ]) succeeds
 }
