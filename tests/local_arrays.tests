@@ -1,8 +1,8 @@
 import unboxed { Limits }
 import unboxed/errors { Cause, Fault }
 import unboxed/script {
-  Function, assign, call, declare, declare_array, for_range, int, make, perform, read_only,
-  return_value, variable, vector, when,
+  Function, Statement, assign, call, declare, declare_array, for_range, int, make, perform,
+  read_only, return_value, variable, vector, when, while_true,
 }
 import ../src/tunings { on_cores }
 import ./fixtures { ints, new_machine, vec3 }
@@ -89,4 +89,53 @@ test "an array's words are free for a call once a break has left its block" {
     for_range("n", int(0), int(1), [hundred, :break]),
     perform("needs_room", []),
   ]) succeeds
+}
+
+type Block = branch | counted_loop | while_loop
+
+// The block has an array, then the blocks inside it, and then perhaps a jump.
+data Level { block: Block, jump: Jump }
+type Jump = stay | break | continue
+type Levels = List<Level> where it.size <= 4
+
+const array_words = 1000
+
+// After each block, a call takes all but the words of the arrays that are still in scope. A loop's
+// second pass begins with one too. The script returns false if a call clears a live array.
+fn nested(levels: [Level], free_arrays: Int, is_in_loop: Bool) -> List<Statement> {
+  take_the_rest = perform("take_room", [int(free_arrays * array_words)])
+  [level, ..] = levels else return [take_the_rest]
+  (last, may_jump) = (a.at(int(array_words - 1)), is_in_loop or level.block != :branch)
+  var body = [
+    take_the_rest,
+    declare_array("a", :int, int(array_words)),
+    assign(last, int(1)),
+  ].list()
+    + nested(levels[1..], free_arrays - 1, may_jump)
+    + [when(last.equal(int(0)), [return_value(:bool(false))])]
+  if may_jump and level.jump != :stay {
+    body.push(if level.jump == :break { :break } else { :continue })
+  }
+
+  match level.block {
+    :branch => [when(:bool(true), body), take_the_rest]
+    :counted_loop => [for_range("n", int(0), int(2), body), take_the_rest]
+    :while_loop => [
+      declare("b", int(0)),
+      while_true(b.less(int(2)), [assign(b, b.add(int(1)))] + body),
+      take_the_rest,
+    ]
+  }
+}
+
+test "just the arrays that are in scope take room, however blocks are left" (levels: Levels) {
+  var machine = new_machine(Limits { max_words: levels.size * array_words + 100 })
+  machine.define(Function {
+    name: "take_room",
+    parameters: [read_only("n", :int)],
+    body: [declare_array("a", :int, n)],
+  })
+
+  script = nested(levels, levels.size, false) + [return_value(:bool(true))]
+  expect machine.run(script) == :bool(true)
 }
