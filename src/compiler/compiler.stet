@@ -42,8 +42,8 @@ type Compiler {
   found_items: Map<(Items, Place), Place> = Map(),
 }
 
-// Where `continue` and `break` go.
-data OpenLoop { next: Label, exit: Label }
+// Where `continue` and `break` go, and how many local arrays are in scope there.
+data OpenLoop { next: Label, exit: Label, array_count: Size }
 
 // Where a value is, and what it is. For an array, `place` is its first item.
 data Typed { place: Place, type: Type, length: Place? = none }

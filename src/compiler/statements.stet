@@ -18,11 +18,9 @@ fn Compiler.block(edit self, statements: [Statement]) fails Mistake {
   (live_count, variable_count, item_count) = (@live.size, @variables.size, @found_items.size)
   array_count = @array_tops.size
   for statement in statements { @statement(statement) }
-  if @array_tops.size > array_count {
-    @array_tops.truncate(array_count)
-    @drop_dead_arrays()
-  }
+  @drop_arrays_after(array_count)
 
+  @array_tops.truncate(array_count)
   @variables.truncate(variable_count)
   @release_after(live_count)
   @forget_items_after(item_count)
@@ -44,8 +42,11 @@ fn Compiler.statement(edit self, statement: Statement) fails Mistake {
     :if(condition, then, otherwise) => @choose(condition, then, otherwise)
     :while(condition, body) => @while_loop(condition, body)
     :for(counter, start, end, body) => @for_loop(counter, start, end, body)
-    :break => @emit(:jump(@open_loops.last()?.exit else fail :outside_loop))
-    :continue => @emit(:jump(@open_loops.last()?.next else fail :outside_loop))
+    :break | :continue => {
+      innermost = copy @open_loops.last() else fail :outside_loop
+      @drop_arrays_after(innermost.array_count)
+      @emit(:jump(if statement is :break { innermost.exit } else { innermost.next }))
+    }
     :return(value) => @return_value(value)
   }
 
@@ -72,8 +73,6 @@ fn Compiler.declare_array(edit self, name: Text, item: Type, length: Expr) fails
   @store(length, :int, Target { place: items.length, is_unseen: true })
   @release_after(live_count)
 
-  // A `break` or a `continue` may have left a block without dropping its arrays.
-  @drop_dead_arrays()
   top = @add_slot(item, :reference)
   @code.extend([:push_array(items), :save_top(top)])
   @array_tops.push(top)
@@ -81,9 +80,10 @@ fn Compiler.declare_array(edit self, name: Text, item: Type, length: Expr) fails
   @variables.push(Variable { name, holds, access: :private })
 }
 
-// Lowers the top of the stack to the end of the last array that's still in scope.
-fn Compiler.drop_dead_arrays(edit self) {
-  top = @array_tops.last() else @entry_top else {
+// Lowers the top of the stack to where it was with just this many of the arrays in scope.
+fn Compiler.drop_arrays_after(edit self, array_count: Size) {
+  if @array_tops.size == array_count { return }
+  top = @array_tops[..array_count].last() else @entry_top else {
     reference = @add_slot(:int, :reference)
     @prologue.push(:save_top(reference))
     @entry_top = reference
@@ -128,7 +128,7 @@ fn Compiler.choose(edit self, condition: Expr, then: [Statement], otherwise: [St
 // The test comes after the body, though each pass begins with it.
 fn Compiler.while_loop(edit self, condition: Expr, body: [Statement]) fails Mistake {
   (start, top) = (@new_label(), @new_label())
-  labels = OpenLoop { next: @new_label(), exit: @new_label() }
+  labels = @new_loop()
   (number, entry) = (@loops.size, @new_label())
   outer_changes = @begin_loop(Loop { start, top, end: labels.exit, kept: [] })
   @emit(:jump(entry))
@@ -144,7 +144,7 @@ fn Compiler.for_loop(edit self, name: Text, start: Expr, end: Expr, body: [State
   @store(start, :int, Target { place: counter, is_unseen: true })
   @store(end, :int, Target { place: limit, is_unseen: true })
 
-  (top, labels) = (@new_label(), OpenLoop { next: @new_label(), exit: @new_label() })
+  (top, labels) = (@new_label(), @new_loop())
   @emit(:branch(:less, counter, limit, false, labels.exit))
   @variables.push(Variable {
     name,
@@ -159,6 +159,10 @@ fn Compiler.for_loop(edit self, name: Text, start: Expr, end: Expr, body: [State
   @variables.pop()
   @emit(:count_up(counter, limit, top))
   @end_loop(number, outer_changes)
+}
+
+fn Compiler.new_loop(edit self) -> OpenLoop {
+  OpenLoop { next: @new_label(), exit: @new_label(), array_count: @array_tops.size }
 }
 
 // Returns the changes that came before the loop, to be given to `end_loop`.
