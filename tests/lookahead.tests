@@ -145,6 +145,18 @@ test "a guessed call that would never end doesn't hold up a fault that comes bef
   expect compare(body, on_slices(10)) > 0
 }
 
+test "a guessed call that would never end is given up, though it has hundreds of variables" {
+  passes = n.divide(int(15)).multiply(int(1 << 60))
+  body = List.filled(250, declare("unused", n)) + [
+    for_range("i", int(0), passes, []),
+    assign(items.at(int(0)), int(1).divide(n.subtract(int(14)))),
+  ]
+
+  tuning = Tuning { ..with_helpers, max_call_words: 256 }
+  expect outcome(tuning, Limits {}, body, on_slices(10)).0
+    == outcome(interpreted, Limits {}, body, on_slices(10)).0
+}
+
 test "a helper's calls are held to the machine's limits" {
   limits =
     each(Limits { max_call_depth: 12 }, Limits { max_words: 400 }, Limits { max_words: 5000 })
