@@ -1,5 +1,6 @@
 import ../script {
-  Function, Statement, array, assign, int, swap_places, variable, while_true, writable,
+  Function, Statement, array, assign, declare, for_range, int, swap_places, variable, while_true,
+  writable,
 }
 import ./catalog { Catalog }
 import ./compiler/compiler { compile_function }
@@ -24,7 +25,7 @@ fn helper_after(body: [Statement]) -> Helper {
   }
 
   (instance, _) = lay_out(catalog, edit descriptors, compile_function(catalog, function), [])
-  var helper = Helper.new(100, fast_loops)
+  var helper = Helper.new(1000, fast_loops)
   helper.attempt([instance], fast_loops, before, entered, instance.references[1], Budget {
     depth: 9,
     scratch_words: 9,
@@ -70,4 +71,17 @@ test "a helper gives up on a call that reads its scratch, skips part of it, faul
   )
 
   expect helper_after(exchange + [statement]).call is none
+}
+
+test "a helper counts the passes of every kind of loop, whichever registers the loop has" {
+  (n, is_long) = (variable("n"), each(false, true))
+  passes = int(if is_long { 100_000 } else { 2 })
+  pass = each<List<Statement>>([], [:continue], [for_range("once", int(0), int(1), [:break])])
+  whole_loop = each(
+    for_range("i", int(0), passes, pass),
+    while_true(n.less(passes), [assign(n, n.add(int(1)))] + pass),
+  )
+
+  locals = List.filled(each(0, 233, 234, 235, 236, 300), declare("unused", int(0)))
+  expect (helper_after(locals + [declare("n", int(0)), whole_loop]).call is none) == is_long
 }
