@@ -314,7 +314,12 @@ fn Layout.count_up(edit self, counter: Located, end: Located, target: u32) {
   (one, count) = (@scratch(), @write(counter))
   @instance.code.push(:constant(one, 1))
   @emit(:add_int(Binary { to: count, left: on.left, right: one }))
-  @emit(:less_int(Branch { ..on, left: count }))
+
+  // Only `repeat` and `count_up` count a pass against the allowance, so every loop ends in one.
+  done = u32(@label_positions.size)
+  @emit(:at_most_int(Branch { left: on.right, right: count, target: done }))
+  @emit(:repeat(target))
+  @label_positions.push(u32(@instance.code.size))
 }
 
 fn Layout.call(edit self, callee: u32, arguments: [Passed]) {
