@@ -4,8 +4,9 @@ import random
 import unboxed { Limits }
 import unboxed/errors { Fault }
 import unboxed/script {
-  Function, Statement, array, assign, both, call, declare, declare_array, for_range, int, perform,
-  read_only, return_value, swap_places, variable, vector, when, while_true, writable, zero, make,
+  Expr, Function, Statement, array, assign, both, call, declare, declare_array, for_range, int,
+  perform, read_only, return_value, swap_places, variable, vector, when, while_true, writable, zero,
+  make,
 }
 import ../demo/algorithms { define_algorithms }
 import ../src/tunings { Tuning, interpreted, replays_of, with_helpers }
@@ -205,4 +206,42 @@ test "a helper's merge doesn't compare by a word of scratch that it hasn't writt
   ]
 
   expect compare(body, on_slices(10)) == 0
+}
+
+// Makes 40 calls that are large by the real thresholds. Each is given an `n` of 1, which is read
+// from memory, and so is 0 in a guess.
+fn run_misguessed(body: [Statement], setting: Expr) -> List<Int> {
+  var machine = new_machine()
+  (size, start) = (int(1 << 14), i.multiply(int(1 << 14)))
+  machine.define_all([
+    Function {
+      name: "first",
+      parameters: [read_only("items", array(:int))],
+      result: :int,
+      body: [return_value(items.at(int(0)))],
+    },
+    Function {
+      name: "work",
+      parameters: [writable("items", array(:int)), read_only("n", :int)],
+      result: :int,
+      body: body + [assign(items.at(int(0)), n), return_value(items.at(int(0)))],
+    },
+  ])
+
+  machine.add_array("xs", :int, 40 << 14)
+  machine.add_array("settings", :int, 1)
+  machine.write_ints("settings", [], [1])
+  own = xs.slice(start, start.add(size)).as_writable()
+  machine.run([
+    declare("n", int(1)),
+    for_range("i", int(0), int(40), [assign(n, call("work", [own, setting]))]),
+  ])
+
+  machine.read_ints("xs", [])
+}
+
+test "a step that's guessed to be 0 doesn't hold up a short script" {
+  strides = while_true(i.less(items.length()), [assign(items.at(i), n), assign(i, i.add(n))])
+  setting = call("first", [variable("settings")])
+  expect run_misguessed([declare("i", int(0)), strides], setting).sum() == 40 << 14
 }
