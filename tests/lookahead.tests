@@ -245,3 +245,17 @@ test "a step that's guessed to be 0 doesn't hold up a short script" {
   setting = call("first", [variable("settings")])
   expect run_misguessed([declare("i", int(0)), strides], setting).sum() == 40 << 14
 }
+
+test "a short script stays short, whatever work its wrongly guessed calls would do" {
+  again = perform("work", [items.as_writable(), n.subtract(int(1))])
+  endless = each(
+    for_range("i", int(0), int(1 << 60), []),
+    when(int(-100).less(n), [again, again]),
+    while_true(:bool(true), [assign(items, items)]),
+    while_true(:bool(true), [declare_array("room", :int, int(1000))]),
+    while_true(:bool(true), [for_range("i", int(0), items.length(), [assign(items.at(i), i)])]),
+  )
+
+  setting = each(n, call("first", [variable("settings")]))
+  expect run_misguessed([when(n.less(int(1)), [endless])], setting).sum() == 40
+}
