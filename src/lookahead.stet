@@ -12,6 +12,10 @@ import ./tuning { Tuning }
 const max_work_per_word = 4096
 const max_guessing_work = 50_000
 
+// A guessed call may never end. So it only gets this many times the work that the script has really
+// done since the last guesses, and what's wasted stays in proportion to the script.
+const max_guess_ratio = 4
+
 // A function stops being tried once it has wasted this much in a row.
 const max_waste = 1024
 const waste_of_helpers = 64
@@ -22,6 +26,8 @@ pub type Lookahead {
   waiting: List<Size> = [],
   // The sum of the addresses of the arrays in this script's latest large call.
   last_place: Int? = none,
+  // What the stack's allowance was when helpers were last started in this script.
+  last_allowance: Int = Int.max_value(),
   waste: Map<u32, Int> = Map(),
   pub readonly replay_count: Int = 0,
 }
@@ -29,7 +35,9 @@ pub type Lookahead {
 pub fn Lookahead.new() -> Lookahead { Lookahead {} }
 
 // Gives back the helpers' memory.
-pub fn Lookahead.end_script(edit self) { (@helpers, @waiting, @last_place) = ([], [], none) }
+pub fn Lookahead.end_script(edit self) {
+  (@helpers, @waiting, @last_place, @last_allowance) = ([], [], none, Int.max_value())
+}
 
 pub fn Lookahead.is_hopeless(self, instance: u32) -> Bool {
   (@waste.get(instance) else 0) >= max_waste
@@ -68,6 +76,7 @@ pub fn Lookahead.offer(
   if @waiting.pop() is some(number) {
     if @helpers[number].replay(call, edit memory) is some(result) {
       stack.leave(result)
+      stack.allowance -= @helpers[number].work
       @replay_count += 1
       if number > 0 and @helpers[number].work >= size * tuning.min_work_per_word {
         @waste[call.instance] = 0
@@ -111,6 +120,9 @@ fn Lookahead.start_helpers(
   if jobs.size < 2 { return }
 
   @waste[calls[0].instance] += waste_of_helpers
+  max_work = room * max_work_per_word
+  real_work = replace(edit @last_allowance, stack.allowance) - stack.allowance
+  guess_work = min(max_work / max_guess_ratio, real_work) * max_guess_ratio
 
   // An eighth of a stack's room is left for the helper's registers and banks.
   for _ in @helpers.size..jobs.size { @helpers.push(Helper.new(room - room / 8, fast_loops)) }
@@ -119,7 +131,7 @@ fn Lookahead.start_helpers(
     budget = Budget {
       depth: stack.max_depth - call.depth,
       scratch_words: room,
-      work: room * max_work_per_word,
+      work: if number == 0 { max_work } else { guess_work },  // The first call is the real one.
     }
 
     helper.attempt(instances, fast_loops, memory, call, scratch, budget)
