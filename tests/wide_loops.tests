@@ -7,7 +7,7 @@ import unboxed/script {
   Function, Statement, array, assign, declare, float, for_range, int, perform, read_only, variable,
   vector, when, writable,
 }
-import ../src/tunings { Tuning }
+import ../src/tunings { Tuning, eager }
 import ./fixtures { new_machine }
 
 const planning_bytes = 64 << 20
@@ -68,4 +68,11 @@ fn bytes_for(edit machine: Machine, passes: Size) -> Int {
 test "a total of long vectors, in a loop with six branches, doesn't take seconds to plan" {
   var machine = with_sweep(Tuning {}, :add_to_total, 1000, 6, 5000)
   expect bytes_for(edit machine, 5000) <= planning_bytes
+}
+
+test "no loop is costly to plan, however wide it is and however often it branches" {
+  set_time_limit(120s)
+  width = u32(each(30, 100, 300, 1000, 3000, 9000, 27_000))
+  var machine = with_sweep(eager, each(Job.all), width, each(0, 2, 6), 3)
+  expect bytes_for(edit machine, 3) <= planning_bytes
 }
