@@ -8,7 +8,7 @@ import ./graph { Graph, Home, NodeId }
 import ./linear { Linear, Term, Within }
 import ./motion { Motion }
 import ./schedule { Column, Delays, schedule }
-import ./totals { terms_of }
+import ./totals { terms_of, users_of }
 import ./trace { Path, Unsuitable }
 import ./transfer { BlockColumns, LaneCount, blocks_of, lanes, row_size }
 
@@ -36,7 +36,7 @@ pub fn plan_batch(take graph: Graph, paths: [Path]) -> Batch fails Unsuitable {
   }
 
   planner.add_streams(paths)
-  for home in planner.motion.written.keys() { planner.add_write(paths, home) }
+  planner.add_writes(paths)
   var batch = with_block_stores(planner.finish(paths))
   batch.program.steps = with_prefetches(batch.program.steps)
   batch
@@ -89,24 +89,40 @@ fn with_block_stores(take batch: Batch) -> Batch {
   batch
 }
 
-fn Planner.add_write(edit self, paths: [Path], home: Home) fails Unsuitable {
-  if home is :register(register) and @motion.counters.has(register) { return }
-  unchanged = @graph.add(:initial(home))
-  values = paths.map(path => path.writes.get(home) else unchanged)
-  if home is :memory(address) and @step(address.terms) != 0 {
-    value = @choose(paths, 0, values)
-    @stores[address] = value
-  } else if @as_total(paths, unchanged, values) is some(terms) {
-    if not terms.is_empty() { @totals[home] = terms }
-  } else {
-    value = @choose(paths, 0, values)
-    @results[home] = value
+fn Planner.add_writes(edit self, paths: [Path]) fails Unsuitable {
+  homes = @motion.written.keys()
+  spots = Set.of(homes.filter(home => match home {
+    :register(register) => not @motion.counters.has(register)
+    :memory(address) => @step(address.terms) == 0
+  }))
+
+  // Only a total may use what the last pass left in a spot.
+  carried = users_of(@graph, spots)
+  for home in homes {
+    unchanged = @graph.add(:initial(home))
+    values = paths.map(path => path.writes.get(home) else unchanged)
+    if spots.has(home) and values.any(value => value == unchanged or carried.has(value)) {
+      terms = @as_total(paths, carried, unchanged, values) else fail Unsuitable {}
+      if not terms.is_empty() { @totals[home] = terms }
+    } else if spots.has(home) {
+      value = @choose(paths, 0, values)
+      @results[home] = value
+    } else if home is :memory(address) {
+      value = @choose(paths, 0, values)
+      @stores[address] = value
+    }
   }
 }
 
 // A path that has fewer terms than another adds 0 in their place, or -0, which changes no Float.
-fn Planner.as_total(edit self, paths: [Path], start: NodeId, ends: [NodeId]) -> List<NodeId>? {
-  chains = ends.filter_map(end => terms_of(edit @graph, start, end))
+fn Planner.as_total(
+  edit self,
+  paths: [Path],
+  carried: Set<NodeId>,
+  start: NodeId,
+  ends: [NodeId],
+) -> List<NodeId>? {
+  chains = ends.filter_map(end => terms_of(edit @graph, carried, start, end))
   if chains.size < ends.size { return none }
   for at, (_, sums) in chains {
     for sum in sums { @checked[at].swap_remove(sum) }

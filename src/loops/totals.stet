@@ -1,24 +1,37 @@
 // A total is a place that each pass only adds to. Its terms are worked out side by side, and then
 // added in the script's order, so that Floats round just as they would have.
 
-import ./graph { Graph, NodeId }
+import ./graph { Graph, Home, NodeId }
 import ./transfer { LaneCount, lanes }
 
-// Returns what's added to `start` to make `end`, in order, if that's all that is done to it. It
-// also returns the sums along the way.
-pub fn terms_of(edit graph: Graph, start: NodeId, end: NodeId) -> (List<NodeId>, List<NodeId>)? {
-  var uses_start = List<Bool>()
-  for id in 0..=end {
-    uses_start.push(id == start or graph.node(id).inputs().any(input => uses_start[input]))
+// Returns the nodes that use what one of these homes had when the pass began.
+pub fn users_of(graph: Graph, homes: Set<Home>) -> Set<NodeId> {
+  var users = Set<NodeId>()
+  for id in 0..graph.size() {
+    node = graph.node(id)
+    if (node is :initial(home) and homes.has(home)) or node.inputs().any(each => users.has(each)) {
+      users.add(id)
+    }
   }
 
+  users
+}
+
+// Returns what's added to `start` to make `end`, in order, if that's all that is done to it. It
+// also returns the sums along the way, which are among `carried`.
+pub fn terms_of(
+  edit graph: Graph,
+  carried: Set<NodeId>,
+  start: NodeId,
+  end: NodeId,
+) -> (List<NodeId>, List<NodeId>)? {
   var terms = List<NodeId>(), sums = List<NodeId>(), sum = end
 
   // allow(may-not-terminate): a node's inputs come before it.
   while sum != start and graph.node(sum) != :as_float(start) {
     sums.push(sum)
     (earlier, term) = match copy graph.node(sum) {
-      :int(:add, a, b) | :float(:add, a, b) => if uses_start[a] { (a, b) } else { (b, a) }
+      :int(:add, a, b) | :float(:add, a, b) => if carried.has(a) { (a, b) } else { (b, a) }
       :int(:subtract, a, b) => (a, graph.add(:int(:subtract, graph.constant(0), b)))
       :float(:subtract, a, b) => (a, graph.add(:function(:negate, b)))
       else => return none

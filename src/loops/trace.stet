@@ -10,8 +10,9 @@ import ./graph { Comparison, FloatOperator, Graph, Home, IntOperator, NodeId }
 import ./linear { Linear, Term, Within, is_between, unbounded }
 
 // A loop that's larger than this isn't worth the time to trace, and is left to the interpreter.
-const max_work = 20_000
+const max_work = 10_000
 const max_forks = 64
+const copies_per_step = 4  // Copying this many of a path's steps counts as tracing one.
 
 // One way to get from the top of the loop to its top again.
 pub data Path {
@@ -25,6 +26,8 @@ pub data Path {
   writes: Map<Home, NodeId> = Map(),
   // The words of temporaries that it writes. No later code reads them, so they aren't in `writes`.
   scribbles: List<Linear> = [],
+  // The work of tracing it, including what it shares with other paths.
+  work: Int = 0,
 }
 
 pub data Condition { node: NodeId, holds: Bool }
@@ -83,6 +86,7 @@ fn Tracer.constants(edit self, instance: u32) -> Map<u32, NodeId> fails Unsuitab
 
 fn Tracer.spend(edit self, work: Int) fails Unsuitable {
   @work += work
+  @path.work += work
   if @work > max_work { fail Unsuitable {} }
 }
 
@@ -381,6 +385,9 @@ fn Tracer.branch(edit self, node: NodeId, when: Bool, target: u32) fails Unsuita
 
   @forks += 1
   if @forks > max_forks { fail Unsuitable {} }
+
+  // Each path has its own copy of all that came before, which a plan goes through again.
+  @work += @path.work / copies_per_step
   var other = copy @path
   other.conditions.push(Condition { node, holds: not when })
   @pending.push((other, @frames))
