@@ -12,6 +12,9 @@ import ./fixtures { new_machine }
 
 const planning_bytes = 64 << 20
 
+// NOTES.md allows this much for the cores to run one loop in.
+const kept_bytes = 8 << 20
+
 const i = variable("i")
 const k = variable("k")
 const rows = variable("rows")
@@ -75,4 +78,10 @@ test "no loop is costly to plan, however wide it is and however often it branche
   width = u32(each(30, 100, 300, 1000, 3000, 9000, 27_000))
   var machine = with_sweep(eager, each(Job.all), width, each(0, 2, 6), 3)
   expect bytes_for(edit machine, 3) <= planning_bytes
+}
+
+test "a long total of long vectors only keeps a few MB for the cores" {
+  var machine = with_sweep(Tuning {}, :add_to_total, 1000, 0, 40_000)
+  _ = bytes_for(edit machine, 5000)  // This plans the loop.
+  expect bytes_for(edit machine, 40_000) <= kept_bytes
 }
