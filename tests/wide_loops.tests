@@ -85,3 +85,12 @@ test "a long total of long vectors only keeps a few MB for the cores" {
   _ = bytes_for(edit machine, 5000)  // This plans the loop.
   expect bytes_for(edit machine, 40_000) <= kept_bytes
 }
+
+test "no loop keeps more than a few MB for the cores, however wide it is" {
+  set_time_limit(120s)
+  (width, passes) = (u32(each(30, 60, 120, 240, 1000, 1600)), 1100)
+  tuning = Tuning { ..eager, min_passes_for_cores: 1000 }
+  var machine = with_sweep(tuning, each(Job.all), width, 0, passes)
+  _ = bytes_for(edit machine, 3)
+  expect bytes_for(edit machine, passes) <= kept_bytes
+}
