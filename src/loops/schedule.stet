@@ -7,6 +7,9 @@ import ./motion { Motion }
 import ./trace { Unsuitable }
 import ./transfer { LaneCount, blocks_of, row_size }
 
+// Every part of a loop and every helper has its own columns, and this many take 128 KB.
+const max_columns = 256
+
 pub data Column { number: u32, is_float: Bool }
 
 // A node that `is_fixed` is the same in every pass.
@@ -38,7 +41,9 @@ pub fn schedule(
   for id in wanted { scheduler.visit(id) }
   scheduler.merge_products()
   anchors = copy scheduler.anchors
-  scheduler.assign_columns()
+  (program, columns) = scheduler.assign_columns()
+  if program.word_columns + program.float_columns > max_columns { fail Unsuitable {} }
+  (program, columns)
 }
 
 // Adds the tasks that a node needs, depth first, so that few columns are in use at once.

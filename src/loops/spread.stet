@@ -39,6 +39,7 @@ pub fn Spread.of(batch: Batch) -> Spread? {
 
   stored = batch.stores.map(store => store.to) + batch.block_stores.map(((to, _)) => to)
   terms = batch.float_totals.flat_map(total => total.terms)
+  if terms.size * lanes > max_part_passes { return none }
   positions = List.filled_by(terms.size, at => u32(at))
   first = stored.first() else return Spread { changed: none, others: [], terms, positions }
   if first.step < 0 or stored.any(to => to.anchor != first.anchor) { return none }
@@ -86,7 +87,7 @@ pub fn Spread.run(
   var starts = [0; max_anchors], done = 0
   set_starts(edit starts, batch.anchors, registers)
   if not @is_apart(starts, passes) { return 0 }
-  most_batches = max(1, max_part_passes / lanes / max(1, @terms.size))
+  most_batches = max_part_passes / lanes / max(1, @terms.size)
   for edit part in parts {
     part.bank.make_room(batch.program)
     part.terms.grow_to(most_batches * @terms.size, [0.0; lanes])
