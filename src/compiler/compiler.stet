@@ -19,6 +19,8 @@ type Compiler {
   function: read Function? = none,
   result: Type? = none,
   variables: List<Variable> = [],
+  // Where each name is in `variables`. Its last position hides the others.
+  positions: Map<Text, List<Size>> = Map(),
   // The host's arrays that the script has used so far.
   imported: Map<Text, Variable> = Map(),
   slots: List<Slot> = [],
@@ -91,7 +93,7 @@ pub fn compile_function(catalog: Catalog, function: Function) -> Bytecode fails 
   for parameter in function.parameters {
     holds = compiler.add_parameter(parameter)
     access: Access = if parameter.is_writable { :shared } else { :read_only }
-    compiler.variables.push(Variable { name: parameter.name, holds, access })
+    compiler.add_variable(Variable { name: parameter.name, holds, access })
   }
 
   compiler.body(function.body)

@@ -2,8 +2,19 @@ part of compiler
 
 // Variables, their parts and the host's arrays are used where they lie, and are never copied here.
 
+fn Compiler.add_variable(edit self, take variable: Variable) {
+  @positions.get_or_insert(variable.name, []).push(@variables.size)
+  @variables.push(variable)
+}
+
+fn Compiler.drop_variables_after(edit self, variable_count: Size) {
+  for variable in @variables.split_off(variable_count) { @positions[variable.name].pop() }
+}
+
+fn Compiler.position_of(self, name: Str) -> Size? { @positions.get(name)?.last() }
+
 fn Compiler.variable(edit self, name: Text) -> Variable fails Mistake {
-  if @variables.last_where(each => each.name == name) is some(local) { return local }
+  if @position_of(name) is some(at) { return @variables[at] }
   if @imported.get(name) is some(array) { return array }
 
   // A script is run as soon as it's compiled, so it can have an array's address as a constant.
@@ -25,7 +36,7 @@ fn Compiler.variable(edit self, name: Text) -> Variable fails Mistake {
 fn Compiler.writable(edit self, expr: Expr) -> (Typed, Variable) fails Mistake {
   root = @variable(root_of(expr) else fail :not_a_place)
   if root.access == :read_only { fail :read_only(root.name) }
-  if @variables.find_last_where(each => each.name == root.name) is some(at) { @changed.add(at) }
+  if @position_of(root.name) is some(at) { @changed.add(at) }
   (@lower(expr), root)
 }
 

@@ -21,7 +21,7 @@ fn Compiler.block(edit self, statements: [Statement]) fails Mistake {
   @drop_arrays_after(array_count)
 
   @array_tops.truncate(array_count)
-  @variables.truncate(variable_count)
+  @drop_variables_after(variable_count)
   @release_after(live_count)
   @forget_items_after(item_count)
 }
@@ -63,7 +63,7 @@ fn Compiler.declare(edit self, name: Text, value: Expr) fails Mistake {
   @live.remove(@live.find_last(place) else panic("a temporary is live until it's released"))
   @release_after(live_count)
   @live.push(place)
-  @variables.push(Variable { name, holds: Typed { place, type: found.type }, access: :private })
+  @add_variable(Variable { name, holds: Typed { place, type: found.type }, access: :private })
 }
 
 fn Compiler.declare_array(edit self, name: Text, item: Type, length: Expr) fails Mistake {
@@ -77,7 +77,7 @@ fn Compiler.declare_array(edit self, name: Text, item: Type, length: Expr) fails
   @code.extend([:push_array(items), :save_top(top)])
   @array_tops.push(top)
   holds = Typed { place: items.first, type: :array(item), length: items.length }
-  @variables.push(Variable { name, holds, access: :private })
+  @add_variable(Variable { name, holds, access: :private })
 }
 
 // Lowers the top of the stack to where it was with just this many of the arrays in scope.
@@ -146,17 +146,13 @@ fn Compiler.for_loop(edit self, name: Text, start: Expr, end: Expr, body: [State
 
   (top, labels) = (@new_label(), @new_loop())
   @emit(:branch(:less, counter, limit, false, labels.exit))
-  @variables.push(Variable {
-    name,
-    holds: Typed { place: counter, type: :int },
-    access: :read_only,
-  })
+  @add_variable(Variable { name, holds: Typed { place: counter, type: :int }, access: :read_only })
 
   number = @loops.size
   outer_changes = @begin_loop(Loop { start: top, top, end: labels.exit, kept: [counter.slot] })
   @emit(:enter_loop(number))
   @loop_body(top, labels, body)
-  @variables.pop()
+  @drop_variables_after(@variables.size - 1)
   @emit(:count_up(counter, limit, top))
   @end_loop(number, outer_changes)
 }
