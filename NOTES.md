@@ -50,5 +50,5 @@
 - A large script, or a large column, may use every core. `STET_CORES` limits that.
 - `Limits.max_words` doesn't count a call's registers, which are 16 words and about one more for each
   of its scalars, arguments and indexed items.
-- Checking a script recurses over its syntax, so one that's nested over 30,000 deep may overflow
+- Checking a script recurses over its syntax, so one that's nested over 10,000 deep may overflow
   the host's stack, which is a panic.
