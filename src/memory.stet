@@ -95,6 +95,7 @@ pub fn Memory.add_array(
 pub fn Memory.remove_array(edit self, name: Str) fails Mistake {
   claim succeeds == (old @arrays).has(name)
   claim not @arrays.has(name) and @keeps_others(old self, name)
+  claim if old @words.size >= old @stack_start { @words.size >= @stack_start }
   claim if old @words.size <= (old self).limit() { @words.size <= @limit() }
 
   removed = @arrays.swap_remove(name) else fail :unknown_variable(name)
@@ -180,6 +181,11 @@ pub fn Memory.limit(self) -> Int { @max_words + @gap_words }
 
 // Makes room for the stack to reach `end`.
 pub fn Memory.grow_to(edit self, end: Int) fails Cause {
+  // Frames get all the room that the arrays leave, and no more, and making it changes no array.
+  claim succeeds == (end - @stack_start + @array_words() <= @max_words)
+  claim @words.size == if succeeds { max(old @words.size, end) } else { old @words.size }
+  claim (old @words).is_prefix_of(@words)
+
   if end > @limit() { fail :out_of_memory }
   @words.grow_to(end, 0)
 }
