@@ -348,3 +348,30 @@ test "a busy loop's call is refused just when a part meets its whole, in either 
   expect machine.read_ints("passes", []).sum() == if type == nothing { 300 } else { 150 }
   expect tally_of(machine).batched + tally_of(machine).spread > 140
 }
+
+test "a pass may use an item that's most of a batch away, or fault on a number that grows fast" {
+  (count, million) = (variable("count"), int(1 << 20))
+  other = xs.at(i.add(int(each(16, 17, 40, 63, 64))))
+  pass = each<List<Statement>>(
+    [assign(xs.at(i), other)],
+    [assign(other, xs.at(i))],
+    [when(int(20).less(i), [declare("unused", int(1).divide(count))]), assign(other, i)],
+    [
+      declare("unused", count.multiply(million)),
+      assign(count, count.add(int(1 << 37))),
+      assign(other, i),
+    ],
+    [declare("unused", i.multiply(million).multiply(million).multiply(million)), assign(other, i)],
+  )
+
+  answers = [interpreted, each(eager, on_cores)].map(tuning => {
+    var machine = new_machine(tuning: tuning), ending = ""
+    machine.add_array("xs", :int, 300)
+    machine.write_ints("xs", [], numbers_for("xs", 300))
+    script = [declare("count", int(0)), for_range("i", int(0), int(200), pass)]
+    _ = machine.run(script) catch Fault(fault) { ending = "{fault}" }
+    (ending, machine.read_ints("xs", []))
+  })
+
+  expect answers[0] == answers[1]
+}

@@ -175,6 +175,11 @@ test "a frame that's too large for a helper doesn't spill into its copies" {
   expect compare(body, on_slices(10)) == 0
 }
 
+test "a local array that's too large for a helper doesn't spill into its copies" {
+  body = [declare_array("room", :int, int(each(90..130))), assign(items.at(int(0)), n)]
+  _ = compare(body, on_slices(10))
+}
+
 test "a vector that an early call returns reaches its caller" {
   results = List.filled_by(12, at => {
     call("first_two", [xs.slice(int(10 * at), int(10 * at + 10)).as_writable()])

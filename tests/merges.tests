@@ -231,3 +231,35 @@ test "a merge may index a local by a variable to compare, and may end at the las
   expect machine.read_ints("merged", []) == List.filled_by(100, at => at) + List.filled(50, 0)
   expect (tally_of(machine).merged + tally_of(machine).merged_on_cores > 0) == is_merged
 }
+
+// Runs a loop on pairs of Ints, whose sides start at 100 and 250, and whose result starts at
+// `start`.
+fn after_passes(tuning: Tuning, start: Int, pass: [Statement]) -> List<Int> {
+  var machine = new_machine(tuning: tuning)
+  _ = fill(edit machine, vector(:int, 2))
+  machine.run([
+    declare("a", int(100)),
+    declare("b", int(250)),
+    declare("to", int(start)),
+    while_true(both(a.less(int(180)), b.less(int(330))), pass + [advance(to)]),
+  ])
+
+  machine.read_ints("xs", [])
+}
+
+test "a loop that's only nearly a merge does what the interpreter does" {
+  is_a = xs.at(a).at(int(0)).less(xs.at(b).at(int(0)))
+  doubled = make(vector(:int, 2), [xs.at(a).at(int(0)), xs.at(a).at(int(0))])
+  (take_a, take_b) = (move(a, to), move(b, to))
+  pass = each<List<Statement>>(
+    [when(is_a, take_a, take_b)],
+    [when(is_a, take_a + [advance(a)], take_b)],
+    [when(is_a, [declare("unused", xs.at(a)), assign(xs.at(to), doubled), advance(a)], take_b)],
+    [when(is_a, take_a, move(b, b))],
+    [when(is_a, take_a, take_b), when(b.subtract(a).equal(int(152)), [:break])],
+    [when(is_a, take_a, take_b), when(int(700).less(a.add(b).add(b)), [:break])],
+  )
+
+  start = each(0, 70, 190)
+  expect after_passes(each(eager, on_cores), start, pass) == after_passes(interpreted, start, pass)
+}
