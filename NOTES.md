@@ -10,10 +10,24 @@
   *array* could be millions of items, so we refuse that call and don't copy it behind the
   programmer's back.
 - **May the machine allocate in order to run a script faster?** SPEC.md says that inner loops
-  "allocate nothing". No pass of a loop does. But we allocate once to plan a busy loop, and keep a few
-  MB for the cores to work in. A series of large calls, such as a sort's, also borrows up to 32 MB for
-  copies until its script ends, if `Limits.max_words` has that to spare, and makes a few small
-  allocations for each of those calls. Raising `min_call_words` in src/tuning.stet turns that off.
+  "allocate nothing". No pass of a loop does. But we allocate once to plan a busy loop, and keep up
+  to 8 MB for the cores to run it in, which later loops reuse. A series of large calls, such as a
+  sort's, also borrows up to 32 MB for copies until its script ends, if `Limits.max_words` has that to
+  spare, and makes a few small allocations for each of those calls. Raising `min_call_words` in
+  src/tuning.stet turns that off.
+- **Will a machine be given scripts that can't be trusted?** We assume not, so these have no limit:
+  - Registers and layouts aren't counted in `Limits.max_words`. A call's registers are 16 words, and
+    about one more for each of its scalars, arguments and indexed items. So an endless recursion in
+    a function with 3,000 of those takes 2.3 GB before `max_call_depth` stops it.
+  - Checking recurses over a script's syntax and types, so one that's nested over 10,000 deep may
+    overflow the host's stack, which is a panic.
+  - The checker writes each type out in full. Twenty calls that each make a pair of the last result
+    take 850 MB to check.
+
+  Limits on these would refuse some scripts that run today.
+- **Will deeply nested records be compared?** A derived `less` asks each part both ways, so a tie
+  takes twice as long for each level of nesting, and 4 s at 26 levels. A three-way comparison would
+  end that, but needs a new built-in operation.
 
 ## Rules that must always hold
 1. What I assign is a copy. It has the value that the source had before the assignment, even if the
@@ -48,7 +62,3 @@
 - Removed arrays are reclaimed in batches, so memory can reach twice `Limits.max_words`. It's reused,
   and isn't given back until the machine is dropped.
 - A large script, or a large column, may use every core. `STET_CORES` limits that.
-- `Limits.max_words` doesn't count a call's registers, which are 16 words and about one more for each
-  of its scalars, arguments and indexed items.
-- Checking a script recurses over its syntax, so one that's nested over 10,000 deep may overflow
-  the host's stack, which is a panic.

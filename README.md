@@ -92,11 +92,13 @@ or what had been assigned before a fault.
   if none of its passes could fault or leave it.
 - **A loop that merges two runs** has each item's key worked out once, and a long one is spread too.
 - **A series of calls on separate large slices,** as in a recursive sort, is made on four cores,
-  unless they nest many hundreds deep.
+  unless they nest many hundreds deep. The later calls are guessed, and a wrong guess can make a short
+  script several times slower.
 
 Everything else is interpreted. That includes a loop in which each pass needs the last one's answer,
 an index that's read from an array or multiplies two variables, and a loop that takes slices or has
-another loop of unknown length in it, though that inner loop may still be fast.
+another loop of unknown length in it, though that inner loop may still be fast. So is a loop whose
+passes each hold hundreds of numbers at once.
 
 bench/simulation.stet times these, for two million bodies in three dimensions and then in two, on a
 shared Xeon. Its peak is 240 MB. bench/unusual.stet times scripts that gain less, or nothing.
@@ -121,8 +123,9 @@ descriptor ends up with the right sizes, offsets and operations.
 
 **Arrays.** No two share a word, all lie below the stack, and `words_in_use` is the sum of their
 sizes, which is within `Limits.max_words`. Removing one keeps every other's items, even when the gaps
-are closed. So does adding one, which starts as zeros, if memory reaches the start of the stack.
-*Only tested:* that it always does, the limit on frames, and reading and writing columns.
+are closed. So does adding one, which starts as zeros, if memory reaches the start of the stack, and
+neither leaves it short of that. The stack is given more room exactly when it would fit in the limit.
+*Only tested:* that frames stay in that room, and reading and writing columns.
 
 **Copies.** These give the destination what the source had before, however the two overlap, and change
 no other word: the interpreter's copy, the long copy between slices, and a merge's move of an item.
@@ -131,8 +134,9 @@ provided that the fields in a block end before the next item. The compiler's tes
 may be built in place refuses any variable that the value's expression names. *Only tested:* the
 addresses and sizes that all these are given, the choice of blocks, and the order of the stores.
 
-**Indexes and slices.** The interpreter accepts one exactly when it's in range, and then finds the
-right words, which lie inside the array.
+**Indexes and slices.** The interpreter's test accepts one exactly when it's in range, and then finds
+the right words, which lie inside the array. *Only tested:* that it's given the right array and index,
+and that the compiler only leaves it out for a constant that's in range or an item already found.
 
 **Overlapping arguments.** The interpreter's test says yes exactly when two ranges share a word. The
 compiler adds that test for just those pairs of arguments that are parts of one variable, where one is
@@ -145,17 +149,18 @@ beyond 2^62, which is only tested.
 - The tests that are recorded for an index hold exactly when it's in range, and the one for two
   arguments exactly when they share no word. Joining tests doesn't change what they accept.
 - Every pass that a batch's limits allow meets every test that they were made from, if the registers
-  move as its plan says. A run only ends where a limit would be broken or jumped over, or at 2^28 passes.
+  move as its plan says. They allow every pass until one would be broken or jumped over, up to 2^28.
 - Every address that a traced pass reads or writes is in a stream. The test of whether two streams
   are near is exact, and two that aren't near in any pass of a batch share no word in it.
 - The test for spreading a batch passes only if the other moving streams stay clear of its items.
 - Within a merge's bounds, every pass meets its limits, and none writes over an item that's yet to be
-  taken. A rising merge of plain Ints stores what a simple merge would.
+  taken. On one core, a rising merge of plain Ints stores what a simple merge would.
 - A call that was made early is only used if its arguments, and the words that were copied for it,
   are those of the real call. Otherwise it changes nothing.
 
 *Only tested:* that a trace is true to its loop, that a plan uses all of these tests, that the faster
-ways are ever taken, a batch's arithmetic, a merge's keys, the seams between cores, and a helper's run.
+ways are ever taken, a batch's arithmetic, any other merge's order, the seams between cores, a helper's
+run, and what it stores.
 
 **Allocation.** The interpreter's loop never allocates, even when it runs passes side by side or
 merges. It pauses for the runtime to lay out a frame at a first call, grow the stack, plan a busy loop
@@ -166,13 +171,15 @@ Nothing proves that the steps above add up to a whole script. So but for the one
 the rules in NOTES.md are, as a whole, only tested:
 - Thousands of random scripts with generic functions are compared with a plain version that boxes
   every value. That covers assignment, overlapping arguments, faults and generic calls.
-- Thousands of random loops, loops of random calls and merges, and many series of calls, are run in
-  the faster ways and compared with the interpreter, faults included. Short loops are compared with
-  the plain version too.
+- Thousands of random loops, loops of random calls, merges and series of calls are run in the faster
+  ways and compared with the interpreter, faults included. Short loops are compared with the plain
+  version too.
 - Every pair of parts of a small array, and of slices, is tried as two writable arguments.
 - Once it has run before, an integrator allocates as much for 300,000 bodies as for one.
 - A sort of 160,000 bodies asks for at most 32 MB in all. So do nine calls with the largest arguments
   that a helper takes, or with a deep recursion, beyond that recursion's own stack.
+- Loops over vectors of up to 27,000 Floats are cheap to plan, and a guessed call that would never
+  end is soon given up.
 - Only the three scripts in test/ use real threads. Two compare the demo's functions with compiled
   Stet on two million items, and the benchmark's on fewer. The third has loops, a merge and series of
   calls that fault or are refused for an overlap, and compares what's left with the interpreter's.
