@@ -1,33 +1,7 @@
 # Notes
 
 ## Open questions
-- **Is a frame laid out again at every call?** SPEC.md says that the machine "lays out the frame
-  when the function is called". We lay it out at the first call with each list of descriptors, and
-  keep that layout, with its offsets already in the instructions, for later calls. The function is
-  checked and compiled only once, whatever types it's given.
-- **May a read-only argument overlap a writable one?** SPEC.md only refuses two writable ones. We
-  pass a copy of a read-only value, so the function sees it as it was before the call. A read-only
-  *array* could be millions of items, so we refuse that call and don't copy it behind the
-  programmer's back.
-- **May the machine allocate in order to run a script faster?** SPEC.md says that inner loops
-  "allocate nothing". No pass of a loop does. But we allocate once to plan a busy loop, and keep up
-  to 8 MB for the cores to run it in, which later loops reuse. A series of large calls, such as a
-  sort's, also borrows up to 32 MB for copies until its script ends, if `Limits.max_words` has that to
-  spare, and makes a few small allocations for each of those calls. Raising `min_call_words` in
-  src/tuning.stet turns that off.
-- **Will a machine be given scripts that can't be trusted?** We assume not, so these have no limit:
-  - Registers and layouts aren't counted in `Limits.max_words`. A call's registers are 16 words, and
-    about one more for each of its scalars, arguments and indexed items. So an endless recursion in
-    a function with 3,000 of those takes 2.3 GB before `max_call_depth` stops it.
-  - Checking recurses over a script's syntax and types, so one that's nested over 10,000 deep may
-    overflow the host's stack, which is a panic.
-  - The checker writes each type out in full. Twenty calls that each make a pair of the last result
-    take 850 MB to check.
-
-  Limits on these would refuse some scripts that run today.
-- **Will deeply nested records be compared?** A derived `less` asks each part both ways, so a tie
-  takes twice as long for each level of nesting, and 4 s at 26 levels. A three-way comparison would
-  end that, but needs a new built-in operation.
+None.
 
 ## Rules that must always hold
 1. What I assign is a copy. It has the value that the source had before the assignment, even if the
@@ -40,6 +14,10 @@
    that's out of range stops the script.
 6. A generic function gives the answer that it would if I'd written it for my type, and a type that
    doesn't suit it is refused before anything runs.
+7. An array shows exactly its present items. Nothing beyond its length can be read or written, and a
+   removed item never comes back.
+8. A resize changes no other array or variable, and one that fails changes nothing. In a script it
+   allocates nothing.
 
 ## Other rules
 - Evaluation goes from left to right. An assignment finds its place first, and then its value.
@@ -47,6 +25,25 @@
   what a call had written to its writable arguments.
 - An overlap is found when the call is reached, and not when its caller is defined. Empty slices and
   empty records overlap nothing. `swap_places` isn't a call, and may be given one place twice.
+- A resizable argument counts as a writable one. It also overlaps the same whole array, passed again
+  in any way, even when that's empty or its items take no words.
+- A read-only value that overlaps a writable argument is copied, so the function sees it as it was
+  before the call. A read-only array that does is refused. A whole vector that's passed for a
+  read-only array is copied, while a slice of it is refused.
+- An array's room is the most items that it can hold, and is its first length unless it's given. The
+  whole room counts toward `Limits.max_words`, and a host's array's toward `words_in_use`.
+- Indexes, slices, assignments and columns go by the present length, which lasts between scripts,
+  even after a fault. A counted loop evaluates its end once.
+- An appended value is evaluated before the room is checked. Removing an item moves the last one into
+  its place. Neither takes longer in a longer array. Setting the length adds items that are all zero.
+- A local array's length is evaluated before its room. A length above the room faults as a resize
+  would, even if the room is negative. A host's array is refused for that.
+- Only a whole host's array, local array or resizable parameter can be resized, passed as resizable or
+  asked for its room. A call with a resizable argument has to be a statement, or the whole value of a
+  `declare` or a return. A function that's provided for an operation has the same resizable parameters.
+- Only the host can change a room. That keeps the items, and only the new total has to fit the limit.
+  A column's range takes time that depends on that range alone.
+- A busy loop that resizes nothing is as fast on a resizable array as on any other.
 - Records are told apart by name, and can't contain themselves. One with no fields takes no words.
 - An array isn't a value: it can't be a field, an item, a type argument or a result. A function only
   reaches the host's arrays through its arguments.
@@ -59,6 +56,14 @@
 - Only a record can be provided an operation. Wrap a number or a vector in one to give it another.
 - A function with a result has to return on every path, and a loop is assumed to be able to end.
 - One value, and one frame, take fewer than 2^32 words. An array may take more.
-- Removed arrays are reclaimed in batches, so memory can reach twice `Limits.max_words`. It's reused,
-  and isn't given back until the machine is dropped.
+- Removed arrays and old rooms are reclaimed in batches, so memory can reach twice `Limits.max_words`.
+  It's reused, and isn't given back until the machine is dropped.
+- A frame is laid out at the first call with each list of descriptors, and that layout is kept.
+- The machine may allocate a bounded amount for speed, but never for each pass of a loop. It allocates
+  once to plan a busy loop, and keeps up to 8 MB for the cores, which later loops reuse. A series of
+  large calls, such as a sort's, borrows up to 32 MB until its script ends, if `Limits.max_words` has
+  that to spare, and makes a few small allocations for each of those calls.
+- Scripts are trusted, so nothing limits their registers, their layouts or the cost of checking them.
+  Syntax and types may be nested 10,000 deep. Deeper ones may overflow the host's stack, which is a
+  panic. Twenty calls that each make a pair of the last result take 850 MB to check.
 - A large script, or a large column, may use every core. `STET_CORES` limits that.

@@ -76,13 +76,17 @@ An operation is called like a function, and the common ones have methods, as in 
 | `sqrt`, `abs`, `floor`, `sin`, `cos`, `exp`, `ln`, `to_int` | Floats |
 
 A record gets those in the first two rows by listing them in its `derives`. With `provide`, it gets
-any operation from a function of yours, including one that you've declared yourself.
+any operation from a function of yours, including one that you've declared yourself. A derived `less`
+asks each part both ways, so in deeply nested records a tie takes twice as long for each level, and
+4 s at 26 levels.
 
 Code whose types are wrong fails with `Invalid`, before any of it runs. A script that goes wrong as
 it runs fails with `Fault`, and the machine can still be used. Both are in errors.stet. A call whose
 writable arguments overlap is a `Fault`, which comes before the function's first statement. `Limits`
 bounds the memory for arrays and frames (8 GiB unless you change it) and the depth of calls
-(100,000). Nothing bounds a script's time.
+(100,000). Registers and layouts are outside the memory limit. A call's registers are 16 words, and
+about one more for each of its scalars, arguments and indexed items, so an endless recursion in a
+function with 3,000 of those takes 2.3 GB before it's stopped. Nothing bounds a script's time.
 
 ## Speed
 The machine has faster ways to run some scripts. None changes an answer, a Float's rounding, a fault,
