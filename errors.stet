@@ -31,6 +31,8 @@ pub type Mistake =
   | missing_return
   | no_result(Text)
   | not_made_of(Type)
+  | negative_length(Int)
+  | exceeds_room(length: Int, room: Int)
   | too_large
   | out_of_memory
 
@@ -65,6 +67,8 @@ Mistake is Shown {
       :missing_return => "the code could end without returning its result"
       :no_result(name) => "{name} doesn't return a value"
       :not_made_of(type) => "that part isn't made only of {type}s"
+      :negative_length(length) => "an array can't have {length} items"
+      :exceeds_room(length, room) => "{length} items don't fit in an array with room for {room}"
       :out_of_memory => "the machine would need more than Limits.max_words"
       :too_large => "a value would take 2^32 words or more"
     }

@@ -10,7 +10,7 @@ import ./src/catalog { Catalog }
 import ./src/compiler/compiler { compile_function, compile_script }
 import ./src/descriptors { Descriptors }
 import ./src/loops/fast_loops { Tally }
-import ./src/memory { Column, Memory }
+import ./src/memory { Array, Column, Memory }
 import ./src/runtime { Runtime, script_name }
 import ./src/tuning { Tuning }
 import ./src/values
@@ -130,10 +130,13 @@ pub fn Machine.descriptor_count(self) -> Size { @runtime.descriptors.count() }
 // The frames that have been laid out: one for each function and type arguments that were called.
 pub fn Machine.layout_count(self) -> Size { @runtime.layout_count() }
 
-// Adds an array whose items are all zero. It takes `length` times the item's size, in words.
-pub fn Machine.add_array(edit self, name: Str, item: Type, length: Size) fails Invalid {
+// Adds an array whose items are all zero. Its room is the most items that it can hold, which is
+// `length` unless it's given. It takes its room times the item's size, in words.
+pub fn Machine.add_array(edit self, name: Str, item: Type, length: Size, room: Size? = none)
+    fails Invalid {
   id = @describe(item)
-  @runtime.memory.add_array(name, item, id, @descriptor(id).size, length) catch mistake {
+  stride = @descriptor(id).size
+  @runtime.memory.add_array(name, item, id, stride, length, room else length) catch mistake {
     fail Invalid { subject: name, mistake }
   }
 }
@@ -143,7 +146,18 @@ pub fn Machine.remove_array(edit self, name: Str) fails Invalid {
   @runtime.memory.remove_array(name) catch mistake { fail Invalid { subject: name, mistake } }
 }
 
-// The words that the arrays take.
+pub fn Machine.length(self, array: Str) -> Size fails Invalid { @array(array).length }
+
+pub fn Machine.room(self, array: Str) -> Size fails Invalid { @array(array).room }
+
+// Drops items from the end of an array, or adds ones that are all zero, within its room.
+pub fn Machine.set_length(edit self, array: Str, length: Int) fails Invalid {
+  @runtime.memory.set_length(array, length) catch mistake {
+    fail Invalid { subject: array, mistake }
+  }
+}
+
+// The words that the arrays' rooms take.
 pub fn Machine.words_in_use(self) -> Size { @runtime.memory.array_words() }
 
 // Returns one part of each item in an array, such as `["position"]` or `["position", "x"]`. An
@@ -179,9 +193,15 @@ pub fn Machine.write_ints(edit self, array: Str, path: [Str], numbers: [Int]) fa
   }
 }
 
-fn Machine.column(self, name: Str, path: [Str], scalar: Type) -> Column fails Invalid {
-  array = @runtime.memory.arrays.get(name)
+fn Machine.array(self, name: Str) -> read Array fails Invalid {
+  from self
+
+  @runtime.memory.arrays.get(name)
     else fail Invalid { subject: name, mistake: :unknown_variable(name) }
+}
+
+fn Machine.column(self, name: Str, path: [Str], scalar: Type) -> Column fails Invalid {
+  array = @array(name)
   var part = array.descriptor, address = array.address
   for step in path {
     field = @descriptor(part).field(step)

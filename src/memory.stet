@@ -7,12 +7,22 @@ import ./bulk { chunk_words }
 import ./catalog { check_count }
 import ./descriptors { DescriptorId }
 
-// Its items are `stride` words apart, with nothing between them.
-pub data Array { item: Type, descriptor: DescriptorId, stride: u32, address: Size, length: Size }
+// Its items are `stride` words apart, with nothing between them. It has the words of its whole
+// room, but those beyond its length may hold anything.
+pub data Array {
+  item: Type,
+  descriptor: DescriptorId,
+  stride: u32,
+  address: Size,
+  length: Size,
+  room: Size,
+}
 
-fn Array.size(self) -> Size { @length * @stride }
+fn Array.size(self) -> Size { @room * @stride }
 
-pub spec fn Array.end(self) -> Int { @address + @length * @stride }
+pub fn Array.address_of(self, index: Int) -> Int { @address + index * @stride }
+
+pub spec fn Array.end(self) -> Int { @address + @room * @stride }
 
 pub spec fn Array.is_apart_from(self, other: Array) -> Bool {
   min(@end(), other.end()) <= max(@address, other.address)
@@ -20,7 +30,7 @@ pub spec fn Array.is_apart_from(self, other: Array) -> Bool {
 
 // Whether it's the same array as it was, with the same words, wherever those are now.
 pub spec fn Array.is_intact(self, words: [Int], was: Array, old_words: [Int]) -> Bool {
-  self == (Array { ..was, address: @address }) and every at in 0..@length * @stride {
+  self == (Array { ..was, address: @address }) and every at in 0..@room * @stride {
     words.get(@address + at) == old_words.get(was.address + at)
   }
 }
@@ -39,8 +49,9 @@ pub type Memory {
   // No two arrays share a word, and none shares one with the stack.
   claim every _, array in @arrays { array.end() <= @stack_start }
   claim are_apart(@arrays.values())
-  // The arrays take just the words of their items, and those are within the limit.
-  claim @stack_start - @gap_words == @arrays.values().sum(array => array.length * array.stride)
+  claim every _, array in @arrays { array.length <= array.room }
+  // The arrays take just the words of their rooms, and those are within the limit.
+  claim @stack_start - @gap_words == @arrays.values().sum(array => array.room * array.stride)
   claim @stack_start - @gap_words <= @max_words
 
 // Whether every array but one is just as it was.
@@ -56,7 +67,7 @@ pub spec fn Memory.keeps_others(self, before: Memory, changed: Str) -> Bool {
 pub fn Memory.new(max_words: Size) -> Memory { Memory { max_words } }
 
 pub fn Memory.array_words(self) -> Size {
-  claim result == @arrays.values().sum(array => array.length * array.stride)
+  claim result == @arrays.values().sum(array => array.room * array.stride)
 
   @stack_start - @gap_words
 }
@@ -69,27 +80,51 @@ pub fn Memory.add_array(
   descriptor: DescriptorId,
   stride: u32,
   length: Size,
+  room: Size,
 ) fails Mistake {
-  spec fits = old @stack_start - old @gap_words + length * stride <= old @max_words
+  spec fits = old @stack_start - old @gap_words + room * stride <= old @max_words
 
-  claim succeeds == (fits and not (old @arrays).has(name))
+  claim succeeds == (length <= room and fits and not (old @arrays).has(name))
   claim if fails { identical(self, old self) }
   claim if succeeds and old @words.size >= old @stack_start {
     @words.size >= @stack_start
       and @keeps_others(old self, name)
       and @arrays.get(name) is some(added)
-      and added == (Array { item, descriptor, stride, address: added.address, length })
+      and added == (Array { item, descriptor, stride, address: added.address, length, room })
       and every at in added.address..added.end() { @words.get(at) == 0 }
   }
 
   if @arrays.has(name) { fail :duplicate_name(name) }
-  size = length.checked_mul(stride) else fail :out_of_memory
+  if length > room { fail :exceeds_room(length, room) }
+  size = room.checked_mul(stride) else fail :out_of_memory
   if size > @max_words - @array_words() { fail :out_of_memory }
 
-  @arrays[name] = Array { item, descriptor, stride, address: @stack_start, length }
+  @arrays[name] = Array { item, descriptor, stride, address: @stack_start, length, room }
   @words.truncate(@stack_start)
   @words.grow_by(size, 0)
   @stack_start += size
+}
+
+// Drops items from the end of an array, or adds ones that are all zero.
+pub fn Memory.set_length(edit self, name: Str, length: Int) fails Mistake {
+  claim succeeds == ((old @arrays).get(name) is some(was) and 0 <= length <= was.room)
+  claim if fails { identical(self, old self) }
+  claim @keeps_others(old self, name) and @words.size == old @words.size
+  claim if succeeds and (old @arrays).get(name) is some(was) {
+    @arrays.get(name) == (Array { ..was, length }) and every at in 0..length * was.stride {
+      @words.get(was.address + at)
+        == if at < was.length * was.stride { (old @words).get(was.address + at) } else { 0 }
+    }
+  }
+
+  edit array = @arrays.get(name) else fail :unknown_variable(name)
+  if length < 0 { fail :negative_length(length) }
+  if length > array.room { fail :exceeds_room(length, array.room) }
+  if length > array.length {
+    bulk.clear(edit @words[array.address_of(array.length)..array.address_of(length)])
+  }
+
+  array.length = length
 }
 
 pub fn Memory.remove_array(edit self, name: Str) fails Mistake {
@@ -115,8 +150,8 @@ pub fn Memory.remove_array(edit self, name: Str) fails Mistake {
 fn close_gaps(edit arrays: Map<Text, Array>, edit words: [Int]) -> Size {
   proved require are_apart(arrays.values())
   claim arrays.keys() == (old arrays).keys() and are_apart(arrays.values())
-  claim result == (old arrays).values().sum(array => array.length * array.stride)
-  claim result == arrays.values().sum(array => array.length * array.stride)
+  claim result == (old arrays).values().sum(array => array.room * array.stride)
+  claim result == arrays.values().sum(array => array.room * array.stride)
   claim every at, array in arrays.values() {
     array.end() <= result and array.is_intact(words, (old arrays).values()[at], old words)
   }
@@ -129,8 +164,8 @@ fn close_gaps(edit arrays: Map<Text, Array>, edit words: [Int]) -> Size {
 
     invariant arrays.keys() == (old arrays).keys() and now.size == was.size
     invariant end == order[..done].sum(each => size_at(was, each))
-    invariant now.sum(array => array.length * array.stride)
-      == was.sum(array => array.length * array.stride)
+    invariant now.sum(array => array.room * array.stride)
+      == was.sum(array => array.room * array.stride)
     invariant every moved in 0..done {
       now[order[moved]].end() <= end
         and now[order[moved]].is_intact(words, was[order[moved]], old words)
@@ -159,7 +194,7 @@ fn close_gaps(edit arrays: Map<Text, Array>, edit words: [Int]) -> Size {
 }
 
 spec fn size_at(arrays: [Array], at: Int) -> Int {
-  if arrays.get(at) is some(array) { array.length * array.stride } else { 0 }
+  if arrays.get(at) is some(array) { array.room * array.stride } else { 0 }
 }
 
 proof fn is_reordering(order: [Int]) {

@@ -50,9 +50,9 @@ pub fn floats(numbers: [F64]) -> Value { :parts(numbers.map(number => Value.floa
 pub fn ints(numbers: [Int]) -> Value { :parts(numbers.map(number => Value.int(number))) }
 
 // A machine whose array "xs" has these Ints.
-pub fn machine_with(numbers: [Int]) -> Machine {
+pub fn machine_with(numbers: [Int], room: Size? = none) -> Machine {
   var machine = new_machine()
-  machine.add_array("xs", :int, numbers.size)
+  machine.add_array("xs", :int, numbers.size, room)
   machine.write_ints("xs", [], numbers)
   machine
 }
