@@ -157,6 +157,12 @@ pub fn Machine.set_length(edit self, array: Str, length: Int) fails Invalid {
   }
 }
 
+// Keeps an array's items, which have to fit. Only the new total has to be within
+// `Limits.max_words`.
+pub fn Machine.set_room(edit self, array: Str, room: Int) fails Invalid {
+  @runtime.memory.set_room(array, room) catch mistake { fail Invalid { subject: array, mistake } }
+}
+
 // The words that the arrays' rooms take.
 pub fn Machine.words_in_use(self) -> Size { @runtime.memory.array_words() }
 

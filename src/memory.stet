@@ -35,6 +35,12 @@ pub spec fn Array.is_intact(self, words: [Int], was: Array, old_words: [Int]) ->
   }
 }
 
+pub spec fn Array.has_items_of(self, words: [Int], was: Array, old_words: [Int]) -> Bool {
+  every at in 0..was.length * was.stride {
+    words.get(@address + at) == old_words.get(was.address + at)
+  }
+}
+
 // The same part of every item in an array.
 pub data Column { address: Size, width: u32, stride: u32, length: Size }
 
@@ -42,7 +48,8 @@ pub type Memory {
   pub words: List<Int> = [],
   pub readonly arrays: Map<Text, Array> = Map(),
   pub readonly stack_start: Size = 0,
-  // The words below the stack that belonged to arrays that have been removed.
+  // The words below the stack that belonged to arrays that have been removed, moved or given less
+  // room.
   gap_words: Size = 0,
   max_words: Size,
 }
@@ -53,6 +60,8 @@ pub type Memory {
   // The arrays take just the words of their rooms, and those are within the limit.
   claim @stack_start - @gap_words == @arrays.values().sum(array => array.room * array.stride)
   claim @stack_start - @gap_words <= @max_words
+  // So with their gaps, they're within twice the limit.
+  claim @gap_words <= @stack_start - @gap_words
 
 // Whether every array but one is just as it was.
 pub spec fn Memory.keeps_others(self, before: Memory, changed: Str) -> Bool {
@@ -137,13 +146,56 @@ pub fn Memory.remove_array(edit self, name: Str) fails Mistake {
   @gap_words += removed.size()
 
   // Waiting until the gaps outweigh the arrays keeps a long run of removals from being quadratic.
-  if @gap_words > @array_words() {
-    @stack_start = close_gaps(edit @arrays, edit @words)
-    @gap_words = 0
+  if @gap_words > @array_words() { @compact() }
+}
 
-    // The stack may use any word that's there, and the gaps may have put some beyond the limit.
-    @words.truncate(@max_words)
+pub fn Memory.set_room(edit self, name: Str, room: Int) fails Mistake {
+  claim succeeds
+    == ((old @arrays).get(name) is some(was)
+      and was.length <= room <= 1 << 56
+      and (old self).array_words() + (room - was.room) * was.stride <= old @max_words)
+  claim if fails { identical(self, old self) }
+  claim if succeeds and old @words.size >= old @stack_start {
+    @words.size >= @stack_start
+      and @keeps_others(old self, name)
+      and (old @arrays).get(name) is some(was)
+      and @arrays.get(name) is some(array)
+      and array == (Array { ..was, address: array.address, room })
+      and array.has_items_of(@words, was, old @words)
   }
+
+  array = copy @arrays.get(name) else fail :unknown_variable(name)
+  if array.length > room { fail :exceeds_room(array.length, room) }
+  growth = (room - array.room).checked_mul(array.stride) else fail :out_of_memory
+  if growth > @max_words - @array_words() or Size.of(room) is none { fail :out_of_memory }
+
+  if growth <= 0 {
+    @arrays[name].room = room
+    @gap_words -= growth
+    if @gap_words > @array_words() { @compact() }
+  } else {
+    // Closing the gaps first keeps memory within twice the limit while the array has two places.
+    if @gap_words + array.size() > @array_words() + growth { @compact() }
+    @move_to_end(name, room)
+  }
+}
+
+fn Memory.move_to_end(edit self, name: Str, room: Size) {
+  edit array = @arrays[name]
+  @words.truncate(@stack_start)
+  @words.grow_by(room * array.stride, 0)
+  @words.copy_items(array.address, @stack_start, array.length * array.stride)
+  @gap_words += array.size()
+  (array.address, array.room) = (@stack_start, room)
+  @stack_start += array.size()
+}
+
+fn Memory.compact(edit self) {
+  @stack_start = close_gaps(edit @arrays, edit @words)
+  @gap_words = 0
+
+  // The stack may use any word that's there, and the gaps may have put some beyond the limit.
+  @words.truncate(@max_words)
 }
 
 // Moves the arrays down until they touch, and returns where the last one ends.
