@@ -33,6 +33,7 @@ pub type Mistake =
   | not_made_of(Type)
   | negative_length(Int)
   | exceeds_room(length: Int, room: Int)
+  | slice_out_of_range(start: Int, end: Int, length: Int)
   | too_large
   | out_of_memory
 
@@ -69,6 +70,8 @@ Mistake is Shown {
       :not_made_of(type) => "that part isn't made only of {type}s"
       :negative_length(length) => "an array can't have {length} items"
       :exceeds_room(length, room) => "{length} items don't fit in an array with room for {room}"
+      :slice_out_of_range(start, end, length) =>
+        "there's no slice {start}..{end} in a run of {length}"
       :out_of_memory => "the machine would need more than Limits.max_words"
       :too_large => "a value would take 2^32 words or more"
     }

@@ -167,15 +167,29 @@ pub fn Machine.set_room(edit self, array: Str, room: Int) fails Invalid {
 pub fn Machine.words_in_use(self) -> Size { @runtime.memory.array_words() }
 
 // Returns one part of each item in an array, such as `["position"]` or `["position", "x"]`. An
-// empty path stands for the whole item. The part has to be made only of Floats.
-pub fn Machine.read_floats(self, array: Str, path: [Str]) -> List<F64> fails Invalid {
-  @runtime.memory.read_column(@column(array, path, :float), word.to_float)
+// empty path stands for the whole item. The part has to be made only of Floats. It covers the items
+// from `start` to just before `end`, which is the array's length unless it's given.
+pub fn Machine.read_floats(
+  self,
+  array: Str,
+  path: [Str],
+  start: Int = 0,
+  end: Int? = none,
+) -> List<F64> fails Invalid {
+  @runtime.memory.read_column(@column(array, path, :float, start, end), word.to_float)
 }
 
 // Replaces what `read_floats` would return, with exactly as many numbers.
-pub fn Machine.write_floats(edit self, array: Str, path: [Str], numbers: [F64]) fails Invalid {
+pub fn Machine.write_floats(
+  edit self,
+  array: Str,
+  path: [Str],
+  numbers: [F64],
+  start: Int = 0,
+  end: Int? = none,
+) fails Invalid {
   @runtime.memory.write_column(
-    @column(array, path, :float),
+    @column(array, path, :float, start, end),
     numbers,
     word.from_float,
   ) catch Mistake(mistake) {
@@ -184,14 +198,27 @@ pub fn Machine.write_floats(edit self, array: Str, path: [Str], numbers: [F64]) 
 }
 
 // Like `read_floats`, for a part that's made only of Ints.
-pub fn Machine.read_ints(self, array: Str, path: [Str]) -> List<Int> fails Invalid {
-  @runtime.memory.read_column(@column(array, path, :int), number => number)
+pub fn Machine.read_ints(
+  self,
+  array: Str,
+  path: [Str],
+  start: Int = 0,
+  end: Int? = none,
+) -> List<Int> fails Invalid {
+  @runtime.memory.read_column(@column(array, path, :int, start, end), number => number)
 }
 
 // Replaces what `read_ints` would return, with exactly as many numbers.
-pub fn Machine.write_ints(edit self, array: Str, path: [Str], numbers: [Int]) fails Invalid {
+pub fn Machine.write_ints(
+  edit self,
+  array: Str,
+  path: [Str],
+  numbers: [Int],
+  start: Int = 0,
+  end: Int? = none,
+) fails Invalid {
   @runtime.memory.write_column(
-    @column(array, path, :int),
+    @column(array, path, :int, start, end),
     numbers,
     number => number,
   ) catch Mistake(mistake) {
@@ -206,9 +233,14 @@ fn Machine.array(self, name: Str) -> read Array fails Invalid {
     else fail Invalid { subject: name, mistake: :unknown_variable(name) }
 }
 
-fn Machine.column(self, name: Str, path: [Str], scalar: Type) -> Column fails Invalid {
+fn Machine.column(self, name: Str, path: [Str], scalar: Type, start: Int, end: Int?) -> Column
+    fails Invalid {
   array = @array(name)
-  var part = array.descriptor, address = array.address
+  items = array.column(start, end else array.length) catch mistake {
+    fail Invalid { subject: name, mistake }
+  }
+
+  var part = array.descriptor, address = items.address
   for step in path {
     field = @descriptor(part).field(step)
       else fail Invalid { subject: name, mistake: :unknown_field(step) }
@@ -220,5 +252,5 @@ fn Machine.column(self, name: Str, path: [Str], scalar: Type) -> Column fails In
     fail Invalid { subject: name, mistake: :not_made_of(scalar) }
   }
 
-  Column { address, width: @descriptor(part).size, stride: array.stride, length: array.length }
+  Column { ..items, address, width: @descriptor(part).size }
 }

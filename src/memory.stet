@@ -20,7 +20,7 @@ pub data Array {
 
 fn Array.size(self) -> Size { @room * @stride }
 
-pub fn Array.address_of(self, index: Int) -> Int { @address + index * @stride }
+fn Array.address_of(self, index: Int) -> Int { @address + index * @stride }
 
 pub spec fn Array.end(self) -> Int { @address + @room * @stride }
 
@@ -41,8 +41,26 @@ pub spec fn Array.has_items_of(self, words: [Int], was: Array, old_words: [Int])
   }
 }
 
-// The same part of every item in an array.
+// The same part of each item in a range of an array.
 pub data Column { address: Size, width: u32, stride: u32, length: Size }
+
+// The whole items from `start` to just before `end`.
+pub fn Array.column(self, start: Int, end: Int) -> Column fails Mistake {
+  claim succeeds == (0 <= start <= end <= @length)
+  claim if succeeds {
+    result.address == @address + start * @stride and result.length == end - start
+  }
+
+  // The host never reaches a word beyond the array's length.
+  claim if succeeds {
+    result.width <= result.stride
+      and @address <= result.address
+      and result.address + result.length * result.stride <= @address + @length * @stride
+  }
+
+  if not 0 <= start <= end <= @length { fail :slice_out_of_range(start, end, @length) }
+  Column { address: @address_of(start), width: @stride, stride: @stride, length: end - start }
+}
 
 pub type Memory {
   pub words: List<Int> = [],

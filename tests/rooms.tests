@@ -3,7 +3,7 @@
 import unboxed { Limits }
 import unboxed/errors { Fault, Invalid, Mistake }
 import unboxed/script { declare_array, int, variable, vector }
-import ./fixtures { machine_with, new_machine, vec3 }
+import ./fixtures { machine_with, new_machine, pair, vec3 }
 
 const xs = variable("xs")
 
@@ -65,6 +65,58 @@ test "the stack gets the words that a room gives up, and no others" {
   expect machine.run([declare_array("b", :int, int(101 - room))]) fails Fault {
     cause: :out_of_memory,
     ..,
+  }
+}
+
+test "a room changes within the limit, and a range of items is read and written" {
+  var machine = new_machine(Limits { max_words: 100 })
+  one_to_ten = List.filled_by(10, at => at + 1)
+  machine.add_array("a", vector(:float, 3), 2, room: 20)
+  machine.write_floats("a", [], [1.0, 2.0, 3.0, 4.0, 5.0, 6.0])
+  machine.add_array("b", :int, 10)
+  machine.write_ints("b", [], one_to_ten)
+  expect machine.words_in_use() == 70
+
+  machine.set_room("a", 30)
+  expect machine.words_in_use() == 100
+  expect machine.set_room("a", 31) fails Invalid { subject: "a", mistake: :out_of_memory }
+  expect machine.set_room("a", 1) fails Invalid { subject: "a", mistake: :exceeds_room(2, 1) }
+  expect machine.set_length("a", 31) fails Invalid { subject: "a", mistake: :exceeds_room(31, 30) }
+
+  machine.set_length("a", 4)
+  machine.write_floats("a", [], [7.0, 8.0, 9.0, 10.0, 11.0, 12.0], start: 2, end: 4)
+  expect machine.read_floats("a", [], start: 1, end: 3) == [4.0, 5.0, 6.0, 7.0, 8.0, 9.0]
+  expect machine.read_floats("a", [], start: 4, end: 4).is_empty()
+  expect machine.read_floats("a", [], start: 3, end: 5) fails Invalid {
+    subject: "a",
+    mistake: :slice_out_of_range(3, 5, 4),
+  }
+
+  expect machine.write_floats("a", [], [0.0; 5], start: 2, end: 4) fails Invalid {
+    subject: "a",
+    mistake: :wrong_count(6, 5),
+  }
+
+  machine.set_room("a", 4)
+  expect machine.words_in_use() == 22
+  expect machine.read_floats("a", []) == List.filled_by(12, at => F64(at + 1))
+  expect machine.read_ints("b", []) == one_to_ten
+}
+
+test "a column's range has to be a good slice, and reaches just its own part of those items" {
+  var machine = new_machine()
+  machine.add_array("a", pair(:int, :int), 3, room: 5)
+  (start, end) = (each(Int.min_value(), -1, 0, 1, 3, 4), each(-1, 0, 2, 3, 4, Int.max_value()))
+  if 0 <= start <= end <= 3 {
+    numbers = List.filled_by(end - start, at => start + at + 1)
+    machine.write_ints("a", ["second"], numbers, start, end)
+    expect machine.read_ints("a", ["second"], start, end) == numbers
+    expect machine.read_ints("a", [])
+      == [0, 1, 2].flat_map(at => [0, if start <= at < end { at + 1 } else { 0 }])
+  } else {
+    refusal = Invalid { subject: "a", mistake: :slice_out_of_range(start, end, 3) }
+    expect machine.read_ints("a", ["second"], start, end) fails refusal
+    expect machine.write_ints("a", ["second"], [], start, end) fails refusal
   }
 }
 
