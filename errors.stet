@@ -27,6 +27,7 @@ pub type Mistake =
   | read_only(Text)
   | needs_writable(parameter: Text)
   | misplaced_writable
+  | not_resizable
   | outside_loop
   | missing_return
   | no_result(Text)
@@ -64,6 +65,8 @@ Mistake is Shown {
       :read_only(name) => "{name} is read-only"
       :needs_writable(name) => "the argument for {name} has to be marked with as_writable"
       :misplaced_writable => "as_writable is only for the argument of a writable parameter"
+      :not_resizable =>
+        "only a whole host's array, local array or resizable parameter has a room to be resized in"
       :outside_loop => "break and continue have to be inside a loop"
       :missing_return => "the code could end without returning its result"
       :no_result(name) => "{name} doesn't return a value"
@@ -87,6 +90,7 @@ pub type Cause =
   | index_out_of_range(index: Int, length: Int)
   | slice_out_of_range(start: Int, end: Int, length: Int)
   | negative_length(Int)
+  | exceeds_room(length: Int, room: Int)
   | unequal_lengths(to: Int, from: Int)
   // The function was about to make a call with these two arguments, counting from 0.
   | overlapping_arguments(Int, Int)
@@ -107,6 +111,7 @@ Cause is Shown {
       :slice_out_of_range(start, end, length) =>
         "there's no slice {start}..{end} in a run of {length}"
       :negative_length(length) => "an array can't have {length} items"
+      :exceeds_room(length, room) => "{length} items don't fit in an array with room for {room}"
       :unequal_lengths(to, from) => "a run of {to} was assigned one of {from}"
       :overlapping_arguments(first, second) =>
         "a call was refused, since its arguments {first} and {second} overlap"

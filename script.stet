@@ -111,6 +111,7 @@ pub type Expr =
   | item_of(Expr, Expr)
   | slice_of(Expr, Expr, Expr)
   | length_of(Expr)
+  | room_of(Expr)
   | make(Type, List<Expr>)
   | zero(Type)
   | call(Text, List<Type>, List<Expr>)
@@ -138,6 +139,9 @@ pub fn Expr.slice(take self, take start: Expr, take end: Expr) -> Expr {
 }
 
 pub fn Expr.length(take self) -> Expr { :length_of(self) }
+
+// The most items that a whole array can hold.
+pub fn Expr.room(take self) -> Expr { :room_of(self) }
 
 // Builds a record from all of its fields, in order, or a vector from all of its items.
 pub fn make(take type: Type, parts: [Expr]) -> Expr { :make(type, parts) }
@@ -179,7 +183,7 @@ pub fn Expr.to_int(take self) -> Expr { :call("to_int", [], [self]) }
 
 pub type Statement =
   | declare(Text, Expr)
-  | declare_array(Text, Type, Expr)
+  | declare_array(Text, Type, length: Expr, room: Expr?)
   | assign(Expr, Expr)
   | swap(Expr, Expr)
   | perform(Text, List<Type>, List<Expr>)
@@ -194,8 +198,14 @@ pub type Statement =
 pub fn declare(name: Str, take value: Expr) -> Statement { :declare(name, value) }
 
 // Adds a local array whose items are all zero. It's kept on the stack, until the end of its block.
-pub fn declare_array(name: Str, take item: Type, take length: Expr) -> Statement {
-  :declare_array(name, item, length)
+// Its room is `length` unless it's given.
+pub fn declare_array(
+  name: Str,
+  take item: Type,
+  take length: Expr,
+  take room: Expr? = none,
+) -> Statement {
+  :declare_array(name, item, length, room)
 }
 
 // Stores an independent copy of the value, as it was before the assignment. An array or a slice

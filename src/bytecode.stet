@@ -64,8 +64,8 @@ pub type Op =
   | item(reference: Place, Items, index: Place)
   | slice(to: Items, whole: Items, start: Place, end: Place)
   | copy_items(to: Items, from: Items)
-  // Puts an array of zeros on top of the stack, and points its `first` at that.
-  | push_array(Items)
+  // Puts an array of zeros, with all its room, on top of the stack, and points its `first` at that.
+  | push_array(Items, room: Place)
   | save_top(reference: Place)
   | restore_top(reference: Place)
   // `to` is only written once the answer is known, so it may overlap the operands.

@@ -76,7 +76,7 @@ pub type Instruction =
   // Finds the address of the first of some items, and how many there are.
   | slice(to: Register, length: Register, Run, start: Register, end: Register)
   | copy_items(to: Run, from: Run)
-  | push_array(to: Register, length: Register, stride: u32)
+  | push_array(to: Register, length: Register, room: Register, stride: u32)
   | add_int(Binary)
   | subtract_int(Binary)
   | multiply_int(Binary)

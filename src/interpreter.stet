@@ -139,17 +139,18 @@ pub fn resume(
           copy_words(edit words, from, to, size)
           stack.allowance -= size
         }
-        :push_array(to, count, stride) => {
-          (start, length) = (registers[stack_top], registers[count])
-          if length < 0 { fail :negative_length(length) }
-          end = length.checked_mul(stride)?.checked_add(start) else fail :out_of_memory
-          if end > min(stack.frames_end, words.size) {
+        :push_array(to, count, max_count, stride) => {
+          (start, length, room) = (registers[stack_top], registers[count], registers[max_count])
+          check_length(length, room)
+          top = room.checked_mul(stride)?.checked_add(start) else fail :out_of_memory
+          if top > min(stack.frames_end, words.size) {
             stack.position.next = next - 1
-            return :needs_words(end)
+            return :needs_words(top)
           }
 
           registers[to] = start
-          registers[stack_top] = end
+          registers[stack_top] = top
+          end = start + length * stride
           if end - start >= stack.bulk_words {
             stack.position.next = next
             return :long_clear(Span { start, end })
@@ -434,6 +435,13 @@ inline fn slice_of(first: Int, length: Int, stride: u32, start: Int, end: Int) -
 
   if not 0 <= start <= end <= length { fail :slice_out_of_range(start, end, length) }
   (first + start * stride, end - start)
+}
+
+inline fn check_length(length: Int, room: Int) fails Cause {
+  claim succeeds == (0 <= length <= room)
+
+  if length < 0 { fail :negative_length(length) }
+  if length > room { fail :exceeds_room(length, room) }
 }
 
 // The words from `start` to just before `end`.

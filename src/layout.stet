@@ -270,9 +270,9 @@ fn Layout.translate(edit self, op: Op) fails TooLarge {
       @emit(:slice(@set(@base(to.first)), @write(@locate(to.length)), @run(whole), first, last))
     }
     :copy_items(to, from) => @emit(:copy_items(@run(to), @run(from)))
-    :push_array(items) => {
-      stride = @size_of(@locate(items.first))
-      @emit(:push_array(@set(@base(items.first)), @read(@locate(items.length)), stride))
+    :push_array(items, room) => {
+      (length, stride) = (@read(@locate(items.length)), @size_of(@locate(items.first)))
+      @emit(:push_array(@set(@base(items.first)), length, @read(@locate(room)), stride))
     }
     :save_top(reference) => @move(@base(reference), stack_top)
     :restore_top(reference) => @move(stack_top, @base(reference))

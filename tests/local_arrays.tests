@@ -1,5 +1,5 @@
 import unboxed { Limits }
-import unboxed/errors { Cause, Fault }
+import unboxed/errors { Cause, Fault, Invalid }
 import unboxed/script {
   Function, Statement, assign, call, declare, declare_array, for_range, int, make, perform,
   read_only, return_value, variable, vector, when, while_true,
@@ -67,6 +67,43 @@ test "a length that can't be had is a fault" {
     function: "script",
     cause,
   }
+}
+
+test "a local array's room is its first length unless it's given, as a host's is" {
+  var machine = new_machine()
+  machine.add_array("xs", :int, 1, room: 4)
+  result = machine.run([
+    declare_array("a", vec3, int(2)),
+    declare_array("b", vec3, int(3), room: a.room().add(int(5))),
+    return_value(make(vector(:int, 4), [a.room(), b.length(), b.room(), variable("xs").room()])),
+  ])
+
+  expect result == ints([2, 3, 7, 4])
+}
+
+test "a local array has to fit in its room, and its whole room in the limit" {
+  var machine = new_machine(Limits { max_words: 150 })
+  (length, room, cause) = each<(Int, Int, Cause)>(
+    (-1, 5, :negative_length(-1)),
+    (6, 5, :exceeds_room(6, 5)),
+    (0, -1, :exceeds_room(0, -1)),
+    (0, 50, :out_of_memory),
+    (0, Int.max_value(), :out_of_memory),
+  )
+
+  expect machine.run([declare_array("a", vec3, int(length), room: int(room))]) fails Fault {
+    function: "script",
+    cause,
+  }
+}
+
+test "a slice, a vector and an Int have no room" {
+  var machine = new_machine()
+  expect machine.run([
+    declare_array("a", :int, int(2)),
+    declare("b", make(vector(:int, 1), [int(1)])),
+    return_value(each(a.slice(int(0), int(2)), b, a.at(int(0))).room()),
+  ]) fails Invalid { mistake: :not_resizable, .. }
 }
 
 test "a long array starts as zeros, whatever the stack held before" {

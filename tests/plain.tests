@@ -18,14 +18,16 @@ pub type PlainMachine {
   functions: Map<Text, Function> = Map(),
   cells: List<Value> = [],
   arrays: Scope = Map(),
+  // The room of each cell that's an array.
+  rooms: Map<Int, Int> = Map(),
 }
 
 pub fn PlainMachine.new(functions: [Function]) -> PlainMachine {
   PlainMachine { functions: Map.of(functions, function => (function.name, function)) }
 }
 
-pub fn PlainMachine.add_array(edit self, name: Text, item: Type, length: Int) {
-  @arrays[name] = @new_array(item, length)
+pub fn PlainMachine.add_array(edit self, name: Text, item: Type, length: Int, room: Int? = none) {
+  @arrays[name] = @new_array(item, length, room else length)
 }
 
 pub fn PlainMachine.run(edit self, body: [Statement]) -> Value? fails Cause {
@@ -47,9 +49,10 @@ fn PlainMachine.statement(edit self, statement: Statement, edit scope: Scope) ->
       value = @value(expr, scope)
       scope[name] = @box(value)
     }
-    :declare_array(name, item, length) => {
+    :declare_array(name, item, length, given_room) => {
       count = @int(length, scope)
-      scope[name] = @new_array(item, count)
+      room = given_room.map(expr => @int(expr, scope)) else count
+      scope[name] = @new_array(item, count, room)
     }
     :assign(to, from) => {
       path = @path(to, scope)
@@ -94,6 +97,7 @@ fn PlainMachine.value(edit self, expr: Expr, scope: Scope) -> Value fails Cause 
     :float(number) => :float(number)
     :bool(truth) => :bool(truth)
     :length_of(owner) => :int(parts_of(@value(owner, scope)).size)
+    :room_of(owner) => :int(@rooms[@path(owner, scope).cell])
     :make(_, parts) => :parts(parts.map(part => @value(part, scope)))
     :zero(type) => zero_of(type)
     :call(name, _, arguments) => @call(name, arguments, scope) else panic("it has a result")
@@ -184,7 +188,10 @@ fn PlainMachine.box(edit self, take value: Value) -> Path {
   Path { cell: @cells.size - 1 }
 }
 
-fn PlainMachine.new_array(edit self, item: Type, length: Int) -> Path {
+fn PlainMachine.new_array(edit self, item: Type, length: Int, room: Int) -> Path fails Cause {
+  if length < 0 { fail :negative_length(length) }
+  if length > room { fail :exceeds_room(length, room) }
+  @rooms[@cells.size] = room
   Path { ..@box(:parts(List.filled(length, zero_of(item)))), range: (0, length) }
 }
 

@@ -9,7 +9,7 @@ spec fn is_part_of(expr: Expr, name: Str) -> Bool {
     :field_of(owner, _) | :item_of(owner, _) | :slice_of(owner, _, _) => is_part_of(owner, name)
     :int(_) | :float(_) | :bool(_) | :length_of(_) | :make(_, _) | :zero(_) | :call(_, _, _) =>
       false
-    :writable(_) | :both(_, _) | :either(_, _) | :opposite(_) => false
+    :room_of(_) | :writable(_) | :both(_, _) | :either(_, _) | :opposite(_) => false
   }
 }
 
@@ -48,8 +48,11 @@ spec fn is_use(expr: Expr, use: Use) -> Bool {
 spec fn is_anywhere_in(expr: Expr, use: Use) -> Bool {
   is_use(expr, use) or match expr {
     :int(_) | :float(_) | :bool(_) | :variable(_) | :zero(_) => false
-    :field_of(inner, _) | :length_of(inner) | :writable(inner) | :opposite(inner) =>
-      is_anywhere_in(inner, use)
+    :field_of(inner, _)
+      | :length_of(inner)
+      | :room_of(inner)
+      | :writable(inner)
+      | :opposite(inner) => is_anywhere_in(inner, use)
     :item_of(left, right) | :both(left, right) | :either(left, right) =>
       is_anywhere_in(left, use) or is_anywhere_in(right, use)
     :slice_of(owner, start, end) =>

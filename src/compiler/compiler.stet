@@ -1,6 +1,6 @@
 // Checks a script's types and turns it into bytecode, in one pass.
 
-part statements, expressions, places, calls, aliasing
+part statements, expressions, places, calls, resizing, aliasing
 
 import ../../errors { Mistake }
 import ../../script { Expr, Function, Parameter, Statement, Type, TypeParameter }
@@ -51,7 +51,7 @@ data OpenLoop { next: Label, exit: Label, array_count: Size }
 data Typed { place: Place, type: Type, length: Place? = none }
 
 // Two variables never overlap if either can be written, so what may overlap has the same root.
-data Variable { name: Text, holds: Typed, access: Access }
+data Variable { name: Text, holds: Typed, access: Access, room: Place? = none }
 
 // Changes to a `shared` variable can be seen after a fault, but a `private` one is gone by then.
 type Access = read_only | private | shared

@@ -15,6 +15,7 @@ fn Compiler.lower(edit self, expr: Expr, target: Target? = none) -> Typed fails 
       found = @lower(owner)
       Typed { place: @items(found).0.length, type: :int }
     }
+    :room_of(owner) => Typed { place: @resizable(owner).room, type: :int }
     :make(type, parts) => @make(type, parts, target)
     :zero(type) => {
       @check_type(type)

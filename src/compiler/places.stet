@@ -138,8 +138,11 @@ fn contains(expr: Expr, use: Use) -> Bool {
     if use.is_made_by(next) { return true }
     match next {
       :int(_) | :float(_) | :bool(_) | :variable(_) | :zero(_) => {}
-      :field_of(inner, _) | :length_of(inner) | :writable(inner) | :opposite(inner) =>
-        pending.push(inner)
+      :field_of(inner, _)
+        | :length_of(inner)
+        | :room_of(inner)
+        | :writable(inner)
+        | :opposite(inner) => pending.push(inner)
       :item_of(left, right) | :both(left, right) | :either(left, right) => {
         pending.push(left)
         pending.push(right)

@@ -30,7 +30,7 @@ fn Compiler.statement(edit self, statement: Statement) fails Mistake {
   live_count = @live.size
   match statement {
     :declare(name, value) => return @declare(name, value)
-    :declare_array(name, item, length) => return @declare_array(name, item, length)
+    :declare_array(name, item, length, room) => return @declare_array(name, item, length, room)
     :assign(to, from) => @assign(to, from)
     :swap(left, right) => {
       (first, second) = (@writable(left).0, @writable(right).0)
@@ -66,18 +66,26 @@ fn Compiler.declare(edit self, name: Text, value: Expr) fails Mistake {
   @add_variable(Variable { name, holds: Typed { place, type: found.type }, access: :private })
 }
 
-fn Compiler.declare_array(edit self, name: Text, item: Type, length: Expr) fails Mistake {
+fn Compiler.declare_array(edit self, name: Text, item: Type, length: Expr, given_room: Expr?)
+    fails Mistake {
   @check_type(item)
-  items = Items { first: @add_slot(item, :reference), length: @temporary(:int) }
-  live_count = @live.size
-  @store(length, :int, Target { place: items.length, is_unseen: true })
-  @release_after(live_count)
+  items = Items { first: @add_slot(item, :reference), length: @kept_int(length) }
+  room = if given_room is some(expr) { @kept_int(expr) } else { items.length }
 
   top = @add_slot(item, :reference)
-  @code.extend([:push_array(items), :save_top(top)])
+  @code.extend([:push_array(items, room), :save_top(top)])
   @array_tops.push(top)
   holds = Typed { place: items.first, type: :array(item), length: items.length }
-  @add_variable(Variable { name, holds, access: :private })
+  @add_variable(Variable { name, holds, access: :private, room })
+}
+
+// Evaluates an Int into a slot of its own, which lasts until the end of the block.
+fn Compiler.kept_int(edit self, expr: Expr) -> Place fails Mistake {
+  place = @temporary(:int)
+  live_count = @live.size
+  @store(expr, :int, Target { place, is_unseen: true })
+  @release_after(live_count)
+  place
 }
 
 // Lowers the top of the stack to where it was with just this many of the arrays in scope.

@@ -215,7 +215,7 @@ fn Tracer.follow(edit self, instruction: Instruction) fails Unsuitable {
     :move_far(_, _)
       | :slice(_, _, _, _, _)
       | :copy_items(_, _)
-      | :push_array(_, _, _)
+      | :push_array(_, _, _, _)
       | :repeat(_) => fail Unsuitable {}
   }
 }
