@@ -186,6 +186,9 @@ pub type Statement =
   | declare_array(Text, Type, length: Expr, room: Expr?)
   | assign(Expr, Expr)
   | swap(Expr, Expr)
+  | append(Expr, value: Expr)
+  | remove_item(Expr, index: Expr)
+  | set_length(Expr, length: Expr)
   | perform(Text, List<Type>, List<Expr>)
   | if(Expr, List<Statement>, List<Statement>)
   | while(Expr, List<Statement>)
@@ -213,6 +216,15 @@ pub fn declare_array(
 pub fn assign(take place: Expr, take value: Expr) -> Statement { :assign(place, value) }
 
 pub fn swap_places(take left: Expr, take right: Expr) -> Statement { :swap(left, right) }
+
+// Adds a copy of the value to the end of a whole array. It's evaluated before the room is checked.
+pub fn append(take items: Expr, take value: Expr) -> Statement { :append(items, value) }
+
+// Removes an item from a whole array, by moving the last item into its place.
+pub fn remove_item(take items: Expr, take index: Expr) -> Statement { :remove_item(items, index) }
+
+// Drops items from the end of a whole array, or adds ones that are all zero.
+pub fn set_length(take items: Expr, take length: Expr) -> Statement { :set_length(items, length) }
 
 // Makes a call for what it writes, and ignores any result.
 pub fn perform(name: Str, arguments: [Expr], types: [Type] = []) -> Statement {

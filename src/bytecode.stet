@@ -8,6 +8,8 @@ pub data Bytecode {
   type_parameters: List<Text>,
   parameters: List<Parameter>,
   has_result: Bool,
+  // The host's arrays that a script may resize. It's given their lengths as its arguments.
+  resized_arrays: List<Text>,
   slots: List<Slot>,
   code: List<Op>,
   calls: List<Call>,
@@ -66,6 +68,10 @@ pub type Op =
   | copy_items(to: Items, from: Items)
   // Puts an array of zeros, with all its room, on top of the stack, and points its `first` at that.
   | push_array(Items, room: Place)
+  // Makes an array one item longer, and points a reference at that item, which has to be set next.
+  | add_item(reference: Place, Items, room: Place)
+  | remove_item(Items, index: Place)
+  | set_length(Items, room: Place, length: Place)
   | save_top(reference: Place)
   | restore_top(reference: Place)
   // `to` is only written once the answer is known, so it may overlap the operands.

@@ -1,6 +1,7 @@
 // The inner loop. It runs instructions and makes calls, and pauses if it would need the heap.
 
 import ../errors { Cause }
+import ./bulk { is_copied }
 import ./instructions {
   Address, Binary, Branch, Call, Instance, Instruction, Item, Row, Rows, Run, first_argument,
   frame_base, near_registers, stack_top,
@@ -158,6 +159,24 @@ pub fn resume(
 
           words[start..end].fill(0)
           stack.allowance -= end - start
+        }
+        :add_item(to, run, room) => {
+          (first, length) = (at(registers, run.first), registers[run.length])
+          registers[run.length] = one_longer(length, registers[room])
+          registers[to] = first + length * run.stride
+        }
+        :remove_item(run, index) => {
+          (first, length) = (at(registers, run.first), registers[run.length])
+          move_last_item(edit words, first, length, run.stride, registers[index])
+          registers[run.length] = length - 1
+        }
+        :set_length(run, room, count) => {
+          (first, length, wanted) =
+            (at(registers, run.first), registers[run.length], registers[count])
+          check_length(wanted, registers[room])
+          clear_new_items(edit words, first, length, run.stride, wanted)
+          registers[run.length] = wanted
+          stack.allowance -= max(wanted - length, 0) * run.stride
         }
 
         :add_int(on) => on_ints(edit registers, on, (a, b) => a.checked_add(b))
@@ -442,6 +461,45 @@ inline fn check_length(length: Int, room: Int) fails Cause {
 
   if length < 0 { fail :negative_length(length) }
   if length > room { fail :exceeds_room(length, room) }
+}
+
+inline fn one_longer(length: Int, room: Int) -> Int fails Cause {
+  claim succeeds == (-1 <= length < room)
+  claim if succeeds { result == length + 1 }
+
+  // Only an array whose items take no words can be long enough to overflow.
+  wanted = length.checked_add(1) else fail :overflow
+  check_length(wanted, room)
+  wanted
+}
+
+inline fn move_last_item(edit words: [Int], first: Int, length: Int, stride: u32, index: Int)
+    fails Cause | OutOfReach {
+  spec is_in_memory = 0 <= first and first + length * stride <= words.size
+
+  claim if is_in_memory { succeeds == (0 <= index < length) }
+  claim if fails { words == old words }
+  claim if succeeds {
+    0 <= index < length
+      and is_copied(old words, words, first + (length - 1) * stride, first + index * stride, stride)
+  }
+
+  to = item_address(first, length, stride, index)
+  copy_words(edit words, reach(words, first + (length - 1) * stride, stride), to, stride)
+}
+
+// The words beyond an array's length may still have the items that were removed.
+inline fn clear_new_items(edit words: [Int], first: Int, length: Int, stride: u32, wanted: Int)
+    fails OutOfReach {
+  claim every word in 0..words.size {
+    is_new = succeeds and first + length * stride <= word < first + wanted * stride
+    words[word] == if is_new { 0 } else { (old words)[word] }
+  }
+
+  if wanted <= length { return }
+  size = (wanted - length) * stride
+  start = reach(words, first + length * stride, size)
+  words[start..start + size].fill(0)
 }
 
 // The words from `start` to just before `end`.

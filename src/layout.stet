@@ -21,6 +21,10 @@ fn Located.given(self) -> Given {
   @home else panic("a copied argument is never passed by address")
 }
 
+fn Located.length_register(self) -> AnyRegister {
+  @register else panic("an array's length is always in a register")
+}
+
 // An argument, and the way that it's passed.
 type Passed = result(Located) | input(Located) | shared(Located)
 
@@ -245,6 +249,13 @@ fn Layout.run(edit self, items: Items) -> Run {
   Run { first: @address(first), length: @read(@locate(items.length)), stride: @size_of(first) }
 }
 
+// Like `run`, for an instruction that changes its length.
+fn Layout.resized_run(edit self, items: Items) -> Run {
+  (run, length) = (@run(items), @locate(items.length).length_register())
+  if length != run.length { @afterward.push(:move_far(length, run.length)) }
+  run
+}
+
 fn Layout.row(edit self, to: Located, from: Located) -> Row {
   Row { to: @address(to), from: @address(from), size: @size_of(from) }
 }
@@ -274,6 +285,11 @@ fn Layout.translate(edit self, op: Op) fails TooLarge {
       (length, stride) = (@read(@locate(items.length)), @size_of(@locate(items.first)))
       @emit(:push_array(@set(@base(items.first)), length, @read(@locate(room)), stride))
     }
+    :add_item(reference, items, room) =>
+      @emit(:add_item(@set(@base(reference)), @resized_run(items), @read(@locate(room))))
+    :remove_item(items, index) => @emit(:remove_item(@resized_run(items), @read(@locate(index))))
+    :set_length(items, room, length) =>
+      @emit(:set_length(@resized_run(items), @read(@locate(room)), @read(@locate(length))))
     :save_top(reference) => @move(@base(reference), stack_top)
     :restore_top(reference) => @move(stack_top, @base(reference))
     :apply(builtin, to, operands) => {

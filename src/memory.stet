@@ -154,6 +154,13 @@ pub fn Memory.set_length(edit self, name: Str, length: Int) fails Mistake {
   array.length = length
 }
 
+// Takes the length that a script has left an array with. The script has set any new items.
+pub fn Memory.record_length(edit self, name: Str, length: Size) {
+  require @arrays.get(name) is some(array) and length <= array.room
+
+  @arrays[name].length = length
+}
+
 pub fn Memory.remove_array(edit self, name: Str) fails Mistake {
   claim succeeds == (old @arrays).has(name)
   claim not @arrays.has(name) and @keeps_others(old self, name)

@@ -9,7 +9,7 @@ import ./catalog { Catalog }
 import ./compiler/compiler { compile_function }
 import ./derive { derived_function }
 import ./descriptors { DescriptorId, Descriptors, TooLarge }
-import ./instructions { Instance, stack_top }
+import ./instructions { Instance, first_argument, stack_top }
 import ./interpreter { OutOfReach, Stack, resume }
 import ./layout { Callee, Routine, lay_out }
 import ./lookahead { Lookahead, large_calls }
@@ -68,7 +68,12 @@ pub fn Runtime.run(edit self, catalog: Catalog, script: Bytecode, result: Type?)
   {
     id = result.map(type => @descriptors.describe(catalog, type, Map()))
     @start(catalog, script, id.map(found => @descriptors.get(found).size) else 0, edit stack)
-    @finish(catalog, edit stack)
+    @finish(catalog, edit stack) catch failure {
+      @record_lengths(script, stack)
+      fail failure
+    }
+
+    @record_lengths(script, stack)
     @lookahead.end_script()
     decode(@descriptors, try id, @memory.words[@memory.stack_start..])
   } catch failure {
@@ -85,9 +90,17 @@ pub fn Runtime.run(edit self, catalog: Catalog, script: Bytecode, result: Type?)
 fn Runtime.start(edit self, catalog: Catalog, script: Bytecode, result_size: u32, edit stack: Stack)
     fails TooLarge | Cause {
   (instance, callees) = lay_out(catalog, edit @descriptors, script, [])
-  stack.begin(instance, @memory.stack_start + result_size, [@memory.stack_start])
+  lengths = script.resized_arrays.map(name => Int(@memory.arrays[name].length))
+  stack.begin(instance, @memory.stack_start + result_size, [@memory.stack_start] + lengths)
   @memory.grow_to(stack.registers[stack_top])
   @install(script_instance, instance, callees)
+}
+
+// The lengths are still where `start` put them, just after the address for the script's result.
+fn Runtime.record_lengths(edit self, script: Bytecode, stack: Stack) {
+  for at, name in script.resized_arrays {
+    @memory.record_length(name, stack.registers[first_argument + 1 + at])
+  }
 }
 
 fn Runtime.finish(edit self, catalog: Catalog, edit stack: Stack) fails TooLarge | Cause {

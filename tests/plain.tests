@@ -8,7 +8,7 @@ import unboxed/script { Expr, Function, Statement, Type }
 // The fields of the records in fixtures.tests. No name is in two of them.
 const field_positions = Map.of_pairs([("x", 0), ("y", 1), ("z", 2), ("first", 0), ("second", 1)])
 
-// A part of one cell. If it's an array or a slice, `range` has the items that it covers.
+// A part of one cell. If it's a slice, `range` has the items that it covers.
 data Path { cell: Int, steps: List<Int> = [], range: (Int, Int)? = none }
 
 type Scope = Map<Text, Path>
@@ -18,8 +18,8 @@ pub type PlainMachine {
   functions: Map<Text, Function> = Map(),
   cells: List<Value> = [],
   arrays: Scope = Map(),
-  // The room of each cell that's an array.
-  rooms: Map<Int, Int> = Map(),
+  // The type of item and the room of each cell that's an array.
+  rooms: Map<Int, (Type, Int)> = Map(),
 }
 
 pub fn PlainMachine.new(functions: [Function]) -> PlainMachine {
@@ -65,6 +65,22 @@ fn PlainMachine.statement(edit self, statement: Statement, edit scope: Scope) ->
       @write(first, was_second)
       @write(second, was_first)
     }
+    :append(owner, expr) => {
+      (whole, value) = (@path(owner, scope), @value(expr, scope))
+      length = parts_of(@read(whole)).size
+      @set_length(whole, length + 1)
+      @write(whole.part(length), value)
+    }
+    :remove_item(owner, index) => {
+      (whole, item) = (@path(owner, scope), @path(owner.at(index), scope))
+      last = parts_of(@read(whole)).size - 1
+      @write(item, @read(whole.part(last)))
+      @set_length(whole, last)
+    }
+    :set_length(owner, length) => {
+      (whole, count) = (@path(owner, scope), @int(length, scope))
+      @set_length(whole, count)
+    }
     :perform(name, _, arguments) => _ = @call(name, arguments, scope)
     :if(condition, then, otherwise) => return if @holds(condition, scope) {
       @block(then, scope)
@@ -97,7 +113,7 @@ fn PlainMachine.value(edit self, expr: Expr, scope: Scope) -> Value fails Cause 
     :float(number) => :float(number)
     :bool(truth) => :bool(truth)
     :length_of(owner) => :int(parts_of(@value(owner, scope)).size)
-    :room_of(owner) => :int(@rooms[@path(owner, scope).cell])
+    :room_of(owner) => :int(@rooms[@path(owner, scope).cell].1)
     :make(_, parts) => :parts(parts.map(part => @value(part, scope)))
     :zero(type) => zero_of(type)
     :call(name, _, arguments) => @call(name, arguments, scope) else panic("it has a result")
@@ -153,7 +169,8 @@ fn PlainMachine.call(edit self, name: Text, arguments: [Expr], scope: Scope) -> 
   var inner = Scope()
   for at, parameter in function.parameters {
     var path = @path(arguments[at], scope)
-    if not parameter.is_writable and path.range is none { path = @box(@read(path)) }
+    is_array = path.range is not none or @is_whole_array(path)
+    if not parameter.is_writable and not is_array { path = @box(@read(path)) }
     if parameter.type is :array(_) and path.range is none {
       path.range = (0, parts_of(@read(path)).size)
     }
@@ -189,10 +206,22 @@ fn PlainMachine.box(edit self, take value: Value) -> Path {
 }
 
 fn PlainMachine.new_array(edit self, item: Type, length: Int, room: Int) -> Path fails Cause {
+  path = @box(:parts([]))
+  @rooms[path.cell] = (item, room)
+  @set_length(path, length)
+  path
+}
+
+fn PlainMachine.is_whole_array(self, path: Path) -> Bool {
+  @rooms.has(path.cell) and path == Path { cell: path.cell }
+}
+
+fn PlainMachine.set_length(edit self, whole: Path, length: Int) fails Cause {
+  (item, room) = copy @rooms[whole.cell]
   if length < 0 { fail :negative_length(length) }
   if length > room { fail :exceeds_room(length, room) }
-  @rooms[@cells.size] = room
-  Path { ..@box(:parts(List.filled(length, zero_of(item)))), range: (0, length) }
+  items = parts_of(@read(whole))
+  @cells[whole.cell] = :parts(List.filled_by(length, at => items.get(at) else zero_of(item)))
 }
 
 fn PlainMachine.read(self, path: Path) -> Value {

@@ -18,6 +18,10 @@ type Compiler {
   // None for a script.
   function: read Function? = none,
   result: Type? = none,
+  // The names by which the code resizes arrays, anywhere in it.
+  resized: Set<Text>,
+  // The slots that a script is given for the lengths of the host's arrays that have those names.
+  host_lengths: Map<Text, Place> = Map(),
   variables: List<Variable> = [],
   // Where each name is in `variables`. Its last position hides the others.
   positions: Map<Text, List<Size>> = Map(),
@@ -41,8 +45,13 @@ type Compiler {
   // The positions in `variables` of those that have been changed since the latest loop began.
   changed: Set<Size> = Set(),
   // The items whose addresses have been worked out on every path to this point, oldest first.
-  found_items: Map<(Items, Place), Place> = Map(),
+  // Each is only good in the era that it was found in, since a resize may have removed it.
+  found_items: Map<(Items, Place, Era), Place> = Map(),
+  era: Era = 0,
 }
+
+// A stretch of code in which no array is resized.
+type Era = Size
 
 // Where `continue` and `break` go, and how many local arrays are in scope there.
 data OpenLoop { next: Label, exit: Label, array_count: Size }
@@ -68,10 +77,15 @@ pub fn compile_script(
   host_arrays: Map<Text, Array>,
   body: [Statement],
 ) -> (Bytecode, Type?) fails Mistake {
-  var compiler = Compiler { catalog, generics: [], host_arrays }
+  var compiler = Compiler { catalog, generics: [], host_arrays, resized: resized_in(body) }
 
   // `return_value` gives it the result's real type.
   _ = compiler.add_slot(:int, :reference)
+  for name in compiler.resized.keys().filter(each => host_arrays.has(each)) {
+    length = compiler.add_slot(:int, :passed)
+    compiler.host_lengths[name] = length
+  }
+
   compiler.body(body)
   result = copy compiler.result
   (compiler.finish(), result)
@@ -87,6 +101,7 @@ pub fn compile_function(catalog: Catalog, function: Function) -> Bytecode fails 
     host_arrays,
     function,
     result: function.result,
+    resized: resized_in(function.body),
   }
 
   if function.result is some(type) { _ = compiler.add_slot(type, :passed) }
@@ -114,6 +129,7 @@ fn Compiler.finish(take self) -> Bytecode {
     type_parameters: @generics.map(each => each.name),
     parameters: @function?.parameters else [],
     has_result: @function?.result is not none,
+    resized_arrays: @host_lengths.keys(),
     slots: @slots,
     code: @prologue + @code + [:return],
     calls: @calls,

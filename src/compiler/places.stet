@@ -17,11 +17,12 @@ fn Compiler.variable(edit self, name: Text) -> Variable fails Mistake {
   if @position_of(name) is some(at) { return @variables[at] }
   if @imported.get(name) is some(array) { return array }
 
-  // A script is run as soon as it's compiled, so it can have an array's address as a constant.
+  // A script is run as soon as it's compiled, so it can have an array's address as a constant,
+  // and its length too, unless it resizes it.
   array = @host_arrays.get(name) else fail :unknown_variable(name)
   place = @add_slot(array.item, :reference)
   @prologue.push(:point(place, array.address))
-  length = @constant(:int, array.length).place
+  length = copy @host_lengths.get(name) else @constant(:int, array.length).place
   variable = Variable {
     name,
     holds: Typed { place, type: :array(array.item), length },
@@ -56,11 +57,11 @@ fn Compiler.item(edit self, owner: Expr, index: Expr) -> Typed fails Mistake {
 
   (items, type) = @items(found)
   position = @value_of_type(index, :int)
-  if @found_items.get((items, position)) is some(place) { return Typed { place, type } }
+  if @found_items.get((items, position, @era)) is some(place) { return Typed { place, type } }
 
   place = @add_slot(type, :reference)
   @emit(:item(place, items, position))
-  if @is_fixed(index) { @found_items[(items, position)] = place }
+  if @is_fixed(index) { @found_items[(items, position, @era)] = place }
   Typed { place, type }
 }
 

@@ -18,3 +18,58 @@ fn Compiler.resizable(edit self, expr: Expr) -> Resizable fails Mistake {
   (items, item) = @items(found.holds)
   Resizable { items, item, room }
 }
+
+fn Compiler.append(edit self, owner: Resizable, value: Expr) fails Mistake {
+  var found = @value(value)
+  check_same(owner.item, found.type)
+
+  // The length will have changed by the time that the value is stored.
+  if found.place == owner.items.length { found = @copy_of(found) }
+  added = @add_slot(owner.item, :reference)
+  @emit_resize(:add_item(added, owner.items, owner.room))
+  @emit(:copy(added, found.place))
+}
+
+fn Compiler.emit_resize(edit self, take op: Op) {
+  @emit(op)
+  @era += 1
+}
+
+fn Compiler.begin_era_if_resized(edit self, body: [Statement]) {
+  if not @resized.is_empty() and any_resize(body, _ => true) { @era += 1 }
+}
+
+fn resized_in(body: [Statement]) -> Set<Text> {
+  var names = Set<Text>()
+  _ = any_resize(body, name => {
+    names.add(name)
+    false
+  })
+
+  names
+}
+
+// Whether some statements, or any inside them, resize an array whose name passes a test.
+fn any_resize(body: [Statement], test: fn(Text) -> Bool) -> Bool {
+  var pending: List<[Statement]> = [body]
+  while pending.pop() is some(block) {
+    for statement in block {
+      match statement {
+        :append(owner, _) | :remove_item(owner, _) | :set_length(owner, _) => if owner
+              is :variable(name)
+            and test(name) {
+          return true
+        }
+        :if(_, then, otherwise) => {
+          pending.push(then)
+          pending.push(otherwise)
+        }
+        :while(_, inner) | :for(_, _, _, inner) => pending.push(inner)
+        :declare(_, _) | :perform(_, _, _) | :return(_) => {}
+        :declare_array(_, _, _, _) | :assign(_, _) | :swap(_, _) | :break | :continue => {}
+      }
+    }
+  }
+
+  false
+}

@@ -38,6 +38,15 @@ fn Compiler.statement(edit self, statement: Statement) fails Mistake {
       check_same(first.type, second.type)
       @emit(:swap(first.place, second.place))
     }
+    :append(owner, value) => @append(@resizable(owner), value)
+    :remove_item(owner, index) => {
+      items = @resizable(owner).items
+      @emit_resize(:remove_item(items, @value_of_type(index, :int)))
+    }
+    :set_length(owner, length) => {
+      Resizable { items, room, .. } = @resizable(owner)
+      @emit_resize(:set_length(items, room, @value_of_type(length, :int)))
+    }
     :perform(name, types, arguments) => @perform(name, types, arguments)
     :if(condition, then, otherwise) => @choose(condition, then, otherwise)
     :while(condition, body) => @while_loop(condition, body)
@@ -70,7 +79,11 @@ fn Compiler.declare_array(edit self, name: Text, item: Type, length: Expr, given
     fails Mistake {
   @check_type(item)
   items = Items { first: @add_slot(item, :reference), length: @kept_int(length) }
-  room = if given_room is some(expr) { @kept_int(expr) } else { items.length }
+  room = match given_room {
+    some(expr) => @kept_int(expr)
+    none if @resized.has(name) => @copy_of(Typed { place: items.length, type: :int }).place
+    none => items.length
+  }
 
   top = @add_slot(item, :reference)
   @code.extend([:push_array(items, room), :save_top(top)])
@@ -143,6 +156,9 @@ fn Compiler.while_loop(edit self, condition: Expr, body: [Statement]) fails Mist
   @loop_body(start, labels, body)
   @code.extend([:repeat(top), :label(entry), :enter_loop(number), :label(top)])
   @branch(condition, true, start)
+
+  // A `break` may have followed a resize, with no test after it.
+  @begin_era_if_resized(body)
   @end_loop(number, outer_changes)
 }
 
@@ -187,6 +203,8 @@ fn Compiler.end_loop(edit self, number: Size, take outer_changes: Set<Size>) {
 }
 
 fn Compiler.loop_body(edit self, top: Label, labels: OpenLoop, body: [Statement]) fails Mistake {
+  // A pass may follow one that has resized an array.
+  @begin_era_if_resized(body)
   @emit(:label(top))
   @open_loops.push(labels)
   @block(body)

@@ -216,6 +216,9 @@ fn Tracer.follow(edit self, instruction: Instruction) fails Unsuitable {
       | :slice(_, _, _, _, _)
       | :copy_items(_, _)
       | :push_array(_, _, _, _)
+      | :add_item(_, _, _)
+      | :remove_item(_, _)
+      | :set_length(_, _, _)
       | :repeat(_) => fail Unsuitable {}
   }
 }
