@@ -28,6 +28,9 @@ pub type Mistake =
   | needs_writable(parameter: Text)
   | misplaced_writable
   | not_resizable
+  | needs_resizable(parameter: Text)
+  | misplaced_resizable
+  | nested_resize(function: Text)
   | outside_loop
   | missing_return
   | no_result(Text)
@@ -67,6 +70,10 @@ Mistake is Shown {
       :misplaced_writable => "as_writable is only for the argument of a writable parameter"
       :not_resizable =>
         "only a whole host's array, local array or resizable parameter has a room to be resized in"
+      :needs_resizable(name) => "the argument for {name} has to be marked with as_resizable"
+      :misplaced_resizable => "as_resizable is only for the argument of a resizable parameter"
+      :nested_resize(name) =>
+        "this call of {name} has to be a statement, or the whole value of a declare or a return"
       :outside_loop => "break and continue have to be inside a loop"
       :missing_return => "the code could end without returning its result"
       :no_result(name) => "{name} doesn't return a value"

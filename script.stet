@@ -63,7 +63,7 @@ pub fn type_parameter(name: Str, operations: [Str] = [], fields: [Field] = []) -
 // In an operation's signature, the type that has the operation.
 pub const self_type: Type = :generic("Self")
 
-pub data Parameter { name: Text, type: Type, is_writable: Bool = false }
+pub data Parameter { name: Text, type: Type, is_writable: Bool = false, is_resizable: Bool = false }
 
 // A vector can be passed for a parameter whose type is an array.
 pub fn read_only(name: Str, take type: Type) -> Parameter { Parameter { name, type } }
@@ -71,6 +71,11 @@ pub fn read_only(name: Str, take type: Type) -> Parameter { Parameter { name, ty
 // The function works directly on its caller's place.
 pub fn writable(name: Str, take type: Type) -> Parameter {
   Parameter { name, type, is_writable: true }
+}
+
+// A writable array that the function can also resize, and whose new length its caller sees.
+pub fn resizable(name: Str, take type: Type) -> Parameter {
+  Parameter { name, type, is_writable: true, is_resizable: true }
 }
 
 pub data Signature {
@@ -116,6 +121,7 @@ pub type Expr =
   | zero(Type)
   | call(Text, List<Type>, List<Expr>)
   | writable(Expr)
+  | resizable(Expr)
   | both(Expr, Expr)
   | either(Expr, Expr)
   | opposite(Expr)
@@ -156,6 +162,10 @@ pub fn call(name: Str, arguments: [Expr], types: [Type] = []) -> Expr {
 
 // Marks the argument for a writable parameter.
 pub fn Expr.as_writable(take self) -> Expr { :writable(self) }
+
+// Marks the argument for a resizable parameter, which has to be a whole array. The call has to be a
+// statement, or the whole value of a `declare` or a return.
+pub fn Expr.as_resizable(take self) -> Expr { :resizable(self) }
 
 // `right` is only evaluated if `left` is true.
 pub fn both(take left: Expr, take right: Expr) -> Expr { :both(left, right) }

@@ -18,7 +18,8 @@ pub data Bytecode {
 }
 
 // A function's first slots are filled by its caller: one for the result, and then one for each
-// argument. An array has two, which are its first item and its length.
+// argument. An array has two, which are its first item and its length, and a resizable one has a
+// third for its room.
 pub data Slot { type: Type, kind: SlotKind }
 
 pub type SlotKind =
@@ -31,8 +32,9 @@ pub type SlotKind =
   // and otherwise a reference.
   | passed
 
-// What a caller gives for one of a function's slots. Only `shared` is always for a reference.
-pub type Argument = result(Place) | input(Place) | shared(Place)
+// What a caller gives for one of a function's slots. Only `shared` is always for a reference. A
+// resizable array's `length` is copied in, and then copied back.
+pub type Argument = result(Place) | input(Place) | shared(Place) | length(Place)
 
 // A part of a slot's value. The whole path becomes one offset when the frame is laid out.
 pub data Place { slot: Size, path: List<Step> = [] }
@@ -88,6 +90,8 @@ pub type Op =
   | label(Label)
   // Faults if two arguments, which are at these positions in their call, share a word.
   | check_apart(Items, Items, positions: (u32, u32))
+  // Faults because two arguments are the same whole array, and one is resizable.
+  | refuse_call(positions: (u32, u32))
   // Makes one of the bytecode's calls.
   | call(number: Size, arguments: List<Argument>)
   | return

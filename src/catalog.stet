@@ -51,6 +51,9 @@ pub fn Catalog.add_signature(edit self, take signature: Signature) fails Mistake
   check_distinct(signature.parameters.map(each => each.name))
   for parameter in signature.parameters {
     @check_type(if parameter.type is :array(item) { item } else { parameter.type }, generics)
+    if parameter.is_resizable and not (parameter.is_writable and parameter.type is :array(_)) {
+      fail :not_resizable
+    }
   }
 
   if signature.result is some(type) { @check_type(type, generics) }
@@ -86,8 +89,11 @@ pub fn Catalog.provide(edit self, record: Text, operation: Text, function: Text)
 
 fn fits(function: Signature, operation: Signature, owner: Type) -> Bool {
   known = bind(["Self"], [owner])
-  wanted = operation.parameters.map(each => (substitute(each.type, known), each.is_writable))
-  function.parameters.map(each => (each.type, each.is_writable)) == wanted
+  wanted = operation.parameters.map(
+    each => (substitute(each.type, known), each.is_writable, each.is_resizable)
+  )
+
+  function.parameters.map(each => (each.type, each.is_writable, each.is_resizable)) == wanted
     and function.result == operation.result.map(type => substitute(type, known))
 }
 

@@ -48,6 +48,9 @@ pub data Given { base: AnyRegister, offset: u32 = 0 }
 // `first_argument` is copied to `result`.
 pub data Call { callee: u32, first_argument: u32, end_argument: u32, result: AnyRegister }
 
+// The caller's register for an array's length, and the argument that has it during a call.
+pub data LentLength { register: AnyRegister, argument: u32 }
+
 pub type FloatFunction = negate | abs | floor | sqrt | sin | cos | exp | ln
 
 pub inline fn FloatFunction.apply(self, number: F64) -> F64 {
@@ -121,7 +124,10 @@ pub type Instruction =
   // The end of a counted loop. It adds 1 to `left`, and jumps if that's still below `right`.
   | count_up(Branch)
   | check_apart(Run, Run, positions: (u32, u32))
+  | refuse_call(positions: (u32, u32))
   | call(Call)
+  // One of these comes straight after a call for each of its resizable arguments.
+  | take_length(LentLength)
   | return
   // Each of these does the work of two or three instructions in a row.
   | two_moves(Unary, Unary)

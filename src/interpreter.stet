@@ -3,8 +3,8 @@
 import ../errors { Cause }
 import ./bulk { is_copied }
 import ./instructions {
-  Address, Binary, Branch, Call, Instance, Instruction, Item, Row, Rows, Run, first_argument,
-  frame_base, near_registers, stack_top,
+  Address, Binary, Branch, Call, Instance, Instruction, Item, LentLength, Row, Rows, Run,
+  first_argument, frame_base, near_registers, stack_top,
 }
 import ./loops/fast_loops { FastLoops }
 import ./loops/trace { Room }
@@ -257,6 +257,12 @@ pub fn resume(
             fail :overlapping_arguments(positions.0, positions.1)
           }
         }
+        :refuse_call(positions) => fail :overlapping_arguments(positions.0, positions.1)
+        :take_length(lent) => {
+          take_length(edit stack.registers[window..], instance, lent)
+          stack.position.next = next
+          break
+        }
         :two_moves(first, second) => {
           registers[first.to] = registers[first.from]
           registers[second.to] = registers[second.from]
@@ -397,6 +403,23 @@ pub inline fn Stack.leave(edit self, result: Int) {
   caller = copy @callers[@depth]
   @registers[caller.position.window + caller.result] = result
   @position = caller.position
+}
+
+// The callee's registers are just after its caller's, and stay there until the next call.
+inline fn take_length(edit registers: [Int], caller: Instance, lent: LentLength) {
+  registers[lent.register] = registers[Int(caller.register_count) + first_argument + lent.argument]
+}
+
+// After a fault, gives each caller the lengths that it would have taken back when its call
+// returned.
+pub fn Stack.unwind_lengths(edit self, instances: [Instance]) {
+  for depth in reverse 0..@depth {
+    Position { instance, next, window } = copy @callers[depth].position
+    for instruction in instances[instance].code[next..] {
+      :take_length(lent) = instruction else break
+      take_length(edit @registers[window..], instances[instance], lent)
+    }
+  }
 }
 
 inline fn past_end(edit position: Position, next: Size, start: Int, size: Int) -> Pause {

@@ -8,9 +8,9 @@ import ./catalog { Catalog, bind }
 import ./descriptors { Descriptor, DescriptorId, Descriptors, TooLarge }
 import ./fuse { fuse }
 import ./instructions {
-  Address, AnyRegister, Binary, Branch, Call, Given, Instance, Instruction, Item, Loop, Reference,
-  Register, Row, Rows, Run, Unary, first_argument, first_constant, first_scratch, frame_base,
-  stack_top,
+  Address, AnyRegister, Binary, Branch, Call, Given, Instance, Instruction, Item, LentLength, Loop,
+  Reference, Register, Row, Rows, Run, Unary, first_argument, first_constant, first_scratch,
+  frame_base, stack_top,
 }
 
 // Where a value lies, and what it is. A local that's in a register has an address too, where it's
@@ -26,7 +26,7 @@ fn Located.length_register(self) -> AnyRegister {
 }
 
 // An argument, and the way that it's passed.
-type Passed = result(Located) | input(Located) | shared(Located)
+type Passed = result(Located) | input(Located) | shared(Located) | length(Located)
 
 // A function, with the descriptors that it's passed.
 pub data Callee { routine: Routine, type_arguments: List<DescriptorId> }
@@ -309,6 +309,7 @@ fn Layout.translate(edit self, op: Op) fails TooLarge {
     :label(label) => @label_positions[Int(label)] = u32(@instance.code.size)
     :check_apart(first, second, positions) =>
       @emit(:check_apart(@run(first), @run(second), positions))
+    :refuse_call(positions) => @emit(:refuse_call(positions))
     :call(number, arguments) => @call(u32(number), arguments.map(each => @locate_argument(each)))
     :return => @emit(:return)
   }
@@ -319,6 +320,7 @@ fn Layout.locate_argument(self, argument: Argument) -> Passed {
     :result(place) => :result(@locate(place))
     :input(place) => :input(@locate(place))
     :shared(place) => :shared(@locate(place))
+    :length(place) => :length(@locate(place))
   }
 }
 
@@ -343,14 +345,24 @@ fn Layout.call(edit self, callee: u32, arguments: [Passed]) {
   if arguments.first() is some(:result(to)) and @is_scalar(to.descriptor) {
     result = to.register else @add_register()
     @emit_call(callee, given, result)
+    @take_lengths(arguments)
     @copy_value(to, Located { descriptor: to.descriptor, register: result })
   } else {
     @emit_call(callee, given, first_scratch)
+    @take_lengths(arguments)
   }
 
   for argument in arguments {
     if argument is :shared(lent) and lent.register is not none {
       @copy_value(lent, Located { ..lent, register: none })
+    }
+  }
+}
+
+fn Layout.take_lengths(edit self, arguments: [Passed]) {
+  for at, argument in arguments {
+    if argument is :length(lent) {
+      @emit(:take_length(LentLength { register: lent.length_register(), argument: u32(at) }))
     }
   }
 }
@@ -366,6 +378,7 @@ fn Layout.pass(edit self, argument: Passed) -> Given {
       @copy_value(Located { descriptor: value.descriptor, register }, value)
       Given { base: register }
     }
+    :length(lent) => Given { base: lent.length_register() }
     :result(value) | :input(value) | :shared(value) => {
       if value.register is not none { @copy_value(Located { ..value, register: none }, value) }
       value.given()
@@ -556,8 +569,11 @@ fn Layout.describe_arguments(edit self, bytecode: Bytecode) {
   if bytecode.has_result { @add_argument(false, true) }
   for parameter in bytecode.parameters {
     @add_argument(parameter.type is :array(_), parameter.is_writable)
+    if parameter.is_resizable { @instance.argument_count += 1 }  // Its room comes last.
   }
 
+  // A helper can't give back a new length, so it's never given a call that may resize an argument.
+  if bytecode.parameters.any(each => each.is_resizable) { return }
   @instance.arrays = @instance.references.filter(each => each.is_array and each.is_writable)
 }
 

@@ -69,6 +69,7 @@ pub fn Runtime.run(edit self, catalog: Catalog, script: Bytecode, result: Type?)
     id = result.map(type => @descriptors.describe(catalog, type, Map()))
     @start(catalog, script, id.map(found => @descriptors.get(found).size) else 0, edit stack)
     @finish(catalog, edit stack) catch failure {
+      stack.unwind_lengths(@instances)
       @record_lengths(script, stack)
       fail failure
     }

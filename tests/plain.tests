@@ -139,7 +139,7 @@ fn PlainMachine.int(edit self, expr: Expr, scope: Scope) -> Int fails Cause {
 fn PlainMachine.path(edit self, expr: Expr, scope: Scope) -> Path fails Cause {
   match expr {
     :variable(name) => scope[name]
-    :writable(place) => @path(place, scope)
+    :writable(place) | :resizable(place) => @path(place, scope)
     :field_of(owner, name) => @path(owner, scope).part(field_positions[name])
     :item_of(owner, position) => {
       whole = @path(owner, scope)
@@ -171,16 +171,16 @@ fn PlainMachine.call(edit self, name: Text, arguments: [Expr], scope: Scope) -> 
     var path = @path(arguments[at], scope)
     is_array = path.range is not none or @is_whole_array(path)
     if not parameter.is_writable and not is_array { path = @box(@read(path)) }
-    if parameter.type is :array(_) and path.range is none {
-      path.range = (0, parts_of(@read(path)).size)
-    }
+    if parameter.type is :array(_) and not is_array { path.range = (0, parts_of(@read(path)).size) }
 
     inner[parameter.name] = path
   }
 
   for second, later in function.parameters {
     for first, earlier in function.parameters[..second] {
-      shared = Set.of(@leaves(inner[earlier.name])).has_any(Set.of(@leaves(inner[later.name])))
+      (one, other) = (inner[earlier.name], inner[later.name])
+      shared = Set.of(@leaves(one)).has_any(Set.of(@leaves(other)))
+        or (one == other and (earlier.is_resizable or later.is_resizable))
       if shared and (earlier.is_writable or later.is_writable) {
         fail :overlapping_arguments(first, second)
       }

@@ -9,12 +9,12 @@ spec fn is_part_of(expr: Expr, name: Str) -> Bool {
     :field_of(owner, _) | :item_of(owner, _) | :slice_of(owner, _, _) => is_part_of(owner, name)
     :int(_) | :float(_) | :bool(_) | :length_of(_) | :make(_, _) | :zero(_) | :call(_, _, _) =>
       false
-    :room_of(_) | :writable(_) | :both(_, _) | :either(_, _) | :opposite(_) => false
+    :room_of(_) | :writable(_) | :resizable(_) | :both(_, _) | :either(_, _) | :opposite(_) => false
   }
 }
 
 spec fn is_written(argument: Expr, name: Str) -> Bool {
-  argument is :writable(place) and is_part_of(place, name)
+  argument is :writable(place) | :resizable(place) and is_part_of(place, name)
 }
 
 // Whether the function is given the variable's own words, whatever the other arguments are.
@@ -39,7 +39,7 @@ spec fn share(one: Expr, one_type: Type, other: Expr, other_type: Type, name: St
 
 spec fn is_use(expr: Expr, use: Use) -> Bool {
   match use {
-    :any_write => expr is :writable(_)
+    :any_write => expr is :writable(_) | :resizable(_)
     :write_to(name) => is_written(expr, name)
     :mention(name) => expr is :variable(own) and own == name
   }
@@ -52,6 +52,7 @@ spec fn is_anywhere_in(expr: Expr, use: Use) -> Bool {
       | :length_of(inner)
       | :room_of(inner)
       | :writable(inner)
+      | :resizable(inner)
       | :opposite(inner) => is_anywhere_in(inner, use)
     :item_of(left, right) | :both(left, right) | :either(left, right) =>
       is_anywhere_in(left, use) or is_anywhere_in(right, use)
@@ -78,22 +79,42 @@ spec fn tests_pairs(
   next_second: Int,
   next_first: Int,
 ) -> Bool {
-  (every op in ops {
-    op is :check_apart(one, other, (first, second))
-      and first < second < values.size
-      and could_alias(arguments, values, first, second)
-      and is_extent(one, values[first])
-      and is_extent(other, values[second])
-  })
-    and every second in 0..=next_second {
-      every first in 0..if second == next_second { next_first } else { second } {
-        if could_alias(arguments, values, first, second) {
-          any op in ops {
-            op is :check_apart(_, _, pair) and pair.0 == first and pair.1 == second
-          }
+  (every op in ops { is_right_test(op, arguments, values) }) and every second in 0..=next_second {
+    every first in 0..if second == next_second { next_first } else { second } {
+      if could_alias(arguments, values, first, second) {
+        any op in ops {
+          op is :check_apart(_, _, pair) | :refuse_call(pair)
+            and pair.0 == first
+            and pair.1 == second
         }
       }
     }
+  }
+}
+
+spec fn is_right_test(op: Op, arguments: [Expr], values: [Typed]) -> Bool {
+  :check_apart(_, _, (first, second)) | :refuse_call((first, second)) = op else return false
+  first < second < min(arguments.size, values.size)
+    and could_alias(arguments, values, first, second)
+    and (op is :refuse_call(_)) == always_overlap(arguments[first], arguments[second])
+    and if op is :check_apart(one, other, _) {
+      is_extent(one, values[first]) and is_extent(other, values[second])
+    }
+}
+
+// Whether both are the same whole variable, and either is resizable.
+spec fn always_overlap(one: Expr, other: Expr) -> Bool {
+  (one is :resizable(_) or other is :resizable(_))
+    and whole_variable(one) is some(name)
+    and whole_variable(other) == name
+}
+
+spec fn whole_variable(argument: Expr) -> Text? {
+  if argument is :variable(name) | :writable(:variable(name)) | :resizable(:variable(name)) {
+    name
+  } else {
+    none
+  }
 }
 
 spec fn is_extent(items: Items, value: Typed) -> Bool {

@@ -40,7 +40,7 @@ fn Compiler.apply(edit self, builtin: Builtin, to: Place, operands: [Place], arg
 
 fn Compiler.perform(edit self, name: Text, types: [Type], arguments: [Expr]) fails Mistake {
   if @catalog.signatures.get(name) is some(signature) and signature.result is not none {
-    _ = @value(:call(name, types, arguments))
+    _ = @whole_value(:call(name, types, arguments))
   } else {
     prepared = @prepare_call(name, types, arguments)
     @emit_call(prepared.call, prepared.arguments)
@@ -50,6 +50,7 @@ fn Compiler.perform(edit self, name: Text, types: [Type], arguments: [Expr]) fai
 fn Compiler.emit_call(edit self, call: Call, arguments: [Argument]) {
   @emit(:call(@calls.size, arguments))
   @calls.push(call)
+  if arguments.any(each => each is :length(_)) { @era += 1 }
 }
 
 fn Compiler.prepare_call(edit self, name: Text, types: [Type], arguments: [Expr]) -> Prepared
@@ -64,7 +65,10 @@ fn Compiler.prepare_call(edit self, name: Text, types: [Type], arguments: [Expr]
 
   var passed = List<Argument>()
   for at, parameter in signature.parameters {
-    if parameter.type is :array(_) {
+    if arguments[at] is :resizable(owner) {
+      Resizable { items, room, .. } = @resizable(owner)
+      passed.extend([:shared(items.first), :length(items.length), :input(room)])
+    } else if parameter.type is :array(_) {
       (items, _) = @items(values[at])
       passed.extend([:shared(items.first), :input(items.length)])
     } else if parameter.is_writable {
@@ -96,7 +100,12 @@ fn Compiler.argument(edit self, parameter: Parameter, arguments: [Expr], at: Siz
   }
 
   if parameter.is_writable {
-    :writable(place) = arguments[at] else fail :needs_writable(parameter.name)
+    place = match (arguments[at], parameter.is_resizable) {
+      (:writable(marked), false) | (:resizable(marked), true) => marked
+      (_, false) => fail :needs_writable(parameter.name)
+      (_, true) => fail :needs_resizable(parameter.name)
+    }
+
     return @writable(place).0
   }
 
@@ -115,7 +124,9 @@ fn may_change(arguments: [Expr], at: Size) -> Bool {
 }
 
 // Whether an expression passes a part of this variable to be written.
-fn lends(expr: Expr, root: Str) -> Bool { expr is :writable(place) and root_of(place) == root }
+fn lends(expr: Expr, root: Str) -> Bool {
+  expr is :writable(place) | :resizable(place) and root_of(place) == root
+}
 
 // Tests each writable argument against the others that are passed where they lie, which are the
 // writable ones and the arrays.
@@ -131,9 +142,14 @@ fn Compiler.check_overlaps(edit self, arguments: [Expr], values: [Typed]) fails 
       invariant (old @code).is_prefix_of(@code)
         and tests_pairs(@code[old @code.size..], arguments, values, second, first)
 
-      if needs_test(arguments, values, first, second) {
+      if not needs_test(arguments, values, first, second) { continue }
+      (one, other) = (arguments[first], arguments[second])
+      positions = (u32(first), u32(second))
+      if resizes_whole_of(one, other) or resizes_whole_of(other, one) {
+        @emit(:refuse_call(positions))
+      } else {
         (left, right) = (@extent(values[first]), @extent(values[second]))
-        @emit(:check_apart(left, right, (u32(first), u32(second))))
+        @emit(:check_apart(left, right, positions))
       }
     }
   }
@@ -145,7 +161,7 @@ fn needs_test(arguments: [Expr], values: [Typed], first: Size, second: Size) -> 
 
   // The variable that they share is the one that's written.
   prove every argument in [arguments[first], arguments[second]] {
-    if argument is :writable(place)
+    if argument is :writable(place) | :resizable(place)
         and root_of(place) is some(name)
         and share(
           arguments[first],
@@ -164,11 +180,20 @@ fn needs_test(arguments: [Expr], values: [Typed], first: Size, second: Size) -> 
 
 fn may_clash(argument: Expr, other: Expr, other_type: Type) -> Bool {
   root = match other {
-    :writable(place) => root_of(place)
+    :writable(place) | :resizable(place) => root_of(place)
     else => if other_type is :array(_) { root_of(other) } else { none }
   }
 
   root is some(name) and lends(argument, name)
+}
+
+// Then the two overlap even if they have no words, since the array may be given some.
+fn resizes_whole_of(argument: Expr, other: Expr) -> Bool {
+  :resizable(:variable(name)) = argument else return false
+  match other {
+    :variable(own) | :writable(:variable(own)) | :resizable(:variable(own)) => own == name
+    else => false
+  }
 }
 
 // All the words of an array, or of a value as an array of one.

@@ -108,7 +108,8 @@ pub fn compile_function(catalog: Catalog, function: Function) -> Bytecode fails 
   for parameter in function.parameters {
     holds = compiler.add_parameter(parameter)
     access: Access = if parameter.is_writable { :shared } else { :read_only }
-    compiler.add_variable(Variable { name: parameter.name, holds, access })
+    room = if parameter.is_resizable { some(compiler.add_slot(:int, :passed)) } else { none }
+    compiler.add_variable(Variable { name: parameter.name, holds, access, room })
   }
 
   compiler.body(function.body)

@@ -24,8 +24,10 @@ fn Compiler.lower(edit self, expr: Expr, target: Target? = none) -> Typed fails 
       Typed { place, type }
     }
     :call(name, _, _) if comparison_named(name) is not none => @truth_value(expr, target)
+    :call(name, _, arguments) if may_resize(arguments) => fail :nested_resize(name)
     :call(name, types, arguments) => @call(name, types, arguments, target)
     :writable(_) => fail :misplaced_writable
+    :resizable(_) => fail :misplaced_resizable
     :both(_, _) | :either(_, _) | :opposite(_) => @truth_value(expr, target)
   }
 }
@@ -34,6 +36,16 @@ fn Compiler.value(edit self, expr: Expr, target: Target? = none) -> Typed fails 
   found = @lower(expr, target)
   check_is_value(found.type)
   found
+}
+
+// Like `value`, for all that a statement evaluates. Only then may a call resize an array, since no
+// item of it can be in use.
+fn Compiler.whole_value(edit self, expr: Expr, target: Target? = none) -> Typed fails Mistake {
+  if expr is :call(name, types, arguments) and may_resize(arguments) {
+    @call(name, types, arguments, target)
+  } else {
+    @value(expr, target)
+  }
 }
 
 fn Compiler.value_of_type(edit self, expr: Expr, type: Type) -> Place fails Mistake {

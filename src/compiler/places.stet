@@ -122,7 +122,7 @@ type Use = any_write | write_to(Str) | mention(Str)
 
 fn Use.is_made_by(self, expr: Expr) -> Bool {
   match self {
-    :any_write => expr is :writable(_)
+    :any_write => expr is :writable(_) | :resizable(_)
     :write_to(root) => lends(expr, root)
     :mention(root) => expr is :variable(name) and name == root
   }
@@ -143,6 +143,7 @@ fn contains(expr: Expr, use: Use) -> Bool {
         | :length_of(inner)
         | :room_of(inner)
         | :writable(inner)
+        | :resizable(inner)
         | :opposite(inner) => pending.push(inner)
       :item_of(left, right) | :both(left, right) | :either(left, right) => {
         pending.push(left)

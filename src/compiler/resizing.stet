@@ -39,6 +39,8 @@ fn Compiler.begin_era_if_resized(edit self, body: [Statement]) {
   if not @resized.is_empty() and any_resize(body, _ => true) { @era += 1 }
 }
 
+fn may_resize(arguments: [Expr]) -> Bool { arguments.any(each => each is :resizable(_)) }
+
 fn resized_in(body: [Statement]) -> Set<Text> {
   var names = Set<Text>()
   _ = any_resize(body, name => {
@@ -55,21 +57,30 @@ fn any_resize(body: [Statement], test: fn(Text) -> Bool) -> Bool {
   while pending.pop() is some(block) {
     for statement in block {
       match statement {
-        :append(owner, _) | :remove_item(owner, _) | :set_length(owner, _) => if owner
-              is :variable(name)
-            and test(name) {
-          return true
-        }
         :if(_, then, otherwise) => {
           pending.push(then)
           pending.push(otherwise)
         }
         :while(_, inner) | :for(_, _, _, inner) => pending.push(inner)
-        :declare(_, _) | :perform(_, _, _) | :return(_) => {}
-        :declare_array(_, _, _, _) | :assign(_, _) | :swap(_, _) | :break | :continue => {}
+        else => if resized_by(statement).any(name => test(name)) { return true }
       }
     }
   }
 
   false
+}
+
+// A resize anywhere else in a statement is refused.
+fn resized_by(statement: Statement) -> List<Text> {
+  match statement {
+    :append(:variable(name), _)
+      | :remove_item(:variable(name), _)
+      | :set_length(:variable(name), _) => [name]
+    :perform(_, _, arguments)
+      | :declare(_, :call(_, _, arguments))
+      | :return(:call(_, _, arguments)) => arguments.filter_map(
+        each => if each is :resizable(:variable(name)) { some(name) } else { none }
+      )
+    else => []
+  }
 }

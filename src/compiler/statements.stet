@@ -64,7 +64,7 @@ fn Compiler.statement(edit self, statement: Statement) fails Mistake {
 
 fn Compiler.declare(edit self, name: Text, value: Expr) fails Mistake {
   live_count = @live.size
-  found = @value(value)
+  found = @whole_value(value)
 
   // A temporary that was just made can become the variable. Anything else has to be copied.
   is_new = @live[live_count..].has(found.place)
@@ -214,7 +214,7 @@ fn Compiler.loop_body(edit self, top: Label, labels: OpenLoop, body: [Statement]
 
 fn Compiler.return_value(edit self, value: Expr) fails Mistake {
   if @function is some(function) and function.result is none { fail :no_result(function.name) }
-  found = @value(value, Target { place: result_place, is_unseen: true })
+  found = @whole_value(value, Target { place: result_place, is_unseen: true })
 
   // A script doesn't declare its result's type, so its first `return` decides that.
   expected = @result else found.type

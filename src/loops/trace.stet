@@ -219,6 +219,8 @@ fn Tracer.follow(edit self, instruction: Instruction) fails Unsuitable {
       | :add_item(_, _, _)
       | :remove_item(_, _)
       | :set_length(_, _, _)
+      | :refuse_call(_)
+      | :take_length(_)
       | :repeat(_) => fail Unsuitable {}
   }
 }
