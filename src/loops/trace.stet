@@ -35,7 +35,8 @@ pub data Condition { node: NodeId, holds: Bool }
 // What a pass's calls need, above the loop's own frame.
 pub data Room { words: Int = 0, depth: Int = 0 }
 
-// It leaves out the paths that end the loop, fault, or call a function that isn't laid out yet.
+// It leaves out the paths that end the loop, fault, resize an array, or call a function that isn't
+// laid out yet.
 pub data Trace { graph: Graph, paths: List<Path>, room: Room }
 
 // The loop does something that only the interpreter can.
@@ -111,6 +112,8 @@ fn Tracer.reaches_top(edit self) -> Bool fails Unsuitable {
       }
       :return if is_own_frame => return false
       :call(call) if not instances[call.callee].is_laid_out() => return false
+      :add_item(_, _, _) | :remove_item(_, _) | :set_length(_, _, _) | :refuse_call(_) =>
+        return false
       else => @follow(instruction)
     }
   }
@@ -212,15 +215,13 @@ fn Tracer.follow(edit self, instruction: Instruction) fails Unsuitable {
       callee = @frames.pop() else panic("the loop's own return isn't followed")
       if callee.registers.get(first_argument) is some(result) { @set(callee.result, result) }
     }
+    :take_length(_) => {}  // Nothing on this path has changed it.
+    :add_item(_, _, _) | :remove_item(_, _) | :set_length(_, _, _) | :refuse_call(_) =>
+      panic("a path ends at a resize or a refusal")
     :move_far(_, _)
       | :slice(_, _, _, _, _)
       | :copy_items(_, _)
       | :push_array(_, _, _, _)
-      | :add_item(_, _, _)
-      | :remove_item(_, _)
-      | :set_length(_, _, _)
-      | :refuse_call(_)
-      | :take_length(_)
       | :repeat(_) => fail Unsuitable {}
   }
 }

@@ -1,0 +1,172 @@
+// The faster ways to run a script, on arrays that are resized.
+
+import random
+import sim
+import unboxed { Machine }
+import unboxed/errors { Fault }
+import unboxed/script {
+  Expr, Function, Statement, append, array, assign, declare, declare_array, for_range, int, perform,
+  read_only, remove_item, resizable, set_length, variable, when, while_true, writable,
+}
+import ../demo/algorithms { define_algorithms }
+import ../src/tunings { Tuning, eager, interpreted, on_cores, replays_of, tally_of, with_helpers }
+import ./fixtures { new_machine }
+
+const xs = variable("xs")
+const i = variable("i")
+const item = xs.at(i)
+const increase = assign(item, item.add(int(1)))
+const on_resizable = perform("work", [xs.as_resizable()])
+
+fn each_item(body: [Statement]) -> Statement { for_range("i", int(0), xs.length(), body) }
+
+// `work` has this body, and `step` adds 1 to an item, and then appends it if it's negative.
+fn machine_for(tuning: Tuning, numbers: [Int], body: [Statement] = []) -> Machine {
+  var machine = new_machine(tuning: tuning)
+  define_algorithms(edit machine)
+  machine.define_all([
+    Function {
+      name: "step",
+      parameters: [resizable("xs", array(:int)), read_only("i", :int)],
+      body: [increase, when(item.less(int(0)), [append(xs, item)])],
+    },
+    Function { name: "work", parameters: [resizable("xs", array(:int))], body },
+  ])
+
+  machine.add_array("xs", :int, numbers.size, room: numbers.size * 9 / 8)
+  machine.write_ints("xs", [], numbers)
+  machine
+}
+
+test "a busy loop that resizes nothing is run side by side, even if it might have" {
+  body = [
+    append(xs, int(0)),
+    each_item(
+      each<List<Statement>>(
+        [increase],
+        [increase, when(item.less(int(0)), [remove_item(xs, i)])],
+        [perform("step", [xs.as_resizable(), i])],
+      )
+    ),
+  ].list()
+
+  var machine = machine_for(Tuning {}, List.filled(20_000, 0), body)
+  machine.run(each(body, [on_resizable]))
+  expect machine.read_ints("xs", []) == List.filled(20_001, 1)
+  expect tally_of(machine).batched > 15_000
+}
+
+test "a resizable array is spread over the cores and sorted as any other is" {
+  var rng = random.new(1)
+  numbers = List.filled_by(200, _ => rng.below(1000))
+  body = [each_item([increase]), perform("sort", [xs.as_writable()])].list()
+  tuning = each(on_cores, with_helpers)
+  var fixed = machine_for(tuning, numbers + [5])
+  var resized = machine_for(tuning, numbers, [append(xs, int(5))] + body)
+  fixed.run(body)
+  resized.run([on_resizable])
+  expect resized.read_ints("xs", []) == fixed.read_ints("xs", [])
+  expect (tally_of(resized), replays_of(resized)) == (tally_of(fixed), replays_of(fixed))
+}
+
+// Runs a loop in which an item that's negative leads to a resize.
+fn outcome(tuning: Tuning, seed: u32) -> (Text, Int) {
+  var rng = random.new(seed)
+  rarity = [3, 30, 300][rng.below(3)]
+  numbers = List.filled_by(300, _ => if rng.below(rarity) == 0 { -5 } else { rng.below(99) })
+  last = xs.length().subtract(int(1))
+  resizes: List<Statement> = [
+    append(xs, i),
+    remove_item(xs, i),
+    remove_item(xs, int(0)),
+    set_length(xs, last),
+    set_length(xs, last.add(int(3))),
+    perform("step", [xs.as_resizable(), i]),
+  ]
+
+  pieces: List<Statement> = [
+    increase,
+    assign(item, item.add(xs.length())),
+    assign(xs.at(last), xs.at(last).add(item)),
+    assign(item, xs.at(int(290)).subtract(item)),
+    resizes[5],
+  ]
+
+  var pass = List.filled_by(rng.below(3), _ => pieces[rng.below(pieces.size)])
+  pass.insert(rng.below(pass.size + 1), when(item.less(int(0)), [resizes[rng.below(resizes.size)]]))
+  body: List<Statement> = if rng.below(2) == 0 {
+    [each_item(pass)]
+  } else {
+    [declare("i", int(0)), while_true(i.less(xs.length()), pass + [assign(i, i.add(int(1)))])]
+  }
+
+  var machine = machine_for(tuning, numbers, body)
+  ending = "{machine.run(if rng.below(2) == 0 { body } else { [on_resizable] }) else :bool(true)}" catch Fault(fault) {
+    "{fault}"
+  }
+
+  ("{ending} {machine.read_ints("xs", [])}", tally_of(machine).batched)
+}
+
+test "a loop that resizes now and then does what the interpreter does" (seed: u32) {
+  expect outcome(each(eager, on_cores), seed).0 == outcome(interpreted, seed).0
+}
+
+test "many of those loops are mostly run side by side" {
+  expect List.filled_by(200, seed => outcome(eager, u32(seed)).1).count(passes => passes > 150) > 50
+}
+
+test "large calls that resize their own arrays are made early, between resizes of the host's" {
+  (own, start) = (variable("own"), i.multiply(int(10)))
+  shift = Function {
+    name: "shift",
+    parameters: [writable("xs", array(:int))],
+    body: [
+      declare_array("own", :int, int(0), room: int(20)),
+      each_item([append(own, item), perform("step", [own.as_resizable(), i])]),
+      remove_item(own, int(0)),
+      set_length(own, xs.length()),
+      assign(xs, own),
+    ],
+  }
+
+  between = each<List<Statement>>([], [append(xs, i)], [remove_item(xs, int(5))], [on_resizable])
+  call = perform("shift", [xs.slice(start, start.add(int(10))).as_writable()])
+  [fast, slow] = [with_helpers, interpreted].map(tuning => {
+    var machine =
+      machine_for(tuning, List.filled_by(200, at => at % 7 - 3), [set_length(xs, int(190))])
+    machine.define(shift)
+    machine.run([for_range("i", int(0), int(16), [call] + between)])
+    machine
+  }) else panic("there are two")
+
+  expect fast.read_ints("xs", []) == slow.read_ints("xs", [])
+  expect replays_of(fast) > 0 or not between.is_empty()
+}
+
+test "a large call that resizes its argument is never made early" {
+  var machine = machine_for(with_helpers, [], [append(xs, int(1))])
+  names = ["a", "b", "c", "d", "e"]
+  for name in names { machine.add_array(name, :int, 10, room: 12) }
+  machine.run(names.map(name => perform("work", [variable(name).as_resizable()])))
+  expect names.all(name => machine.read_ints(name, []) == List.filled(10, 0) + [1])
+}
+
+test "many resizes allocate no more than a few do" {
+  count = variable("count")
+  costs = [5000, 100_000].map(times => {
+    var machine = machine_for(Tuning {}, List.filled(800_000, 1), [
+      declare("count", xs.at(int(0))),
+      for_range("i", int(0), count, [append(xs, i)]),
+      for_range("i", int(0), count, [remove_item(xs, i.add(int(1)))]),
+      set_length(xs, xs.length().add(count)),
+      set_length(xs, xs.length().subtract(count)),
+    ])
+
+    machine.write_ints("xs", [], [times], end: 1)
+    machine.run([on_resizable])
+    sim.bytes_allocated(() => { machine.run([on_resizable]) })
+  })
+
+  expect costs[0] == costs[1]
+}
