@@ -3,9 +3,10 @@
 
 import random
 import unboxed/script {
-  Expr, Function, Parameter, Statement, Type, array, assign, both, call, declare, declare_array,
-  either, float, for_range, generic, int, make, opposite, return_value, swap_places, type_parameter,
-  variable, vector, when, while_true, zero,
+  Expr, Function, Parameter, Statement, Type, append, array, assign, both, call, declare,
+  declare_array, either, float, for_range, generic, int, make, opposite, perform, remove_item,
+  resizable, return_value, set_length, swap_places, type_parameter, variable, vector, when,
+  while_true, zero,
 }
 import ./fixtures { pair, vec3 }
 
@@ -22,7 +23,7 @@ pub const host_arrays: List<(Text, Type)> = [
   ("nested", pair(vector(two_ints, 2), vector(:int, 3))),
 ]
 
-data Place { expr: Expr, type: Type, is_writable: Bool }
+data Place { expr: Expr, type: Type, is_writable: Bool, is_resizable: Bool = false }
 
 pub type Writer {
   rng: random.Rng,
@@ -30,15 +31,22 @@ pub type Writer {
   scope: List<Place> = [],
   types: List<Type> = [],
   name_count: Int = 0,
+  // Whether it also resizes arrays, which makes many more indexes fault.
+  resizes: Bool,
 }
 
-pub fn Writer.new(seed: u32) -> Writer { Writer { rng: random.new(seed) } }
+pub fn Writer.new(seed: u32, resizes: Bool) -> Writer { Writer { rng: random.new(seed), resizes } }
 
 // Adds a generic function, which may call the earlier ones.
 pub fn Writer.add_function(edit self) {
   @types = [t, t, pair(t, t), :int, vec3]
   var parameters = [Parameter { name: "first", type: t, is_writable: @chance(2) }].list()
   for name in ["second", "third"] {
+    if @resizes and @chance(3) {
+      parameters.push(resizable(name, array(@pick([t, :int]))))
+      continue
+    }
+
     type = @type()
     parameters.push(Parameter {
       name,
@@ -51,10 +59,13 @@ pub fn Writer.add_function(edit self) {
     expr: variable(each.name),
     type: each.type,
     is_writable: each.is_writable,
+    is_resizable: each.is_resizable,
   })
 
   result = @type()
-  body = List.filled_by(3, _ => @statement(2, false)).flatten() + [return_value(@value(result, 2))]
+  var body = List.filled_by(3, _ => @statement(2, false)).flatten()
+  last_call = if @resizes { @call(result, 1, is_whole: true) } else { none }
+  body.push(return_value(last_call else @value(result, 2)))
   type_parameters = [type_parameter("T", ["add", "subtract", "less", "equal"])]
   @functions.push(Function { name: @new_name(), type_parameters, parameters, result, body })
 }
@@ -65,6 +76,7 @@ pub fn Writer.script(edit self) -> List<Statement> {
     expr: variable(name),
     type: array(item),
     is_writable: true,
+    is_resizable: true,
   })
 
   // Local variables are compiled differently from arrays, so every script has some.
@@ -104,6 +116,7 @@ fn Writer.block(edit self, depth: Int, is_in_loop: Bool) -> List<Statement> {
 
 fn Writer.statement(edit self, depth: Int, is_in_loop: Bool) -> List<Statement> {
   (type, name) = (@type(), @new_name())
+  if @resizes and @chance(3) and @resize(type, name) is some(found) { return [found] }
   match @rng.below(12) {
     0 if depth > 0 =>
       return [when(@value(:bool, 2), @block(depth - 1, is_in_loop), @block(depth - 1, is_in_loop))]
@@ -122,8 +135,15 @@ fn Writer.statement(edit self, depth: Int, is_in_loop: Bool) -> List<Statement> 
     3 if is_in_loop =>
       return [when(@value(:bool, 1), [if @chance(2) { :break } else { :continue }])]
     4 if concrete_types.has(type) => {
-      @scope.push(Place { expr: variable(name), type: array(type), is_writable: true })
-      return [declare_array(name, type, int(3))]
+      @scope.push(Place {
+        expr: variable(name),
+        type: array(type),
+        is_writable: true,
+        is_resizable: true,
+      })
+
+      room = if @resizes and not @chance(4) { some(int(6)) } else { none }
+      return [declare_array(name, type, int(3), room)]
     }
     5 => if @place(type, true, 1) is some(left) and @place(type, true, 1) is some(right) {
       return [swap_places(left, right)]
@@ -142,7 +162,36 @@ fn Writer.statement(edit self, depth: Int, is_in_loop: Bool) -> List<Statement> 
   [declare(name, value)]
 }
 
+fn Writer.resize(edit self, type: Type, name: Text) -> Statement? {
+  if @chance(2) and @call(type, 1, is_whole: true) is some(found) {
+    if @chance(2) and found is :call(function, _, arguments) { return perform(function, arguments) }
+    @scope.push(Place { expr: variable(name), type, is_writable: true })
+    return declare(name, found)
+  }
+
+  item = @pick(@types + host_arrays.map(each => each.1))
+  whole = try @whole_array(item)
+  match @rng.below(5) {
+    0 => remove_item(whole, @index(1))
+    1 => set_length(whole, @pick([
+      int(@rng.below(6)),
+      whole.length().subtract(int(1)),
+      whole.room(),
+    ]))
+    else => append(whole, @value(item, 1))
+  }
+}
+
+fn Writer.whole_array(edit self, item: Type) -> Expr? {
+  roots = @scope.filter(root => root.is_resizable and root.type == array(item))
+  if roots.is_empty() { none } else { @pick(roots).expr }
+}
+
 fn Writer.value(edit self, type: Type, depth: Int) -> Expr {
+  if @resizes and type == :int and @chance(6) and @whole_array(:int) is some(whole) {
+    return if @chance(4) { whole.room() } else { whole.length() }
+  }
+
   if depth > 0 {
     match @rng.below(8) {
       0..=2 => return @operation(type, depth - 1)
@@ -179,14 +228,17 @@ fn Writer.operation(edit self, type: Type, depth: Int) -> Expr {
   }
 }
 
-// Returns a call that has this result, if a few tries find one.
-fn Writer.call(edit self, result: Type, depth: Int) -> Expr? {
+// Returns a call that has this result, if a few tries find one. It may only resize an array if it
+// `is_whole`, and so is all that its statement evaluates.
+fn Writer.call(edit self, result: Type, depth: Int, is_whole: Bool = false) -> Expr? {
   for _ in 0..if @functions.is_empty() { 0 } else { 6 } {
     function = @pick(@functions)
     argument = if @chance(2) and result != :bool { result } else { @type() }
     if function.result.map(type => with_argument(type, argument)) != result { continue }
+    if not is_whole and function.parameters.any(each => each.is_resizable) { continue }
     arguments = function.parameters.filter_map(parameter => {
       found = match with_argument(parameter.type, argument) {
+        :array(item) if parameter.is_resizable => return (try @whole_array(item)).as_resizable()
         :array(item) => try @items(item, parameter.is_writable)
         type if parameter.is_writable => try @place(type, true, depth)
         type => @value(type, depth)
