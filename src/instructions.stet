@@ -157,6 +157,7 @@ pub data Loop {
   kept_registers: List<AnyRegister>,
   kept_words: List<(u32, u32)>,
   state: LoopState = :watched(0),
+  plan_count: Size = 0,
 }
 
 pub type LoopState = watched(looks: Size) | planned(Plan) | unsuitable

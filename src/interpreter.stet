@@ -319,7 +319,7 @@ fn look_at_loop(
   stack.allowance -= (fast.tuning.look_every - stack.countdown) * instance.weight
   if stack.allowance < 0 { return :allowance_spent }
   match instance.loops[number].state {
-    :planned(plan) => {
+    :planned(plan) if plan.suits(stack.registers[stack.position.window..]) => {
       edit registers =
         stack.registers[stack.position.window..stack.position.window + near_registers]
       room = Room {
@@ -331,7 +331,7 @@ fn look_at_loop(
         else return :needs_cores(number)
     }
     :unsuitable => stack.countdown = fast.tuning.look_every
-    :watched(_) => {
+    :watched(_) | :planned(_) => {
       stack.position.next -= 1
       return :busy_loop(number)
     }

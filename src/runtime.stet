@@ -9,7 +9,7 @@ import ./catalog { Catalog }
 import ./compiler/compiler { compile_function }
 import ./derive { derived_function }
 import ./descriptors { DescriptorId, Descriptors, TooLarge }
-import ./instructions { Instance, first_argument, stack_top }
+import ./instructions { Instance, Register, first_argument, near_registers, stack_top }
 import ./interpreter { OutOfReach, Stack, resume }
 import ./layout { Callee, Routine, lay_out }
 import ./lookahead { Lookahead, large_calls }
@@ -23,6 +23,9 @@ pub const script_name = "script"
 
 // Each script replaces the one before it, so running many takes no more memory than running one.
 const script_instance: u32 = 0
+
+// A script's arguments are the address for its result, and then the lengths of its resized arrays.
+const first_length: Int = first_argument + 1
 
 pub type Runtime {
   pub readonly descriptors: Descriptors = Descriptors.new(),
@@ -68,7 +71,7 @@ pub fn Runtime.run(edit self, catalog: Catalog, script: Bytecode, result: Type?)
   {
     id = result.map(type => @descriptors.describe(catalog, type, Map()))
     @start(catalog, script, id.map(found => @descriptors.get(found).size) else 0, edit stack)
-    @finish(catalog, edit stack) catch failure {
+    @finish(catalog, script, edit stack) catch failure {
       stack.unwind_lengths(@instances)
       @record_lengths(script, stack)
       fail failure
@@ -97,14 +100,14 @@ fn Runtime.start(edit self, catalog: Catalog, script: Bytecode, result_size: u32
   @install(script_instance, instance, callees)
 }
 
-// The lengths are still where `start` put them, just after the address for the script's result.
 fn Runtime.record_lengths(edit self, script: Bytecode, stack: Stack) {
   for at, name in script.resized_arrays {
-    @memory.record_length(name, stack.registers[first_argument + 1 + at])
+    @memory.record_length(name, stack.registers[first_length + at])
   }
 }
 
-fn Runtime.finish(edit self, catalog: Catalog, edit stack: Stack) fails TooLarge | Cause {
+fn Runtime.finish(edit self, catalog: Catalog, script: Bytecode, edit stack: Stack)
+    fails TooLarge | Cause {
   loop {
     stack.frames_end = @memory.words.size
     pause = resume(
@@ -130,7 +133,7 @@ fn Runtime.finish(edit self, catalog: Catalog, edit stack: Stack) fails TooLarge
       }
       :long_copy(from, to) => bulk.copy_within(edit @memory.words, from.start, to, from.size())
       :long_clear(span) => bulk.clear(edit @memory.words[span.start..span.end])
-      :busy_loop(number) => @look_at_loop(number, edit stack)
+      :busy_loop(number) => @look_at_loop(number, script, edit stack)
       :needs_cores(number) => {
         :planned(plan) =
           @instances[stack.position.instance].loops[number].state else panic("it has run its plan")
@@ -149,7 +152,7 @@ fn Runtime.finish(edit self, catalog: Catalog, edit stack: Stack) fails TooLarge
   }
 }
 
-fn Runtime.look_at_loop(edit self, number: u32, edit stack: Stack) {
+fn Runtime.look_at_loop(edit self, number: u32, script: Bytecode, edit stack: Stack) {
   (instance, tuning) = (stack.position.instance, copy @fast_loops.tuning)
   if edit @instances[instance].loops[number].state is :watched(looks)
       and looks < tuning.looks_before_plan {
@@ -158,7 +161,14 @@ fn Runtime.look_at_loop(edit self, number: u32, edit stack: Stack) {
     return
   }
 
-  plan = Plan.new(@instances, instance, number) catch _ {
+  if @instances[instance].loops[number].plan_count == tuning.max_plans {
+    @instances[instance].loops[number].state = :unsuitable
+    return
+  }
+
+  @instances[instance].loops[number].plan_count += 1
+  lengths = if instance == script_instance { near_lengths(script, stack) } else { [] }
+  plan = Plan.new(@instances, instance, number, lengths) catch _ {
     @instances[instance].loops[number].state = :unsuitable
     return
   }
@@ -169,6 +179,12 @@ fn Runtime.look_at_loop(edit self, number: u32, edit stack: Stack) {
 
   @fast_loops.make_room(plan)
   @instances[instance].loops[number].state = :planned(plan)
+}
+
+// The lengths that the script would have had as constants, if it resized nothing.
+fn near_lengths(script: Bytecode, stack: Stack) -> List<(Register, Int)> {
+  count = min(script.resized_arrays.size, near_registers - first_length)
+  List.filled_by(count, at => (u8(first_length + at), stack.registers[first_length + at]))
 }
 
 fn Runtime.prepare(edit self, catalog: Catalog, number: u32) fails TooLarge {

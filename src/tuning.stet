@@ -6,6 +6,8 @@ pub data Tuning {
   look_every: Size = 251,
   // A plan can take as long to make as a few thousand passes do.
   looks_before_plan: Size = 16,
+  // A loop is planned again when a length that its plan assumed has changed, which allocates.
+  max_plans: Size = 16,
   min_passes: Size = 6,
   min_passes_for_cores: Size = 1 << 15,
   // A loop has more parts than most machines have cores, so that none of them waits long.

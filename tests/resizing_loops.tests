@@ -13,6 +13,7 @@ import ../src/tunings { Tuning, eager, interpreted, on_cores, replays_of, tally_
 import ./fixtures { new_machine }
 
 const xs = variable("xs")
+const ys = variable("ys")
 const i = variable("i")
 const item = xs.at(i)
 const increase = assign(item, item.add(int(1)))
@@ -69,6 +70,39 @@ test "a resizable array is spread over the cores and sorted as any other is" {
   expect (tally_of(resized), replays_of(resized)) == (tally_of(fixed), replays_of(fixed))
 }
 
+// At each step, the script resizes arrays and then adds each of "ys" to each of "xs".
+fn after_steps(tuning: Tuning, steps: Int, resizes: [Statement]) -> Machine {
+  var machine = machine_for(tuning, List.filled(1000, 1))
+  machine.add_array("ys", :int, 0, room: 100)
+  inner = for_range("j", int(0), ys.length(), [assign(item, item.add(ys.at(variable("j"))))])
+  machine.run([
+    append(ys, int(7)),
+    for_range("i", int(0), int(steps), resizes + [each_item([inner])]),
+  ])
+  machine
+}
+
+test "a loop over a short array is unrolled, whichever length the script has given it" {
+  (steps, resizes) = each<(Int, List<Statement>)>(
+    (1, []),
+    (40, [append(xs, i)]),
+    (10, [append(ys, i), remove_item(xs, i)]),
+    (10, [set_length(ys, i.add(int(1)).remainder(int(3)))]),
+  )
+
+  fast = after_steps(eager, steps, resizes)
+  expect fast.read_ints("xs", []) == after_steps(interpreted, steps, resizes).read_ints("xs", [])
+  expect tally_of(fast).batched > steps * 950
+}
+
+test "a loop isn't planned again for ever, though a length keeps changing" {
+  resizes = [set_length(ys, i.remainder(int(2)).add(int(1)))].list()
+  costs =
+    [40, 80].map(steps => sim.bytes_allocated(() => { _ = after_steps(eager, steps, resizes) }))
+  expect costs[0] == costs[1]
+  expect after_steps(eager, 40, resizes).read_ints("xs", []) == List.filled(1000, 1 + 40 * 7)
+}
+
 // Runs a loop in which an item that's negative leads to a resize.
 fn outcome(tuning: Tuning, seed: u32) -> (Text, Int) {
   var rng = random.new(seed)
@@ -89,6 +123,7 @@ fn outcome(tuning: Tuning, seed: u32) -> (Text, Int) {
     assign(item, item.add(xs.length())),
     assign(xs.at(last), xs.at(last).add(item)),
     assign(item, xs.at(int(290)).subtract(item)),
+    for_range("j", int(296), xs.length(), [increase]),
     resizes[5],
   ]
 

@@ -16,12 +16,36 @@ import ./motion { max_passes }
 import ./spread { Part, Spread }
 import ./trace { Room, Trace, Unsuitable, trace_loop }
 
-pub data Plan { gate: Gate, method: Method }
+// It's only good while the `assumed` registers have those values.
+pub data Plan { gate: Gate, method: Method, assumed: List<(Register, Int)> }
 
 pub type Method = batch(Batch, Spread?) | merge(Merge)
 
-pub fn Plan.new(instances: [Instance], instance: u32, number: u32) -> Plan fails Unsuitable {
-  Trace { graph, paths, room } = trace_loop(instances, instance, instances[instance].loops[number])
+// A length that may change isn't a constant, which an inner loop needs in order to be unrolled. So
+// a plan may assume that some `lengths` stay as they are. It takes no more than it has to, shortest
+// first.
+pub fn Plan.new(
+  instances: [Instance],
+  instance: u32,
+  number: u32,
+  lengths: [(Register, Int)],
+) -> Plan fails Unsuitable {
+  by_size = lengths.sorted_by(((_, length)) => length)
+  for count in 0..=by_size.size {
+    return Plan.assuming(instances, instance, number, by_size[..count]) catch _ { continue }
+  }
+
+  fail Unsuitable {}
+}
+
+fn Plan.assuming(
+  instances: [Instance],
+  instance: u32,
+  number: u32,
+  assumed: [(Register, Int)],
+) -> Plan fails Unsuitable {
+  traced = instances[instance].loops[number]
+  Trace { graph, paths, room } = trace_loop(instances, instance, traced, assumed)
   method = Method.merge(plan_merge(graph, paths)) catch _ {
     batch = plan_batch(graph, paths)
     Method.batch(batch, Spread.of(batch))
@@ -33,7 +57,11 @@ pub fn Plan.new(instances: [Instance], instance: u32, number: u32) -> Plan fails
       merge.anchors + [merge.first.from.terms, merge.second.from.terms, merge.to.terms]
   }
 
-  Plan { gate: Gate.new(graph, paths, room, sums), method }
+  Plan { gate: Gate.new(graph, paths, room, sums), method, assumed }
+}
+
+pub inline fn Plan.suits(self, registers: [Int]) -> Bool {
+  @assumed.all(((register, word)) => registers[register] == word)
 }
 
 fn Method.limits(self) -> List<Limit> {

@@ -2,8 +2,8 @@
 // place of numbers. Calls, copies and temporaries disappear, and leave just the pass's real work.
 
 import ../instructions {
-  Address, Binary, Branch, Call, Instance, Instruction, Loop, Row, Rows, Run, first_argument,
-  frame_base, stack_top,
+  Address, Binary, Branch, Call, Instance, Instruction, Loop, Register, Row, Rows, Run,
+  first_argument, frame_base, stack_top,
 }
 import ./gate { are_bounded, are_met }
 import ./graph { Comparison, FloatOperator, Graph, Home, IntOperator, NodeId }
@@ -64,9 +64,16 @@ type Tracer {
   pending: List<(Path, List<Frame>)> = [],
 }
 
-pub fn trace_loop(instances: [Instance], instance: u32, traced: Loop) -> Trace fails Unsuitable {
+// It takes the `assumed` registers for constants, so the loop mustn't change them but by a resize.
+pub fn trace_loop(
+  instances: [Instance],
+  instance: u32,
+  traced: Loop,
+  assumed: [(Register, Int)] = [],
+) -> Trace fails Unsuitable {
   var tracer = Tracer { instances, traced }, paths = List<Path>()
-  registers = tracer.constants(instance)
+  var registers = tracer.constants(instance)
+  for (register, word) in assumed { registers[register] = tracer.graph.constant(word) }
   tracer.pending.push((Path {}, [Frame { instance, next: traced.top, registers }]))
 
   // allow(may-not-terminate): there are at most `max_forks` more.
