@@ -78,16 +78,20 @@ pub type Memory {
   // The arrays take just the words of their rooms, and those are within the limit.
   claim @stack_start - @gap_words == @arrays.values().sum(array => array.room * array.stride)
   claim @stack_start - @gap_words <= @max_words
-  // So with their gaps, they're within twice the limit.
-  claim @gap_words <= @stack_start - @gap_words
+  // So with their gaps, they stay within twice the limit.
+  claim every pub method {
+    if 2 * (old @gap_words) <= old @stack_start { 2 * @gap_words <= @stack_start }
+  }
 
 // Whether every array but one is just as it was.
 pub spec fn Memory.keeps_others(self, before: Memory, changed: Str) -> Bool {
-  every name: Text {
-    name == changed or match (@arrays.get(name), before.arrays.get(name)) {
-      (some(array), some(was)) => array.is_intact(@words, was, before.words)
-      (array, was) => array is none and was is none
-    }
+  every name: Text { name == changed or @keeps(before, name) }
+}
+
+spec fn Memory.keeps(self, before: Memory, name: Str) -> Bool {
+  match (@arrays.get(name), before.arrays.get(name)) {
+    (some(array), some(was)) => array.is_intact(@words, was, before.words)
+    (array, was) => array is none and was is none
   }
 }
 
@@ -157,6 +161,8 @@ pub fn Memory.set_length(edit self, name: Str, length: Int) fails Mistake {
 // Takes the length that a script has left an array with. The script has set any new items.
 pub fn Memory.record_length(edit self, name: Str, length: Size) {
   require @arrays.get(name) is some(array) and length <= array.room
+  claim @arrays.get(name) == (old @arrays).get(name).map(was => Array { ..was, length })
+  claim @keeps_others(old self, name) and @words == old @words
 
   @arrays[name].length = length
 }
@@ -189,6 +195,8 @@ pub fn Memory.set_room(edit self, name: Str, room: Int) fails Mistake {
       and array.has_items_of(@words, was, old @words)
   }
 
+  claim if old @words.size <= (old self).limit() { @words.size <= @limit() }
+
   array = copy @arrays.get(name) else fail :unknown_variable(name)
   if array.length > room { fail :exceeds_room(array.length, room) }
   growth = (room - array.room).checked_mul(array.stride) else fail :out_of_memory
@@ -206,6 +214,10 @@ pub fn Memory.set_room(edit self, name: Str, room: Int) fails Mistake {
 }
 
 fn Memory.move_to_end(edit self, name: Str, room: Size) {
+  proved require @arrays.get(name) is some(was)
+    and was.length <= room
+    and @array_words() + (room - was.room) * was.stride <= @max_words
+
   edit array = @arrays[name]
   @words.truncate(@stack_start)
   @words.grow_by(room * array.stride, 0)
@@ -216,6 +228,12 @@ fn Memory.move_to_end(edit self, name: Str, room: Size) {
 }
 
 fn Memory.compact(edit self) {
+  claim @gap_words == 0
+    and @stack_start == (old self).array_words()
+    and @max_words == old @max_words
+  claim @words.size == min(old @words.size, @max_words)
+  claim every name: Text { @keeps(old self, name) }
+
   @stack_start = close_gaps(edit @arrays, edit @words)
   @gap_words = 0
 

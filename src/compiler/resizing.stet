@@ -20,14 +20,14 @@ fn Compiler.resizable(edit self, expr: Expr) -> Resizable fails Mistake {
 }
 
 fn Compiler.append(edit self, owner: Resizable, value: Expr) fails Mistake {
-  var found = @value(value)
+  found = @value(value)
   check_same(owner.item, found.type)
 
   // The length will have changed by the time that the value is stored.
-  if found.place == owner.items.length { found = @copy_of(found) }
+  source = if found.place == owner.items.length { @copy_of(found) } else { found }
   added = @add_slot(owner.item, :reference)
   @emit_resize(:add_item(added, owner.items, owner.room))
-  @emit(:copy(added, found.place))
+  @emit(:copy(added, source.place))
 }
 
 fn Compiler.emit_resize(edit self, take op: Op) {
