@@ -2,8 +2,8 @@
 // proportion to the square of its length, these tests would run out of time.
 
 import unboxed/script {
-  Expr, Statement, Type, assign, declare, declare_array, for_range, int, return_value, variable,
-  vector, when, zero,
+  Expr, Statement, Type, assign, declare, declare_array, for_range, int, return_value, set_length,
+  variable, vector, when, zero,
 }
 import ./fixtures { machine_with, new_machine }
 
@@ -24,6 +24,7 @@ test "each kind of statement may be repeated many times, among many variables" {
     assign(first, int(1)),
     assign(item, item),
     declare_array("room", :int, first),
+    for_range("i", int(0), int(1), [set_length(variable("xs"), first)]),
     when(first.less(item), [declare("first", int(2))]),
     for_range("i", int(0), int(1), [assign(first, first)]),
   )
