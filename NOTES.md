@@ -37,13 +37,15 @@ None.
 - An appended value is evaluated before the room is checked. Removing an item moves the last one into
   its place. Neither takes longer in a longer array. Setting the length adds items that are all zero.
 - A local array's length is evaluated before its room. A length above the room faults as a resize
-  would, even if the room is negative. A host's array is refused for that.
+  would, even if the room is negative. A host's array is refused for that, and for a room over 2^56.
 - Only a whole host's array, local array or resizable parameter can be resized, passed as resizable or
   asked for its room. A call with a resizable argument has to be a statement, or the whole value of a
   `declare` or a return. A function that's provided for an operation has the same resizable parameters.
 - Only the host can change a room. That keeps the items, and only the new total has to fit the limit.
   A column's range takes time that depends on that range alone.
-- A busy loop that resizes nothing is as fast on a resizable array as on any other.
+- A busy loop that resizes nothing is as fast on a resizable array as on any other. Its plan may assume
+  the length of a host's array. It's then made again when that changes, up to 16 times in a script,
+  and after that the loop runs as it would on a local array or a parameter.
 - Records are told apart by name, and can't contain themselves. One with no fields takes no words.
 - An array isn't a value: it can't be a field, an item, a type argument or a result. A function only
   reaches the host's arrays through its arguments.
@@ -60,7 +62,7 @@ None.
   It's reused, and isn't given back until the machine is dropped.
 - A frame is laid out at the first call with each list of descriptors, and that layout is kept.
 - The machine may allocate a bounded amount for speed, but never for each pass of a loop. It allocates
-  once to plan a busy loop, and keeps up to 8 MB for the cores, which later loops reuse. A series of
+  to plan a busy loop, and keeps up to 8 MB for the cores, which later loops reuse. A series of
   large calls, such as a sort's, borrows up to 32 MB until its script ends, if `Limits.max_words` has
   that to spare, and makes a few small allocations for each of those calls.
 - Scripts are trusted, so nothing limits their registers, their layouts or the cost of checking them.

@@ -51,6 +51,52 @@ fn main() {
 demo/ has a generic merge sort and a Runge-Kutta integrator, which it runs on orbits in two and in
 three dimensions. Build it with `stet build demo/main.stet -o tmp/demo`, and run `tmp/demo`.
 
+## Arrays that grow and shrink
+An array has a length, and a room, which is the most items that it can hold. Its whole room is set
+aside, so a script resizes it without allocating. Here particles die as they burn out, and a new one
+is born at each step.
+
+```stet
+import physics/unboxed { Machine }
+import physics/unboxed/script {
+  Function, Record, append, array, assign, declare, field, for_range, int, make, perform, read_only,
+  record, remove_item, resizable, variable, when, while_true,
+}
+
+fn main() {
+  var machine = Machine.new()
+  machine.define_record(Record { name: "Spark", fields: [field("id", :int), field("fuel", :int)] })
+
+  (sparks, i, spark) = (variable("sparks"), variable("i"), record("Spark"))
+  fuel = sparks.at(i).field("fuel")
+  machine.define(Function {
+    name: "step",
+    parameters: [resizable("sparks", array(spark)), read_only("id", :int)],
+    body: [
+      // The last spark takes the place of one that dies, so `i` stays to look at that one.
+      declare("i", int(0)),
+      while_true(i.less(sparks.length()), [
+        assign(fuel, fuel.subtract(int(1))),
+        when(fuel.equal(int(0)), [remove_item(sparks, i)], [assign(i, i.add(int(1)))]),
+      ]),
+      when(sparks.length().less(sparks.room()), [
+        append(sparks, make(spark, [variable("id"), int(3)])),
+      ]),
+    ],
+  })
+
+  machine.add_array("sparks", spark, 0, room: 1000)
+  machine.run([for_range("i", int(0), int(5), [perform("step", [sparks.as_resizable(), i])])])
+  Console.print("{machine.read_ints("sparks", ["id"])}")  // [2, 3, 4]
+  Console.print("{machine.read_ints("sparks", ["fuel"], start: 1, end: 3)}")  // [2, 3]
+}
+```
+
+Only a whole host's array, local array or resizable parameter can be resized, and going beyond its
+room is a fault. A call with a resizable argument has to be a statement, or the whole value of a
+`declare` or a return. A host's array keeps its length between scripts, even after a fault, and the
+host can change its room with `set_room`.
+
 ## The calls
 script.stet has the calls that build types and code, and unboxed.stet has the machine's.
 
@@ -58,10 +104,13 @@ script.stet has the calls that build types and code, and unboxed.stet has the ma
 |-|-|
 | Name a type | `:int`, `:float`, `:bool`, `vector`, `record`, `generic`, `array` |
 | Reach a place | `variable`, `.field`, `.at`, `.slice` |
-| Make a value | `int`, `float`, `:bool(…)`, `make`, `zero`, `.length`, `call`, `both`, `either`, `opposite` |
+| Make a value | `int`, `float`, `:bool(…)`, `make`, `zero`, `.length`, `.room`, `call`, `both`, `either`, `opposite` |
 | Write a statement | `declare`, `declare_array`, `assign`, `swap_places`, `perform`, `when`, `while_true`, `for_range`, `:break`, `:continue`, `return_value` |
+| Resize an array in a script | `append`, `remove_item`, `set_length` |
+| Pass an argument | `read_only`, `writable` with `.as_writable`, `resizable` with `.as_resizable` |
 | Define things | `define_record`, `define`, `define_all`, `declare_operation`, `provide` |
 | Keep data | `add_array`, `remove_array`, `read_floats`, `write_floats`, `read_ints`, `write_ints` |
+| Resize an array from the host | `length`, `room`, `set_length`, `set_room` |
 | Run code | `run`, `evaluate` |
 | See a layout | `describe`, `descriptor` |
 
@@ -104,6 +153,12 @@ an index that's read from an array or multiplies two variables, and a loop that 
 another loop of unknown length in it, though that inner loop may still be fast. So is a loop whose
 passes each hold hundreds of numbers at once.
 
+A loop that resizes nothing is as fast on a resizable array as on any other. In one that may resize,
+the passes that do are interpreted, and the others are run side by side on one core. A call with a
+resizable argument is never made early, though the calls inside it may be. An inner loop over a short
+host's array is unrolled for its length, and is interpreted once a script has changed that about 16
+times.
+
 bench/simulation.stet times these, for two million bodies in three dimensions and then in two, on a
 shared Xeon. Its peak is 240 MB. bench/unusual.stet times scripts that gain less, or nothing.
 
@@ -125,11 +180,22 @@ has when it's written out. The offsets that are worked out from a record's field
 and leave no padding. *Only tested:* that a call is given the right type arguments, and that a
 descriptor ends up with the right sizes, offsets and operations.
 
-**Arrays.** No two share a word, all lie below the stack, and `words_in_use` is the sum of their
-sizes, which is within `Limits.max_words`. Removing one keeps every other's items, even when the gaps
-are closed. So does adding one, which starts as zeros, if memory reaches the start of the stack, and
-neither leaves it short of that. The stack is given more room exactly when it would fit in the limit.
-*Only tested:* that frames stay in that room, and reading and writing columns.
+**The host's arrays.** No two rooms share a word, all lie below the stack, and no length is above its
+room. `words_in_use` is the sum of the rooms' sizes, which is within `Limits.max_words`, and the gaps
+between them never add up to more than that sum. Removing an array keeps every other's items, even
+when the gaps are closed. So do adding one, which starts as zeros, and changing a room, which keeps
+its own items too, if memory reaches the start of the stack. None leaves it short of that. A room of
+up to 2^56 is accepted exactly when the items and the new total fit. The host can set just the lengths
+from 0 to the room, which keeps the items that stay, makes the new ones zero and changes no other
+array. A refused length or room changes nothing. A column's range is accepted exactly when it's a good
+slice, and its items lie within the length. The stack is given more room exactly when it would fit in
+the limit. *Only tested:* that frames stay in that room, and reading and writing a column's words.
+
+**A script's resizes.** The interpreter's tests accept a new length exactly when it's from 0 to the
+room. A removal copies the last item over the one at a good index and changes no other word, and one
+that fails changes none. Setting a length clears just the words of the new items. *Only tested:* what
+these are given, storing an appended value, that a new length reaches the caller and the host, and
+which code is refused.
 
 **Copies.** These give the destination what the source had before, however the two overlap, and change
 no other word: the interpreter's copy, the long copy between slices, and a merge's move of an item.
@@ -140,13 +206,16 @@ addresses and sizes that all these are given, the choice of blocks, and the orde
 
 **Indexes and slices.** The interpreter's test accepts one exactly when it's in range, and then finds
 the right words, which lie inside the array. *Only tested:* that it's given the right array and index,
-and that the compiler only leaves it out for a constant that's in range or an item already found.
+and that the compiler only leaves it out for a constant that's in range, or an item already found
+with no resize since.
 
 **Overlapping arguments.** The interpreter's test says yes exactly when two ranges share a word. The
 compiler adds that test for just those pairs of arguments that are parts of one variable, where one is
-writable and the other is writable or an array. It copies a read-only value whose variable the call,
-or a later argument, could write. *Only tested:* that different variables never overlap, that a copy
-goes to a free slot, and that each test reaches the interpreter with the right sizes, before its call.
+writable and the other is writable or an array. A resizable one counts as writable, and the test
+becomes a plain refusal just when both are the same whole array and one is resizable. It copies a
+read-only value whose variable the call, or a later argument, could write. *Only tested:* that
+different variables never overlap, that a copy goes to a free slot, and that each test reaches the
+interpreter with the right sizes, before its call.
 
 **What stands in for those tests in a busy loop.** Some of these assume that no sum of registers is
 beyond 2^62, which is only tested.
@@ -166,26 +235,29 @@ beyond 2^62, which is only tested.
 ways are ever taken, a batch's arithmetic, any other merge's order, the seams between cores, a helper's
 run, and what it stores.
 
-**Allocation.** The interpreter's loop never allocates, even when it runs passes side by side or
-merges. It pauses for the runtime to lay out a frame at a first call, grow the stack, plan a busy loop
-or use other cores. Those do allocate, and how much is only tested.
+**Allocation.** The interpreter's loop never allocates, even when it resizes an array, runs passes
+side by side or merges. It pauses for the runtime to lay out a frame at a first call, grow the stack,
+plan a busy loop or use other cores. Those do allocate, and how much is only tested.
 
 ## What's tested
 Nothing proves that the steps above add up to a whole script. So but for the one about descriptors,
 the rules in NOTES.md are, as a whole, only tested:
 - Thousands of random scripts with generic functions are compared with a plain version that boxes
-  every value. That covers assignment, overlapping arguments, faults and generic calls.
+  every value. That covers assignment, overlapping arguments, resizing, faults and generic calls.
 - Thousands of random loops, loops of random calls, merges and series of calls are run in the faster
   ways and compared with the interpreter, faults included. Short loops are compared with the plain
   version too.
+- Random loops that resize now and then are compared with the interpreter, and the host's random
+  changes to lengths and rooms with a list for each array.
 - Every pair of parts of a small array, and of slices, is tried as two writable arguments.
 - Once it has run before, an integrator allocates as much for 300,000 bodies as for one.
 - A sort of 160,000 bodies asks for at most 32 MB in all. So do nine calls with the largest arguments
   that a helper takes, or with a deep recursion, beyond that recursion's own stack.
 - Loops over vectors of up to 27,000 Floats are cheap to plan, and a guessed call that would never
   end is soon given up.
-- Only the three scripts in test/ use real threads. Two compare the demo's functions with compiled
+- Only the four scripts in test/ use real threads. Two compare the demo's functions with compiled
   Stet on two million items, and the benchmark's on fewer. The third has loops, a merge and series of
   calls that fault or are refused for an overlap, and compares what's left with the interpreter's.
+  The fourth resizes an array of millions of particles.
 
 Each access to the machine's memory is also checked against its bounds at run time.
