@@ -18,6 +18,7 @@ None.
    removed item never comes back.
 8. A resize changes no other array or variable, and one that fails changes nothing. In a script it
    allocates nothing.
+9. After an insertion, every item that my array had is still there, in the same order.
 
 ## Other rules
 - Evaluation goes from left to right. An assignment finds its place first, and then its value.
@@ -36,6 +37,13 @@ None.
   even after a fault. A counted loop evaluates its end once.
 - An appended value is evaluated before the room is checked. Removing an item moves the last one into
   its place. Neither takes longer in a longer array. Setting the length adds items that are all zero.
+- A value or a run can be inserted in any array that can be appended to, at an index from 0 to its
+  length. The index is evaluated, and then the value or the run. Then the index is checked, even for
+  an empty run, and then the room. Their faults give the present length, and the whole length wanted.
+- What's inserted is a copy, as it was before the insertion, even if it's a part or all of that array.
+  The time depends only on the new items and those that move, and an empty run moves none.
+- Appending or inserting is an `overflow` fault if the new length wouldn't fit in an Int. Only items
+  that take no words can be that many.
 - A local array's length is evaluated before its room. A length above the room faults as a resize
   would, even if the room is negative. A host's array is refused for that, and for a room over 2^56.
 - Only a whole host's array, local array or resizable parameter can be resized, passed as resizable or
