@@ -197,6 +197,7 @@ pub type Statement =
   | assign(Expr, Expr)
   | swap(Expr, Expr)
   | append(Expr, value: Expr)
+  | insert(Expr, index: Expr, value: Expr)
   | remove_item(Expr, index: Expr)
   | set_length(Expr, length: Expr)
   | perform(Text, List<Type>, List<Expr>)
@@ -229,6 +230,12 @@ pub fn swap_places(take left: Expr, take right: Expr) -> Statement { :swap(left,
 
 // Adds a copy of the value to the end of a whole array. It's evaluated before the room is checked.
 pub fn append(take items: Expr, take value: Expr) -> Statement { :append(items, value) }
+
+// Puts a copy of the value in a whole array, and moves up the items from that index on. The index
+// may be the length. It's checked after the value is evaluated, and before the room is.
+pub fn insert(take items: Expr, take index: Expr, take value: Expr) -> Statement {
+  :insert(items, index, value)
+}
 
 // Removes an item from a whole array, by moving the last item into its place.
 pub fn remove_item(take items: Expr, take index: Expr) -> Statement { :remove_item(items, index) }

@@ -72,6 +72,8 @@ pub type Op =
   | push_array(Items, room: Place)
   // Makes an array one item longer, and points a reference at that item, which has to be set next.
   | add_item(reference: Place, Items, room: Place)
+  // The new items may be some of the array's own, or a lone value as an array of one.
+  | insert(Items, room: Place, index: Place, from: Items)
   | remove_item(Items, index: Place)
   | set_length(Items, room: Place, length: Place)
   | save_top(reference: Place)

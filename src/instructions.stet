@@ -80,8 +80,9 @@ pub type Instruction =
   | slice(to: Register, length: Register, Run, start: Register, end: Register)
   | copy_items(to: Run, from: Run)
   | push_array(to: Register, length: Register, room: Register, stride: u32)
-  // These three change the register that has the run's length.
+  // These four change the register that has the run's length.
   | add_item(to: Register, Run, room: Register)
+  | insert(Run, room: Register, index: Register, from: Run)
   | remove_item(Run, index: Register)
   | set_length(Run, room: Register, length: Register)
   | add_int(Binary)

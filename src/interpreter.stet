@@ -162,8 +162,24 @@ pub fn resume(
         }
         :add_item(to, run, room) => {
           (first, length) = (at(registers, run.first), registers[run.length])
-          registers[run.length] = one_longer(length, registers[room])
+          registers[run.length] = longer_by(1, length, registers[room])
           registers[to] = first + length * run.stride
+        }
+        :insert(run, room, index, source) => {
+          (length, position) = (registers[run.length], registers[index])
+          wanted =
+            length_after_insertion(length, registers[room], position, registers[source.length])
+          (first, from) = (at(registers, run.first), at(registers, source.first))
+          stack.allowance -= insert_items(
+            edit words,
+            first,
+            length,
+            run.stride,
+            position,
+            from,
+            wanted - length,
+          )
+          registers[run.length] = wanted
         }
         :remove_item(run, index) => {
           (first, length) = (at(registers, run.first), registers[run.length])
@@ -486,14 +502,45 @@ inline fn check_length(length: Int, room: Int) fails Cause {
   if length > room { fail :exceeds_room(length, room) }
 }
 
-inline fn one_longer(length: Int, room: Int) -> Int fails Cause {
-  claim succeeds == (-1 <= length < room)
-  claim if succeeds { result == length + 1 }
+inline fn longer_by(count: Int, length: Int, room: Int) -> Int fails Cause {
+  claim succeeds == (0 <= length + count <= room)
+  claim if succeeds { result == length + count }
 
   // Only an array whose items take no words can be long enough to overflow.
-  wanted = length.checked_add(1) else fail :overflow
+  wanted = length.checked_add(count) else fail :overflow
   check_length(wanted, room)
   wanted
+}
+
+inline fn length_after_insertion(length: Int, room: Int, index: Int, count: Int) -> Int
+    fails Cause {
+  if not 0 <= index <= length { fail :index_out_of_range(index, length) }
+  longer_by(count, length, room)
+}
+
+// Inserts the `count` items that are at `from`, and returns how many words it wrote.
+fn insert_items(
+  edit words: [Int],
+  first: Int,
+  length: Int,
+  stride: u32,
+  index: Int,
+  from: Int,
+  count: Int,
+) -> Int fails OutOfReach {
+  (gap, end, size) = (first + index * stride, first + length * stride, count * stride)
+  if size == 0 { return 0 }
+  _ = (reach(words, gap, end + size - gap), reach(words, from, size))
+  copy_words(edit words, gap, gap + size, end - gap)
+
+  // If the new items are the array's own, those from the gap on have just moved.
+  unmoved = if from < end { (gap - from).clamp(0, size) } else { size }
+  copy_words(edit words, from, gap, unmoved)
+  if unmoved < size {
+    copy_words(edit words, from + unmoved + size, gap + unmoved, size - unmoved)
+  }
+
+  end + size - gap
 }
 
 inline fn move_last_item(edit words: [Int], first: Int, length: Int, stride: u32, index: Int)

@@ -287,6 +287,7 @@ fn Layout.translate(edit self, op: Op) fails TooLarge {
     }
     :add_item(reference, items, room) =>
       @emit(:add_item(@set(@base(reference)), @resized_run(items), @read(@locate(room))))
+    :insert(items, room, index, from) => @insert(items, @locate(room), @locate(index), from)
     :remove_item(items, index) => @emit(:remove_item(@resized_run(items), @read(@locate(index))))
     :set_length(items, room, length) =>
       @emit(:set_length(@resized_run(items), @read(@locate(room)), @read(@locate(length))))
@@ -322,6 +323,22 @@ fn Layout.locate_argument(self, argument: Argument) -> Passed {
     :shared(place) => :shared(@locate(place))
     :length(place) => :length(@locate(place))
   }
+}
+
+fn Layout.insert(edit self, items: Items, room: Located, index: Located, from: Items)
+    fails TooLarge {
+  first = @in_memory(@locate(from.first))
+  count = @read(@locate(from.length))
+  source = Run { first: @address(first), length: count, stride: @size_of(first) }
+  @emit(:insert(@resized_run(items), @read(room), @read(index), source))
+}
+
+// A scalar that's in a register is copied to a word of the frame.
+fn Layout.in_memory(edit self, value: Located) -> Located fails TooLarge {
+  if value.register is none { return value }
+  stored = Located { descriptor: value.descriptor, home: @add_words(1) }
+  @copy_value(stored, value)
+  stored
 }
 
 fn Layout.count_up(edit self, counter: Located, end: Located, target: u32) {

@@ -71,6 +71,10 @@ fn PlainMachine.statement(edit self, statement: Statement, edit scope: Scope) ->
       @set_length(whole, length + 1)
       @write(whole.part(length), value)
     }
+    :insert(owner, index, expr) => {
+      (whole, position, value) = (@path(owner, scope), @int(index, scope), @value(expr, scope))
+      @insert(whole, position, [value])
+    }
     :remove_item(owner, index) => {
       (whole, item) = (@path(owner, scope), @path(owner.at(index), scope))
       last = parts_of(@read(whole)).size - 1
@@ -222,6 +226,13 @@ fn PlainMachine.set_length(edit self, whole: Path, length: Int) fails Cause {
   if length > room { fail :exceeds_room(length, room) }
   items = parts_of(@read(whole))
   @cells[whole.cell] = :parts(List.filled_by(length, at => items.get(at) else zero_of(item)))
+}
+
+fn PlainMachine.insert(edit self, whole: Path, index: Int, added: [Value]) fails Cause {
+  items = parts_of(@read(whole))
+  if index < 0 or index > items.size { fail :index_out_of_range(index, items.size) }
+  @set_length(whole, items.size + added.size)
+  @cells[whole.cell] = :parts(items[..index] + added + items[index..])
 }
 
 fn PlainMachine.read(self, path: Path) -> Value {

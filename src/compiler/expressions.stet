@@ -54,6 +54,12 @@ fn Compiler.value_of_type(edit self, expr: Expr, type: Type) -> Place fails Mist
   found.place
 }
 
+// Evaluates an Int that has to keep its value while `later` is evaluated.
+fn Compiler.int_before(edit self, expr: Expr, later: Expr) -> Place fails Mistake {
+  place = @value_of_type(expr, :int)
+  if contains(later, :any_write) { @copy_of(Typed { place, type: :int }).place } else { place }
+}
+
 fn Compiler.store(edit self, expr: Expr, type: Type, target: Target) fails Mistake {
   found = @value(expr, target)
   check_same(type, found.type)

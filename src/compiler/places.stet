@@ -84,9 +84,7 @@ fn Compiler.forget_items_after(edit self, item_count: Size) {
 fn Compiler.slice(edit self, owner: Expr, start: Expr, end: Expr) -> Typed fails Mistake {
   found = @lower(owner)
   (whole, type) = @items(found)
-  var first = @value_of_type(start, :int)
-  if contains(end, :any_write) { first = @copy_of(Typed { place: first, type: :int }).place }
-
+  first = @int_before(start, end)
   last = @value_of_type(end, :int)
   part = Items { first: @add_slot(type, :reference), length: @temporary(:int) }
   @emit(:slice(part, whole, first, last))

@@ -30,6 +30,13 @@ fn Compiler.append(edit self, owner: Resizable, value: Expr) fails Mistake {
   @emit(:copy(added, source.place))
 }
 
+fn Compiler.insert(edit self, owner: Resizable, index: Expr, value: Expr) fails Mistake {
+  position = @int_before(index, value)
+  found = @value(value)
+  check_same(owner.item, found.type)
+  @emit_resize(:insert(owner.items, owner.room, position, @extent(found)))
+}
+
 fn Compiler.emit_resize(edit self, take op: Op) {
   @emit(op)
   @era += 1
@@ -74,6 +81,7 @@ fn any_resize(body: [Statement], test: fn(Text) -> Bool) -> Bool {
 fn resized_by(statement: Statement) -> List<Text> {
   match statement {
     :append(:variable(name), _)
+      | :insert(:variable(name), _, _)
       | :remove_item(:variable(name), _)
       | :set_length(:variable(name), _) => [name]
     :perform(_, _, arguments)

@@ -39,6 +39,7 @@ fn Compiler.statement(edit self, statement: Statement) fails Mistake {
       @emit(:swap(first.place, second.place))
     }
     :append(owner, value) => @append(@resizable(owner), value)
+    :insert(owner, index, value) => @insert(@resizable(owner), index, value)
     :remove_item(owner, index) => {
       items = @resizable(owner).items
       @emit_resize(:remove_item(items, @value_of_type(index, :int)))

@@ -119,8 +119,11 @@ fn Tracer.reaches_top(edit self) -> Bool fails Unsuitable {
       }
       :return if is_own_frame => return false
       :call(call) if not instances[call.callee].is_laid_out() => return false
-      :add_item(_, _, _) | :remove_item(_, _) | :set_length(_, _, _) | :refuse_call(_) =>
-        return false
+      :add_item(_, _, _)
+        | :insert(_, _, _, _)
+        | :remove_item(_, _)
+        | :set_length(_, _, _)
+        | :refuse_call(_) => return false
       else => @follow(instruction)
     }
   }
@@ -223,8 +226,11 @@ fn Tracer.follow(edit self, instruction: Instruction) fails Unsuitable {
       if callee.registers.get(first_argument) is some(result) { @set(callee.result, result) }
     }
     :take_length(_) => {}  // Nothing on this path has changed it.
-    :add_item(_, _, _) | :remove_item(_, _) | :set_length(_, _, _) | :refuse_call(_) =>
-      panic("a path ends at a resize or a refusal")
+    :add_item(_, _, _)
+      | :insert(_, _, _, _)
+      | :remove_item(_, _)
+      | :set_length(_, _, _)
+      | :refuse_call(_) => panic("a path ends at a resize or a refusal")
     :move_far(_, _)
       | :slice(_, _, _, _, _)
       | :copy_items(_, _)
