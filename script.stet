@@ -198,6 +198,7 @@ pub type Statement =
   | swap(Expr, Expr)
   | append(Expr, value: Expr)
   | insert(Expr, index: Expr, value: Expr)
+  | insert_run(Expr, index: Expr, run: Expr)
   | remove_item(Expr, index: Expr)
   | set_length(Expr, length: Expr)
   | perform(Text, List<Type>, List<Expr>)
@@ -235,6 +236,12 @@ pub fn append(take items: Expr, take value: Expr) -> Statement { :append(items, 
 // may be the length. It's checked after the value is evaluated, and before the room is.
 pub fn insert(take items: Expr, take index: Expr, take value: Expr) -> Statement {
   :insert(items, index, value)
+}
+
+// Like `insert`, for all the items of an array, a slice or a vector. They may be this array's own,
+// and are then copied as they were before the insertion.
+pub fn insert_run(take items: Expr, take index: Expr, take run: Expr) -> Statement {
+  :insert_run(items, index, run)
 }
 
 // Removes an item from a whole array, by moving the last item into its place.

@@ -75,6 +75,10 @@ fn PlainMachine.statement(edit self, statement: Statement, edit scope: Scope) ->
       (whole, position, value) = (@path(owner, scope), @int(index, scope), @value(expr, scope))
       @insert(whole, position, [value])
     }
+    :insert_run(owner, index, expr) => {
+      (whole, position, run) = (@path(owner, scope), @int(index, scope), @value(expr, scope))
+      @insert(whole, position, parts_of(run))
+    }
     :remove_item(owner, index) => {
       (whole, item) = (@path(owner, scope), @path(owner.at(index), scope))
       last = parts_of(@read(whole)).size - 1

@@ -37,6 +37,13 @@ fn Compiler.insert(edit self, owner: Resizable, index: Expr, value: Expr) fails 
   @emit_resize(:insert(owner.items, owner.room, position, @extent(found)))
 }
 
+fn Compiler.insert_run(edit self, owner: Resizable, index: Expr, run: Expr) fails Mistake {
+  position = @int_before(index, run)
+  (source, item) = @items(@lower(run))
+  check_same(owner.item, item)
+  @emit_resize(:insert(owner.items, owner.room, position, source))
+}
+
 fn Compiler.emit_resize(edit self, take op: Op) {
   @emit(op)
   @era += 1
@@ -82,6 +89,7 @@ fn resized_by(statement: Statement) -> List<Text> {
   match statement {
     :append(:variable(name), _)
       | :insert(:variable(name), _, _)
+      | :insert_run(:variable(name), _, _)
       | :remove_item(:variable(name), _)
       | :set_length(:variable(name), _) => [name]
     :perform(_, _, arguments)

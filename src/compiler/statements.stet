@@ -40,6 +40,7 @@ fn Compiler.statement(edit self, statement: Statement) fails Mistake {
     }
     :append(owner, value) => @append(@resizable(owner), value)
     :insert(owner, index, value) => @insert(@resizable(owner), index, value)
+    :insert_run(owner, index, run) => @insert_run(@resizable(owner), index, run)
     :remove_item(owner, index) => {
       items = @resizable(owner).items
       @emit_resize(:remove_item(items, @value_of_type(index, :int)))
