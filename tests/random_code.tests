@@ -4,9 +4,9 @@
 import random
 import unboxed/script {
   Expr, Function, Parameter, Statement, Type, append, array, assign, both, call, declare,
-  declare_array, either, float, for_range, generic, int, make, opposite, perform, remove_item,
-  resizable, return_value, set_length, swap_places, type_parameter, variable, vector, when,
-  while_true, zero,
+  declare_array, either, float, for_range, generic, insert, insert_run, int, make, opposite,
+  perform, remove_item, resizable, return_value, set_length, swap_places, type_parameter, variable,
+  vector, when, while_true, zero,
 }
 import ./fixtures { pair, vec3 }
 
@@ -171,6 +171,7 @@ fn Writer.resize(edit self, type: Type, name: Text) -> Statement? {
 
   item = @pick(@types + host_arrays.map(each => each.1))
   whole = try @whole_array(item)
+  if @chance(3) { return @insertion(whole, item) }
   match @rng.below(5) {
     0 => remove_item(whole, @index(1))
     1 => set_length(whole, @pick([
@@ -179,6 +180,16 @@ fn Writer.resize(edit self, type: Type, name: Text) -> Statement? {
       whole.room(),
     ]))
     else => append(whole, @value(item, 1))
+  }
+}
+
+fn Writer.insertion(edit self, whole: Expr, item: Type) -> Statement {
+  index = @pick([@index(1), int(@rng.below(5)), whole.length()])
+  match @rng.below(5) {
+    0 => insert_run(whole, index, whole.slice(@index(0), @pick([@index(0), whole.length()])))
+    1 => insert_run(whole, index, make(vector(item, 2), [@value(item, 1), @value(item, 1)]))
+    2 => insert_run(whole, index, @items(item, false) else whole)
+    else => insert(whole, index, @value(item, 1))
   }
 }
 

@@ -1,8 +1,10 @@
 // Scalars are kept in registers, and a large function has more than an instruction can name.
 
+import unboxed/errors { Fault }
 import unboxed/script {
-  Function, Statement, append, array, assign, call, declare, declare_array, int, make, perform,
-  read_only, remove_item, resizable, return_value, set_length, variable, vector, writable,
+  Function, Statement, append, array, assign, call, declare, declare_array, insert, insert_run, int,
+  make, perform, read_only, remove_item, resizable, return_value, set_length, variable, vector,
+  writable,
 }
 import ./fixtures { ints, machine_with }
 
@@ -63,4 +65,25 @@ test "a script can resize hundreds of arrays, whether they're the host's or its 
   for at in 0..300 {
     expect machine.read_ints("host{at}", []) == [at, 0, 5, at + 3]
   }
+}
+
+test "an insertion works when none of its operands is in a register that an instruction can name" {
+  var machine = machine_with([1, 2], room: 8)
+  machine.add_array("ys", :int, 2)
+  machine.write_ints("ys", [], [7, 8])
+  (xs, ys, n) = (variable("xs"), variable("ys"), variable("n"))
+  machine.define(Function {
+    name: "mix",
+    parameters: List.filled_by(300, at => read_only("ballast{at}", :int))
+      + [resizable("xs", array(:int)), read_only("ys", array(:int)), read_only("n", :int)],
+    body: [insert_run(xs, xs.at(int(0)), ys), insert(xs, xs.at(int(0)), n), insert_run(xs, n, xs)],
+  })
+
+  ballast = List.filled(300, int(0))
+  expect machine.run([perform("mix", ballast + [xs.as_resizable(), ys, int(3)])]) fails Fault {
+    cause: :exceeds_room(10, 8),
+    ..,
+  }
+
+  expect machine.read_ints("xs", []) == [1, 3, 7, 8, 2]
 }

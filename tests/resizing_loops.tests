@@ -5,8 +5,9 @@ import sim
 import unboxed { Machine }
 import unboxed/errors { Fault }
 import unboxed/script {
-  Expr, Function, Statement, append, array, assign, declare, declare_array, for_range, int, perform,
-  read_only, remove_item, resizable, set_length, variable, when, while_true, writable,
+  Expr, Function, Statement, append, array, assign, declare, declare_array, for_range, insert,
+  insert_run, int, make, perform, read_only, remove_item, resizable, set_length, variable, vector,
+  when, while_true, writable,
 }
 import ../demo/algorithms { define_algorithms }
 import ../src/tunings { Tuning, eager, interpreted, on_cores, replays_of, tally_of, with_helpers }
@@ -46,6 +47,7 @@ test "a busy loop that resizes nothing is run side by side, even if it might hav
       each<List<Statement>>(
         [increase],
         [increase, when(item.less(int(0)), [remove_item(xs, i)])],
+        [increase, when(item.less(int(0)), [insert(xs, i, i), insert_run(xs, i, xs)])],
         [perform("step", [xs.as_resizable(), i])],
       )
     ),
@@ -116,6 +118,9 @@ fn outcome(tuning: Tuning, seed: u32) -> (Text, Int) {
     set_length(xs, last),
     set_length(xs, last.add(int(3))),
     perform("step", [xs.as_resizable(), i]),
+    insert(xs, i.add(int(1)), i),
+    insert(xs, int(0), xs.at(last)),
+    insert_run(xs, i, make(vector(:int, 2), [i, item])),
   ]
 
   pieces: List<Statement> = [
@@ -179,6 +184,34 @@ test "large calls that resize their own arrays are made early, between resizes o
   expect replays_of(fast) > 0 or not between.is_empty()
 }
 
+test "a large call that inserts in its own array is made early, unless it reads what's shared" {
+  (own, start) = (variable("own"), i.multiply(int(10)))
+  (source, is_early) = each((own, true), (xs, true), (ys, false))
+  mix = Function {
+    name: "mix",
+    parameters: [writable("xs", array(:int)), writable("ys", array(:int))],
+    body: [
+      declare_array("own", :int, int(0), room: int(20)),
+      each_item([insert(own, int(0), item)]),
+      insert_run(own, int(2), source.slice(int(1), int(5))),
+      assign(xs, own.slice(int(0), int(10))),
+      assign(ys, xs),
+    ],
+  }
+
+  call = perform("mix", [xs.slice(start, start.add(int(10))).as_writable(), ys.as_writable()])
+  [fast, slow] = [with_helpers, interpreted].map(tuning => {
+    var machine = machine_for(tuning, List.filled_by(200, at => at))
+    machine.add_array("ys", :int, 10)
+    machine.define(mix)
+    machine.run([for_range("i", int(0), int(16), [call])])
+    machine
+  }) else panic("there are two")
+
+  expect fast.read_ints("xs", []) == slow.read_ints("xs", [])
+  expect (replays_of(fast) > 0) == is_early
+}
+
 test "a large call that resizes its argument is never made early" {
   var machine = machine_for(with_helpers, [], [append(xs, int(1))])
   names = ["a", "b", "c", "d", "e"]
@@ -196,6 +229,24 @@ test "many resizes allocate no more than a few do" {
       for_range("i", int(0), count, [remove_item(xs, i.add(int(1)))]),
       set_length(xs, xs.length().add(count)),
       set_length(xs, xs.length().subtract(count)),
+    ])
+
+    machine.write_ints("xs", [], [times], end: 1)
+    machine.run([on_resizable])
+    sim.bytes_allocated(() => { machine.run([on_resizable]) })
+  })
+
+  expect costs[0] == costs[1]
+}
+
+test "many insertions, or long ones, allocate no more than a few short ones do" {
+  count = variable("count")
+  costs = [5000, 50_000].map(times => {
+    var machine = machine_for(Tuning {}, List.filled(800_000, 1), [
+      declare("count", xs.at(int(0))),
+      for_range("i", int(0), count, [insert(xs, xs.length().subtract(int(3)), i)]),
+      insert_run(xs, int(100), xs.slice(int(0), count)),
+      set_length(xs, int(800_000)),
     ])
 
     machine.write_ints("xs", [], [times], end: 1)
