@@ -514,6 +514,12 @@ inline fn longer_by(count: Int, length: Int, room: Int) -> Int fails Cause {
 
 inline fn length_after_insertion(length: Int, room: Int, index: Int, count: Int) -> Int
     fails Cause {
+  claim if count >= 0 {
+    succeeds == (0 <= index <= length and length + count <= room)
+  }
+
+  claim if succeeds { 0 <= index <= length and result == length + count }
+
   if not 0 <= index <= length { fail :index_out_of_range(index, length) }
   longer_by(count, length, room)
 }
@@ -528,6 +534,34 @@ fn insert_items(
   from: Int,
   count: Int,
 ) -> Int fails OutOfReach {
+  require 0 <= index <= length, count >= 0
+
+  spec gap_start = first + index * stride
+  spec gap_end = first + (index + count) * stride
+  spec old_end = first + length * stride
+  spec new_end = first + (length + count) * stride
+  spec from_end = from + count * stride
+
+  claim if 0 <= first and new_end <= words.size and 0 <= from and from_end <= words.size {
+    succeeds
+  }
+
+  claim if fails or count == 0 { words == old words }
+
+  // No item is lost or put out of order, and no other array changes, wherever the new items are.
+  claim every word in 0..words.size {
+    if word < gap_start or word >= new_end { words[word] == (old words)[word] }
+  }
+
+  claim if succeeds and count > 0 {
+    every word in gap_start..old_end { words[word + count * stride] == (old words)[word] }
+  }
+
+  // The gap gets what the source had before, unless that was in the array's spare room.
+  claim if succeeds and (from_end <= old_end or from >= new_end) {
+    every word in gap_start..gap_end { words[word] == (old words)[word - gap_start + from] }
+  }
+
   (gap, end, size) = (first + index * stride, first + length * stride, count * stride)
   if size == 0 { return 0 }
   _ = (reach(words, gap, end + size - gap), reach(words, from, size))
