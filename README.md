@@ -97,6 +97,30 @@ room is a fault. A call with a resizable argument has to be a statement, or the 
 `declare` or a return. A host's array keeps its length between scripts, even after a fault, and the
 host can change its room with `set_room`.
 
+Where the order matters, `insert` puts in a value at an index, and `insert_run` puts in all the items
+of an array, a slice or a vector. The index may be from 0 to the length, and the items from there on
+move up. The time depends only on the new items and those that move.
+
+```stet
+import physics/unboxed { Machine }
+import physics/unboxed/script { insert, insert_run, int, make, variable, vector }
+
+fn main() {
+  var machine = Machine.new()
+  machine.add_array("beads", :int, 0, room: 8)
+  beads = variable("beads")
+  machine.run([
+    insert_run(beads, int(0), make(vector(:int, 2), [int(1), int(3)])),  // [1, 3]
+    insert(beads, int(1), int(2)),  // [1, 2, 3]
+
+    // The array's own items are copied as they were before the insertion.
+    insert_run(beads, int(1), beads.slice(int(0), int(3))),
+  ])
+
+  Console.print("{machine.read_ints("beads", [])}")  // [1, 1, 2, 3, 2, 3]
+}
+```
+
 ## The calls
 script.stet has the calls that build types and code, and unboxed.stet has the machine's.
 
@@ -106,7 +130,7 @@ script.stet has the calls that build types and code, and unboxed.stet has the ma
 | Reach a place | `variable`, `.field`, `.at`, `.slice` |
 | Make a value | `int`, `float`, `:bool(…)`, `make`, `zero`, `.length`, `.room`, `call`, `both`, `either`, `opposite` |
 | Write a statement | `declare`, `declare_array`, `assign`, `swap_places`, `perform`, `when`, `while_true`, `for_range`, `:break`, `:continue`, `return_value` |
-| Resize an array in a script | `append`, `remove_item`, `set_length` |
+| Resize an array in a script | `append`, `insert`, `insert_run`, `remove_item`, `set_length` |
 | Pass an argument | `read_only`, `writable` with `.as_writable`, `resizable` with `.as_resizable` |
 | Define things | `define_record`, `define`, `define_all`, `declare_operation`, `provide` |
 | Keep data | `add_array`, `remove_array`, `read_floats`, `write_floats`, `read_ints`, `write_ints` |
@@ -197,6 +221,12 @@ that fails changes none. Setting a length clears just the words of the new items
 these are given, storing an appended value, that a new length reaches the caller and the host, and
 which code is refused.
 
+**Insertions.** The interpreter's test accepts one exactly when its index is from 0 to the length and
+the new length fits the room. The items before the index stay, the others move up in order, and no word
+outside the array's new length changes. The gap gets what the source had before, even if that's the
+array's own items, provided that it isn't in the array's spare room. *Only tested:* what these steps
+are given, the order of evaluation, which fault is given, the time, and which code is refused.
+
 **Copies.** These give the destination what the source had before, however the two overlap, and change
 no other word: the interpreter's copy, the long copy between slices, and a merge's move of an item.
 A batch's loads get the words at their addresses, and each of its stores changes just its own words,
@@ -243,7 +273,8 @@ plan a busy loop or use other cores. Those do allocate, and how much is only tes
 Nothing proves that the steps above add up to a whole script. So but for the one about descriptors,
 the rules in NOTES.md are, as a whole, only tested:
 - Thousands of random scripts with generic functions are compared with a plain version that boxes
-  every value. That covers assignment, overlapping arguments, resizing, faults and generic calls.
+  every value. That covers assignment, overlapping arguments, resizing, insertion, faults and generic
+  calls.
 - Thousands of random loops, loops of random calls, merges and series of calls are run in the faster
   ways and compared with the interpreter, faults included. Short loops are compared with the plain
   version too.
@@ -258,6 +289,6 @@ the rules in NOTES.md are, as a whole, only tested:
 - Only the four scripts in test/ use real threads. Two compare the demo's functions with compiled
   Stet on two million items, and the benchmark's on fewer. The third has loops, a merge and series of
   calls that fault or are refused for an overlap, and compares what's left with the interpreter's.
-  The fourth resizes an array of millions of particles.
+  The fourth resizes arrays of millions of particles, and inserts in one.
 
 Each access to the machine's memory is also checked against its bounds at run time.
