@@ -567,13 +567,9 @@ fn insert_items(
   _ = (reach(words, gap, end + size - gap), reach(words, from, size))
   copy_words(edit words, gap, gap + size, end - gap)
 
-  // If the new items are the array's own, those from the gap on have just moved.
-  unmoved = if from < end { (gap - from).clamp(0, size) } else { size }
-  copy_words(edit words, from, gap, unmoved)
-  if unmoved < size {
-    copy_words(edit words, from + unmoved + size, gap + unmoved, size - unmoved)
-  }
-
+  // The new items may be among those that have just moved. A run that starts below the gap is still
+  // whole, since it ends before the gap does, and the gap still has its old words.
+  copy_words(edit words, if gap <= from < end { from + size } else { from }, gap, size)
   end + size - gap
 }
 
