@@ -39,9 +39,10 @@ None.
   its place. Neither takes longer in a longer array. Setting the length adds items that are all zero.
 - A value or a run can be inserted in any array that can be appended to, at an index from 0 to its
   length. The index is evaluated, and then the value or the run. Then the index is checked, even for
-  an empty run, and then the room. Their faults give the present length, and the whole length wanted.
-- What's inserted is a copy, as it was before the insertion, even if it's a part or all of that array.
-  The time depends only on the new items and those that move, and an empty run moves none.
+  an empty run, and then the room. Their faults give the present length, and the whole length
+  wanted.
+- What's inserted is a copy, as it was before the insertion, even if it's a part or all of that
+  array. The time depends only on the new items and those that move, and an empty run moves none.
 - Appending or inserting is an `overflow` fault if the new length wouldn't fit in an Int. Only items
   that take no words can be that many.
 - A local array's length is evaluated before its room. A length above the room faults as a resize

@@ -97,9 +97,9 @@ room is a fault. A call with a resizable argument has to be a statement, or the 
 `declare` or a return. A host's array keeps its length between scripts, even after a fault, and the
 host can change its room with `set_room`.
 
-Where the order matters, `insert` puts in a value at an index, and `insert_run` puts in all the items
-of an array, a slice or a vector. The index may be from 0 to the length, and the items from there on
-move up. The time depends only on the new items and those that move.
+Where the order matters, `insert` puts in a value at an index, and `insert_run` puts in all the
+items of an array, a slice or a vector. The index may be from 0 to the length, and the items from
+there on move up. The time depends only on the new items and those that move.
 
 ```stet
 import physics/unboxed { Machine }
@@ -221,11 +221,12 @@ that fails changes none. Setting a length clears just the words of the new items
 these are given, storing an appended value, that a new length reaches the caller and the host, and
 which code is refused.
 
-**Insertions.** The interpreter's test accepts one exactly when its index is from 0 to the length and
-the new length fits the room. The items before the index stay, the others move up in order, and no word
-outside the array's new length changes. The gap gets what the source had before, even if that's the
-array's own items, provided that it isn't in the array's spare room. *Only tested:* what these steps
-are given, the order of evaluation, which fault is given, the time, and which code is refused.
+**Insertions.** The interpreter's test accepts one exactly when its index is from 0 to the length
+and the new length fits the room. The items before the index stay, the others move up in order, and
+no word outside the array's new length changes. The gap gets what the source had before, even if
+that's the array's own items, provided that it isn't in the array's spare room. *Only tested:* what
+these steps are given, the order of evaluation, which fault is given, the time, and which code is
+refused.
 
 **Copies.** These give the destination what the source had before, however the two overlap, and change
 no other word: the interpreter's copy, the long copy between slices, and a merge's move of an item.
@@ -273,8 +274,8 @@ plan a busy loop or use other cores. Those do allocate, and how much is only tes
 Nothing proves that the steps above add up to a whole script. So but for the one about descriptors,
 the rules in NOTES.md are, as a whole, only tested:
 - Thousands of random scripts with generic functions are compared with a plain version that boxes
-  every value. That covers assignment, overlapping arguments, resizing, insertion, faults and generic
-  calls.
+  every value. That covers assignment, overlapping arguments, resizing, insertion, faults and
+  generic calls.
 - Thousands of random loops, loops of random calls, merges and series of calls are run in the faster
   ways and compared with the interpreter, faults included. Short loops are compared with the plain
   version too.
