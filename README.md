@@ -196,7 +196,11 @@ shared Xeon. Its peak is 240 MB. bench/unusual.stet times scripts that gain less
 | In all | 1.8 s | 4.2 s |
 
 ## What's proved
-Each proof covers the calls that return. `stet prove --list-claims` has the exact words.
+The proofs are about single steps, such as a copy or the check of an index, and cover the calls that
+return. For every step below, it's *only tested* that a script reaches it at the right time, with the
+right addresses and sizes. So are the order of evaluation, which fault is given, which code is
+refused, how long anything takes, and that nothing panics. `stet prove --list-claims` has the exact
+words.
 
 **Descriptors.** Two types that one machine describes get the same id exactly when they're the same
 type, whatever it did in between. A type that's reached through type parameters gets the id that it
@@ -204,71 +208,77 @@ has when it's written out. The offsets that are worked out from a record's field
 and leave no padding. *Only tested:* that a call is given the right type arguments, and that a
 descriptor ends up with the right sizes, offsets and operations.
 
-**The host's arrays.** No two rooms share a word, all lie below the stack, and no length is above its
-room. `words_in_use` is the sum of the rooms' sizes, which is within `Limits.max_words`, and the gaps
-between them never add up to more than that sum. Removing an array keeps every other's items, even
-when the gaps are closed. So do adding one, which starts as zeros, and changing a room, which keeps
-its own items too, if memory reaches the start of the stack. None leaves it short of that. A room of
-up to 2^56 is accepted exactly when the items and the new total fit. The host can set just the lengths
-from 0 to the room, which keeps the items that stay, makes the new ones zero and changes no other
-array. A refused length or room changes nothing. A column's range is accepted exactly when it's a good
-slice, and its items lie within the length. The stack is given more room exactly when it would fit in
-the limit. *Only tested:* that frames stay in that room, and reading and writing a column's words.
+**The host's arrays.**
+- No array shares a word with another or with the stack, and no length is above its room.
+- `words_in_use` is the sum of the rooms' sizes, and is within `Limits.max_words`. The gaps between
+  arrays never add up to more than that sum.
+- Adding an array, removing one, or changing a room keeps the items of every array that's left. A new
+  array is all zeros.
+- A room of up to 2^56 is accepted exactly when the items and the new total fit.
+- The host can set just the lengths from 0 to the room. The items that stay are kept, the new ones are
+  zero, and no other array changes. A refused length or room changes nothing.
+- A range for `read_floats` and the like is accepted exactly when it's within the array's length.
+- The stack may grow exactly when it would still fit in the limit.
 
-**A script's resizes.** The interpreter's tests accept a new length exactly when it's from 0 to the
-room. A removal copies the last item over the one at a good index and changes no other word, and one
-that fails changes none. Setting a length clears just the words of the new items. *Only tested:* what
-these are given, storing an appended value, that a new length reaches the caller and the host, and
-which code is refused.
+*Only tested:* that frames stay inside the stack, that nothing else cuts memory short of the arrays'
+end, and that `read_floats` and the like move the right numbers.
 
-**Insertions.** The interpreter's test accepts one exactly when its index is from 0 to the length
-and the new length fits the room. The items before the index stay, the others move up in order, and
-no word outside the array's new length changes. The gap gets what the source had before, even if
-that's the array's own items, provided that it isn't in the array's spare room. *Only tested:* what
-these steps are given, the order of evaluation, which fault is given, the time, and which code is
-refused.
+**A script's resizes.** A new length is accepted exactly when it's from 0 to the room. A removal copies
+the last item over the removed one and changes no other word, and one that fails changes none. Setting
+a length clears just the new items. *Only tested:* storing an appended value, and that a new length,
+after any resize or insertion, reaches the caller and the host.
 
-**Copies.** These give the destination what the source had before, however the two overlap, and change
-no other word: the interpreter's copy, the long copy between slices, and a merge's move of an item.
-A batch's loads get the words at their addresses, and each of its stores changes just its own words,
-provided that the fields in a block end before the next item. The compiler's test of whether a value
-may be built in place refuses any variable that the value's expression names. *Only tested:* the
-addresses and sizes that all these are given, the choice of blocks, and the order of the stores.
+**Insertions.** One is accepted exactly when its index is from 0 to the length and the new length fits
+the room. The items before the index stay, the others move up in order, and no word outside the
+array's new length changes. The gap gets what the source had before, even if that's the array's own
+items. *Only tested:* that a source never lies in the array's spare room, which the proof assumes.
 
-**Indexes and slices.** The interpreter's test accepts one exactly when it's in range, and then finds
-the right words, which lie inside the array. *Only tested:* that it's given the right array and index,
-and that the compiler only leaves it out for a constant that's in range, or an item already found
-with no resize since.
+**Copies.** The interpreter's copy of a value or a slice gives the destination what the source had
+before, however the two overlap, and changes no other word. The compiler's check for building a new
+value directly in a variable says no if the value's expression names that variable. *Only tested:*
+`swap_places`, and arithmetic that writes over its own operands.
 
-**Overlapping arguments.** The interpreter's test says yes exactly when two ranges share a word. The
-compiler adds that test for just those pairs of arguments that are parts of one variable, where one is
-writable and the other is writable or an array. A resizable one counts as writable, and the test
-becomes a plain refusal just when both are the same whole array and one is resizable. It copies a
-read-only value whose variable the call, or a later argument, could write. *Only tested:* that
-different variables never overlap, that a copy goes to a free slot, and that each test reaches the
-interpreter with the right sizes, before its call.
+**Indexes and slices.** The interpreter's check accepts one exactly when it's in range, and then finds
+the right words, which lie inside the array. *Only tested:* that the compiler only leaves the check out
+for a constant that's in range, or for an item already found with no resize since.
 
-**What stands in for those tests in a busy loop.** Some of these assume that no sum of registers is
-beyond 2^62, which is only tested.
-- The tests that are recorded for an index hold exactly when it's in range, and the one for two
-  arguments exactly when they share no word. Joining tests doesn't change what they accept.
-- Every pass that a batch's limits allow meets every test that they were made from, if the registers
-  move as its plan says. They allow every pass until one would be broken or jumped over, up to 2^28.
-- Every address that a traced pass reads or writes is in a stream. The test of whether two streams
-  are near is exact, and two that aren't near in any pass of a batch share no word in it.
-- The test for spreading a batch passes only if the other moving streams stay clear of its items.
-- Within a merge's bounds, every pass meets its limits, and none writes over an item that's yet to be
-  taken. On one core, a rising merge of plain Ints stores what a simple merge would.
+**Overlapping arguments.**
+- The interpreter's check finds an overlap exactly when two arguments share a word.
+- The compiler adds that check for just those pairs that are parts of one variable, where one is
+  writable or resizable, and the other is too or is an array. If both are the same whole array and one
+  is resizable, it adds a plain refusal instead.
+- The compiler adds a copy for a read-only value whose variable the call, or a later argument, could
+  write.
+
+*Only tested:* that different variables never overlap, and that such a copy is of the right value and
+goes to a free slot.
+
+**The faster ways.** That they give the interpreter's answers is only tested. These parts of them are
+proved, some on the assumption that no index or address that they work out is beyond 2^62:
+- A busy loop's plan records checks in place of the interpreter's. Those for an index hold exactly
+  when it's in range, and those for two arguments exactly when they share no word.
+- If the loop's counters move as the plan says, every pass that it lets through meets every check.
+- Every address that's recorded for a pass lies in one of the plan's ranges. Two ranges that pass its
+  check of their distance share no word, in any two passes that run side by side.
+- Side by side, each load gets the words at its addresses. Each store changes just its own words,
+  provided that fields which are stored together end before the next item.
+- The check for spreading a loop over the cores passes only if the items that it changes stay clear of
+  the other runs that it steps through.
+- A merge lets through only passes that meet its checks, and that write over no item that it has yet
+  to take. It copies each item exactly.
+- A rising merge of plain Ints stores what a simple merge would, if it's too short to be spread. A
+  long one is only tested, even with `STET_CORES=1`.
 - A call that was made early is only used if its arguments, and the words that were copied for it,
   are those of the real call. Otherwise it changes nothing.
 
-*Only tested:* that a trace is true to its loop, that a plan uses all of these tests, that the faster
-ways are ever taken, a batch's arithmetic, any other merge's order, the seams between cores, a helper's
-run, and what it stores.
+*Only tested:* that a plan is true to its loop and uses all of these checks, that the faster ways are
+ever taken, their arithmetic and the order of their stores, any other merge's order, the places where
+two cores' shares meet, and what an early call computes and stores.
 
 **Allocation.** The interpreter's loop never allocates, even when it resizes an array, runs passes
-side by side or merges. It pauses for the runtime to lay out a frame at a first call, grow the stack,
-plan a busy loop or use other cores. Those do allocate, and how much is only tested.
+side by side or merges. The compiler checks that in this package's own build, but not again in a
+program that imports it, or for JavaScript. The loop pauses to lay out a frame at a first call, grow
+the stack, plan a busy loop or use other cores. Those do allocate, and how much is only tested.
 
 ## What's tested
 Nothing proves that the steps above add up to a whole script. So but for the one about descriptors,
