@@ -2,9 +2,10 @@
 
 import unboxed { Limits, Machine }
 import unboxed/script {
-  Expr, Function, Record, Statement, array, assign, call, declare, field, float, for_range, int,
-  perform, read_only, record, return_value, variable, vector, writable,
+  Expr, Function, Record, Statement, array, assign, call, declare, field, float, for_range, generic,
+  int, perform, read_only, record, return_value, type_parameter, variable, vector, writable, zero,
 }
+import ./fixtures { new_machine, pair }
 
 const x = variable("x")
 const grid = variable("grid")
@@ -89,4 +90,102 @@ test "a whole vector doesn't show what a later argument wrote to it, but a slice
   var machine = two_worlds()
   expect machine.evaluate(call("seventh", [items, call("set", [whole.as_writable()])]))
     == :float(wanted)
+}
+
+const row_size = 200
+const half = pair(vector(:int, row_size), vector(:int, row_size))
+const item_size = 6 * row_size
+
+// A part of an array's item, with the names of the fields that lead to it.
+data Part { place: Expr, fields: List<Text> = [] }
+
+fn Part.field(self, name: Text) -> Part {
+  Part { place: @place.field(name), fields: @fields + [name] }
+}
+
+type Indexing = constant | variable | slice
+
+fn Part.first_item(self, indexing: Indexing) -> Part {
+  place = match indexing {
+    :constant => @place.at(int(0))
+    :variable => @place.at(variable("k"))
+    :slice => @place.slice(int(0), int(1)).at(variable("k"))
+  }
+
+  Part { place, fields: @fields }
+}
+
+// The parts of a Pair<half, [half; 2]>, none of which is smaller than a row.
+fn parts_of(array: Str, indexing: Indexing) -> List<Part> {
+  whole = Part { place: variable(array) }.first_item(indexing)
+  halves = [whole.field("first"), whole.field("second").first_item(indexing)]
+  [whole, whole.field("second")].list()
+    + halves.flat_map(each => [each, each.field("first"), each.field("second")].list())
+}
+
+type Writing = earlier_parameter | later_parameter | later_argument | later_index
+
+// A call that zeroes `written`, and then says whether it sees `seen` as the `original`.
+fn Writing.call(self, seen: Expr, original: Expr, written: Expr) -> Expr {
+  clearing = call("clear", [written.as_writable()])
+  match self {
+    :earlier_parameter => call("clear_first", [written.as_writable(), seen, original])
+    :later_parameter => call("clear_last", [seen, original, written.as_writable()])
+    :later_argument => call("ignore_last", [seen, original, clearing])
+    :later_index => call("ignore_last", [seen, original, variable("zeros").at(clearing)])
+  }
+}
+
+// "ws" and "originals" each have one item, which is all ones.
+fn with_clearing(limits: Limits) -> Machine {
+  var machine = new_machine(limits)
+  (t, u) = (generic("T"), generic("U"))
+  compared = [read_only("seen", t), read_only("original", t)].list()
+  (written, clear) = ([writable("x", u)].list(), [assign(x, zero(u))].list())
+  comparison = Function {
+    name: "ignore_last",
+    type_parameters: [type_parameter("T", ["equal"]), type_parameter("U")],
+    parameters: compared + [read_only("x", u)],
+    result: :bool,
+    body: [return_value(variable("seen").equal(variable("original")))],
+  }
+
+  body = clear + comparison.body
+  machine.define_all([
+    comparison,
+    Function { ..comparison, name: "clear_first", parameters: written + compared, body },
+    Function { ..comparison, name: "clear_last", parameters: compared + written, body },
+    Function {
+      name: "clear",
+      type_parameters: [type_parameter("U")],
+      parameters: written,
+      result: :int,
+      body: clear + [return_value(int(0))],
+    },
+  ])
+
+  machine.add_array("zeros", :int, 1)
+  for name in ["ws", "originals"] {
+    machine.add_array(name, pair(half, vector(half, 2)), 1)
+    machine.write_ints(name, [], [1; item_size])
+  }
+
+  machine
+}
+
+test "any part is seen as it was, and takes no memory if a different field is written" {
+  set_time_limit(120s)
+  (indexing, at) = (each(Indexing.all), each(0..8))
+  (seen, original) = (parts_of("ws", indexing)[at], parts_of("originals", indexing)[at])
+  written = each(parts_of("ws", each(Indexing.all)))
+  depth = min(seen.fields.size, written.fields.size)
+  are_apart = seen.fields[..depth] != written.fields[..depth]
+
+  // That leaves room for the frames, but not for a copy of any part.
+  var machine = with_clearing(
+    if are_apart { Limits { max_words: 2 * item_size + row_size } } else { Limits {} }
+  )
+
+  answer = each(Writing.all).call(seen.place, original.place, written.place)
+  expect machine.run([declare("k", int(0)), return_value(answer)]) == :bool(true)
 }
