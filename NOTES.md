@@ -19,6 +19,7 @@ None.
 8. A resize changes no other array or variable, and one that fails changes nothing. In a script it
    allocates nothing.
 9. After an insertion, every item that my array had is still there, in the same order.
+10. A read-only value reaches my function as it was when its argument was evaluated.
 
 ## Other rules
 - Evaluation goes from left to right. An assignment finds its place first, and then its value.
@@ -28,9 +29,6 @@ None.
   empty records overlap nothing. `swap_places` isn't a call, and may be given one place twice.
 - A resizable argument counts as a writable one. It also overlaps the same whole array, passed again
   in any way, even when that's empty or its items take no words.
-- A read-only value that overlaps a writable argument is copied, so the function sees it as it was
-  before the call. A read-only array that does is refused. A whole vector that's passed for a
-  read-only array is copied, while a slice of it is refused.
 - An array's room is the most items that it can hold, and is its first length unless it's given. The
   whole room counts toward `Limits.max_words`, and a host's array's toward `words_in_use`.
 - Indexes, slices, assignments and columns go by the present length, which lasts between scripts,

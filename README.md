@@ -121,6 +121,26 @@ fn main() {
 }
 ```
 
+## When a read-only argument is copied
+A read-only value reaches its function as it was when its argument was evaluated. It's passed where
+it lies, unless the call or a later argument writes a part of the same variable that might overlap it.
+Then all of it is copied for each call, which takes time and room in the caller's frame. That's
+decided by the names of the fields alone, and never by the indexes.
+
+| Call | Its read-only argument |
+|-|-|
+| `push(w.xs[i], w.grid)` | isn't copied, since different fields can't overlap |
+| `push(ws[j].xs[i], ws[k].grid)` | isn't either, whatever the indexes are |
+| `push(w.grid[i], w.grid)` | is copied, since it's written |
+| `push(ws[0].grid[i], ws[1].grid)` | is copied, since only the indexes differ |
+| `push(w.xs[i], w)` | is copied, since it holds the field that's written |
+
+To avoid a large copy, pass just the fields that the function reads, or keep what it writes in another
+field or variable. For an array parameter, you can also pass a slice of the vector. An array or a slice
+is never copied, so a call that would write a part of it is refused. And it shows what a later argument
+wrote to it, while a whole vector doesn't: if `set` changes `a[0]`, then `first(a, set(a))` gives the
+new item for an array or a slice, and the old one for a vector.
+
 ## The calls
 script.stet has the calls that build types and code, and unboxed.stet has the machine's.
 
@@ -247,11 +267,11 @@ for a constant that's in range, or for an item already found with no resize sinc
 - The compiler adds that check for just those pairs that are parts of one variable, where one is
   writable or resizable, and the other is too or is an array. If both are the same whole array and one
   is resizable, it adds a plain refusal instead.
-- The compiler adds a copy for a read-only value whose variable the call, or a later argument, could
-  write.
+- The compiler adds a copy for a read-only value if the call, or a later argument, writes a part of
+  its variable that isn't in a different field.
 
-*Only tested:* that different variables never overlap, and that such a copy is of the right value and
-goes to a free slot.
+*Only tested:* that different variables or fields never overlap, that such a copy is of the right value
+and goes to a free slot, and that no other is made.
 
 **The faster ways.** That they give the interpreter's answers is only tested. These parts of them are
 proved, some on the assumption that no index or address that they work out is beyond 2^62:

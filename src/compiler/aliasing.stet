@@ -13,6 +13,34 @@ spec fn is_part_of(expr: Expr, name: Str) -> Bool {
   }
 }
 
+spec fn field_count(place: Expr) -> Int {
+  match place {
+    :field_of(owner, _) => field_count(owner) + 1
+    :item_of(owner, _) | :slice_of(owner, _, _) => field_count(owner)
+    else => 0
+  }
+}
+
+// The field that's taken on the way to a place, after `depth` others.
+spec fn field_at(place: Expr, depth: Int) -> Text? {
+  match place {
+    :field_of(owner, name) => if depth == field_count(owner) {
+      name
+    } else {
+      field_at(owner, depth)
+    }
+    :item_of(owner, _) | :slice_of(owner, _, _) => field_at(owner, depth)
+    else => none
+  }
+}
+
+// Parts of one variable could overlap, unless they lie in different fields of some record.
+spec fn could_overlap(one: Expr, other: Expr) -> Bool {
+  (any name: Text { is_part_of(one, name) and is_part_of(other, name) }) and not any depth: Int {
+    field_at(one, depth) is some(ours) and field_at(other, depth) is some(theirs) and ours != theirs
+  }
+}
+
 spec fn is_written(argument: Expr, name: Str) -> Bool {
   argument is :writable(place) | :resizable(place) and is_part_of(place, name)
 }
@@ -40,7 +68,7 @@ spec fn share(one: Expr, one_type: Type, other: Expr, other_type: Type, name: St
 spec fn is_use(expr: Expr, use: Use) -> Bool {
   match use {
     :any_write => expr is :writable(_) | :resizable(_)
-    :write_to(name) => is_written(expr, name)
+    :write_to(place) => expr is :writable(lent) | :resizable(lent) and could_overlap(lent, place)
     :mention(name) => expr is :variable(own) and own == name
   }
 }
@@ -62,11 +90,11 @@ spec fn is_anywhere_in(expr: Expr, use: Use) -> Bool {
   }
 }
 
-// Whether a variable could be written after one argument is evaluated, and before the call ends.
-spec fn could_change(arguments: [Expr], at: Int, name: Str) -> Bool {
-  any other in 0..arguments.size {
-    (other < at and is_written(arguments[other], name))
-      or (other > at and is_anywhere_in(arguments[other], :write_to(name)))
+// Whether an argument could be written after it's evaluated, and before the call ends.
+spec fn could_change(arguments: [Expr], at: Int) -> Bool {
+  0 <= at < arguments.size and any other in 0..arguments.size {
+    (other < at and is_use(arguments[other], :write_to(arguments[at])))
+      or (other > at and is_anywhere_in(arguments[other], :write_to(arguments[at])))
   }
 }
 

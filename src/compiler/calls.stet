@@ -115,12 +115,13 @@ fn Compiler.argument(edit self, parameter: Parameter, arguments: [Expr], at: Siz
 
 fn may_change(arguments: [Expr], at: Size) -> Bool {
   claim every name: Text {
-    if is_part_of(arguments[at], name) { result == could_change(arguments, at, name) }
+    if is_part_of(arguments[at], name) { result == could_change(arguments, at) }
   }
 
-  root = root_of(arguments[at]) else return false
-  arguments[..at].any(earlier => lends(earlier, root))
-    or arguments[at + 1..].any(later => contains(later, :write_to(root)))
+  if root_of(arguments[at]) is none { return false }
+  write = Use.write_to(arguments[at])
+  arguments[..at].any(earlier => write.is_made_by(earlier))
+    or arguments[at + 1..].any(later => contains(later, write))
 }
 
 // Whether an expression passes a part of this variable to be written.
