@@ -4,8 +4,9 @@ import sim
 import unboxed { Limits, Machine }
 import unboxed/errors { Fault }
 import unboxed/script {
-  Function, Statement, array, assign, int, perform, read_only, variable, when, writable,
+  Function, Statement, array, assign, for_range, int, perform, read_only, variable, when, writable,
 }
+import ../src/tunings { Tuning, interpreted, tally_of }
 import ./fixtures { new_machine }
 
 const a = variable("a")
@@ -69,4 +70,48 @@ test "registers take nothing from the words that arrays and frames may use" {
   machine.run(wide_recursion(500))
   expect machine.read_ints("n", []) == [500]
   expect machine.words_in_use() == 5
+}
+
+// Each call of `down` adds 1 to every item of `a`, by a call for each. It has `width` more
+// registers than it needs for that. Returns the machine once such a recursion has run out of
+// memory.
+fn after_descent(width: Size, max_words: Size, tuning: Tuning) -> Machine {
+  var machine = new_machine(Limits { max_words }, tuning)
+  unreached = List.filled(width / 2, assign(indexed, indexed))
+  machine.define_all([
+    Function { name: "bump", parameters: [writable("i", :int)], body: [assign(i, i.add(int(1)))] },
+    Function {
+      name: "down",
+      parameters: [writable("a", array(:int))],
+      body: [for_range("i", int(0), a.length(), [perform("bump", [a.at(i).as_writable()])])]
+        + [for_range("i", int(0), int(0), unreached), perform("down", [a.as_writable()])],
+    },
+  ])
+
+  machine.add_array("a", :int, 10)
+  expect machine.run([perform("down", [a.as_writable()])]) fails Fault {
+    function: "down",
+    cause: :out_of_memory,
+  }
+
+  machine
+}
+
+// A call has fewer registers than this, besides those that it's given as its width.
+const own_registers = 32
+
+test "calls get 32 MB of registers, or as many words as the limit, however wide each one is" {
+  set_time_limit(120s)
+  (width, max_words) = (each(100, 300, 3000, 100_000), each(1_000_000, 6_000_000))
+  var machine = after_descent(width, max_words, Tuning {})
+  (calls, bound) = (machine.read_ints("a", [])[0], max(max_words, (32 << 20) / 8))
+  expect calls * width <= bound < (calls + 2) * (width + own_registers)
+  expect machine.evaluate(int(1).add(int(2))) == :int(3)
+}
+
+test "a call is held to that bound even if its loop is run side by side" {
+  set_time_limit(120s)
+  fast = after_descent(100, 1_000_000, Tuning {})
+  expect fast.read_ints("a", []) == after_descent(100, 1_000_000, interpreted).read_ints("a", [])
+  expect tally_of(fast).batched > 100_000
 }
