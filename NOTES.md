@@ -72,7 +72,9 @@ None.
   to plan a busy loop, and keeps up to 8 MB for the cores, which later loops reuse. A series of
   large calls, such as a sort's, borrows up to 32 MB until its script ends, if `Limits.max_words` has
   that to spare, and makes a few small allocations for each of those calls.
-- Scripts are trusted, so nothing limits their registers, their layouts or the cost of checking them.
+- The bound on registers leaves out the script's own, and counts at least 256 for the innermost call.
+  They aren't among the `words_in_use`. A call that's also too deep faults for its depth.
+- Scripts are trusted, so nothing limits their layouts or the cost of checking them.
   Syntax and types may be nested 10,000 deep. Deeper ones may overflow the host's stack, which is a
   panic. Twenty calls that each make a pair of the last result take 850 MB to check.
 - A large script, or a large column, may use every core. `STET_CORES` limits that.

@@ -177,9 +177,10 @@ Code whose types are wrong fails with `Invalid`, before any of it runs. A script
 it runs fails with `Fault`, and the machine can still be used. Both are in errors.stet. A call whose
 writable arguments overlap is a `Fault`, which comes before the function's first statement. `Limits`
 bounds the memory for arrays and frames (8 GiB unless you change it) and the depth of calls
-(100,000). Registers and layouts are outside the memory limit. A call's registers are 16 words, and
-about one more for each of its scalars, arguments and indexed items, so an endless recursion in a
-function with 3,000 of those takes 2.3 GB before it's stopped. Nothing bounds a script's time.
+(100,000). The registers of the calls in progress have a bound of their own, which is as many words as
+the memory limit, or 32 MB if that's more. A call that would go beyond it faults with `out_of_memory`,
+before its first statement. A call's registers are 16 words, and about one more for each of its
+scalars, arguments and indexed items. Nothing bounds the layouts, or a script's time.
 
 ## Speed
 The machine has faster ways to run some scripts. None changes an answer, a Float's rounding, a fault,

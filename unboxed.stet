@@ -25,6 +25,7 @@ pub type Value = values.Value
 
 pub data Limits {
   // The 8-byte words that arrays and frames may take in all. They're only allocated as needed.
+  // The registers of the calls in progress may take as many again, or 32 MB if that's more.
   max_words: Size = 1 << 30,
   // The calls that may be in progress at once.
   max_call_depth: Size = 100_000,

@@ -70,6 +70,7 @@ pub fn Helper.attempt(
   var stack = Stack.new(call.instance, budget.depth, fast_loops.tuning.look_every)
   stack.begin(instance, 0, @copy_in(instance, memory, call, scratch, budget))
   (stack.frames_end, stack.allowance) = (@stack_size, budget.work)
+  stack.max_registers = max_stack_registers
   @fast_loops.make_room_like(fast_loops)
   has_finished = instance.frame_size <= @stack_size and @finishes(instances, budget, edit stack)
   @call = if has_finished { call } else { none }
@@ -127,7 +128,7 @@ fn Helper.finishes(edit self, instances: [Instance], budget: Budget, edit stack:
       :finished => return true
       :needs_frame(words, registers)
         if words <= @stack_size
-          and registers <= max_stack_registers
+          and registers <= stack.max_registers
           and stack.depth < stack.max_depth => stack.make_room(registers)
       :writes_past_end(span) if span.start <= @words.size and span.end <= max_size =>
         @words.grow_to(span.end, 0)

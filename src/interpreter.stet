@@ -22,6 +22,8 @@ pub data Stack {
   callers: List<Caller> = [],
   depth: Size = 0,
   max_depth: Size,
+  // The list of registers mustn't be made longer than this.
+  max_registers: Int = 0,
   // Frames and local arrays have to end by this address.
   frames_end: Int = 0,
   // The passes that are left before the next look at a loop.
@@ -341,6 +343,7 @@ fn look_at_loop(
       room = Room {
         words: stack.frames_end - registers[stack_top],
         depth: stack.max_depth - stack.depth,
+        registers: stack.max_registers - stack.position.window,
       }
 
       stack.countdown = fast.run(plan, room, edit stack.allowance, edit registers, edit words)

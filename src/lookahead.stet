@@ -65,6 +65,7 @@ pub fn Lookahead.offer(
 
   // This also means that a call which fits in a helper's stack would have fitted in the machine's.
   if memory_limit - call.frame < words_for_helpers(tuning.helpers, tuning.max_call_words) { return }
+  if stack.max_registers - window < max_stack_registers { return }
   size = size_of(call, instances)
   if @waiting.is_empty() {
     // It looks for calls that are about as large as this one, and goes inside those that are

@@ -27,12 +27,16 @@ const script_instance: u32 = 0
 // A script's arguments are the address for its result, and then the lengths of its resized arrays.
 const first_length: Int = first_argument + 1
 
+// The calls in progress may have 32 MB of registers, however low the memory limit is.
+const min_register_limit = 1 << 22
+
 pub type Runtime {
   pub readonly descriptors: Descriptors = Descriptors.new(),
   pub memory: Memory,
   pub readonly fast_loops: FastLoops,
   pub readonly lookahead: Lookahead = Lookahead.new(),
   max_call_depth: Size,
+  max_call_registers: Size,
   functions: Map<Routine, Bytecode> = Map(),
   // An instance's number is its position in these two lists.
   instances: List<Instance> = [Instance {}],
@@ -42,7 +46,12 @@ pub type Runtime {
   claim every method { @descriptors.extends(old @descriptors) }
 
 pub fn Runtime.new(max_words: Size, max_call_depth: Size, tuning: Tuning) -> Runtime {
-  Runtime { memory: Memory.new(max_words), fast_loops: FastLoops.new(tuning), max_call_depth }
+  Runtime {
+    memory: Memory.new(max_words),
+    fast_loops: FastLoops.new(tuning),
+    max_call_depth,
+    max_call_registers: max(max_words, min_register_limit),
+  }
 }
 
 pub fn Runtime.add_function(edit self, name: Text, take bytecode: Bytecode) {
@@ -96,6 +105,7 @@ fn Runtime.start(edit self, catalog: Catalog, script: Bytecode, result_size: u32
   (instance, callees) = lay_out(catalog, edit @descriptors, script, [])
   lengths = script.resized_arrays.map(name => Int(@memory.arrays[name].length))
   stack.begin(instance, @memory.stack_start + result_size, [@memory.stack_start] + lengths)
+  stack.max_registers = @max_call_registers + instance.register_count
   @memory.grow_to(stack.registers[stack_top])
   @install(script_instance, instance, callees)
 }
@@ -145,6 +155,7 @@ fn Runtime.finish(edit self, catalog: Catalog, script: Bytecode, edit stack: Sta
       }
       :needs_frame(words, registers) => {
         if stack.depth >= @max_call_depth { fail Cause.too_deep }
+        if registers > stack.max_registers { fail Cause.out_of_memory }
         @memory.grow_to(words)
         stack.make_room(registers)
       }

@@ -79,11 +79,16 @@ fn after_descent(width: Size, max_words: Size, tuning: Tuning) -> Machine {
   var machine = new_machine(Limits { max_words }, tuning)
   unreached = List.filled(width / 2, assign(indexed, indexed))
   machine.define_all([
-    Function { name: "bump", parameters: [writable("i", :int)], body: [assign(i, i.add(int(1)))] },
+    // It has no constants, since a loop isn't run side by side while its calls need a larger stack.
+    Function {
+      name: "bump",
+      parameters: [writable("a", :int), read_only("i", :int)],
+      body: [assign(a, a.add(i))],
+    },
     Function {
       name: "down",
       parameters: [writable("a", array(:int))],
-      body: [for_range("i", int(0), a.length(), [perform("bump", [a.at(i).as_writable()])])]
+      body: [for_range("i", int(0), a.length(), [perform("bump", [a.at(i).as_writable(), int(1)])])]
         + [for_range("i", int(0), int(0), unreached), perform("down", [a.as_writable()])],
     },
   ])

@@ -286,5 +286,6 @@ pub fn Gate.new(graph: Graph, paths: [Path], room: Room, sums: [List<Term>]) -> 
 pub inline fn Gate.is_open(self, registers: [Int], room: Room) -> Bool {
   @room.depth <= room.depth
     and @room.words <= room.words
+    and @room.registers <= room.registers
     and @small.all(register => -max_size <= registers[register] <= max_size)
 }

@@ -32,8 +32,8 @@ pub data Path {
 
 pub data Condition { node: NodeId, holds: Bool }
 
-// What a pass's calls need, above the loop's own frame.
-pub data Room { words: Int = 0, depth: Int = 0 }
+// What a pass's calls need, above the loop's own frame. `registers` includes the loop's own.
+pub data Room { words: Int = 0, depth: Int = 0, registers: Int = 0 }
 
 // It leaves out the paths that end the loop, fault, resize an array, or call a function that isn't
 // laid out yet.
@@ -423,6 +423,12 @@ fn Tracer.enter(edit self, call: Call) fails Unsuitable {
 
   frame_end = @frame().frame_end + instances[call.callee].frame_size
   registers[frame_base] = @offset(@graph.add(:initial(:register(stack_top))), @frame().frame_end)
-  @room = Room { words: max(@room.words, frame_end), depth: max(@room.depth, @frames.size) }
+  window = @frames.sum(frame => Int(instances[frame.instance].register_count))
+  @room = Room {
+    words: max(@room.words, frame_end),
+    depth: max(@room.depth, @frames.size),
+    registers: max(@room.registers, window + instances[call.callee].window_size()),
+  }
+
   @frames.push(Frame { instance: call.callee, next: 0, result: call.result, frame_end, registers })
 }
