@@ -135,16 +135,38 @@ pub fn Catalog.field_type(self, owner: Type, name: Str, generics: [TypeParameter
 
 pub fn Catalog.check_operation(self, type: Type, operation: Text, generics: [TypeParameter])
     fails Mistake {
+  var asked = Asked {}
+  @check_once(type, operation, generics, edit asked)
+}
+
+// The provided operations that one check has already asked of a record, and of its type arguments.
+// If each level of a type asks the next for several, it would otherwise repeat them many times.
+data Asked { operations: List<Text> = [], arguments: List<Asked> = [] }
+
+fn Catalog.check_once(
+  self,
+  type: Type,
+  operation: Text,
+  generics: [TypeParameter],
+  edit asked: Asked,
+) fails Mistake {
+  if type is :record(_, arguments) { asked.arguments.grow_to(arguments.size, Asked {}) }
   has_it = match type {
     :generic(name) => declared(generics, name).operations.has(operation)
     :vector(item, _) if is_derivable(operation) =>
-      return @check_operation(item, operation, generics)
+      return @check_once(item, operation, generics, edit asked)
     :record(name, arguments) if @records[name].derives.has(operation) => {
-      for argument in arguments { @check_operation(argument, operation, generics) }
+      for at, argument in arguments {
+        @check_once(argument, operation, generics, edit asked.arguments[at])
+      }
+
       true
     }
     :record(name, arguments) if @provided.get((name, operation)) is some(function) => {
-      return @check_needs(@signatures[function].type_parameters, arguments, generics)
+      if asked.operations.has(operation) { return }
+      asked.operations.push(operation)
+      parameters = @signatures[function].type_parameters
+      return @check_needs(parameters, arguments, generics, edit asked.arguments)
     }
     else => Builtin.from_name(operation) is some(builtin) and builtin.works_on(type)
   }
@@ -158,10 +180,16 @@ fn Catalog.check_needs(
   parameters: [TypeParameter],
   arguments: [Type],
   generics: [TypeParameter],
+  edit asked: [Asked],
 ) fails Mistake {
-  known = bind(parameters.map(each => each.name), arguments)
+  // Binding copies the arguments, with all the levels below this one.
+  has_fields = parameters.any(each => not each.fields.is_empty())
+  known = if has_fields { bind(parameters.map(each => each.name), arguments) } else { Map() }
   for at, parameter in parameters {
-    for operation in parameter.operations { @check_operation(arguments[at], operation, generics) }
+    for operation in parameter.operations {
+      @check_once(arguments[at], operation, generics, edit asked[at])
+    }
+
     for field in parameter.fields {
       check_same(substitute(field.type, known), @field_type(arguments[at], field.name, generics))
     }
