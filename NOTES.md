@@ -20,6 +20,8 @@ None.
    allocates nothing.
 9. After an insertion, every item that my array had is still there, in the same order.
 10. A read-only value reaches my function as it was when its argument was evaluated.
+11. However deep my code or its calls go, the machine answers, refuses or faults, and I can go on
+    using it.
 
 ## Other rules
 - Evaluation goes from left to right. An assignment finds its place first, and then its value.
@@ -74,7 +76,9 @@ None.
   that to spare, and makes a few small allocations for each of those calls.
 - The bound on registers leaves out the script's own, and counts at least 256 for the innermost call.
   They aren't among the `words_in_use`. A call that's also too deep faults for its depth.
-- Scripts are trusted, so nothing limits their layouts or the cost of checking them.
-  Syntax and types may be nested 10,000 deep. Deeper ones may overflow the host's stack, which is a
-  panic. Twenty calls that each make a pair of the last result take 850 MB to check.
+- A record that's too deep is refused when it's defined. A function that calls itself with ever deeper
+  types isn't held to `max_nesting`, but only to the limits on its calls.
+- Scripts are trusted, so nothing limits their layouts or the cost of checking them. Twenty calls that
+  each make a pair of the last result take 850 MB to check, and 2,000 that each put it in a vector take
+  390 MB, which grows with the square of their number.
 - A large script, or a large column, may use every core. `STET_CORES` limits that.

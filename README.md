@@ -182,6 +182,12 @@ the memory limit, or 32 MB if that's more. A call that would go beyond it faults
 before its first statement. A call's registers are 16 words, and about one more for each of its
 scalars, arguments and indexed items. Nothing bounds the layouts, or a script's time.
 
+Code and types may be nested 10,100 deep, which is `max_nesting`. Anything deeper is `Invalid`, with the
+mistake `too_deep`. In code, blocks and expressions count together, and each call, `.field`, `.at` and
+the like is a level. In a type, each vector and record is a level, including those that a record has in
+its fields. That also goes for a type that's only inferred. The deepest code needs most of the 64 MiB of
+stack that a Stet program has by default.
+
 ## Speed
 The machine has faster ways to run some scripts. None changes an answer, a Float's rounding, a fault,
 or what had been assigned before a fault.
@@ -318,7 +324,8 @@ the rules in NOTES.md are, as a whole, only tested:
   that a helper takes, or with a deep recursion, beyond that recursion's own stack.
 - Loops over vectors of up to 27,000 Floats are cheap to plan, and a guessed call that would never
   end is soon given up.
-- Only the four scripts in test/ use real threads. Two compare the demo's functions with compiled
+- Each kind of syntax and type is nested 10,000 deep, and far beyond the limit, in a built program.
+- Only four scripts in test/ use real threads. Two compare the demo's functions with compiled
   Stet on two million items, and the benchmark's on fewer. The third has loops, a merge and series of
   calls that fault or are refused for an overlap, and compares what's left with the interpreter's.
   The fourth resizes arrays of millions of particles, and inserts in one.

@@ -2,7 +2,7 @@
 
 pub module
 
-import ./script { Type }
+import ./script { Type, max_nesting }
 
 // A definition or a request was refused, and nothing was run. `subject` names what was refused.
 pub data Invalid { subject: Text, mistake: Mistake }
@@ -40,6 +40,7 @@ pub type Mistake =
   | slice_out_of_range(start: Int, end: Int, length: Int)
   | too_large
   | out_of_memory
+  | too_deep
 
 Invalid is Shown {
   fn text(self) -> Text { "{@subject}: {@mistake}" }
@@ -84,6 +85,7 @@ Mistake is Shown {
         "there's no slice {start}..{end} in a run of {length}"
       :out_of_memory => "the machine would need more than Limits.max_words"
       :too_large => "a value would take 2^32 words or more"
+      :too_deep => "code or a type is nested more than {max_nesting} deep"
     }
   }
 }

@@ -3,6 +3,10 @@
 
 pub module
 
+// Code or a type that's nested deeper than this is refused. It leaves room for a few statements and
+// calls around something that's 10,000 deep.
+pub const max_nesting = 10_100
+
 pub type Type =
   | int
   | float
@@ -25,17 +29,39 @@ pub fn generic(name: Str) -> Type { :generic(name) }
 pub fn array(take item: Type) -> Type { :array(item) }
 
 Type is Shown {
+  // It doesn't call itself, since a type that has been refused may be of any depth.
   fn text(self) -> Text {
-    match self {
-      :int => "Int"
-      :float => "Float"
-      :bool => "Bool"
-      :vector(item, length) => "[{item}; {length}]"
-      :record(name, arguments) if arguments.is_empty() => name
-      :record(name, arguments) => "{name}<{arguments.map(each => each.text()).join(", ")}>"
-      :generic(name) => name
-      :array(item) => "[{item}]"
+    var text = "", pending: List<Piece> = [:type(self)]
+    while pending.pop() is some(piece) {
+      match piece {
+        :text(own) => text.add(own)
+        :type(type) => pending.append(type.pieces().reversed())
+      }
     }
+
+    text
+  }
+}
+
+type Piece = text(Text) | type(read Type)
+
+fn Type.pieces(self) -> List<Piece> {
+  match self {
+    :int => [:text("Int")]
+    :float => [:text("Float")]
+    :bool => [:text("Bool")]
+    :vector(item, length) => [:text("["), :type(item), :text("; {length}]")]
+    :record(name, arguments) if arguments.is_empty() => [:text(name)]
+    :record(name, arguments) => {
+      var pieces: List<Piece> = [:text(name)]
+      for at, argument in arguments {
+        pieces.append([:text(if at == 0 { "<" } else { ", " }), :type(argument)])
+      }
+
+      pieces + [:text(">")]
+    }
+    :generic(name) => [:text(name)]
+    :array(item) => [:text("["), :type(item), :text("]")]
   }
 }
 

@@ -4,6 +4,7 @@
 import ../errors { Mistake }
 import ../script { Operation, Record, Signature, Type, TypeParameter, generic, type_parameter }
 import ./builtins { Builtin }
+import ./nesting { check_level }
 
 pub type Catalog {
   pub readonly records: Map<Text, Record> = Map(),
@@ -13,7 +14,12 @@ pub type Catalog {
   // The function for each record and operation. None is ever replaced, so compiled code stays
   // right.
   pub readonly provided: Map<(Text, Text), Text> = Map(),
+  record_depths: Map<Text, Depths> = Map(),
 }
+
+// How far down a type goes, through the fields of its records as well as their type arguments, and
+// the deepest level at which it has each type parameter.
+data Depths { deepest: Int = 0, generics: Map<Text, Int> = Map() }
 
 pub fn Catalog.new() -> Catalog {
   Catalog {
@@ -26,13 +32,15 @@ pub fn Catalog.add_record(edit self, take record: Record) fails Mistake {
   if @records.has(record.name) { fail :duplicate_name(record.name) }
   check_distinct(record.type_parameters)
   check_distinct(record.fields.map(field => field.name))
-  for field in record.fields { @check_type(field.type, record.type_parameters) }
+  var depths = Depths { generics: Map.of(record.type_parameters, name => (name, 1)) }
+  for field in record.fields { @measure(field.type, record.type_parameters, 1, edit depths) }
   for operation in record.derives {
     if not is_derivable(operation) { fail :cannot_derive(operation) }
     generics = record.type_parameters.map(name => type_parameter(name, [operation]))
     for field in record.fields { @check_operation(field.type, operation, generics) }
   }
 
+  @record_depths[record.name] = depths
   @records[record.name] = record
 }
 
@@ -103,18 +111,39 @@ pub fn Catalog.keep_signatures(edit self, count: Size) {
 }
 
 // Checks the type of a value. `generics` has the names of the type parameters that are in scope.
+// Code that calls itself for a checked type's parts or fields won't run out of stack.
 pub fn Catalog.check_type(self, type: Type, generics: [Text]) fails Mistake {
+  var depths = Depths {}
+  @measure(type, generics, 0, edit depths)
+}
+
+// Checks a type that's at this level inside another, and adds it to that one's depths. Only the
+// type parameters that are already among those are followed.
+fn Catalog.measure(self, type: Type, generics: [Text], level: Int, edit depths: Depths)
+    fails Mistake {
+  depths.reach(level)
   match type {
     :int | :float | :bool => {}
-    :vector(item, _) => @check_type(item, generics)
+    :vector(item, _) => @measure(item, generics, level + 1, edit depths)
     :record(name, arguments) => {
-      record = @records.get(name) else fail :unknown_type(name)
-      check_count(record.type_parameters.size, arguments.size)
-      for argument in arguments { @check_type(argument, generics) }
+      inside = @record_depths.get(name) else fail :unknown_type(name)
+      check_count(inside.generics.size, arguments.size)
+      depths.reach(level + inside.deepest)
+      for at, argument in arguments {
+        @measure(argument, generics, level + inside.generics.value_at(at), edit depths)
+      }
     }
-    :generic(name) => if not generics.has(name) { fail :unknown_type(name) }
+    :generic(name) => {
+      if not generics.has(name) { fail :unknown_type(name) }
+      if edit depths.generics.get(name) is some(deepest) { deepest = max(deepest, level) }
+    }
     :array(_) => fail :misplaced_array
   }
+}
+
+fn Depths.reach(edit self, level: Int) fails Mistake {
+  check_level(level)
+  @deepest = max(@deepest, level)
 }
 
 pub fn Catalog.field_type(self, owner: Type, name: Str, generics: [TypeParameter]) -> Type

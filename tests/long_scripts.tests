@@ -34,12 +34,12 @@ test "each kind of statement may be repeated many times, among many variables" {
     == :int(1)
 }
 
-// NOTES.md promises this much.
+// README.md promises this much.
 const depth = 10_000
 
 type Nesting = sum | comparison | index | loop | vector
 
-test "each kind of syntax may be nested as deep as the notes say" {
+test "each kind of syntax may be nested as deep as the README says" {
   var machine = machine_with([0]), number = int(0), truth = Expr.bool(true), type = Type.int
   var statement = declare("first", int(0))
   nesting = each(Nesting.all)

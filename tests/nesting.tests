@@ -3,7 +3,8 @@
 import unboxed { Machine }
 import unboxed/errors { Fault, Invalid }
 import unboxed/script {
-  Expr, Function, Record, Type, call, field, int, record, return_value, vector,
+  Expr, Function, Record, Type, call, declare, field, generic, int, max_nesting, read_only, record,
+  return_value, type_parameter, variable, vector, when, zero,
 }
 
 // README.md promises this much.
@@ -32,7 +33,8 @@ test "a long sum is added up or refused, in a script or in a function" {
       own.define(Function { name: "sum", result: :int, body: [return_value(total)] })
     }
 
-    expect own.evaluate(if is_function { call("sum", []) } else { total }) == :int(additions)
+    answer = own.evaluate(if is_function { call("sum", []) } else { total })
+    expect answer == :int(additions)
   })
 }
 
@@ -57,4 +59,40 @@ test "each of a long chain of records is defined or refused, and so is an array 
   }
 
   expect_done(edit machine, depth, (edit own) => own.add_array("xs", type, 1))
+}
+
+test "a record's fields add to a type's depth just where they hold its type arguments" {
+  var machine = Machine.new(), deep = Type.int
+  for _ in 0..promised { deep = vector(deep, 1) }
+  machine.define_record(Record {
+    name: "Two",
+    type_parameters: ["Near", "Far"],
+    fields: [
+      field("own", deep),
+      field("near", generic("Near")),
+      field("far", vector(generic("Far"), 1)),
+    ],
+  })
+
+  for _ in promised..max_nesting - 1 { deep = vector(deep, 1) }
+  expect machine.describe(record("Two", [deep, :int])) succeeds
+  expect machine.describe(record("Two", [:int, deep])) fails Invalid { mistake: :too_deep, .. }
+}
+
+test "a function may call itself with types that get deeper than any that can be written" {
+  set_time_limit(120s)
+  var machine = Machine.new()
+  (n, t) = (variable("n"), generic("T"))
+  machine.define(Function {
+    name: "deepen",
+    type_parameters: [type_parameter("T", ["add"])],
+    parameters: [read_only("x", t), read_only("n", :int)],
+    result: :int,
+    body: [
+      when(n.equal(int(0)), [declare("sum", variable("x").add(variable("x"))), return_value(n)]),
+      return_value(call("deepen", [zero(vector(t, 1)), n.subtract(int(1))]).add(int(1))),
+    ],
+  })
+
+  expect machine.evaluate(call("deepen", [int(0), int(30_000)])) == :int(30_000)
 }

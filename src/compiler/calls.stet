@@ -61,6 +61,10 @@ fn Compiler.prepare_call(edit self, name: Text, types: [Type], arguments: [Expr]
   values = List.filled_by(arguments.size, at => @argument(signature.parameters[at], arguments, at))
   known = infer(catalog, @generics, signature, types, values.map(each => each.type))
 
+  // A result can be deeper than any type that's written out.
+  result = signature.result.map(type => substitute(type, known))
+  if result is some(type) { @check_type(type) }
+
   @check_overlaps(arguments, values)
 
   var passed = List<Argument>()
@@ -84,7 +88,7 @@ fn Compiler.prepare_call(edit self, name: Text, types: [Type], arguments: [Expr]
       type_arguments: signature.type_parameters.map(each => known[each.name]),
     },
     arguments: passed,
-    result: signature.result.map(type => substitute(type, known)),
+    result,
   }
 }
 

@@ -9,6 +9,7 @@ import ../bytecode { Argument, Bytecode, Call, Items, Label, Loop, Op, Place, Sl
 import ../catalog { Catalog, check_count, check_same, substitute }
 import ../inference { infer }
 import ../memory { Array }
+import ../nesting { check_nesting }
 import ../word { from_float }
 
 type Compiler {

@@ -1,6 +1,7 @@
 part of compiler
 
 fn Compiler.body(edit self, statements: [Statement]) fails Mistake {
+  check_nesting(statements)
   @block(statements)
   if @result is not none and not always_returns(statements) { fail :missing_return }
 }
