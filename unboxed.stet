@@ -37,7 +37,7 @@ pub type Machine { catalog: Catalog, runtime: Runtime }
 
 pub fn Machine.new(limits: Limits = Limits {}) -> Machine { Machine.tuned(Tuning {}, limits) }
 
-// Tests use these three, to run small scripts in the ways that are meant for large ones.
+// Tests use these four, to run small scripts in the ways that are meant for large ones.
 internal fn Machine.tuned(tuning: Tuning, limits: Limits) -> Machine {
   Machine {
     catalog: Catalog.new(),
@@ -46,6 +46,8 @@ internal fn Machine.tuned(tuning: Tuning, limits: Limits) -> Machine {
 }
 
 internal fn Machine.tally(self) -> Tally { @runtime.fast_loops.tally }
+
+internal fn Machine.lane_steps(self) -> Int { @runtime.fast_loops.lane_steps() }
 
 internal fn Machine.replay_count(self) -> Int { @runtime.lookahead.replay_count }
 

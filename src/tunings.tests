@@ -24,4 +24,6 @@ pub fn tuned_machine(tuning: Tuning, limits: Limits) -> Machine { Machine.tuned(
 
 pub fn tally_of(machine: Machine) -> Tally { machine.tally() }
 
+pub fn lane_steps_of(machine: Machine) -> Int { machine.lane_steps() }
+
 pub fn replays_of(machine: Machine) -> Int { machine.replay_count() }

@@ -90,7 +90,12 @@ pub data Program {
   float_columns: u32 = 0,
 }
 
-pub data Bank { words: List<[Int; lanes]> = [], floats: List<[F64; lanes]> = [] }
+pub data Bank {
+  words: List<[Int; lanes]> = [],
+  floats: List<[F64; lanes]> = [],
+  // Each step that it has run, once for each of its passes, whether or not those were then used.
+  lane_steps: Int = 0,
+}
 
 // A list this long starts on a cache line, and vectors that straddle two lines are a third slower.
 const min_float_columns = 32
@@ -118,6 +123,7 @@ pub simd fn Bank.compute(
 ) -> LaneCount {
   simd512.enable()
   var count: LaneCount = wanted
+  @lane_steps += steps.size * wanted
   edit words = @words[..]
   edit floats = @floats[..]
   for step in steps {

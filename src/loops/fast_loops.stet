@@ -109,6 +109,11 @@ pub fn FastLoops.for_one_core(self) -> FastLoops {
   }
 }
 
+pub fn FastLoops.lane_steps(self) -> Int {
+  ([@banks] + @merge_parts).sum(banks => banks.0.lane_steps + banks.1.lane_steps)
+    + @parts.sum(part => part.bank.lane_steps)
+}
+
 // Makes room for every plan that another has room for.
 pub fn FastLoops.make_room_like(edit self, other: FastLoops) {
   @banks.0.make_room_like(other.banks.0)
