@@ -336,6 +336,7 @@ fn look_at_loop(
 ) -> Pause? {
   stack.allowance -= (fast.tuning.look_every - stack.countdown) * instance.weight
   if stack.allowance < 0 { return :allowance_spent }
+  fast.count_passes(stack.countdown)
   match instance.loops[number].state {
     :planned(plan) if plan.suits(stack.registers[stack.position.window..]) => {
       edit registers =

@@ -87,10 +87,10 @@ pub fn Runtime.run(edit self, catalog: Catalog, script: Bytecode, result: Type?)
     }
 
     @record_lengths(script, stack)
-    @lookahead.end_script()
+    @end_script(stack)
     decode(@descriptors, try id, @memory.words[@memory.stack_start..])
   } catch failure {
-    @lookahead.end_script()
+    @end_script(stack)
     cause: Cause = match failure {
       TooLarge(_) => :too_large
       Cause(cause) => cause
@@ -108,6 +108,11 @@ fn Runtime.start(edit self, catalog: Catalog, script: Bytecode, result_size: u32
   stack.max_registers = @max_call_registers + instance.register_count
   @memory.grow_to(stack.registers[stack_top])
   @install(script_instance, instance, callees)
+}
+
+fn Runtime.end_script(edit self, stack: Stack) {
+  @fast_loops.count_passes(stack.countdown)
+  @lookahead.end_script()
 }
 
 fn Runtime.record_lengths(edit self, script: Bytecode, stack: Stack) {
@@ -179,7 +184,7 @@ fn Runtime.look_at_loop(edit self, number: u32, script: Bytecode, edit stack: St
 
   @instances[instance].loops[number].plan_count += 1
   lengths = if instance == script_instance { near_lengths(script, stack) } else { [] }
-  plan = Plan.new(@instances, instance, number, lengths) catch _ {
+  var plan = Plan.new(@instances, instance, number, lengths) catch _ {
     @instances[instance].loops[number].state = :unsuitable
     return
   }
@@ -188,7 +193,7 @@ fn Runtime.look_at_loop(edit self, number: u32, script: Bytecode, edit stack: St
     @instances[instance].code[stack.position.next] = :enter_loop(number, counter, end)
   }
 
-  @fast_loops.make_room(plan)
+  @fast_loops.adopt((instance, number), edit plan)
   @instances[instance].loops[number].state = :planned(plan)
 }
 

@@ -9,6 +9,9 @@ pub data Tuning {
   // A loop is planned again when a length that its plan assumed has changed, which allocates.
   max_plans: Size = 16,
   min_passes: Size = 6,
+  // The nanoseconds that a new plan may lose, and those that a plan keeps in hand if it can.
+  first_credit: Size = 20_000,
+  reserve: Size = 500_000,
   min_passes_for_cores: Size = 1 << 15,
   // A loop has more parts than most machines have cores, so that none of them waits long.
   parts: Size = 16,

@@ -8,7 +8,9 @@ import ../instructions { Register }
 import ../word { from_float, to_float }
 import ./columns { Bank, Moving, Program, Starts, View, max_anchors, set_starts }
 import ./gate { Limit }
+import ./ledger { Ledger, Outset, Worth }
 import ./linear { Term }
+import ./prices { Price }
 import ./schedule { Column }
 import ./totals { add_floats, add_ints }
 import ./transfer { BlockColumns, LaneCount, lanes, scatter, scatter_block }
@@ -27,6 +29,8 @@ pub data Batch {
   float_totals: List<Total>,
   // Every pass writes these, so only the last one's values matter.
   results: List<(Spot, Column)>,
+  worth: Worth,
+  price: Price = Price {},
 }
 
 // The words that a pass uses in a stream that moves.
@@ -41,31 +45,31 @@ pub data Total { spot: Spot, terms: List<u32> }
 // A home that's the same in every pass.
 pub type Spot = register(Register) | word(Moving)
 
-// Runs up to `passes` passes, which the limits have to allow, and returns how many it did.
+// Runs up to `passes` passes, which the limits have to allow, and returns how many it did. It stops
+// where they're no longer worth running side by side.
 pub fn Batch.run(
   self,
   passes: Int,
   edit registers: [Int],
   edit words: [Int],
   edit bank: Bank,
+  edit ledger: Ledger,
 ) -> Int {
   var starts = [0; max_anchors], done = 0
   set_starts(edit starts, @anchors, registers)
+  ledger.pay_for_setup(@price.setup)
   if not @set_up(edit bank, registers, words, starts) { return 0 }
   while done < passes {
-    var count: LaneCount = bank.compute(
-      @program.steps,
-      View { before: words },
-      [],
-      starts,
-      done,
-      min(lanes, passes - done),
-    )
+    wanted: LaneCount = min(lanes, passes - done)
+    outset = Outset { registers, words, starts }
+    if not ledger.buy_batch(@worth, @price.for_batch(wanted), outset, done, wanted) { break }
+    var count = bank.compute(@program.steps, View { before: words }, [], starts, done, wanted)
     if @goes_on is some(column) { count = bank.words[column][..count].find(0) else count }
     for Total { spot, terms } in @int_totals {
       count = add_ints(spot.get(starts, registers, words), bank.words, terms, count).1
     }
 
+    if count < wanted { ledger.cut_batch(@worth, wanted, count) }
     if count == 0 { break }
     @store(bank, starts, done, count, edit words, 0)
     @update_spots(bank, starts, count, edit registers, edit words)

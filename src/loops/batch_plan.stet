@@ -5,8 +5,10 @@ import ./batch { Batch, Extent, Spot, Store, Total }
 import ./columns { Moving, Step }
 import ./gate { Stream, limits_for, streams_of }
 import ./graph { Graph, Home, NodeId }
+import ./ledger { Survey, Worth, worth_of }
 import ./linear { Linear, Term, Within }
 import ./motion { Motion }
+import ./prices { Price, block_store_time, store_time }
 import ./schedule { Column, Delays, schedule }
 import ./totals { terms_of, users_of }
 import ./trace { Path, Unsuitable }
@@ -39,7 +41,16 @@ pub fn plan_batch(take graph: Graph, paths: [Path]) -> Batch fails Unsuitable {
   planner.add_writes(paths)
   var batch = with_block_stores(planner.finish(paths))
   batch.program.steps = with_prefetches(batch.program.steps)
+  batch.price = price_of(batch)
   batch
+}
+
+fn price_of(batch: Batch) -> Price {
+  var price = Price.of(batch.program)
+  terms = (batch.int_totals + batch.float_totals).sum(total => total.terms.size)
+  price.full += (batch.stores.size + terms) * store_time
+    + batch.block_stores.size * block_store_time
+  price
 }
 
 // Asks for a later batch's items a few at a time, so that memory is kept busy during the
@@ -160,9 +171,41 @@ fn Planner.finish(edit self, paths: [Path]) -> Batch fails Unsuitable {
     int_totals: @locate_totals(columns, false),
     float_totals: @locate_totals(columns, true),
     results: @results.map((home, value) => (spot_of(home, @motion, edit @anchors), columns[value])),
+    worth: @worth(paths, delays),
     anchors: @anchors,
     extents: @extents,
   }
+}
+
+fn Planner.worth(edit self, paths: [Path], delays: Delays) -> Worth {
+  (least, node) = (worth_range(paths).0, @worth_node(paths, 0))
+  if @graph.known(node) is not none { return Worth { least } }
+
+  // It may need a condition that the batch has no use for, and couldn't have worked out.
+  (program, columns) = schedule(@graph, @motion, delays, [node], edit @anchors) catch _ {
+    return Worth { least }
+  }
+
+  Worth {
+    least,
+    survey: Survey { program, column: columns[node].number, price: Price.of(program) },
+  }
+}
+
+// Returns a node for what a pass is worth. It doesn't choose among paths that are worth much the
+// same.
+// allow(may-not-terminate): each step goes to fewer paths.
+fn Planner.worth_node(edit self, paths: [Path], depth: Size) -> NodeId {
+  (least, most) = worth_range(paths)
+  if most <= least + least / 4 { return @graph.constant(least) }
+  (fork, split) = parting(paths, depth)
+  first = @worth_node(paths[..split], fork + 1)
+  @pick(paths[0], fork, first, @worth_node(paths[split..], fork + 1))
+}
+
+fn worth_range(paths: [Path]) -> (Int, Int) {
+  worths = paths.map(path => worth_of(path.time)).sorted()
+  (worths[0], worths[worths.size - 1])
 }
 
 fn Planner.step(self, terms: [Term]) -> Int fails Unsuitable {

@@ -8,16 +8,19 @@ import ./batch { Batch }
 import ./batch_plan { plan_batch }
 import ./columns { Bank }
 import ./gate { Gate, Limit, passes_allowed, word_count }
+import ./ledger { Ledger, LoopId }
 import ./linear { Term }
 import ./merge { Merge }
 import ./merge_plan { plan_merge }
 import ./merge_spread { spread_merge }
 import ./motion { max_passes }
+import ./prices { short_pass_time }
 import ./spread { Part, Spread }
 import ./trace { Room, Trace, Unsuitable, trace_loop }
+import ./transfer { lanes }
 
 // It's only good while the `assumed` registers have those values.
-pub data Plan { gate: Gate, method: Method, assumed: List<(Register, Int)> }
+pub data Plan { gate: Gate, method: Method, assumed: List<(Register, Int)>, account: Size = 0 }
 
 pub type Method = batch(Batch, Spread?) | merge(Merge)
 
@@ -94,37 +97,58 @@ pub type FastLoops {
   banks: (Bank, Bank) = (Bank {}, Bank {}),
   parts: List<Part> = [],
   merge_parts: List<(Bank, Bank)> = [],
+  ledger: Ledger,
+  // The passes that the interpreter was last told to make before it looks at a loop.
+  countdown: Size,
   pub readonly tally: Tally = Tally {},
 }
 
-pub fn FastLoops.new(tuning: Tuning) -> FastLoops { FastLoops { tuning } }
+pub fn FastLoops.new(tuning: Tuning) -> FastLoops {
+  FastLoops { tuning, ledger: Ledger.new(tuning), countdown: tuning.look_every }
+}
 
 pub fn FastLoops.for_one_core(self) -> FastLoops {
-  FastLoops {
-    tuning: Tuning {
-      ..@tuning,
-      min_passes_for_cores: max_passes + 1,
-      min_words_for_cores: 1 << 56,
-    },
-  }
+  FastLoops.new(Tuning {
+    ..@tuning,
+    min_passes_for_cores: max_passes + 1,
+    min_words_for_cores: 1 << 56,
+  })
 }
 
 pub fn FastLoops.lane_steps(self) -> Int {
   ([@banks] + @merge_parts).sum(banks => banks.0.lane_steps + banks.1.lane_steps)
     + @parts.sum(part => part.bank.lane_steps)
+    + @ledger.bank.lane_steps
 }
 
 // Makes room for every plan that another has room for.
 pub fn FastLoops.make_room_like(edit self, other: FastLoops) {
   @banks.0.make_room_like(other.banks.0)
   @banks.1.make_room_like(other.banks.1)
+  @ledger.make_room_like(other.ledger)
 }
 
-pub fn FastLoops.make_room(edit self, plan: Plan) {
+// Makes room for a loop's new plan, and gives it an account.
+pub fn FastLoops.adopt(edit self, id: LoopId, edit plan: Plan) {
+  var credit = 0
   match plan.method {
-    :batch(batch, _) => @banks.0.make_room(batch.program)
+    :batch(batch, _) => {
+      @banks.0.make_room(batch.program)
+      @ledger.make_room(batch.worth)
+
+      // A search mustn't be given up just because its first run happens to be short.
+      if batch.goes_on is not none { credit = batch.price.for_batch(lanes) }
+    }
     :merge(merge) => merge.make_room(edit @banks)
   }
+
+  plan.account = @ledger.open(id, credit)
+}
+
+// The interpreter has stopped counting down, with this many passes left.
+pub inline fn FastLoops.count_passes(edit self, left: Int) {
+  @ledger.pass_time(max(0, @countdown - left) * short_pass_time)
+  @countdown = @tuning.look_every
 }
 
 // The loop has to be at its top. Returns how many passes the interpreter should run before it looks
@@ -137,6 +161,7 @@ pub inline fn FastLoops.run(
   edit registers: [Int],
   edit words: [Int],
 ) -> Size? {
+  if @ledger.is_resting(plan.account) { return @tuning.look_every }
   registers[word_count] = words.size
   if not plan.gate.is_open(registers, room) { return @tuning.look_every }
   match plan.method {
@@ -145,7 +170,9 @@ pub inline fn FastLoops.run(
       passes = min(passes_allowed(batch.limits, registers), allowance / cost)
       if passes >= @tuning.min_passes_for_cores and spread is not none { return none }
       if passes >= @tuning.min_passes {
-        done = batch.run(passes, edit registers, edit words, edit @banks.0)
+        @ledger.begin_run(plan.account)
+        done = batch.run(passes, edit registers, edit words, edit @banks.0, edit @ledger)
+        @ledger.end_run(plan.account)
         allowance -= done * cost
         return @after_batch(done)
       }
@@ -171,9 +198,12 @@ pub fn FastLoops.run_on_cores(
     :batch(batch, some(spread)) => {
       passes = passes_allowed(batch.limits, registers)
       @parts.grow_to(@tuning.parts, Part {})
-      done = spread.run(batch, passes, edit registers, edit words, edit @parts)
+      @ledger.begin_run(plan.account)
+      done = spread.run(batch, passes, edit registers, edit words, edit @parts, edit @ledger)
+      rest = batch.run(passes - done, edit registers, edit words, edit @banks.0, edit @ledger)
+      @ledger.end_run(plan.account)
       @tally.spread += done
-      @after_batch(batch.run(passes - done, edit registers, edit words, edit @banks.0))
+      @after_batch(rest)
     }
     :batch(_, none) => panic("`run` only asks for cores if the plan can use them")
     :merge(merge) => {
@@ -197,5 +227,6 @@ fn FastLoops.after_batch(edit self, done: Int) -> Size {
   @tally.batched += done
 
   // What ends a good run is often just one odd pass.
-  if done >= 4 * @tuning.min_passes { 1 } else { @tuning.look_every }
+  if done >= 4 * @tuning.min_passes { @countdown = 1 }
+  @countdown
 }

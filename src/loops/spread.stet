@@ -8,12 +8,17 @@ import parallel
 import ../word { from_float, to_float }
 import ./batch { Batch, Extent }
 import ./columns { Bank, Moving, Starts, View, max_anchors, set_starts }
+import ./ledger { Ledger, Outset }
 import ./totals { add_floats }
 import ./transfer { LaneCount, lanes, row_size }
 
 // A part's passes, if it has no totals or just one. This bounds the terms that wait to be added.
 const max_part_passes = 8192
 const max_seam_words = 1 << 14
+
+// A package can't ask how many cores there are. Counting on this share of one core's time keeps a
+// loop from being much slower on one, and loses little of its gain on four.
+const percent_on_cores = 40
 
 pub type Spread {
   // The one stream that's stored to, if any. Its step is taken as the size of an item.
@@ -83,6 +88,7 @@ pub fn Spread.run(
   edit registers: [Int],
   edit words: [Int],
   edit parts: [Part],
+  edit ledger: Ledger,
 ) -> Int {
   var starts = [0; max_anchors], done = 0
   set_starts(edit starts, batch.anchors, registers)
@@ -91,12 +97,18 @@ pub fn Spread.run(
   for edit part in parts {
     part.bank.make_room(batch.program)
     part.terms.grow_to(most_batches * @terms.size, [0.0; lanes])
+    ledger.pay_for_setup(batch.price.setup)
     if not batch.set_up(edit part.bank, registers, words, starts) { return 0 }
   }
 
+  cost = batch.price.for_batch(lanes) * percent_on_cores / 100
+
   // allow(may-not-terminate): a round is longer than its overhang.
   loop {
-    size = lanes * min(most_batches, (passes - 1 - done) / (lanes * parts.size))
+    wanted = parts.size * min(most_batches, (passes - 1 - done) / (lanes * parts.size))
+    bought =
+      ledger.buy_batches(batch.worth, cost, Outset { registers, words, starts }, done, wanted)
+    size = lanes * (bought / parts.size)
     if size == 0 { break }
     @run_round(batch, starts, done, size, edit words, edit parts)
     @add_terms(batch, parts, size, starts, edit registers, edit words)

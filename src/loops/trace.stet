@@ -8,6 +8,7 @@ import ../instructions {
 import ./gate { are_bounded, are_met }
 import ./graph { Comparison, FloatOperator, Graph, Home, IntOperator, NodeId }
 import ./linear { Linear, Term, Within, is_between, unbounded }
+import ./prices { time_of }
 
 // A loop that's larger than this isn't worth the time to trace, and is left to the interpreter.
 const max_work = 10_000
@@ -28,6 +29,8 @@ pub data Path {
   scribbles: List<Linear> = [],
   // The work of tracing it, including what it shares with other paths.
   work: Int = 0,
+  // Roughly the nanoseconds that the interpreter takes over it.
+  time: Int = 0,
 }
 
 pub data Condition { node: NodeId, holds: Bool }
@@ -110,6 +113,7 @@ fn Tracer.reaches_top(edit self) -> Bool fails Unsuitable {
     if is_own_frame and not @traced.start <= next < @traced.end { return false }
     instruction = instances[@frame().instance].code[next]
     @frame().next += 1
+    @path.time += time_of(instruction)
     match instruction {
       :repeat(target) if is_own_frame and target == @traced.top => return true
       :count_up(on) if is_own_frame and on.target == @traced.top => {
