@@ -124,6 +124,9 @@ pub type Instruction =
   | repeat(target: u32)
   // The end of a counted loop. It adds 1 to `left`, and jumps if that's still below `right`.
   | count_up(Branch)
+  // Says that the code just before it took about this many nanoseconds. It's only in long stretches
+  // with no loop, whose time a count of passes would miss.
+  | count_time(Int)
   | check_apart(Run, Run, positions: (u32, u32))
   | refuse_call(positions: (u32, u32))
   | call(Call)

@@ -270,6 +270,7 @@ pub fn resume(
           registers[on.left] = count
           if count < registers[on.right] { next = go_around(on.target, edit stack.countdown) }
         }
+        :count_time(time) => fast.count_time(time)
         :check_apart(first, second, positions) => {
           if span(registers, first).overlaps(span(registers, second)) {
             fail :overlapping_arguments(positions.0, positions.1)

@@ -12,6 +12,10 @@ import ./instructions {
   Reference, Register, Row, Rows, Run, Unary, first_argument, first_constant, first_scratch,
   frame_base, stack_top,
 }
+import ./loops/prices { time_of }
+
+// A stretch of code has its time counted once it takes this many nanoseconds.
+const long_stretch = 200
 
 // Where a value lies, and what it is. A local that's in a register has an address too, where it's
 // put while a function has it as a writable argument.
@@ -56,6 +60,8 @@ type Layout {
   // What has to follow the instruction that's being made, to get its answers where they belong.
   afterward: List<Instruction> = [],
   callees: List<Callee>,
+  // The time of the instructions since the last label, or since it was last counted.
+  stretch: Int = 0,
 }
 
 // Each call in the instance has the position of its callee in the list that's returned with it.
@@ -94,7 +100,9 @@ pub fn lay_out(
 
   for op in bytecode.code {
     layout.next_scratch = first_scratch
+    start = layout.instance.code.size
     layout.translate(op)
+    layout.count_time(op, start)
   }
 
   layout.instance.loops = bytecode.loops.map(each => layout.locate_loop(each))
@@ -313,6 +321,17 @@ fn Layout.translate(edit self, op: Op) fails TooLarge {
     :refuse_call(positions) => @emit(:refuse_call(positions))
     :call(number, arguments) => @call(u32(number), arguments.map(each => @locate_argument(each)))
     :return => @emit(:return)
+  }
+}
+
+// Adds the instructions from `start` on, which an op has just become, to the stretch.
+fn Layout.count_time(edit self, op: Op, start: Size) {
+  @stretch += @instance.code[start..].sum(instruction => time_of(instruction))
+  if op is :label(_) | :enter_loop(_) | :count_up(_, _, _) {
+    @stretch = 0  // A jump may come to what's next.
+  } else if @stretch >= long_stretch {
+    @emit(:count_time(@stretch))
+    @stretch = 0
   }
 }
 

@@ -145,6 +145,8 @@ pub fn FastLoops.adopt(edit self, id: LoopId, edit plan: Plan) {
   plan.account = @ledger.open(id, credit)
 }
 
+pub inline fn FastLoops.count_time(edit self, time: Int) { @ledger.pass_time(time) }
+
 // The interpreter has stopped counting down, with this many passes left.
 pub inline fn FastLoops.count_passes(edit self, left: Int) {
   @ledger.pass_time(max(0, @countdown - left) * short_pass_time)

@@ -19,6 +19,7 @@ pub fn time_of(instruction: Instruction) -> Int {
     :divide_floats(on) => 5 + on.size / 4
     :dot_floats(_, _, _, size) => 3 + Int(size)
     :call(_) | :return => 5
+    :count_time(_) => 0
     else => 1
   }
 }

@@ -229,6 +229,7 @@ fn Tracer.follow(edit self, instruction: Instruction) fails Unsuitable {
       callee = @frames.pop() else panic("the loop's own return isn't followed")
       if callee.registers.get(first_argument) is some(result) { @set(callee.result, result) }
     }
+    :count_time(_) => {}
     :take_length(_) => {}  // Nothing on this path has changed it.
     :add_item(_, _, _)
       | :insert(_, _, _, _)
