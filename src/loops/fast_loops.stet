@@ -180,8 +180,13 @@ pub inline fn FastLoops.run(
       }
     }
     :merge(merge) => {
-      done = merge.run(@tuning.min_words_for_cores, edit registers, edit words, edit @banks)
-        else return none
+      done = @run_merge(
+        merge,
+        plan.account,
+        @tuning.min_words_for_cores,
+        edit registers,
+        edit words,
+      ) else return none
       @tally.merged += done
       allowance -= done * merge.item_size
     }
@@ -218,11 +223,25 @@ pub fn FastLoops.run_on_cores(
         edit words,
         edit @merge_parts,
       )
-      @tally.merged += merge.run(Int.max_value(), edit registers, edit words, edit @banks)
+      @tally.merged += @run_merge(merge, plan.account, Int.max_value(), edit registers, edit words)
         else panic("no run is that long")
       @tuning.look_every
     }
   }
+}
+
+inline fn FastLoops.run_merge(
+  edit self,
+  merge: Merge,
+  account: Size,
+  max_words: Int,
+  edit registers: [Int],
+  edit words: [Int],
+) -> Int? {
+  @ledger.begin_run(account)
+  done = merge.run(max_words, edit registers, edit words, edit @banks, edit @ledger)
+  @ledger.end_run(account)
+  done
 }
 
 fn FastLoops.after_batch(edit self, done: Int) -> Size {

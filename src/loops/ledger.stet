@@ -90,6 +90,9 @@ pub inline fn Ledger.end_run(edit self, account: Size) {
 
 pub inline fn Ledger.pay_for_setup(edit self, time: Int) { @run.setup += time }
 
+// For work that's already done. `time` is negative if it was a loss.
+pub inline fn Ledger.earn(edit self, time: Int) { @run.balance += time }
+
 // Where a run of passes starts.
 pub data Outset { registers: [Int], words: [Int], starts: read Starts }
 

@@ -6,7 +6,9 @@ import ../bulk { is_copied }
 import ../instructions { Register }
 import ./columns { Bank, Program, Starts, View, max_anchors, set_starts }
 import ./gate { Limit, all_allow, passes_allowed }
+import ./ledger { Ledger }
 import ./linear { Linear, Term, value_of }
+import ./prices { Price }
 import ./transfer { lanes }
 
 // A pass takes the first side's item if its key is less than the second's.
@@ -23,9 +25,17 @@ pub data Merge {
   // Every key has these bits flipped, which is all of them if the greater one is taken.
   flipped: Int,
   items_are_keys: Bool,
+  // What a pass earns in the ledger.
+  worth: Int,
 }
 
-pub data Side { from: Linear, limits: List<Limit>, keys: Program, key_column: u32 }
+pub data Side { from: Linear, limits: List<Limit>, keys: Program, key_column: u32, price: Price }
+
+// The time that its keys took, if it had `items` and gave some of them. They're worked out ahead.
+inline fn Side.cost(self, items: Int, given: Int) -> Int {
+  batches = max(1, given.ceil_div(lanes - 1))
+  @price.setup + @price.flat * batches + @price.full * min(items, batches * (lanes - 1)) / lanes
+}
 
 // The addresses of each side's next item and of where it goes, or else of where those have to stop.
 pub data Cursors { first: Int, second: Int, to: Int }
@@ -101,6 +111,7 @@ pub fn Merge.run(
   edit registers: [Int],
   edit words: [Int],
   edit banks: (Bank, Bank),
+  edit ledger: Ledger,
 ) -> Int? {
   (start, end) = @bounds(registers, words.size)
   if not start.is_before(end) { return 0 }
@@ -108,7 +119,11 @@ pub fn Merge.run(
   (firsts, seconds) = if @items_are_keys {
     merge_words(edit words, start, end)
   } else {
-    @merge_in_place(registers, edit words, edit banks, start, end)
+    given = @merge_in_place(registers, edit words, edit banks, start, end)
+    cost = @first.cost((end.first - start.first) / @item_size, given.0)
+      + @second.cost((end.second - start.second) / @item_size, given.1)
+    ledger.earn((given.0 + given.1) * @worth - cost)
+    given
   }
 
   @advance(edit registers, firsts, seconds)

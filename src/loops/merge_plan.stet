@@ -3,9 +3,11 @@
 
 import ./gate { Limit, Stream, simplified, streams_of }
 import ./graph { Graph, Home, NodeId }
+import ./ledger { worth_of }
 import ./linear { Linear, Term, Within }
 import ./merge { Merge, Side }
 import ./motion { Motion }
+import ./prices { Price }
 import ./schedule { schedule }
 import ./trace { Condition, Path, Unsuitable }
 
@@ -106,6 +108,7 @@ fn Pair.merge(self, graph: Graph, first_key: NodeId, second_key: NodeId, flipped
       and flipped == 0
       and graph.node(first_key) == :initial(:memory(@first.from))
       and graph.node(second_key) == :initial(:memory(@second.from)),
+    worth: worth_of(min(@first.path.time, @second.path.time)),
   }
 
   for (range, is_within) in simplified(@bounds(graph)) {
@@ -165,5 +168,5 @@ fn side_of(
   motion.counters.retain((register, _) => not other.motion.written.has(Home.register(register)))
   if motion.step(own.from.terms) is none { fail Unsuitable {} }
   (keys, columns) = schedule(graph, motion, Map(), [key], edit anchors)
-  Side { from: own.from, limits: [], keys, key_column: columns[key].number }
+  Side { from: own.from, limits: [], keys, key_column: columns[key].number, price: Price.of(keys) }
 }
