@@ -2,6 +2,7 @@
 // should only be done where enough of them do.
 
 import random
+import sim
 import unboxed { Machine }
 import unboxed/script {
   Expr, Function, Statement, append, array, assign, both, call, declare, float, for_range, int,
@@ -251,4 +252,16 @@ test "a merge that ends at once doesn't keep working out costly keys for a batch
   machine.run([for_range("i", int(0), int(merges), [merge])])
   expect tally_of(machine).merged > 0
   expect lane_steps_of(machine) <= fair_steps * merges * 2 * sine_count
+}
+
+// Each script's own loops are planned afresh. Each step of a plan allocates, so the bytes stand for
+// its time as well.
+test "a short sweep doesn't take longer to plan for a costly part that it never reaches" {
+  var machine = machine_where(each(5000, 20_000), _ => false)
+  [cheap, dear] = [10, 1000].map(count => {
+    script = [each_item([when(is_negative(item), [sines(item, count)])])]
+    sim.bytes_allocated(() => { machine.run(script) })
+  }) else panic("there are two")
+
+  expect dear <= 2 * cheap
 }
