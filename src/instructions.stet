@@ -162,6 +162,10 @@ pub data Loop {
   kept_words: List<(u32, u32)>,
   state: LoopState = :watched(0),
   plan_count: Size = 0,
+  // When it was first looked at, by the ledger's clock, and how long it has to be watched from
+  // then.
+  first_seen: Int? = none,
+  min_watch: Int = 0,
 }
 
 pub type LoopState = watched(looks: Size) | planned(Plan) | unsuitable

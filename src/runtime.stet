@@ -14,6 +14,7 @@ import ./interpreter { OutOfReach, Stack, resume }
 import ./layout { Callee, Routine, lay_out }
 import ./lookahead { Lookahead, large_calls }
 import ./loops/fast_loops { FastLoops, Plan }
+import ./loops/trace { TooSoon, Unsuitable }
 import ./memory { Memory }
 import ./tuning { Tuning }
 import ./values { Value, decode }
@@ -170,25 +171,40 @@ fn Runtime.finish(edit self, catalog: Catalog, script: Bytecode, edit stack: Sta
 
 fn Runtime.look_at_loop(edit self, number: u32, script: Bytecode, edit stack: Stack) {
   (instance, tuning) = (stack.position.instance, copy @fast_loops.tuning)
-  if edit @instances[instance].loops[number].state is :watched(looks)
-      and looks < tuning.looks_before_plan {
+  now = @fast_loops.ledger.clock
+  edit busy = @instances[instance].loops[number]
+  first_seen = busy.first_seen else now
+  busy.first_seen = first_seen
+  watch = now - first_seen
+  if edit busy.state is :watched(looks)
+      and (looks < tuning.looks_before_plan or watch < busy.min_watch) {
     looks += 1
     stack.countdown = tuning.look_every
     return
   }
 
-  if @instances[instance].loops[number].plan_count == tuning.max_plans {
-    @instances[instance].loops[number].state = :unsuitable
+  if busy.plan_count == tuning.max_plans {
+    busy.state = :unsuitable
+    return
+  }
+
+  // A loop that has had a plan doesn't wait for its next.
+  may_wait = busy.plan_count == 0 and tuning.watch_per_part > 0
+  max_parts = if may_wait { watch / tuning.watch_per_part } else { Int.max_value() }
+  lengths = if instance == script_instance { near_lengths(script, stack) } else { [] }
+  var plan = Plan.new(@instances, instance, number, lengths, max_parts) catch failure {
+    edit unplanned = @instances[instance].loops[number]
+    match failure {
+      Unsuitable(_) => unplanned.state = :unsuitable
+
+      // Waiting several times as long keeps the tries that fail from adding up to much.
+      TooSoon(_) => unplanned.min_watch = 4 * (max_parts + 1) * tuning.watch_per_part
+    }
+
     return
   }
 
   @instances[instance].loops[number].plan_count += 1
-  lengths = if instance == script_instance { near_lengths(script, stack) } else { [] }
-  var plan = Plan.new(@instances, instance, number, lengths) catch _ {
-    @instances[instance].loops[number].state = :unsuitable
-    return
-  }
-
   if plan.span() is some((counter, end)) {
     @instances[instance].code[stack.position.next] = :enter_loop(number, counter, end)
   }

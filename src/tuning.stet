@@ -6,6 +6,9 @@ pub data Tuning {
   look_every: Size = 251,
   // A plan can take as long to make as a few thousand passes do.
   looks_before_plan: Size = 16,
+  // It takes longer for each pass of an inner loop that it unrolls, and each long stretch of code.
+  // A loop is watched for this many nanoseconds for each of those, which it may seldom reach.
+  watch_per_part: Size = 1000,
   // A loop is planned again when a length that its plan assumed has changed, which allocates.
   max_plans: Size = 16,
   min_passes: Size = 6,

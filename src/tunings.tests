@@ -8,7 +8,7 @@ pub type Tally = fast_loops.Tally
 pub type Tuning = tuning.Tuning
 
 // One plans every loop at its second pass, and the other leaves them all to the interpreter.
-pub const eager = Tuning { look_every: 1, looks_before_plan: 0, min_passes: 1 }
+pub const eager = Tuning { look_every: 1, looks_before_plan: 0, watch_per_part: 0, min_passes: 1 }
 pub const interpreted = Tuning { look_every: 1 << 56, min_call_words: 1 << 56 }
 
 pub const on_cores = Tuning { ..eager, min_passes_for_cores: 1, min_words_for_cores: 4, parts: 2 }

@@ -16,7 +16,7 @@ import ./merge_spread { spread_merge }
 import ./motion { max_passes }
 import ./prices { short_pass_time }
 import ./spread { Part, Spread }
-import ./trace { Room, Trace, Unsuitable, trace_loop }
+import ./trace { Room, TooSoon, Trace, Unsuitable, trace_loop }
 import ./transfer { lanes }
 
 // It's only good while the `assumed` registers have those values.
@@ -32,10 +32,19 @@ pub fn Plan.new(
   instance: u32,
   number: u32,
   lengths: [(Register, Int)],
-) -> Plan fails Unsuitable {
+  max_parts: Int,
+) -> Plan fails Unsuitable | TooSoon {
   by_size = lengths.sorted_by(((_, length)) => length)
   for count in 0..=by_size.size {
-    return Plan.assuming(instances, instance, number, by_size[..count]) catch _ { continue }
+    return Plan.assuming(
+      instances,
+      instance,
+      number,
+      by_size[..count],
+      max_parts,
+    ) catch Unsuitable(_) {
+      continue
+    }
   }
 
   fail Unsuitable {}
@@ -46,9 +55,10 @@ fn Plan.assuming(
   instance: u32,
   number: u32,
   assumed: [(Register, Int)],
-) -> Plan fails Unsuitable {
+  max_parts: Int,
+) -> Plan fails Unsuitable | TooSoon {
   traced = instances[instance].loops[number]
-  Trace { graph, paths, room } = trace_loop(instances, instance, traced, assumed)
+  Trace { graph, paths, room } = trace_loop(instances, instance, traced, assumed, max_parts)
   method = Method.merge(plan_merge(graph, paths)) catch _ {
     batch = plan_batch(graph, paths)
     Method.batch(batch, Spread.of(batch))
@@ -97,7 +107,7 @@ pub type FastLoops {
   banks: (Bank, Bank) = (Bank {}, Bank {}),
   parts: List<Part> = [],
   merge_parts: List<(Bank, Bank)> = [],
-  ledger: Ledger,
+  pub readonly ledger: Ledger,
   // The passes that the interpreter was last told to make before it looks at a loop.
   countdown: Size,
   pub readonly tally: Tally = Tally {},

@@ -32,7 +32,7 @@ pub type Ledger {
   tuning: Tuning,
   accounts: Map<LoopId, Account> = Map(),
   // Roughly the least time that the interpreter can have run for.
-  clock: Int = 0,
+  pub readonly clock: Int = 0,
   // When the latest rest ends. They come one after another, so no time makes up for two losses.
   booked_until: Int = 0,
   pub readonly bank: Bank = Bank {},

@@ -31,6 +31,8 @@ pub data Path {
   work: Int = 0,
   // Roughly the nanoseconds that the interpreter takes over it.
   time: Int = 0,
+  // The passes of inner loops, and the long stretches of code, that it goes through.
+  part_count: Int = 0,
 }
 
 pub data Condition { node: NodeId, holds: Bool }
@@ -45,6 +47,9 @@ pub data Trace { graph: Graph, paths: List<Path>, room: Room }
 // The loop does something that only the interpreter can.
 pub data Unsuitable {}
 
+// A path has more parts than it's worth tracing yet.
+pub data TooSoon {}
+
 // A call that's in progress. Its frame ends `frame_end` words above the loop's `stack_top`.
 data Frame {
   instance: u32,
@@ -57,6 +62,7 @@ data Frame {
 type Tracer {
   instances: [Instance],
   traced: read Loop,
+  max_parts: Int,
   graph: Graph = Graph.new(),
   room: Room = Room {},
   work: Int = 0,
@@ -73,8 +79,9 @@ pub fn trace_loop(
   instance: u32,
   traced: Loop,
   assumed: [(Register, Int)] = [],
-) -> Trace fails Unsuitable {
-  var tracer = Tracer { instances, traced }, paths = List<Path>()
+  max_parts: Int = max_work,
+) -> Trace fails Unsuitable | TooSoon {
+  var tracer = Tracer { instances, traced, max_parts }, paths = List<Path>()
   var registers = tracer.constants(instance)
   for (register, word) in assumed { registers[register] = tracer.graph.constant(word) }
   tracer.pending.push((Path {}, [Frame { instance, next: traced.top, registers }]))
@@ -103,7 +110,7 @@ fn Tracer.spend(edit self, work: Int) fails Unsuitable {
 
 fn Tracer.frame(self) -> edit Frame { @frames[@frames.size - 1] }
 
-fn Tracer.reaches_top(edit self) -> Bool fails Unsuitable {
+fn Tracer.reaches_top(edit self) -> Bool fails Unsuitable | TooSoon {
   instances = @instances
 
   // allow(may-not-terminate): `spend` fails after `max_work` steps.
@@ -130,6 +137,9 @@ fn Tracer.reaches_top(edit self) -> Bool fails Unsuitable {
         | :refuse_call(_) => return false
       else => @follow(instruction)
     }
+
+    if instruction is :count_up(_) | :count_time(_) { @path.part_count += 1 }
+    if @path.part_count > @max_parts { fail TooSoon {} }
   }
 }
 
