@@ -7,11 +7,23 @@ import ./tuning
 pub type Tally = fast_loops.Tally
 pub type Tuning = tuning.Tuning
 
-// One plans every loop at its second pass, and the other leaves them all to the interpreter.
-pub const eager = Tuning { look_every: 1, looks_before_plan: 0, watch_per_part: 0, min_passes: 1 }
+// One plans every loop at its second pass, and runs it that way whatever that costs. The other
+// leaves them all to the interpreter.
+pub const eager = Tuning {
+  look_every: 1,
+  looks_before_plan: 0,
+  watch_per_part: 0,
+  min_passes: 1,
+  first_credit: 1 << 50,
+  reserve: 1 << 48,
+}
+
 pub const interpreted = Tuning { look_every: 1 << 56, min_call_words: 1 << 56 }
 
 pub const on_cores = Tuning { ..eager, min_passes_for_cores: 1, min_words_for_cores: 4, parts: 2 }
+
+// A plan surveys any batch that might not pay, and stops at the first that doesn't.
+pub const thrifty = Tuning { ..on_cores, first_credit: 0 }
 
 pub const with_helpers = Tuning {
   ..eager,

@@ -7,7 +7,7 @@ import unboxed/script {
   Function, Statement, Type, assign, call, declare, float, for_range, int, make, read_only, array,
   perform, writable, return_value, variable, vector, when, zero,
 }
-import ../src/tunings { Tally, Tuning, eager, interpreted, on_cores, tally_of }
+import ../src/tunings { Tally, Tuning, eager, interpreted, on_cores, tally_of, thrifty }
 import ./fixtures { make_vec3, new_machine, pair }
 import ./plain { PlainMachine }
 import ./random_loops { exchange, loop_arrays, random_loop }
@@ -61,7 +61,7 @@ fn compare_with_interpreter(seed: u32, length: Size, tuning: Tuning) -> Tally {
 
 test "a random loop does what the interpreter does" (seed: u32, extra: u8) {
   set_time_limit(120s)
-  _ = compare_with_interpreter(seed, 6 + Int(extra), each(eager, on_cores))
+  _ = compare_with_interpreter(seed, 6 + Int(extra), each(eager, on_cores, thrifty))
 }
 
 test "many random loops are mostly run side by side" {
@@ -76,6 +76,16 @@ test "many random loops are spread over the cores" {
   set_time_limit(120s)
   tallies = List.filled_by(1500, seed => compare_with_interpreter(u32(seed + 2000), 262, on_cores))
   expect tallies.count(tally => tally.spread > 100) > 100
+}
+
+test "many random loops stop running side by side where that wouldn't pay" {
+  set_time_limit(120s)
+  passes = List.filled_by(1000, seed => [thrifty, on_cores].map(tuning => {
+    tally = compare_with_interpreter(u32(seed + 4000), 400, tuning)
+    tally.batched + tally.spread
+  }))
+
+  expect passes.count(both => 0 < both[0] < both[1] * 3 / 4) > 10
 }
 
 test "a random loop does what the plain version does" (seed: u32) {

@@ -3,13 +3,13 @@
 
 import random
 import sim
-import unboxed { Machine }
+import unboxed { Limits, Machine }
 import unboxed/script {
   Expr, Function, Statement, append, array, assign, both, call, declare, float, for_range, int,
   opposite, perform, read_only, resizable, return_value, set_length, variable, when, while_true,
   writable,
 }
-import ../src/tunings { lane_steps_of, tally_of }
+import ../src/tunings { Tuning, interpreted, lane_steps_of, tally_of, tuned_machine }
 
 const xs = variable("xs")
 const i = variable("i")
@@ -146,8 +146,9 @@ fn Shape.body(self, is_written_out: Bool) -> List<Statement> {
   }
 }
 
-fn with_sweep(shape: Shape, is_written_out: Bool) -> Machine {
-  var machine = machine_where(length, _ => false)
+fn with_sweep(shape: Shape, is_written_out: Bool, tuning: Tuning = Tuning {}) -> Machine {
+  var machine = tuned_machine(tuning, Limits {})
+  machine.add_array("xs", :float, length)
   machine.add_array("others", :float, 0, room: length)
   machine.define(Function {
     name: "sweep",
@@ -216,6 +217,21 @@ test "a loop gains again once its costly part is reached by most passes" {
   before = fast_passes(machine)
   _ = sweep(edit machine, all_negative)
   expect fast_passes(machine) - before > length * 9 / 10
+}
+
+test "a loop that keeps starting and stopping leaves what the interpreter does" {
+  set_time_limit(120s)
+  (shape, is_written_out) = (each(Shape.all), each(false, true))
+  var fast = with_sweep(shape, is_written_out)
+  var slow = with_sweep(shape, is_written_out, interpreted)
+  for pattern in [Pattern { run: 2000, rarity: 2 }, Pattern { run: 100, rarity: 10 }] {
+    _ = (sweep(edit fast, pattern), sweep(edit slow, pattern))
+    for name in ["xs", "others"] {
+      expect fast.read_floats(name, []) == slow.read_floats(name, [])
+    }
+  }
+
+  expect fast_passes(fast) > 0
 }
 
 test "a merge that ends at once doesn't keep working out costly keys for a batch of items" {
