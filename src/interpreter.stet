@@ -270,7 +270,13 @@ pub fn resume(
           registers[on.left] = count
           if count < registers[on.right] { next = go_around(on.target, edit stack.countdown) }
         }
-        :count_time(time) => fast.count_time(time)
+        :count_time(time) => {
+          fast.count_time(time)
+
+          // Staying in the inner loop made other instructions a tenth slower, as it was compiled.
+          stack.position.next = next
+          break
+        }
         :check_apart(first, second, positions) => {
           if span(registers, first).overlaps(span(registers, second)) {
             fail :overlapping_arguments(positions.0, positions.1)
