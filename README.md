@@ -204,6 +204,13 @@ an index that's read from an array or multiplies two variables, and a loop that 
 another loop of unknown length in it, though that inner loop may still be fast. So is a loop whose
 passes each hold hundreds of numbers at once.
 
+Passes that run side by side all work out both sides of each branch, and carry on past a `break`. So
+the machine estimates what that costs and what it saves, and interprets a loop for as long as too few
+of its passes reach a costly part, or it keeps ending early. It goes back to the faster way when the
+data changes. A busy loop should therefore take at most about twice as long as interpreting it would,
+apart from a millisecond or so when it's planned or its data changes. A package can't read the clock or
+count the cores, so the estimates are fixed, and a long loop is taken to have two or three cores.
+
 A loop that resizes nothing is as fast on a resizable array as on any other. In one that may resize,
 the passes that do are interpreted, and the others are run side by side on one core. A call with a
 resizable argument is never made early, though the calls inside it may be. An inner loop over a short
@@ -324,10 +331,16 @@ the rules in NOTES.md are, as a whole, only tested:
   that a helper takes, or with a deep recursion, beyond that recursion's own stack.
 - Loops over vectors of up to 27,000 Floats are cheap to plan, and a guessed call that would never
   end is soon given up.
+- Loops of seven shapes, whose costly part is reached from never to always, do work in proportion to
+  what their passes need. That counts steps, and no test judges a time.
+- Each pair of an item's parts is tried with one read while the other is written.
+- Recursions of many widths stop at the bound on registers, and random nestings of provided operations
+  are cheap to check.
 - Each kind of syntax and type is nested 10,000 deep, and far beyond the limit, in a built program.
-- Only four scripts in test/ use real threads. Two compare the demo's functions with compiled
+- Only five scripts in test/ use real threads. Two compare the demo's functions with compiled
   Stet on two million items, and the benchmark's on fewer. The third has loops, a merge and series of
   calls that fault or are refused for an overlap, and compares what's left with the interpreter's.
-  The fourth resizes arrays of millions of particles, and inserts in one.
+  The fourth resizes arrays of millions of particles, and inserts in one. The fifth has loops with
+  a costly part, on two million items.
 
 Each access to the machine's memory is also checked against its bounds at run time.
