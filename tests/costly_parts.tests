@@ -9,7 +9,7 @@ import unboxed/script {
   opposite, perform, read_only, resizable, return_value, set_length, variable, when, while_true,
   writable,
 }
-import ../src/tunings { Tuning, interpreted, lane_steps_of, tally_of, tuned_machine }
+import ../src/tunings { Tuning, eager, interpreted, lane_steps_of, tally_of, tuned_machine }
 
 const xs = variable("xs")
 const i = variable("i")
@@ -217,6 +217,43 @@ test "a loop gains again once its costly part is reached by most passes" {
   before = fast_passes(machine)
   _ = sweep(edit machine, all_negative)
   expect fast_passes(machine) - before > length * 9 / 10
+}
+
+// A negative item needs 7 of the 20 steps, and a positive one needs 1. Finding that out takes as
+// long as the steps themselves.
+fn with_solver(tuning: Tuning, per_loop: Int) -> Machine {
+  var machine = tuned_machine(tuning, Limits {})
+  machine.add_array("xs", :float, length)
+  machine.add_array("others", :float, 0)
+  step = [assign(item, call("sin", [item])), when(float(-0.55).less(item), [:break])]
+  start = variable("loop").multiply(int(per_loop))
+  machine.define(Function {
+    name: "sweep",
+    parameters: [writable("xs", array(:float)), resizable("others", array(:float))],
+    body: [
+      for_range("loop", int(0), int(length / per_loop), [
+        for_range("i", start, start.add(int(per_loop)), [for_range("k", int(0), int(20), step)]),
+      ]),
+    ],
+  })
+
+  machine
+}
+
+test "a loop whose conditions are themselves costly keeps its gain, or stops if it has none" {
+  set_time_limit(120s)
+  per_loop = each(50, 2000, length)
+  var machine = with_solver(Tuning {}, per_loop), unchecked = with_solver(eager, per_loop)
+  _ = (sweep(edit machine, all_negative), sweep(edit unchecked, all_negative))
+  (passes, steps) = (fast_passes(machine), lane_steps_of(machine))
+  _ = sweep(edit machine, all_negative)
+  expect fast_passes(machine) - passes > length * 9 / 10
+  expect lane_steps_of(machine) - steps < lane_steps_of(unchecked) * 11 / 10
+
+  for _ in 0..2 { _ = sweep(edit machine, patterns[0]) }
+  before = fast_passes(machine)
+  _ = sweep(edit machine, patterns[0])
+  expect fast_passes(machine) - before < length / 10
 }
 
 test "a loop that keeps starting and stopping leaves what the interpreter does" {

@@ -23,10 +23,22 @@ pub fn worth_of(interpreter_time: Int) -> Int { interpreter_time + interpreter_t
 // A rest is this many times as long as what was lost.
 const rest_ratio = 8
 
+// A survey that's costly itself is only made of a sample. Its answer then stands for the batches
+// that follow, until those have cost this many times as much.
+const sample_ratio = 16
+
 // An instance, and the number of one of its loops.
 pub type LoopId = (u32, u32)
 
-data Account { balance: Int, rests_until: Int = 0 }
+data Account {
+  balance: Int = 0,
+  rests_until: Int = 0,
+  // The passes that it has bought since it last couldn't afford a batch.
+  streak: Int = 0,
+  // What a pass earned in the latest survey, and how many more are taken to earn the same.
+  sampled_worth: Int = 0,
+  trusted: Int = 0,
+}
 
 pub type Ledger {
   tuning: Tuning,
@@ -36,19 +48,25 @@ pub type Ledger {
   // When the latest rest ends. They come one after another, so no time makes up for two losses.
   booked_until: Int = 0,
   pub readonly bank: Bank = Bank {},
-  run: Run = Run { balance: 0 },
+  run: Run = Run {},
 }
 
-// The run of passes that's in progress. Its `setup` is only charged at its end, since stopping
-// wouldn't get that back. The bank has the worth of the first `surveyed` passes of its latest
-// batch.
-data Run { balance: Int, setup: Int = 0, is_survey_set_up: Bool = false, surveyed: LaneCount = 0 }
+// The run of passes that's in progress.
+data Run {
+  account: Account = Account {},
+  // This is only charged at the run's end, since stopping wouldn't get it back.
+  setup: Int = 0,
+  is_survey_set_up: Bool = false,
+  // The bank has the worth of this many of the latest batch's passes, and each other earns `rate`.
+  surveyed: LaneCount = 0,
+  rate: Int = 0,
+}
 
 pub fn Ledger.new(tuning: Tuning) -> Ledger { Ledger { tuning } }
 
 // Gives a loop a new account in place of any that it had, and returns its number.
 pub fn Ledger.open(edit self, id: LoopId, credit: Int) -> Size {
-  number = @accounts.position_or_insert(id, Account { balance: 0 })
+  number = @accounts.position_or_insert(id, Account {})
   @accounts.value_at(number) = Account { balance: @tuning.first_credit + credit }
   number
 }
@@ -73,12 +91,13 @@ pub inline fn Ledger.is_resting(self, account: Size) -> Bool {
 }
 
 pub inline fn Ledger.begin_run(edit self, account: Size) {
-  @run = Run { balance: @accounts.value_at(account).balance }
+  @run = Run { account: @accounts.value_at(account) }
 }
 
 pub inline fn Ledger.end_run(edit self, account: Size) {
-  balance = @run.balance - @run.setup
+  balance = @run.account.balance - @run.setup
   edit own = @accounts.value_at(account)
+  own = @run.account
 
   // What was saved long ago mustn't pay for much once the data has changed.
   own.balance = balance.clamp(0, 2 * @tuning.reserve)
@@ -91,14 +110,13 @@ pub inline fn Ledger.end_run(edit self, account: Size) {
 pub inline fn Ledger.pay_for_setup(edit self, time: Int) { @run.setup += time }
 
 // For work that's already done. `time` is negative if it was a loss.
-pub inline fn Ledger.earn(edit self, time: Int) { @run.balance += time }
+pub inline fn Ledger.earn(edit self, time: Int) { @run.account.balance += time }
 
 // Where a run of passes starts.
 pub data Outset { registers: [Int], words: [Int], starts: read Starts }
 
 // Settles for a batch of `count` passes, from `pass` on, unless that would leave a debt. They're
-// taken to earn the least that they could, and are only surveyed if that would eat into the
-// reserve.
+// taken to earn the least that they could, unless that would eat into the reserve.
 pub inline fn Ledger.buy_batch(
   edit self,
   worth: Worth,
@@ -107,15 +125,26 @@ pub inline fn Ledger.buy_batch(
   pass: Int,
   count: LaneCount,
 ) -> Bool {
-  @run.surveyed = 0
+  (@run.surveyed, @run.rate) = (0, worth.least)
   risk = cost - worth.least * count
-  if risk > 0 and @run.balance - risk < @tuning.reserve and worth.survey is some(survey) {
-    @survey(survey, outset, pass, count)
+  if risk > 0 and @run.account.balance - risk < @tuning.reserve and worth.survey is some(survey) {
+    if @run.account.trusted > 0 {
+      @run.rate = @run.account.sampled_worth
+    } else {
+      @survey(survey, cost, outset, pass, count)
+    }
   }
 
-  balance = @run.balance + @earnings(worth, count) - cost
-  if balance < 0 { return false }
-  @run.balance = balance
+  balance = @run.account.balance + @earnings(worth, count) - cost
+  edit account = @run.account
+  if balance < 0 {
+    (account.streak, account.trusted) = (0, 0)
+    return false
+  }
+
+  account.balance = balance
+  account.streak += count
+  account.trusted -= count
   true
 }
 
@@ -129,7 +158,7 @@ pub fn Ledger.buy_batches(
   wanted: Int,
 ) -> Int {
   if worth.least * lanes >= cost {
-    @run.balance += wanted * (worth.least * lanes - cost)
+    @run.account.balance += wanted * (worth.least * lanes - cost)
     return wanted
   }
 
@@ -142,10 +171,17 @@ pub fn Ledger.buy_batches(
 
 // Only `done` of the latest batch's passes turned out to be of use.
 pub inline fn Ledger.cut_batch(edit self, worth: Worth, count: LaneCount, done: LaneCount) {
-  @run.balance -= @earnings(worth, count) - @earnings(worth, done)
+  @run.account.balance -= @earnings(worth, count) - @earnings(worth, done)
 }
 
-fn Ledger.survey(edit self, survey: Survey, outset: Outset, pass: Int, count: LaneCount) {
+fn Ledger.survey(
+  edit self,
+  survey: Survey,
+  cost: Int,
+  outset: Outset,
+  pass: Int,
+  count: LaneCount,
+) {
   Outset { registers, words, starts } = outset
   if not @run.is_survey_set_up {
     _ = @bank.compute(survey.program.setup, View { before: words }, registers, starts, 0, lanes)
@@ -155,13 +191,21 @@ fn Ledger.survey(edit self, survey: Survey, outset: Outset, pass: Int, count: La
 
   @run.surveyed =
     @bank.compute(survey.program.steps, View { before: words }, [], starts, pass, count)
-  @run.balance -= survey.price.for_batch(count)
+
+  // A young streak trusts its samples for less, since it may have begun in a short cluster. The few
+  // extra surveys are part of its setup.
+  price = survey.price.for_batch(count)
+  edit account = @run.account
+  (fair, safe) = (price * sample_ratio / cost * count, count + account.streak / 2)
+  account.sampled_worth = @bank.words[survey.column][..@run.surveyed].sum() / count
+  account.trusted = min(fair, safe)
+  if safe < fair { @run.setup += price } else { account.balance -= price }
 }
 
 // What the first `count` passes of the latest batch earn.
 inline fn Ledger.earnings(self, worth: Worth, count: LaneCount) -> Int {
   known = min(count, @run.surveyed)
-  rest = worth.least * (count - known)
+  rest = @run.rate * (count - known)
   if known > 0 and worth.survey is some(survey) {
     rest + @bank.words[survey.column][..known].sum()
   } else {
