@@ -48,6 +48,7 @@ pub fn check_nesting(body: [Statement], level: Int = 0) fails Mistake {
   }
 }
 
+// allow(may-not-terminate): each step goes one level down, and `check_level` limits that.
 fn check_expr(expr: Expr, level: Int) fails Mistake {
   check_level(level)
   inner = level + 1
