@@ -3,9 +3,9 @@
 ## Open questions
 - On one core, may a long loop take somewhat more than twice as long as interpreting it? A package
   can't count the cores, so a loop is spread if it would gain on two and a half. That's wrong both
-  ways for a narrow range of data, such as when one item in a dozen gets the sines. One core then takes
-  up to about 2.5 times as long as the interpreter, or four cores miss a gain of up to about half. A
-  count of cores in `Limits` would settle it.
+  ways for a narrow range of data, such as when one item in a dozen gets the sines. One core then
+  takes up to about 2.5 times as long as the interpreter, or four cores about twice as long as
+  they'd need to. A count of cores in `Limits` would settle it.
 
 ## Rules that must always hold
 1. What I assign is a copy. It has the value that the source had before the assignment, even if the
@@ -78,13 +78,13 @@
   to plan a busy loop, and keeps up to 8 MB for the cores, which later loops reuse. A series of
   large calls, such as a sort's, borrows up to 32 MB until its script ends, if `Limits.max_words` has
   that to spare, and makes a few small allocations for each of those calls.
-- The bound on registers leaves out the script's own, and counts at least 256 for the innermost call.
-  They aren't among the `words_in_use`. A call that's also too deep faults for its depth.
-- Checking a type's provided operations takes no longer for a level than for the one inside it, unless
-  they ask for fields, which are compared whole.
-- A record that's too deep is refused when it's defined. A function that calls itself with ever deeper
-  types isn't held to `max_nesting`, but only to the limits on its calls.
-- Scripts are trusted, so nothing limits their layouts or the cost of checking them. Twenty calls that
-  each make a pair of the last result take 850 MB to check, and 2,000 that each put it in a vector take
-  390 MB, which grows with the square of their number.
+- The bound on registers leaves out the script's own, and counts at least 256 for the innermost
+  call. They aren't among the `words_in_use`. A call that's also too deep faults for its depth.
+- Checking a type's provided operations takes no longer for a level than for the one inside it,
+  unless they ask for fields, which are compared whole.
+- A record that's too deep is refused when it's defined. A function that calls itself with ever
+  deeper types isn't held to `max_nesting`, but only to the limits on its calls.
+- Scripts are trusted, so nothing limits their layouts or the cost of checking them. Twenty calls
+  that each make a pair of the last result take 850 MB to check, and 2,000 that each put it in a
+  vector take 390 MB, which grows with the square of their number.
 - A large script, or a large column, may use every core. `STET_CORES` limits that.

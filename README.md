@@ -123,8 +123,8 @@ fn main() {
 
 ## When a read-only argument is copied
 A read-only value reaches its function as it was when its argument was evaluated. It's passed where
-it lies, unless the call or a later argument writes a part of the same variable that might overlap it.
-Then all of it is copied for each call, which takes time and room in the caller's frame. That's
+it lies, unless the call or a later argument writes a part of the same variable that might overlap
+it. Then all of it is copied for each call, which takes time and room in the caller's frame. That's
 decided by the names of the fields alone, and never by the indexes.
 
 | Call | Its read-only argument |
@@ -135,11 +135,11 @@ decided by the names of the fields alone, and never by the indexes.
 | `push(ws[0].grid[i], ws[1].grid)` | is copied, since only the indexes differ |
 | `push(w.xs[i], w)` | is copied, since it holds the field that's written |
 
-To avoid a large copy, pass just the fields that the function reads, or keep what it writes in another
-field or variable. For an array parameter, you can also pass a slice of the vector. An array or a slice
-is never copied, so a call that would write a part of it is refused. And it shows what a later argument
-wrote to it, while a whole vector doesn't: if `set` changes `a[0]`, then `first(a, set(a))` gives the
-new item for an array or a slice, and the old one for a vector.
+To avoid a large copy, pass just the fields that the function reads, or keep what it writes in
+another field or variable. For an array parameter, you can also pass a slice of the vector. An array
+or a slice is never copied, so a call that would write a part of it is refused. And it shows what a
+later argument wrote to it, while a whole vector doesn't: if `set` changes `a[0]`, then
+`first(a, set(a))` gives the new item for an array or a slice, and the old one for a vector.
 
 ## The calls
 script.stet has the calls that build types and code, and unboxed.stet has the machine's.
@@ -177,16 +177,16 @@ Code whose types are wrong fails with `Invalid`, before any of it runs. A script
 it runs fails with `Fault`, and the machine can still be used. Both are in errors.stet. A call whose
 writable arguments overlap is a `Fault`, which comes before the function's first statement. `Limits`
 bounds the memory for arrays and frames (8 GiB unless you change it) and the depth of calls
-(100,000). The registers of the calls in progress have a bound of their own, which is as many words as
-the memory limit, or 32 MB if that's more. A call that would go beyond it faults with `out_of_memory`,
-before its first statement. A call's registers are 16 words, and about one more for each of its
-scalars, arguments and indexed items. Nothing bounds the layouts, or a script's time.
+(100,000). The registers of the calls in progress have a bound of their own, which is as many words
+as the memory limit, or 32 MB if that's more. A call that would go beyond it faults with
+`out_of_memory`, before its first statement. A call's registers are 16 words, and about one more for
+each of its scalars, arguments and indexed items. Nothing bounds the layouts, or a script's time.
 
-Code and types may be nested 10,100 deep, which is `max_nesting`. Anything deeper is `Invalid`, with the
-mistake `too_deep`. In code, blocks and expressions count together, and each call, `.field`, `.at` and
-the like is a level. In a type, each vector and record is a level, including those that a record has in
-its fields. That also goes for a type that's only inferred. The deepest code needs most of the 64 MiB of
-stack that a Stet program has by default.
+Code and types may be nested 10,100 deep, which is `max_nesting`. Anything deeper is `Invalid`, with
+the mistake `too_deep`. In code, blocks and expressions count together, and each call, `.field`,
+`.at` and the like is a level. In a type, each vector and record is a level, including those that a
+record has in its fields. That also goes for a type that's only inferred. The deepest code needs
+most of the 64 MiB of stack that a Stet program has by default.
 
 ## Speed
 The machine has faster ways to run some scripts. None changes an answer, a Float's rounding, a fault,
@@ -205,11 +205,12 @@ another loop of unknown length in it, though that inner loop may still be fast. 
 passes each hold hundreds of numbers at once.
 
 Passes that run side by side all work out both sides of each branch, and carry on past a `break`. So
-the machine estimates what that costs and what it saves, and interprets a loop for as long as too few
-of its passes reach a costly part, or it keeps ending early. It goes back to the faster way when the
-data changes. A busy loop should therefore take at most about twice as long as interpreting it would,
-apart from a millisecond or so when it's planned or its data changes. A package can't read the clock or
-count the cores, so the estimates are fixed, and a long loop is taken to have two or three cores.
+the machine estimates what that costs and what it saves, and interprets a loop for as long as too
+few of its passes reach a costly part, or it keeps ending early. It goes back to the faster way when
+the data changes, though it may miss short busy spells. A busy loop should therefore take at most
+about twice as long as interpreting it would, apart from a millisecond or so when it's planned or
+its data changes. A package can't read the clock or count the cores, so the estimates are fixed, and
+a long loop is taken to have two or three cores.
 
 A loop that resizes nothing is as fast on a resizable array as on any other. In one that may resize,
 the passes that do are interpreted, and the others are run side by side on one core. A call with a
@@ -284,8 +285,8 @@ for a constant that's in range, or for an item already found with no resize sinc
 - The compiler adds a copy for a read-only value if the call, or a later argument, writes a part of
   its variable that isn't in a different field.
 
-*Only tested:* that different variables or fields never overlap, that such a copy is of the right value
-and goes to a free slot, and that no other is made.
+*Only tested:* that different variables or fields never overlap, that such a copy is of the right
+value and goes to a free slot, and that no other is made.
 
 **The faster ways.** That they give the interpreter's answers is only tested. These parts of them are
 proved, some on the assumption that no index or address that they work out is beyond 2^62:
@@ -334,8 +335,8 @@ the rules in NOTES.md are, as a whole, only tested:
 - Loops of seven shapes, whose costly part is reached from never to always, do work in proportion to
   what their passes need. That counts steps, and no test judges a time.
 - Each pair of an item's parts is tried with one read while the other is written.
-- Recursions of many widths stop at the bound on registers, and random nestings of provided operations
-  are cheap to check.
+- Recursions of many widths stop at the bound on registers, and random nestings of provided
+  operations are cheap to check.
 - Each kind of syntax and type is nested 10,000 deep, and far beyond the limit, in a built program.
 - Only five scripts in test/ use real threads. Two compare the demo's functions with compiled
   Stet on two million items, and the benchmark's on fewer. The third has loops, a merge and series of
