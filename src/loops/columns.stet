@@ -95,6 +95,8 @@ pub data Bank {
   floats: List<[F64; lanes]> = [],
   // Each step that it has run, once for each of its passes, whether or not those were then used.
   lane_steps: Int = 0,
+  // This keeps one core's count off the cache lines of the next core's bank.
+  padding: [Int; 16] = [0; 16],
 }
 
 // A list this long starts on a cache line, and vectors that straddle two lines are a third slower.
