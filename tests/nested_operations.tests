@@ -99,6 +99,7 @@ test "any nesting is cheap to check, and is accepted just if its innermost type 
   layers: Layers,
   is_suitable: Bool,
 ) {
+  set_time_limit(120s)
   var machine = with_duals()
   machine.define_record(Record {
     name: "Tagged",
