@@ -1,12 +1,5 @@
 # Notes
 
-## Open questions
-- On one core, may a long loop take somewhat more than twice as long as interpreting it? A package
-  can't count the cores, so a loop is spread if it would gain on two and a half. That's wrong both
-  ways for a narrow range of data, such as when one item in a dozen gets the sines. One core then
-  takes up to about 2.5 times as long as the interpreter, or four cores about twice as long as
-  they'd need to. A count of cores in `Limits` would settle it.
-
 ## Rules that must always hold
 1. What I assign is a copy. It has the value that the source had before the assignment, even if the
    two overlap, and changing one never changes the other.

@@ -207,10 +207,16 @@ passes each hold hundreds of numbers at once.
 Passes that run side by side all work out both sides of each branch, and carry on past a `break`. So
 the machine estimates what that costs and what it saves, and interprets a loop for as long as too
 few of its passes reach a costly part, or it keeps ending early. It goes back to the faster way when
-the data changes, though it may miss short busy spells. A busy loop should therefore take at most
-about twice as long as interpreting it would, apart from a millisecond or so when it's planned or
-its data changes. A package can't read the clock or count the cores, so the estimates are fixed, and
-a long loop is taken to have two or three cores.
+the data changes, though it may miss short busy spells.
+
+A busy loop therefore usually takes at most twice as long as interpreting it would, apart from a
+millisecond or so when it's first seen or its data changes. These are the known exceptions:
+- **A single core.** The estimates are fixed, and assume two or three cores. On one core, a loop that
+  only just gains from them can take about 2.5 times as long as the interpreter. That happens when
+  about one item in a dozen needs a costly calculation.
+- **Short runs that shrink a number many times.** One script swept 300,000 Floats four times, in runs
+  of 20. For one item in 12, it divided a copy by 1.01 150 times and added that to a total. It took
+  4 s, against 0.2 s interpreted. Dividing by 1 instead took 0.5 s.
 
 A loop that resizes nothing is as fast on a resizable array as on any other. In one that may resize,
 the passes that do are interpreted, and the others are run side by side on one core. A call with a
