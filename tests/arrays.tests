@@ -1,7 +1,7 @@
 import unboxed { Limits }
 import unboxed/errors { Fault, Invalid }
 import unboxed/script { Record, declare_array, int, record, variable, vector, zero }
-import ./fixtures { body, new_machine, pair, vec3 }
+import ./fixtures { body, machine_with, new_machine, pair, refusal_of, vec3 }
 
 test "an array takes just the words of its numbers" {
   var machine = new_machine()
@@ -91,6 +91,19 @@ test "a removed array's words don't count against the limit" {
   machine.remove_array("a")
   expect machine.evaluate(zero(vector(:int, 30))) succeeds
   expect machine.add_array("c", :int, 40) succeeds
+}
+
+test "a removed array's name is unknown, until it's given to an array of any type" {
+  var machine = machine_with([1, 2, 3])
+  xs = variable("xs")
+  machine.remove_array("xs")
+  expect refusal_of(() => { _ = machine.evaluate(xs.length()) })
+    == "script: there's no variable or array named xs"
+
+  machine.add_array("xs", :bool, 3)
+  expect machine.evaluate(xs.at(int(2))) == :bool(false)
+  expect refusal_of(() => { _ = machine.read_ints("xs", []) })
+    == "xs: that part isn't made only of Ints"
 }
 
 test "a record with no fields takes no words, and doesn't get in the way of a column" {

@@ -1,7 +1,7 @@
 import unboxed/errors { Fault, Invalid, Mistake }
 import unboxed/script {
-  Statement, array, assign, declare, float, int, make, return_value, swap_places, variable, vector,
-  zero,
+  Function, Statement, array, assign, call, declare, declare_array, float, int, make, return_value,
+  swap_places, variable, vector, writable, zero,
 }
 import ./fixtures { body, floats, ints, machine_with, make_vec3, new_machine, pair, vec3 }
 
@@ -60,6 +60,27 @@ test "an assignment that faults leaves its place as it was" {
     assign(a.at(int(0)), make(pair(:int, :int), [int(1), xs.at(int(0))])),
   ]) fails Fault { cause: :index_out_of_range(0, 0), .. }
   expect machine.read_ints("a", []) == [0, 0]
+}
+
+test "an assignment finds its place before it works out its value" {
+  var machine = machine_with([0, 0])
+  k = variable("k")
+  machine.define(Function {
+    name: "bump",
+    parameters: [writable("a", :int)],
+    result: :int,
+    body: [assign(a, a.add(int(1))), return_value(int(9))],
+  })
+
+  machine.run([declare("k", int(0)), assign(xs.at(k), call("bump", [k.as_writable()]))])
+  expect machine.read_ints("xs", []) == [9, 0]
+}
+
+test "a place faults before its value does, and a local array's length before its room" {
+  var machine = machine_with([0, 0])
+  (missing, undefined) = (xs.at(int(5)), int(1).divide(int(0)))
+  statement = each(assign(missing, undefined), declare_array("a", :int, missing, room: undefined))
+  expect machine.run([statement]) fails Fault { cause: :index_out_of_range(5, 2), .. }
 }
 
 test "a vector's index can't reach the field beside it" {

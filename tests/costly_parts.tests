@@ -76,6 +76,27 @@ test "a search that ends at its third item doesn't keep working out a batch of t
   expect fast_passes(machine) < 200
 }
 
+test "a total is exact, though its loop is spread over the cores and stops paying partway" {
+  set_time_limit(120s)
+  var machine = Machine.new()
+  total = variable("total")
+  machine.add_array("xs", :float, 2_000_000)
+  machine.write_floats("xs", [], List.filled(700_000, -1.0), end: 700_000)
+  work = [
+    declare("y", item),
+    for_range("k", int(0), int(500), [assign(y, y.add(float(1.0)))]),
+    assign(total, total.add(y)),
+  ]
+
+  expect machine.run([
+    declare("total", float(0.0)),
+    each_item([when(is_negative(item), work)]),
+    return_value(total),
+  ]) == :float(349_300_000.0)
+
+  expect 0 < tally_of(machine).spread < 1_000_000
+}
+
 const length = 40_000
 const sine_count = 100
 

@@ -1,6 +1,7 @@
 // Types and values that the tests share.
 
 import unboxed { Limits, Machine, Value }
+import unboxed/errors { Fault, Invalid }
 import unboxed/script { Expr, Record, Type, field, float, generic, make, record }
 import ../src/tunings { Tuning, tuned_machine }
 
@@ -55,4 +56,10 @@ pub fn machine_with(numbers: [Int], room: Size? = none) -> Machine {
   machine.add_array("xs", :int, numbers.size, room)
   machine.write_ints("xs", [], numbers)
   machine
+}
+
+// The words with which a request is refused, if it is.
+pub fn refusal_of(request: fn() fails Invalid | Fault) -> Text? {
+  request() catch Invalid(invalid) { return "{invalid}" }
+  none
 }

@@ -3,8 +3,8 @@
 import unboxed { Machine }
 import unboxed/errors { Fault, Invalid }
 import unboxed/script {
-  Expr, Function, Record, Type, call, declare, field, generic, int, max_nesting, read_only, record,
-  return_value, type_parameter, variable, vector, when, zero,
+  Expr, Function, Record, Statement, Type, assign, call, declare, field, generic, int, max_nesting,
+  read_only, record, return_value, type_parameter, variable, vector, when, zero,
 }
 
 // README.md promises this much.
@@ -59,6 +59,31 @@ test "each of a long chain of records is defined or refused, and so is an array 
   }
 
   expect_done(edit machine, depth, (edit own) => own.add_array("xs", type, 1))
+}
+
+test "a sum may go right up to the limit, and no further" {
+  var machine = Machine.new()
+  expect machine.evaluate(sum(10_099)) == :int(10_099)
+  expect machine.evaluate(sum(10_100)) fails Invalid { mistake: :too_deep, .. }
+}
+
+fn assignment_in_blocks(blocks: Int, take value: Expr) -> Statement {
+  var statement = assign(variable("xs").at(int(0)), value)
+  for _ in 0..blocks { statement = Statement.if(:bool(true), [statement], []) }
+  statement
+}
+
+test "blocks and expressions count together toward the limit" {
+  var machine = Machine.new()
+  machine.add_array("xs", :int, 1)
+  machine.run([assignment_in_blocks(5000, sum(5099))])
+  expect machine.read_ints("xs", []) == [5099]
+  expect machine.run([assignment_in_blocks(5000, sum(5100))]) fails Invalid {
+    mistake: :too_deep,
+    ..,
+  }
+
+  expect machine.read_ints("xs", []) == [5099]
 }
 
 test "a record's fields add to a type's depth just where they hold its type arguments" {

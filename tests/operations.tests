@@ -83,6 +83,15 @@ test "records compare field by field, in order" {
   expect evaluate(x.equal(y)) == :bool(left == right)
 }
 
+test "a NaN is a tie for less, but isn't equal to itself" {
+  with_nan = make(vector(:float, 2), [float(F64.nan()), float(1.0)])
+  plain = make(vector(:float, 2), [float(0.0), float(2.0)])
+  expect evaluate(with_nan.less(plain)) == :bool(true)
+  expect evaluate(plain.less(with_nan)) == :bool(false)
+  expect evaluate(with_nan.less(with_nan)) == :bool(false)
+  expect evaluate(with_nan.equal(with_nan)) == :bool(false)
+}
+
 test "a fault in a derived operation names it, and assigns nothing" {
   var machine = new_machine()
   machine.add_array("a", pair(:int, :int), 1)

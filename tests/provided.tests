@@ -4,7 +4,7 @@ import unboxed/script {
   Expr, Function, Operation, Record, Type, assign, call, field, float, generic, int, make, perform,
   read_only, record, return_value, self_type, type_parameter, variable, vector, writable, zero,
 }
-import ./fixtures { body, floats, new_machine, pair, vec3 }
+import ./fixtures { body, floats, ints, new_machine, pair, refusal_of, vec3 }
 
 const a = variable("a")
 const b = variable("b")
@@ -199,4 +199,45 @@ test "a function has to fit the operation that it's provided for, and can't repl
     mistake: :duplicate_name("advance"),
     ..,
   }
+}
+
+test "a provided operation may ask something different of each type argument" {
+  var machine = Machine.new()
+  for (name, operation) in [("Up", "add"), ("Down", "subtract")] {
+    machine.define_record(Record { name, fields: [field("n", :int)], derives: [operation] })
+  }
+
+  machine.define_record(Record {
+    name: "Two",
+    type_parameters: ["A", "B"],
+    fields: [field("first", generic("A")), field("second", generic("B"))],
+  })
+
+  two = record("Two", [generic("A"), generic("B")])
+  machine.define(Function {
+    name: "add_twos",
+    type_parameters: [type_parameter("A", ["add"]), type_parameter("B", ["subtract"])],
+    parameters: [read_only("a", two), read_only("b", two)],
+    result: two,
+    body: [
+      return_value(make(two, [
+        a.field("first").add(b.field("first")),
+        a.field("second").subtract(b.field("second")),
+      ])),
+    ],
+  })
+
+  machine.provide("Two", "add", "add_twos")
+  (up, down) = (record("Up"), record("Down"))
+  expect machine.evaluate(make_two(up, 5, down, 7).add(make_two(up, 1, down, 3)))
+    == :parts([ints([6]), ints([4])])
+
+  refused = make_two(up, 5, up, 7).add(make_two(up, 1, up, 3))
+  expect refusal_of(() => { _ = machine.evaluate(refused) })
+    == "script: Up doesn't have the operation subtract"
+}
+
+fn make_two(first_type: Type, first: Int, second_type: Type, second: Int) -> Expr {
+  parts = [make(first_type, [int(first)]), make(second_type, [int(second)])]
+  make(record("Two", [first_type, second_type]), parts)
 }

@@ -1,6 +1,7 @@
 // A read-only value is passed where it lies, unless it could be written before its call ends.
 
 import unboxed { Limits, Machine }
+import unboxed/errors { Fault }
 import unboxed/script {
   Expr, Function, Record, Statement, array, assign, call, declare, field, float, for_range, generic,
   int, perform, read_only, record, return_value, type_parameter, variable, vector, writable, zero,
@@ -57,6 +58,22 @@ test "a large field is read by calls that write another, with few words to spare
   ])
 
   expect machine.read_floats("ws", ["xs"]) == List.filled(100_000, 0.5)
+}
+
+test "a copy needs room if only the indexes differ, but a slice needs none" {
+  (place, whole) = (grid_of(int(0)).at(int(0)), grid_of(int(1)))
+  push_whole = [perform("push", [place.as_writable(), whole])]
+  var tight = with_worlds(2, 1000, 4, Limits { max_words: 2500 })
+  tight.run([assign(whole.at(int(7)), float(2.0))])
+  expect tight.run(push_whole) fails Fault { cause: :out_of_memory, .. }
+  expect tight.evaluate(place) == :float(0.0)
+  tight.run([perform("push", [place.as_writable(), whole.slice(int(0), int(1000))])])
+  expect tight.evaluate(place) == :float(2.0)
+
+  var ample = with_worlds(2, 1000, 4, Limits { max_words: 3500 })
+  ample.run([assign(whole.at(int(7)), float(2.0))])
+  ample.run(push_whole)
+  expect ample.evaluate(place) == :float(2.0)
 }
 
 fn two_worlds() -> Machine {

@@ -2,9 +2,10 @@
 
 import sim
 import unboxed { Limits, Machine }
-import unboxed/errors { Fault }
+import unboxed/errors { Cause, Fault }
 import unboxed/script {
-  Function, Statement, array, assign, for_range, int, perform, read_only, variable, when, writable,
+  Function, Statement, array, assign, declare, for_range, int, perform, read_only, variable, vector,
+  when, writable, zero,
 }
 import ../src/tunings { Tuning, interpreted, tally_of }
 import ./fixtures { new_machine }
@@ -63,6 +64,28 @@ test "a function that only calls itself faults for its depth" {
   var machine = new_machine(Limits { max_words: 1000 })
   machine.define(Function { name: "endless", body: [perform("endless", [])] })
   expect machine.run([perform("endless", [])]) fails Fault { cause: :too_deep, .. }
+}
+
+test "a call that's too deep faults for that, even if it wouldn't fit in memory either" {
+  (max_call_depth, cause) = each((3, Cause.too_deep), (4, Cause.out_of_memory))
+  var machine = new_machine(Limits { max_words: 1000, max_call_depth })
+  machine.define(Function {
+    name: "down",
+    parameters: [writable("a", :int)],
+    body: [
+      declare("ballast", zero(vector(:int, 300))),
+      assign(a, a.add(int(1))),
+      perform("down", [a.as_writable()]),
+    ],
+  })
+
+  machine.add_array("a", :int, 1)
+  expect machine.run([perform("down", [a.at(int(0)).as_writable()])]) fails Fault {
+    function: "down",
+    cause,
+  }
+
+  expect machine.read_ints("a", []) == [3]
 }
 
 test "registers take nothing from the words that arrays and frames may use" {
