@@ -67,7 +67,7 @@ pub fn Helper.attempt(
   budget: Budget,
 ) {
   instance = instances[call.instance]
-  var stack = Stack.new(call.instance, budget.depth, fast_loops.tuning.look_every)
+  var stack = Stack.new(call.instance, budget.depth, fast_loops.usual_countdown())
   stack.begin(instance, 0, @copy_in(instance, memory, call, scratch, budget))
   (stack.frames_end, stack.allowance) = (@stack_size, budget.work)
   stack.max_registers = max_stack_registers
@@ -136,7 +136,7 @@ fn Helper.finishes(edit self, instances: [Instance], budget: Budget, edit stack:
       // Only the runtime can plan a loop, so it should have any call that has a busy one.
       :busy_loop(_) if looks < 4 * tuning.looks_before_plan => {
         looks += 1
-        stack.countdown = tuning.look_every
+        stack.countdown = @fast_loops.usual_countdown()
       }
       else => return false
     }

@@ -6,6 +6,7 @@ import ./instructions {
   Address, Binary, Branch, Call, Instance, Instruction, Item, LentLength, Row, Rows, Run,
   first_argument, frame_base, near_registers, stack_top,
 }
+import ./loops/countdown { Countdown }
 import ./loops/fast_loops { FastLoops }
 import ./loops/trace { Room }
 import ./word { from_float, to_float }
@@ -26,8 +27,7 @@ pub data Stack {
   max_registers: Int = 0,
   // Frames and local arrays have to end by this address.
   frames_end: Int = 0,
-  // The passes that are left before the next look at a loop.
-  countdown: Int,
+  countdown: Countdown,
   // Roughly how many more instructions may be run.
   allowance: Int = Int.max_value(),
   // Copying or clearing this many words is left to the caller, which can use several cores.
@@ -36,7 +36,7 @@ pub data Stack {
   large_calls: Span = Span { start: Int.max_value(), end: Int.max_value() },
 }
 
-pub fn Stack.new(instance: u32, max_depth: Size, countdown: Int) -> Stack {
+pub fn Stack.new(instance: u32, max_depth: Size, countdown: Countdown) -> Stack {
   Stack { position: Position { instance }, max_depth, countdown }
 }
 
@@ -256,7 +256,7 @@ pub fn resume(
         :enter_loop(entered, counter, end) => {
           is_long = registers[end].checked_sub(registers[counter]) is some(span)
             and span > fast.tuning.min_passes
-          if not is_long and stack.countdown > 0 { continue }
+          if not is_long and not stack.countdown.is_over() { continue }
           stack.position.next = next
           if look_at_loop(instance, entered, edit words, edit stack, edit fast) is some(pause) {
             return pause
@@ -341,7 +341,7 @@ fn look_at_loop(
   edit stack: Stack,
   edit fast: FastLoops,
 ) -> Pause? {
-  stack.allowance -= (fast.tuning.look_every - stack.countdown) * instance.weight
+  stack.allowance -= (fast.tuning.look_every - stack.countdown.left) * instance.weight
   if stack.allowance < 0 { return :allowance_spent }
   fast.count_passes(stack.countdown)
   match instance.loops[number].state {
@@ -357,7 +357,7 @@ fn look_at_loop(
       stack.countdown = fast.run(plan, room, edit stack.allowance, edit registers, edit words)
         else return :needs_cores(number)
     }
-    :unsuitable => stack.countdown = fast.tuning.look_every
+    :unsuitable => stack.countdown = fast.usual_countdown()
     :watched(_) | :planned(_) => {
       stack.position.next -= 1
       return :busy_loop(number)
@@ -368,9 +368,9 @@ fn look_at_loop(
 }
 
 // Now and then a loop goes back to its `enter_loop`, which is how busy ones are found.
-inline fn go_around(top: u32, edit countdown: Int) -> Size {
-  countdown -= 1
-  if countdown > 0 { return top }
+inline fn go_around(top: u32, edit countdown: Countdown) -> Size {
+  countdown.count_pass()
+  if not countdown.is_over() { return top }
   top - 1
 }
 

@@ -6,7 +6,7 @@ fn slot(offset: u32) -> Address { Address { base: frame_base, offset } }
 // Returns both as they end up.
 fn run_code(code: [Instruction], arguments: [Int], frame: [Int] = []) -> (List<Int>, List<Int>) {
   var words = copy frame, fast = FastLoops.new(Tuning {})
-  var stack = Stack.new(0, 0, fast.tuning.look_every)
+  var stack = Stack.new(0, 0, fast.usual_countdown())
   stack.begin(Instance {}, 0, [])
   stack.registers[2..2 + arguments.size].copy_from(arguments)
   _ = resume([Instance { code: code + [:return] }], edit words, edit stack, edit fast)

@@ -75,7 +75,7 @@ pub fn Runtime.layout_count(self) -> Size {
 // The script's result goes at the bottom of the stack, and its frame above that.
 pub fn Runtime.run(edit self, catalog: Catalog, script: Bytecode, result: Type?) -> Value?
     fails Fault {
-  var stack = Stack.new(script_instance, @max_call_depth, @fast_loops.tuning.look_every)
+  var stack = Stack.new(script_instance, @max_call_depth, @fast_loops.usual_countdown())
   stack.bulk_words = @fast_loops.tuning.min_words_for_cores
   stack.large_calls = large_calls(@fast_loops.tuning)
   {
@@ -179,7 +179,7 @@ fn Runtime.look_at_loop(edit self, number: u32, script: Bytecode, edit stack: St
   if edit busy.state is :watched(looks)
       and (looks < tuning.looks_before_plan or watch < busy.min_watch) {
     looks += 1
-    stack.countdown = tuning.look_every
+    stack.countdown = @fast_loops.usual_countdown()
     return
   }
 

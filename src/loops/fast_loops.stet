@@ -7,6 +7,7 @@ import ../tuning { Tuning }
 import ./batch { Batch }
 import ./batch_plan { plan_batch }
 import ./columns { Bank }
+import ./countdown { Countdown }
 import ./gate { Gate, Limit, passes_allowed, word_count }
 import ./ledger { Ledger, LoopId }
 import ./linear { Term }
@@ -108,13 +109,11 @@ pub type FastLoops {
   parts: List<Part> = [],
   merge_parts: List<(Bank, Bank)> = [],
   pub readonly ledger: Ledger,
-  // The passes that the interpreter was last told to make before it looks at a loop.
-  countdown: Size,
   pub readonly tally: Tally = Tally {},
 }
 
 pub fn FastLoops.new(tuning: Tuning) -> FastLoops {
-  FastLoops { tuning, ledger: Ledger.new(tuning), countdown: tuning.look_every }
+  FastLoops { tuning, ledger: Ledger.new(tuning) }
 }
 
 pub fn FastLoops.for_one_core(self) -> FastLoops {
@@ -157,14 +156,15 @@ pub fn FastLoops.adopt(edit self, id: LoopId, edit plan: Plan) {
 
 pub inline fn FastLoops.count_time(edit self, time: Int) { @ledger.pass_time(time) }
 
-// The interpreter has stopped counting down, with this many passes left.
-pub inline fn FastLoops.count_passes(edit self, left: Int) {
-  @ledger.pass_time(max(0, @countdown - left) * short_pass_time)
-  @countdown = @tuning.look_every
+// The interpreter has stopped counting down.
+pub inline fn FastLoops.count_passes(edit self, countdown: Countdown) {
+  @ledger.pass_time(countdown.passes_counted() * short_pass_time)
 }
 
-// The loop has to be at its top. Returns how many passes the interpreter should run before it looks
-// at a loop again, or none if the loop is so long that it should be given to `run_on_cores`.
+pub inline fn FastLoops.usual_countdown(self) -> Countdown { Countdown.new(@tuning.look_every) }
+
+// The loop has to be at its top. Returns the countdown to the interpreter's next look at a loop, or
+// none if this one is so long that it should be given to `run_on_cores`.
 pub inline fn FastLoops.run(
   edit self,
   plan: Plan,
@@ -172,10 +172,10 @@ pub inline fn FastLoops.run(
   edit allowance: Int,
   edit registers: [Int],
   edit words: [Int],
-) -> Size? {
-  if @ledger.is_resting(plan.account) { return @tuning.look_every }
+) -> Countdown? {
+  if @ledger.is_resting(plan.account) { return @usual_countdown() }
   registers[word_count] = words.size
-  if not plan.gate.is_open(registers, room) { return @tuning.look_every }
+  if not plan.gate.is_open(registers, room) { return @usual_countdown() }
   match plan.method {
     :batch(batch, spread) => {
       cost = 1 + batch.program.steps.size / 16
@@ -202,7 +202,7 @@ pub inline fn FastLoops.run(
     }
   }
 
-  @tuning.look_every
+  @usual_countdown()
 }
 
 pub fn FastLoops.run_on_cores(
@@ -210,7 +210,7 @@ pub fn FastLoops.run_on_cores(
   plan: Plan,
   edit registers: [Int],
   edit words: [Int],
-) -> Size {
+) -> Countdown {
   match plan.method {
     :batch(batch, some(spread)) => {
       passes = passes_allowed(batch.limits, registers)
@@ -235,7 +235,7 @@ pub fn FastLoops.run_on_cores(
       )
       @tally.merged += @run_merge(merge, plan.account, Int.max_value(), edit registers, edit words)
         else panic("no run is that long")
-      @tuning.look_every
+      @usual_countdown()
     }
   }
 }
@@ -254,10 +254,9 @@ inline fn FastLoops.run_merge(
   done
 }
 
-fn FastLoops.after_batch(edit self, done: Int) -> Size {
+fn FastLoops.after_batch(edit self, done: Int) -> Countdown {
   @tally.batched += done
 
   // What ends a good run is often just one odd pass.
-  if done >= 4 * @tuning.min_passes { @countdown = 1 }
-  @countdown
+  if done >= 4 * @tuning.min_passes { Countdown.new(1) } else { @usual_countdown() }
 }
