@@ -1,7 +1,7 @@
 // The instructions that the interpreter runs. Types are gone by this point, and all that's left of
 // them is sizes and offsets.
 
-import ./loops/fast_loops { Plan }
+import ./loops/watch { LoopState, Watch }
 
 // A call has registers as well as a frame. They hold its lone Ints, Floats and Bools, and the
 // addresses of its other arguments and of the array items that it's using.
@@ -18,6 +18,9 @@ pub const first_scratch: Register = 8
 
 // A function's result, or the address to build it at, is its first argument.
 pub const first_argument: Register = 16
+
+// A script's arguments are the address for its result, and then the lengths of its resized arrays.
+pub const first_length: Int = first_argument + 1
 
 // The word at `registers[base] + offset`. So an instruction works on any field where it lies.
 pub data Address { base: Register, offset: u32 = 0 }
@@ -160,15 +163,8 @@ pub data Loop {
   // their offsets and sizes. It writes all its other locals before it reads them.
   kept_registers: List<AnyRegister>,
   kept_words: List<(u32, u32)>,
-  state: LoopState = :watched(0),
-  plan_count: Size = 0,
-  // When it was first looked at, by the ledger's clock, and how long it has to be watched from
-  // then.
-  first_seen: Int? = none,
-  min_watch: Int = 0,
+  state: LoopState = :watched(Watch.new()),
 }
-
-pub type LoopState = watched(looks: Size) | planned(Plan) | unsuitable
 
 // An argument that's an address. An array's length is the argument after it.
 pub data Reference { argument: u32, stride: u32, is_array: Bool, is_writable: Bool }

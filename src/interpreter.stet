@@ -8,7 +8,7 @@ import ./instructions {
 }
 import ./loops/countdown { Countdown }
 import ./loops/fast_loops { FastLoops }
-import ./loops/trace { Room }
+import ./loops/watch { look_at_loop }
 import ./word { from_float, to_float }
 
 // `window` is where the call's registers start, in the stack's list of them.
@@ -332,39 +332,6 @@ pub fn resume(
       }
     }
   }
-}
-
-fn look_at_loop(
-  instance: Instance,
-  number: u32,
-  edit words: [Int],
-  edit stack: Stack,
-  edit fast: FastLoops,
-) -> Pause? {
-  stack.allowance -= (fast.tuning.look_every - stack.countdown.left) * instance.weight
-  if stack.allowance < 0 { return :allowance_spent }
-  fast.count_passes(stack.countdown)
-  match instance.loops[number].state {
-    :planned(plan) if plan.suits(stack.registers[stack.position.window..]) => {
-      edit registers =
-        stack.registers[stack.position.window..stack.position.window + near_registers]
-      room = Room {
-        words: stack.frames_end - registers[stack_top],
-        depth: stack.max_depth - stack.depth,
-        registers: stack.max_registers - stack.position.window,
-      }
-
-      stack.countdown = fast.run(plan, room, edit stack.allowance, edit registers, edit words)
-        else return :needs_cores(number)
-    }
-    :unsuitable => stack.countdown = fast.usual_countdown()
-    :watched(_) | :planned(_) => {
-      stack.position.next -= 1
-      return :busy_loop(number)
-    }
-  }
-
-  none
 }
 
 // Now and then a loop goes back to its `enter_loop`, which is how busy ones are found.

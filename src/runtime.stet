@@ -1,5 +1,6 @@
-// Runs the host's scripts. The interpreter pauses for anything that needs the heap, and it's done
-// here: laying out a frame at a function's first call, and growing the stack.
+// Runs the host's scripts. The interpreter pauses for anything that needs the heap or the other
+// cores. This lays out a frame at a function's first call, grows the stack and makes long copies.
+// It hands a busy loop to loops/watch.stet, and a large call to lookahead.stet.
 
 import ../errors { Cause, Fault }
 import ../script { Type }
@@ -9,12 +10,12 @@ import ./catalog { Catalog }
 import ./compiler/compiler { compile_function }
 import ./derive { derived_function }
 import ./descriptors { DescriptorId, Descriptors, TooLarge }
-import ./instructions { Instance, Register, first_argument, near_registers, stack_top }
+import ./instructions { Instance, first_length, stack_top }
 import ./interpreter { OutOfReach, Stack, resume }
 import ./layout { Callee, Routine, lay_out }
 import ./lookahead { Lookahead, large_calls }
-import ./loops/fast_loops { FastLoops, Plan }
-import ./loops/trace { TooSoon, Unsuitable }
+import ./loops/fast_loops { FastLoops }
+import ./loops/watch { consider_plan, run_plan_on_cores }
 import ./memory { Memory }
 import ./tuning { Tuning }
 import ./values { Value, decode }
@@ -24,9 +25,6 @@ pub const script_name = "script"
 
 // Each script replaces the one before it, so running many takes no more memory than running one.
 const script_instance: u32 = 0
-
-// A script's arguments are the address for its result, and then the lengths of its resized arrays.
-const first_length: Int = first_argument + 1
 
 // The calls in progress may have 32 MB of registers, however low the memory limit is.
 const min_register_limit = 1 << 22
@@ -149,15 +147,14 @@ fn Runtime.finish(edit self, catalog: Catalog, script: Bytecode, edit stack: Sta
       }
       :long_copy(from, to) => bulk.copy_within(edit @memory.words, from.start, to, from.size())
       :long_clear(span) => bulk.clear(edit @memory.words[span.start..span.end])
-      :busy_loop(number) => @look_at_loop(number, script, edit stack)
+      :busy_loop(number) => {
+        is_script = stack.position.instance == script_instance
+        length_count = if is_script { script.resized_arrays.size } else { 0 }
+        consider_plan(edit @instances, number, length_count, edit stack, edit @fast_loops)
+      }
       :needs_cores(number) => {
-        :planned(plan) =
-          @instances[stack.position.instance].loops[number].state else panic("it has run its plan")
-        stack.countdown = @fast_loops.run_on_cores(
-          plan,
-          edit stack.registers[stack.position.window..],
-          edit @memory.words,
-        )
+        instance = @instances[stack.position.instance]
+        run_plan_on_cores(instance, number, edit @memory.words, edit stack, edit @fast_loops)
       }
       :needs_frame(words, registers) => {
         if stack.depth >= @max_call_depth { fail Cause.too_deep }
@@ -167,56 +164,6 @@ fn Runtime.finish(edit self, catalog: Catalog, script: Bytecode, edit stack: Sta
       }
     }
   }
-}
-
-fn Runtime.look_at_loop(edit self, number: u32, script: Bytecode, edit stack: Stack) {
-  (instance, tuning) = (stack.position.instance, copy @fast_loops.tuning)
-  now = @fast_loops.ledger.clock
-  edit busy = @instances[instance].loops[number]
-  first_seen = busy.first_seen else now
-  busy.first_seen = first_seen
-  watch = now - first_seen
-  if edit busy.state is :watched(looks)
-      and (looks < tuning.looks_before_plan or watch < busy.min_watch) {
-    looks += 1
-    stack.countdown = @fast_loops.usual_countdown()
-    return
-  }
-
-  if busy.plan_count == tuning.max_plans {
-    busy.state = :unsuitable
-    return
-  }
-
-  // A loop that has had a plan doesn't wait for its next.
-  may_wait = busy.plan_count == 0 and tuning.watch_per_part > 0
-  max_parts = if may_wait { watch / tuning.watch_per_part } else { Int.max_value() }
-  lengths = if instance == script_instance { near_lengths(script, stack) } else { [] }
-  var plan = Plan.new(@instances, instance, number, lengths, max_parts) catch failure {
-    edit unplanned = @instances[instance].loops[number]
-    match failure {
-      Unsuitable(_) => unplanned.state = :unsuitable
-
-      // Waiting several times as long keeps the tries that fail from adding up to much.
-      TooSoon(_) => unplanned.min_watch = 4 * (max_parts + 1) * tuning.watch_per_part
-    }
-
-    return
-  }
-
-  @instances[instance].loops[number].plan_count += 1
-  if plan.span() is some((counter, end)) {
-    @instances[instance].code[stack.position.next] = :enter_loop(number, counter, end)
-  }
-
-  @fast_loops.adopt((instance, number), edit plan)
-  @instances[instance].loops[number].state = :planned(plan)
-}
-
-// The lengths that the script would have had as constants, if it resized nothing.
-fn near_lengths(script: Bytecode, stack: Stack) -> List<(Register, Int)> {
-  count = min(script.resized_arrays.size, near_registers - first_length)
-  List.filled_by(count, at => (u8(first_length + at), stack.registers[first_length + at]))
 }
 
 fn Runtime.prepare(edit self, catalog: Catalog, number: u32) fails TooLarge {

@@ -1,6 +1,6 @@
 // Faster ways to run the loops that turn out to be busy. Each runs as many whole passes as it
 // safely can, and leaves the rest to the interpreter, including any pass that faults, resizes an
-// array or is the last.
+// array or is the last. watch.stet decides when a loop gets its plan.
 
 import ../instructions { Instance, Register }
 import ../tuning { Tuning }
