@@ -5,8 +5,9 @@
 
 import ./bulk
 import ./instructions { Instance, Reference, first_argument, frame_base }
-import ./interpreter { Position, Span, Stack, resume }
+import ./interpreter { Position, Stack, resume }
 import ./loops/fast_loops { FastLoops }
+import ./span { Span }
 
 // Neither a helper nor a guess has more registers than this, which is enough for hundreds of calls.
 pub const max_stack_registers = 1 << 14

@@ -2,10 +2,12 @@
 // which calls come next, and has helpers make them all at once. A wrong guess only wastes time,
 // since a helper's work is only used if the real call turns out to be the same.
 
+import ./access { OutOfReach }
 import ./helper { Budget, Entered, Helper, max_stack_registers }
 import ./instructions { Instance, Reference, first_argument }
-import ./interpreter { OutOfReach, Position, Span, Stack, resume }
+import ./interpreter { Position, Stack, resume }
 import ./loops/fast_loops { FastLoops }
+import ./span { Span }
 import ./tuning { Tuning }
 
 // A helper gives up after this much work for each word of the largest call that it may be given.

@@ -4,6 +4,7 @@
 
 import ../errors { Cause, Fault }
 import ../script { Type }
+import ./access { OutOfReach }
 import ./bulk
 import ./bytecode { Bytecode }
 import ./catalog { Catalog }
@@ -11,7 +12,7 @@ import ./compiler/compiler { compile_function }
 import ./derive { derived_function }
 import ./descriptors { DescriptorId, Descriptors, TooLarge }
 import ./instructions { Instance, first_length, stack_top }
-import ./interpreter { OutOfReach, Stack, resume }
+import ./interpreter { Stack, resume }
 import ./layout { Callee, Routine, lay_out }
 import ./lookahead { Lookahead, large_calls }
 import ./loops/fast_loops { FastLoops }
