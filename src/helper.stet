@@ -5,9 +5,10 @@
 
 import ./bulk
 import ./instructions { Instance, Reference, first_argument, frame_base }
-import ./interpreter { Position, Stack, resume }
+import ./interpreter { resume }
 import ./loops/fast_loops { FastLoops }
 import ./span { Span }
+import ./stack { Position, Stack }
 
 // Neither a helper nor a guess has more registers than this, which is enough for hundreds of calls.
 pub const max_stack_registers = 1 << 14

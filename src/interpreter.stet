@@ -6,74 +6,16 @@ import ./access {
   length_after_insertion, load, longer_by, move_last_item, reach, slice_of, swap_words,
 }
 import ./instructions {
-  Address, Binary, Branch, Call, Instance, Instruction, Item, LentLength, Row, Rows, Run,
-  first_argument, frame_base, near_registers, stack_top,
+  Address, Binary, Branch, Instance, Instruction, Item, Row, Rows, Run, first_argument,
+  near_registers, stack_top,
 }
 import ./loops/countdown { Countdown }
 import ./loops/fast_loops { FastLoops }
 import ./loops/watch { look_at_loop }
+import ./pause { Pause }
 import ./span { Span }
+import ./stack { Position, Stack, take_length }
 import ./word { from_float, to_float }
-
-// `window` is where the call's registers start, in the stack's list of them.
-pub data Position { instance: u32 = 0, next: Size = 0, window: Size = 0 }
-
-// Where a call goes back to, and the register there that gets its result.
-pub data Caller { position: Position = Position {}, result: u32 = 0 }
-
-pub data Stack {
-  position: Position,
-  registers: List<Int> = [],
-  callers: List<Caller> = [],
-  depth: Size = 0,
-  max_depth: Size,
-  // The list of registers mustn't be made longer than this.
-  max_registers: Int = 0,
-  // Frames and local arrays have to end by this address.
-  frames_end: Int = 0,
-  countdown: Countdown,
-  // Roughly how many more instructions may be run.
-  allowance: Int = Int.max_value(),
-  // Copying or clearing this many words is left to the caller, which can use several cores.
-  bulk_words: Int = Int.max_value(),
-  // A call is large if the size of its smallest writable array is in this range.
-  large_calls: Span = Span { start: Int.max_value(), end: Int.max_value() },
-}
-
-pub fn Stack.new(instance: u32, max_depth: Size, countdown: Countdown) -> Stack {
-  Stack { position: Position { instance }, max_depth, countdown }
-}
-
-// Sets up the first call, whose frame is at this address.
-pub fn Stack.begin(edit self, instance: Instance, frame: Int, arguments: [Int]) {
-  @registers.grow_to(instance.window_size(), 0)
-  @registers[..instance.first_registers.size].copy_from(instance.first_registers)
-  @registers[frame_base] = frame
-  @registers[stack_top] = frame + instance.frame_size
-  @registers[first_argument..first_argument + arguments.size].copy_from(arguments)
-}
-
-// Makes room for one more call.
-pub fn Stack.make_room(edit self, registers_end: Int) {
-  @registers.grow_to(registers_end, 0)
-  @callers.grow_to(@depth + 1, Caller {})
-}
-
-pub type Pause =
-  | finished
-  // After one of these, the instruction that needed something is run again.
-  | needs_layout(instance: u32)
-  | needs_frame(words: Int, registers: Int)
-  | needs_words(Int)
-  | writes_past_end(Span)
-  | busy_loop(number: u32)
-  // These come at the top of a loop, or at the start of a function.
-  | needs_cores(loop_number: u32)
-  | large_call
-  | allowance_spent
-  // The caller has to finish the instruction.
-  | long_copy(from: Span, to: Int)
-  | long_clear(Span)
 
 pub fn resume(
   instances: [Instance],
@@ -317,9 +259,7 @@ pub fn resume(
         }
         :call(call) => {
           stack.position.next = next - 1
-          if enter(instance, call, instances[call.callee], edit stack) is some(pause) {
-            return pause
-          }
+          if stack.enter(instance, call, instances[call.callee]) is some(pause) { return pause }
 
           break
         }
@@ -339,81 +279,6 @@ inline fn go_around(top: u32, edit countdown: Countdown) -> Size {
   countdown.count_pass()
   if not countdown.is_over() { return top }
   top - 1
-}
-
-// Puts the callee's frame on the stack, unless something has to be done first.
-inline fn enter(caller: Instance, call: Call, callee: Instance, edit stack: Stack) -> Pause? {
-  if not callee.is_laid_out() { return :needs_layout(call.callee) }
-  from = copy stack.position
-  window = from.window + caller.register_count
-  frame = stack.registers[from.window + stack_top]
-  (words_end, registers_end) = (frame + callee.frame_size, window + callee.window_size())
-  if words_end > stack.frames_end
-      or registers_end > stack.registers.size
-      or stack.depth >= stack.callers.size {
-    return :needs_frame(words_end, registers_end)
-  }
-
-  stack.registers[from.window..].edit_split(caller.register_count, (edit ours, edit theirs) => {
-    arguments = caller.arguments[call.first_argument..call.end_argument]
-    edit first = theirs[..first_argument + arguments.size]
-    first[..callee.first_registers.size].copy_from(callee.first_registers)
-    first[frame_base] = frame
-    first[stack_top] = words_end
-    for index, argument in arguments {
-      first[first_argument + index] = ours[argument.base] + argument.offset
-    }
-  })
-
-  stack.callers[stack.depth] = Caller {
-    position: Position { ..from, next: from.next + 1 },
-    result: call.result,
-  }
-
-  stack.depth += 1
-  stack.position = Position { instance: call.callee, window }
-  stack.allowance -= callee.weight
-  if stack.allowance < 0 { return :allowance_spent }
-  if is_large(callee, stack.registers[window + first_argument..], stack.large_calls) {
-    :large_call
-  } else {
-    none
-  }
-}
-
-inline fn is_large(callee: Instance, arguments: [Int], sizes: Span) -> Bool {
-  var fits = false
-  for array in callee.arrays {
-    size = arguments[Int(array.argument) + 1] * array.stride
-    if size < sizes.start { return false }
-    fits = fits or size < sizes.end
-  }
-
-  fits
-}
-
-pub inline fn Stack.leave(edit self, result: Int) {
-  @depth -= 1
-  caller = copy @callers[@depth]
-  @registers[caller.position.window + caller.result] = result
-  @position = caller.position
-}
-
-// The callee's registers are just after its caller's, and stay there until the next call.
-inline fn take_length(edit registers: [Int], caller: Instance, lent: LentLength) {
-  registers[lent.register] = registers[Int(caller.register_count) + first_argument + lent.argument]
-}
-
-// After a fault, gives each caller the lengths that it would have taken back when its call
-// returned.
-pub fn Stack.unwind_lengths(edit self, instances: [Instance]) {
-  for depth in reverse 0..@depth {
-    Position { instance, next, window } = copy @callers[depth].position
-    for instruction in instances[instance].code[next..] {
-      :take_length(lent) = instruction else break
-      take_length(edit @registers[window..], instances[instance], lent)
-    }
-  }
 }
 
 inline fn past_end(edit position: Position, next: Size, start: Int, size: Int) -> Pause {

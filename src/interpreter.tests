@@ -1,3 +1,4 @@
+import ./instructions { frame_base }
 import ./tuning { Tuning }
 
 fn slot(offset: u32) -> Address { Address { base: frame_base, offset } }

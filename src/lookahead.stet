@@ -5,9 +5,10 @@
 import ./access { OutOfReach }
 import ./helper { Budget, Entered, Helper, max_stack_registers }
 import ./instructions { Instance, Reference, first_argument }
-import ./interpreter { Position, Stack, resume }
+import ./interpreter { resume }
 import ./loops/fast_loops { FastLoops }
 import ./span { Span }
+import ./stack { Position, Stack }
 import ./tuning { Tuning }
 
 // A helper gives up after this much work for each word of the largest call that it may be given.

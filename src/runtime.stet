@@ -12,12 +12,13 @@ import ./compiler/compiler { compile_function }
 import ./derive { derived_function }
 import ./descriptors { DescriptorId, Descriptors, TooLarge }
 import ./instructions { Instance, first_length, stack_top }
-import ./interpreter { Stack, resume }
+import ./interpreter { resume }
 import ./layout { Callee, Routine, lay_out }
 import ./lookahead { Lookahead, large_calls }
 import ./loops/fast_loops { FastLoops }
 import ./loops/watch { consider_plan, run_plan_on_cores }
 import ./memory { Memory }
+import ./stack { Stack }
 import ./tuning { Tuning }
 import ./values { Value, decode }
 

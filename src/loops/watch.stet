@@ -9,7 +9,8 @@
 //    loop goes back to `consider_plan`, and doesn't have to wait.
 
 import ../instructions { Instance, Register, first_length, near_registers, stack_top }
-import ../interpreter { Pause, Stack }
+import ../pause { Pause }
+import ../stack { Stack }
 import ../tuning { Tuning }
 import ./fast_loops { FastLoops, Plan }
 import ./trace { Room, TooSoon, Unsuitable }
