@@ -8,7 +8,7 @@ import ./instructions { Instance, Reference, first_argument, frame_base }
 import ./interpreter { resume }
 import ./loops/fast_loops { FastLoops }
 import ./span { Span }
-import ./stack { Position, Stack }
+import ./stack { Bounds, Position, Stack }
 
 // Neither a helper nor a guess has more registers than this, which is enough for hundreds of calls.
 pub const max_stack_registers = 1 << 14
@@ -69,10 +69,15 @@ pub fn Helper.attempt(
   budget: Budget,
 ) {
   instance = instances[call.instance]
-  var stack = Stack.new(call.instance, budget.depth, fast_loops.usual_countdown())
-  stack.begin(instance, 0, @copy_in(instance, memory, call, scratch, budget))
-  (stack.frames_end, stack.allowance) = (@stack_size, budget.work)
-  stack.max_registers = max_stack_registers
+  arguments = @copy_in(instance, memory, call, scratch, budget)
+  bounds = Bounds {
+    max_depth: budget.depth,
+    max_registers: max_stack_registers,
+    frames_end: @stack_size,
+  }
+
+  countdown = fast_loops.usual_countdown()
+  var stack = Stack.new(instances, call.instance, 0, arguments, bounds, countdown, budget.work)
   @fast_loops.make_room_like(fast_loops)
   has_finished = instance.frame_size <= @stack_size and @finishes(instances, budget, edit stack)
   @call = if has_finished { call } else { none }
@@ -130,8 +135,8 @@ fn Helper.finishes(edit self, instances: [Instance], budget: Budget, edit stack:
       :finished => return true
       :needs_frame(words, registers)
         if words <= @stack_size
-          and registers <= stack.max_registers
-          and stack.depth < stack.max_depth => stack.make_room(registers)
+          and registers <= stack.bounds.max_registers
+          and stack.depth < stack.bounds.max_depth => stack.make_room(registers)
       :writes_past_end(span) if span.start <= @words.size and span.end <= max_size =>
         @words.grow_to(span.end, 0)
 

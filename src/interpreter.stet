@@ -76,7 +76,7 @@ pub fn resume(
           (to, from) =
             (at(registers, target.first), reach(words, at(registers, source.first), size))
           if to > words.size - size { return past_end(edit stack.position, next, to, size) }
-          if size >= stack.bulk_words {
+          if size >= stack.bounds.bulk_words {
             stack.position.next = next
             return :long_copy(Span { start: from, end: from + size }, to)
           }
@@ -88,7 +88,7 @@ pub fn resume(
           (start, length, room) = (registers[stack_top], registers[count], registers[max_count])
           check_length(length, room)
           top = room.checked_mul(stride)?.checked_add(start) else fail :out_of_memory
-          if top > min(stack.frames_end, words.size) {
+          if top > min(stack.bounds.frames_end, words.size) {
             stack.position.next = next - 1
             return :needs_words(top)
           }
@@ -96,7 +96,7 @@ pub fn resume(
           registers[to] = start
           registers[stack_top] = top
           end = start + length * stride
-          if end - start >= stack.bulk_words {
+          if end - start >= stack.bounds.bulk_words {
             stack.position.next = next
             return :long_clear(Span { start, end })
           }

@@ -1,4 +1,5 @@
 import ./instructions { frame_base }
+import ./stack { Bounds }
 import ./tuning { Tuning }
 
 fn slot(offset: u32) -> Address { Address { base: frame_base, offset } }
@@ -7,10 +8,11 @@ fn slot(offset: u32) -> Address { Address { base: frame_base, offset } }
 // Returns both as they end up.
 fn run_code(code: [Instruction], arguments: [Int], frame: [Int] = []) -> (List<Int>, List<Int>) {
   var words = copy frame, fast = FastLoops.new(Tuning {})
-  var stack = Stack.new(0, 0, fast.usual_countdown())
-  stack.begin(Instance {}, 0, [])
+  instances = [Instance { code: code + [:return] }]
+  bounds = Bounds { max_depth: 0, max_registers: 0, frames_end: 0 }
+  var stack = Stack.new(instances, 0, 0, [], bounds, fast.usual_countdown())
   stack.registers[2..2 + arguments.size].copy_from(arguments)
-  _ = resume([Instance { code: code + [:return] }], edit words, edit stack, edit fast)
+  _ = resume(instances, edit words, edit stack, edit fast)
   (stack.registers[2..], words)
 }
 

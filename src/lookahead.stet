@@ -8,7 +8,7 @@ import ./instructions { Instance, Reference, first_argument }
 import ./interpreter { resume }
 import ./loops/fast_loops { FastLoops }
 import ./span { Span }
-import ./stack { Position, Stack }
+import ./stack { Bounds, Position, Stack }
 import ./tuning { Tuning }
 
 // A helper gives up after this much work for each word of the largest call that it may be given.
@@ -68,12 +68,15 @@ pub fn Lookahead.offer(
 
   // This also means that a call which fits in a helper's stack would have fitted in the machine's.
   if memory_limit - call.frame < words_for_helpers(tuning.helpers, tuning.max_call_words) { return }
-  if stack.max_registers - window < max_stack_registers { return }
+
+  // A helper's call may take this many registers. If the script has fewer left, the real call might
+  // run out of them and fault, where the helper's had finished.
+  if stack.bounds.max_registers - window < max_stack_registers { return }
   size = size_of(call, instances)
   if @waiting.is_empty() {
     // It looks for calls that are about as large as this one, and goes inside those that are
     // larger.
-    stack.large_calls = Span { start: size * 2 / 3, end: size * 3 / 2 + 1 }
+    stack.bounds.large_calls = Span { start: size * 2 / 3, end: size * 3 / 2 + 1 }
     @start_helpers(instances, fast_loops, memory, stack)
   }
 
@@ -90,7 +93,7 @@ pub fn Lookahead.offer(
     }
   }
 
-  if @waiting.is_empty() { stack.large_calls = large_calls(tuning) }
+  if @waiting.is_empty() { stack.bounds.large_calls = large_calls(tuning) }
 }
 
 pub fn large_calls(tuning: Tuning) -> Span {
@@ -133,7 +136,7 @@ fn Lookahead.start_helpers(
   @helpers[..jobs.size].parallel_each((number, edit helper) => {
     Job { call, scratch } = jobs[number]
     budget = Budget {
-      depth: stack.max_depth - call.depth,
+      depth: stack.bounds.max_depth - call.depth,
       scratch_words: room,
       work: if number == 0 { max_work } else { guess_work },  // The first call is the real one.
     }
@@ -181,7 +184,7 @@ fn guess_calls(instances: [Instance], fast_loops: FastLoops, real: Stack) -> Lis
     ..real,
     registers: in_use,
     callers: real.callers[..real.depth],
-    frames_end: Int.max_value(),
+    bounds: Bounds { ..real.bounds, frames_end: Int.max_value() },
     allowance: max_guessing_work,
   }
 
@@ -202,7 +205,7 @@ fn guess_calls(instances: [Instance], fast_loops: FastLoops, real: Stack) -> Lis
     match pause {
       :large_call => calls.push(Entered.of(stack, instances))
       :needs_frame(_, registers)
-          if registers <= max_stack_registers and stack.depth < stack.max_depth => {
+          if registers <= max_stack_registers and stack.depth < stack.bounds.max_depth => {
         stack.make_room(registers)
         continue
       }

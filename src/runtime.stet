@@ -11,14 +11,14 @@ import ./catalog { Catalog }
 import ./compiler/compiler { compile_function }
 import ./derive { derived_function }
 import ./descriptors { DescriptorId, Descriptors, TooLarge }
-import ./instructions { Instance, first_length, stack_top }
+import ./instructions { Instance, first_length }
 import ./interpreter { resume }
 import ./layout { Callee, Routine, lay_out }
 import ./lookahead { Lookahead, large_calls }
 import ./loops/fast_loops { FastLoops }
 import ./loops/watch { consider_plan, run_plan_on_cores }
 import ./memory { Memory }
-import ./stack { Stack }
+import ./stack { Bounds, Stack }
 import ./tuning { Tuning }
 import ./values { Value, decode }
 
@@ -72,60 +72,66 @@ pub fn Runtime.layout_count(self) -> Size {
   @instances[1..].count(instance => instance.is_laid_out())
 }
 
-// The script's result goes at the bottom of the stack, and its frame above that.
 pub fn Runtime.run(edit self, catalog: Catalog, script: Bytecode, result: Type?) -> Value?
     fails Fault {
-  var stack = Stack.new(script_instance, @max_call_depth, @fast_loops.usual_countdown())
-  stack.bulk_words = @fast_loops.tuning.min_words_for_cores
-  stack.large_calls = large_calls(@fast_loops.tuning)
-  {
-    id = result.map(type => @descriptors.describe(catalog, type, Map()))
-    @start(catalog, script, id.map(found => @descriptors.get(found).size) else 0, edit stack)
-    @finish(catalog, script, edit stack) catch failure {
-      stack.unwind_lengths(@instances)
-      @record_lengths(script, stack)
-      fail failure
-    }
+  var (stack, result_id) = @start(catalog, script, result) catch cause {
+    fail Fault { function: script_name, cause }
+  }
 
-    @record_lengths(script, stack)
-    @end_script(stack)
-    decode(@descriptors, try id, @memory.words[@memory.stack_start..])
-  } catch failure {
-    @end_script(stack)
-    cause: Cause = match failure {
-      TooLarge(_) => :too_large
-      Cause(cause) => cause
-    }
-
+  @finish(catalog, script, edit stack) catch cause {
+    stack.unwind_lengths(@instances)
+    @end_script(script, stack)
     fail Fault { function: "{@callees[stack.position.instance].routine}", cause }
   }
+
+  @end_script(script, stack)
+  decode(@descriptors, try result_id, @memory.words[@memory.stack_start..])
 }
 
-fn Runtime.start(edit self, catalog: Catalog, script: Bytecode, result_size: u32, edit stack: Stack)
-    fails TooLarge | Cause {
-  (instance, callees) = lay_out(catalog, edit @descriptors, script, [])
-  lengths = script.resized_arrays.map(name => Int(@memory.arrays[name].length))
-  stack.begin(instance, @memory.stack_start + result_size, [@memory.stack_start] + lengths)
-  stack.max_registers = @max_call_registers + instance.register_count
-  @memory.grow_to(stack.registers[stack_top])
+// Lays out a script. Its result goes at the bottom of the stack, and its frame above that.
+fn Runtime.start(
+  edit self,
+  catalog: Catalog,
+  script: Bytecode,
+  result: Type?,
+) -> (Stack, DescriptorId?) fails Cause {
+  result_id = result.map(type => @descriptors.describe(catalog, type, Map())) catch TooLarge(_) {
+    fail :too_large
+  }
+
+  (instance, callees) = lay_out(catalog, edit @descriptors, script, []) catch TooLarge(_) {
+    fail :too_large
+  }
+
+  frame = @memory.stack_start + (result_id.map(id => @descriptors.get(id).size) else 0)
+  @memory.grow_to(frame + instance.frame_size)
+  bounds = Bounds {
+    max_depth: @max_call_depth,
+    max_registers: @max_call_registers + instance.register_count,
+    frames_end: @memory.words.size,
+    bulk_words: @fast_loops.tuning.min_words_for_cores,
+    large_calls: large_calls(@fast_loops.tuning),
+  }
+
   @install(script_instance, instance, callees)
+  lengths = script.resized_arrays.map(name => Int(@memory.arrays[name].length))
+  arguments = [@memory.stack_start] + lengths
+  countdown = @fast_loops.usual_countdown()
+  (Stack.new(@instances, script_instance, frame, arguments, bounds, countdown), result_id)
 }
 
-fn Runtime.end_script(edit self, stack: Stack) {
+fn Runtime.end_script(edit self, script: Bytecode, stack: Stack) {
+  for at, name in script.resized_arrays {
+    @memory.record_length(name, stack.registers[first_length + at])
+  }
+
   @fast_loops.count_passes(stack.countdown)
   @lookahead.end_script()
 }
 
-fn Runtime.record_lengths(edit self, script: Bytecode, stack: Stack) {
-  for at, name in script.resized_arrays {
-    @memory.record_length(name, stack.registers[first_length + at])
-  }
-}
-
-fn Runtime.finish(edit self, catalog: Catalog, script: Bytecode, edit stack: Stack)
-    fails TooLarge | Cause {
+fn Runtime.finish(edit self, catalog: Catalog, script: Bytecode, edit stack: Stack) fails Cause {
   loop {
-    stack.frames_end = @memory.words.size
+    stack.bounds.frames_end = @memory.words.size
     pause = resume(
       @instances,
       edit @memory.words,
@@ -137,7 +143,7 @@ fn Runtime.finish(edit self, catalog: Catalog, script: Bytecode, edit stack: Sta
 
     match pause {
       :finished => return
-      :needs_layout(number) => @prepare(catalog, number)
+      :needs_layout(number) => @prepare(catalog, number) catch TooLarge(_) { fail :too_large }
       :needs_words(end) => @memory.grow_to(end)
       :writes_past_end(_) => panic("every address is inside an array or a frame")
       :allowance_spent => stack.allowance = Int.max_value()
@@ -160,7 +166,7 @@ fn Runtime.finish(edit self, catalog: Catalog, script: Bytecode, edit stack: Sta
       }
       :needs_frame(words, registers) => {
         if stack.depth >= @max_call_depth { fail Cause.too_deep }
-        if registers > stack.max_registers { fail Cause.out_of_memory }
+        if registers > stack.bounds.max_registers { fail Cause.out_of_memory }
         @memory.grow_to(words)
         stack.make_room(registers)
       }

@@ -12,36 +12,47 @@ pub data Position { instance: u32 = 0, next: Size = 0, window: Size = 0 }
 // Where a call goes back to, and the register there that gets its result.
 pub data Caller { position: Position = Position {}, result: u32 = 0 }
 
-pub data Stack {
-  position: Position,
-  registers: List<Int> = [],
-  callers: List<Caller> = [],
-  depth: Size = 0,
+// How far the interpreter may go before it has to pause.
+pub data Bounds {
   max_depth: Size,
   // The list of registers mustn't be made longer than this.
-  max_registers: Int = 0,
+  max_registers: Int,
   // Frames and local arrays have to end by this address.
-  frames_end: Int = 0,
-  countdown: Countdown,
-  // Roughly how many more instructions may be run.
-  allowance: Int = Int.max_value(),
+  frames_end: Int,
   // Copying or clearing this many words is left to the caller, which can use several cores.
   bulk_words: Int = Int.max_value(),
   // A call is large if the size of its smallest writable array is in this range.
   large_calls: Span = Span { start: Int.max_value(), end: Int.max_value() },
 }
 
-pub fn Stack.new(instance: u32, max_depth: Size, countdown: Countdown) -> Stack {
-  Stack { position: Position { instance }, max_depth, countdown }
+pub data Stack {
+  position: Position,
+  registers: List<Int>,
+  callers: List<Caller> = [],
+  depth: Size = 0,
+  bounds: Bounds,
+  countdown: Countdown,
+  // Roughly how many more instructions may be run.
+  allowance: Int,
 }
 
-// Sets up the first call, whose frame is at this address.
-pub fn Stack.begin(edit self, instance: Instance, frame: Int, arguments: [Int]) {
-  @registers.grow_to(instance.window_size(), 0)
-  @registers[..instance.first_registers.size].copy_from(instance.first_registers)
-  @registers[frame_base] = frame
-  @registers[stack_top] = frame + instance.frame_size
-  @registers[first_argument..first_argument + arguments.size].copy_from(arguments)
+// Returns a stack that's ready to run the instance with this number, in a frame at this address.
+pub fn Stack.new(
+  instances: [Instance],
+  number: u32,
+  frame: Int,
+  arguments: [Int],
+  bounds: Bounds,
+  countdown: Countdown,
+  allowance: Int = Int.max_value(),
+) -> Stack {
+  instance = instances[number]
+  var registers = List.filled(instance.window_size(), 0)
+  registers[..instance.first_registers.size].copy_from(instance.first_registers)
+  registers[frame_base] = frame
+  registers[stack_top] = frame + instance.frame_size
+  registers[first_argument..first_argument + arguments.size].copy_from(arguments)
+  Stack { position: Position { instance: number }, registers, bounds, countdown, allowance }
 }
 
 // Makes room for one more call.
@@ -57,7 +68,7 @@ pub inline fn Stack.enter(edit self, caller: Instance, call: Call, callee: Insta
   window = from.window + caller.register_count
   frame = @registers[from.window + stack_top]
   (words_end, registers_end) = (frame + callee.frame_size, window + callee.window_size())
-  if words_end > @frames_end or registers_end > @registers.size or @depth >= @callers.size {
+  if words_end > @bounds.frames_end or registers_end > @registers.size or @depth >= @callers.size {
     return :needs_frame(words_end, registers_end)
   }
 
@@ -81,7 +92,7 @@ pub inline fn Stack.enter(edit self, caller: Instance, call: Call, callee: Insta
   @position = Position { instance: call.callee, window }
   @allowance -= callee.weight
   if @allowance < 0 { return :allowance_spent }
-  if is_large(callee, @registers[window + first_argument..], @large_calls) {
+  if is_large(callee, @registers[window + first_argument..], @bounds.large_calls) {
     :large_call
   } else {
     none

@@ -58,9 +58,9 @@ pub fn look_at_loop(
       edit registers =
         stack.registers[stack.position.window..stack.position.window + near_registers]
       room = Room {
-        words: stack.frames_end - registers[stack_top],
-        depth: stack.max_depth - stack.depth,
-        registers: stack.max_registers - stack.position.window,
+        words: stack.bounds.frames_end - registers[stack_top],
+        depth: stack.bounds.max_depth - stack.depth,
+        registers: stack.bounds.max_registers - stack.position.window,
       }
 
       stack.countdown = fast.run(plan, room, edit stack.allowance, edit registers, edit words)
