@@ -6,9 +6,9 @@ pub data Tuning {
   look_every: Size = 251,
   // A plan can take as long to make as a few thousand passes do.
   looks_before_plan: Size = 16,
-  // It takes longer for each pass of an inner loop that it unrolls, and each long stretch of code.
-  // A loop is watched for this many nanoseconds for each of those, which it may seldom reach.
-  watch_per_part: Size = 1000,
+  // It takes longer for each segment: a pass of an inner loop that it unrolls, or a long stretch of
+  // code. A loop is watched for this many nanoseconds for each of those, which it may seldom reach.
+  watch_per_segment: Size = 1000,
   // A loop is planned again when a length that its plan assumed has changed, which allocates.
   max_plans: Size = 16,
   min_passes: Size = 6,
@@ -16,7 +16,8 @@ pub data Tuning {
   first_credit: Size = 20_000,
   reserve: Size = 500_000,
   min_passes_for_cores: Size = 1 << 15,
-  // A loop has more parts than most machines have cores, so that none of them waits long.
+  // A part is one core's share of a long loop. There are more than most machines have cores, so
+  // that none of those waits long.
   parts: Size = 16,
   min_words_for_cores: Size = 1 << 15,
   // The calls that are made ahead of their turn at once, and the sizes that their arrays may have.

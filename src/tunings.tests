@@ -12,7 +12,7 @@ pub type Tuning = tuning.Tuning
 pub const eager = Tuning {
   look_every: 1,
   looks_before_plan: 0,
-  watch_per_part: 0,
+  watch_per_segment: 0,
   min_passes: 1,
   first_credit: 1 << 50,
   reserve: 1 << 48,

@@ -12,7 +12,7 @@ import ../src/tuning { Tuning }
 import ../unboxed { Limits, Machine }
 
 const length = 400_000
-const part = 20_000
+const slice_size = 20_000
 const xs = variable("xs")
 const ys = variable("ys")
 const a = variable("a")
@@ -96,14 +96,14 @@ fn take_next(side: Expr) -> List<Statement> {
 
 // Four calls are made at once, so the bad one is tried in each of the four places.
 fn call_cases() -> List<Case> {
-  spare = ys.slice(int(0), int(part))
+  spare = ys.slice(int(0), int(slice_size))
   [9, 10, 11, 12].flat_map(bad => {
     distance = i.subtract(int(bad))
     [
       Case {
         name: "call {bad} faults after it has written",
-        script: series(spare, int(part).add(distance)),
-        fault: Fault { function: "work", cause: :index_out_of_range(part, part) },
+        script: series(spare, int(slice_size).add(distance)),
+        fault: Fault { function: "work", cause: :index_out_of_range(slice_size, slice_size) },
         way: :early_calls,
       },
       Case {
@@ -115,7 +115,7 @@ fn call_cases() -> List<Case> {
       Case {
         name: "call {bad} is refused, since it shares one item with its scratch",
         script: series(
-          variable("xs").slice(int((bad + 1) * part - 1), int((bad + 2) * part)),
+          variable("xs").slice(int((bad + 1) * slice_size - 1), int((bad + 2) * slice_size)),
           int(1),
         ),
         fault: Fault { function: "script", cause: :overlapping_arguments(0, 1) },
@@ -126,10 +126,10 @@ fn call_cases() -> List<Case> {
 }
 
 fn series(spare: Expr, index: Expr) -> List<Statement> {
-  start = i.multiply(int(part))
-  own = xs.slice(start, start.add(int(part)))
+  start = i.multiply(int(slice_size))
+  own = xs.slice(start, start.add(int(slice_size)))
   [
-    for_range("i", int(0), int(length / part), [
+    for_range("i", int(0), int(length / slice_size), [
       perform("work", [own.as_writable(), spare.as_writable(), index]),
     ]),
   ]

@@ -33,7 +33,7 @@ pub fn Plan.new(
   instance: u32,
   number: u32,
   lengths: [(Register, Int)],
-  max_parts: Int,
+  max_segments: Int,
 ) -> Plan fails Unsuitable | TooSoon {
   by_size = lengths.sorted_by(((_, length)) => length)
   for count in 0..=by_size.size {
@@ -42,7 +42,7 @@ pub fn Plan.new(
       instance,
       number,
       by_size[..count],
-      max_parts,
+      max_segments,
     ) catch Unsuitable(_) {
       continue
     }
@@ -56,10 +56,10 @@ fn Plan.assuming(
   instance: u32,
   number: u32,
   assumed: [(Register, Int)],
-  max_parts: Int,
+  max_segments: Int,
 ) -> Plan fails Unsuitable | TooSoon {
   traced = instances[instance].loops[number]
-  Trace { graph, paths, room } = trace_loop(instances, instance, traced, assumed, max_parts)
+  Trace { graph, paths, room } = trace_loop(instances, instance, traced, assumed, max_segments)
   method = Method.merge(plan_merge(graph, paths)) catch _ {
     batch = plan_batch(graph, paths)
     Method.batch(batch, Spread.of(batch))

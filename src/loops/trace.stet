@@ -31,8 +31,8 @@ pub data Path {
   work: Int = 0,
   // Roughly the nanoseconds that the interpreter takes over it.
   time: Int = 0,
-  // The passes of inner loops, and the long stretches of code, that it goes through.
-  part_count: Int = 0,
+  // A segment is a pass of an inner loop, or a long stretch of code. Each makes a plan larger.
+  segment_count: Int = 0,
 }
 
 pub data Condition { node: NodeId, holds: Bool }
@@ -47,7 +47,7 @@ pub data Trace { graph: Graph, paths: List<Path>, room: Room }
 // The loop does something that only the interpreter can.
 pub data Unsuitable {}
 
-// A path has more parts than it's worth tracing yet.
+// A path has more segments than it's worth tracing yet.
 pub data TooSoon {}
 
 // A call that's in progress. Its frame ends `frame_end` words above the loop's `stack_top`.
@@ -62,7 +62,7 @@ data Frame {
 type Tracer {
   instances: [Instance],
   traced: read Loop,
-  max_parts: Int,
+  max_segments: Int,
   graph: Graph = Graph.new(),
   room: Room = Room {},
   work: Int = 0,
@@ -79,9 +79,9 @@ pub fn trace_loop(
   instance: u32,
   traced: Loop,
   assumed: [(Register, Int)] = [],
-  max_parts: Int = max_work,
+  max_segments: Int = max_work,
 ) -> Trace fails Unsuitable | TooSoon {
-  var tracer = Tracer { instances, traced, max_parts }, paths = List<Path>()
+  var tracer = Tracer { instances, traced, max_segments }, paths = List<Path>()
   var registers = tracer.constants(instance)
   for (register, word) in assumed { registers[register] = tracer.graph.constant(word) }
   tracer.pending.push((Path {}, [Frame { instance, next: traced.top, registers }]))
@@ -138,8 +138,8 @@ fn Tracer.reaches_top(edit self) -> Bool fails Unsuitable | TooSoon {
       else => @follow(instruction)
     }
 
-    if instruction is :count_up(_) | :count_time(_) { @path.part_count += 1 }
-    if @path.part_count > @max_parts { fail TooSoon {} }
+    if instruction is :count_up(_) | :count_time(_) { @path.segment_count += 1 }
+    if @path.segment_count > @max_segments { fail TooSoon {} }
   }
 }
 

@@ -23,7 +23,7 @@ pub type Watch { looks: Size = 0, first_seen: Int? = none, min_time: Int = 0 }
 
 pub fn Watch.new() -> Watch { Watch {} }
 
-// Once the loop has been watched for long enough, returns how many parts its plan may unroll.
+// Once the loop has been watched for long enough, returns how many segments its plan may have.
 fn Watch.look(edit self, now: Int, tuning: Tuning) -> Int? {
   first_seen = @first_seen else now
   @first_seen = first_seen
@@ -33,13 +33,13 @@ fn Watch.look(edit self, now: Int, tuning: Tuning) -> Int? {
     return none
   }
 
-  if tuning.watch_per_part == 0 { Int.max_value() } else { time / tuning.watch_per_part }
+  if tuning.watch_per_segment == 0 { Int.max_value() } else { time / tuning.watch_per_segment }
 }
 
-// The loop has more parts than this. Waiting several times as long keeps the tries that fail from
-// adding up to much.
-fn Watch.back_off(edit self, parts: Int, tuning: Tuning) {
-  @min_time = 4 * (parts + 1) * tuning.watch_per_part
+// The loop has more segments than this. Waiting several times as long keeps the tries that fail
+// from adding up to much.
+fn Watch.back_off(edit self, segments: Int, tuning: Tuning) {
+  @min_time = 4 * (segments + 1) * tuning.watch_per_segment
 }
 
 // The stack is at the loop's top. Runs its plan, or else says why the interpreter has to pause.
@@ -100,7 +100,7 @@ pub fn consider_plan(
 ) {
   (instance, tuning) = (stack.position.instance, copy fast.tuning)
   edit busy = instances[instance].loops[number]
-  (plan_count, max_parts) = match edit busy.state {
+  (plan_count, max_segments) = match edit busy.state {
     :watched(watch) => {
       affordable = watch.look(fast.ledger.clock, tuning) else {
         stack.countdown = fast.usual_countdown()
@@ -119,13 +119,13 @@ pub fn consider_plan(
   }
 
   lengths = near_lengths(stack, length_count)
-  var plan = Plan.new(instances, instance, number, lengths, max_parts) catch failure {
+  var plan = Plan.new(instances, instance, number, lengths, max_segments) catch failure {
     edit state = instances[instance].loops[number].state
     match failure {
       Unsuitable(_) => state = :unsuitable
       TooSoon(_) => {
-        :watched(watch) = edit state else panic("only a watch limits the parts")
-        watch.back_off(max_parts, tuning)
+        :watched(watch) = edit state else panic("only a watch limits the segments")
+        watch.back_off(max_segments, tuning)
       }
     }
 
