@@ -78,7 +78,7 @@ pub fn Helper.attempt(
 
   countdown = fast_loops.usual_countdown()
   var stack = Stack.new(instances, call.instance, 0, arguments, bounds, countdown, budget.work)
-  @fast_loops.make_room_like(fast_loops)
+  @fast_loops.grow_like(fast_loops)
   has_finished = instance.frame_size <= @stack_size and @finishes(instances, budget, edit stack)
   @call = if has_finished { call } else { none }
   @work = budget.work - stack.allowance
@@ -136,7 +136,7 @@ fn Helper.finishes(edit self, instances: [Instance], budget: Budget, edit stack:
       :needs_frame(words, registers)
         if words <= @stack_size
           and registers <= stack.bounds.max_registers
-          and stack.depth < stack.bounds.max_depth => stack.make_room(registers)
+          and stack.depth < stack.bounds.max_depth => stack.grow_for_call(registers)
       :writes_past_end(span) if span.start <= @words.size and span.end <= max_size =>
         @words.grow_to(span.end, 0)
 

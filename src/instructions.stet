@@ -5,7 +5,7 @@ import ./loops/watch { LoopState, Watch }
 
 // A call has registers as well as a frame. They hold its lone Ints, Floats and Bools, and the
 // addresses of its other arguments and of the array items that it's using.
-// An instruction can only name the first 256, which the stack always has room for, so that using
+// An instruction can only name the first 256, which are always on the stack, so that using
 // one needs no test. Any others are moved through the scratch registers.
 pub type Register = u8
 pub type AnyRegister = u32

@@ -70,8 +70,8 @@ pub fn resume(
           registers[to_length] = count
         }
         :copy_items(target, source) => {
-          (room, length) = (registers[target.length], registers[source.length])
-          if room != length { fail :unequal_lengths(room, length) }
+          (target_length, length) = (registers[target.length], registers[source.length])
+          if target_length != length { fail :unequal_lengths(target_length, length) }
           size = length * source.stride
           (to, from) =
             (at(registers, target.first), reach(words, at(registers, source.first), size))

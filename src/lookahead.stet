@@ -71,7 +71,7 @@ pub fn Lookahead.offer(
 
   // A helper's call may take this many registers. If the script has fewer left, the real call might
   // run out of them and fault, where the helper's had finished.
-  if stack.bounds.max_registers - window < max_stack_registers { return }
+  if stack.space_left().registers < max_stack_registers { return }
   size = size_of(call, instances)
   if @waiting.is_empty() {
     // It looks for calls that are about as large as this one, and goes inside those that are
@@ -117,27 +117,32 @@ fn Lookahead.start_helpers(
   stack: Stack,
 ) {
   if stack.position.window > max_stack_registers { return }
-  room = 2 * fast_loops.tuning.max_call_words
+
+  // A helper may have this many words for its copies, as many for its scratch, and for its stack.
+  helper_words = 2 * fast_loops.tuning.max_call_words
   calls = guess_calls(instances, fast_loops, stack)
   var jobs = List<Job>()
   for at in 0..calls.size {
-    jobs.push(job_for(instances, calls, at, room, memory.size) else break)
+    jobs.push(job_for(instances, calls, at, helper_words, memory.size) else break)
   }
 
   if jobs.size < 2 { return }
 
   @waste[calls[0].instance] += waste_of_helpers
-  max_work = room * max_work_per_word
+  max_work = helper_words * max_work_per_word
   real_work = replace(edit @last_allowance, stack.allowance) - stack.allowance
   guess_work = min(max_work / max_guess_ratio, real_work) * max_guess_ratio
 
-  // An eighth of a stack's room is left for the helper's registers and banks.
-  for _ in @helpers.size..jobs.size { @helpers.push(Helper.new(room - room / 8, fast_loops)) }
+  // An eighth of the stack's words are left for the helper's registers and banks.
+  for _ in @helpers.size..jobs.size {
+    @helpers.push(Helper.new(helper_words - helper_words / 8, fast_loops))
+  }
+
   @helpers[..jobs.size].parallel_each((number, edit helper) => {
     Job { call, scratch } = jobs[number]
     budget = Budget {
       depth: stack.bounds.max_depth - call.depth,
-      scratch_words: room,
+      scratch_words: helper_words,
       work: if number == 0 { max_work } else { guess_work },  // The first call is the real one.
     }
 
@@ -154,7 +159,7 @@ fn job_for(
   instances: [Instance],
   calls: [Entered],
   at: Size,
-  room: Size,
+  helper_words: Size,
   word_count: Size,
 ) -> Job? {
   call = calls[at]
@@ -170,7 +175,7 @@ fn job_for(
   is_suitable = shared.size <= 1
     and shared.all(each => each.is_writable)
     and own.any(each => each.is_writable)
-    and own.sum(each => call.span(each).size()) <= room
+    and own.sum(each => call.span(each).size()) <= helper_words
     and references.all(each => call.span(each).end <= word_count)
   if is_suitable { Job { call, scratch: shared.first() } } else { none }
 }
@@ -191,7 +196,7 @@ fn guess_calls(instances: [Instance], fast_loops: FastLoops, real: Stack) -> Lis
   var fast = fast_loops.for_one_core()
   var nothing = List<Int>()
   var calls = [Entered.of(real, instances)].list()
-  fast.make_room_like(fast_loops)
+  fast.grow_like(fast_loops)
   stack.leave(0)
 
   // allow(may-not-terminate): the stack has an allowance of work.
@@ -206,7 +211,7 @@ fn guess_calls(instances: [Instance], fast_loops: FastLoops, real: Stack) -> Lis
       :large_call => calls.push(Entered.of(stack, instances))
       :needs_frame(_, registers)
           if registers <= max_stack_registers and stack.depth < stack.bounds.max_depth => {
-        stack.make_room(registers)
+        stack.grow_for_call(registers)
         continue
       }
       :finished | :allowance_spent => break

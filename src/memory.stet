@@ -311,7 +311,7 @@ pub fn Memory.limit(self) -> Int { @max_words + @gap_words }
 
 // Makes room for the stack to reach `end`.
 pub fn Memory.grow_to(edit self, end: Int) fails Cause {
-  // Frames get all the room that the arrays leave, and no more, and making it changes no array.
+  // Frames get all the words that the arrays leave, and no more, and adding them changes no array.
   claim succeeds == (end - @stack_start + @array_words() <= @max_words)
   claim @words.size == if succeeds { max(old @words.size, end) } else { old @words.size }
   claim (old @words).is_prefix_of(@words)

@@ -168,7 +168,7 @@ fn Runtime.finish(edit self, catalog: Catalog, script: Bytecode, edit stack: Sta
         if stack.depth >= @max_call_depth { fail Cause.too_deep }
         if registers > stack.bounds.max_registers { fail Cause.out_of_memory }
         @memory.grow_to(words)
-        stack.make_room(registers)
+        stack.grow_for_call(registers)
       }
     }
   }

@@ -55,8 +55,20 @@ pub fn Stack.new(
   Stack { position: Position { instance: number }, registers, bounds, countdown, allowance }
 }
 
-// Makes room for one more call.
-pub fn Stack.make_room(edit self, registers_end: Int) {
+// An amount of stack: the words for frames above the current one, the calls, and the registers,
+// including the current call's.
+pub data StackSpace { words: Int = 0, depth: Int = 0, registers: Int = 0 }
+
+pub inline fn Stack.space_left(self) -> StackSpace {
+  StackSpace {
+    words: @bounds.frames_end - @registers[@position.window + stack_top],
+    depth: @bounds.max_depth - @depth,
+    registers: @bounds.max_registers - @position.window,
+  }
+}
+
+// Lets the stack hold one more call.
+pub fn Stack.grow_for_call(edit self, registers_end: Int) {
   @registers.grow_to(registers_end, 0)
   @callers.grow_to(@depth + 1, Caller {})
 }

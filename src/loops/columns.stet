@@ -102,12 +102,12 @@ pub data Bank {
 // A list this long starts on a cache line, and vectors that straddle two lines are a third slower.
 const min_float_columns = 32
 
-pub fn Bank.make_room(edit self, program: Program) {
+pub fn Bank.grow_for(edit self, program: Program) {
   @words.grow_to(program.word_columns, [0; lanes])
   @floats.grow_to(max(min_float_columns, program.float_columns), [0.0; lanes])
 }
 
-pub fn Bank.make_room_like(edit self, other: Bank) {
+pub fn Bank.grow_like(edit self, other: Bank) {
   @words.grow_to(other.words.size, [0; lanes])
   @floats.grow_to(other.floats.size, [0.0; lanes])
 }

@@ -3,6 +3,7 @@
 // array or is the last. watch.stet decides when a loop gets its plan.
 
 import ../instructions { Instance, Register }
+import ../stack { StackSpace }
 import ../tuning { Tuning }
 import ./batch { Batch }
 import ./batch_plan { plan_batch }
@@ -17,7 +18,7 @@ import ./merge_spread { spread_merge }
 import ./motion { max_passes }
 import ./prices { short_pass_time }
 import ./spread { Part, Spread }
-import ./trace { Room, TooSoon, Trace, Unsuitable, trace_loop }
+import ./trace { TooSoon, Trace, Unsuitable, trace_loop }
 import ./transfer { lanes }
 
 // It's only good while the `assumed` registers have those values.
@@ -59,7 +60,7 @@ fn Plan.assuming(
   max_segments: Int,
 ) -> Plan fails Unsuitable | TooSoon {
   traced = instances[instance].loops[number]
-  Trace { graph, paths, room } = trace_loop(instances, instance, traced, assumed, max_segments)
+  Trace { graph, paths, needed } = trace_loop(instances, instance, traced, assumed, max_segments)
   method = Method.merge(plan_merge(graph, paths)) catch _ {
     batch = plan_batch(graph, paths)
     Method.batch(batch, Spread.of(batch))
@@ -71,7 +72,7 @@ fn Plan.assuming(
       merge.anchors + [merge.first.from.terms, merge.second.from.terms, merge.to.terms]
   }
 
-  Plan { gate: Gate.new(graph, paths, room, sums), method, assumed }
+  Plan { gate: Gate.new(graph, paths, needed, sums), method, assumed }
 }
 
 pub inline fn Plan.suits(self, registers: [Int]) -> Bool {
@@ -130,25 +131,25 @@ pub fn FastLoops.lane_steps(self) -> Int {
     + @ledger.bank.lane_steps
 }
 
-// Makes room for every plan that another has room for.
-pub fn FastLoops.make_room_like(edit self, other: FastLoops) {
-  @banks.0.make_room_like(other.banks.0)
-  @banks.1.make_room_like(other.banks.1)
-  @ledger.make_room_like(other.ledger)
+// Lets it run every plan that another can.
+pub fn FastLoops.grow_like(edit self, other: FastLoops) {
+  @banks.0.grow_like(other.banks.0)
+  @banks.1.grow_like(other.banks.1)
+  @ledger.grow_like(other.ledger)
 }
 
-// Makes room for a loop's new plan, and gives it an account.
+// Grows the banks to suit a loop's new plan, and gives that an account.
 pub fn FastLoops.adopt(edit self, id: LoopId, edit plan: Plan) {
   var credit = 0
   match plan.method {
     :batch(batch, _) => {
-      @banks.0.make_room(batch.program)
-      @ledger.make_room(batch.worth)
+      @banks.0.grow_for(batch.program)
+      @ledger.grow_for(batch.worth)
 
       // A search mustn't be given up just because its first run happens to be short.
       if batch.goes_on is not none { credit = batch.price.for_batch(lanes) }
     }
-    :merge(merge) => merge.make_room(edit @banks)
+    :merge(merge) => merge.grow_banks(edit @banks)
   }
 
   plan.account = @ledger.open(id, credit)
@@ -168,14 +169,14 @@ pub inline fn FastLoops.usual_countdown(self) -> Countdown { Countdown.new(@tuni
 pub inline fn FastLoops.run(
   edit self,
   plan: Plan,
-  room: Room,
+  space_left: StackSpace,
   edit allowance: Int,
   edit registers: [Int],
   edit words: [Int],
 ) -> Countdown? {
   if @ledger.is_resting(plan.account) { return @usual_countdown() }
   registers[word_count] = words.size
-  if not plan.gate.is_open(registers, room) { return @usual_countdown() }
+  if not plan.gate.is_open(registers, space_left) { return @usual_countdown() }
   match plan.method {
     :batch(batch, spread) => {
       cost = 1 + batch.program.steps.size / 16
@@ -225,7 +226,7 @@ pub fn FastLoops.run_on_cores(
     :batch(_, none) => panic("`run` only asks for cores if the plan can use them")
     :merge(merge) => {
       @merge_parts.grow_to(@tuning.parts, (Bank {}, Bank {}))
-      for edit banks in @merge_parts { merge.make_room(edit banks) }
+      for edit banks in @merge_parts { merge.grow_banks(edit banks) }
       @tally.merged_on_cores += spread_merge(
         merge,
         @tuning.min_words_for_cores,

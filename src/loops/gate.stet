@@ -1,11 +1,12 @@
 // Decides, before a run of passes starts, how many of them can skip the interpreter's checks.
 
 import ../instructions { Register, first_scratch, stack_top }
+import ../stack { StackSpace }
 import ./columns { max_anchors }
 import ./graph { Graph }
 import ./linear { Linear, Term, Within, is_bounded, max_size, sum_of, unbounded, value_of }
 import ./motion { Motion, max_passes }
-import ./trace { Path, Room, Unsuitable }
+import ./trace { Path, Unsuitable }
 
 // A sum that moves by `step` in each pass, and has to stay inside a range or else outside it.
 pub data Limit { range: Within, is_within: Bool, step: Int }
@@ -30,14 +31,14 @@ pub inline fn Limit.passes_from(self, value: Int) -> Int {
   (low, high) = (@range.low, @range.high)
   if (low <= value <= high) != @is_within { return 0 }
   if @step == 0 { return max_passes }
-  room = if @is_within {
+  distance = if @is_within {
     if @step > 0 { high - value } else { value - low }
   } else {
     if @step > 0 { low - 1 - value } else { value - high - 1 }
   }
 
-  if room < 0 { return max_passes }  // It's moving away from the range.
-  min(max_passes, 1 + (if @step.abs() == 1 { room } else { room / @step.abs() }))
+  if distance < 0 { return max_passes }  // It's moving away from the range.
+  min(max_passes, 1 + (if @step.abs() == 1 { distance } else { distance / @step.abs() }))
 }
 
 pub spec fn all_allow(limits: [Limit], registers: [Int], pass: Int) -> Bool {
@@ -274,18 +275,18 @@ pub fn Stream.is_in_memory(self) -> Within fails Unsuitable {
 }
 
 // What has to be true for a run to start at all.
-pub data Gate { room: Room, small: List<Register> }
+pub data Gate { needed: StackSpace, small: List<Register> }
 
 // `sums` has the terms of every sum that the run works out. The paths' own sums are added to them,
 // since those must not overflow either.
-pub fn Gate.new(graph: Graph, paths: [Path], room: Room, sums: [List<Term>]) -> Gate {
+pub fn Gate.new(graph: Graph, paths: [Path], needed: StackSpace, sums: [List<Term>]) -> Gate {
   checked = paths.flat_map(path => path.checked.filter_map(id => graph.linear(id)?.terms))
-  Gate { room, small: Set.of((sums + checked).flatten().map(term => term.register)).keys() }
+  Gate { needed, small: Set.of((sums + checked).flatten().map(term => term.register)).keys() }
 }
 
-pub inline fn Gate.is_open(self, registers: [Int], room: Room) -> Bool {
-  @room.depth <= room.depth
-    and @room.words <= room.words
-    and @room.registers <= room.registers
+pub inline fn Gate.is_open(self, registers: [Int], left: StackSpace) -> Bool {
+  @needed.depth <= left.depth
+    and @needed.words <= left.words
+    and @needed.registers <= left.registers
     and @small.all(register => -max_size <= registers[register] <= max_size)
 }

@@ -71,12 +71,12 @@ pub fn Ledger.open(edit self, id: LoopId, credit: Int) -> Size {
   number
 }
 
-pub fn Ledger.make_room(edit self, worth: Worth) {
-  if worth.survey is some(survey) { @bank.make_room(survey.program) }
+pub fn Ledger.grow_for(edit self, worth: Worth) {
+  if worth.survey is some(survey) { @bank.grow_for(survey.program) }
 }
 
-pub fn Ledger.make_room_like(edit self, other: Ledger) {
-  @bank.make_room_like(other.bank)
+pub fn Ledger.grow_like(edit self, other: Ledger) {
+  @bank.grow_like(other.bank)
   for number in @accounts.size..other.accounts.size {
     @accounts[other.accounts.key_at(number)] = Account {
       balance: other.accounts.value_at(number).balance,

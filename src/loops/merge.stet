@@ -40,9 +40,9 @@ inline fn Side.cost(self, items: Int, given: Int) -> Int {
 // The addresses of each side's next item and of where it goes, or else of where those have to stop.
 pub data Cursors { first: Int, second: Int, to: Int }
 
-pub fn Merge.make_room(self, edit banks: (Bank, Bank)) {
-  banks.0.make_room(@first.keys)
-  banks.1.make_room(@second.keys)
+pub fn Merge.grow_banks(self, edit banks: (Bank, Bank)) {
+  banks.0.grow_for(@first.keys)
+  banks.1.grow_for(@second.keys)
 }
 
 // This is about the pass that comes once each side has given so many items, if `end` lets it run.

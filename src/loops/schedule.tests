@@ -16,7 +16,7 @@ fn part_of_pair(edit graph: Graph, offset: Int) -> NodeId {
 fn computed(graph: Graph, node: NodeId, memory: [Int]) -> (List<F64>, Int) {
   var anchors = List<List<Term>>(), bank = Bank {}, starts = [0; max_anchors]
   (program, columns) = schedule(graph, by_pairs, Map(), [node], edit anchors)
-  bank.make_room(program)
+  bank.grow_for(program)
   set_starts(edit starts, anchors, [0])
   _ = bank.compute(program.setup, View { before: memory }, [0], starts, 0, lanes)
   count = bank.compute(program.steps, View { before: memory }, [0], starts, 0, memory.size / 2)

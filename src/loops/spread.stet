@@ -95,7 +95,7 @@ pub fn Spread.run(
   if not @is_apart(starts, passes) { return 0 }
   most_batches = max_part_passes / lanes / max(1, @terms.size)
   for edit part in parts {
-    part.bank.make_room(batch.program)
+    part.bank.grow_for(batch.program)
     part.terms.grow_to(most_batches * @terms.size, [0.0; lanes])
     ledger.pay_for_setup(batch.price.setup)
     if not batch.set_up(edit part.bank, registers, words, starts) { return 0 }

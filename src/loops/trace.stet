@@ -5,6 +5,7 @@ import ../instructions {
   Address, Binary, Branch, Call, Instance, Instruction, Loop, Register, Row, Rows, Run,
   first_argument, frame_base, stack_top,
 }
+import ../stack { StackSpace }
 import ./gate { are_bounded, are_met }
 import ./graph { Comparison, FloatOperator, Graph, Home, IntOperator, NodeId }
 import ./linear { Linear, Term, Within, is_between, unbounded }
@@ -37,12 +38,9 @@ pub data Path {
 
 pub data Condition { node: NodeId, holds: Bool }
 
-// What a pass's calls need, above the loop's own frame. `registers` includes the loop's own.
-pub data Room { words: Int = 0, depth: Int = 0, registers: Int = 0 }
-
 // It leaves out the paths that end the loop, fault, resize an array, or call a function that isn't
-// laid out yet.
-pub data Trace { graph: Graph, paths: List<Path>, room: Room }
+// laid out yet. `needed` is what a pass's calls need.
+pub data Trace { graph: Graph, paths: List<Path>, needed: StackSpace }
 
 // The loop does something that only the interpreter can.
 pub data Unsuitable {}
@@ -64,7 +62,7 @@ type Tracer {
   traced: read Loop,
   max_segments: Int,
   graph: Graph = Graph.new(),
-  room: Room = Room {},
+  needed: StackSpace = StackSpace {},
   work: Int = 0,
   forks: Int = 0,
   path: Path = Path {},
@@ -93,7 +91,7 @@ pub fn trace_loop(
   }
 
   if paths.is_empty() { fail Unsuitable {} }
-  Trace { graph: tracer.graph, paths, room: tracer.room }
+  Trace { graph: tracer.graph, paths, needed: tracer.needed }
 }
 
 fn Tracer.constants(edit self, instance: u32) -> Map<u32, NodeId> fails Unsuitable {
@@ -439,10 +437,10 @@ fn Tracer.enter(edit self, call: Call) fails Unsuitable {
   frame_end = @frame().frame_end + instances[call.callee].frame_size
   registers[frame_base] = @offset(@graph.add(:initial(:register(stack_top))), @frame().frame_end)
   window = @frames.sum(frame => Int(instances[frame.instance].register_count))
-  @room = Room {
-    words: max(@room.words, frame_end),
-    depth: max(@room.depth, @frames.size),
-    registers: max(@room.registers, window + instances[call.callee].window_size()),
+  @needed = StackSpace {
+    words: max(@needed.words, frame_end),
+    depth: max(@needed.depth, @frames.size),
+    registers: max(@needed.registers, window + instances[call.callee].window_size()),
   }
 
   @frames.push(Frame { instance: call.callee, next: 0, result: call.result, frame_end, registers })

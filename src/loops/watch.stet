@@ -8,12 +8,12 @@
 // 4. From then on, `look_at_loop` runs the plan. If a length that the plan assumed has changed, the
 //    loop goes back to `consider_plan`, and doesn't have to wait.
 
-import ../instructions { Instance, Register, first_length, near_registers, stack_top }
+import ../instructions { Instance, Register, first_length, near_registers }
 import ../pause { Pause }
 import ../stack { Stack }
 import ../tuning { Tuning }
 import ./fast_loops { FastLoops, Plan }
-import ./trace { Room, TooSoon, Unsuitable }
+import ./trace { TooSoon, Unsuitable }
 
 // `plan_count` includes the plans that the loop had before this one.
 pub type LoopState = watched(Watch) | planned(Plan, plan_count: Size) | unsuitable
@@ -55,15 +55,10 @@ pub fn look_at_loop(
   fast.count_passes(stack.countdown)
   match instance.loops[number].state {
     :planned(plan, _) if plan.suits(stack.registers[stack.position.window..]) => {
+      space = stack.space_left()
       edit registers =
         stack.registers[stack.position.window..stack.position.window + near_registers]
-      room = Room {
-        words: stack.bounds.frames_end - registers[stack_top],
-        depth: stack.bounds.max_depth - stack.depth,
-        registers: stack.bounds.max_registers - stack.position.window,
-      }
-
-      stack.countdown = fast.run(plan, room, edit stack.allowance, edit registers, edit words)
+      stack.countdown = fast.run(plan, space, edit stack.allowance, edit registers, edit words)
         else return :needs_cores(number)
     }
     :unsuitable => stack.countdown = fast.usual_countdown()
