@@ -18,8 +18,8 @@ pub type Catalog {
 }
 
 // How far down a type goes, through the fields of its records as well as their type arguments, and
-// the deepest level at which it has each type parameter.
-data Depths { deepest: Int = 0, generics: Map<Text, Int> = Map() }
+// the deepest level at which it has each type parameter, in the order that they're declared.
+data Depths { deepest: Int = 0, parameter_levels: Map<Text, Int> = Map() }
 
 pub fn Catalog.new() -> Catalog {
   Catalog {
@@ -32,8 +32,11 @@ pub fn Catalog.add_record(edit self, take record: Record) fails Mistake {
   if @records.has(record.name) { fail :duplicate_name(record.name) }
   check_distinct(record.type_parameters)
   check_distinct(record.fields.map(field => field.name))
-  var depths = Depths { generics: Map.of(record.type_parameters, name => (name, 1)) }
-  for field in record.fields { @measure(field.type, record.type_parameters, 1, edit depths) }
+  var depths = Depths { parameter_levels: Map.of(record.type_parameters, name => (name, 1)) }
+  for field in record.fields {
+    @check_type_at(field.type, record.type_parameters, 1, edit depths)
+  }
+
   for operation in record.derives {
     if not is_derivable(operation) { fail :cannot_derive(operation) }
     generics = record.type_parameters.map(name => type_parameter(name, [operation]))
@@ -114,28 +117,34 @@ pub fn Catalog.keep_signatures(edit self, count: Size) {
 // Code that calls itself for a checked type's parts or fields won't run out of stack.
 pub fn Catalog.check_type(self, type: Type, generics: [Text]) fails Mistake {
   var depths = Depths {}
-  @measure(type, generics, 0, edit depths)
+  @check_type_at(type, generics, 0, edit depths)
 }
 
 // Checks a type that's at this level inside another, and adds it to that one's depths. Only the
 // type parameters that are already among those are followed.
-fn Catalog.measure(self, type: Type, generics: [Text], level: Int, edit depths: Depths)
+fn Catalog.check_type_at(self, type: Type, generics: [Text], level: Int, edit depths: Depths)
     fails Mistake {
   depths.reach(level)
   match type {
     :int | :float | :bool => {}
-    :vector(item, _) => @measure(item, generics, level + 1, edit depths)
+    :vector(item, _) => @check_type_at(item, generics, level + 1, edit depths)
     :record(name, arguments) => {
-      inside = @record_depths.get(name) else fail :unknown_type(name)
-      check_count(inside.generics.size, arguments.size)
+      record = @records.get(name) else fail :unknown_type(name)
+      check_count(record.type_parameters.size, arguments.size)
+      inside = @record_depths[name]
       depths.reach(level + inside.deepest)
       for at, argument in arguments {
-        @measure(argument, generics, level + inside.generics.value_at(at), edit depths)
+        @check_type_at(
+          argument,
+          generics,
+          level + inside.parameter_levels.value_at(at),
+          edit depths,
+        )
       }
     }
     :generic(name) => {
       if not generics.has(name) { fail :unknown_type(name) }
-      if edit depths.generics.get(name) is some(deepest) { deepest = max(deepest, level) }
+      if edit depths.parameter_levels.get(name) is some(deepest) { deepest = max(deepest, level) }
     }
     :array(_) => fail :misplaced_array
   }

@@ -1,5 +1,5 @@
 // The compiler calls itself for each level of a script's syntax, and running out of stack would
-// stop the host. So code is measured first. The catalog measures types.
+// stop the host. So code is measured first. The catalog checks the depth of types.
 
 import ../errors { Mistake }
 import ../script { Expr, Statement, max_nesting }

@@ -192,14 +192,16 @@ fn Ledger.survey(
   @run.surveyed =
     @bank.compute(survey.program.steps, View { before: words }, [], starts, pass, count)
 
-  // A young streak trusts its samples for less, since it may have begun in a short cluster. The few
-  // extra surveys are part of its setup.
+  // Two things bound how many passes the sample is trusted for. It needn't be more than it takes to
+  // repay the survey. And a young streak trusts it for fewer, since it may have begun in a short
+  // cluster. The few extra surveys are then part of its setup.
   price = survey.price.for_batch(count)
   edit account = @run.account
-  (fair, safe) = (price * sample_ratio / cost * count, count + account.streak / 2)
+  passes_to_repay = price * sample_ratio / cost * count
+  passes_for_streak = count + account.streak / 2
   account.sampled_worth = @bank.words[survey.column][..@run.surveyed].sum() / count
-  account.trusted = min(fair, safe)
-  if safe < fair { @run.setup += price } else { account.balance -= price }
+  account.trusted = min(passes_to_repay, passes_for_streak)
+  if passes_for_streak < passes_to_repay { @run.setup += price } else { account.balance -= price }
 }
 
 // What the first `count` passes of the latest batch earn.
