@@ -99,7 +99,7 @@ fn Compiler.argument(edit self, parameter: Parameter, arguments: [Expr], at: Siz
   claim if succeeds
       and not parameter.is_writable
       and result.type is not :array(_)
-      and may_change(arguments, at) {
+      and needs_copy(arguments, at) {
     @code.last() is some(:copy(to, _)) and to == result.place and @live.last() == to
   }
 
@@ -114,91 +114,7 @@ fn Compiler.argument(edit self, parameter: Parameter, arguments: [Expr], at: Siz
   }
 
   found = @lower(arguments[at])
-  if may_change(arguments, at) and found.type is not :array(_) { @copy_of(found) } else { found }
-}
-
-fn may_change(arguments: [Expr], at: Size) -> Bool {
-  claim every name: Text {
-    if is_part_of(arguments[at], name) { result == could_change(arguments, at) }
-  }
-
-  if root_of(arguments[at]) is none { return false }
-  write = Use.write_to(arguments[at])
-  arguments[..at].any(earlier => write.is_made_by(earlier))
-    or arguments[at + 1..].any(later => contains(later, write))
-}
-
-// Whether an expression passes a part of this variable to be written.
-fn lends(expr: Expr, root: Str) -> Bool {
-  expr is :writable(place) | :resizable(place) and root_of(place) == root
-}
-
-// Tests each writable argument against the others that are passed where they lie, which are the
-// writable ones and the arrays.
-fn Compiler.check_overlaps(edit self, arguments: [Expr], values: [Typed]) fails Mistake {
-  // It adds a test of just those pairs that could alias, and each test is of the two whole values.
-  claim if succeeds {
-    (old @code).is_prefix_of(@code)
-      and tests_pairs(@code[old @code.size..], arguments, values, arguments.size, 0)
-  }
-
-  for second in 0..arguments.size {
-    for first in 0..second {
-      invariant (old @code).is_prefix_of(@code)
-        and tests_pairs(@code[old @code.size..], arguments, values, second, first)
-
-      if not needs_test(arguments, values, first, second) { continue }
-      (one, other) = (arguments[first], arguments[second])
-      positions = (u32(first), u32(second))
-      if resizes_whole_of(one, other) or resizes_whole_of(other, one) {
-        @emit(:refuse_call(positions))
-      } else {
-        (left, right) = (@extent(values[first]), @extent(values[second]))
-        @emit(:check_apart(left, right, positions))
-      }
-    }
-  }
-}
-
-fn needs_test(arguments: [Expr], values: [Typed], first: Size, second: Size) -> Bool {
-  require first < second < arguments.size, values.size == arguments.size
-  claim result == could_alias(arguments, values, first, second)
-
-  // The variable that they share is the one that's written.
-  prove every argument in [arguments[first], arguments[second]] {
-    if argument is :writable(place) | :resizable(place)
-        and root_of(place) is some(name)
-        and share(
-          arguments[first],
-          values[first].type,
-          arguments[second],
-          values[second].type,
-          name,
-        ) {
-      could_alias(arguments, values, first, second)
-    }
-  }
-
-  may_clash(arguments[first], arguments[second], values[second].type)
-    or may_clash(arguments[second], arguments[first], values[first].type)
-}
-
-fn may_clash(argument: Expr, other: Expr, other_type: Type) -> Bool {
-  root = match other {
-    :writable(place) | :resizable(place) => root_of(place)
-    else => if other_type is :array(_) { root_of(other) } else { none }
-  }
-
-  root is some(name) and lends(argument, name)
-}
-
-// Then the two overlap even if they have no words, since the array may be given some.
-fn resizes_whole_of(argument: Expr, other: Expr) -> Bool {
-  :resizable(:variable(name)) = argument else return false
-  match other {
-    :variable(own) | :writable(:variable(own)) | :resizable(:variable(own)) => own == name
-    else => false
-  }
+  if needs_copy(arguments, at) and found.type is not :array(_) { @copy_of(found) } else { found }
 }
 
 // All the words of an array, or of a value as an array of one.

@@ -1,6 +1,6 @@
 // Checks a script's types and turns it into bytecode, in one pass.
 
-part statements, expressions, places, calls, resizing, aliasing
+part statements, expressions, places, calls, resizing, aliasing, aliasing_spec
 
 import ../../errors { Mistake }
 import ../../script { Expr, Function, Parameter, Statement, Type, TypeParameter }

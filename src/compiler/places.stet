@@ -114,70 +114,3 @@ fn root_of(expr: Expr) -> Text? {
     else => none
   }
 }
-
-// The names of the fields that lead from a variable to a place, without the indexes between them.
-fn fields_of(place: Expr) -> List<Text> {
-  claim result.size == field_count(place)
-  claim every depth: Int { result.get(depth) == field_at(place, depth) }
-
-  match place {
-    :field_of(owner, name) => fields_of(owner) + [name]
-    :item_of(owner, _) | :slice_of(owner, _, _) => fields_of(owner)
-    else => []
-  }
-}
-
-// Whether two places might share a word, if their indexes turn out to be the same.
-fn may_overlap(one: Expr, other: Expr) -> Bool {
-  claim result == could_overlap(one, other)
-
-  root = root_of(one) else return false
-  if root_of(other) != root { return false }
-  prove is_part_of(one, root) and is_part_of(other, root)
-  (ours, theirs) = (fields_of(one), fields_of(other))
-  min(ours.size, theirs.size).all_below(depth => ours[depth] == theirs[depth])
-}
-
-// What an expression may do with a place or a variable.
-type Use = any_write | write_to(read Expr) | mention(Str)
-
-fn Use.is_made_by(self, expr: Expr) -> Bool {
-  match self {
-    :any_write => expr is :writable(_) | :resizable(_)
-    :write_to(place) => expr is :writable(lent) | :resizable(lent) and may_overlap(lent, place)
-    :mention(root) => expr is :variable(name) and name == root
-  }
-}
-
-// Whether an expression, or any that's inside it, makes this use.
-fn contains(expr: Expr, use: Use) -> Bool {
-  claim result == is_anywhere_in(expr, use)
-
-  var pending: List<read Expr> = [expr]
-  while pending.pop() is some(next) {
-    invariant is_anywhere_in(expr, use) == any each in pending { is_anywhere_in(each, use) }
-
-    if use.is_made_by(next) { return true }
-    match next {
-      :int(_) | :float(_) | :bool(_) | :variable(_) | :zero(_) => {}
-      :field_of(inner, _)
-        | :length_of(inner)
-        | :room_of(inner)
-        | :writable(inner)
-        | :resizable(inner)
-        | :opposite(inner) => pending.push(inner)
-      :item_of(left, right) | :both(left, right) | :either(left, right) => {
-        pending.push(left)
-        pending.push(right)
-      }
-      :slice_of(owner, start, end) => {
-        pending.push(owner)
-        pending.push(start)
-        pending.push(end)
-      }
-      :make(_, parts) | :call(_, _, parts) => for part in parts { pending.push(part) }
-    }
-  }
-
-  false
-}
