@@ -50,38 +50,43 @@ fn Compiler.emit_resize(edit self, take op: Op) {
 }
 
 fn Compiler.begin_era_if_resized(edit self, body: [Statement]) {
-  if not @resized.is_empty() and any_resize(body, _ => true) { @era += 1 }
+  if not @resized.is_empty() and has_resize(body) { @era += 1 }
 }
 
 fn may_resize(arguments: [Expr]) -> Bool { arguments.any(each => each is :resizable(_)) }
 
+fn has_resize(body: [Statement]) -> Bool {
+  all_statements(body).any(statement => not resized_by(statement).is_empty())
+}
+
 fn resized_in(body: [Statement]) -> Set<Text> {
   var names = Set<Text>()
-  _ = any_resize(body, name => {
-    names.add(name)
-    false
-  })
-
+  for statement in all_statements(body) { names.extend(resized_by(statement)) }
   names
 }
 
-// Whether some statements, or any inside them, resize an array whose name passes a test.
-fn any_resize(body: [Statement], test: fn(Text) -> Bool) -> Bool {
-  var pending: List<[Statement]> = [body]
-  while pending.pop() is some(block) {
-    for statement in block {
-      match statement {
-        :if(_, then, otherwise) => {
-          pending.push(then)
-          pending.push(otherwise)
-        }
-        :while(_, inner) | :for(_, _, _, inner) => pending.push(inner)
-        else => if resized_by(statement).any(name => test(name)) { return true }
-      }
-    }
-  }
+// Some statements, and then all that are inside them. It doesn't call itself, since it also meets
+// code that will be refused as too deep.
+fn all_statements(body: [Statement]) -> Walk { Walk { block: body } }
 
-  false
+type Walk { block: [Statement], pending: List<[Statement]> = [] }
+
+Walk is Iterator {
+  fn next(edit self) -> read Statement? {
+    while @block.is_empty() { @block = try @pending.pop() }
+    block = @block
+    @block = block[1..]
+    match block[0] {
+      :if(_, then, otherwise) => {
+        @pending.push(then)
+        @pending.push(otherwise)
+      }
+      :while(_, inner) | :for(_, _, _, inner) => @pending.push(inner)
+      else => {}
+    }
+
+    block[0]
+  }
 }
 
 // A resize anywhere else in a statement is refused.
