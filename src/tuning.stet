@@ -27,3 +27,10 @@ pub data Tuning {
   // A call that does less than this isn't worth the copying.
   min_work_per_word: Size = 16,
 }
+
+// Leaves everything to the interpreter, on one core. Tests compare the faster ways with this.
+pub const interpreted = Tuning {
+  look_every: 1 << 56,
+  min_words_for_cores: 1 << 56,
+  min_call_words: 1 << 56,
+}

@@ -7,8 +7,9 @@ import ./tuning
 pub type Tally = fast_loops.Tally
 pub type Tuning = tuning.Tuning
 
-// One plans every loop at its second pass, and runs it that way whatever that costs. The other
-// leaves them all to the interpreter.
+pub const interpreted = tuning.interpreted
+
+// This plans every loop at its second pass, and runs it that way whatever that costs.
 pub const eager = Tuning {
   look_every: 1,
   looks_before_plan: 0,
@@ -17,8 +18,6 @@ pub const eager = Tuning {
   first_credit: 1 << 50,
   reserve: 1 << 48,
 }
-
-pub const interpreted = Tuning { look_every: 1 << 56, min_call_words: 1 << 56 }
 
 pub const on_cores = Tuning { ..eager, min_passes_for_cores: 1, min_words_for_cores: 4, parts: 2 }
 

@@ -6,7 +6,7 @@ import ../script {
   Expr, Function, Statement, assign, call, declare, float, for_range, int, opposite, perform,
   variable, when, writable,
 }
-import ../src/tuning { Tuning }
+import ../src/tuning { Tuning, interpreted }
 import ../unboxed { Limits, Machine }
 
 const xs = variable("xs")
@@ -30,7 +30,7 @@ fn main() {
   var watch = Stopwatch.new()
   for case in cases() {
     var fast = new_machine(Tuning {}, case)
-    var slow = new_machine(Tuning { look_every: 1 << 56 }, case)
+    var slow = new_machine(interpreted, case)
     sweep = for_range("i", int(0), xs.length(), case.pass)
     script = [for_range("repeat", int(0), int(case.repeats), [sweep])]
     watch.lap("load")

@@ -8,7 +8,7 @@ import ../script {
   Expr, Function, Statement, array, assign, both, declare, float, for_range, int, perform,
   read_only, variable, when, while_true, writable,
 }
-import ../src/tuning { Tuning }
+import ../src/tuning { Tuning, interpreted }
 import ../unboxed { Limits, Machine }
 
 const length = 400_000
@@ -29,12 +29,7 @@ data Mismatch { case: Text, what: Text }
 fn main() {
   // The machines are kept, so each case also shows that they still work after the last one's fault.
   var fast = new_machine(Tuning {})
-  var slow = new_machine(Tuning {
-    look_every: 1 << 56,
-    min_call_words: 1 << 56,
-    min_words_for_cores: 1 << 56,
-  })
-
+  var slow = new_machine(interpreted)
   for case in loop_cases() + call_cases() {
     fill(edit fast, case.way)
     fill(edit slow, case.way)
