@@ -3,10 +3,10 @@
 
 import ../bench/stopwatch { Stopwatch }
 import ../script {
-  Expr, Function, Statement, assign, call, declare, float, for_range, int, opposite, perform,
-  variable, when, writable,
+  Function, Statement, declare, for_range, int, opposite, perform, variable, when, writable,
 }
 import ../src/tuning { Tuning, interpreted }
+import ../tests/snippets { each_item, is_negative, sines }
 import ../unboxed { Limits, Machine }
 
 const xs = variable("xs")
@@ -31,8 +31,7 @@ fn main() {
   for case in cases() {
     var fast = new_machine(Tuning {}, case)
     var slow = new_machine(interpreted, case)
-    sweep = for_range("i", int(0), xs.length(), case.pass)
-    script = [for_range("repeat", int(0), int(case.repeats), [sweep])]
+    script = [for_range("repeat", int(0), int(case.repeats), [each_item(case.pass)])]
     watch.lap("load")
     fast.run(script)
     watch.lap(case.name)
@@ -91,12 +90,6 @@ fn is_in_cluster(at: Int) -> Bool { at % 1_000_000 < 5000 }
 fn is_any(_at: Int) -> Bool { true }
 
 fn is_third(at: Int) -> Bool { at == 2 }
-
-fn is_negative(number: Expr) -> Expr { number.less(float(0.0)) }
-
-fn sines(place: Expr, count: Int) -> Statement {
-  for_range("k", int(0), int(count), [assign(place, call("sin", [place]))])
-}
 
 fn new_machine(tuning: Tuning, case: Case) -> Machine {
   var machine = Machine.tuned(tuning, Limits {})

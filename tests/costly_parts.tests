@@ -10,19 +10,12 @@ import unboxed/script {
   writable,
 }
 import ../src/tunings { Tuning, eager, interpreted, lane_steps_of, tally_of, tuned_machine }
+import ./snippets { each_item, is_negative, sines }
 
 const xs = variable("xs")
 const i = variable("i")
 const y = variable("y")
 const item = xs.at(i)
-
-fn is_negative(number: Expr) -> Expr { number.less(float(0.0)) }
-
-fn sines(place: Expr, count: Int) -> Statement {
-  for_range("k", int(0), int(count), [assign(place, call("sin", [place]))])
-}
-
-fn each_item(pass: [Statement]) -> Statement { for_range("i", int(0), xs.length(), pass) }
 
 // Its "xs" has -1 at the positions that pass a test, and 1 at the others.
 fn machine_where(count: Size, is_chosen: fn(Int) -> Bool) -> Machine {

@@ -1,8 +1,8 @@
-// Types and values that the tests share.
+// Types, values and machines that the tests share.
 
 import unboxed { Limits, Machine, Value }
 import unboxed/errors { Fault, Invalid }
-import unboxed/script { Expr, Record, Type, field, float, generic, make, record }
+import unboxed/script { Expr, Record, Statement, Type, field, float, generic, make, record }
 import ../src/tunings { Tuning, tuned_machine }
 
 pub const vec3 = record("Vec3")
@@ -56,6 +56,12 @@ pub fn machine_with(numbers: [Int], room: Size? = none) -> Machine {
   machine.add_array("xs", :int, numbers.size, room)
   machine.write_ints("xs", [], numbers)
   machine
+}
+
+// The Ints in "xs", once a script has run.
+pub fn items_after(edit machine: Machine, script: [Statement]) -> List<Int> {
+  machine.run(script)
+  machine.read_ints("xs", [])
 }
 
 // The words with which a request is refused, if it is.

@@ -7,17 +7,12 @@ import unboxed/script {
   for_range, generic, insert, insert_run, int, make, perform, read_only, record, resizable,
   return_value, type_parameter, variable, vector, when, writable, zero,
 }
-import ./fixtures { ints, machine_with, new_machine }
+import ./fixtures { ints, items_after, machine_with, new_machine }
 
 const xs = variable("xs")
 const a = variable("a")
 const b = variable("b")
 const i = variable("i")
-
-fn items_after(edit machine: Machine, script: [Statement]) -> List<Int> {
-  machine.run(script)
-  machine.read_ints("xs", [])
-}
 
 test "a value is inserted at any index from 0 to the length" {
   var machine = machine_with([10, 20, 30], room: 8)

@@ -12,6 +12,7 @@ import unboxed/script {
 import ../demo/algorithms { define_algorithms }
 import ../src/tunings { Tuning, eager, interpreted, on_cores, tally_of }
 import ./fixtures { new_machine }
+import ./snippets { advance }
 
 const xs = variable("xs")
 const a = variable("a")
@@ -67,8 +68,6 @@ fn merge_loop(spelling: Spelling, a_end: Expr, b_end: Expr, center: Expr) -> Lis
 fn move(from: Expr, place: Expr) -> List<Statement> {
   [assign(xs.at(place), xs.at(from)), advance(from)]
 }
-
-fn advance(counter: Expr) -> Statement { assign(counter, counter.add(int(1))) }
 
 // Where each run starts, how long the two that are read are, and the item that comparisons are
 // given.

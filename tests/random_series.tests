@@ -14,6 +14,7 @@ import ../src/tunings {
   Tally, Tuning, eager, interpreted, on_cores, replays_of, tally_of, with_helpers,
 }
 import ./fixtures { new_machine, pair, vec3 }
+import ./snippets { advance }
 
 const item_types: List<Type> = [
   :int,
@@ -135,8 +136,6 @@ fn SeriesWriter.merge(edit self) -> (List<Expr>, List<Statement>) {
     @statements(1, Int(@is_wild())) + pass,
   )
 }
-
-fn advance(cursor: Expr, step: Int) -> Statement { assign(cursor, cursor.add(int(step))) }
 
 fn SeriesWriter.statements(edit self, depth: Int, count: Int) -> List<Statement> {
   List.filled_by(count, _ => @statement(depth))

@@ -7,17 +7,12 @@ import unboxed/script {
   for_range, int, make, record, remove_item, return_value, set_length, variable, vector, when,
   while_true, writable, zero,
 }
-import ./fixtures { ints, machine_with, new_machine }
+import ./fixtures { ints, items_after, machine_with, new_machine }
 
 const xs = variable("xs")
 const a = variable("a")
 const b = variable("b")
 const i = variable("i")
-
-fn items_after(edit machine: Machine, script: [Statement]) -> List<Int> {
-  machine.run(script)
-  machine.read_ints("xs", [])
-}
 
 test "an array keeps its length from one script to the next, even after a fault" {
   var machine = machine_with([10, 20, 30], room: 5)

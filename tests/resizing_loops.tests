@@ -12,6 +12,7 @@ import unboxed/script {
 import ../demo/algorithms { define_algorithms }
 import ../src/tunings { Tuning, eager, interpreted, on_cores, replays_of, tally_of, with_helpers }
 import ./fixtures { new_machine }
+import ./snippets { each_item }
 
 const xs = variable("xs")
 const ys = variable("ys")
@@ -19,8 +20,6 @@ const i = variable("i")
 const item = xs.at(i)
 const increase = assign(item, item.add(int(1)))
 const on_resizable = perform("work", [xs.as_resizable()])
-
-fn each_item(body: [Statement]) -> Statement { for_range("i", int(0), xs.length(), body) }
 
 // `work` has this body, and `step` adds 1 to an item, and then appends it if it's negative.
 fn machine_for(tuning: Tuning, numbers: [Int], body: [Statement] = []) -> Machine {
