@@ -1,13 +1,13 @@
 // Random loops that call random functions. Each has small vectors of its own, which it indexes by
 // constants and by variables, so one word often has several names.
 
-import random
 import unboxed/errors { Fault }
 import unboxed/script {
   Expr, Function, Parameter, Statement, Type, array, assign, call, declare, float, for_range, int,
   make, read_only, return_value, swap_places, variable, vector, when,
 }
 import ../src/tunings { Tally, Tuning, eager, interpreted, on_cores, tally_of }
+import ./dice { Dice }
 import ./fixtures { new_machine, pair }
 
 const row = vector(:float, 3)
@@ -17,14 +17,14 @@ const one = variable("one")
 
 data Local { expr: Expr, type: Type, is_writable: Bool = true }
 
-type CallWriter { rng: random.Rng, functions: List<Function> = [], scope: List<Local> = [] }
+type CallWriter { dice: Dice, functions: List<Function> = [], scope: List<Local> = [] }
 
 // Adds a function, which may call the earlier ones.
 fn CallWriter.add_function(edit self) {
   parameters = ["a", "b"].map(name => Parameter {
     name,
-    type: @pick([Type.float, row, row, array(row)]),
-    is_writable: @chance(3),
+    type: @dice.pick([Type.float, row, row, array(row)]),
+    is_writable: @dice.chance(3),
   })
 
   @scope = parameters.map(each => Local {
@@ -34,7 +34,7 @@ fn CallWriter.add_function(edit self) {
   })
 
   result = @type()
-  body = @first_locals(i) + @statements(1, @rng.below(3)) + [return_value(@value(result, 1))]
+  body = @first_locals(i) + @statements(1, @dice.below(3)) + [return_value(@value(result, 1))]
   @functions.push(Function {
     name: "f{@functions.size}",
     parameters: parameters + [read_only("i", :int), read_only("one", :int)],
@@ -46,7 +46,12 @@ fn CallWriter.add_function(edit self) {
 fn CallWriter.script(edit self) -> List<Statement> {
   @scope = ["xs", "ys"].map(name => Local { expr: variable(name), type: array(row) })
   [declare("one", int(1))] + @first_locals(one) + [
-    for_range("i", int(1), int(length - @pick([1, 1, 1, 0])), @statements(1, 1 + @rng.below(3))),
+    for_range(
+      "i",
+      int(1),
+      int(length - @dice.pick([1, 1, 1, 0])),
+      @statements(1, 1 + @dice.below(3)),
+    ),
     return_value(make(pair(:float, row), [variable("number"), variable("row")])),
   ]
 }
@@ -63,7 +68,7 @@ fn CallWriter.statements(edit self, depth: Int, count: Int) -> List<Statement> {
 
 fn CallWriter.statement(edit self, depth: Int) -> Statement {
   type = @type()
-  match @rng.below(8) {
+  match @dice.below(8) {
     0 if depth > 0 => {
       (condition, count) = (@value(:float, 1).less(@value(:float, 0)), @scope.size)
       body = @statements(depth - 1, 2)
@@ -90,9 +95,9 @@ fn CallWriter.value(edit self, type: Type, depth: Int) -> Expr {
       and function.parameters[..2].all(each => not @roots(each.type, each.is_writable).is_empty())
   })
 
-  match if depth == 0 { 5 } else { @rng.below(6) } {
+  match if depth == 0 { 5 } else { @dice.below(6) } {
     0..=2 if not callable.is_empty() => {
-      function = @pick(callable)
+      function = @dice.pick(callable)
       arguments = function.parameters[..2].map(each => {
         place = @place(each.type, each.is_writable)
         if each.is_writable { place.as_writable() } else { place }
@@ -107,11 +112,11 @@ fn CallWriter.value(edit self, type: Type, depth: Int) -> Expr {
 }
 
 fn CallWriter.place(edit self, type: Type, is_writable: Bool) -> Expr {
-  found = @pick(@roots(type, is_writable))
+  found = @dice.pick(@roots(type, is_writable))
   var expr = copy found.expr
   if found.type is :array(_) and type is not :array(_) { expr = expr.at(@index()) }
   if found.type != :float and type == :float {
-    expr = expr.at(@pick([int(0), int(1), int(2), one, one.add(one), one.subtract(int(1))]))
+    expr = expr.at(@dice.pick([int(0), int(1), int(2), one, one.add(one), one.subtract(int(1))]))
   }
 
   expr
@@ -126,18 +131,14 @@ fn CallWriter.roots(self, type: Type, is_writable: Bool) -> List<Local> {
 }
 
 fn CallWriter.index(edit self) -> Expr {
-  @pick([i, i, i, i, i, i.add(int(1)), i.subtract(one), int(length).subtract(i), one])
+  @dice.pick([i, i, i, i, i, i.add(int(1)), i.subtract(one), int(length).subtract(i), one])
 }
 
-fn CallWriter.type(edit self) -> Type { @pick([Type.float, row]) }
-
-fn CallWriter.pick<T: Copy>(edit self, choices: [T]) -> T { choices[@rng.below(choices.size)] }
-
-fn CallWriter.chance(edit self, one_in: Int) -> Bool { @rng.below(one_in) == 0 }
+fn CallWriter.type(edit self) -> Type { @dice.pick([Type.float, row]) }
 
 // Returns the answer or the fault, the arrays' words, and how the passes were run.
 fn outcome(seed: u32, tuning: Tuning) -> (Text, List<u64>, Tally) {
-  var writer = CallWriter { rng: random.new(seed) }, machine = new_machine(tuning: tuning)
+  var writer = CallWriter { dice: Dice.new(seed) }, machine = new_machine(tuning: tuning)
   for _ in 0..3 { writer.add_function() }
   machine.define_all(writer.functions)
   for name in ["xs", "ys"] {
@@ -145,7 +146,7 @@ fn outcome(seed: u32, tuning: Tuning) -> (Text, List<u64>, Tally) {
     machine.write_floats(
       name,
       [],
-      List.filled_by(3 * length, _ => F64(writer.rng.below(999)) / 7.0),
+      List.filled_by(3 * length, _ => F64(writer.dice.below(999)) / 7.0),
     )
   }
 

@@ -1,13 +1,13 @@
 // Writes random code whose types are right. There are few types and variables, so that arguments,
 // sources and destinations often overlap.
 
-import random
 import unboxed/script {
   Expr, Function, Parameter, Statement, Type, append, array, assign, both, call, declare,
   declare_array, either, float, for_range, generic, insert, insert_run, int, make, opposite,
   perform, remove_item, resizable, return_value, set_length, swap_places, type_parameter, variable,
   vector, when, while_true, zero,
 }
+import ./dice { Dice }
 import ./fixtures { pair, vec3 }
 
 const t = generic("T")
@@ -26,7 +26,7 @@ pub const host_arrays: List<(Text, Type)> = [
 data Place { expr: Expr, type: Type, is_writable: Bool, is_resizable: Bool = false }
 
 pub type Writer {
-  rng: random.Rng,
+  dice: Dice,
   pub readonly functions: List<Function> = [],
   scope: List<Place> = [],
   types: List<Type> = [],
@@ -35,23 +35,23 @@ pub type Writer {
   resizes: Bool,
 }
 
-pub fn Writer.new(seed: u32, resizes: Bool) -> Writer { Writer { rng: random.new(seed), resizes } }
+pub fn Writer.new(seed: u32, resizes: Bool) -> Writer { Writer { dice: Dice.new(seed), resizes } }
 
 // Adds a generic function, which may call the earlier ones.
 pub fn Writer.add_function(edit self) {
   @types = [t, t, pair(t, t), :int, vec3]
-  var parameters = [Parameter { name: "first", type: t, is_writable: @chance(2) }].list()
+  var parameters = [Parameter { name: "first", type: t, is_writable: @dice.chance(2) }].list()
   for name in ["second", "third"] {
-    if @resizes and @chance(3) {
-      parameters.push(resizable(name, array(@pick([t, :int]))))
+    if @resizes and @dice.chance(3) {
+      parameters.push(resizable(name, array(@dice.pick([t, :int]))))
       continue
     }
 
     type = @type()
     parameters.push(Parameter {
       name,
-      type: if @chance(4) { array(@pick([t, :int])) } else { type },
-      is_writable: @chance(2),
+      type: if @dice.chance(4) { array(@dice.pick([t, :int])) } else { type },
+      is_writable: @dice.chance(2),
     })
   }
 
@@ -87,8 +87,9 @@ pub fn Writer.script(edit self) -> List<Statement> {
     @scope.push(Place { expr: variable(name), type, is_writable: true })
   }
 
-  refills =
-    host_arrays.map(((name, item)) => assign(variable(name).at(int(@rng.below(2))), @literal(item)))
+  refills = host_arrays.map(
+    ((name, item)) => assign(variable(name).at(int(@dice.below(2))), @literal(item))
+  )
   statements = List.filled_by(5, _ => @statement(2, false)).flatten()
 
   // It returns the first two locals, so that a wrong value in either is seen.
@@ -100,9 +101,9 @@ pub fn Writer.script(edit self) -> List<Statement> {
 
 fn Writer.literal(edit self, type: Type) -> Expr {
   match type {
-    :int => int(@rng.below(99))
-    :float => float(F64(@rng.below(99)) / 7.0)
-    :bool => :bool(@chance(2))
+    :int => int(@dice.below(99))
+    :float => float(F64(@dice.below(99)) / 7.0)
+    :bool => :bool(@dice.chance(2))
     else => make(type, part_types(type).map(part => @literal(part)))
   }
 }
@@ -116,15 +117,15 @@ fn Writer.block(edit self, depth: Int, is_in_loop: Bool) -> List<Statement> {
 
 fn Writer.statement(edit self, depth: Int, is_in_loop: Bool) -> List<Statement> {
   (type, name) = (@type(), @new_name())
-  if @resizes and @chance(3) and @resize(type, name) is some(found) { return [found] }
-  match @rng.below(12) {
+  if @resizes and @dice.chance(3) and @resize(type, name) is some(found) { return [found] }
+  match @dice.below(12) {
     0 if depth > 0 =>
       return [when(@value(:bool, 2), @block(depth - 1, is_in_loop), @block(depth - 1, is_in_loop))]
     1 if depth > 0 => {
       @scope.push(Place { expr: variable(name), type: :int, is_writable: false })
       body = @block(depth - 1, true)
       @scope.pop()
-      return [for_range(name, int(0), int(@rng.below(3)), body)]
+      return [for_range(name, int(0), int(@dice.below(3)), body)]
     }
     2 if depth > 0 => {
       passes = variable(name)
@@ -133,7 +134,7 @@ fn Writer.statement(edit self, depth: Int, is_in_loop: Bool) -> List<Statement> 
       return [declare(name, int(0)), while_true(condition, body)]
     }
     3 if is_in_loop =>
-      return [when(@value(:bool, 1), [if @chance(2) { :break } else { :continue }])]
+      return [when(@value(:bool, 1), [if @dice.chance(2) { :break } else { :continue }])]
     4 if concrete_types.has(type) => {
       @scope.push(Place {
         expr: variable(name),
@@ -142,7 +143,7 @@ fn Writer.statement(edit self, depth: Int, is_in_loop: Bool) -> List<Statement> 
         is_resizable: true,
       })
 
-      room = if @resizes and not @chance(4) { some(int(6)) } else { none }
+      room = if @resizes and not @dice.chance(4) { some(int(6)) } else { none }
       return [declare_array(name, type, int(3), room)]
     }
     5 => if @place(type, true, 1) is some(left) and @place(type, true, 1) is some(right) {
@@ -163,19 +164,22 @@ fn Writer.statement(edit self, depth: Int, is_in_loop: Bool) -> List<Statement> 
 }
 
 fn Writer.resize(edit self, type: Type, name: Text) -> Statement? {
-  if @chance(2) and @call(type, 1, is_whole: true) is some(found) {
-    if @chance(2) and found is :call(function, _, arguments) { return perform(function, arguments) }
+  if @dice.chance(2) and @call(type, 1, is_whole: true) is some(found) {
+    if @dice.chance(2) and found is :call(function, _, arguments) {
+      return perform(function, arguments)
+    }
+
     @scope.push(Place { expr: variable(name), type, is_writable: true })
     return declare(name, found)
   }
 
-  item = @pick(@types + host_arrays.map(each => each.1))
+  item = @dice.pick(@types + host_arrays.map(each => each.1))
   whole = try @whole_array(item)
-  if @chance(3) { return @insertion(whole, item) }
-  match @rng.below(5) {
+  if @dice.chance(3) { return @insertion(whole, item) }
+  match @dice.below(5) {
     0 => remove_item(whole, @index(1))
-    1 => set_length(whole, @pick([
-      int(@rng.below(6)),
+    1 => set_length(whole, @dice.pick([
+      int(@dice.below(6)),
       whole.length().subtract(int(1)),
       whole.room(),
     ]))
@@ -184,9 +188,9 @@ fn Writer.resize(edit self, type: Type, name: Text) -> Statement? {
 }
 
 fn Writer.insertion(edit self, whole: Expr, item: Type) -> Statement {
-  index = @pick([@index(1), int(@rng.below(5)), whole.length()])
-  match @rng.below(5) {
-    0 => insert_run(whole, index, whole.slice(@index(0), @pick([@index(0), whole.length()])))
+  index = @dice.pick([@index(1), int(@dice.below(5)), whole.length()])
+  match @dice.below(5) {
+    0 => insert_run(whole, index, whole.slice(@index(0), @dice.pick([@index(0), whole.length()])))
     1 => insert_run(whole, index, make(vector(item, 2), [@value(item, 1), @value(item, 1)]))
     2 => insert_run(whole, index, @items(item, false) else whole)
     else => insert(whole, index, @value(item, 1))
@@ -195,40 +199,43 @@ fn Writer.insertion(edit self, whole: Expr, item: Type) -> Statement {
 
 fn Writer.whole_array(edit self, item: Type) -> Expr? {
   roots = @scope.filter(root => root.is_resizable and root.type == array(item))
-  if roots.is_empty() { none } else { @pick(roots).expr }
+  if roots.is_empty() { none } else { @dice.pick(roots).expr }
 }
 
 fn Writer.value(edit self, type: Type, depth: Int) -> Expr {
-  if @resizes and type == :int and @chance(6) and @whole_array(:int) is some(whole) {
-    return if @chance(4) { whole.room() } else { whole.length() }
+  if @resizes and type == :int and @dice.chance(6) and @whole_array(:int) is some(whole) {
+    return if @dice.chance(4) { whole.room() } else { whole.length() }
   }
 
   if depth > 0 {
-    match @rng.below(8) {
+    match @dice.below(8) {
       0..=2 => return @operation(type, depth - 1)
       3..=5 => if @call(type, depth - 1) is some(found) { return found }
       else => {}
     }
   }
 
-  if (type == t or not @chance(3)) and @place(type, false, depth) is some(found) { return found }
+  if (type == t or not @dice.chance(3)) and @place(type, false, depth) is some(found) {
+    return found
+  }
+
   match type {
     :int | :float | :bool => @literal(type)
-    _ if concrete_types.has(type) and @chance(8) => zero(type)
+    _ if concrete_types.has(type) and @dice.chance(8) => zero(type)
     else => make(type, part_types(type).map(part => @value(part, depth - 1)))
   }
 }
 
 fn Writer.operation(edit self, type: Type, depth: Int) -> Expr {
   other = @type()
-  match (type, @rng.below(5)) {
+  match (type, @dice.below(5)) {
     (:bool, 0) => both(@value(type, depth), @value(type, depth))
     (:bool, 1) => either(opposite(@value(type, depth)), @value(type, depth))
     (:bool, 2) => @value(other, depth).equal(@value(other, depth))
     (:bool, _) => @value(other, depth).less(@value(other, depth))
     (:float, 0) => @value(:int, depth).to_float()
     (:float, 1) => {
-      factors = @pick(float_types)
+      factors = @dice.pick(float_types)
       @value(factors, depth).dot(@value(factors, depth))
     }
     (_, 2) if float_types.has(type) => @value(type, depth).scale(@value(:float, depth))
@@ -243,8 +250,8 @@ fn Writer.operation(edit self, type: Type, depth: Int) -> Expr {
 // `is_whole`, and so is all that its statement evaluates.
 fn Writer.call(edit self, result: Type, depth: Int, is_whole: Bool = false) -> Expr? {
   for _ in 0..if @functions.is_empty() { 0 } else { 6 } {
-    function = @pick(@functions)
-    argument = if @chance(2) and result != :bool { result } else { @type() }
+    function = @dice.pick(@functions)
+    argument = if @dice.chance(2) and result != :bool { result } else { @type() }
     if function.result.map(type => with_argument(type, argument)) != result { continue }
     if not is_whole and function.parameters.any(each => each.is_resizable) { continue }
     arguments = function.parameters.filter_map(parameter => {
@@ -266,19 +273,21 @@ fn Writer.call(edit self, result: Type, depth: Int, is_whole: Bool = false) -> E
 
 // Returns an array, a vector or a slice. Now and then the slice is out of range.
 fn Writer.items(edit self, item: Type, is_writable: Bool) -> Expr? {
-  whole = try @place(@pick([array(item), vector(item, 2), vector(item, 3)]), is_writable, 0)
+  whole = try @place(@dice.pick([array(item), vector(item, 2), vector(item, 3)]), is_writable, 0)
   start = @index(0)
-  if @chance(3) { whole } else { whole.slice(start, start.add(int(2))) }
+  if @dice.chance(3) { whole } else { whole.slice(start, start.add(int(2))) }
 }
 
 // Returns a variable or a part of one, if there's any that has this type.
 fn Writer.place(edit self, type: Type, is_writable: Bool, depth: Int) -> Expr? {
   roots = @scope.filter(root => (root.is_writable or not is_writable) and holds(root.type, type))
   if roots.is_empty() { return none }
-  var found = @pick(roots)
+  var found = @dice.pick(roots)
   while found.type != type {
     parts = part_types(found.type)
-    at = @pick(List.filled_by(parts.size, each => each).filter(each => holds(parts[each], type)))
+    at = @dice.pick(
+      List.filled_by(parts.size, each => each).filter(each => holds(parts[each], type))
+    )
     found.expr = match found.type {
       :record("Vec3", _) => found.expr.field(["x", "y", "z"][at])
       :record(_, _) => found.expr.field(["first", "second"][at])
@@ -299,16 +308,12 @@ fn Writer.index(edit self, depth: Int) -> Expr {
       and root.expr is :variable(name)
       and name.starts_with("n")
   )
-  if not counters.is_empty() and @chance(2) { return @pick(counters).expr }
-  if depth <= 0 or @chance(2) { return int(@rng.below(2)) }
+  if not counters.is_empty() and @dice.chance(2) { return @dice.pick(counters).expr }
+  if depth <= 0 or @dice.chance(2) { return int(@dice.below(2)) }
   @value(:int, depth - 1).remainder(int(2)).add(int(2)).remainder(int(2))
 }
 
-fn Writer.type(edit self) -> Type { @pick(@types) }
-
-fn Writer.pick<T: Owned + Copy>(edit self, choices: [T]) -> T { choices[@rng.below(choices.size)] }
-
-fn Writer.chance(edit self, one_in: Int) -> Bool { @rng.below(one_in) == 0 }
+fn Writer.type(edit self) -> Type { @dice.pick(@types) }
 
 fn Writer.new_name(edit self) -> Text {
   @name_count += 1

@@ -2,7 +2,6 @@
 // backward or only move in some passes, and many of its loops are merges or nearly so. Each plan is
 // used again with other arguments, and a call may be given what the last one returned.
 
-import random
 import unboxed { Limits }
 import unboxed/errors { Fault }
 import unboxed/script {
@@ -13,6 +12,7 @@ import unboxed/script {
 import ../src/tunings {
   Tally, Tuning, eager, interpreted, on_cores, replays_of, tally_of, with_helpers,
 }
+import ./dice { Dice }
 import ./fixtures { new_machine, pair, vec3 }
 import ./snippets { advance }
 
@@ -36,7 +36,7 @@ const k = variable("k")
 const cursors: List<Expr> = [variable("a"), variable("b"), variable("c")]
 
 // Each slice has `length` items. A tame writer seldom does what would stop a faster way.
-type SeriesWriter { rng: random.Rng, item: Type, length: Int, tameness: Int }
+type SeriesWriter { dice: Dice, item: Type, length: Int, tameness: Int }
 
 fn SeriesWriter.function(edit self) -> Function {
   locals: List<Statement> = [
@@ -49,7 +49,7 @@ fn SeriesWriter.function(edit self) -> Function {
   ]
 
   // With this many, just some of the function's registers are too far for an instruction to name.
-  ballast = List.filled(if @is_wild() { 200 + @rng.below(40) } else { 0 }, declare("ballast", k))
+  ballast = List.filled(if @is_wild() { 200 + @dice.below(40) } else { 0 }, declare("ballast", k))
   Function {
     name: "work",
     parameters: [
@@ -60,7 +60,7 @@ fn SeriesWriter.function(edit self) -> Function {
       read_only("k", :int),
     ],
     result: :int,
-    body: ballast + locals + List.filled_by(1 + @rng.below(2), _ => @whole_loop()).flatten() + [
+    body: ballast + locals + List.filled_by(1 + @dice.below(2), _ => @whole_loop()).flatten() + [
       assign(variable("report").field("second").field("first"), variable("held")),
       assign(variable("report").field("second").field("second"), variable("sum")),
       when(variable("flag"), [return_value(variable("count"))]),
@@ -78,10 +78,10 @@ fn SeriesWriter.script(edit self) -> List<Statement> {
     else panic("there are two")
   arguments = [
     own.as_writable(),
-    @pick([spare, own_spare]).as_writable(),
+    @dice.pick([spare, own_spare]).as_writable(),
     if @is_wild() { xs.slice(start.add(int(@length)), xs.length()) } else { table },
     variable("reports").at(n).as_writable(),
-    @pick([int(1), n, result.remainder(int(3))]),
+    @dice.pick([int(1), n, result.remainder(int(3))]),
   ]
 
   [
@@ -92,9 +92,9 @@ fn SeriesWriter.script(edit self) -> List<Statement> {
 }
 
 fn SeriesWriter.whole_loop(edit self) -> List<Statement> {
-  (starts, pass) = if @chance(3) { @merge() } else { @sweep() }
+  (starts, pass) = if @dice.chance(3) { @merge() } else { @sweep() }
   (first, end) = (int(2), items.length().subtract(int(if @is_wild() { 0 } else { 6 })))
-  List.filled_by(3, at => declare(["a", "b", "c"][at], starts[at])) + match @rng.below(4) {
+  List.filled_by(3, at => declare(["a", "b", "c"][at], starts[at])) + match @dice.below(4) {
     0 => [declare("i", end), while_true(first.less(i), [advance(i, -1)] + pass)]
     1 => [declare("i", first), while_true(opposite(i.equal(end)), [advance(i, 1)] + pass)]
     else => [for_range("i", first, end, pass)]
@@ -103,36 +103,37 @@ fn SeriesWriter.whole_loop(edit self) -> List<Statement> {
 
 // Returns where the cursors start, and a pass.
 fn SeriesWriter.sweep(edit self) -> (List<Expr>, List<Statement>) {
-  steps = cursors.map(_ => if @is_wild() { @pick([2, -2, 3]) } else { @pick([1, 1, -1, 0]) })
+  steps =
+    cursors.map(_ => if @is_wild() { @dice.pick([2, -2, 3]) } else { @dice.pick([1, 1, -1, 0]) })
   (
     steps.map(step => if step < 0 { int(@length - 3) } else { k.add(int(2)) }),
-    List.filled_by(3, at => advance(cursors[at], steps[at])) + @statements(2, 1 + @rng.below(3)),
+    List.filled_by(3, at => advance(cursors[at], steps[at])) + @statements(2, 1 + @dice.below(3)),
   )
 }
 
 fn SeriesWriter.merge(edit self) -> (List<Expr>, List<Statement>) {
   [a, b, c] = cursors else panic("there are three")
   (first, second) = (@array(false).at(a), @array(false).at(b))
-  to = @array(true).at(@pick([c, i, a.add(b).subtract(int(@length / 4))]))
-  type = @pick(number_types(@item))
+  to = @array(true).at(@dice.pick([c, i, a.add(b).subtract(int(@length / 4))]))
+  type = @dice.pick(number_types(@item))
   var keys = [first, second].map(side => @part(side, @item, type))
   for edit key in keys {
     if @is_wild() { key = key.subtract(@value(type, 1)) }
   }
 
-  if @chance(2) { keys.reverse() }
+  if @dice.chance(2) { keys.reverse() }
   pass: List<Statement> = [
     when(
-      call(@pick(["less", "at_most"]), keys),
+      call(@dice.pick(["less", "at_most"]), keys),
       [assign(to, first), advance(a, 1)] + @statements(0, Int(@is_wild())),
-      [assign(to, second), advance(b, 1), advance(variable("count"), @rng.below(2))],
+      [assign(to, second), advance(b, 1), advance(variable("count"), @dice.below(2))],
     ),
     advance(c, 1),
     when(either(items.length().at_most(a), items.length().at_most(b)), [:break]),
   ]
 
   (
-    [@pick([int(0), k]), int(@length / 4), @pick([int(0), k])],
+    [@dice.pick([int(0), k]), int(@length / 4), @dice.pick([int(0), k])],
     @statements(1, Int(@is_wild())) + pass,
   )
 }
@@ -142,39 +143,39 @@ fn SeriesWriter.statements(edit self, depth: Int, count: Int) -> List<Statement>
 }
 
 fn SeriesWriter.statement(edit self, depth: Int) -> Statement {
-  number = @pick(number_types(@item) + [Type.int, Type.float].first_items(2 * Int(@is_wild())))
-  type = @pick([if @is_wild() { Type.bool } else { number }, number, number, @item])
-  match @rng.below(10) {
+  number = @dice.pick(number_types(@item) + [Type.int, Type.float].first_items(2 * Int(@is_wild())))
+  type = @dice.pick([if @is_wild() { Type.bool } else { number }, number, number, @item])
+  match @dice.below(10) {
     0 | 1 if depth > 0 =>
-      when(@value(:bool, 2), @statements(depth - 1, 1), @statements(depth - 1, @rng.below(2)))
+      when(@value(:bool, 2), @statements(depth - 1, 1), @statements(depth - 1, @dice.below(2)))
     2 if @is_wild() => when(@value(:bool, 2), [
-      @pick([Statement.break, :continue, return_value(i), advance(@pick(cursors), 1)]),
+      @dice.pick([Statement.break, :continue, return_value(i), advance(@dice.pick(cursors), 1)]),
     ])
     3 => swap_places(@place(type, true), @place(type, true))
     4..=6 => {
       total = @place(number, true)
-      assign(total, call(@pick(["add", "subtract"]), [total, @value(number, 1)]))
+      assign(total, call(@dice.pick(["add", "subtract"]), [total, @value(number, 1)]))
     }
     else => assign(@place(type, true), @value(type, 2))
   }
 }
 
 fn SeriesWriter.value(edit self, type: Type, depth: Int) -> Expr {
-  match (type, if depth == 0 { 4 + @rng.below(4) } else { @rng.below(8) }) {
+  match (type, if depth == 0 { 4 + @dice.below(4) } else { @dice.below(8) }) {
     (:bool, 0) => both(@value(type, depth - 1), opposite(@value(type, depth - 1)))
     (:bool, 1..=6) => {
-      number = @pick(number_types(@item) + [Type.int])
-      call(@pick(["less", "at_most", "equal"]), [@value(number, 0), @value(number, 0)])
+      number = @dice.pick(number_types(@item) + [Type.int])
+      call(@dice.pick(["less", "at_most", "equal"]), [@value(number, 0), @value(number, 0)])
     }
     (:float, 0) => @value(:int, depth - 1).to_float()
-    (:int, 0) => @value(type, depth - 1).remainder(int(@pick([-1, 2, 7])))
-    (:int | :float, 1..=3) => call(@pick(["add", "subtract", "multiply"]), [
+    (:int, 0) => @value(type, depth - 1).remainder(int(@dice.pick([-1, 2, 7])))
+    (:int | :float, 1..=3) => call(@dice.pick(["add", "subtract", "multiply"]), [
       @value(type, depth - 1),
       @value(type, depth - 1),
     ])
-    (:int, 4) => int(@rng.below(@length) - 3)
+    (:int, 4) => int(@dice.below(@length) - 3)
     (:int, 5) => @index()
-    (:float, 4) => float(@pick([0.0, -0.0, 0.1, 3.0, F64.nan()]))
+    (:float, 4) => float(@dice.pick([0.0, -0.0, 0.1, 3.0, F64.nan()]))
     else => @place(type, false)
   }
 }
@@ -191,7 +192,7 @@ fn SeriesWriter.place(edit self, type: Type, is_writable: Bool) -> Expr {
 
   (held, row) = (variable("held"), variable("row"))
   whole = if @is_wild() {
-    @pick([held, variable("report").field("first"), row.at(int(1)), row.at(k.subtract(k))])
+    @dice.pick([held, variable("report").field("first"), row.at(int(1)), row.at(k.subtract(k))])
   } else {
     @array(is_writable).at(@index())
   }
@@ -200,26 +201,29 @@ fn SeriesWriter.place(edit self, type: Type, is_writable: Bool) -> Expr {
 }
 
 fn SeriesWriter.array(edit self, is_writable: Bool) -> Expr {
-  @pick([items, items, items, spare, variable("local"), if is_writable { spare } else { table }])
+  @dice.pick([
+    items,
+    items,
+    items,
+    spare,
+    variable("local"),
+    if is_writable { spare } else { table },
+  ])
 }
 
 fn SeriesWriter.index(edit self) -> Expr {
-  cursor = if @chance(2) { i } else { @pick(cursors) }
+  cursor = if @dice.chance(2) { i } else { @dice.pick(cursors) }
   if not @is_wild() { return cursor }
-  @pick([k, int(@rng.below(@length)), i.add(k), cursor.add(int(@rng.below(5) - 2))])
+  @dice.pick([k, int(@dice.below(@length)), i.add(k), cursor.add(int(@dice.below(5) - 2))])
 }
 
 fn SeriesWriter.part(edit self, whole: Expr, type: Type, wanted: Type) -> Expr {
   if type == wanted { return whole }
-  (part, part_type) = @pick(parts_of(whole, type).filter(each => holds(each.1, wanted)))
+  (part, part_type) = @dice.pick(parts_of(whole, type).filter(each => holds(each.1, wanted)))
   @part(part, part_type, wanted)
 }
 
-fn SeriesWriter.pick<T: Copy>(edit self, choices: [T]) -> T { choices[@rng.below(choices.size)] }
-
-fn SeriesWriter.chance(edit self, one_in: Int) -> Bool { @rng.below(one_in) == 0 }
-
-fn SeriesWriter.is_wild(edit self) -> Bool { @chance(@tameness) }
+fn SeriesWriter.is_wild(edit self) -> Bool { @dice.chance(@tameness) }
 
 fn parts_of(whole: Expr, type: Type) -> List<(Expr, Type)> {
   match type {
@@ -240,7 +244,7 @@ fn number_types(item: Type) -> List<Type> {
 
 // Gives each scalar in a place a value that mostly rises with `i`, so that runs are nearly sorted.
 fn SeriesWriter.filling(edit self, place: Expr, type: Type) -> List<Statement> {
-  number = i.multiply(int(1 + @rng.below(9))).remainder(int(@pick([13, 101, 9999])))
+  number = i.multiply(int(1 + @dice.below(9))).remainder(int(@dice.pick([13, 101, 9999])))
   match type {
     :int => [assign(place, number.subtract(int(5)))]
     :float => [assign(place, number.to_float().divide(float(7.0)))]
@@ -254,7 +258,7 @@ data Outcome { seen: List<Text>, tally: Tally, replays: Int }
 
 fn outcome(seed: u32, length: u32, tuning: Tuning) -> Outcome {
   var writer = SeriesWriter {
-    rng: random.new(seed),
+    dice: Dice.new(seed),
     item: item_types[seed % item_types.size],
     length,
     tameness: [3, 6, 15][seed % 3],

@@ -11,6 +11,7 @@ import unboxed/script {
 }
 import ../demo/algorithms { define_algorithms }
 import ../src/tunings { Tuning, eager, interpreted, on_cores, replays_of, tally_of, with_helpers }
+import ./dice { Dice }
 import ./fixtures { new_machine }
 import ./snippets { each_item }
 
@@ -106,9 +107,9 @@ test "a loop isn't planned again for ever, though a length keeps changing" {
 
 // Runs a loop in which an item that's negative leads to a resize.
 fn outcome(tuning: Tuning, seed: u32) -> (Text, Int) {
-  var rng = random.new(seed)
-  rarity = [3, 30, 300][rng.below(3)]
-  numbers = List.filled_by(300, _ => if rng.below(rarity) == 0 { -5 } else { rng.below(99) })
+  var dice = Dice.new(seed)
+  rarity = dice.pick([3, 30, 300])
+  numbers = List.filled_by(300, _ => if dice.chance(rarity) { -5 } else { dice.below(99) })
   last = xs.length().subtract(int(1))
   resizes: List<Statement> = [
     append(xs, i),
@@ -131,16 +132,16 @@ fn outcome(tuning: Tuning, seed: u32) -> (Text, Int) {
     resizes[5],
   ]
 
-  var pass = List.filled_by(rng.below(3), _ => pieces[rng.below(pieces.size)])
-  pass.insert(rng.below(pass.size + 1), when(item.less(int(0)), [resizes[rng.below(resizes.size)]]))
-  body: List<Statement> = if rng.below(2) == 0 {
+  var pass = List.filled_by(dice.below(3), _ => dice.pick(pieces))
+  pass.insert(dice.below(pass.size + 1), when(item.less(int(0)), [dice.pick(resizes)]))
+  body: List<Statement> = if dice.chance(2) {
     [each_item(pass)]
   } else {
     [declare("i", int(0)), while_true(i.less(xs.length()), pass + [assign(i, i.add(int(1)))])]
   }
 
   var machine = machine_for(tuning, numbers, body)
-  ending = "{machine.run(if rng.below(2) == 0 { body } else { [on_resizable] }) else :bool(true)}" catch Fault(fault) {
+  ending = "{machine.run(if dice.chance(2) { body } else { [on_resizable] }) else :bool(true)}" catch Fault(fault) {
     "{fault}"
   }
 
