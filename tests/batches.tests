@@ -7,7 +7,8 @@ import unboxed/script {
   Function, Statement, Type, assign, call, declare, float, for_range, int, make, read_only, array,
   perform, writable, return_value, variable, vector, when, zero,
 }
-import ../src/tunings { Tally, Tuning, eager, interpreted, on_cores, tally_of, thrifty }
+import ../src/tunings { Tally, Tuning, eager, on_cores, tally_of, thrifty }
+import ./comparison { compare_with_interpreter, ending_of, no_result, outcome_of }
 import ./fixtures { make_vec3, new_machine, pair }
 import ./plain { PlainMachine }
 import ./random_loops { exchange, loop_arrays, random_loop }
@@ -25,8 +26,8 @@ fn floats_for(name: Str, count: Int) -> List<F64> {
   numbers_for(name, count).map(n => F64(n) / 7.0)
 }
 
-// Runs a random loop. Returns the machine, and the answer or the fault as text.
-fn run_loop(seed: u32, length: Size, tuning: Tuning) -> (Machine, Text) {
+// Returns a machine, and a script that runs a random loop on its arrays.
+fn with_loop(seed: u32, length: Size, tuning: Tuning) -> (Machine, List<Statement>) {
   var machine = new_machine(tuning: tuning)
   for (name, item) in loop_arrays {
     machine.add_array(name, item, length)
@@ -39,49 +40,41 @@ fn run_loop(seed: u32, length: Size, tuning: Tuning) -> (Machine, Text) {
 
   (function, script) = random_loop(seed, length)
   machine.define_all([exchange, function])
-  ending = "{machine.run(script) else panic("it returns its locals")}" catch Fault(fault) {
-    "{fault}"
-  }
-
-  (machine, ending)
+  (machine, script)
 }
 
-fn contents(machine: Machine) -> (List<Int>, List<u64>) {
-  floats = machine.read_floats("points", []) + machine.read_floats("others", [])
-  (machine.read_ints("numbers", []), floats.map(number => number.bits()))
-}
+fn compare(seed: u32, length: Size, tuning: Tuning) -> Tally {
+  outcome = compare_with_interpreter(tuning, tried => {
+    var (machine, script) = with_loop(seed, length, tried)
+    outcome_of(edit machine, script, ["numbers", "points", "others"])
+  }, seed)
 
-fn compare_with_interpreter(seed: u32, length: Size, tuning: Tuning) -> Tally {
-  (fast, ending) = run_loop(seed, length, tuning)
-  (slow, wanted) = run_loop(seed, length, interpreted)
-  expect (seed, ending) == (seed, wanted)
-  expect (seed, contents(fast) == contents(slow)) == (seed, true)
-  tally_of(fast)
+  outcome.tally
 }
 
 test "a random loop does what the interpreter does" (seed: u32, extra: u8) {
   set_time_limit(120s)
-  _ = compare_with_interpreter(seed, 6 + Int(extra), each(eager, on_cores, thrifty))
+  _ = compare(seed, 6 + Int(extra), each(eager, on_cores, thrifty))
 }
 
 test "many random loops are mostly run side by side" {
   set_time_limit(120s)
   expect List
-      .filled_by(1500, seed => compare_with_interpreter(u32(seed), 200, eager).batched)
+      .filled_by(1500, seed => compare(u32(seed), 200, eager).batched)
       .count(passes => passes > 100)
     > 300
 }
 
 test "many random loops are spread over the cores" {
   set_time_limit(120s)
-  tallies = List.filled_by(1500, seed => compare_with_interpreter(u32(seed + 2000), 262, on_cores))
+  tallies = List.filled_by(1500, seed => compare(u32(seed + 2000), 262, on_cores))
   expect tallies.count(tally => tally.spread > 100) > 100
 }
 
 test "many random loops stop running side by side where that wouldn't pay" {
   set_time_limit(120s)
   passes = List.filled_by(1000, seed => [thrifty, on_cores].map(tuning => {
-    tally = compare_with_interpreter(u32(seed + 4000), 400, tuning)
+    tally = compare(u32(seed + 4000), 400, tuning)
     tally.batched + tally.spread
   }))
 
@@ -98,7 +91,8 @@ test "a random loop does what the plain version does" (seed: u32) {
     _ = plain.run(filling(name, item, length))
   }
 
-  var (machine, ending) = run_loop(seed, length, eager)
+  var (machine, _) = with_loop(seed, length, eager)
+  ending = ending_of(edit machine, script)
   expect ending.ends_with("{plain.run(script) else panic("it returns its locals")}" catch cause {
     "{cause}"
   })
@@ -232,15 +226,14 @@ test "what passes hand on to their neighbors gets across the seams between cores
     assign(target, target.add(source).add(i.to_float()))
   })
 
-  answers = [interpreted, Tuning { ..on_cores, parts: 3 }].map(tuning => {
+  outcome = compare_with_interpreter(Tuning { ..on_cores, parts: 3 }, tuning => {
     var machine = new_machine(tuning: tuning)
     machine.add_array("xs", :float, 500)
     machine.write_floats("xs", [], floats_for("xs", 500))
-    machine.run([for_range("i", int(0), int(496), pass)])
-    machine.read_floats("xs", []).map(number => number.bits())
+    outcome_of(edit machine, [for_range("i", int(0), int(496), pass)], ["xs"])
   })
 
-  expect answers[0] == answers[1]
+  expect outcome.ending == no_result
 }
 
 test "a pass still does what only shows in a fault, a temporary or a distant item" {
@@ -258,8 +251,15 @@ test "a pass still does what only shows in a fault, a temporary or a distant ite
     [assign(xs.at(i.add(far)), xs.at(i))],
   )
 
-  answers = [interpreted, on_cores].map(tuning => {
-    var machine = new_machine(tuning: tuning), ending = ""
+  mark: List<Statement> = if counts_passes { [assign(variable("passes").at(i), i)] } else { [] }
+  script = [
+    declare("far", int(100)),
+    declare("large", int(Int.max_value() - 100)),
+    for_range("i", int(0), int(500), pass + mark),
+  ]
+
+  compare_with_interpreter(on_cores, tuning => {
+    var machine = new_machine(tuning: tuning)
     machine.define(Function {
       name: "ignore",
       parameters: [writable("a", :int), writable("b", :int)],
@@ -269,23 +269,8 @@ test "a pass still does what only shows in a fault, a temporary or a distant ite
     machine.add_array("xs", :int, 600)
     machine.add_array("passes", :int, 500)
     machine.write_ints("xs", [], numbers_for("xs", 600))
-    _ = machine.run([
-      declare("far", int(100)),
-      declare("large", int(Int.max_value() - 100)),
-      for_range(
-        "i",
-        int(0),
-        int(500),
-        pass + [assign(variable("passes").at(i), i)].first_items(Int(counts_passes)),
-      ),
-    ]) catch Fault(fault) {
-      ending = "{fault}"
-    }
-
-    (ending, machine.read_ints("xs", []), machine.read_ints("passes", []))
+    outcome_of(edit machine, script, ["xs", "passes"])
   })
-
-  expect answers[0] == answers[1]
 }
 
 test "a loop's calls may index their own locals by a variable" {
@@ -374,14 +359,11 @@ test "a pass may use an item that's most of a batch away, or fault on a number t
     [declare("unused", i.multiply(million).multiply(million).multiply(million)), assign(other, i)],
   )
 
-  answers = [interpreted, each(eager, on_cores)].map(tuning => {
-    var machine = new_machine(tuning: tuning), ending = ""
+  script = [declare("count", int(0)), for_range("i", int(0), int(200), pass)]
+  compare_with_interpreter(each(eager, on_cores), tuning => {
+    var machine = new_machine(tuning: tuning)
     machine.add_array("xs", :int, 300)
     machine.write_ints("xs", [], numbers_for("xs", 300))
-    script = [declare("count", int(0)), for_range("i", int(0), int(200), pass)]
-    _ = machine.run(script) catch Fault(fault) { ending = "{fault}" }
-    (ending, machine.read_ints("xs", []))
+    outcome_of(edit machine, script, ["xs"])
   })
-
-  expect answers[0] == answers[1]
 }

@@ -3,14 +3,14 @@
 
 import random
 import unboxed { Machine }
-import unboxed/errors { Fault }
 import unboxed/script {
   Expr, Function, Statement, Type, assign, both, call, declare, declare_array, either, float,
   for_range, int, make, opposite, perform, read_only, return_value, variable, vector, when,
   while_true,
 }
 import ../demo/algorithms { define_algorithms }
-import ../src/tunings { Tuning, eager, interpreted, on_cores, tally_of }
+import ../src/tunings { Tuning, eager, on_cores, tally_of }
+import ./comparison { Outcome, compare_with_interpreter, no_result, outcome_of }
 import ./fixtures { new_machine }
 import ./snippets { advance }
 
@@ -73,8 +73,7 @@ fn move(from: Expr, place: Expr) -> List<Statement> {
 // given.
 data Runs { a: u8, b: u8, to: u8, a_size: u8, b_size: u8, center: u8 }
 
-// Returns all that a script could see afterward, and how many passes were merged.
-fn outcome(tuning: Tuning, spelling: Spelling, order: (Type, Expr), runs: Runs) -> (Text, Int) {
+fn outcome(tuning: Tuning, spelling: Spelling, order: (Type, Expr), runs: Runs) -> Outcome {
   var machine = new_machine(tuning: tuning)
   (item, test) = order
   parameters = ["a", "b", "center"].map(name => read_only(name, item))
@@ -85,31 +84,25 @@ fn outcome(tuning: Tuning, spelling: Spelling, order: (Type, Expr), runs: Runs) 
     body: [return_value(test)],
   })
 
-  has_ints = fill(edit machine, item)
+  fill(edit machine, item)
   starts = [declare("a", int(runs.a)), declare("b", int(runs.b)), declare("to", int(runs.to))]
   (a_end, b_end) = (int(Int(runs.a) + runs.a_size), int(Int(runs.b) + runs.b_size))
   script = starts.list()
     + merge_loop(spelling, a_end, b_end, xs.at(int(runs.center)))
     + [return_value(make(vector(:int, 3), [a, b, to]))]
-  ending = "{machine.run(script) else panic("it returns its counters")}" catch Fault(fault) {
-    "{fault}"
-  }
-
-  items = if has_ints {
-    "{machine.read_ints("xs", [])}"
-  } else {
-    "{machine.read_floats("xs", []).map(x => x.bits())}"
-  }
-
-  (ending + items, tally_of(machine).merged + tally_of(machine).merged_on_cores)
+  outcome_of(edit machine, script, ["xs"])
 }
 
-// Returns whether the items are made of Ints.
-fn fill(edit machine: Machine, item: Type) -> Bool {
+// Returns how many passes were merged.
+fn compare(tuning: Tuning, spelling: Spelling, order: (Type, Expr), runs: Runs) -> ignorable Int {
+  tally = compare_with_interpreter(tuning, tried => outcome(tried, spelling, order, runs)).tally
+  tally.merged + tally.merged_on_cores
+}
+
+fn fill(edit machine: Machine, item: Type) {
   var rng = random.new(1)
   machine.add_array("xs", item, length)
-  has_ints = item == :int or item == vector(:int, 2)
-  if has_ints {
+  if item == :int or item == vector(:int, 2) {
     choices = [Int.min_value(), -2, -1, 0, 1, 2, Int.max_value()]
     machine.write_ints("xs", [], List.filled_by(machine.words_in_use(), at => {
       if rng.below(40) == 0 { choices[rng.below(7)] } else { at % 100 / 2 - rng.below(9) }
@@ -120,16 +113,12 @@ fn fill(edit machine: Machine, item: Type) -> Bool {
       if rng.below(40) == 0 { choices[rng.below(4)] } else { F64(at % 100 / 8 - rng.below(9)) }
     }))
   }
-
-  has_ints
 }
 
 test "each way of writing a merge is recognized, for each kind of comparison" {
   (spelling, order) = (each(Spelling.all), each(orders()))
   runs = Runs { a: 1, b: 100, to: 200, a_size: 99, b_size: 100, center: 0 }
-  (found, merged) = outcome(each(eager, on_cores), spelling, order, runs)
-  expect found == outcome(interpreted, spelling, order, runs).0
-  expect merged > 90
+  expect compare(each(eager, on_cores), spelling, order, runs) > 90
 }
 
 test "a merge whose runs overlap, or run off the end, does what the interpreter does" {
@@ -142,8 +131,7 @@ test "a merge whose runs overlap, or run off the end, does what the interpreter 
         List.filled_by(6, _ => u8(rng.below(256))) else panic("there are six")
       runs = Runs { a: a_start, b: b_start, to: start, a_size, b_size, center }
       spelling = Spelling.all[rng.below(3)]
-      expect outcome(tuning, spelling, order, runs).0
-        == outcome(interpreted, spelling, order, runs).0
+      compare(tuning, spelling, order, runs)
     }
   }
 }
@@ -155,7 +143,7 @@ test "a generated merge does what the interpreter does" (
 ) {
   tuning = each(eager, on_cores)
   order = orders()[choice % orders().size]
-  expect outcome(tuning, spelling, order, runs).0 == outcome(interpreted, spelling, order, runs).0
+  compare(tuning, spelling, order, runs)
 }
 
 test "a merge of sorted sides is mostly shared among the cores, ties and all" {
@@ -178,22 +166,21 @@ test "a loop that also divides, or that looks beyond its next item, isn't taken 
     [when(xs.at(a.add(int(199))).less(xs.at(b)), move(a, to), move(b, to))],
   )
 
-  answers = [interpreted, eager].map(tuning => {
-    var machine = new_machine(tuning: tuning), ending = ""
-    _ = fill(edit machine, :int)
-    _ = machine.run([
-      declare("a", int(0)),
-      declare("b", int(100)),
-      declare("to", int(200)),
-      while_true(both(a.less(int(100)), b.less(int(200))), pass + [advance(to)]),
-    ]) catch Fault(fault) {
-      ending = "{fault}"
-    }
+  script = [
+    declare("a", int(0)),
+    declare("b", int(100)),
+    declare("to", int(200)),
+    while_true(both(a.less(int(100)), b.less(int(200))), pass + [advance(to)]),
+  ]
 
-    (ending, machine.read_ints("xs", []), tally_of(machine).merged)
-  })
+  found = compare_with_interpreter(eager, tuning => outcome_on_items(tuning, :int, script))
+  expect found.tally.merged == 0
+}
 
-  expect answers[0] == answers[1]
+fn outcome_on_items(tuning: Tuning, item: Type, script: [Statement]) -> Outcome {
+  var machine = new_machine(tuning: tuning)
+  fill(edit machine, item)
+  outcome_of(edit machine, script, ["xs"])
 }
 
 test "a merge may index a local by a variable to compare, and may end at the last word of memory" {
@@ -231,21 +218,6 @@ test "a merge may index a local by a variable to compare, and may end at the las
   expect (tally_of(machine).merged + tally_of(machine).merged_on_cores > 0) == is_merged
 }
 
-// Runs a loop on pairs of Ints, whose sides start at 100 and 250, and whose result starts at
-// `start`.
-fn after_passes(tuning: Tuning, start: Int, pass: [Statement]) -> List<Int> {
-  var machine = new_machine(tuning: tuning)
-  _ = fill(edit machine, vector(:int, 2))
-  machine.run([
-    declare("a", int(100)),
-    declare("b", int(250)),
-    declare("to", int(start)),
-    while_true(both(a.less(int(180)), b.less(int(330))), pass + [advance(to)]),
-  ])
-
-  machine.read_ints("xs", [])
-}
-
 test "a loop that's only nearly a merge does what the interpreter does" {
   is_a = xs.at(a).at(int(0)).less(xs.at(b).at(int(0)))
   doubled = make(vector(:int, 2), [xs.at(a).at(int(0)), xs.at(a).at(int(0))])
@@ -259,6 +231,16 @@ test "a loop that's only nearly a merge does what the interpreter does" {
     [when(is_a, take_a, take_b), when(int(700).less(a.add(b).add(b)), [:break])],
   )
 
-  start = each(0, 70, 190)
-  expect after_passes(each(eager, on_cores), start, pass) == after_passes(interpreted, start, pass)
+  script = [
+    declare("a", int(100)),
+    declare("b", int(250)),
+    declare("to", int(each(0, 70, 190))),
+    while_true(both(a.less(int(180)), b.less(int(330))), pass + [advance(to)]),
+  ]
+
+  found = compare_with_interpreter(each(eager, on_cores), tuning => {
+    outcome_on_items(tuning, vector(:int, 2), script)
+  })
+
+  expect found.ending == no_result
 }
