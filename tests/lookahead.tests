@@ -2,14 +2,14 @@
 
 import random
 import unboxed { Limits }
-import unboxed/errors { Fault }
 import unboxed/script {
   Expr, Function, Statement, array, assign, both, call, declare, declare_array, for_range, int,
   perform, read_only, return_value, swap_places, variable, vector, when, while_true, writable, zero,
   make,
 }
 import ../demo/algorithms { define_algorithms }
-import ../src/tunings { Tuning, interpreted, replays_of, with_helpers }
+import ../src/tunings { Tuning, with_helpers }
+import ./comparison { Outcome, compare_with_interpreter, outcome_of }
 import ./fixtures { new_machine }
 
 const xs = variable("xs")
@@ -41,8 +41,8 @@ const descend = Function {
   ],
 }
 
-// Returns all that the host can see after a script, and how many calls were replayed.
-fn outcome(tuning: Tuning, limits: Limits, body: [Statement], script: [Statement]) -> (Text, Int) {
+// Runs a script on a machine whose function `work` has this body.
+fn outcome(tuning: Tuning, limits: Limits, body: [Statement], script: [Statement]) -> Outcome {
   var machine = new_machine(limits, tuning), rng = random.new(1)
   define_algorithms(edit machine)
   machine.define_all([first_two, descend, Function { name: "large_frame", body: [ballast] }])
@@ -63,18 +63,17 @@ fn outcome(tuning: Tuning, limits: Limits, body: [Statement], script: [Statement
     machine.write_ints(name, [], List.filled_by(length, _ => rng.below(1000)))
   }
 
-  ending = "{machine.run(script) else :bool(true)}" catch Fault(fault) { "{fault}" }
-  (
-    "{ending} {machine.read_ints("xs", [])} {machine.read_ints("spare", [])} {machine.layout_count()}",
-    replays_of(machine),
-  )
+  outcome_of(edit machine, script, ["xs", "spare"])
 }
 
 // Returns how many calls were replayed.
-fn compare(body: [Statement], script: [Statement], limits: Limits = Limits {}) -> Int {
-  (found, replays) = outcome(with_helpers, limits, body, script)
-  expect found == outcome(interpreted, limits, body, script).0
-  replays
+fn compare(
+  body: [Statement],
+  script: [Statement],
+  limits: Limits = Limits {},
+  tuning: Tuning = with_helpers,
+) -> Int {
+  compare_with_interpreter(tuning, tried => outcome(tried, limits, body, script)).replays
 }
 
 // Calls `work` on slices of 10 items that start `step` apart, and adds up its results.
@@ -153,9 +152,7 @@ test "a guessed call that would never end is given up, though it has hundreds of
     assign(items.at(int(0)), int(1).divide(n.subtract(int(14)))),
   ]
 
-  tuning = Tuning { ..with_helpers, max_call_words: 256 }
-  expect outcome(tuning, Limits {}, body, on_slices(10)).0
-    == outcome(interpreted, Limits {}, body, on_slices(10)).0
+  _ = compare(body, on_slices(10), tuning: Tuning { ..with_helpers, max_call_words: 256 })
 }
 
 test "a helper's calls are held to the machine's limits" {

@@ -1,12 +1,12 @@
 // Random loops that call random functions. Each has small vectors of its own, which it indexes by
 // constants and by variables, so one word often has several names.
 
-import unboxed/errors { Fault }
 import unboxed/script {
   Expr, Function, Parameter, Statement, Type, array, assign, call, declare, float, for_range, int,
   make, read_only, return_value, swap_places, variable, vector, when,
 }
-import ../src/tunings { Tally, Tuning, eager, interpreted, on_cores, tally_of }
+import ../src/tunings { Tally, Tuning, eager, on_cores }
+import ./comparison { Outcome, compare_with_interpreter, outcome_of }
 import ./dice { Dice }
 import ./fixtures { new_machine, pair }
 
@@ -136,8 +136,7 @@ fn CallWriter.index(edit self) -> Expr {
 
 fn CallWriter.type(edit self) -> Type { @dice.pick([Type.float, row]) }
 
-// Returns the answer or the fault, the arrays' words, and how the passes were run.
-fn outcome(seed: u32, tuning: Tuning) -> (Text, List<u64>, Tally) {
+fn outcome(seed: u32, tuning: Tuning) -> Outcome {
   var writer = CallWriter { dice: Dice.new(seed) }, machine = new_machine(tuning: tuning)
   for _ in 0..3 { writer.add_function() }
   machine.define_all(writer.functions)
@@ -150,19 +149,11 @@ fn outcome(seed: u32, tuning: Tuning) -> (Text, List<u64>, Tally) {
     )
   }
 
-  ending = "{machine.run(writer.script()) else panic("it returns its locals")}" catch Fault(fault) {
-    "{fault}"
-  }
-
-  numbers = machine.read_floats("xs", []) + machine.read_floats("ys", [])
-  (ending, numbers.map(number => number.bits()), tally_of(machine))
+  outcome_of(edit machine, writer.script(), ["xs", "ys"])
 }
 
 fn compare(seed: u32, tuning: Tuning) -> Tally {
-  (ending, words, tally) = outcome(seed, tuning)
-  (wanted, wanted_words, _) = outcome(seed, interpreted)
-  expect (seed, ending, words == wanted_words) == (seed, wanted, true)
-  tally
+  compare_with_interpreter(tuning, tried => outcome(seed, tried), seed).tally
 }
 
 test "a loop of random calls does what the interpreter does" (seed: u32) {

@@ -3,15 +3,13 @@
 // used again with other arguments, and a call may be given what the last one returned.
 
 import unboxed { Limits }
-import unboxed/errors { Fault }
 import unboxed/script {
   Expr, Function, Statement, Type, array, assign, both, call, declare, declare_array, either, float,
   for_range, int, opposite, read_only, return_value, swap_places, variable, vector, when,
   while_true, writable, zero,
 }
-import ../src/tunings {
-  Tally, Tuning, eager, interpreted, on_cores, replays_of, tally_of, with_helpers,
-}
+import ../src/tunings { Tuning, eager, on_cores, with_helpers }
+import ./comparison { Outcome, compare_with_interpreter, outcome_of }
 import ./dice { Dice }
 import ./fixtures { new_machine, pair, vec3 }
 import ./snippets { advance }
@@ -253,9 +251,6 @@ fn SeriesWriter.filling(edit self, place: Expr, type: Type) -> List<Statement> {
   }
 }
 
-// `seen` is the answer or the fault, and then all that the arrays have.
-data Outcome { seen: List<Text>, tally: Tally, replays: Int }
-
 fn outcome(seed: u32, length: u32, tuning: Tuning) -> Outcome {
   var writer = SeriesWriter {
     dice: Dice.new(seed),
@@ -273,12 +268,9 @@ fn outcome(seed: u32, length: u32, tuning: Tuning) -> Outcome {
     machine.run([for_range("i", int(0), int(count), writer.filling(variable(name).at(i), item))])
   }
 
-  before = tally_of(machine)
-  ending = "{machine.run(writer.script()) else panic("it returns a total")}" catch Fault(fault) {
-    "{fault}"
-  }
+  found = outcome_of(edit machine, writer.script(), [])
 
-  tally = Tally { ..tally_of(machine), batched: tally_of(machine).batched - before.batched }
+  // These items may mix Ints, Floats and Bools, so only a script can read them.
   contents = arrays.map(((name, item, count)) => {
     all = variable("all")
     value = machine.run([
@@ -290,13 +282,11 @@ fn outcome(seed: u32, length: u32, tuning: Tuning) -> Outcome {
     "{value else panic("it returns the items")}"
   })
 
-  Outcome { seen: [ending] + contents, tally, replays: replays_of(machine) }
+  Outcome { ..found, contents }
 }
 
 fn compare(seed: u32, length: u32, tuning: Tuning) -> Outcome {
-  (found, wanted) = (outcome(seed, length, tuning), outcome(seed, length, interpreted))
-  expect (seed, found.seen[0], found.seen == wanted.seen) == (seed, wanted.seen[0], true)
-  found
+  compare_with_interpreter(tuning, tried => outcome(seed, length, tried), seed)
 }
 
 const early = Tuning { ..with_helpers, max_call_words: 2048 }

@@ -3,7 +3,6 @@
 import random
 import sim
 import unboxed { Machine }
-import unboxed/errors { Fault }
 import unboxed/script {
   Expr, Function, Statement, append, array, assign, declare, declare_array, for_range, insert,
   insert_run, int, make, perform, read_only, remove_item, resizable, set_length, variable, vector,
@@ -11,6 +10,7 @@ import unboxed/script {
 }
 import ../demo/algorithms { define_algorithms }
 import ../src/tunings { Tuning, eager, interpreted, on_cores, replays_of, tally_of, with_helpers }
+import ./comparison { Outcome, compare_with_interpreter, no_result, outcome_of }
 import ./dice { Dice }
 import ./fixtures { new_machine }
 import ./snippets { each_item }
@@ -106,7 +106,7 @@ test "a loop isn't planned again for ever, though a length keeps changing" {
 }
 
 // Runs a loop in which an item that's negative leads to a resize.
-fn outcome(tuning: Tuning, seed: u32) -> (Text, Int) {
+fn outcome(tuning: Tuning, seed: u32) -> Outcome {
   var dice = Dice.new(seed)
   rarity = dice.pick([3, 30, 300])
   numbers = List.filled_by(300, _ => if dice.chance(rarity) { -5 } else { dice.below(99) })
@@ -141,19 +141,16 @@ fn outcome(tuning: Tuning, seed: u32) -> (Text, Int) {
   }
 
   var machine = machine_for(tuning, numbers, body)
-  ending = "{machine.run(if dice.chance(2) { body } else { [on_resizable] }) else :bool(true)}" catch Fault(fault) {
-    "{fault}"
-  }
-
-  ("{ending} {machine.read_ints("xs", [])}", tally_of(machine).batched)
+  outcome_of(edit machine, if dice.chance(2) { body } else { [on_resizable] }, ["xs"])
 }
 
 test "a loop that resizes now and then does what the interpreter does" (seed: u32) {
-  expect outcome(each(eager, on_cores), seed).0 == outcome(interpreted, seed).0
+  compare_with_interpreter(each(eager, on_cores), tuning => outcome(tuning, seed))
 }
 
 test "many of those loops are mostly run side by side" {
-  expect List.filled_by(200, seed => outcome(eager, u32(seed)).1).count(passes => passes > 150) > 50
+  tallies = List.filled_by(200, seed => outcome(eager, u32(seed)).tally)
+  expect tallies.count(tally => tally.batched > 150) > 50
 }
 
 test "large calls that resize their own arrays are made early, between resizes of the host's" {
@@ -172,16 +169,15 @@ test "large calls that resize their own arrays are made early, between resizes o
 
   between = each<List<Statement>>([], [append(xs, i)], [remove_item(xs, int(5))], [on_resizable])
   call = perform("shift", [xs.slice(start, start.add(int(10))).as_writable()])
-  [fast, slow] = [with_helpers, interpreted].map(tuning => {
+  found = compare_with_interpreter(with_helpers, tuning => {
     var machine =
       machine_for(tuning, List.filled_by(200, at => at % 7 - 3), [set_length(xs, int(190))])
     machine.define(shift)
-    machine.run([for_range("i", int(0), int(16), [call] + between)])
-    machine
-  }) else panic("there are two")
+    outcome_of(edit machine, [for_range("i", int(0), int(16), [call] + between)], ["xs"])
+  })
 
-  expect fast.read_ints("xs", []) == slow.read_ints("xs", [])
-  expect replays_of(fast) > 0 or not between.is_empty()
+  expect found.ending == no_result
+  expect found.replays > 0 or not between.is_empty()
 }
 
 test "a large call that inserts in its own array is made early, unless it reads what's shared" {
@@ -200,16 +196,15 @@ test "a large call that inserts in its own array is made early, unless it reads 
   }
 
   call = perform("mix", [xs.slice(start, start.add(int(10))).as_writable(), ys.as_writable()])
-  [fast, slow] = [with_helpers, interpreted].map(tuning => {
+  found = compare_with_interpreter(with_helpers, tuning => {
     var machine = machine_for(tuning, List.filled_by(200, at => at))
     machine.add_array("ys", :int, 10)
     machine.define(mix)
-    machine.run([for_range("i", int(0), int(16), [call])])
-    machine
-  }) else panic("there are two")
+    outcome_of(edit machine, [for_range("i", int(0), int(16), [call])], ["xs"])
+  })
 
-  expect fast.read_ints("xs", []) == slow.read_ints("xs", [])
-  expect (replays_of(fast) > 0) == is_early
+  expect found.ending == no_result
+  expect (found.replays > 0) == is_early
 }
 
 test "a large call that resizes its argument is never made early" {
