@@ -182,8 +182,9 @@ as the memory limit, or 32 MB if that's more. A call that would go beyond it fau
 `out_of_memory`, before its first statement. A call's registers are 16 words, and about one more for
 each of its scalars, arguments and indexed items. Nothing bounds the layouts, or a script's time.
 
-Code and types may be nested 10,100 deep, which is `max_nesting`. Anything deeper is `Invalid`, with
-the mistake `too_deep`. In code, blocks and expressions count together, and each call, `.field`,
+Code and types may be nested 10,100 deep, which is `max_nesting`. So anything that's 10,000 deep fits
+in a few statements. What goes beyond the limit is `Invalid`, with the mistake `too_deep`. In code,
+blocks and expressions count together, and each call, `.field`,
 `.at` and the like is a level. In a type, each vector and record is a level, including those that a
 record has in its fields. That also goes for a type that's only inferred. The deepest code needs
 most of the 64 MiB of stack that a Stet program has by default.

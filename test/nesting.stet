@@ -1,6 +1,6 @@
-// Nests code and types in every way, in a built program, which runs out of stack sooner than a test
-// does. Each has to work to the depth that README.md promises. Beyond that it may be refused, but
-// it mustn't panic.
+// Shows that no way of nesting code or types overflows the stack of a built program, which runs out
+// sooner than a test's does. Each has to work to the promised depth. Beyond that it may be refused,
+// but it mustn't panic. tests/nesting.tests checks the answers, and just where the limit lies.
 
 import unboxed { Machine }
 import unboxed/errors { Fault, Invalid }
@@ -10,8 +10,8 @@ import unboxed/script {
   perform, read_only, record, remove_item, return_value, set_length, swap_places, type_parameter,
   variable, vector, when, while_true, writable, zero,
 }
+import ../tests/snippets { promised_depth }
 
-const promised = 10_000
 const t = generic("T")
 const a = variable("a")
 const xs = variable("xs")
@@ -20,7 +20,7 @@ const yes = Expr.bool(true)
 data Mismatch { case: Text, depth: Int, what: Text }
 
 fn main() {
-  for depth in [promised, 30_000, 500_000] {
+  for depth in [promised_depth, 30_000, 500_000] {
     for way in ExprWay.all {
       attempt(way.name, depth, (edit machine) => { machine.run([declare("a", way.nest(depth))]) })
     }
@@ -53,7 +53,7 @@ fn main() {
 
   // The compiler goes into blocks, expressions and types on one stack. Some of these are just
   // within its limits.
-  for depth in [5000, promised, promised + 90, 12_000, 20_000] {
+  for depth in [5000, promised_depth, promised_depth + 90, 12_000, 20_000] {
     for (blocks, comparisons) in [(depth, 0), (0, depth), (depth, depth)] {
       attempt("all at once", max(depth, blocks + comparisons), (edit machine) => {
         number = zero(TypeWay.provided.nest(depth, edit machine))
@@ -70,7 +70,7 @@ fn attempt(case: Str, depth: Int, work: fn(edit Machine) fails Invalid | Fault) 
   work(edit machine) catch Invalid(invalid) {
     // The host has to be able to print it too.
     what = "{invalid}"
-    if depth <= promised { fail Mismatch { case, depth, what: what.last_bytes(100) } }
+    if depth <= promised_depth { fail Mismatch { case, depth, what: what.last_bytes(100) } }
   }
 
   if machine.evaluate(int(1).add(int(2))) != :int(3) {

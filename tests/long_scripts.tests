@@ -2,8 +2,7 @@
 // proportion to the square of its length, these tests would run out of time.
 
 import unboxed/script {
-  Expr, Statement, Type, assign, declare, declare_array, for_range, int, return_value, set_length,
-  variable, vector, when, zero,
+  assign, declare, declare_array, for_range, int, return_value, set_length, variable, when,
 }
 import ./fixtures { machine_with, new_machine }
 
@@ -32,27 +31,4 @@ test "each kind of statement may be repeated many times, among many variables" {
   repeats = List.filled_by(count, at => [declare("term{at}", int(at)), statement].list())
   expect machine.run([declare("first", int(1))] + repeats.flatten() + [return_value(first)])
     == :int(1)
-}
-
-// README.md promises this much.
-const depth = 10_000
-
-type Nesting = sum | comparison | index | loop | vector
-
-test "each kind of syntax may be nested as deep as the README says" {
-  var machine = machine_with([0]), number = int(0), truth = Expr.bool(true), type = Type.int
-  var statement = declare("first", int(0))
-  nesting = each(Nesting.all)
-  for _ in 0..depth {
-    match nesting {
-      :sum => number = number.add(int(0))
-      :comparison => truth = truth.equal(:bool(true))
-      :index => number = variable("xs").at(number)
-      :loop => statement = Statement.for("i", int(0), int(1), [statement])
-      :vector => type = vector(type, 1)
-    }
-  }
-
-  is_right = truth.equal(number.equal(int(0))).equal(zero(type).equal(zero(type)))
-  expect machine.run([statement, return_value(is_right)]) == :bool(true)
 }

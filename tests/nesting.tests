@@ -1,4 +1,6 @@
-// However deep some code or a type is, the machine has to answer or refuse it, and then carry on.
+// Where the limit on depth lies: that code and types within it give the right answer, that those
+// beyond it are refused, and that the machine then carries on. test/nesting.stet tries many more
+// ways to nest, but only for whether the stack holds out.
 
 import unboxed { Machine }
 import unboxed/errors { Fault, Invalid }
@@ -6,9 +8,28 @@ import unboxed/script {
   Expr, Function, Record, Statement, Type, assign, call, declare, field, generic, int, max_nesting,
   read_only, record, return_value, type_parameter, variable, vector, when, zero,
 }
+import ./fixtures { machine_with, refusal_of }
+import ./snippets { promised_depth }
 
-// README.md promises this much.
-const promised = 10_000
+type Nesting = sum | comparison | index | loop | vector
+
+test "syntax that's nested as deep as promised gives the right answer" {
+  var machine = machine_with([0]), number = int(0), truth = Expr.bool(true), type = Type.int
+  var statement = declare("first", int(0))
+  nesting = each(Nesting.all)
+  for _ in 0..promised_depth {
+    match nesting {
+      :sum => number = number.add(int(0))
+      :comparison => truth = truth.equal(:bool(true))
+      :index => number = variable("xs").at(number)
+      :loop => statement = Statement.for("i", int(0), int(1), [statement])
+      :vector => type = vector(type, 1)
+    }
+  }
+
+  is_right = truth.equal(number.equal(int(0))).equal(zero(type).equal(zero(type)))
+  expect machine.run([statement, return_value(is_right)]) == :bool(true)
+}
 
 fn sum(additions: Int) -> Expr {
   var total = int(0)
@@ -16,18 +37,22 @@ fn sum(additions: Int) -> Expr {
   total
 }
 
-// Expects some work to be done, unless it's deeper than promised and is refused.
-fn expect_done(edit machine: Machine, depth: Int, work: fn(edit Machine) fails Invalid | Fault) {
-  work(edit machine) catch Invalid(_) { expect depth > promised }
-
+// Expects work of the promised depth to be done, and any that's far deeper to be refused.
+fn expect_done_or_refused(
+  edit machine: Machine,
+  depth: Int,
+  work: fn(edit Machine) fails Invalid | Fault,
+) {
+  refusal = refusal_of(() => work(edit machine))
+  expect (refusal is none) == (depth <= promised_depth)
   expect machine.evaluate(sum(3)) == :int(3)
 }
 
 test "a long sum is added up or refused, in a script or in a function" {
   set_time_limit(120s)
   var machine = Machine.new()
-  (additions, is_function) = (each(promised, 30_000, 1_000_000), each(false, true))
-  expect_done(edit machine, additions, (edit own) => {
+  (additions, is_function) = (each(promised_depth, 30_000, 1_000_000), each(false, true))
+  expect_done_or_refused(edit machine, additions, (edit own) => {
     total = sum(additions)
     if is_function {
       own.define(Function { name: "sum", result: :int, body: [return_value(total)] })
@@ -41,24 +66,24 @@ test "a long sum is added up or refused, in a script or in a function" {
 test "an array of deeply nested vectors is added or refused" {
   set_time_limit(120s)
   var machine = Machine.new(), type = Type.int
-  depth = each(promised, 100_000, 1_000_000)
+  depth = each(promised_depth, 100_000, 1_000_000)
   for _ in 0..depth { type = vector(type, 1) }
-  expect_done(edit machine, depth, (edit own) => own.add_array("xs", type, 1))
+  expect_done_or_refused(edit machine, depth, (edit own) => own.add_array("xs", type, 1))
 }
 
 test "each of a long chain of records is defined or refused, and so is an array of the last" {
   set_time_limit(120s)
   var machine = Machine.new(), type = Type.float
-  depth = each(promised, 100_000)
+  depth = each(promised_depth, 100_000)
   for level in 1..=depth {
     machine.define_record(Record { name: "R{level}", fields: [field("inner", type)] }) catch _ {
-      expect level > promised
+      expect level > promised_depth
     }
 
     type = record("R{level}")
   }
 
-  expect_done(edit machine, depth, (edit own) => own.add_array("xs", type, 1))
+  expect_done_or_refused(edit machine, depth, (edit own) => own.add_array("xs", type, 1))
 }
 
 test "a sum may go right up to the limit, and no further" {
@@ -88,7 +113,7 @@ test "blocks and expressions count together toward the limit" {
 
 test "a record's fields add to a type's depth just where they hold its type arguments" {
   var machine = Machine.new(), deep = Type.int
-  for _ in 0..promised { deep = vector(deep, 1) }
+  for _ in 0..promised_depth { deep = vector(deep, 1) }
   machine.define_record(Record {
     name: "Two",
     type_parameters: ["Near", "Far"],
@@ -99,7 +124,7 @@ test "a record's fields add to a type's depth just where they hold its type argu
     ],
   })
 
-  for _ in promised..max_nesting - 1 { deep = vector(deep, 1) }
+  for _ in promised_depth..max_nesting - 1 { deep = vector(deep, 1) }
   expect machine.describe(record("Two", [deep, :int])) succeeds
   expect machine.describe(record("Two", [:int, deep])) fails Invalid { mistake: :too_deep, .. }
 }

@@ -1,7 +1,10 @@
-// Pieces of script that several tests use. They aren't in fixtures.tests, since the scripts in
-// test/ can't import a .tests file.
+// What the tests share with the scripts in test/, which can't import a .tests file.
 
 import unboxed/script { Expr, Statement, assign, call, float, for_range, int, variable }
+
+// README.md promises that anything this deep fits in a few statements. It isn't worked out from
+// `max_nesting`, so that the tests would notice if that were lowered.
+pub const promised_depth = 10_000
 
 // Counts `i` through the array "xs".
 pub fn each_item(pass: [Statement]) -> Statement {
