@@ -222,7 +222,11 @@ test "no loop does far more than it needs to, wherever its costly part is and wh
 
 test "a loop gains again once its costly part is reached by most passes" {
   set_time_limit(120s)
-  (shape, is_written_out) = (each(Shape.all[..6]), each(false, true))
+
+  // This shape never gains, whatever its data. Its passes all share one costly part, which a batch
+  // works out in all 64 lanes, and that takes longer than interpreting the loop's ten passes.
+  shape = each(Shape.all.filter(kind => kind != :same_for_short_loop))
+  is_written_out = each(false, true)
   var machine = with_sweep(shape, is_written_out)
   for pattern in [all_negative, Pattern { run: 3, rarity: 100 }] {
     _ = sweep(edit machine, pattern)
