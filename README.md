@@ -1,13 +1,25 @@
 # unboxed
 
-A bytecode machine for scripts that handle millions of small vectors. Vectors and nested records lie
-directly in its frames and arrays, so two million bodies of six Floats take 96 MB and no heap object
-of their own. You build record types and generic functions by calls. A function is checked and
-compiled once, and a call passes it a descriptor for each type argument, with that type's size,
-field offsets and operations. The first call with those descriptors lays out the frame, and turns
-each path such as `body.position.x` into one offset.
+This package runs small scripts over millions of vectors, such as the particles of a physics
+simulation. Your Stet program, which is called the host, builds record types, functions and scripts
+by ordinary calls. A `Machine` checks them, keeps their data and runs them.
 
-Add it to a project with `stet add DIR physics/unboxed`, where DIR is this folder.
+A value takes just the memory of its numbers, so two million bodies of six Floats take 96 MB, and a
+loop over them creates no objects. A function can be generic, so one sort or one integrator serves
+every type that suits it. An assignment always makes an independent copy, and a call is refused if
+two of the arguments that it may write overlap.
+
+## Your first script
+Make a project, and add this package to it. DIR stands for the folder that this file is in.
+
+```sh
+stet new dust tool empty
+cd dust
+stet add DIR physics/unboxed
+```
+
+Save this as src/main.stet, and run it with `stet run src/main.stet`. It moves two particles for
+half a second, and prints their positions.
 
 ```stet
 import physics/unboxed { Machine }
@@ -48,8 +60,99 @@ fn main() {
 }
 ```
 
-demo/ has a generic merge sort and a Runge-Kutta integrator, which it runs on orbits in two and in
-three dimensions. Build it with `stet build demo/main.stet -o tmp/demo`, and run `tmp/demo`.
+demo/ has a larger example, which runs a generic merge sort and a Runge-Kutta integrator on orbits
+in two and in three dimensions. In this folder, run it with `stet run demo/main.stet`.
+
+## Reading a result
+`read_floats` and `read_ints` copy numbers out of an array. For anything else, `evaluate` returns
+the `Value` of an expression, and `run` returns that of a script's `return_value`, or none.
+
+You can't interpolate a `Value` in a string, so take it apart with a pattern. It's an `:int`, a
+`:float`, a `:bool`, or the `:parts` of a record or a vector, which are its fields or items in
+order.
+
+```stet
+import physics/unboxed { Machine, Value }
+import physics/unboxed/script { float, make, vector }
+
+fn text_of(value: Value) -> Text {
+  match value {
+    :int(number) => "{number}"
+    :float(number) => "{number}"
+    :bool(truth) => "{truth}"
+    :parts(parts) => "({parts.map(part => text_of(part)).join(", ")})"
+  }
+}
+
+fn main() {
+  var machine = Machine.new()
+  velocity = make(vector(:float, 2), [float(3.0), float(4.0)])
+
+  // If you know the type, one pattern is enough.
+  :float(speed) = machine.evaluate(velocity.dot(velocity).sqrt()) else panic("it's a Float")
+  Console.print("{speed}")  // 5
+
+  Console.print(text_of(machine.evaluate(velocity.scale(float(0.5)))))  // (1.5, 2)
+}
+```
+
+## The calls
+script.stet has the calls that build types and code, and unboxed.stet has the machine's.
+
+| To | Call |
+|-|-|
+| Name a type | `:int`, `:float`, `:bool`, `vector`, `record`, `generic`, `array` |
+| Reach a place | `variable`, `.field`, `.at`, `.slice` |
+| Make a value | `int`, `float`, `:bool(…)`, `make`, `zero`, `.length`, `.room`, `call`, `both`, `either`, `opposite` |
+| Write a statement | `declare`, `declare_array`, `assign`, `swap_places`, `perform`, `when`, `while_true`, `for_range`, `:break`, `:continue`, `return_value` |
+| Resize an array in a script | `append`, `insert`, `insert_run`, `remove_item`, `set_length` |
+| Pass an argument | `read_only`, `writable` with `.as_writable`, `resizable` with `.as_resizable` |
+| Define things | `define_record`, `define`, `define_all`, `declare_operation`, `provide` |
+| Keep data | `add_array`, `remove_array`, `read_floats`, `write_floats`, `read_ints`, `write_ints` |
+| Resize an array from the host | `length`, `room`, `set_length`, `set_room` |
+| Run code | `run`, `evaluate` |
+| See a layout | `describe`, `descriptor` |
+
+An operation is called like a function, and the common ones have methods, as in `a.add(b)`.
+
+| Operations | Built in for |
+|-|-|
+| `add`, `subtract`, `multiply`, `divide`, `negate`, `less`, `equal` | Ints, Floats and vectors of them, and `equal` for Bools too |
+| `scale`, `dot` | Floats and vectors of them |
+| `at_most` | Ints and Floats |
+| `remainder`, `to_float` | Ints |
+| `sqrt`, `abs`, `floor`, `sin`, `cos`, `exp`, `ln`, `to_int` | Floats |
+
+A record gets those in the first two rows by listing them in its `derives`. With `provide`, it gets
+any operation from a function of yours, including one that you've declared yourself. A derived
+`less` asks each part both ways, so in deeply nested records a tie takes twice as long for each
+level, and 4 s at 26 levels.
+
+The machine keeps one descriptor for each type, which gives its size, the offsets of its fields and
+its operations. That's how a generic function can be checked and compiled once, and still work on
+values where they lie. `describe` returns a descriptor's id, and `descriptor` lets you read it.
+
+## Failures and limits
+Code whose types are wrong is refused before any of it runs, and the call fails with `Invalid`. A
+script that goes wrong as it runs stops with a `Fault`, and you can go on using the machine. For
+example, a call whose writable arguments overlap faults before the function's first statement. Both
+failures are in errors.stet, and both print as a sentence.
+
+You can give `Machine.new` a `Limits`. Its `max_words` bounds the memory for arrays and local
+variables, in words of 8 bytes, and is 8 GiB unless you change it. Its `max_call_depth` bounds the
+calls in progress, and is 100,000. Nothing bounds a script's time, or the memory for compiled code.
+
+Each call in progress also has registers: 16 words, and about one more for each of its lone numbers,
+arguments and indexed items. Together they may take as many words again as `max_words`, or 32 MB if
+that's more. A call that would go beyond that faults with `out_of_memory`, before its first
+statement.
+
+Code and types may be nested 10,100 deep, which is `max_nesting`, so anything that's 10,000 deep
+fits in a few statements. What goes beyond the limit is `Invalid`, with the mistake `too_deep`. In
+code, blocks and expressions count together, and each call, `.field`, `.at` and the like is a level.
+In a type, each vector and record is a level, including those that a record has in its fields. That
+also goes for a type that's only inferred. The deepest code needs most of the 64 MiB of stack that a
+Stet program has by default.
 
 ## Arrays that grow and shrink
 An array has a length, and a room, which is the most items that it can hold. Its whole room is set
@@ -141,64 +244,17 @@ or a slice is never copied, so a call that would write a part of it is refused. 
 later argument wrote to it, while a whole vector doesn't: if `set` changes `a[0]`, then
 `first(a, set(a))` gives the new item for an array or a slice, and the old one for a vector.
 
-## The calls
-script.stet has the calls that build types and code, and unboxed.stet has the machine's.
-
-| To | Call |
-|-|-|
-| Name a type | `:int`, `:float`, `:bool`, `vector`, `record`, `generic`, `array` |
-| Reach a place | `variable`, `.field`, `.at`, `.slice` |
-| Make a value | `int`, `float`, `:bool(…)`, `make`, `zero`, `.length`, `.room`, `call`, `both`, `either`, `opposite` |
-| Write a statement | `declare`, `declare_array`, `assign`, `swap_places`, `perform`, `when`, `while_true`, `for_range`, `:break`, `:continue`, `return_value` |
-| Resize an array in a script | `append`, `insert`, `insert_run`, `remove_item`, `set_length` |
-| Pass an argument | `read_only`, `writable` with `.as_writable`, `resizable` with `.as_resizable` |
-| Define things | `define_record`, `define`, `define_all`, `declare_operation`, `provide` |
-| Keep data | `add_array`, `remove_array`, `read_floats`, `write_floats`, `read_ints`, `write_ints` |
-| Resize an array from the host | `length`, `room`, `set_length`, `set_room` |
-| Run code | `run`, `evaluate` |
-| See a layout | `describe`, `descriptor` |
-
-An operation is called like a function, and the common ones have methods, as in `a.add(b)`.
-
-| Operations | Built in for |
-|-|-|
-| `add`, `subtract`, `multiply`, `divide`, `negate`, `less`, `equal` | Ints, Floats and vectors of them, and `equal` for Bools too |
-| `scale`, `dot` | Floats and vectors of them |
-| `at_most` | Ints and Floats |
-| `remainder`, `to_float` | Ints |
-| `sqrt`, `abs`, `floor`, `sin`, `cos`, `exp`, `ln`, `to_int` | Floats |
-
-A record gets those in the first two rows by listing them in its `derives`. With `provide`, it gets
-any operation from a function of yours, including one that you've declared yourself. A derived `less`
-asks each part both ways, so in deeply nested records a tie takes twice as long for each level, and
-4 s at 26 levels.
-
-Code whose types are wrong fails with `Invalid`, before any of it runs. A script that goes wrong as
-it runs fails with `Fault`, and the machine can still be used. Both are in errors.stet. A call whose
-writable arguments overlap is a `Fault`, which comes before the function's first statement. `Limits`
-bounds the memory for arrays and frames (8 GiB unless you change it) and the depth of calls
-(100,000). The registers of the calls in progress have a bound of their own, which is as many words
-as the memory limit, or 32 MB if that's more. A call that would go beyond it faults with
-`out_of_memory`, before its first statement. A call's registers are 16 words, and about one more for
-each of its scalars, arguments and indexed items. Nothing bounds the layouts, or a script's time.
-
-Code and types may be nested 10,100 deep, which is `max_nesting`. So anything that's 10,000 deep fits
-in a few statements. What goes beyond the limit is `Invalid`, with the mistake `too_deep`. In code,
-blocks and expressions count together, and each call, `.field`,
-`.at` and the like is a level. In a type, each vector and record is a level, including those that a
-record has in its fields. That also goes for a type that's only inferred. The deepest code needs
-most of the 64 MiB of stack that a Stet program has by default.
-
 ## Speed
-The machine has faster ways to run some scripts. None changes an answer, a Float's rounding, a fault,
-or what had been assigned before a fault.
+The machine interprets a script one step at a time, but it has faster ways to run some loops and
+calls. None changes an answer, a Float's rounding, a fault, or what had been assigned before a
+fault.
 - **A busy loop runs 64 passes side by side,** if its indexes move steadily. It may branch, call
   functions, add to totals and share items with its neighbors. A long one is spread over the cores,
   if none of its passes could fault or leave it.
 - **A loop that merges two runs** has each item's key worked out once, and a long one is spread too.
 - **A series of calls on separate large slices,** as in a recursive sort, is made on four cores,
-  unless they nest many hundreds deep. The later calls are guessed, and a wrong guess can make a short
-  script several times slower.
+  unless they nest many hundreds deep. The later calls are guessed, and a wrong guess can make a
+  short script several times slower.
 
 Everything else is interpreted. That includes a loop in which each pass needs the last one's answer,
 an index that's read from an array or multiplies two variables, and a loop that takes slices or has
@@ -212,18 +268,18 @@ the data changes, though it may miss short busy spells.
 
 A busy loop therefore usually takes at most twice as long as interpreting it would, apart from a
 millisecond or so when it's first seen or its data changes. These are the known exceptions:
-- **A single core.** The estimates are fixed, and assume two or three cores. On one core, a loop that
-  only just gains from them can take about 2.5 times as long as the interpreter. That happens when
-  about one item in a dozen needs a costly calculation.
-- **Short runs that shrink a number many times.** One script swept 300,000 Floats four times, in runs
-  of 20. For one item in 12, it divided a copy by 1.01 150 times and added that to a total. It took
-  4 s, against 0.2 s interpreted. Dividing by 1 instead took 0.5 s.
+- **A single core.** The estimates are fixed, and assume two or three cores. On one core, a loop
+  that only just gains from them can take about 2.5 times as long as the interpreter. That happens
+  when about one item in a dozen needs a costly calculation.
+- **Short runs that shrink a number many times.** One script swept 300,000 Floats four times, in
+  runs of 20. For one item in 12, it divided a copy by 1.01 150 times and added that to a total. It
+  took 4 s, against 0.2 s interpreted. Dividing by 1 instead took 0.5 s.
 
 A loop that resizes nothing is as fast on a resizable array as on any other. In one that may resize,
 the passes that do are interpreted, and the others are run side by side on one core. A call with a
-resizable argument is never made early, though the calls inside it may be. An inner loop over a short
-host's array is unrolled for its length, and is interpreted once a script has changed that about 16
-times.
+resizable argument is never made early, though the calls inside it may be. An inner loop over a
+short host's array is unrolled for its length. Once a script has changed that about 16 times, the
+loop runs as it would on a local array or a parameter.
 
 bench/simulation.stet times these, for two million bodies in three dimensions and then in two, on a
 shared Xeon. Its peak is 240 MB. bench/unusual.stet times scripts that gain less, or nothing.
@@ -237,118 +293,62 @@ shared Xeon. Its peak is 240 MB. bench/unusual.stet times scripts that gain less
 | Gravity between every pair of 5,000 bodies, twice | 0.17 s | 0.21 s |
 | In all | 1.8 s | 4.2 s |
 
-## What's proved
-The proofs are about single steps, such as a copy or the check of an index, and cover the calls that
-return. For every step below, it's *only tested* that a script reaches it at the right time, with the
-right addresses and sizes. So are the order of evaluation, which fault is given, which code is
-refused, how long anything takes, and that nothing panics. `stet prove --list-claims` has the exact
-words.
+## What's proved, and what's only tested
+The proofs are about single steps, such as one copy or the check of one index, and they cover the
+calls that return. Nothing proves that the steps add up to a whole script. So it's only tested that
+a script takes the right step at the right time, on the right data. `stet prove --list-claims` gives
+the exact words of each proof.
 
-**Descriptors.** Two types that one machine describes get the same id exactly when they're the same
-type, whatever it did in between. A type that's reached through type parameters gets the id that it
-has when it's written out. The offsets that are worked out from a record's field sizes never overlap,
-and leave no padding. *Only tested:* that a call is given the right type arguments, and that a
-descriptor ends up with the right sizes, offsets and operations.
+These things are proved:
+- **Types.** Two types get the same descriptor exactly when they're the same type, even if one is
+  reached through type parameters. The offsets that are worked out from a record's field sizes never
+  overlap, and leave no padding. That a descriptor ends up with the right sizes, offsets and
+  operations is only tested.
+- **Copies.** The interpreter's copy of a value or a slice gives the destination what the source had
+  before, however the two overlap, and changes nothing else. Swaps, and arithmetic that writes over
+  its own operands, are only tested.
+- **Indexes.** The check of an index or a slice accepts it exactly when it's in range, and then
+  finds the right items. It's only tested that the check is left out just where it isn't needed.
+- **Overlapping arguments.** The check of two arguments finds an overlap exactly when they share
+  memory. A call gets that check, or a plain refusal, for each pair from one variable in which one
+  is writable and the other is writable or an array. That different variables never overlap is only
+  tested.
+- **Read-only values.** A copy is made if the call, or a later argument, writes a part of the same
+  variable that isn't in a different field. It's only tested that the right value is copied, and
+  that no other is.
+- **Resizing in a script.** A new length is accepted exactly when it's from 0 to the room, and
+  setting it clears just the new items. A removal moves the last item into the gap, and changes no
+  other. Storing an appended value, and getting a new length back to the caller, are only tested.
+- **Insertions.** One is accepted exactly when its index is from 0 to the length and the new items
+  fit. The old items keep their order, and nothing outside the array changes. The new ones are what
+  the source had before, even if it's that same array. The proof assumes that the source isn't in
+  the array's unused room, which is only tested.
+- **The host's arrays.** No two share memory, and together they stay within `max_words`. A new one
+  is all zeros. Adding or removing one, or changing its room, keeps the items of all that are left.
+  Setting a length changes only that array, and a length or a room that's refused changes nothing.
+  It's only tested that `read_floats` and the like move the right numbers, and that nothing else
+  frees an array's memory.
 
-**The host's arrays.**
-- No array shares a word with another or with the stack, and no length is above its room.
-- `words_in_use` is the sum of the rooms' sizes, and is within `Limits.max_words`. The gaps between
-  arrays never add up to more than that sum.
-- Adding an array, removing one, or changing a room keeps the items of every array that's left. A new
-  array is all zeros.
-- A room of up to 2^56 is accepted exactly when the items and the new total fit.
-- The host can set just the lengths from 0 to the room. The items that stay are kept, the new ones are
-  zero, and no other array changes. A refused length or room changes nothing.
-- A range for `read_floats` and the like is accepted exactly when it's within the array's length.
-- The stack may grow exactly when it would still fit in the limit.
+The compiler also checks that the interpreter's inner loop never allocates, though only in this
+package's own build, and not for JavaScript. The machine does allocate outside that loop, as when it
+first calls a function, speeds up a loop or uses other cores, and how much is only tested.
 
-*Only tested:* that frames stay inside the stack, that nothing else cuts memory short of the arrays'
-end, and that `read_floats` and the like move the right numbers.
+These things are only tested:
+- **Whole scripts give the right answers and faults.** Thousands of random scripts, with generic
+  calls, overlapping arguments, resizes and insertions, are compared with a plain version that boxes
+  every value. Other tests cover the order of evaluation, and which code is refused.
+- **The faster ways change no answer.** Some of the checks that keep them within their arrays are
+  proved, but their answers aren't. Thousands of random loops, merges and series of calls are
+  compared with the interpreter, faults included. Only the scripts in test/ use real threads, on up
+  to millions of items.
+- **The faster ways are taken when they pay.** The tests count steps and bytes, and none judges a
+  time. The times in this file were measured by hand.
+- **Memory doesn't grow with a loop's passes.** Once it has run before, an integrator allocates as
+  much for 300,000 bodies as for one. A sort of 160,000 bodies asks for at most 32 MB.
+- **Nothing panics.** Each kind of syntax and type is nested 10,000 deep, and far beyond the limit,
+  and recursions of many widths are run until they fault. Each access to the machine's memory is
+  also checked against its bounds as it runs.
 
-**A script's resizes.** A new length is accepted exactly when it's from 0 to the room. A removal copies
-the last item over the removed one and changes no other word, and one that fails changes none. Setting
-a length clears just the new items. *Only tested:* storing an appended value, and that a new length,
-after any resize or insertion, reaches the caller and the host.
-
-**Insertions.** One is accepted exactly when its index is from 0 to the length and the new length fits
-the room. The items before the index stay, the others move up in order, and no word outside the
-array's new length changes. The gap gets what the source had before, even if that's the array's own
-items. *Only tested:* that a source never lies in the array's spare room, which the proof assumes.
-
-**Copies.** The interpreter's copy of a value or a slice gives the destination what the source had
-before, however the two overlap, and changes no other word. The compiler's check for building a new
-value directly in a variable says no if the value's expression names that variable. *Only tested:*
-`swap_places`, and arithmetic that writes over its own operands.
-
-**Indexes and slices.** The interpreter's check accepts one exactly when it's in range, and then finds
-the right words, which lie inside the array. *Only tested:* that the compiler only leaves the check out
-for a constant that's in range, or for an item already found with no resize since.
-
-**Overlapping arguments.**
-- The interpreter's check finds an overlap exactly when two arguments share a word.
-- The compiler adds that check for just those pairs that are parts of one variable, where one is
-  writable or resizable, and the other is too or is an array. If both are the same whole array and one
-  is resizable, it adds a plain refusal instead.
-- The compiler adds a copy for a read-only value if the call, or a later argument, writes a part of
-  its variable that isn't in a different field.
-
-*Only tested:* that different variables or fields never overlap, that such a copy is of the right
-value and goes to a free slot, and that no other is made.
-
-**The faster ways.** That they give the interpreter's answers is only tested. These parts of them are
-proved, some on the assumption that no index or address that they work out is beyond 2^62:
-- A busy loop's plan records checks in place of the interpreter's. Those for an index hold exactly
-  when it's in range, and those for two arguments exactly when they share no word.
-- If the loop's counters move as the plan says, every pass that it lets through meets every check.
-- Every address that's recorded for a pass lies in one of the plan's ranges. Two ranges that pass its
-  check of their distance share no word, in any two passes that run side by side.
-- Side by side, each load gets the words at its addresses. Each store changes just its own words,
-  provided that fields which are stored together end before the next item.
-- The check for spreading a loop over the cores passes only if the items that it changes stay clear of
-  the other runs that it steps through.
-- A merge lets through only passes that meet its checks, and that write over no item that it has yet
-  to take. It copies each item exactly.
-- A rising merge of plain Ints stores what a simple merge would, if it's too short to be spread. A
-  long one is only tested, even with `STET_CORES=1`.
-- A call that was made early is only used if its arguments, and the words that were copied for it,
-  are those of the real call. Otherwise it changes nothing.
-
-*Only tested:* that a plan is true to its loop and uses all of these checks, that the faster ways are
-ever taken, their arithmetic and the order of their stores, any other merge's order, the places where
-two cores' shares meet, and what an early call computes and stores.
-
-**Allocation.** The interpreter's loop never allocates, even when it resizes an array, runs passes
-side by side or merges. The compiler checks that in this package's own build, but not again in a
-program that imports it, or for JavaScript. The loop pauses to lay out a frame at a first call, grow
-the stack, plan a busy loop or use other cores. Those do allocate, and how much is only tested.
-
-## What's tested
-Nothing proves that the steps above add up to a whole script. So but for the one about descriptors,
-the rules in NOTES.md are, as a whole, only tested:
-- Thousands of random scripts with generic functions are compared with a plain version that boxes
-  every value. That covers assignment, overlapping arguments, resizing, insertion, faults and
-  generic calls.
-- Thousands of random loops, loops of random calls, merges and series of calls are run in the faster
-  ways and compared with the interpreter, faults included. Short loops are compared with the plain
-  version too.
-- Random loops that resize now and then are compared with the interpreter, and the host's random
-  changes to lengths and rooms with a list for each array.
-- Every pair of parts of a small array, and of slices, is tried as two writable arguments.
-- Once it has run before, an integrator allocates as much for 300,000 bodies as for one.
-- A sort of 160,000 bodies asks for at most 32 MB in all. So do nine calls with the largest arguments
-  that a helper takes, or with a deep recursion, beyond that recursion's own stack.
-- Loops over vectors of up to 27,000 Floats are cheap to plan, and a guessed call that would never
-  end is soon given up.
-- Loops of seven shapes, whose costly part is reached from never to always, do work in proportion to
-  what their passes need. That counts steps, and no test judges a time.
-- Each pair of an item's parts is tried with one read while the other is written.
-- Recursions of many widths stop at the bound on registers, and random nestings of provided
-  operations are cheap to check.
-- Each kind of syntax and type is nested 10,000 deep, and far beyond the limit, in a built program.
-- Only five scripts in test/ use real threads. Two compare the demo's functions with compiled
-  Stet on two million items, and the benchmark's on fewer. The third has loops, a merge and series of
-  calls that fault or are refused for an overlap, and compares what's left with the interpreter's.
-  The fourth resizes arrays of millions of particles, and inserts in one. The fifth has loops with
-  a costly part, on two million items.
-
-Each access to the machine's memory is also checked against its bounds at run time.
+## Changing the package
+`stet prove` checks the proofs, and `stet test --scripts` runs the tests. NOTES.md has the rules
+that a change must keep, and AGENTS.md says where things are.
