@@ -6,7 +6,7 @@
 2. The same type arguments always give me the same descriptor, and different types never share one.
 3. A call whose writable arguments overlap is refused before it starts, and a call whose arguments
    don't overlap is never refused for that.
-4. A value takes just the words of its numbers, and my loops allocate nothing, even if they resize.
+4. A value takes just the words of its numbers. A script's loops and resizes allocate nothing.
 5. A script changes only what it names. Writing a field leaves the other fields alone, and a resize
    changes no other array or variable. A resize that fails changes nothing.
 6. A generic function gives the answer that it would if I'd written it for my type, and a type that
