@@ -50,6 +50,7 @@ pub fn look_at_loop(
   edit stack: Stack,
   edit fast: FastLoops,
 ) -> Pause? {
+  // The allowance is rough, and is charged for a short countdown as for a usual one.
   stack.allowance -= (fast.tuning.look_every - stack.countdown.left) * instance.weight
   if stack.allowance < 0 { return :allowance_spent }
   fast.count_passes(stack.countdown)
